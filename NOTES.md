@@ -1,0 +1,41 @@
+# Notes
+
+## Open questions
+1. **Does "I checked and found none" cancel an earlier sighting?** Here it doesn't. The brief only lets a treatment or thirty days end a sighting, and cockroaches hide. Both reports are shown.
+2. **When was an apartment treated "alone"?** Here, when it has neighbors and none of them was treated on the same calendar day. A visit that left out only some of the neighbors isn't listed.
+3. **How long after a lone treatment does a sighting next door count?** Here for thirty days, or until the apartment is treated again.
+4. **May a new tenant see what happened before they moved in?** Here they see the apartment's reports and treatments, but not the earlier names and notes.
+
+## Rules that must always hold
+Who may see and do what:
+- A tenant sees only their own apartment's reports and treatments. Nothing that they're sent changes with what another apartment has reported.
+- A tenant reports only for the apartment that they live in. Someone who has joined, but hasn't been given an apartment, sees nothing about the building.
+- Maintenance staff see every apartment. Only they and managers record treatments and book visits. They may also enter a report, as after a phone call or for an empty apartment.
+- Only a manager enters apartments, says who lives where, invites people and gives roles.
+- Nobody reports or records a treatment in someone else's name.
+- Nobody can rewrite a report, and only its author can take it back, not even a manager.
+
+What the app says:
+- An apartment is affected exactly when it has a sighting from the last thirty days that came after its latest treatment.
+- Silence is never shown as pest-free, and nor is a treatment. "None found" takes a check from the last thirty days, with no sighting or treatment since.
+- Apartments adjoin when they share a wall, a floor or a ceiling. A corner doesn't count.
+- Every affected apartment is in a visit, together with all of its neighbors.
+- No apartment is in two visits: groups whose rings overlap become one. Other groups stay apart.
+- No apartment is in a visit unless it's affected or adjoins one that is.
+
+What's saved:
+- No two apartments have the same place.
+- Nothing is reported or treated in the future, and no visit is booked for a day that has passed.
+- An apartment that has tenants or a history can't be removed.
+
+## Other rules that a user would notice
+- Floors run from 0 to 99 and positions from 1 to 50. An empty position, such as a stairwell, separates the apartments on each side of it.
+- Two apartments can't have the same name, whatever its capitals.
+- Thirty days is 720 hours. A sighting at the very moment of a treatment didn't come after it.
+- "The same day" goes by the building's time zone, which a manager sets. Times are shown and typed in the device's.
+- A report or a treatment can be dated up to a year back, and counts from when it happened, not from when it was entered.
+- A report can be taken back for 24 hours. Staff can remove a mistaken treatment at any time.
+- An apartment has at most one treatment a day, so two people can't both record the same visit.
+- A treatment's note is shown to the tenants of every apartment that it covers.
+- Tenants see the day that's booked for their own apartment, but not why, or who else is in the visit.
+- A booking ends when a treatment is recorded for that day or a later one, or when staff cancel it.
