@@ -1,0 +1,44 @@
+// The apartments that the building has, which a manager enters by floor and position.
+import calls
+import unicode
+import server/backend { Staff, Tx }
+import ../share/places { Place }
+import ./access
+import ./state { State }
+
+pub type ApartmentName = state.ApartmentName
+
+pub data Details { name: ApartmentName, place: Place }
+pub data Apartment { key id: Text, details: Details }
+
+fn Details.new(saved: state.Apartment) -> Details {
+  Details { name: saved.name, place: saved.place }
+}
+
+// Floor by floor from the bottom, and from left to right.
+export query list(staff: Staff, db: State) -> List<Apartment> {
+  access.check_manager(staff.role)
+  in_order = db.apartments.all_by(it => it.place)
+  in_order.map(row => Apartment { id: row.key(), details: Details(row.value()) })
+}
+
+export mutation add(staff: Staff, edit db: State, edit tx: Tx, details: Details) {
+  access.check_manager(staff.role)
+  save(edit db, tx.new_id(), details)
+}
+
+// The indexes would refuse a clash too, but couldn't say what it was with.
+fn save(edit db: State, id: Str, details: Details) {
+  Details { name, place } = details
+  if db.apartments.find(it => it.place, (place.floor, place.position)) is some((other_id, other))
+      and other_id != id {
+    fail calls.invalid("Apartment {other.name} is already at that floor and position.")
+  }
+
+  if db.apartments.find(it => it.name, unicode.name_key(name)) is some((other_id, other))
+      and other_id != id {
+    fail calls.invalid("There's already an apartment called {other.name}.")
+  }
+
+  db.apartments.put(id, state.Apartment { name, place })
+}
