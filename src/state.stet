@@ -1,4 +1,5 @@
 // What the server saves, and the rules that every change has to follow.
+import calls
 import unicode
 import server/members
 import server/saved_state
@@ -13,6 +14,11 @@ pub type UserName = Text
 pub type ApartmentName = Text
   where not it.is_blank() and it.char_count() <= 12, "Enter a name of up to 12 characters."
 
+pub type BuildingName = Text
+  where not it.is_blank() and it.char_count() <= 80, "Enter a name of up to 80 characters."
+
+pub data Building { name: BuildingName = "Our building", time_zone: Text = "UTC" }
+
 pub data Apartment { name: ApartmentName, place: Place }
 
 pub data ApartmentIndexes { place: store.Index<(Int, Int)>, name: store.Index<Text> }
@@ -25,12 +31,17 @@ pub ApartmentIndexes is store.Indexes<Text, Apartment> {
 }
 
 pub type State {
+  pub building: Building = Building {},
   // By user id. Show these to others, and not email addresses.
   pub names: store.Table<Text, UserName> = store.Table(),
   pub apartments: store.Table<Text, Apartment, store.InMemory, ApartmentIndexes> = store.Table(),
 }
 
 pub State is store.Tables
+
+pub fn State.apartment(self, id: Str) -> Apartment {
+  @apartments.get(id) else fail calls.not_found("That apartment has been removed.")
+}
 
 pub const database = saved_state.Database<State>.new()
 
@@ -51,13 +62,14 @@ pub State is saved_state.Stored {
 
   // This runs after every change. If a rule is broken, nothing is saved.
   fn rules(before: State, after: State, edit tx: saved_state.Tx) {
-    State { names, apartments } = after
+    State { building, names, apartments } = after
     is_manager = tx.role >= Role.manager.rank()
 
     only_own_name = names.all_changes(before.names, (member_id, _, _) => member_id == tx.user_id)
     tx.guard_rule("only a manager can set someone else's name", only_own_name or is_manager)
 
     same_apartments = apartments.all_changes(before.apartments, (_, _, _) => false)
-    tx.guard_rule("only a manager can change the apartments", same_apartments or is_manager)
+    same_building = same_apartments and building == before.building
+    tx.guard_rule("only a manager can change the building", same_building or is_manager)
   }
 }

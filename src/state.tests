@@ -27,8 +27,10 @@ test "only a manager can set someone else's name" {
   expect is_allowed("bo", role, db => db.names.put("ann", "Ann")) == (role is :manager)
 }
 
-test "only a manager can change the apartments" {
+test "only a manager can change the building" {
   role = each(Role.all)
+  expect is_allowed("bo", role, db => { db.building.time_zone = "Asia/Tokyo" })
+    == (role is :manager)
   expect is_allowed("bo", role, db => db.apartments.put(each("b", "c"), apartment_at(3)))
     == (role is :manager)
   expect is_allowed("bo", role, db => db.apartments.remove("b")) == (role is :manager)

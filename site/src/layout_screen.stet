@@ -1,15 +1,18 @@
 // Where a manager enters the apartments, on a drawing of the building.
 import icons { Icon }
-import widgets/dialog
 import ../../share/places { Place }
 import ../../src/apartments
+import ../../src/building
 import ./facade { Facade }
-import ./frame { Field, Shell }
+import ./frame { Shell }
+import ./layout_forms { ApartmentEditor, BuildingForm, FloorsForm, NewApartment }
 
 view LayoutScreen() at "/layout" in Shell {
   live listed = await Server.apartments.list()
+  live settings = await Server.building.settings()
   live by_place = Map.of(@listed, apartment => (apartment.details.place, copy apartment))
   var adding_at: Place? = none
+  var editing_id: Text? = none
 
   <title>"Layout"</title>
   <header>
@@ -23,7 +26,13 @@ view LayoutScreen() at "/layout" in Shell {
   <Facade places={@by_place.keys()} label="The building's layout" margin={1} class="blueprint">
     view slot(place) {
       if @by_place.get(place) is some(apartment) {
-        <div class="unit"><b>{apartment.details.name}</b></div>
+        <button
+          class="plain unit"
+          aria-label="Edit {apartment.details.name}"
+          on.click={@editing_id = apartment.id}
+        >
+          <b>{apartment.details.name}</b>
+        </button>
       } else {
         <button
           class="plain vacancy"
@@ -35,35 +44,14 @@ view LayoutScreen() at "/layout" in Shell {
       }
     }
   </Facade>
+  <div class="columns">
+    <FloorsForm/>
+    <BuildingForm settings={@settings}/>
+  </div>
+  if @listed.first_where(it => it.id == @editing_id) is some(apartment) {
+    <ApartmentEditor apartment={apartment} key={apartment.id} on.close={@editing_id = none}/>
+  }
   if @adding_at is some(place) {
     <NewApartment place={place} on.close={@adding_at = none}/>
   }
-}
-
-view NewApartment(place: Place, on.close) {
-  <dialog.Dialog aria-label="Add an apartment" on.close={on.close()}>
-    <h2>"Add an apartment"</h2>
-    <form
-      on.submit={
-        await Server.apartments.add(form)
-        on.close()
-      }
-    >
-      <Field label="Name" name="name" value={place.usual_name()} required autofocus/>
-      <div class="pair">
-        <Field label="Floor" name="place.floor" type="number" value={place.floor} required/>
-        <Field
-          label="Position"
-          name="place.position"
-          type="number"
-          value={place.position}
-          required
-        />
-      </div>
-      <footer>
-        <button type="button" on.click={on.close()}>"Cancel"</button>
-        <button class="primary">"Add"</button>
-      </footer>
-    </form>
-  </dialog.Dialog>
 }
