@@ -26,7 +26,7 @@ What the app says:
 What's saved:
 - No two apartments have the same place.
 - Nothing is reported or treated in the future, and no visit is booked for a day that has passed.
-- An apartment that has tenants or a history can't be removed.
+- An apartment that has tenants, a history or a booking can't be removed.
 
 ## Other rules that a user would notice
 - Floors run from 0 to 99 and positions from 1 to 50. An empty position, such as a stairwell, separates the apartments on each side of it.

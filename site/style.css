@@ -37,3 +37,7 @@ fieldset[name=code] { display: contents }
 .blueprint .storey:first-child .slot { box-shadow: none }
 .vacancy { display: grid; place-content: center; border: 1px dashed var(--input); border-radius: 4px; color: var(--muted-foreground); opacity: .6 }
 .vacancy:hover, .vacancy:focus-visible { background: var(--accent); opacity: 1 }
+
+/* Tables */
+.two-lines { display: grid; line-height: 1.3 }
+.two-lines small { color: var(--muted-foreground); font-weight: normal }

@@ -64,6 +64,10 @@ export mutation remove(staff: Staff, edit db: State, seen: Seen<Apartment>) {
   access.check_manager(staff.role)
   id = seen.value.id
   seen.check_unchanged(Apartment { id, details: Details(db.apartment(id)) })
+  if db.is_in_use(id) {
+    fail calls.invalid("An apartment that has tenants, a history or a booking can't be removed.")
+  }
+
   db.apartments.remove(id)
 }
 

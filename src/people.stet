@@ -3,6 +3,7 @@
 //
 // Nothing here sets a password or an address, since whoever can do that can sign in as anyone, and
 // read what's private to them. People choose their own passwords, by a link that's mailed to them.
+import calls { Edit }
 import server/backend { After, Staff, Tx }
 import server/members
 import server/password_reset
@@ -12,7 +13,7 @@ import ./account { UserName }
 import ./account_mail
 import ./roles
 import ./roles { Role }
-import ./state { database, State }
+import ./state { database, Home, State }
 
 // If the role went to whoever joined first, a stranger could take over a new server. If no manager
 // can sign in, a new ADMIN_EMAIL adds another, who can then disable the old ones.
@@ -26,38 +27,54 @@ pub fn add_first_manager() {
   )
 }
 
+pub data Standing { role: Role, apartment_id: Text? }
+
+fn standing_of(db: State, user_id: Str, rank: Int) -> Standing {
+  Standing { role: roles.with_rank(rank), apartment_id: db.homes.get(user_id)?.apartment_id }
+}
+
 pub data Person {
   key id: Text,
   name: Text,
   email: Text,
-  role: Role,
+  standing: Standing,
+  apartment_name: Text,
   is_invited: Bool,
   is_disabled: Bool,
-  may_change: Bool,
+  is_me: Bool,
 }
 
 export query list(staff: Staff) -> List<Person> {
   access.check_manager(staff.role)
+  db = database.state()
   database.members().list().items.map(member => Person {
     id: member.id,
-    name: account.name_of(database.state(), member.id),
+    name: account.name_of(db, member.id),
     email: member.name,
-    role: roles.with_rank(member.role),
+    standing: standing_of(db, member.id, member.role),
+    apartment_name: db.homes.get(member.id).map(home => db.apartment(home.apartment_id).name)
+      else "",
     is_invited: member.invited,
     is_disabled: member.disabled,
-    may_change: member.id != staff.id,
+    is_me: member.id == staff.id,
   })
 }
 
 // Adds a member, and mails them a link. Until they've used it, inviting them again sends a new one.
 // Checking the mail settings needs a port, which a transaction can't use. So this returns `After`,
 // and Invitation's `save` is the transaction.
-export mutation invite(_: Staff, name: UserName, email: Text, role: Role) -> After<Invitation, ()> {
+export mutation invite(
+  _: Staff,
+  name: UserName,
+  email: Text,
+  role: Role,
+  apartment_id: Text? = none,
+) -> After<Invitation, ()> {
   account_mail.check_can_send()
-  After(Invitation { name, email, role })
+  After(Invitation { name, email, role, apartment_id })
 }
 
-data Invitation { name: UserName, email: Text, role: Role }
+data Invitation { name: UserName, email: Text, role: Role, apartment_id: Text? }
 
 Invitation is backend.Change {
   fn save(self, staff: Staff, edit db: State, edit tx: Tx) {
@@ -65,6 +82,7 @@ Invitation is backend.Change {
     member = password_reset.invite(edit tx, @email, members.as_staff(staff), database)
     members.set_role(edit tx, member.id, @role.rank(), members.as_staff(staff), database)
     db.names.put(member.id, @name)
+    move(edit db, member.id, @apartment_id, tx.now)
   }
 }
 
@@ -73,11 +91,34 @@ export mutation withdraw(staff: Staff, edit db: State, edit tx: Tx, id: Text) {
   access.check_manager(staff.role)
   members.withdraw_invitation(edit tx, id, members.as_staff(staff), database)
   db.names.remove(id)
+  db.homes.remove(id)
 }
 
-export mutation set_role(staff: Staff, edit _db: State, edit tx: Tx, id: Text, role: Role) {
+export mutation update(
+  staff: Staff,
+  edit db: State,
+  edit tx: Tx,
+  id: Text,
+  change: Edit<Standing>,
+) -> Standing {
   access.check_manager(staff.role)
-  members.set_role(edit tx, id, role.rank(), members.as_staff(staff), database)
+  member = tx.members.get(id) else fail calls.not_found("That account has been removed.")
+  saved = standing_of(db, id, member.role)
+  standing = change.over(saved)
+  if standing.role != saved.role {
+    members.set_role(edit tx, id, standing.role.rank(), members.as_staff(staff), database)
+  }
+
+  move(edit db, id, standing.apartment_id, tx.now)
+  standing
+}
+
+fn move(edit db: State, user_id: Str, apartment_id: Text?, now: Moment) {
+  id = apartment_id else return db.homes.remove(user_id)
+  _ = db.apartment(id)
+  if db.homes.get(user_id)?.apartment_id != id {
+    db.homes.put(user_id, Home { apartment_id: id, since: now })
+  }
 }
 
 // For someone who has left. They're signed out and can't sign in, and their rows stay.

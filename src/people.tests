@@ -1,39 +1,55 @@
-import test_tabs { open_tab }
+import test_tabs { css, open_tab }
 import server/scenarios { TestClient, anonymous, checkpoint }
-import ./account { mailed_code, signed_in }
+import ./account { joined, mailed_code, signed_in }
 import ./main { play }
 import ./people
 import ./reset
 import ./roles { Role }
+import ./apartments
 
 // Returns someone whom the manager has invited, and their account's id.
-pub fn invited(name: Str, role: Role = :tenant) -> (TestClient, Text) {
+pub fn invited(name: Str, role: Role = :tenant, home: Text? = none) -> (TestClient, Text) {
   (manager, since) = (signed_in("manager"), checkpoint())
-  manager.send(Server.people.invite(name, "{name}@example.com", role))
+  manager.send(Server.people.invite(name, "{name}@example.com", role, home))
   anonymous().send(Server.reset.set_password(mailed_code(name, since), "a-password"))
   (signed_in(name), id_of(manager, name))
 }
 
-fn id_of(staff: TestClient, name: Str) -> Text {
+// Gives someone another apartment, or none.
+pub fn move_to(name: Str, apartment_id: Text?) {
+  manager = signed_in("manager")
+  person = person_named(manager, name)
+  change = Edit.of(person.standing, Standing { ..person.standing, apartment_id })
+  _ = manager.send(Server.people.update(person.id, change))
+}
+
+fn id_of(staff: TestClient, name: Str) -> Text { person_named(staff, name).id }
+
+fn person_named(staff: TestClient, name: Str) -> Person {
   everyone = staff.send(Server.people.list())
-  copy (everyone.first_where(it => it.email == "{name}@example.com") else panic("not listed")).id
+  everyone.first_where(it => it.email == "{name}@example.com") else panic("not listed")
 }
 
 test "a manager invites another, demotes them, and disables them" with scenarios, test_tabs {
   play(() => {
     (office, since) = (signed_in("manager").open_tab("/"), checkpoint())
     office.click("People")
+    office.click("Invite someone")
     office.type("Their name", "ann")
     office.type("Their email", "ann@example.com")
-    office.type("Their role", "manager")
+    office.type("Their role", "Manager")
     office.click("Invite")
     anonymous().send(Server.reset.set_password(mailed_code("ann", since), "a-password"))
 
     ann = signed_in("ann")
     expect ann.send(Server.people.list()).size == 2
-    office.click("Make ann@example.com tenant")
+    office.click("Change ann@example.com")
+    office.click("Apartment and role")
+    office.type("Their role", "Tenant")
+    office.click("Save")
     expect ann.send(Server.people.list()) fails e and e.kind is :forbidden
-    office.click("Disable ann@example.com")
+    office.click("Change ann@example.com")
+    office.click("Disable")
     expect ann.send(Server.people.list()) fails e and e.kind is :signed_out
   })
 }
@@ -58,5 +74,65 @@ test "a manager can disable another, even the first, but not themselves" with sc
     ann.send(Server.people.set_disabled(id_of(ann, "manager"), true))
     expect first.send(Server.people.list()) fails e and e.kind is :signed_out
     expect ann.send(Server.people.set_disabled(ann_id, true)) fails e and e.kind is :forbidden
+  })
+}
+
+test "a manager houses a newcomer, invites a tenant and moves one out" with scenarios, test_tabs {
+  play(() => {
+    (manager, _) = (signed_in("manager"), joined("ann"))
+    _ = manager.send(Server.apartments.add_floors(1, 1, 2))
+    tab = manager.open_tab("/people")
+    expect tab.is_visible("1 tenant has no apartment.")
+    set_apartment(tab, "ann", "102")
+    expect not tab.is_visible("1 tenant has no apartment.")
+
+    tab.click("Invite someone")
+    tab.type("Their name", "bo")
+    tab.type("Their email", "bo@example.com")
+    tab.type("Their apartment", "101")
+    tab.click("Invite")
+    expect tab.texts(css("tbody tr")) == [
+      "ann ann@example.com 102 Tenant Active",
+      "bo bo@example.com 101 Tenant Invited",
+      "Manager manager@example.com Manager Active",
+    ]
+
+    set_apartment(tab, "ann", "")
+    expect tab.texts(css("tbody tr"))[0] == "ann ann@example.com Tenant No apartment"
+  })
+}
+
+fn set_apartment(tab: test_tabs.BrowserTab, name: Str, apartment: Str) {
+  tab.click("Change {name}@example.com")
+  tab.click("Apartment and role")
+  tab.type("Their apartment", apartment)
+  tab.click("Save")
+}
+
+test "an apartment can be removed only once its tenant has left" with scenarios {
+  play(() => {
+    manager = signed_in("manager")
+    _ = manager.send(Server.apartments.add_floors(1, 1, 1))
+    apartment = copy manager.send(Server.apartments.list())[0]
+    _ = invited("ann", home: apartment.id)
+    removal = Server.apartments.remove(calls.Seen.of(apartment))
+    expect manager.send(removal) fails e and e.message.contains("has tenants")
+    move_to("ann", none)
+    manager.send(removal)
+    expect move_to("ann", apartment.id) fails e and e.message == "That apartment has been removed."
+  })
+}
+
+test "a manager can't demote themselves, and a tenant can't move or promote anyone" with scenarios {
+  play(() => {
+    (manager, (ann, ann_id)) = (signed_in("manager"), invited("ann"))
+    (high, low) = (
+      Standing { role: :manager, apartment_id: none },
+      Standing { role: :tenant, apartment_id: none },
+    )
+    expect manager.send(Server.people.update(id_of(manager, "manager"), Edit.of(high, low))) fails e
+      and e.kind is :forbidden
+    expect ann.send(Server.people.update(ann_id, Edit.of(low, high))) fails e
+      and e.kind is :forbidden
   })
 }

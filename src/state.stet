@@ -30,17 +30,31 @@ pub ApartmentIndexes is store.Indexes<Text, Apartment> {
   }
 }
 
+// Where someone lives, and when a manager said so.
+pub data Home { apartment_id: Text, since: Moment }
+
+pub data HomeIndexes { apartment: store.Index<Text> }
+
+pub HomeIndexes is store.Indexes<Text, Home> {
+  fn add_keys(edit self, _user_id: Text, home: Home) { @apartment.add(home.apartment_id) }
+}
+
 pub type State {
   pub building: Building = Building {},
   // By user id. Show these to others, and not email addresses.
   pub names: store.Table<Text, UserName> = store.Table(),
   pub apartments: store.Table<Text, Apartment, store.InMemory, ApartmentIndexes> = store.Table(),
+  pub homes: store.Table<Text, Home, store.InMemory, HomeIndexes> = store.Table(),  // by user id
 }
 
 pub State is store.Tables
 
 pub fn State.apartment(self, id: Str) -> Apartment {
   @apartments.get(id) else fail calls.not_found("That apartment has been removed.")
+}
+
+pub fn State.is_in_use(self, apartment_id: Str) -> Bool {
+  @homes.count_by(it => it.apartment, apartment_id) > 0
 }
 
 pub const database = saved_state.Database<State>.new()
@@ -62,7 +76,7 @@ pub State is saved_state.Stored {
 
   // This runs after every change. If a rule is broken, nothing is saved.
   fn rules(before: State, after: State, edit tx: saved_state.Tx) {
-    State { building, names, apartments } = after
+    State { building, names, apartments, homes } = after
     is_manager = tx.role >= Role.manager.rank()
 
     only_own_name = names.all_changes(before.names, (member_id, _, _) => member_id == tx.user_id)
@@ -71,5 +85,22 @@ pub State is saved_state.Stored {
     same_apartments = apartments.all_changes(before.apartments, (_, _, _) => false)
     same_building = same_apartments and building == before.building
     tx.guard_rule("only a manager can change the building", same_building or is_manager)
+
+    same_homes = homes.all_changes(before.homes, (_, _, _) => false)
+    tx.guard_rule("only a manager says who lives where", same_homes or is_manager)
+  }
+
+  // A release also tests these on the rows that it starts with.
+  fn invariants(before: State, after: State, edit checks: saved_state.Checks) {
+    State { apartments, homes, .. } = after
+    homes_exist =
+      homes.all_new_values(before.homes, home => home.apartment_id, id => apartments.has(id))
+    checks.guard_rule("a home is an apartment in the building", homes_exist)
+
+    only_unused_go = apartments.all_changes(
+      before.apartments,
+      (id, _, kept) => kept is not none or not after.is_in_use(id),
+    )
+    checks.guard_rule("an apartment that's in use isn't removed", only_unused_go)
   }
 }

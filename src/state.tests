@@ -5,13 +5,16 @@ fn apartment_at(position: places.Position) -> Apartment {
   Apartment { name: "10{position}", place: Place { floor: 1, position } }
 }
 
-// The building has the apartments "a" and "b".
+// The building has the apartments "a" and "b", and Ann lives in "a".
 fn sample_state() -> State {
   var sample = State {}
   sample.apartments.insert("a", apartment_at(1))
   sample.apartments.insert("b", apartment_at(2))
+  sample.homes.insert("ann", home_in("a"))
   sample
 }
+
+fn home_in(apartment_id: Str) -> Home { Home { apartment_id, since: Moment.epoch() } }
 
 fn is_allowed(user_id: Str, role: Role, make_edit: fn(edit State)) -> Bool {
   before = sample_state()
@@ -34,4 +37,16 @@ test "only a manager can change the building" {
   expect is_allowed("bo", role, db => db.apartments.put(each("b", "c"), apartment_at(3)))
     == (role is :manager)
   expect is_allowed("bo", role, db => db.apartments.remove("b")) == (role is :manager)
+}
+
+test "only a manager says who lives where" {
+  role = each(Role.all)
+  expect is_allowed("ann", role, db => db.homes.put(each("ann", "bo"), home_in("b")))
+    == (role is :manager)
+  expect is_allowed("bo", role, db => db.homes.remove("ann")) == (role is :manager)
+}
+
+test "nobody is left living in an apartment that doesn't exist" {
+  expect not is_allowed("bo", :manager, db => db.homes.put("ann", home_in("c")))
+  expect not is_allowed("bo", :manager, db => db.apartments.remove("a"))
 }
