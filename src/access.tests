@@ -1,9 +1,12 @@
 import server/access_test { Customer }
-import server/scenarios { anonymous }
+import server/scenarios { TestClient, anonymous }
 import server/two_worlds
 import ./account { joined, signed_in }
+import ../share/places { Place }
+import ./apartments { Apartment, Details }
 import ./main { play }
 import ./people { invited }
+import ./reports
 
 // This fails if a user can see or change what's another's, or use what's only for staff. It finds
 // each export by itself.
@@ -35,10 +38,16 @@ const only_for_managers = "/_calls/people/* /_calls/apartments/* /_calls/buildin
 // This is called for each of two users, on one server. If the test can't make an export work, it
 // prints a line to add here, and a release waits for that.
 fn set_up_users(name: Str) -> Customer {
-  (user, signed_out, manager) = (joined(name), joined("old-{name}"), signed_in("manager"))
+  (signed_out, manager) = (joined("old-{name}"), signed_in("manager"))
+  position = if name == access_test.names[0] { 1 } else { 2 }
+  home = add_apartment(manager, name, 1, position).id
+  spare = add_apartment(manager, "{name}-2", 2, position)
+  manager.send(Server.apartments.remove(calls.Seen.of(spare)))
+  (user, _) = invited(name, home: home)
+  user.send(Server.reports.add(home, :cockroaches, [:kitchen], "Seen by {name}"))
   expect signed_out.post("/_calls/sign_out", "").status() == 204
   ((worker, _), (leaver, leaver_id)) =
-    (invited("worker-{name}", :maintenance), invited("left-{name}", :maintenance))
+    (invited("worker-{name}", :maintenance), invited("left-{name}", home: home))
   Customer {
     people: [user],
     staff: [copy manager, copy worker],  // They may see every user's data.
@@ -46,4 +55,10 @@ fn set_up_users(name: Str) -> Customer {
     refused: [(signed_out, "/_calls/account/me"), (worker, only_for_managers)],
     leavers: [(leaver, manager.new_call(Server.people.set_disabled(leaver_id, true)))],
   }
+}
+
+fn add_apartment(manager: TestClient, name: Str, floor: Int, position: Int) -> Apartment {
+  manager.send(Server.apartments.add(Details { name, place: Place { floor, position } }))
+  listed = manager.send(Server.apartments.list())
+  listed.first_where(it => it.details.name == name) else panic("it has just been added")
 }

@@ -6,8 +6,10 @@ import ./account_mail
 import ./apartments
 import ./building
 import ./people
+import ./reports
 import ./reset
 import ./state { database }
+import ./timeline
 
 // To keep one user from filling the server, add `calls_per_tenant` (`stet doc OVERLOAD`).
 pub fn config() -> http.Config {
@@ -22,7 +24,9 @@ pub fn add(edit router: backend.Router) {
   apartments.add_routes(edit router)
   building.add_routes(edit router)
   people.add_routes(edit router)
+  reports.add_routes(edit router)
   reset.add_routes(edit router)
+  timeline.add_routes(edit router)
   backend.add_sign_out(edit router, database)
   router.background(() => account_mail.send_codes(database))
   router.background(() => account_mail.send_links(database))

@@ -2,6 +2,7 @@
 import calls
 import unicode
 import server/members
+import server/private_rows { Private }
 import server/saved_state
 import server/store
 import ../share/places { Place }
@@ -39,12 +40,31 @@ pub HomeIndexes is store.Indexes<Text, Home> {
   fn add_keys(edit self, _user_id: Text, home: Home) { @apartment.add(home.apartment_id) }
 }
 
+pub type Note = Text where it.char_count() <= 500, "Keep the note to 500 characters."
+pub type Finding = cockroaches | none_found
+pub type Room = kitchen | bathroom | bedroom | living_room | hallway
+
+// `at` is when they saw the cockroaches or checked, which may be before they said so.
+pub data Report {
+  finding: Finding,
+  rooms: List<Room>,
+  note: Note,
+  at: Moment,
+  author_id: Text,
+  entered_at: Moment,
+} where at <= entered_at
+
+// An apartment's id, and an entry's number in that apartment.
+pub type LogKey = (Text, Int)
+
+// The owner of each private row is its apartment.
 pub type State {
   pub building: Building = Building {},
   // By user id. Show these to others, and not email addresses.
   pub names: store.Table<Text, UserName> = store.Table(),
   pub apartments: store.Table<Text, Apartment, store.InMemory, ApartmentIndexes> = store.Table(),
   pub homes: store.Table<Text, Home, store.InMemory, HomeIndexes> = store.Table(),  // by user id
+  pub reports: store.Table<LogKey, Private<Report>> = store.Table(),
 }
 
 pub State is store.Tables
@@ -54,7 +74,7 @@ pub fn State.apartment(self, id: Str) -> Apartment {
 }
 
 pub fn State.is_in_use(self, apartment_id: Str) -> Bool {
-  @homes.count_by(it => it.apartment, apartment_id) > 0
+  @homes.count_by(it => it.apartment, apartment_id) > 0 or @reports.count_under(apartment_id) > 0
 }
 
 pub const database = saved_state.Database<State>.new()
@@ -76,7 +96,8 @@ pub State is saved_state.Stored {
 
   // This runs after every change. If a rule is broken, nothing is saved.
   fn rules(before: State, after: State, edit tx: saved_state.Tx) {
-    State { building, names, apartments, homes } = after
+    State { building, names, apartments, homes, reports } = after
+    is_staff = tx.role >= Role.maintenance.rank()
     is_manager = tx.role >= Role.manager.rank()
 
     only_own_name = names.all_changes(before.names, (member_id, _, _) => member_id == tx.user_id)
@@ -88,14 +109,41 @@ pub State is saved_state.Stored {
 
     same_homes = homes.all_changes(before.homes, (_, _, _) => false)
     tx.guard_rule("only a manager says who lives where", same_homes or is_manager)
+
+    only_own_home = reports.all_changes(
+      before.reports,
+      (key, _, _) => is_staff or before.homes.get(tx.user_id)?.apartment_id == key.0,
+    )
+    tx.guard_rule("a tenant reports only for their own apartment", only_own_home)
+
+    is_signed = reports.all_changes(before.reports, (_, _, added) => {
+      report = opened(added else return true)
+      report.author_id == tx.user_id and report.entered_at == tx.now
+    })
+
+    tx.guard_rule("a report has its real author and time", is_signed)
+
+    only_author_removes = reports.all_changes(before.reports, (_, saved, replacement) => {
+      report = opened(saved else return true)
+      replacement is none and report.author_id == tx.user_id
+    })
+
+    tx.guard_rule(
+      "nobody rewrites a report, and only its author takes it back",
+      only_author_removes,
+    )
   }
 
   // A release also tests these on the rows that it starts with.
   fn invariants(before: State, after: State, edit checks: saved_state.Checks) {
-    State { apartments, homes, .. } = after
+    State { apartments, homes, reports, .. } = after
     homes_exist =
       homes.all_new_values(before.homes, home => home.apartment_id, id => apartments.has(id))
     checks.guard_rule("a home is an apartment in the building", homes_exist)
+
+    reports_are_filed =
+      reports.all_changes(before.reports, (key, _, row) => after.is_filed(key.0, row?.owner))
+    checks.guard_rule("a private row is kept under the apartment that owns it", reports_are_filed)
 
     only_unused_go = apartments.all_changes(
       before.apartments,
@@ -103,4 +151,14 @@ pub State is saved_state.Stored {
     )
     checks.guard_rule("an apartment that's in use isn't removed", only_unused_go)
   }
+}
+
+// `owner` is none for a row that has been removed.
+fn State.is_filed(self, apartment_id: Str, owner: Text?) -> Bool {
+  owner is none or (owner == apartment_id and @apartments.has(apartment_id))
+}
+
+// This is only for the rules, as the claim in main.stet shows.
+fn opened<T: Copy + Owned>(stored: Private<T>) -> T {
+  stored.read(private_rows.read_as(stored.owner)) else panic("its owner can read it")
 }

@@ -5,13 +5,30 @@ fn apartment_at(position: places.Position) -> Apartment {
   Apartment { name: "10{position}", place: Place { floor: 1, position } }
 }
 
-// The building has the apartments "a" and "b", and Ann lives in "a".
+// The building has the apartments "a" and "b", and Ann lives in "a" and has made a report.
 fn sample_state() -> State {
   var sample = State {}
   sample.apartments.insert("a", apartment_at(1))
   sample.apartments.insert("b", apartment_at(2))
   sample.homes.insert("ann", home_in("a"))
+  sample.reports.insert(("a", 1), report_by("ann", "a"))
   sample
+}
+
+fn report_by(
+  author_id: Str,
+  apartment_id: Str,
+  note: Note = "",
+  at: Moment = Moment.epoch(),
+) -> Private<Report> {
+  Private(apartment_id, Report {
+    finding: :cockroaches,
+    rooms: [],
+    note,
+    at,
+    author_id,
+    entered_at: at,
+  })
 }
 
 fn home_in(apartment_id: Str) -> Home { Home { apartment_id, since: Moment.epoch() } }
@@ -49,4 +66,32 @@ test "only a manager says who lives where" {
 test "nobody is left living in an apartment that doesn't exist" {
   expect not is_allowed("bo", :manager, db => db.homes.put("ann", home_in("c")))
   expect not is_allowed("bo", :manager, db => db.apartments.remove("a"))
+}
+
+test "a tenant reports only for their own apartment" {
+  expect is_allowed("ann", :tenant, db => db.reports.put(("a", 2), report_by("ann", "a")))
+  expect not is_allowed("ann", :tenant, db => db.reports.put(("b", 1), report_by("ann", "b")))
+  expect not is_allowed("bo", :tenant, db => db.reports.put(("b", 1), report_by("bo", "b")))
+  expect is_allowed("mo", :maintenance, db => db.reports.put(("b", 1), report_by("mo", "b")))
+}
+
+test "a report has its real author and time" {
+  expect not is_allowed("mo", :manager, db => db.reports.put(("a", 2), report_by("ann", "a")))
+  tomorrows = report_by("ann", "a", at: Moment.epoch() + 24h)
+  expect not is_allowed("ann", :tenant, db => db.reports.put(("a", 2), tomorrows))
+}
+
+test "nobody rewrites a report, and only its author takes it back" {
+  expect is_allowed("ann", :tenant, db => db.reports.remove(("a", 1)))
+  expect not is_allowed("mo", :manager, db => db.reports.remove(("a", 1)))
+  expect not is_allowed("ann", :tenant, db => db.reports.put(("a", 1), report_by("ann", "a", "Oh")))
+}
+
+test "a private row is kept under the apartment that owns it, which stays in the building" {
+  expect not is_allowed("ann", :tenant, db => db.reports.put(("a", 2), report_by("ann", "b")))
+  expect not is_allowed("mo", :manager, db => db.reports.put(("c", 1), report_by("mo", "c")))
+  expect not is_allowed("mo", :manager, db => {
+    db.homes.remove("ann")
+    db.apartments.remove("a")
+  })
 }

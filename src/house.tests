@@ -1,0 +1,45 @@
+// A building for the scenes, whose apartments have their usual names, such as 203.
+import server/scenarios { TestClient }
+import ./account { signed_in }
+import ./apartments
+import ./people { invited }
+import ./reports
+import ./timeline { Timeline }
+
+pub data House { manager: TestClient, ids: Map<Text, Text> }
+
+pub fn House.new(floors: Int, width: Int) -> House {
+  manager = signed_in("manager")
+  _ = manager.send(Server.apartments.add_floors(1, floors, width))
+  listed = manager.send(Server.apartments.list())
+  House { manager, ids: Map.of(listed, it => (Text(it.details.name), copy it.id)) }
+}
+
+pub fn House.id(self, apartment: Str) -> Text {
+  @ids.get(apartment) else panic("no such apartment")
+}
+
+pub fn House.tenant(self, name: Str, apartment: Str) -> TestClient {
+  invited(name, home: @id(apartment)).0
+}
+
+pub fn House.worker(self, name: Str) -> TestClient { invited(name, :maintenance).0 }
+
+pub fn House.timeline(self, apartment: Str) -> Timeline {
+  @manager.send(Server.timeline.of(@id(apartment)))
+}
+
+// The manager enters these, as after a phone call.
+pub fn House.sight(self, apartment: Str, days_ago: Int = 0) {
+  @manager.send(Server.reports.add(@id(apartment), :cockroaches, [], "", time_for(days_ago)))
+}
+
+pub fn House.find_none(self, apartment: Str, days_ago: Int = 0) {
+  @manager.send(Server.reports.add(@id(apartment), :none_found, [], "", time_for(days_ago)))
+}
+
+pub fn now() -> Moment { Moment.from_ms(scenarios.checkpoint().at) }
+
+fn time_for(days_ago: Int) -> Moment? {
+  if days_ago == 0 { none } else { now() - 24h * days_ago }
+}

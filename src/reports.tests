@@ -1,0 +1,114 @@
+import tasks
+import server/scenarios { TestClient, anonymous, kill, start, wait }
+import ./account { joined }
+import ./house { House }
+import ./main { play }
+import ./people { move_to }
+import ./timeline { Entry, Words }
+
+with scenarios
+
+fn entries(tenant: TestClient) -> List<Entry> {
+  tenant.send(Server.timeline.mine())?.entries else []
+}
+
+test "a tenant can't see or report for another apartment, and a stranger can't for any" {
+  play(() => {
+    house = House(1, 2)
+    (ann, stranger) = (house.tenant("ann", "101"), joined("mal"))
+    for caller in [ann, copy stranger] {
+      for id in [house.id("102"), "no-such-id"] {
+        expect caller.send(Server.timeline.of(id)) fails e
+          and e.message == "You can only see and report for your own apartment."
+        expect caller.send(Server.reports.add(id, :cockroaches)) fails e and e.kind is :not_found
+      }
+    }
+
+    expect stranger.send(Server.timeline.mine()) is none
+    expect anonymous().send(Server.timeline.of(house.id("101"))) fails e and e.kind is :signed_out
+  })
+}
+
+test "a report can't be dated in the future, or over a year ago" {
+  play(() => {
+    house = House(1, 1)
+    expect house.sight("101", days_ago: -1) fails e and e.message == "That time hasn't come yet."
+    expect house.sight("101", days_ago: 366) fails e and e.message.contains("over a year ago")
+    house.sight("101", days_ago: 364)
+    expect house.timeline("101").condition is :unknown
+  })
+}
+
+test "only its author can take a report back, and only for a day" {
+  play(() => {
+    house = House(1, 1)
+    (ann, bo) = (house.tenant("ann", "101"), house.tenant("bo", "101"))
+    ann.send(Server.reports.add(house.id("101"), :cockroaches))
+    taking_back = Server.reports.take_back(Seen.of(entries(ann)[0].stamp))
+    expect entries(ann)[0].may_remove and not entries(bo)[0].may_remove
+    for other in [bo, copy house.manager] {
+      expect other.send(taking_back) fails e and e.message.contains("Only the person who made")
+    }
+
+    wait(25h)
+    expect not entries(ann)[0].may_remove
+    expect ann.send(taking_back) fails e and e.message.contains("for 24 hours")
+  })
+}
+
+test "a screen that's out of date can't take back a newer report with the same number" {
+  play(() => {
+    house = House(1, 1)
+    ann = house.tenant("ann", "101")
+    ann.send(Server.reports.add(house.id("101"), :none_found))
+    taking_back = Server.reports.take_back(Seen.of(entries(ann)[0].stamp))
+    ann.send(taking_back)
+    wait(1m)
+    ann.send(Server.reports.add(house.id("101"), :cockroaches))
+    expect ann.send(taking_back) fails e and e.code == "changed_elsewhere"
+  })
+}
+
+test "the history stays with the apartment, without the last tenant's name and notes" {
+  play(() => {
+    house = House(1, 2)
+    ann = house.tenant("ann", "101")
+    ann.send(Server.reports.add(house.id("101"), :cockroaches, [:kitchen], "By my insulin"))
+    wait(1h)
+    move_to("ann", house.id("102"))
+    bo = house.tenant("bo", "101")
+
+    expect entries(ann).is_empty()
+    expect ann.send(Server.reports.add(house.id("101"), :none_found)) fails e
+      and e.kind is :not_found
+    expect entries(bo).map(entry => (entry.kind, entry.words is none)) == [(:sighting, true)]
+    expect house.timeline("101").entries[0].words == Words { author: "ann", note: "By my insulin" }
+  })
+}
+
+test "roommates who report at the same moment are all heard" {
+  play(() => {
+    simulate(only: [], () => {
+      house = House(1, 1)
+      roommates = ["ann", "bo", "cy"].map(name => house.tenant(name, "101"))
+      report = Server.reports.add(house.id("101"), :cockroaches)
+      _ = tasks.map_index(3, i => roommates[i].post_call(report))
+      authors = entries(roommates[0]).filter_map(entry => entry.words?.author)
+      expect authors.sorted() == ["ann", "bo", "cy"]
+    })
+  })
+}
+
+test "a report is saved once, even if the server crashes or its disk fails" {
+  play(() => {
+    house = House(1, 1)
+    ann = house.tenant("ann", "101")
+    same_call = ann.with_header("idempotency-key", "first-report")
+    report = Server.reports.add(house.id("101"), :cockroaches)
+    _ = simulate(() => same_call.post_call(report))
+    same_call.send(report)
+    kill()
+    start([])
+    expect entries(ann).size == 1
+  })
+}

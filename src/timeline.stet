@@ -1,0 +1,79 @@
+// One apartment's condition and history, for its tenants and for staff.
+import server/backend { Now, User }
+import ./access
+import ./account
+import ./condition { Condition }
+import ./logs { Log }
+import ./state { Report, State }
+
+// Says which entry is meant. A number can be used again once its entry has been removed, so the
+// time is compared too.
+pub data Stamp { apartment_id: Text, number: Int, entered_at: Moment }
+
+pub type Kind = sighting | check
+
+// Who wrote an entry, and what they added.
+pub data Words { author: Text, note: Text }
+
+// `words` is none for an entry from before the tenant moved in.
+pub data Entry {
+  stamp: Stamp,
+  kind: Kind,
+  at: Moment,
+  rooms: List<state.Room> = [],
+  words: Words?,
+  may_remove: Bool,
+}
+
+// The entries are newest first.
+pub data Timeline {
+  apartment_id: Text,
+  name: Text,
+  building: Text,
+  condition: Condition,
+  entries: List<Entry>,
+}
+
+// This is none for someone who hasn't been given an apartment.
+export query mine(user: User, db: State, now: Now) -> Timeline? {
+  home = try db.homes.get(user.id)
+  timeline_for(user, db, now, home.apartment_id)
+}
+
+export query of(user: User, db: State, now: Now, apartment_id: Text) -> Timeline {
+  timeline_for(user, db, now, apartment_id)
+}
+
+fn timeline_for(user: User, db: State, now: Moment, apartment_id: Str) -> Timeline {
+  log = Log(db, access.reader(db, user, apartment_id))
+  var entries = List<Entry>()
+  for number, report in log.reports {
+    stamp = Stamp { apartment_id, number, entered_at: report.entered_at }
+    entries.push(report_entry(user, db, now, stamp, report))
+  }
+
+  entries.sort_by(entry => entry.at)
+  Timeline {
+    apartment_id,
+    name: db.apartment(apartment_id).name,
+    building: db.building.name,
+    condition: log.history().condition(now),
+    entries: entries.reversed(),
+  }
+}
+
+fn report_entry(user: User, db: State, now: Moment, stamp: Stamp, report: Report) -> Entry {
+  Entry {
+    stamp,
+    kind: if report.finding is :cockroaches { :sighting } else { :check },
+    at: report.at,
+    rooms: report.rooms,
+    words: words_for(user, db, stamp, report.author_id, report.note),
+    may_remove: access.take_back_refusal(user, report, now) is none,
+  }
+}
+
+fn words_for(user: User, db: State, stamp: Stamp, author_id: Str, note: Str) -> Words? {
+  if not access.may_read_words(db, user, author_id, stamp.entered_at) { return none }
+  Words { author: account.name_of(db, author_id), note }
+}
