@@ -41,3 +41,39 @@ fieldset[name=code] { display: contents }
 /* Tables */
 .two-lines { display: grid; line-height: 1.3 }
 .two-lines small { color: var(--muted-foreground); font-weight: normal }
+
+/* Each condition has a color. Only a check gets green, and what's unknown is hatched. */
+.is-sighted { --tone: light-dark(#b3261e, #ff9c92); --tint: light-dark(#fde9e6, #45201c) }
+.is-treated { --tone: light-dark(#54419f, #c3b5ff); --tint: light-dark(#eeeafc, #2e2750) }
+.is-none_found { --tone: light-dark(#19683c, #86dba7); --tint: light-dark(#e3f5e8, #173524) }
+.is-unknown {
+  --tone: light-dark(#5f5a54, #b9b2a9);
+  --tint: repeating-linear-gradient(135deg, light-dark(#fbfaf8, #211f1c) 0 6px, light-dark(#efece7, #2b2825) 6px 8px);
+}
+.emblem { display: grid; flex: none; place-content: center; width: 2.25rem; height: 2.25rem; border: 1px solid var(--tone); border-radius: 50%; background: var(--tint); color: var(--tone) }
+
+/* One apartment */
+.with-aside { display: grid; grid-template-columns: minmax(0, 1fr) 21rem; gap: 2rem; align-items: start }
+.with-aside section { display: grid; gap: .75rem; margin-top: 1rem }
+.condition { display: flex; gap: 1rem; align-items: center; padding: 1.25rem; border: 1px solid color-mix(in srgb, var(--tone) 35%, transparent); border-radius: var(--radius); background: var(--tint) }
+.condition h2 { color: var(--tone); font-size: 1.25rem }
+.condition .emblem { width: 3.25rem; height: 3.25rem; background: var(--card); font-size: 1.4rem }
+.report-buttons { display: grid; grid-template-columns: repeat(auto-fit, minmax(14rem, 1fr)); gap: .75rem }
+.report-buttons button { height: auto; padding: 1rem; font-size: 1.05rem }
+.report-buttons svg { color: var(--tone) }
+.choices { display: flex; flex-flow: row wrap; gap: .5rem }
+.choices label { padding: .45rem .75rem; border: 1px solid var(--input); border-radius: var(--radius); cursor: pointer }
+.choices label:has(:checked) { border-color: var(--primary); background: var(--accent) }
+.timeline { margin: 0; padding: 0; list-style: none }
+.timeline li { position: relative; display: flex; gap: .75rem; align-items: start; margin: 0; padding-bottom: 1.25rem }
+.timeline li:not(:last-child)::before { content: ""; position: absolute; inset: 2.25rem auto 0 1.1rem; border-left: 1px solid var(--border) }
+.timeline li > div { flex: 1; min-width: 0 }
+.timeline small { display: block; color: var(--muted-foreground) }
+.timeline p { margin-top: .25rem; overflow-wrap: anywhere; white-space: pre-line }
+.advice { --gap: .5rem; font-size: .925rem }
+.advice h2 { font-size: 1rem }
+.advice ul { display: grid; gap: .35rem; margin: 0; padding-inline-start: 1.1rem }
+
+@media (max-width: 60rem) {
+  .with-aside { grid-template-columns: minmax(0, 1fr) }
+}

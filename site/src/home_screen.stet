@@ -1,9 +1,57 @@
-// The first screen.
-import ../../src/account
+// A tenant's screen: their own apartment, and nothing about anyone else's.
+import icons { Icon }
+import ../../src/timeline { Timeline }
 import ./frame { Shell }
+import ./timeline_views { ConditionCard, History, ReportButtons }
 
 view HomeScreen() at "/" in Shell {
-  live me = await Server.account.me()
+  live home = await Server.timeline.mine()
 
-  <h1>"Hello, {@me.name}"</h1>
+  if @home is some(shown) {
+    <Home shown={shown} key={shown.apartment_id}/>
+  } else {
+    <div class="empty">
+      <Icon name={icons.key_round}/>
+      <h1>"You don't have an apartment here yet"</h1>
+      <p>
+        "Ask the building's manager to say which one is yours. It will then appear on this page."
+      </p>
+    </div>
+  }
+}
+
+view Home(shown: Timeline) {
+  <title>"Apartment {shown.name}"</title>
+  <header>
+    <hgroup><h1>"Apartment {shown.name}"</h1><p>{shown.building}</p></hgroup>
+  </header>
+  <div class="with-aside">
+    <div class="stack">
+      <ConditionCard known={shown.condition}/>
+      <ReportButtons
+        shown={shown}
+        sighting_label="I saw cockroaches"
+        check_label="I checked and found none"
+      />
+      <History entries={shown.entries}/>
+    </div>
+    <aside class="stack">
+      <div class="card stack advice">
+        <h2>"How to check"</h2>
+        <ul>
+          <li>"Take a flashlight, an hour or so after dark."</li>
+          <li>
+            "Look under the sinks, behind the fridge and the stove, and where pipes enter the wall."
+          </li>
+          <li>"Look for specks like black pepper, and small brown egg cases."</li>
+        </ul>
+      </div>
+      <div class="card stack advice">
+        <h2>"Who sees your reports"</h2>
+        <p>
+          "Building staff do, and those who live with you. Your neighbors don't. Later tenants see the history, without your name or notes."
+        </p>
+      </div>
+    </aside>
+  </div>
 }

@@ -1,0 +1,112 @@
+// One apartment's condition and history, as its tenants and staff both see them.
+import calls { Seen }
+import icons { Icon }
+import locale
+import widgets/dialog
+import ../../src/condition { Condition }
+import ../../src/reports { Finding }
+import ../../src/timeline { Entry, Kind, Timeline }
+import ./report_form { ReportForm }
+import ./wording { Status, StatusIcon, room_title, short_date, status_of }
+
+pub view ConditionCard(known: Condition) {
+  live status = status_of(known)
+
+  <div class="condition is-{@status.name}">
+    <span class="emblem"><StatusIcon status={@status}/></span>
+    <div>
+      <h2>{@status.title}</h2>
+      <p>
+        match known {
+          :sighted(
+            at
+          ) => "Last seen on {short_date(at)}. This counts for thirty days, or until the apartment is treated."
+          :treated(
+            at
+          ) => "Treated on {short_date(at)}. Only a new check can tell whether that worked."
+          :none_found(
+            at
+          ) => "None were found on {short_date(at)}. It helps to check again every few weeks."
+          :unknown => "There's no report from the last thirty days. That doesn't mean there are no cockroaches."
+        }
+      </p>
+    </div>
+  </div>
+}
+
+pub view ReportButtons(shown: Timeline, sighting_label: Str, check_label: Str) {
+  var reporting: Finding? = none
+
+  <div class="report-buttons">
+    <button class="is-sighted" on.click={@reporting = :cockroaches}>
+      <Icon name={icons.bug}/>
+      {sighting_label}
+    </button>
+    <button class="is-none_found" on.click={@reporting = :none_found}>
+      <Icon name={icons.search_check}/>
+      {check_label}
+    </button>
+  </div>
+  if @reporting is some(finding) {
+    <ReportForm
+      apartment_id={shown.apartment_id}
+      name={shown.name}
+      finding={finding}
+      on.close={@reporting = none}
+    />
+  }
+}
+
+pub view History(entries: [Entry]) {
+  <section>
+    <h2>"History"</h2>
+    if entries.is_empty() {
+      <p class="empty">"Nothing has been reported or treated here yet."</p>
+    }
+    <ol class="timeline" tabindex="-1">
+      for entry in entries key (entry.kind, entry.stamp) { <EntryRow entry={entry}/> }
+    </ol>
+  </section>
+}
+
+table status_for(kind: Kind) -> Status {
+  :sighting => :sighted
+  :check    => :none_found
+}
+
+view EntryRow(entry: Entry) {
+  live status = status_for(entry.kind)
+  live time = locale.date_time(entry.at)
+
+  fn take_back() {
+    seen = Seen.of(entry.stamp)
+    if await dialog.confirm(
+      "Take back this report?",
+      accept: "Take it back",
+      is_destructive: true,
+    ) {
+      await Server.reports.take_back(seen)
+    }
+  }
+
+  <li class="is-{@status.name}">
+    <span class="emblem"><StatusIcon status={@status}/></span>
+    <div>
+      <b>{@status.title}</b>
+      if not entry.rooms.is_empty() {
+        " · {entry.rooms.map(room => Text(room_title(room))).join(", ")}"
+      }
+      <small>"{@time} · {entry.words?.author else "Before you moved in"}"</small>
+      if entry.words is some(words) and not words.note.is_blank() { <p>{words.note}</p> }
+    </div>
+    if entry.may_remove {
+      <button
+        class="ghost small"
+        aria-label="Take back the report of {@time}"
+        on.click={await take_back()}
+      >
+        "Take back"
+      </button>
+    }
+  </li>
+}

@@ -1,0 +1,46 @@
+// The words and icons for conditions and rooms, so that every screen says the same thing.
+import icons { Icon }
+import locale
+import ../../src/condition { Condition }
+import ../../src/reports { Room }
+
+// A Condition without its time.
+pub table Status | title: Str                   | brief: Str {
+  sighted        | "Cockroaches seen"           | "Seen"
+  treated        | "Treated, not checked since" | "Treated"
+  none_found     | "Checked, none found"        | "None found"
+  unknown        | "No recent report"           | "No report"
+}
+
+pub table status_of(known: Condition) -> Status {
+  :sighted(_)    => :sighted
+  :treated(_)    => :treated
+  :none_found(_) => :none_found
+  :unknown       => :unknown
+}
+
+pub fn time_of(known: Condition) -> Moment? {
+  match known {
+    :sighted(at) | :treated(at) | :none_found(at) => at
+    :unknown => none
+  }
+}
+
+pub view StatusIcon(status: Status) {
+  match status {
+    :sighted => <Icon name={icons.bug}/>
+    :treated => <Icon name={icons.spray_can}/>
+    :none_found => <Icon name={icons.search_check}/>
+    :unknown => <Icon name={icons.circle_dashed}/>
+  }
+}
+
+pub table room_title(room: Room) -> Str {
+  :kitchen     => "Kitchen"
+  :bathroom    => "Bathroom"
+  :bedroom     => "Bedroom"
+  :living_room => "Living room"
+  :hallway     => "Hallway"
+}
+
+pub fn short_date(at: Moment) -> Text { locale.moment_date(at, :month_and_day) }
