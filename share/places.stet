@@ -16,6 +16,20 @@ pub fn Place.adjoins(self, other: Place) -> Bool {
   shares_wall or is_stacked
 }
 
+pub table Side | title: Str {
+  above        | "Above"
+  below        | "Below"
+  left         | "Left"
+  right        | "Right"
+}
+
+// Which side of this place a neighbor is on.
+pub fn Place.side_of(self, neighbor: Place) -> Side {
+  if neighbor.floor > @floor { return :above }
+  if neighbor.floor < @floor { return :below }
+  if neighbor.position < @position { :left } else { :right }
+}
+
 // The name that's suggested for an apartment here, such as 304.
 pub fn Place.usual_name(self) -> Text { "{@floor}{@position.zero_pad(2)}" }
 

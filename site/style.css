@@ -77,3 +77,37 @@ fieldset[name=code] { display: contents }
 @media (max-width: 60rem) {
   .with-aside { grid-template-columns: minmax(0, 1fr) }
 }
+
+/* Conditions and visits on the drawing */
+:root { --visit: light-dark(#b86400, #f5b84a); --visit-tint: light-dark(#ffd98c, #6b4a10) }
+.unit { position: relative }
+.unit[class*=is-] { border-color: color-mix(in srgb, var(--tone) 40%, transparent); background: var(--tint) }
+.unit b { max-width: 100%; overflow: hidden; text-overflow: ellipsis; white-space: nowrap }
+.unit small { display: flex; gap: .2rem; align-items: center; color: var(--tone); font-size: .7rem; white-space: nowrap }
+.unit.is-sighted, .swatch.is-sighted { background: #b3261e; color: white }
+.unit.is-sighted small { color: inherit }
+a.unit:hover, button.unit:hover { box-shadow: 0 0 0 2px var(--foreground) }
+.outline { position: absolute; inset: 0; border: 0 solid var(--visit); background: var(--visit-tint) }
+.outline.top { border-top-width: 3px }
+.outline.right { border-right-width: 3px }
+.outline.bottom { border-bottom-width: 3px }
+.outline.left { border-left-width: 3px }
+.visit-number { display: grid; flex: none; place-content: center; min-width: 1.5rem; height: 1.5rem; border-radius: 1rem; background: light-dark(#8f4d00, #f5b84a); color: light-dark(white, black); font-size: .8rem; font-weight: 700 }
+.slot .visit-number { position: absolute; z-index: 2; top: -6px; left: -6px; pointer-events: none }
+.legend { display: flex; flex-wrap: wrap; gap: .35rem 1.1rem; justify-content: center; margin: 0; padding: 0; color: var(--muted-foreground); font-size: .85rem; list-style: none }
+.legend li { display: flex; gap: .4rem; align-items: center; margin: 0 }
+.swatch { width: 1rem; height: 1rem; border: 1px solid var(--tone); border-radius: 3px; background: var(--tint) }
+.swatch.of-visit { border: 2px solid var(--visit); background: var(--visit-tint) }
+.badge[class*=is-] { background: var(--tint); color: var(--tone) }
+
+/* Visits */
+.visit { --gap: .75rem }
+.members { display: grid; grid-template-columns: auto 1fr; gap: .5rem .75rem; align-items: baseline; margin: 0 }
+.members dt { color: var(--muted-foreground); font-size: .85rem }
+.members dd, .neighbors dd { margin: 0 }
+.names { display: flex; flex-wrap: wrap; gap: .25rem; margin: 0; padding: 0; list-style: none }
+.names li { margin: 0 }
+.names a { display: block; padding: .1rem .45rem; border-radius: 4px; background: var(--tint, var(--muted)); color: var(--tone, inherit); font-size: .9rem; font-weight: 600; text-decoration: none }
+.neighbors { display: grid; gap: .6rem; margin: 0 }
+.neighbors > div { display: grid; grid-template-columns: 3.25rem 1fr auto; align-items: center }
+.neighbors dt { color: var(--muted-foreground) }

@@ -1,7 +1,7 @@
 // Who may see and do what. Queries and mutations ask these functions, and don't test the user
 // themselves.
 import calls
-import server/backend { User }
+import server/backend { Staff, User }
 import server/private_rows { Reader }
 import ./roles { Role }
 import ./state { Report, State }
@@ -25,6 +25,11 @@ pub fn reader(db: State, user: User, apartment_id: Str) -> Reader {
   }
 
   _ = db.apartment(apartment_id)
+  private_rows.read_as(apartment_id)
+}
+
+// Staff may read every apartment. Only the server can make a `Staff`, for a caller of that rank.
+pub fn staff_reader(_staff: Staff, apartment_id: Str) -> Reader {
   private_rows.read_as(apartment_id)
 }
 

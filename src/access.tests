@@ -33,6 +33,7 @@ test "only a manager can tell what a tenant's email address is" with scenarios {
   })
 }
 
+const only_for_staff = "/_calls/survey/*"
 const only_for_managers = "/_calls/people/* /_calls/apartments/* /_calls/building/*"
 
 // This is called for each of two users, on one server. If the test can't make an export work, it
@@ -51,7 +52,7 @@ fn set_up_users(name: Str) -> Customer {
   Customer {
     people: [user],
     staff: [copy manager, copy worker],  // They may see every user's data.
-    staff_only: [only_for_managers],
+    staff_only: [only_for_managers, only_for_staff],
     refused: [(signed_out, "/_calls/account/me"), (worker, only_for_managers)],
     leavers: [(leaver, manager.new_call(Server.people.set_disabled(leaver_id, true)))],
   }

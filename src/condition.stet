@@ -42,10 +42,10 @@ pub fn History.condition(self, now: Moment) -> Condition {
   if treated is some(done) and is_recent(done, now) { :treated(done) } else { :unknown }
 }
 
-// How many sightings make the apartment affected.
-pub fn History.open_sightings(self, now: Moment) -> Int {
+// The sightings that make the apartment affected.
+pub fn History.open_sightings(self, now: Moment) -> List<Moment> {
   treated = @treatments.max()
-  @sightings.count(seen => still_counts(seen, treated, now))
+  @sightings.filter(seen => still_counts(seen, treated, now))
 }
 
 pub fn is_recent(at: Moment, now: Moment) -> Bool { now - at <= thirty_days }

@@ -22,7 +22,7 @@ test "only sightings after the latest treatment count, in whatever order they we
   }
 
   expect history.condition(now) == :sighted(days_ago(1))
-  expect history.open_sightings(now) == 2
+  expect history.open_sightings(now) == [days_ago(3), days_ago(1)]
 }
 
 test "a treatment ends a sighting, but only a later check says that none were found" {

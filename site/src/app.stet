@@ -3,6 +3,8 @@ import calls { CallError }
 import site
 import ./frame { Frame, Narrow }
 import ./account_screen
+import ./apartment_screen
+import ./building_screen
 import ./home_screen
 import ./layout_screen
 import ./people_screen

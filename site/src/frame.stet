@@ -32,10 +32,15 @@ pub view Shell(children: view()) in Frame {
   <div class="shell">
     <header>
       <Brand/>
-      if @me.role is :manager {
+      if @me.role is not :tenant {
         <nav aria-label="Main">
-          <NavLink to="/layout" section="layout"><Icon name={icons.ruler}/>"Layout"</NavLink>
-          <NavLink to="/people" section="people"><Icon name={icons.users}/>"People"</NavLink>
+          <NavLink to="/building" section="building">
+            <Icon name={icons.building}/>"Building"
+          </NavLink>
+          if @me.role is :manager {
+            <NavLink to="/layout" section="layout"><Icon name={icons.ruler}/>"Layout"</NavLink>
+            <NavLink to="/people" section="people"><Icon name={icons.users}/>"People"</NavLink>
+          }
         </nav>
       }
       <div class="row end">
@@ -61,7 +66,7 @@ pub view Narrow(children: view()) {
 }
 
 view Brand() {
-  <a class="brand" href="/"><Icon name={icons.building}/>"Treat Together"</a>
+  <a class="brand" href="/"><Icon name={icons.bug_off}/>"Treat Together"</a>
 }
 
 view NavLink(to: Href, section: Str, children: view()) {

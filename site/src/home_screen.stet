@@ -1,12 +1,22 @@
 // A tenant's screen: their own apartment, and nothing about anyone else's.
 import icons { Icon }
+import router
+import ../../src/account
 import ../../src/timeline { Timeline }
 import ./frame { Shell }
 import ./timeline_views { ConditionCard, History, ReportButtons }
 
 view HomeScreen() at "/" in Shell {
   live home = await Server.timeline.mine()
+  live me = await Server.account.me()
 
+  task send_staff_on {
+    run while @me.role is not :tenant
+
+    router.replace("/building")
+  }
+
+  if @me.role is not :tenant { return }
   if @home is some(shown) {
     <Home shown={shown} key={shown.apartment_id}/>
   } else {

@@ -35,6 +35,15 @@ pub view StatusIcon(status: Status) {
   }
 }
 
+pub view StatusBadge(known: Condition) {
+  live status = status_of(known)
+
+  <span class="badge is-{@status.name}">
+    {@status.brief}
+    if time_of(known) is some(at) { " {short_date(at)}" }
+  </span>
+}
+
 pub table room_title(room: Room) -> Str {
   :kitchen     => "Kitchen"
   :bathroom    => "Bathroom"

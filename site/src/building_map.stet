@@ -1,0 +1,84 @@
+// The building from the side, with each apartment's condition and an outline around each visit.
+import ../../share/places { Place }
+import ../../src/survey { Surveyed }
+import ./facade { Facade }
+import ./wording { Status, StatusIcon, status_of }
+
+// `tile` draws an apartment, as a link or a button with a TileFace in it.
+pub view BuildingMap(apartments: [Surveyed], tile: view(Surveyed)) {
+  live by_place = Map.of(apartments, apartment => (apartment.place, copy apartment))
+  live visit_at =
+    Map.of(apartments, it => ((Int(it.place.floor), Int(it.place.position)), it.visit else 0))
+  live tagged = tagged_apartments(apartments)
+
+  <Facade places={@by_place.keys()} label="The building from the side">
+    view slot(place) {
+      apartment = @by_place.get(place) else return
+      if apartment.visit is some(number) {
+        <Outline place={place} number={number} visit_at={@visit_at}/>
+        if @tagged.get(number) == apartment.id {
+          <span class="visit-number" aria-hidden="true">"{number}"</span>
+        }
+      }
+      tile(apartment)
+    }
+  </Facade>
+}
+
+// Each visit's number is drawn on the first apartment of its top floor.
+fn tagged_apartments(apartments: [Surveyed]) -> Map<Int, Text> {
+  var tagged = Map<Int, Text>()
+  for apartment in apartments.sorted_by(it => (it.place.floor, -it.place.position)) {
+    if apartment.visit is some(number) { tagged[number] = apartment.id }
+  }
+
+  tagged
+}
+
+// The part of a visit's outline that's at one place, on the sides where the visit ends.
+view Outline(place: Place, number: Int, visit_at: Map<(Int, Int), Int>) {
+  (floor, position) = (Int(place.floor), Int(place.position))
+
+  <span
+    class="outline"
+    class.top={visit_at.get((floor + 1, position)) != number}
+    class.right={visit_at.get((floor, position + 1)) != number}
+    class.bottom={visit_at.get((floor - 1, position)) != number}
+    class.left={visit_at.get((floor, position - 1)) != number}
+  ></span>
+}
+
+pub view TileLink(apartment: Surveyed) {
+  <a
+    class="unit is-{status_of(apartment.condition).name}"
+    href="/apartments/{apartment.id}"
+    aria-label={tile_label(apartment)}
+  >
+    <TileFace apartment={apartment}/>
+  </a>
+}
+
+pub view TileFace(apartment: Surveyed) {
+  live status = status_of(apartment.condition)
+  live sightings = apartment.open_sightings.size
+
+  <b>{apartment.name}</b>
+  <small>
+    if @status is not :unknown { <StatusIcon status={@status}/> }
+    if @sightings > 1 { "Seen ×{@sightings}" } else { {@status.brief} }
+  </small>
+}
+
+pub fn tile_label(apartment: Surveyed) -> Text {
+  label = "{apartment.name}: {status_of(apartment.condition).title}"
+  if apartment.visit is some(number) { "{label}, in visit {number}" } else { label }
+}
+
+pub view Legend() {
+  <ul class="legend" aria-label="Legend">
+    for status in Status.all key status {
+      <li><span class="swatch is-{status.name}"></span>{status.title}</li>
+    }
+    <li><span class="swatch of-visit"></span>"Treat on the same day"</li>
+  </ul>
+}

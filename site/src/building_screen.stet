@@ -1,0 +1,71 @@
+// The staff's first screen: the building, and the visits that it needs.
+import icons { Icon }
+import ../../src/account
+import ../../src/survey { Survey }
+import ./building_map { BuildingMap, Legend, TileLink }
+import ./frame { Shell }
+import ./visit_cards { VisitCard }
+import ./wording { Status, status_of }
+
+view BuildingScreen() at "/building" in Shell {
+  live current = await Server.survey.current()
+  live me = await Server.account.me()
+
+  <title>{@current.building}</title>
+  <header>
+    <hgroup>
+      <h1>{@current.building}</h1>
+      <p>"Sightings from the last thirty days, since each apartment's latest treatment."</p>
+    </hgroup>
+  </header>
+  if @current.apartments.is_empty() {
+    <div class="empty">
+      <Icon name={icons.building}/>
+      <h2>"There are no apartments yet"</h2>
+      if @me.role is :manager {
+        <a class="button primary" href="/layout">"Enter the apartments"</a>
+      } else {
+        <p>"The building will appear here once a manager has entered them."</p>
+      }
+    </div>
+  } else {
+    <Figures current={@current}/>
+    <div class="with-aside">
+      <div class="stack">
+        <BuildingMap apartments={@current.apartments}>
+          view tile(apartment) { <TileLink apartment={apartment}/> }
+        </BuildingMap>
+        <Legend/>
+      </div>
+      <aside class="stack"><Visits current={@current}/></aside>
+    </div>
+  }
+}
+
+fn count_with(current: Survey, status: Status) -> Int {
+  current.apartments.count(apartment => status_of(apartment.condition) == status)
+}
+
+view Figures(current: Survey) {
+  <dl class="stats">
+    <div>
+      <dt>"Apartments to treat"</dt>
+      <dd>"{current.apartments.count(it => it.visit is not none)}"</dd>
+    </div>
+    for status in Status.all key status {
+      <div><dt>{status.title}</dt><dd>"{count_with(current, status)}"</dd></div>
+    }
+  </dl>
+}
+
+view Visits(current: Survey) {
+  <h2>"Treat these together"</h2>
+  if current.visits.is_empty() {
+    <p class="empty">
+      "No sighting calls for a visit. That doesn't mean that the building is free of cockroaches."
+    </p>
+  }
+  for visit in current.visits {
+    <VisitCard visit={visit} members={current.apartments.filter(it => it.visit == visit.number)}/>
+  }
+}

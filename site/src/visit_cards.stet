@@ -1,0 +1,36 @@
+// A proposed visit in brief.
+import ../../src/survey { Surveyed, Visit }
+import ./wording { short_date }
+
+pub fn is_affected(apartment: Surveyed) -> Bool { apartment.condition is :sighted(_) }
+
+pub view VisitCard(visit: Visit, members: [Surveyed]) {
+  live ring = members.filter(apartment => not is_affected(apartment))
+
+  <article class="card stack visit" aria-label="Visit {visit.number}">
+    <div class="row">
+      <span class="visit-number" aria-hidden="true">"{visit.number}"</span>
+      <h3>{members.size.with_noun("apartment", "apartments")}</h3>
+      <small class="muted end">"First seen {short_date(visit.first_seen)}"</small>
+    </div>
+    <dl class="members">
+      <dt>"Seen in"</dt>
+      <dd><Names apartments={members.filter(is_affected)} class="is-sighted"/></dd>
+      if not @ring.is_empty() {
+        <dt>"Next door"</dt>
+        <dd><Names apartments={@ring}/></dd>
+      }
+    </dl>
+    if visit.group_count > 1 {
+      <p class="muted">"This joins {visit.group_count} groups, since they share a neighbor."</p>
+    }
+  </article>
+}
+
+pub view Names(apartments: [Surveyed], ...ul) {
+  <ul class="names" ...>
+    for apartment in apartments {
+      <li><a href="/apartments/{apartment.id}">{apartment.name}</a></li>
+    }
+  </ul>
+}

@@ -1,0 +1,91 @@
+// The staff's drawing of the building, and the visits beside it.
+import test_tabs { BrowserTab, becomes_true, css, wait }
+import server/scenarios
+import ./house { House }
+import ./main { play }
+
+with scenarios, test_tabs
+
+pub fn visit_cards(tab: BrowserTab) -> List<Text> { tab.texts(css(".visit .members")) }
+
+// In the order that they're drawn, which is from the top left.
+fn outlined(tab: BrowserTab, side: Str = "") -> Text {
+  tab.texts(css(".slot:has(.outline{side}) b")).join(" ")
+}
+
+test "a building where nobody has reported is unknown, and not pest-free" {
+  play(() => {
+    tab = House(1, 2).worker("mo").open_tab("/")
+    expect tab.address() == "/building"
+    expect tab.texts(css(".unit")) == ["101 No report", "102 No report"]
+    expect tab.has_text(css("aside"), "That doesn't mean that the building is free of cockroaches.")
+  })
+}
+
+test "staff see each condition, and each visit with its ring, the oldest first" {
+  play(() => {
+    house = House(3, 6)
+    house.sight("101", days_ago: 2)
+    house.sight("101", days_ago: 4)
+    house.sight("202", days_ago: 1)
+    house.sight("306", days_ago: 9)
+    house.sight("104", days_ago: 31)
+    house.find_none("102")
+    house.find_none("105")
+    tab = house.worker("mo").open_tab("/building")
+
+    expect visit_cards(tab)
+      == ["Seen in 306 Next door 206 305", "Seen in 101 202 Next door 102 201 203 302"]
+    expect tab.texts(css(".visit > .row"))
+      == ["1 3 apartments First seen Feb 20", "2 6 apartments First seen Feb 25"]
+    expect tab.texts(css(".visit > p")) == ["This joins 2 groups, since they share a neighbor."]
+    expect tab.texts(css(".stats dd")) == ["9", "3", "0", "2", "13"]
+    expect tab.texts(css(".unit.is-sighted")) == ["306 Seen", "202 Seen", "101 Seen ×2"]
+    expect tab.texts(css(".unit.is-none_found")) == ["102 None found", "105 None found"]
+    expect outlined(tab) == "302 305 306 201 202 203 206 101 102"
+    expect outlined(tab, ".top") == "302 305 306 201 203"
+    expect outlined(tab, ".left") == "302 305 201 206 101"
+    expect tab.texts(css(".slot:has(.visit-number)")) == ["2 302 No report", "1 305 No report"]
+  })
+}
+
+test "an open screen shows a new sighting, and drops it after thirty days" {
+  play(() => {
+    house = House(1, 3)
+    tab = house.worker("mo").open_tab("/building")
+    house.sight("101", days_ago: 29)
+    expect becomes_true(5s, () => visit_cards(tab) == ["Seen in 101 Next door 102"])
+    wait(25h)
+    expect becomes_true(1m, () => visit_cards(tab).is_empty())
+  })
+}
+
+test "staff open an apartment, see its neighbors and enter a sighting" {
+  play(() => {
+    house = House(3, 3)
+    _ = house.tenant("ann", "202")
+    house.find_none("201", days_ago: 1)
+    tab = house.worker("mo").open_tab("/building")
+    tab.click("202: No recent report")
+    expect tab.is_visible("Floor 2 · ann")
+    expect tab.texts(css(".neighbors > div")) == [
+      "Above 302 No report",
+      "Left 201 None found Feb 28",
+      "Right 203 No report",
+      "Below 102 No report",
+    ]
+
+    tab.click("Enter a sighting")
+    tab.click("Send report")
+    expect house.timeline("202").entries[0].words?.author == "mo"
+  })
+}
+
+test "a tenant who opens the staff's screens is refused" {
+  play(() => {
+    house = House(1, 2)
+    house.sight("102")
+    tab = house.tenant("ann", "101").open_tab(each("/building", "/apartments/{house.id("102")}"))
+    expect tab.is_visible("Go to the first page") and not tab.screen().contains("102")
+  })
+}
