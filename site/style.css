@@ -26,11 +26,10 @@ fieldset[name=code] { display: contents }
 /* The building from the side */
 .facade { --slot-width: 4.75rem; --slot-height: 4.5rem; overflow-x: auto; padding: .25rem 0 }
 .storeys { width: fit-content; min-width: min-content; margin-inline: auto; padding-inline-end: 1.75rem; border-bottom: 5px solid var(--masonry) }
-.storey { display: flex }
-.floor-number { flex: none; width: 1.75rem; align-self: center; color: var(--muted-foreground); font-size: .8rem; text-align: center }
-.slot { position: relative; display: grid; width: 7rem; min-width: var(--slot-width); height: var(--slot-height); padding: 6px; background: var(--wall) }
+.storey { display: grid; grid-auto-columns: minmax(var(--slot-width), 7rem); grid-auto-flow: column; grid-template-columns: 1.75rem }
+.floor-number { align-self: center; color: var(--muted-foreground); font-size: .8rem; text-align: center }
+.slot { position: relative; display: grid; height: var(--slot-height); padding: 6px; background: var(--wall) }
 .storey:first-child .slot { box-shadow: 0 -6px 0 var(--masonry); margin-top: 6px }
-.storeys { max-width: 100% }
 .unit { display: grid; place-content: center; justify-items: center; gap: 1px; min-width: 0; overflow: hidden; border: 1px solid var(--border); border-radius: 4px; background: var(--card); color: var(--foreground); line-height: 1.15; text-align: center; text-decoration: none }
 
 .blueprint .slot:has(.vacancy) { background: none }
@@ -111,3 +110,8 @@ a.unit:hover, button.unit:hover { box-shadow: 0 0 0 2px var(--foreground) }
 .neighbors { display: grid; gap: .6rem; margin: 0 }
 .neighbors > div { display: grid; grid-template-columns: 3.25rem 1fr auto; align-items: center }
 .neighbors dt { color: var(--muted-foreground) }
+
+/* Recording a treatment */
+.unit[aria-pressed=true] { box-shadow: 0 0 0 3px var(--primary) }
+.tick { position: absolute; top: 0; right: 0; display: grid; padding: 2px; border-radius: 0 0 0 6px; background: var(--primary); color: var(--primary-foreground); font-size: .75rem }
+.left-out { display: grid; gap: .25rem; justify-items: start }

@@ -1,10 +1,13 @@
 // A building for the scenes, whose apartments have their usual names, such as 203.
+import calls { Edit }
 import server/scenarios { TestClient }
 import ./account { signed_in }
 import ./apartments
+import ./building { Settings }
 import ./people { invited }
 import ./reports
 import ./timeline { Timeline }
+import ./treatments
 
 pub data House { manager: TestClient, ids: Map<Text, Text> }
 
@@ -36,6 +39,17 @@ pub fn House.sight(self, apartment: Str, days_ago: Int = 0) {
 
 pub fn House.find_none(self, apartment: Str, days_ago: Int = 0) {
   @manager.send(Server.reports.add(@id(apartment), :none_found, [], "", time_for(days_ago)))
+}
+
+pub fn House.treat(self, apartments: [Str], days_ago: Int = 0) {
+  @manager.send(
+    Server.treatments.record(apartments.map(name => @id(name)), [], "", time_for(days_ago))
+  )
+}
+
+pub fn House.set_time_zone(self, time_zone: Str) {
+  saved = @manager.send(Server.building.settings())
+  _ = @manager.send(Server.building.update(Edit.of(saved, Settings { ..saved, time_zone })))
 }
 
 pub fn now() -> Moment { Moment.from_ms(scenarios.checkpoint().at) }

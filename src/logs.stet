@@ -3,15 +3,17 @@ import calls
 import server/private_rows { Private, Reader }
 import server/store
 import ./condition { History }
-import ./state { LogKey, Report, State }
+import ./state { LogKey, Report, State, Treatment }
 
 // Each entry is under its number.
-pub data Log { reports: Map<Int, Report> }
+pub data Log { reports: Map<Int, Report>, treatments: Map<Int, Treatment> }
 
-pub fn Log.new(db: State, reader: Reader) -> Log { Log { reports: entries(db.reports, reader) } }
+pub fn Log.new(db: State, reader: Reader) -> Log {
+  Log { reports: entries(db.reports, reader), treatments: entries(db.treatments, reader) }
+}
 
 pub fn Log.history(self) -> History {
-  var history = History {}
+  var history = History { treatments: @treatments.map((_, treatment) => treatment.at) }
   for _, report in @reports {
     match report.finding {
       :cockroaches => history.sightings.push(report.at)

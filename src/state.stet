@@ -1,5 +1,7 @@
 // What the server saves, and the rules that every change has to follow.
 import calls
+import time
+import tzdata
 import unicode
 import server/members
 import server/private_rows { Private }
@@ -19,6 +21,11 @@ pub type BuildingName = Text
   where not it.is_blank() and it.char_count() <= 80, "Enter a name of up to 80 characters."
 
 pub data Building { name: BuildingName = "Our building", time_zone: Text = "UTC" }
+
+// The date that the building's calendar shows at that moment.
+pub fn Building.day_of(self, at: Moment) -> time.Date {
+  tzdata.load(@time_zone)?.to_local(at).date else panic("only a known zone is saved")
+}
 
 pub data Apartment { name: ApartmentName, place: Place }
 
@@ -54,6 +61,18 @@ pub data Report {
   entered_at: Moment,
 } where at <= entered_at
 
+pub type Method = gel_bait | spray | dust | traps | sealing
+
+// `day` is the building's date at `at`. It's saved so that changing the zone can't split a visit.
+pub data Treatment {
+  methods: List<Method>,
+  note: Note,
+  at: Moment,
+  day: time.Date,
+  author_id: Text,
+  entered_at: Moment,
+} where at <= entered_at
+
 // An apartment's id, and an entry's number in that apartment.
 pub type LogKey = (Text, Int)
 
@@ -65,6 +84,7 @@ pub type State {
   pub apartments: store.Table<Text, Apartment, store.InMemory, ApartmentIndexes> = store.Table(),
   pub homes: store.Table<Text, Home, store.InMemory, HomeIndexes> = store.Table(),  // by user id
   pub reports: store.Table<LogKey, Private<Report>> = store.Table(),
+  pub treatments: store.Table<LogKey, Private<Treatment>> = store.Table(),
 }
 
 pub State is store.Tables
@@ -74,7 +94,9 @@ pub fn State.apartment(self, id: Str) -> Apartment {
 }
 
 pub fn State.is_in_use(self, apartment_id: Str) -> Bool {
-  @homes.count_by(it => it.apartment, apartment_id) > 0 or @reports.count_under(apartment_id) > 0
+  @homes.count_by(it => it.apartment, apartment_id) > 0
+    or @reports.count_under(apartment_id) > 0
+    or @treatments.count_under(apartment_id) > 0
 }
 
 pub const database = saved_state.Database<State>.new()
@@ -96,7 +118,7 @@ pub State is saved_state.Stored {
 
   // This runs after every change. If a rule is broken, nothing is saved.
   fn rules(before: State, after: State, edit tx: saved_state.Tx) {
-    State { building, names, apartments, homes, reports } = after
+    State { building, names, apartments, homes, reports, treatments } = after
     is_staff = tx.role >= Role.maintenance.rank()
     is_manager = tx.role >= Role.manager.rank()
 
@@ -132,18 +154,34 @@ pub State is saved_state.Stored {
       "nobody rewrites a report, and only its author takes it back",
       only_author_removes,
     )
+
+    same_treatments = treatments.all_changes(before.treatments, (_, _, _) => false)
+    tx.guard_rule("only staff record or remove a treatment", same_treatments or is_staff)
+
+    treatment_is_signed = treatments.all_changes(before.treatments, (_, _, added) => {
+      treatment = opened(added else return true)
+      treatment.author_id == tx.user_id and treatment.entered_at == tx.now
+    })
+
+    tx.guard_rule("a treatment has its real author and time", treatment_is_signed)
   }
 
   // A release also tests these on the rows that it starts with.
   fn invariants(before: State, after: State, edit checks: saved_state.Checks) {
-    State { apartments, homes, reports, .. } = after
+    State { apartments, homes, reports, treatments, .. } = after
     homes_exist =
       homes.all_new_values(before.homes, home => home.apartment_id, id => apartments.has(id))
     checks.guard_rule("a home is an apartment in the building", homes_exist)
 
-    reports_are_filed =
-      reports.all_changes(before.reports, (key, _, row) => after.is_filed(key.0, row?.owner))
-    checks.guard_rule("a private row is kept under the apartment that owns it", reports_are_filed)
+    are_filed = reports.all_changes(
+      before.reports,
+      (key, _, row) => after.is_filed(key.0, row?.owner),
+    )
+      and treatments.all_changes(
+        before.treatments,
+        (key, _, row) => after.is_filed(key.0, row?.owner),
+      )
+    checks.guard_rule("a private row is kept under the apartment that owns it", are_filed)
 
     only_unused_go = apartments.all_changes(
       before.apartments,

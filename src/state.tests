@@ -5,13 +5,16 @@ fn apartment_at(position: places.Position) -> Apartment {
   Apartment { name: "10{position}", place: Place { floor: 1, position } }
 }
 
-// The building has the apartments "a" and "b", and Ann lives in "a" and has made a report.
+// The building has the apartments "a", where Ann lives and has made a report, "b", which has been
+// treated, and "spare".
 fn sample_state() -> State {
   var sample = State {}
   sample.apartments.insert("a", apartment_at(1))
   sample.apartments.insert("b", apartment_at(2))
+  sample.apartments.insert("spare", apartment_at(9))
   sample.homes.insert("ann", home_in("a"))
   sample.reports.insert(("a", 1), report_by("ann", "a"))
+  sample.treatments.insert(("b", 1), treatment_by("mo", "b"))
   sample
 }
 
@@ -53,7 +56,7 @@ test "only a manager can change the building" {
     == (role is :manager)
   expect is_allowed("bo", role, db => db.apartments.put(each("b", "c"), apartment_at(3)))
     == (role is :manager)
-  expect is_allowed("bo", role, db => db.apartments.remove("b")) == (role is :manager)
+  expect is_allowed("bo", role, db => db.apartments.remove("spare")) == (role is :manager)
 }
 
 test "only a manager says who lives where" {
@@ -94,4 +97,26 @@ test "a private row is kept under the apartment that owns it, which stays in the
     db.homes.remove("ann")
     db.apartments.remove("a")
   })
+}
+
+fn treatment_by(author_id: Str, apartment_id: Str) -> Private<Treatment> {
+  at = Moment.epoch()
+  Private(apartment_id, Treatment {
+    methods: [],
+    note: "",
+    at,
+    day: time.date(at),
+    author_id,
+    entered_at: at,
+  })
+}
+
+test "only staff record or remove a treatment, under their own name and the right apartment" {
+  role = each(Role.all)
+  expect is_allowed("ann", role, db => db.treatments.put(("a", 1), treatment_by("ann", "a")))
+    == (role is not :tenant)
+  expect is_allowed("ann", role, db => db.treatments.remove(("b", 1))) == (role is not :tenant)
+  expect not is_allowed("ann", role, db => db.treatments.put(("a", 1), treatment_by("mo", "a")))
+  expect not is_allowed("mo", role, db => db.treatments.put(("a", 1), treatment_by("mo", "b")))
+  expect not is_allowed("mo", role, db => db.apartments.remove("b"))
 }

@@ -1,8 +1,9 @@
 // The staff's drawing of the building, and the visits beside it.
-import test_tabs { BrowserTab, becomes_true, css, wait }
+import test_tabs { BrowserTab, becomes_true, css }
 import server/scenarios
-import ./house { House }
+import ./house { House, now }
 import ./main { play }
+import ./reports
 
 with scenarios, test_tabs
 
@@ -36,7 +37,7 @@ test "staff see each condition, and each visit with its ring, the oldest first" 
 
     expect visit_cards(tab)
       == ["Seen in 306 Next door 206 305", "Seen in 101 202 Next door 102 201 203 302"]
-    expect tab.texts(css(".visit > .row"))
+    expect tab.texts(css(".visit > .row:first-child"))
       == ["1 3 apartments First seen Feb 20", "2 6 apartments First seen Feb 25"]
     expect tab.texts(css(".visit > p")) == ["This joins 2 groups, since they share a neighbor."]
     expect tab.texts(css(".stats dd")) == ["9", "3", "0", "2", "13"]
@@ -53,9 +54,11 @@ test "an open screen shows a new sighting, and drops it after thirty days" {
   play(() => {
     house = House(1, 3)
     tab = house.worker("mo").open_tab("/building")
-    house.sight("101", days_ago: 29)
+    almost_thirty_days_ago = now() - 720h + 30s
+    house.manager.send(
+      Server.reports.add(house.id("101"), :cockroaches, [], "", almost_thirty_days_ago)
+    )
     expect becomes_true(5s, () => visit_cards(tab) == ["Seen in 101 Next door 102"])
-    wait(25h)
     expect becomes_true(1m, () => visit_cards(tab).is_empty())
   })
 }

@@ -4,13 +4,13 @@ import ./access
 import ./account
 import ./condition { Condition }
 import ./logs { Log }
-import ./state { Report, State }
+import ./state { Report, State, Treatment }
 
 // Says which entry is meant. A number can be used again once its entry has been removed, so the
 // time is compared too.
 pub data Stamp { apartment_id: Text, number: Int, entered_at: Moment }
 
-pub type Kind = sighting | check
+pub type Kind = sighting | check | treatment
 
 // Who wrote an entry, and what they added.
 pub data Words { author: Text, note: Text }
@@ -21,6 +21,7 @@ pub data Entry {
   kind: Kind,
   at: Moment,
   rooms: List<state.Room> = [],
+  methods: List<state.Method> = [],
   words: Words?,
   may_remove: Bool,
 }
@@ -52,6 +53,11 @@ fn timeline_for(user: User, db: State, now: Moment, apartment_id: Str) -> Timeli
     entries.push(report_entry(user, db, now, stamp, report))
   }
 
+  for number, treatment in log.treatments {
+    stamp = Stamp { apartment_id, number, entered_at: treatment.entered_at }
+    entries.push(treatment_entry(user, db, stamp, treatment))
+  }
+
   entries.sort_by(entry => entry.at)
   Timeline {
     apartment_id,
@@ -70,6 +76,17 @@ fn report_entry(user: User, db: State, now: Moment, stamp: Stamp, report: Report
     rooms: report.rooms,
     words: words_for(user, db, stamp, report.author_id, report.note),
     may_remove: access.take_back_refusal(user, report, now) is none,
+  }
+}
+
+fn treatment_entry(user: User, db: State, stamp: Stamp, treatment: Treatment) -> Entry {
+  Entry {
+    stamp,
+    kind: :treatment,
+    at: treatment.at,
+    methods: treatment.methods,
+    words: words_for(user, db, stamp, treatment.author_id, treatment.note),
+    may_remove: access.is_staff(user),
   }
 }
 

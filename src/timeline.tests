@@ -59,7 +59,7 @@ test "the history goes by when things happened, and leaves out the neighbors'" {
     expect status(tab) == "Cockroaches seen"
     expect tab.texts(css(".timeline li > div")) == [
       "Checked, none found Feb 28, 2027, 9:00 AM · Manager",
-      "Cockroaches seen Feb 27, 2027, 9:00 AM · Before you moved in",
+      "Cockroaches seen Feb 27, 2027, 9:00 AM · Before you joined",
       "Checked, none found Feb 20, 2027, 9:00 AM · Manager",
     ]
   })

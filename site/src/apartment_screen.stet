@@ -17,6 +17,7 @@ view ApartmentScreen(id: Text) at "/apartments/{id}" in Shell {
       <h1>"Apartment {apartment.name}"</h1>
       <p>"Floor {apartment.place.floor} · {tenants_of(apartment)}"</p>
     </hgroup>
+    <a class="button primary" href="/treat?only={id}">"Record a treatment"</a>
   </header>
   <div class="with-aside">
     <div class="stack">

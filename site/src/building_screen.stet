@@ -17,6 +17,9 @@ view BuildingScreen() at "/building" in Shell {
       <h1>{@current.building}</h1>
       <p>"Sightings from the last thirty days, since each apartment's latest treatment."</p>
     </hgroup>
+    if not @current.apartments.is_empty() {
+      <a class="button" href="/treat">"Record a treatment"</a>
+    }
   </header>
   if @current.apartments.is_empty() {
     <div class="empty">

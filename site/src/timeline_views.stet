@@ -7,7 +7,8 @@ import ../../src/condition { Condition }
 import ../../src/reports { Finding }
 import ../../src/timeline { Entry, Kind, Timeline }
 import ./report_form { ReportForm }
-import ./wording { Status, StatusIcon, room_title, short_date, status_of }
+import ./wording { Status, StatusIcon, method_title, room_title, short_date, status_of }
+import ../../src/treatments
 
 pub view ConditionCard(known: Condition) {
   live status = status_of(known)
@@ -70,15 +71,34 @@ pub view History(entries: [Entry]) {
 }
 
 table status_for(kind: Kind) -> Status {
-  :sighting => :sighted
-  :check    => :none_found
+  :sighting  => :sighted
+  :check     => :none_found
+  :treatment => :treated
 }
 
 view EntryRow(entry: Entry) {
   live status = status_for(entry.kind)
+  live details = entry.rooms.map(room => Text(room_title(room)))
+    + entry.methods.map(method => Text(method_title(method)))
+
+  <li class="is-{@status.name}">
+    <span class="emblem"><StatusIcon status={@status}/></span>
+    <div>
+      <b>
+        if entry.kind is :treatment { "Treated" } else { {@status.title} }
+      </b>
+      if not @details.is_empty() { " · {@details.join(", ")}" }
+      <small>"{locale.date_time(entry.at)} · {entry.words?.author else "Before you joined"}"</small>
+      if entry.words is some(words) and not words.note.is_blank() { <p>{words.note}</p> }
+    </div>
+    if entry.may_remove { <RemoveButton entry={entry}/> }
+  </li>
+}
+
+view RemoveButton(entry: Entry) {
   live time = locale.date_time(entry.at)
 
-  fn take_back() {
+  fn take_back_report() {
     seen = Seen.of(entry.stamp)
     if await dialog.confirm(
       "Take back this report?",
@@ -89,24 +109,34 @@ view EntryRow(entry: Entry) {
     }
   }
 
-  <li class="is-{@status.name}">
-    <span class="emblem"><StatusIcon status={@status}/></span>
-    <div>
-      <b>{@status.title}</b>
-      if not entry.rooms.is_empty() {
-        " · {entry.rooms.map(room => Text(room_title(room))).join(", ")}"
-      }
-      <small>"{@time} · {entry.words?.author else "Before you moved in"}"</small>
-      if entry.words is some(words) and not words.note.is_blank() { <p>{words.note}</p> }
-    </div>
-    if entry.may_remove {
-      <button
-        class="ghost small"
-        aria-label="Take back the report of {@time}"
-        on.click={await take_back()}
-      >
-        "Take back"
-      </button>
+  fn remove_treatment() {
+    seen = Seen.of(entry.stamp)
+    detail = "This is only for a mistake. Any sighting that it ended will count again."
+    if await dialog.confirm(
+      "Remove this treatment?",
+      detail: detail,
+      accept: "Remove it",
+      is_destructive: true,
+    ) {
+      await Server.treatments.remove(seen)
     }
-  </li>
+  }
+
+  if entry.kind is :treatment {
+    <button
+      class="ghost small"
+      aria-label="Remove the treatment of {@time}"
+      on.click={await remove_treatment()}
+    >
+      "Remove"
+    </button>
+  } else {
+    <button
+      class="ghost small"
+      aria-label="Take back the report of {@time}"
+      on.click={await take_back_report()}
+    >
+      "Take back"
+    </button>
+  }
 }

@@ -24,6 +24,17 @@ pub view VisitCard(visit: Visit, members: [Surveyed]) {
     if visit.group_count > 1 {
       <p class="muted">"This joins {visit.group_count} groups, since they share a neighbor."</p>
     }
+    if members.first_where(is_affected) is some(anchor) {
+      <div class="row">
+        <a
+          class="button primary"
+          href="/treat?visit_of={anchor.id}"
+          aria-label="Record visit {visit.number}"
+        >
+          "Record"
+        </a>
+      </div>
+    }
   </article>
 }
 

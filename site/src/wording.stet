@@ -1,8 +1,9 @@
-// The words and icons for conditions and rooms, so that every screen says the same thing.
+// The words and icons for conditions, rooms and methods, so that every screen says the same thing.
 import icons { Icon }
 import locale
 import ../../src/condition { Condition }
 import ../../src/reports { Room }
+import ../../src/treatments { Method }
 
 // A Condition without its time.
 pub table Status | title: Str                   | brief: Str {
@@ -50,6 +51,14 @@ pub table room_title(room: Room) -> Str {
   :bedroom     => "Bedroom"
   :living_room => "Living room"
   :hallway     => "Hallway"
+}
+
+pub table method_title(method: Method) -> Str {
+  :gel_bait => "Gel bait"
+  :spray    => "Spray"
+  :dust     => "Dust"
+  :traps    => "Traps"
+  :sealing  => "Gaps sealed"
 }
 
 pub fn short_date(at: Moment) -> Text { locale.moment_date(at, :month_and_day) }

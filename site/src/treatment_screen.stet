@@ -1,0 +1,126 @@
+// Where staff record a treatment, by choosing the apartments on the drawing.
+import icons { Icon }
+import router
+import widgets/toasts
+import ../../src/survey { Survey, Surveyed }
+import ../../src/treatments { Method }
+import ./building_map { BuildingMap, Legend, TileFace, tile_label }
+import ./entry_fields { NoteField, WhenFields }
+import ./frame { Shell }
+import ./wording { method_title, status_of }
+
+// It starts with one apartment chosen, or with all of the visit that one is in.
+view TreatmentScreen(only: Text? = none, visit_of: Text? = none) at "/treat" in Shell {
+  live current = await Server.survey.current()
+  live visit = @current.apartments.first_where(it => it.id == visit_of)?.visit
+  live suggested =
+    @current.apartments.filter(it => it.id == only or (@visit is not none and it.visit == @visit))
+
+  <title>"Record a treatment"</title>
+  <header>
+    <hgroup>
+      <h1>"Record a treatment"</h1>
+      <p>
+        "Choose the apartments that were really treated. Leave out any that you couldn't enter."
+      </p>
+    </hgroup>
+  </header>
+  <TreatmentForm current={@current} suggested={@suggested} key={(only, visit_of)}/>
+}
+
+// The choice doesn't follow the visit, so a new sighting never adds an apartment unseen.
+view TreatmentForm(current: Survey, suggested: [Surveyed]) {
+  var chosen_ids = suggested.map(apartment => copy apartment.id)
+  live chosen = current.apartments.filter(apartment => @chosen_ids.has(apartment.id))
+
+  fn toggle(id: Text) {
+    if @chosen_ids.has(id) {
+      @chosen_ids.retain(other => other != id)
+    } else {
+      @chosen_ids.push(id)
+    }
+  }
+
+  <div class="with-aside">
+    <div class="stack">
+      <BuildingMap apartments={current.apartments}>
+        view tile(apartment) {
+          <Choice
+            apartment={apartment}
+            is_chosen={@chosen_ids.has(apartment.id)}
+            on.toggle={toggle(apartment.id)}
+          />
+        }
+      </BuildingMap>
+      <Legend/>
+    </div>
+    <form
+      class="card"
+      on.submit={
+        treated = @chosen.map(apartment => copy apartment.id)
+        await Server.treatments.record(treated, form)
+        toasts.show(
+          "Recorded for {treated.size.with_noun("apartment", "apartments")}.",
+          kind: :success,
+        )
+        router.push("/building")
+      }
+    >
+      <div>
+        <h2>"{@chosen.size.with_noun("apartment", "apartments")} treated"</h2>
+        <p class="chosen">{names_of(@chosen)}</p>
+      </div>
+      <LeftOut current={current} chosen={@chosen} on.add={@chosen_ids.extend(value)}/>
+      <TreatmentFields/>
+      <footer>
+        <button type="button" on.click={router.return_to("/building")}>"Cancel"</button>
+        <button class="primary">"Record"</button>
+      </footer>
+    </form>
+  </div>
+}
+
+fn names_of(apartments: [Surveyed]) -> Text { apartments.map(it => copy it.name).join(", ") }
+
+view Choice(apartment: Surveyed, is_chosen: Bool, on.toggle) {
+  <button
+    class="plain unit is-{status_of(apartment.condition).name}"
+    aria-label={tile_label(apartment)}
+    aria-pressed={is_chosen}
+    on.click={on.toggle()}
+  >
+    <TileFace apartment={apartment}/>
+    if is_chosen { <span class="tick"><Icon name={icons.check}/></span> }
+  </button>
+}
+
+// Warns of each visit that's only partly chosen.
+view LeftOut(current: Survey, chosen: [Surveyed], on.add: List<Text>) {
+  for visit in current.visits if chosen.any(it => it.visit == visit.number) {
+    missing = current.apartments.filter(
+      it => it.visit == visit.number and not chosen.any(other => other.id == it.id)
+    )
+    if missing.is_empty() { continue }
+    <div class="alert warning left-out">
+      <p>
+        "Visit {visit.number} also has {names_of(missing)}. Cockroaches can move into an apartment that's left out."
+      </p>
+      <button type="button" class="link" on.click={on.add(missing.map(it => copy it.id))}>
+        "Choose all of visit {visit.number}"
+      </button>
+    </div>
+  }
+}
+
+view TreatmentFields() {
+  <fieldset name="methods" class="choices">
+    <legend>"What was done?"</legend>
+    for method in Method.all key method {
+      <label><input type="checkbox" name="methods" value={method}/> {method_title(method)}</label>
+    }
+  </fieldset>
+  <WhenFields/>
+  <NoteField label="Note for the tenants">
+    "Everyone in these apartments can read this, so don't say who reported."
+  </NoteField>
+}

@@ -1,0 +1,122 @@
+import tasks
+import test_tabs { becomes_true, css }
+import server/scenarios { wait }
+import ./house { House }
+import ./main { play }
+import ./survey { visit_cards }
+
+with scenarios
+
+test "staff record a whole visit, and its tenants see only their own part" with test_tabs {
+  play(() => {
+    house = House(2, 3)
+    (ann, tab) = (house.tenant("ann", "102"), house.worker("mo").open_tab("/building"))
+    house.sight("101", days_ago: 1)
+    tab.reload()
+    tab.click("Record visit 1")
+    expect tab.texts(css(".chosen")) == ["101, 102, 201"] and tab.count(css(".left-out")) == 0
+    tab.click("Gel bait")
+    tab.type("Note for the tenants", "Don't wipe the gel off")
+    tab.click("Record")
+
+    expect tab.address() == "/building" and visit_cards(tab).is_empty()
+    expect tab.texts(css(".unit.is-treated")) == ["201 Treated", "101 Treated", "102 Treated"]
+    home = ann.open_tab("/")
+    expect home.texts(css(".condition h2")) == ["Treated, not checked since"]
+    expect home.texts(css(".timeline li"))
+      == ["Treated · Gel bait Mar 1, 2027, 9:00 AM · mo Don't wipe the gel off"]
+  })
+}
+
+test "staff are warned of what a treatment leaves out" with test_tabs {
+  play(() => {
+    house = House(1, 7)
+    house.sight("102", days_ago: 2)
+    house.sight("106", days_ago: 1)
+    tab = house.manager.open_tab("/apartments/{house.id("102")}")
+    tab.click("Record a treatment")
+    expect tab.count(css(".left-out")) == 1
+    expect tab.has_text(css(".left-out"), "Visit 1 also has 101, 103.")
+    tab.click("102: Cockroaches seen, in visit 1")
+    tab.click("Record")
+    expect tab.is_visible("Choose the apartments that were treated.")
+
+    tab.click("101: No recent report, in visit 1")
+    tab.click("Choose all of visit 1")
+    expect tab.texts(css(".chosen")) == ["101, 102, 103"]
+  })
+}
+
+test "a visit that grows while the form is open doesn't add to what's recorded" with test_tabs {
+  play(() => {
+    house = House(1, 3)
+    house.sight("101")
+    tab = house.worker("mo").open_tab("/treat?visit_of={house.id("101")}")
+    house.sight("103")
+    expect becomes_true(5s, () => tab.has_text(css(".left-out"), "Visit 1 also has 103."))
+    wait(1s)
+    tab.click("Record")
+    expect visit_cards(tab) == ["Seen in 103 Next door 102"]
+  })
+}
+
+test "a treatment that's entered late doesn't end a sighting that came after it" {
+  play(() => {
+    house = House(1, 2)
+    house.sight("101", days_ago: 2)
+    house.sight("102", days_ago: 4)
+    house.treat(["101", "102"], days_ago: 3)
+    expect house.timeline("101").condition is :sighted(_)
+    expect house.timeline("102").condition is :treated(_)
+    expect house.treat(["101"], days_ago: -1) fails e and e.message == "That time hasn't come yet."
+  })
+}
+
+test "when a mistaken treatment is removed, the sighting counts again" with test_tabs {
+  play(() => {
+    house = House(1, 1)
+    house.sight("101", days_ago: 5)
+    house.treat(["101"], days_ago: 3)
+    tab = house.worker("mo").open_tab("/apartments/{house.id("101")}")
+    tab.click("Remove the treatment of Feb 26, 2027, 9:00 AM")
+    tab.click("Remove it")
+    expect tab.texts(css(".condition h2")) == ["Cockroaches seen"]
+  })
+}
+
+test "a tenant can't record or remove a treatment" {
+  play(() => {
+    house = House(1, 1)
+    ann = house.tenant("ann", "101")
+    expect ann.send(Server.treatments.record([house.id("101")])) fails e and e.kind is :forbidden
+    house.treat(["101"])
+    removal = Server.treatments.remove(Seen.of(house.timeline("101").entries[0].stamp))
+    expect ann.send(removal) fails e and e.kind is :forbidden
+  })
+}
+
+test "of two people who record overlapping visits at once, one is refused and saves nothing" {
+  play(() => {
+    simulate(only: [], () => {
+      house = House(1, 3)
+      workers = [house.worker("mo"), house.worker("jo")]
+      calls = ["101", "103"].map(own => Server.treatments.record([house.id(own), house.id("102")]))
+      replies = tasks.map_index(2, i => workers[i].post_call(calls[i]))
+      expect replies.count(reply => reply.contains("Apartment 102 already has a treatment")) == 1
+      expect ["101", "102", "103"].sum(name => house.timeline(name).entries.size) == 2
+    })
+  })
+}
+
+// A scene starts at 09:00 UTC, which is 01:00 in Los Angeles.
+test "a day ends at midnight in the building's time zone" {
+  play(() => {
+    house = House(1, 1)
+    house.set_time_zone("America/Los_Angeles")
+    house.treat(["101"])
+    wait(22h)
+    expect house.treat(["101"]) fails e and e.message.contains("for that day")
+    wait(2h)
+    house.treat(["101"])
+  })
+}
