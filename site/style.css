@@ -115,3 +115,8 @@ a.unit:hover, button.unit:hover { box-shadow: 0 0 0 2px var(--foreground) }
 .unit[aria-pressed=true] { box-shadow: 0 0 0 3px var(--primary) }
 .tick { position: absolute; top: 0; right: 0; display: grid; padding: 2px; border-radius: 0 0 0 6px; background: var(--primary); color: var(--primary-foreground); font-size: .75rem }
 .left-out { display: grid; gap: .25rem; justify-items: start }
+
+/* Bookings */
+.booked-day { --gap: .75rem }
+.appointment { border-color: var(--primary); border-inline-start-width: 5px }
+.appointment h2 { display: flex; gap: .5rem; align-items: center; color: var(--primary-text); font-size: 1.1rem }

@@ -85,6 +85,7 @@ pub type State {
   pub homes: store.Table<Text, Home, store.InMemory, HomeIndexes> = store.Table(),  // by user id
   pub reports: store.Table<LogKey, Private<Report>> = store.Table(),
   pub treatments: store.Table<LogKey, Private<Treatment>> = store.Table(),
+  pub bookings: store.Table<Text, time.Date> = store.Table(),  // by apartment id
 }
 
 pub State is store.Tables
@@ -97,6 +98,7 @@ pub fn State.is_in_use(self, apartment_id: Str) -> Bool {
   @homes.count_by(it => it.apartment, apartment_id) > 0
     or @reports.count_under(apartment_id) > 0
     or @treatments.count_under(apartment_id) > 0
+    or @bookings.has(apartment_id)
 }
 
 pub const database = saved_state.Database<State>.new()
@@ -118,7 +120,7 @@ pub State is saved_state.Stored {
 
   // This runs after every change. If a rule is broken, nothing is saved.
   fn rules(before: State, after: State, edit tx: saved_state.Tx) {
-    State { building, names, apartments, homes, reports, treatments } = after
+    State { building, names, apartments, homes, reports, treatments, bookings } = after
     is_staff = tx.role >= Role.maintenance.rank()
     is_manager = tx.role >= Role.manager.rank()
 
@@ -164,11 +166,18 @@ pub State is saved_state.Stored {
     })
 
     tx.guard_rule("a treatment has its real author and time", treatment_is_signed)
+
+    same_bookings = bookings.all_changes(before.bookings, (_, _, _) => false)
+    tx.guard_rule("only staff book a visit or cancel one", same_bookings or is_staff)
+
+    booked_ahead =
+      bookings.all_new_values(before.bookings, day => day, day => day >= building.day_of(tx.now))
+    tx.guard_rule("no visit is booked for a day that has passed", booked_ahead)
   }
 
   // A release also tests these on the rows that it starts with.
   fn invariants(before: State, after: State, edit checks: saved_state.Checks) {
-    State { apartments, homes, reports, treatments, .. } = after
+    State { apartments, homes, reports, treatments, bookings, .. } = after
     homes_exist =
       homes.all_new_values(before.homes, home => home.apartment_id, id => apartments.has(id))
     checks.guard_rule("a home is an apartment in the building", homes_exist)
@@ -182,6 +191,10 @@ pub State is saved_state.Stored {
         (key, _, row) => after.is_filed(key.0, row?.owner),
       )
     checks.guard_rule("a private row is kept under the apartment that owns it", are_filed)
+
+    bookings_exist =
+      bookings.all_changes(before.bookings, (id, _, day) => day is none or apartments.has(id))
+    checks.guard_rule("a booking is for an apartment in the building", bookings_exist)
 
     only_unused_go = apartments.all_changes(
       before.apartments,

@@ -120,3 +120,10 @@ test "only staff record or remove a treatment, under their own name and the righ
   expect not is_allowed("mo", role, db => db.treatments.put(("a", 1), treatment_by("mo", "b")))
   expect not is_allowed("mo", role, db => db.apartments.remove("b"))
 }
+
+test "only staff book a visit, for an apartment that exists and a day that hasn't passed" {
+  (role, today) = (each(Role.all), time.date(Moment.epoch()))
+  expect is_allowed("ann", role, db => db.bookings.put("a", today)) == (role is not :tenant)
+  expect not is_allowed("mo", role, db => db.bookings.put("a", time.date(Moment.epoch() - 1ms)))
+  expect not is_allowed("mo", role, db => db.bookings.put("c", today))
+}

@@ -1,4 +1,5 @@
 // The whole building as staff see it: each apartment's condition, and the visits that it needs.
+import time
 import server/backend { Now, Staff }
 import ../share/places { Place }
 import ./access
@@ -16,6 +17,7 @@ pub data Surveyed {
   tenants: List<Text>,
   condition: Condition,
   open_sightings: List<Moment>,
+  booked: time.Date?,
   visit: Int? = none,
 }
 
@@ -23,7 +25,12 @@ pub data Surveyed {
 pub data Visit { key number: Int, group_count: Int, first_seen: Moment }
 
 // The apartments go floor by floor from the bottom. The visit that has waited longest is first.
-pub data Survey { building: Text, apartments: List<Surveyed>, visits: List<Visit> }
+pub data Survey {
+  building: Text,
+  today: time.Date,
+  apartments: List<Surveyed>,
+  visits: List<Visit>,
+}
 
 export query current(staff: Staff, db: State, now: Now) -> Survey { Survey(staff, db, now) }
 
@@ -43,7 +50,7 @@ pub fn Survey.new(staff: Staff, db: State, now: Moment) -> Survey {
     for i in members { apartments[i].visit = number }
   }
 
-  Survey { building: db.building.name, apartments, visits }
+  Survey { building: db.building.name, today: db.building.day_of(now), apartments, visits }
 }
 
 fn surveyed(staff: Staff, db: State, now: Moment, id: Str, saved: state.Apartment) -> Surveyed {
@@ -56,6 +63,7 @@ fn surveyed(staff: Staff, db: State, now: Moment, id: Str, saved: state.Apartmen
     tenants: tenant_ids.map(tenant_id => account.name_of(db, tenant_id)),
     condition: history.condition(now),
     open_sightings: history.open_sightings(now),
+    booked: db.bookings.get(id),
   }
 }
 

@@ -1,4 +1,5 @@
 // One apartment's condition and history, for its tenants and for staff.
+import time
 import server/backend { Now, User }
 import ./access
 import ./account
@@ -26,12 +27,13 @@ pub data Entry {
   may_remove: Bool,
 }
 
-// The entries are newest first.
+// The entries are newest first. `booked` is none once its day has passed.
 pub data Timeline {
   apartment_id: Text,
   name: Text,
   building: Text,
   condition: Condition,
+  booked: time.Date?,
   entries: List<Entry>,
 }
 
@@ -64,8 +66,14 @@ fn timeline_for(user: User, db: State, now: Moment, apartment_id: Str) -> Timeli
     name: db.apartment(apartment_id).name,
     building: db.building.name,
     condition: log.history().condition(now),
+    booked: upcoming_booking(db, now, apartment_id),
     entries: entries.reversed(),
   }
+}
+
+fn upcoming_booking(db: State, now: Moment, apartment_id: Str) -> time.Date? {
+  day = try db.bookings.get(apartment_id)
+  if day < db.building.day_of(now) { none } else { day }
 }
 
 fn report_entry(user: User, db: State, now: Moment, stamp: Stamp, report: Report) -> Entry {

@@ -38,6 +38,7 @@ export mutation record(
   for id in Set.of(apartment_ids) {
     check_first_that_day(staff, db, id, treatment)
     db.treatments.insert(logs.next_key(db.treatments, id), Private(id, treatment))
+    if db.bookings.get(id) is some(booked) and booked <= treatment.day { db.bookings.remove(id) }
   }
 }
 

@@ -3,7 +3,8 @@ import ../../src/survey { Surveyed }
 import ../../src/timeline
 import ./frame { Shell }
 import ./timeline_views { ConditionCard, History, ReportButtons }
-import ./wording { StatusBadge }
+import ./visit_cards { VisitCard }
+import ./wording { StatusBadge, day_title }
 
 view ApartmentScreen(id: Text) at "/apartments/{id}" in Shell {
   live current = await Server.survey.current()
@@ -30,6 +31,15 @@ view ApartmentScreen(id: Text) at "/apartments/{id}" in Shell {
       <History entries={@shown.entries}/>
     </div>
     <aside class="stack">
+      if @current.visits.first_where(it => it.number == apartment.visit) is some(visit) {
+        <VisitCard
+          visit={visit}
+          members={@current.apartments.filter(it => it.visit == visit.number)}
+          today={@current.today}
+        />
+      } else if @shown.booked is some(day) {
+        <p class="alert">"Booked for {day_title(day)}"</p>
+      }
       <Neighbors apartment={apartment} apartments={@current.apartments}/>
     </aside>
   </div>

@@ -82,3 +82,14 @@ pub view Legend() {
     <li><span class="swatch of-visit"></span>"Treat on the same day"</li>
   </ul>
 }
+
+// Apartments as small links, with the affected ones in red.
+pub view Names(apartments: [Surveyed]) {
+  <ul class="names">
+    for apartment in apartments {
+      <li class.is-sighted={apartment.condition is :sighted(_)}>
+        <a href="/apartments/{apartment.id}">{apartment.name}</a>
+      </li>
+    }
+  </ul>
+}

@@ -2,6 +2,7 @@
 import icons { Icon }
 import ../../src/account
 import ../../src/survey { Survey }
+import ./booking_views { BookedDays }
 import ./building_map { BuildingMap, Legend, TileLink }
 import ./frame { Shell }
 import ./visit_cards { VisitCard }
@@ -40,7 +41,7 @@ view BuildingScreen() at "/building" in Shell {
         </BuildingMap>
         <Legend/>
       </div>
-      <aside class="stack"><Visits current={@current}/></aside>
+      <aside class="stack"><Visits current={@current}/><BookedDays current={@current}/></aside>
     </div>
   }
 }
@@ -69,6 +70,10 @@ view Visits(current: Survey) {
     </p>
   }
   for visit in current.visits {
-    <VisitCard visit={visit} members={current.apartments.filter(it => it.visit == visit.number)}/>
+    <VisitCard
+      visit={visit}
+      members={current.apartments.filter(it => it.visit == visit.number)}
+      today={current.today}
+    />
   }
 }

@@ -3,6 +3,7 @@ import icons { Icon }
 import router
 import ../../src/account
 import ../../src/timeline { Timeline }
+import ./booking_views { Appointment }
 import ./frame { Shell }
 import ./timeline_views { ConditionCard, History, ReportButtons }
 
@@ -37,6 +38,7 @@ view Home(shown: Timeline) {
   </header>
   <div class="with-aside">
     <div class="stack">
+      if shown.booked is some(day) { <Appointment day={day}/> }
       <ConditionCard known={shown.condition}/>
       <ReportButtons
         shown={shown}

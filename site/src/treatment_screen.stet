@@ -1,6 +1,7 @@
 // Where staff record a treatment, by choosing the apartments on the drawing.
 import icons { Icon }
 import router
+import time
 import widgets/toasts
 import ../../src/survey { Survey, Surveyed }
 import ../../src/treatments { Method }
@@ -9,12 +10,19 @@ import ./entry_fields { NoteField, WhenFields }
 import ./frame { Shell }
 import ./wording { method_title, status_of }
 
-// It starts with one apartment chosen, or with all of the visit that one is in.
-view TreatmentScreen(only: Text? = none, visit_of: Text? = none) at "/treat" in Shell {
+// It starts with one apartment chosen, or all of the visit that one is in, or a booked day's.
+view TreatmentScreen(
+  only: Text? = none,
+  visit_of: Text? = none,
+  booked: time.Date? = none,
+) at "/treat" in Shell {
   live current = await Server.survey.current()
   live visit = @current.apartments.first_where(it => it.id == visit_of)?.visit
-  live suggested =
-    @current.apartments.filter(it => it.id == only or (@visit is not none and it.visit == @visit))
+  live suggested = @current.apartments.filter(it => {
+    it.id == only
+      or (@visit is not none and it.visit == @visit)
+      or (booked is not none and it.booked == booked)
+  })
 
   <title>"Record a treatment"</title>
   <header>
@@ -25,7 +33,7 @@ view TreatmentScreen(only: Text? = none, visit_of: Text? = none) at "/treat" in 
       </p>
     </hgroup>
   </header>
-  <TreatmentForm current={@current} suggested={@suggested} key={(only, visit_of)}/>
+  <TreatmentForm current={@current} suggested={@suggested} key={(only, visit_of, booked)}/>
 }
 
 // The choice doesn't follow the visit, so a new sighting never adds an apartment unseen.

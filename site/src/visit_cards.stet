@@ -1,10 +1,13 @@
 // A proposed visit in brief.
+import time
 import ../../src/survey { Surveyed, Visit }
+import ./booking_views { BookButton, BookingStatus }
+import ./building_map { Names }
 import ./wording { short_date }
 
-pub fn is_affected(apartment: Surveyed) -> Bool { apartment.condition is :sighted(_) }
+fn is_affected(apartment: Surveyed) -> Bool { apartment.condition is :sighted(_) }
 
-pub view VisitCard(visit: Visit, members: [Surveyed]) {
+pub view VisitCard(visit: Visit, members: [Surveyed], today: time.Date) {
   live ring = members.filter(apartment => not is_affected(apartment))
 
   <article class="card stack visit" aria-label="Visit {visit.number}">
@@ -15,7 +18,7 @@ pub view VisitCard(visit: Visit, members: [Surveyed]) {
     </div>
     <dl class="members">
       <dt>"Seen in"</dt>
-      <dd><Names apartments={members.filter(is_affected)} class="is-sighted"/></dd>
+      <dd><Names apartments={members.filter(is_affected)}/></dd>
       if not @ring.is_empty() {
         <dt>"Next door"</dt>
         <dd><Names apartments={@ring}/></dd>
@@ -24,10 +27,12 @@ pub view VisitCard(visit: Visit, members: [Surveyed]) {
     if visit.group_count > 1 {
       <p class="muted">"This joins {visit.group_count} groups, since they share a neighbor."</p>
     }
+    <BookingStatus members={members} today={today}/>
     if members.first_where(is_affected) is some(anchor) {
       <div class="row">
+        <BookButton number={visit.number} members={members} today={today} key={anchor.id}/>
         <a
-          class="button primary"
+          class="button"
           href="/treat?visit_of={anchor.id}"
           aria-label="Record visit {visit.number}"
         >
@@ -36,12 +41,4 @@ pub view VisitCard(visit: Visit, members: [Surveyed]) {
       </div>
     }
   </article>
-}
-
-pub view Names(apartments: [Surveyed], ...ul) {
-  <ul class="names" ...>
-    for apartment in apartments {
-      <li><a href="/apartments/{apartment.id}">{apartment.name}</a></li>
-    }
-  </ul>
 }

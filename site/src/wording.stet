@@ -1,6 +1,7 @@
 // The words and icons for conditions, rooms and methods, so that every screen says the same thing.
 import icons { Icon }
 import locale
+import time
 import ../../src/condition { Condition }
 import ../../src/reports { Room }
 import ../../src/treatments { Method }
@@ -62,3 +63,7 @@ pub table method_title(method: Method) -> Str {
 }
 
 pub fn short_date(at: Moment) -> Text { locale.moment_date(at, :month_and_day) }
+
+pub fn day_title(day: time.Date) -> Text {
+  "{locale.date(day, :short_weekday)}, {locale.date(day, :month_and_day)}"
+}

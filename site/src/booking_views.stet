@@ -1,0 +1,133 @@
+// Booking a day for a visit, and the days that are booked.
+import calls
+import icons { Icon }
+import locale
+import time
+import widgets/dialog
+import widgets/toasts
+import ../../src/bookings { Slot }
+import ../../src/survey { Survey, Surveyed }
+import ./building_map { Names }
+import ./frame { Field }
+import ./wording { day_title }
+
+fn slots_of(apartments: [Surveyed]) -> List<Slot> {
+  apartments.map(apartment => Slot { apartment_id: apartment.id, day: apartment.booked })
+}
+
+// Says whether all of a visit is booked for one day. It may have grown since it was booked.
+pub view BookingStatus(members: [Surveyed], today: time.Date) {
+  live days = Set.of(members.filter_map(apartment => apartment.booked))
+  live unbooked = members.filter(apartment => apartment.booked is none)
+
+  day = members.filter_map(apartment => apartment.booked).min() else return
+
+  if @days.size > 1 {
+    <p class="booking status warning">"Booked on different days. Choose one for all."</p>
+  } else if day < today {
+    <p class="booking status danger">"Was booked for {day_title(day)}"</p>
+  } else if not @unbooked.is_empty() {
+    names = @unbooked.map(apartment => copy apartment.name).join(", ")
+    <p class="booking status warning">"Booked for {day_title(day)}, without {names}"</p>
+  } else {
+    <p class="booking status primary">"Booked for {day_title(day)}"</p>
+  }
+}
+
+pub view BookButton(number: Int, members: [Surveyed], today: time.Date) {
+  var is_open = false
+  live decision = calls.deciding_on(slots_of(members))
+  live is_booked = members.any(apartment => apartment.booked is not none)
+  live verb = if @is_booked { "Rebook" } else { "Book" }
+
+  <button
+    aria-label="{@verb} visit {number}"
+    class.primary={not @is_booked}
+    on.click={@is_open = true}
+  >
+    <Icon name={icons.calendar}/>
+    {@verb}
+  </button>
+  if @is_open {
+    <dialog.Dialog aria-label="Book a day" on.close={@is_open = false}>
+      <h2>"Book a day for visit {number}"</h2>
+      <form
+        on.submit={
+          await Server.bookings.book(@decision.seen, form)
+          toasts.show("Booked. The tenants can now see the day.", kind: :success)
+          @is_open = false
+        }
+      >
+        <Names apartments={members}/>
+        <Field label="Day" name="day" type="date" value={today} required autofocus/>
+        <p class="muted">
+          "Tenants see the day when they sign in, but not who reported. This doesn't send them a notice."
+        </p>
+        <footer>
+          <button type="button" on.click={@is_open = false}>"Cancel"</button>
+          <button class="primary">"Book this day"</button>
+        </footer>
+      </form>
+    </dialog.Dialog>
+  }
+}
+
+// A booking stays here even if its visit is no longer proposed, since its tenants still expect it.
+pub view BookedDays(current: Survey) {
+  live days = Set.of(current.apartments.filter_map(apartment => apartment.booked).sorted())
+
+  if @days.size > 0 { <h2>"Booked days"</h2> }
+  for day in @days key day {
+    <BookedDay
+      day={day}
+      today={current.today}
+      members={current.apartments.filter(it => it.booked == day)}
+    />
+  }
+}
+
+view BookedDay(day: time.Date, today: time.Date, members: [Surveyed]) {
+  live title = day_title(day)
+  live decision = calls.deciding_on(slots_of(members))
+
+  fn cancel() {
+    question = "Cancel all that's booked for {@title}?"
+    if await dialog.confirm(
+      question,
+      accept: "Cancel it",
+      decline: "Keep it",
+      is_destructive: true,
+    ) {
+      await Server.bookings.cancel(@decision.seen)
+    }
+  }
+
+  <div class="card stack booked-day">
+    <div class="row">
+      <h3>{@title}</h3>
+      <span class="badge end" class.danger={day < today}>
+        if day < today { "Overdue" } else { {locale.relative_date(day, today)} }
+      </span>
+    </div>
+    <Names apartments={members}/>
+    <div class="row">
+      <a class="button" href="/treat?booked={day}" aria-label="Record {@title}">"Record"</a>
+      <button class="ghost" aria-label="Cancel {@title}" on.click={await cancel()}>"Cancel"</button>
+    </div>
+  </div>
+}
+
+// What a tenant is told. It's the same whether they reported or only live next door.
+pub view Appointment(day: time.Date) {
+  <div class="card stack advice appointment">
+    <h2><Icon name={icons.calendar}/>"Treatment is booked for {locale.date(day, :full)}"</h2>
+    <p>
+      "Apartments that adjoin are treated on one day, so that cockroaches have nowhere to move to. Before then, please:"
+    </p>
+    <ul>
+      <li>"Empty the cabinets under the sinks, and put food away in closed containers."</li>
+      <li>"Leave any bait and traps in place, and don't use your own spray."</li>
+      <li>"Tell the staff about children, pets, asthma or allergies."</li>
+    </ul>
+  </div>
+}

@@ -1,0 +1,147 @@
+import tasks
+import test_tabs { BrowserTab, becomes_true, css }
+import server/scenarios { wait }
+import ./house { House }
+import ./main { play }
+import ./survey
+import ./timeline
+
+with scenarios
+
+fn book_by_form(tab: BrowserTab, button: Str, day: Str) {
+  tab.click(button)
+  tab.type("Day", day)
+  tab.click("Book this day")
+}
+
+pub fn first_visit(house: House) -> Seen<List<Slot>> {
+  members = house.manager.send(Server.survey.current()).apartments.filter(it => it.visit == 1)
+  Seen.of(members.map(it => Slot { apartment_id: it.id, day: it.booked }))
+}
+
+pub fn march(day: Int) -> time.Date { time.Date.of(2027, 3, day) else panic("no such day") }
+
+fn booked_days(house: House) -> List<Int> {
+  house.manager.send(Server.survey.current()).apartments.map(it => Int(it.booked?.day else 0))
+}
+
+test "a visit is booked for its ring too, whose tenants see the day" with test_tabs {
+  play(() => {
+    house = House(1, 3)
+    house.sight("101")
+    (next_door, further) = (house.tenant("ann", "102"), house.tenant("bo", "103"))
+    tab = house.worker("mo").open_tab("/building")
+    book_by_form(tab, "Book visit 1", "2027-02-28")
+    expect tab.is_visible("That day has passed.")
+    tab.type("Day", "2027-03-04")
+    tab.click("Book this day")
+
+    expect tab.texts(css(".booking")) == ["Booked for Thu, Mar 4"]
+    expect tab.texts(css(".booked-day .names")) == ["101 102"]
+    expect next_door.open_tab("/").is_visible("Treatment is booked for Thursday, March 4, 2027")
+    expect further.open_tab("/").count(css(".appointment")) == 0
+
+    tab.click("Cancel Thu, Mar 4")
+    tab.click("Cancel it")
+    expect booked_days(house) == [0, 0, 0]
+  })
+}
+
+test "staff are told when a booked visit grows, or joins one on another day" with test_tabs {
+  play(() => {
+    house = House(1, 6)
+    house.sight("101", days_ago: 2)
+    house.sight("106", days_ago: 1)
+    tab = house.worker("mo").open_tab("/building")
+    book_by_form(tab, "Book visit 1", "2027-03-04")
+    book_by_form(tab, "Book visit 2", "2027-03-05")
+    house.sight("102")
+    grown: List<Text> = ["Booked for Thu, Mar 4, without 103", "Booked for Fri, Mar 5"]
+    expect becomes_true(5s, () => tab.texts(css(".booking")) == grown)
+
+    house.sight("104")
+    tab.reload()
+    expect tab.texts(css(".booking")) == ["Booked on different days. Choose one for all."]
+    book_by_form(tab, "Rebook visit 1", "2027-03-08")
+    expect booked_days(house) == [8, 8, 8, 8, 8, 8]
+  })
+}
+
+test "a day that has passed is overdue for staff, and isn't promised to tenants" with test_tabs {
+  play(() => {
+    house = House(1, 2)
+    (ann, mo) = (house.tenant("ann", "102"), house.worker("mo"))
+    house.sight("101")
+    mo.send(Server.bookings.book(first_visit(house), march(1)))
+    expect ann.send(Server.timeline.mine())?.booked == march(1)
+    wait(24h)
+    expect ann.send(Server.timeline.mine())?.booked is none
+    tab = mo.open_tab("/building")
+    expect tab.is_visible("Was booked for Mon, Mar 1") and tab.is_visible("Overdue")
+
+    tab.click("Record Mon, Mar 1")
+    expect tab.texts(css(".chosen")) == ["101, 102"]
+    tab.click("Record")
+    expect booked_days(house) == [0, 0]
+  })
+}
+
+test "a booking ends only for an apartment that's treated on its day or later" {
+  play(() => {
+    house = House(1, 2)
+    house.sight("101")
+    house.manager.send(Server.bookings.book(first_visit(house), march(2)))
+    house.treat(["101"])
+    expect booked_days(house) == [2, 2]
+    wait(24h)
+    house.treat(["101"])
+    expect booked_days(house) == [0, 2]
+  })
+}
+
+test "a visit that has changed or gone isn't booked, and nor is a part of one" {
+  play(() => {
+    house = House(1, 3)
+    house.sight("101")
+    late = Server.bookings.book(first_visit(house), march(4))
+    part =
+      Server.bookings.book(Seen.of([Slot { apartment_id: house.id("101"), day: none }]), march(4))
+    expect house.manager.send(part) fails e and e.message.contains("This visit has changed")
+    house.sight("102")
+    expect house.manager.send(late) fails e and e.message.contains("This visit has changed")
+    house.treat(["101", "102", "103"])
+    expect house.manager.send(late) fails e and e.message == "This visit is no longer needed."
+  })
+}
+
+test "a late cancellation doesn't undo a newer booking, and tenants can do neither" {
+  play(() => {
+    house = House(1, 2)
+    ann = house.tenant("ann", "101")
+    house.sight("101")
+    house.manager.send(Server.bookings.book(first_visit(house), march(4)))
+    seen = first_visit(house)
+    expect ann.send(Server.bookings.book(seen, march(5))) fails e and e.kind is :forbidden
+    expect ann.send(Server.bookings.cancel(seen)) fails e and e.kind is :forbidden
+
+    house.manager.send(Server.bookings.book(seen, march(5)))
+    expect house.manager.send(Server.bookings.cancel(seen)) fails e
+      and e.code == "changed_elsewhere"
+    expect booked_days(house) == [5, 5]
+  })
+}
+
+test "of two people who book a visit at once, one wins, and it's all on their day" {
+  play(() => {
+    simulate(only: [], () => {
+      house = House(1, 3)
+      house.sight("102")
+      (workers, seen) = ([house.worker("mo"), house.worker("jo")], first_visit(house))
+      replies =
+        tasks.map_index(2, i => workers[i].post_call(Server.bookings.book(seen, march(4 + i))))
+      expect replies.count(reply => reply.status() == 200) == 1
+      day = if replies[0].status() == 200 { 4 } else { 5 }
+      expect booked_days(house) == [day, day, day]
+    })
+  })
+}
