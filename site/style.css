@@ -120,3 +120,20 @@ a.unit:hover, button.unit:hover { box-shadow: 0 0 0 2px var(--foreground) }
 .booked-day { --gap: .75rem }
 .appointment { border-color: var(--primary); border-inline-start-width: 5px }
 .appointment h2 { display: flex; gap: .5rem; align-items: center; color: var(--primary-text); font-size: 1.1rem }
+
+/* Spread after a lone treatment */
+.arrow { display: grid; place-content: center; width: 1.3rem; height: 1.3rem; border: 2px solid var(--card); border-radius: 50%; background: var(--foreground); color: var(--background); font-size: .7rem }
+.slot .arrow { position: absolute; z-index: 2; translate: -50% -50% }
+.arrow.above { top: 0; left: 50%; rotate: -90deg }
+.arrow.below { top: 100%; left: 50%; rotate: 90deg }
+.arrow.left { top: 50%; left: 0; rotate: 180deg }
+.arrow.right { top: 50%; left: 100% }
+.cases { display: grid; grid-template-columns: repeat(auto-fill, minmax(min(100%, 32rem), 1fr)); gap: 1.25rem }
+.case { display: flex; flex-wrap: wrap; gap: 1rem 1.5rem; align-items: center }
+.case > .stack { flex: 1 1 12rem }
+.case .facade { --slot-height: 3.75rem; flex: 0 1 16.5rem }
+.case .storeys { padding: 0; border: 0 }
+.case .storey { grid-auto-columns: 4.9rem }
+.case .storey:first-child .slot { margin: 0; box-shadow: none }
+.case ul { display: grid; gap: .5rem; margin: 0; padding: 0; list-style: none }
+.case li small { display: block; color: var(--muted-foreground) }

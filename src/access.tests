@@ -33,7 +33,7 @@ test "only a manager can tell what a tenant's email address is" with scenarios {
   })
 }
 
-const only_for_staff = "/_calls/bookings/* /_calls/survey/* /_calls/treatments/*"
+const only_for_staff = "/_calls/bookings/* /_calls/spread/* /_calls/survey/* /_calls/treatments/*"
 const only_for_managers = "/_calls/people/* /_calls/apartments/* /_calls/building/*"
 
 // This is called for each of two users, on one server. If the test can't make an export work, it

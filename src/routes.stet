@@ -9,6 +9,7 @@ import ./building
 import ./people
 import ./reports
 import ./reset
+import ./spread
 import ./state { database }
 import ./survey
 import ./timeline
@@ -30,6 +31,7 @@ pub fn add(edit router: backend.Router) {
   people.add_routes(edit router)
   reports.add_routes(edit router)
   reset.add_routes(edit router)
+  spread.add_routes(edit router)
   survey.add_routes(edit router)
   timeline.add_routes(edit router)
   treatments.add_routes(edit router)

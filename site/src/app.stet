@@ -10,6 +10,7 @@ import ./layout_screen
 import ./people_screen
 import ./reset_screens
 import ./sign_in { SignInForm }
+import ./spread_screen
 import ./treatment_screen
 
 const config = site.Config {}

@@ -1,11 +1,13 @@
 // The building from the side, with each apartment's condition and an outline around each visit.
-import ../../share/places { Place }
+import icons { Icon }
+import ../../share/places { Place, Side }
+import ../../src/spread { Arrow }
 import ../../src/survey { Surveyed }
 import ./facade { Facade }
 import ./wording { Status, StatusIcon, status_of }
 
 // `tile` draws an apartment, as a link or a button with a TileFace in it.
-pub view BuildingMap(apartments: [Surveyed], tile: view(Surveyed)) {
+pub view BuildingMap(apartments: [Surveyed], arrows: [Arrow] = [], tile: view(Surveyed)) {
   live by_place = Map.of(apartments, apartment => (apartment.place, copy apartment))
   live visit_at =
     Map.of(apartments, it => ((Int(it.place.floor), Int(it.place.position)), it.visit else 0))
@@ -21,6 +23,10 @@ pub view BuildingMap(apartments: [Surveyed], tile: view(Surveyed)) {
         }
       }
       tile(apartment)
+      for arrow in arrows if arrow.from == place key arrow {
+        neighbor = @by_place.get(arrow.to) else continue
+        <SpreadArrow from={apartment.name} to={neighbor.name} side={place.side_of(arrow.to)}/>
+      }
     }
   </Facade>
 }
@@ -46,6 +52,15 @@ view Outline(place: Place, number: Int, visit_at: Map<(Int, Int), Int>) {
     class.bottom={visit_at.get((floor - 1, position)) != number}
     class.left={visit_at.get((floor, position - 1)) != number}
   ></span>
+}
+
+// This is drawn in the treated apartment's slot, across the wall that it shares with its neighbor.
+pub view SpreadArrow(from: Str, to: Str, side: Side) {
+  live label = "Seen in {to} after {from} was treated alone"
+
+  <span class="arrow {side.name}" role="img" aria-label={@label} data-tip={@label}>
+    <Icon name={icons.arrow_right}/>
+  </span>
 }
 
 pub view TileLink(apartment: Surveyed) {
@@ -74,12 +89,18 @@ pub fn tile_label(apartment: Surveyed) -> Text {
   if apartment.visit is some(number) { "{label}, in visit {number}" } else { label }
 }
 
-pub view Legend() {
+pub view Legend(has_arrows: Bool = false) {
   <ul class="legend" aria-label="Legend">
     for status in Status.all key status {
       <li><span class="swatch is-{status.name}"></span>{status.title}</li>
     }
     <li><span class="swatch of-visit"></span>"Treat on the same day"</li>
+    if has_arrows {
+      <li>
+        <span class="arrow"><Icon name={icons.arrow_right}/></span>
+        <a href="/spread">"Seen next door after a lone treatment"</a>
+      </li>
+    }
   </ul>
 }
 

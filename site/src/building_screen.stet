@@ -1,6 +1,7 @@
 // The staff's first screen: the building, and the visits that it needs.
 import icons { Icon }
 import ../../src/account
+import ../../src/spread
 import ../../src/survey { Survey }
 import ./booking_views { BookedDays }
 import ./building_map { BuildingMap, Legend, TileLink }
@@ -10,6 +11,7 @@ import ./wording { Status, status_of }
 
 view BuildingScreen() at "/building" in Shell {
   live current = await Server.survey.current()
+  live arrows = await Server.spread.arrows()
   live me = await Server.account.me()
 
   <title>{@current.building}</title>
@@ -36,10 +38,10 @@ view BuildingScreen() at "/building" in Shell {
     <Figures current={@current}/>
     <div class="with-aside">
       <div class="stack">
-        <BuildingMap apartments={@current.apartments}>
+        <BuildingMap apartments={@current.apartments} arrows={@arrows}>
           view tile(apartment) { <TileLink apartment={apartment}/> }
         </BuildingMap>
-        <Legend/>
+        <Legend has_arrows={not @arrows.is_empty()}/>
       </div>
       <aside class="stack"><Visits current={@current}/><BookedDays current={@current}/></aside>
     </div>

@@ -4,6 +4,7 @@ import icons { Icon }
 import router
 import widgets/dialog
 import widgets/toasts
+import widgets/tooltips
 import ../../src/account
 import ./sign_in { SignInAgain }
 
@@ -17,6 +18,7 @@ pub view Frame(children: view()) {
     children()
     <dialog.ConfirmDialog/>
     <toasts.ToastList/>
+    <tooltips.Tooltips/>
   </div>
 
   // The last title wins, and the screen's may be private.
@@ -37,6 +39,7 @@ pub view Shell(children: view()) in Frame {
           <NavLink to="/building" section="building">
             <Icon name={icons.building}/>"Building"
           </NavLink>
+          <NavLink to="/spread" section="spread"><Icon name={icons.move}/>"Spread"</NavLink>
           if @me.role is :manager {
             <NavLink to="/layout" section="layout"><Icon name={icons.ruler}/>"Layout"</NavLink>
             <NavLink to="/people" section="people"><Icon name={icons.users}/>"People"</NavLink>

@@ -1,0 +1,61 @@
+import test_tabs { BrowserTab, css }
+import server/scenarios
+import ./house { House }
+import ./main { play }
+
+with scenarios, test_tabs
+
+fn arrow(tab: BrowserTab, side: Str) -> Text? { tab.attribute(css(".arrow.{side}"), "aria-label") }
+
+test "sightings beside, above and below a lone treatment are shown, but not at a corner" {
+  play(() => {
+    house = House(3, 3)
+    house.sight("102", days_ago: 25)
+    house.treat(["202", "303"], days_ago: 20)
+    house.sight("201", days_ago: 10)
+    house.sight("201", days_ago: 16)
+    house.sight("102", days_ago: 19)
+    house.sight("101", days_ago: 5)
+    house.find_none("302", days_ago: 5)
+    tab = house.worker("mo").open_tab("/spread")
+
+    expect tab.texts(css(".case hgroup")) == ["202 was treated alone February 9, 2027"]
+    expect tab.texts(css(".case li")) == [
+      "Seen in 102, below, 1 day later. They had also been seen there before the treatment.",
+      "Seen in 201, beside it, 4 days later. It had 2 sightings.",
+    ]
+    expect tab.texts(css(".case .unit"))
+      == ["302 Left out", "201 Feb 13", "202 Treated", "203 Left out", "102 Feb 10"]
+
+    tab.click("Building")
+    expect tab.count(css(".slot .arrow")) == 2
+    expect arrow(tab, "left") == "Seen in 201 after 202 was treated alone"
+    expect arrow(tab, "below") == "Seen in 102 after 202 was treated alone"
+  })
+}
+
+test "neighbors that were treated on one day weren't alone, even if they were recorded apart" {
+  play(() => {
+    house = House(1, 3)
+    house.treat(["102"], days_ago: 9)
+    house.treat(["103"], days_ago: 9)
+    house.sight("101", days_ago: 2)
+    tab = house.manager.open_tab("/spread")
+    expect tab.is_visible("No sighting has been reported next door after a lone treatment.")
+  })
+}
+
+test "old cases stay in the list, the latest first, but leave the drawing of the building" {
+  play(() => {
+    house = House(2, 1)
+    house.treat(["201"], days_ago: 60)
+    house.sight("101", days_ago: 50)
+    house.treat(["101"], days_ago: 40)
+    house.sight("201", days_ago: 29)
+    tab = house.manager.open_tab("/spread")
+    expect tab.texts(css(".case h2")) == ["101 was treated alone", "201 was treated alone"]
+    tab.click("Building")
+    expect tab.count(css(".slot .arrow")) == 1
+    expect arrow(tab, "above") == "Seen in 201 after 101 was treated alone"
+  })
+}
