@@ -3,7 +3,7 @@ import calls
 import server/private_rows { Private, Reader }
 import server/store
 import ./condition { History }
-import ./state { LogKey, Report, State, Treatment }
+import ./state { LogKey, Report, Room, State, Treatment }
 
 // Each entry is under its number.
 pub data Log { reports: Map<Int, Report>, treatments: Map<Int, Treatment> }
@@ -22,6 +22,12 @@ pub fn Log.history(self) -> History {
   }
 
   history
+}
+
+pub fn Log.rooms_seen_since(self, earliest: Moment) -> List<Room> {
+  Room.all.filter(room => @reports.any((_, report) => {
+    report.finding is :cockroaches and report.at >= earliest and report.rooms.has(room)
+  }))
 }
 
 fn entries<T: store.Row + Copy + Owned>(

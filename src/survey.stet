@@ -7,9 +7,11 @@ import ./account
 import ./condition { Condition }
 import ./grouping { Unit }
 import ./logs { Log }
+import ./reports { Room }
 import ./state { State }
 
-// `open_sightings` are those that make it affected, and `visit` is the number of the one it's in.
+// `open_sightings` are those that make it affected, and `rooms` is where they were. `visit` is the
+// number of the one that it's in.
 pub data Surveyed {
   key id: Text,
   name: Text,
@@ -17,6 +19,7 @@ pub data Surveyed {
   tenants: List<Text>,
   condition: Condition,
   open_sightings: List<Moment>,
+  rooms: List<Room>,
   booked: time.Date?,
   visit: Int? = none,
 }
@@ -54,7 +57,9 @@ pub fn Survey.new(staff: Staff, db: State, now: Moment) -> Survey {
 }
 
 fn surveyed(staff: Staff, db: State, now: Moment, id: Str, saved: state.Apartment) -> Surveyed {
-  history = Log(db, access.staff_reader(staff, id)).history()
+  log = Log(db, access.staff_reader(staff, id))
+  history = log.history()
+  open_sightings = history.open_sightings(now)
   tenant_ids = db.homes.all_with_key(it => it.apartment, id).keys()
   Surveyed {
     id,
@@ -62,7 +67,8 @@ fn surveyed(staff: Staff, db: State, now: Moment, id: Str, saved: state.Apartmen
     place: saved.place,
     tenants: tenant_ids.map(tenant_id => account.name_of(db, tenant_id)),
     condition: history.condition(now),
-    open_sightings: history.open_sightings(now),
+    open_sightings,
+    rooms: open_sightings.min().map(earliest => log.rooms_seen_since(earliest)) else [],
     booked: db.bookings.get(id),
   }
 }

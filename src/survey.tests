@@ -92,3 +92,25 @@ test "a tenant who opens the staff's screens is refused" {
     expect tab.is_visible("Go to the first page") and not tab.screen().contains("102")
   })
 }
+
+test "a visit's door list has its tenants, and the rooms of the sightings that still count" {
+  play(() => {
+    house = House(1, 4)
+    (ann, home) = (house.tenant("ann", "102"), house.id("102"))
+    ann.send(Server.reports.add(home, :cockroaches, [:bedroom], "", now() - 240h))
+    house.treat(["102", "103"], days_ago: 5)
+    ann.send(Server.reports.add(home, :cockroaches, [:bathroom], "", now() - 48h))
+    ann.send(Server.reports.add(home, :cockroaches, [:kitchen], "", now() - 24h))
+    ann.send(Server.reports.add(home, :none_found, [:hallway]))
+    tab = house.worker("mo").open_tab("/building")
+    tab.click("Door list for visit 1")
+    expect tab.texts(css("tbody tr")) == [
+      "101 No recent report Visit 1",
+      "102 ann Cockroaches seen Feb 28 Kitchen, Bathroom Visit 1",
+      "103 Treated, not checked since Feb 24 Visit 1",
+    ]
+
+    tab.click("Apartments")
+    expect tab.texts(css("tbody tr")).last() == "104 No recent report"
+  })
+}

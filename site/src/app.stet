@@ -4,6 +4,7 @@ import site
 import ./frame { Frame, Narrow }
 import ./account_screen
 import ./apartment_screen
+import ./apartments_screen
 import ./building_screen
 import ./home_screen
 import ./layout_screen

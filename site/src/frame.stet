@@ -39,6 +39,9 @@ pub view Shell(children: view()) in Frame {
           <NavLink to="/building" section="building">
             <Icon name={icons.building}/>"Building"
           </NavLink>
+          <NavLink to="/apartments" section="apartments">
+            <Icon name={icons.door_closed}/>"Apartments"
+          </NavLink>
           <NavLink to="/spread" section="spread"><Icon name={icons.move}/>"Spread"</NavLink>
           if @me.role is :manager {
             <NavLink to="/layout" section="layout"><Icon name={icons.ruler}/>"Layout"</NavLink>

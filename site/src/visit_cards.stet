@@ -38,6 +38,13 @@ pub view VisitCard(visit: Visit, members: [Surveyed], today: time.Date) {
         >
           "Record"
         </a>
+        <a
+          class="end"
+          href="/apartments?filter=visit:{visit.number}"
+          aria-label="Door list for visit {visit.number}"
+        >
+          "Door list"
+        </a>
       </div>
     }
   </article>
