@@ -10,6 +10,7 @@
 /* Signing in */
 .lobby { padding-top: 8vh }
 .lobby > .brand { display: flex; gap: .5rem; align-items: center; justify-content: center; font-size: 1.4rem; font-weight: 650; text-decoration: none }
+.lobby > p { margin: 0 auto 1.5rem; max-width: 24rem; text-align: center }
 .sign-in { width: 100%; max-width: 24rem; margin-inline: auto }
 .signed-out { visibility: hidden }
 .sign-in-again { width: 26rem; border: 0; background: none; box-shadow: none }
@@ -24,11 +25,11 @@ fieldset[name=code] { display: contents }
 .pair { display: grid; grid-template-columns: 1fr 1fr; gap: 1rem }
 
 /* The building from the side */
-.facade { --slot-width: 4.75rem; --slot-height: 4.5rem; overflow-x: auto; padding: .25rem 0 }
+.facade { --slot-width: 4.6rem; --slot-height: 4.5rem; overflow-x: auto; padding: .25rem 0 }
 .storeys { width: fit-content; min-width: min-content; margin-inline: auto; padding-inline-end: 1.75rem; border-bottom: 5px solid var(--masonry) }
 .storey { display: grid; grid-auto-columns: minmax(var(--slot-width), 7rem); grid-auto-flow: column; grid-template-columns: 1.75rem }
 .floor-number { align-self: center; color: var(--muted-foreground); font-size: .8rem; text-align: center }
-.slot { position: relative; display: grid; height: var(--slot-height); padding: 6px; background: var(--wall) }
+.slot { position: relative; display: grid; height: var(--slot-height); padding: var(--wall-width, 6px); background: var(--wall) }
 .storey:first-child .slot { box-shadow: 0 -6px 0 var(--masonry); margin-top: 6px }
 .unit { display: grid; place-content: center; justify-items: center; gap: 1px; min-width: 0; overflow: hidden; border: 1px solid var(--border); border-radius: 4px; background: var(--card); color: var(--foreground); line-height: 1.15; text-align: center; text-decoration: none }
 
@@ -53,12 +54,14 @@ fieldset[name=code] { display: contents }
 
 /* One apartment */
 .with-aside { display: grid; grid-template-columns: minmax(0, 1fr) 21rem; gap: 2rem; align-items: start }
+.stats + .with-aside { margin-top: 2rem }
 .with-aside section { display: grid; gap: .75rem; margin-top: 1rem }
 .condition { display: flex; gap: 1rem; align-items: center; padding: 1.25rem; border: 1px solid color-mix(in srgb, var(--tone) 35%, transparent); border-radius: var(--radius); background: var(--tint) }
 .condition h2 { color: var(--tone); font-size: 1.25rem }
 .condition .emblem { width: 3.25rem; height: 3.25rem; background: var(--card); font-size: 1.4rem }
 .report-buttons { display: grid; grid-template-columns: repeat(auto-fit, minmax(14rem, 1fr)); gap: .75rem }
-.report-buttons button { height: auto; padding: 1rem; font-size: 1.05rem }
+.report-buttons button { height: auto; padding: 1rem; border: 1px solid var(--input); background: var(--card); font-size: 1.05rem }
+.report-buttons button:hover { border-color: var(--tone); background: var(--tint) }
 .report-buttons svg { color: var(--tone) }
 .choices { display: flex; flex-flow: row wrap; gap: .5rem }
 .choices label { padding: .45rem .75rem; border: 1px solid var(--input); border-radius: var(--radius); cursor: pointer }
@@ -73,18 +76,15 @@ fieldset[name=code] { display: contents }
 .advice h2 { font-size: 1rem }
 .advice ul { display: grid; gap: .35rem; margin: 0; padding-inline-start: 1.1rem }
 
-@media (max-width: 60rem) {
-  .with-aside { grid-template-columns: minmax(0, 1fr) }
-}
-
 /* Conditions and visits on the drawing */
 :root { --visit: light-dark(#b86400, #f5b84a); --visit-tint: light-dark(#ffd98c, #6b4a10) }
 .unit { position: relative }
 .unit[class*=is-] { border-color: color-mix(in srgb, var(--tone) 40%, transparent); background: var(--tint) }
-.unit b { max-width: 100%; overflow: hidden; text-overflow: ellipsis; white-space: nowrap }
-.unit small { display: flex; gap: .2rem; align-items: center; color: var(--tone); font-size: .7rem; white-space: nowrap }
+.unit b { max-width: 100%; font-size: var(--name-size, 1em); overflow: hidden; text-overflow: ellipsis; white-space: nowrap }
+.unit > svg { color: var(--tone) }
+.unit small { display: var(--caption, block); color: var(--tone); font-size: .7rem; white-space: nowrap }
 .unit.is-sighted, .swatch.is-sighted { background: #b3261e; color: white }
-.unit.is-sighted small { color: inherit }
+.unit.is-sighted > :is(small, svg) { color: inherit }
 a.unit:hover, button.unit:hover { box-shadow: 0 0 0 2px var(--foreground) }
 .outline { position: absolute; inset: 0; border: 0 solid var(--visit); background: var(--visit-tint) }
 .outline.top { border-top-width: 3px }
@@ -98,9 +98,11 @@ a.unit:hover, button.unit:hover { box-shadow: 0 0 0 2px var(--foreground) }
 .swatch { width: 1rem; height: 1rem; border: 1px solid var(--tone); border-radius: 3px; background: var(--tint) }
 .swatch.of-visit { border: 2px solid var(--visit); background: var(--visit-tint) }
 .badge[class*=is-] { background: var(--tint); color: var(--tone) }
+.badge.is-unknown { box-shadow: inset 0 0 0 1px var(--border) }
 
 /* Visits */
 .visit { --gap: .75rem }
+.visit > * { margin: 0 }
 .members { display: grid; grid-template-columns: auto 1fr; gap: .5rem .75rem; align-items: baseline; margin: 0 }
 .members dt { color: var(--muted-foreground); font-size: .85rem }
 .members dd, .neighbors dd { margin: 0 }
@@ -137,3 +139,18 @@ a.unit:hover, button.unit:hover { box-shadow: 0 0 0 2px var(--foreground) }
 .case .storey:first-child .slot { margin: 0; box-shadow: none }
 .case ul { display: grid; gap: .5rem; margin: 0; padding: 0; list-style: none }
 .case li small { display: block; color: var(--muted-foreground) }
+
+/* Where there's little room, an apartment keeps its name, color and icon, and the legend has the words. */
+.facade.crowded { --slot-width: 3rem; --slot-height: 3.5rem; --wall-width: 5px; --caption: none; --name-size: .8rem }
+
+@media (max-width: 60rem) {
+  .with-aside { grid-template-columns: minmax(0, 1fr) }
+}
+
+@media (max-width: 40rem) {
+  :not(.case) > .facade { --slot-width: 2.55rem; --slot-height: 3.25rem; --wall-width: 4px; --caption: none; --name-size: .75rem }
+  .storeys { padding-inline-end: 0 }
+  .stats { grid-template-columns: repeat(3, 1fr); gap: .75rem }
+  .stats dt { font-size: .75rem }
+  .tick { padding: 0; font-size: .6rem }
+}

@@ -2,16 +2,21 @@ import test_tabs
 import server/scenarios
 import ./account { signed_in }
 import ./main { play }
+import ./apartments
 
 test "a manager names the building and chooses its time zone" with scenarios, test_tabs {
   play(() => {
     manager = signed_in("manager")
-    tab = manager.open_tab("/layout")
+    _ = manager.send(Server.apartments.add_floors(1, 1, 1))
+    tab = manager.open_tab("/building")
+    tab.click("Name the building and choose its time zone")
     tab.type("Building's name", "Alder Court")
     tab.type("Time zone", "America/Chicago")
     tab.click("Save building")
     expect manager.send(Server.building.settings())
       == Settings { name: "Alder Court", time_zone: "America/Chicago" }
+    tab.click("Building")
+    expect tab.is_visible("Alder Court") and not tab.screen().contains("Name the building")
   })
 }
 

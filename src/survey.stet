@@ -30,6 +30,7 @@ pub data Visit { key number: Int, group_count: Int, first_seen: Moment }
 // The apartments go floor by floor from the bottom. The visit that has waited longest is first.
 pub data Survey {
   building: Text,
+  is_set_up: Bool,
   today: time.Date,
   apartments: List<Surveyed>,
   visits: List<Visit>,
@@ -53,7 +54,13 @@ pub fn Survey.new(staff: Staff, db: State, now: Moment) -> Survey {
     for i in members { apartments[i].visit = number }
   }
 
-  Survey { building: db.building.name, today: db.building.day_of(now), apartments, visits }
+  Survey {
+    building: db.building.name,
+    is_set_up: db.building != state.Building {},
+    today: db.building.day_of(now),
+    apartments,
+    visits,
+  }
 }
 
 fn surveyed(staff: Staff, db: State, now: Moment, id: Str, saved: state.Apartment) -> Surveyed {

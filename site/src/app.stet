@@ -22,6 +22,9 @@ view ErrorPage(error: CallError) at else in Frame {
   // If a session has just ended, the layout is already offering a sign-in.
   <Narrow>
     if error.kind is :signed_out and not Server.session_ended {
+      <p class="muted">
+        "Seen cockroaches, or checked and found none? Tell the building's staff, so that they can treat adjoining apartments on the same day."
+      </p>
       <SignInForm/>
     } else {
       <h1>{error.message}</h1>

@@ -68,6 +68,7 @@ pub view TileLink(apartment: Surveyed) {
     class="unit is-{status_of(apartment.condition).name}"
     href="/apartments/{apartment.id}"
     aria-label={tile_label(apartment)}
+    data-tip={tile_label(apartment)}
   >
     <TileFace apartment={apartment}/>
   </a>
@@ -77,9 +78,9 @@ pub view TileFace(apartment: Surveyed) {
   live status = status_of(apartment.condition)
   live sightings = apartment.open_sightings.size
 
+  if @status is not :unknown { <StatusIcon status={@status}/> }
   <b>{apartment.name}</b>
   <small>
-    if @status is not :unknown { <StatusIcon status={@status}/> }
     if @sightings > 1 { "Seen ×{@sightings}" } else { {@status.brief} }
   </small>
 }

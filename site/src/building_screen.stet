@@ -35,6 +35,14 @@ view BuildingScreen() at "/building" in Shell {
       }
     </div>
   } else {
+    if @me.role is :manager and not @current.is_set_up {
+      <div class="alert warning">
+        <span>
+          <a href="/layout">"Name the building and choose its time zone"</a>
+          ", so that its days end at midnight there."
+        </span>
+      </div>
+    }
     <Figures current={@current}/>
     <div class="with-aside">
       <div class="stack">

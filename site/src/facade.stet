@@ -8,7 +8,7 @@ pub view Facade(places: [Place], label: Str, margin: Int = 0, slot: view(Place),
   live positions =
     span(places.map(place => Int(place.position)), margin).filter_map(n => Position.of(n))
 
-  <div class="facade" role="group" aria-label={label} ...>
+  <div class="facade" class.crowded={@positions.size > 9} role="group" aria-label={label} ...>
     <div class="storeys">
       for floor in @floors.reversed() key floor {
         <div class="storey" data-floor={floor}>

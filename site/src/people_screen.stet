@@ -60,7 +60,9 @@ view PeopleScreen() at "/people" in Shell {
     <button class="primary" on.click={@is_inviting = true}>"Invite someone"</button>
   </header>
   if @waiting > 0 {
-    <p class="alert warning">"{@waiting.with_noun("tenant has", "tenants have")} no apartment."</p>
+    <div class="alert warning">
+      "{@waiting.with_noun("tenant has", "tenants have")} no apartment."
+    </div>
   }
   <DataTable table={@table} label="People">
     view cell(row, field) {

@@ -21,7 +21,7 @@ pub view ConditionCard(known: Condition) {
         match known {
           :sighted(
             at
-          ) => "Last seen on {short_date(at)}. This counts for thirty days, or until the apartment is treated."
+          ) => "Last seen on {short_date(at)}. This counts for thirty days, or until a treatment, even if a check finds none."
           :treated(
             at
           ) => "Treated on {short_date(at)}. Only a new check can tell whether that worked."
