@@ -25,7 +25,10 @@ export mutation book(
 
   slots = visit_with(Survey(staff, db, tx.now), seen.value)
   seen.check_unchanged(slots, message: "This visit has changed. Check it, and book it again.")
-  for slot in slots { db.bookings.put(slot.apartment_id, day) }
+  for slot in slots {
+    if not db.apartments.has(slot.apartment_id) { panic("the survey has just listed it") }
+    db.bookings.put(slot.apartment_id, day)
+  }
 }
 
 // The visit that now has any of these apartments.

@@ -30,6 +30,15 @@ pub fn Log.rooms_seen_since(self, earliest: Moment) -> List<Room> {
   }))
 }
 
+pub fn entry<T: store.Row + Copy + Owned>(
+  rows: store.Table<LogKey, Private<T>>,
+  reader: Reader,
+  number: Int,
+) -> T? {
+  stored = try rows.get((reader.owner, number))
+  copy try stored.read(reader)
+}
+
 fn entries<T: store.Row + Copy + Owned>(
   rows: store.Table<LogKey, Private<T>>,
   reader: Reader,

@@ -3,7 +3,7 @@ import calls { Seen }
 import server/backend { Tx, User }
 import server/private_rows { Private }
 import ./access
-import ./logs { Log }
+import ./logs
 import ./state { Report, State }
 import ./timeline { Stamp }
 
@@ -37,8 +37,8 @@ export mutation add(
 
 export mutation take_back(user: User, edit db: State, edit tx: Tx, seen: Seen<Stamp>) {
   Stamp { apartment_id, number, .. } = seen.value
-  log = Log(db, access.reader(db, user, apartment_id))
-  report = log.reports.get(number) else fail calls.not_found("That report has been taken back.")
+  report = logs.entry(db.reports, access.reader(db, user, apartment_id), number)
+    else fail calls.not_found("That report has been taken back.")
   seen.check_unchanged(Stamp { apartment_id, number, entered_at: report.entered_at })
   if access.take_back_refusal(user, report, tx.now) is some(reason) { fail calls.forbidden(reason) }
   db.reports.remove((apartment_id, number))

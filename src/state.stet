@@ -125,54 +125,67 @@ pub State is saved_state.Stored {
     is_manager = tx.role >= Role.manager.rank()
 
     only_own_name = names.all_changes(before.names, (member_id, _, _) => member_id == tx.user_id)
-    tx.guard_rule("only a manager can set someone else's name", only_own_name or is_manager)
+    kept_2 =
+      tx.keeps_rule("only a manager can set someone else's name", only_own_name or is_manager)
+    proved require kept_2
 
     same_apartments = apartments.all_changes(before.apartments, (_, _, _) => false)
     same_building = same_apartments and building == before.building
-    tx.guard_rule("only a manager can change the building", same_building or is_manager)
+    kept_3 = tx.keeps_rule("only a manager can change the building", same_building or is_manager)
+    proved require kept_3
 
     same_homes = homes.all_changes(before.homes, (_, _, _) => false)
-    tx.guard_rule("only a manager says who lives where", same_homes or is_manager)
+    kept_4 = tx.keeps_rule("only a manager says who lives where", same_homes or is_manager)
+    proved require kept_4
 
     only_own_home = reports.all_changes(
       before.reports,
       (key, _, _) => is_staff or before.homes.get(tx.user_id)?.apartment_id == key.0,
     )
-    tx.guard_rule("a tenant reports only for their own apartment", only_own_home)
+    kept_only_own_home =
+      tx.keeps_rule("a tenant reports only for their own apartment", only_own_home)
+    proved require kept_only_own_home
 
     is_signed = reports.all_changes(before.reports, (_, _, added) => {
       report = opened(added else return true)
       report.author_id == tx.user_id and report.entered_at == tx.now
     })
 
-    tx.guard_rule("a report has its real author and time", is_signed)
+    kept_is_signed = tx.keeps_rule("a report has its real author and time", is_signed)
+    proved require kept_is_signed
 
     only_author_removes = reports.all_changes(before.reports, (_, saved, replacement) => {
       report = opened(saved else return true)
       replacement is none and report.author_id == tx.user_id
     })
 
-    tx.guard_rule(
+    kept_only_author_removes = tx.keeps_rule(
       "nobody rewrites a report, and only its author takes it back",
       only_author_removes,
     )
+    proved require kept_only_author_removes
 
     same_treatments = treatments.all_changes(before.treatments, (_, _, _) => false)
-    tx.guard_rule("only staff record or remove a treatment", same_treatments or is_staff)
+    kept_8 = tx.keeps_rule("only staff record or remove a treatment", same_treatments or is_staff)
+    proved require kept_8
 
     treatment_is_signed = treatments.all_changes(before.treatments, (_, _, added) => {
       treatment = opened(added else return true)
       treatment.author_id == tx.user_id and treatment.entered_at == tx.now
     })
 
-    tx.guard_rule("a treatment has its real author and time", treatment_is_signed)
+    kept_treatment_is_signed =
+      tx.keeps_rule("a treatment has its real author and time", treatment_is_signed)
+    proved require kept_treatment_is_signed
 
     same_bookings = bookings.all_changes(before.bookings, (_, _, _) => false)
-    tx.guard_rule("only staff book a visit or cancel one", same_bookings or is_staff)
+    kept_10 = tx.keeps_rule("only staff book a visit or cancel one", same_bookings or is_staff)
+    proved require kept_10
 
     booked_ahead =
       bookings.all_new_values(before.bookings, day => day, day => day >= building.day_of(tx.now))
-    tx.guard_rule("no visit is booked for a day that has passed", booked_ahead)
+    kept_booked_ahead = tx.keeps_rule("no visit is booked for a day that has passed", booked_ahead)
+    proved require kept_booked_ahead
   }
 
   // A release also tests these on the rows that it starts with.
@@ -180,7 +193,8 @@ pub State is saved_state.Stored {
     State { apartments, homes, reports, treatments, bookings, .. } = after
     homes_exist =
       homes.all_new_values(before.homes, home => home.apartment_id, id => apartments.has(id))
-    checks.guard_rule("a home is an apartment in the building", homes_exist)
+    kept_homes_exist = checks.keeps_rule("a home is an apartment in the building", homes_exist)
+    proved require kept_homes_exist
 
     are_filed = reports.all_changes(
       before.reports,
@@ -190,17 +204,23 @@ pub State is saved_state.Stored {
         before.treatments,
         (key, _, row) => after.is_filed(key.0, row?.owner),
       )
-    checks.guard_rule("a private row is kept under the apartment that owns it", are_filed)
+    kept_are_filed =
+      checks.keeps_rule("a private row is kept under the apartment that owns it", are_filed)
+    proved require kept_are_filed
 
     bookings_exist =
       bookings.all_changes(before.bookings, (id, _, day) => day is none or apartments.has(id))
-    checks.guard_rule("a booking is for an apartment in the building", bookings_exist)
+    kept_bookings_exist =
+      checks.keeps_rule("a booking is for an apartment in the building", bookings_exist)
+    proved require kept_bookings_exist
 
     only_unused_go = apartments.all_changes(
       before.apartments,
       (id, _, kept) => kept is not none or not after.is_in_use(id),
     )
-    checks.guard_rule("an apartment that's in use isn't removed", only_unused_go)
+    kept_only_unused_go =
+      checks.keeps_rule("an apartment that's in use isn't removed", only_unused_go)
+    proved require kept_only_unused_go
   }
 }
 

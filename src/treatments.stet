@@ -31,11 +31,19 @@ export mutation record(
     note,
     at: treated_at,
     day: db.building.day_of(treated_at),
-    author_id: staff.id,
+    author_id: tx.user_id,
     entered_at: tx.now,
   }
 
+  spec earlier = db.treatments
   for id in Set.of(apartment_ids) {
+    // Each row that this has added holds `treatment`, and so has the caller's name.
+    invariant every key: state.LogKey {
+      identical(db.treatments.row(key), earlier.row(key))
+        or (db.treatments.row(key) is some(added)
+          and identical(added, Private(added.owner, treatment)))
+    }
+
     check_first_that_day(staff, db, id, treatment)
     db.treatments.insert(logs.next_key(db.treatments, id), Private(id, treatment))
     if db.bookings.get(id) is some(booked) and booked <= treatment.day { db.bookings.remove(id) }
@@ -54,8 +62,8 @@ fn check_first_that_day(staff: Staff, db: State, apartment_id: Str, treatment: T
 // For one that was recorded by mistake. The sightings that it had ended count again.
 export mutation remove(staff: Staff, edit db: State, seen: Seen<Stamp>) {
   Stamp { apartment_id, number, .. } = seen.value
-  log = Log(db, access.staff_reader(staff, apartment_id))
-  saved = log.treatments.get(number) else fail calls.not_found("That treatment has been removed.")
+  saved = logs.entry(db.treatments, access.staff_reader(staff, apartment_id), number)
+    else fail calls.not_found("That treatment has been removed.")
   seen.check_unchanged(Stamp { apartment_id, number, entered_at: saved.entered_at })
   db.treatments.remove((apartment_id, number))
 }

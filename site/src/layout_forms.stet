@@ -14,6 +14,7 @@ import ./frame { Field }
 pub view NewApartment(place: Place, on.close) {
   <dialog.Dialog aria-label="Add an apartment" on.close={on.close()}>
     <h2>"Add an apartment"</h2>
+    // allow(unchecked-edit): the fields only suggest a place and a name for a new apartment.
     <form
       on.submit={
         await Server.apartments.add(form)

@@ -20,6 +20,7 @@ pub view InvitationForm(listed: [Apartment], on.close) {
 
   <dialog.Dialog aria-label="Invite someone" on.close={on.close()}>
     <h2>"Invite someone"</h2>
+    // allow(unchecked-edit): the saved apartments are only the choices for a new invitation.
     <form
       on.submit={
         await Server.people.invite(form)

@@ -1,5 +1,5 @@
 // One apartment's condition and history, as its tenants and staff both see them.
-import calls { Seen }
+import calls
 import icons { Icon }
 import locale
 import widgets/dialog
@@ -96,21 +96,20 @@ view EntryRow(entry: Entry) {
 }
 
 view RemoveButton(entry: Entry) {
+  live decision = calls.deciding_on(entry.stamp)
   live time = locale.date_time(entry.at)
 
   fn take_back_report() {
-    seen = Seen.of(entry.stamp)
     if await dialog.confirm(
       "Take back this report?",
       accept: "Take it back",
       is_destructive: true,
     ) {
-      await Server.reports.take_back(seen)
+      await Server.reports.take_back(@decision.seen)
     }
   }
 
   fn remove_treatment() {
-    seen = Seen.of(entry.stamp)
     detail = "This is only for a mistake. Any sighting that it ended will count again."
     if await dialog.confirm(
       "Remove this treatment?",
@@ -118,7 +117,7 @@ view RemoveButton(entry: Entry) {
       accept: "Remove it",
       is_destructive: true,
     ) {
-      await Server.treatments.remove(seen)
+      await Server.treatments.remove(@decision.seen)
     }
   }
 
