@@ -33,6 +33,9 @@ test "a visit is booked for its ring too, whose tenants see the day" with test_t
     tab = house.worker("mo").open_tab("/building")
     book_by_form(tab, "Book visit 1", "2027-02-28")
     expect tab.is_visible("That day has passed.")
+    tab.type("Day", "2072-03-04")
+    tab.click("Book this day")
+    expect tab.is_visible("That's over a year away. Check the date.")
     tab.type("Day", "2027-03-04")
     tab.click("Book this day")
 

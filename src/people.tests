@@ -1,11 +1,13 @@
 import test_tabs { css, open_tab }
 import server/scenarios { TestClient, anonymous, checkpoint }
 import ./account { joined, mailed_code, signed_in }
+import ./house { House }
 import ./main { play }
 import ./people
 import ./reset
 import ./roles { Role }
 import ./apartments
+import ./survey
 
 // Returns someone whom the manager has invited, and their account's id.
 pub fn invited(name: Str, role: Role = :tenant, home: Text? = none) -> (TestClient, Text) {
@@ -134,5 +136,18 @@ test "a manager can't demote themselves, and a tenant can't move or promote anyo
       and e.kind is :forbidden
     expect ann.send(Server.people.update(ann_id, Edit.of(low, high))) fails e
       and e.kind is :forbidden
+  })
+}
+
+test "withdrawing an invitation leaves its apartment without that tenant"
+    with scenarios, test_tabs {
+  play(() => {
+    house = House(1, 1)
+    house.manager.send(Server.people.invite("ann", "ann@example.com", :tenant, house.id("101")))
+    tab = house.manager.open_tab("/people")
+    tab.click("Change ann@example.com")
+    tab.click("Withdraw the invitation")
+    expect tab.count(css("tbody tr")) == 1
+    expect house.manager.send(Server.survey.current()).apartments[0].tenants.is_empty()
   })
 }

@@ -86,6 +86,18 @@ test "the history stays with the apartment, without the last tenant's name and n
   })
 }
 
+test "a tenant keeps their own notes after moving back, and a roommate's after a needless save" {
+  play(() => {
+    house = House(1, 1)
+    (ann, bo) = (house.tenant("ann", "101"), house.tenant("bo", "101"))
+    ann.send(Server.reports.add(house.id("101"), :cockroaches, [], "By the stove"))
+    wait(1h)
+    move_to("ann", none)
+    for name in ["ann", "bo"] { move_to(name, house.id("101")) }
+    for tenant in [ann, bo] { expect entries(tenant)[0].words?.note == "By the stove" }
+  })
+}
+
 test "roommates who report at the same moment are all heard" {
   play(() => {
     simulate(only: [], () => {

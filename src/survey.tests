@@ -45,6 +45,8 @@ test "staff see each condition, and each visit with its ring, the oldest first" 
     expect tab.texts(css(".unit.is-none_found")) == ["102 None found", "105 None found"]
     expect outlined(tab) == "302 305 306 201 202 203 206 101 102"
     expect outlined(tab, ".top") == "302 305 306 201 203"
+    expect outlined(tab, ".right") == "302 306 203 206 102"
+    expect outlined(tab, ".bottom") == "305 203 206 101 102"
     expect outlined(tab, ".left") == "302 305 201 206 101"
     expect tab.texts(css(".slot:has(.visit-number)")) == ["2 302 No report", "1 305 No report"]
   })
