@@ -5,10 +5,11 @@
 2. **When was an apartment treated "alone"?** Here, when it has neighbors and none of them was treated on the same calendar day. A visit that left out only some of the neighbors isn't listed.
 3. **How long after a lone treatment does a sighting next door count?** Here for thirty days, or until the apartment is treated again.
 4. **May a new tenant see what happened before they moved in?** Here they see the apartment's reports and treatments, but not the earlier names and notes.
+5. **May a tenant be told that their apartment is booked?** Here they are, since they have to prepare. One who has reported nothing can guess from it that a neighbor has, though not which, unless they have only one.
 
 ## Rules that must always hold
 Who may see and do what:
-- A tenant sees only their own apartment's reports and treatments. Nothing that they're sent changes with what another apartment has reported.
+- A tenant sees only their own apartment's reports and treatments. Nothing that they're sent changes with what another apartment has reported, until staff book or treat theirs.
 - A tenant reports only for the apartment that they live in. Someone who has joined, but hasn't been given an apartment, sees nothing about the building.
 - Maintenance staff see every apartment. Only they and managers record treatments and book visits. They may also enter a report, as after a phone call or for an empty apartment.
 - Only a manager enters apartments, says who lives where, invites people and gives roles.
@@ -30,6 +31,7 @@ What's saved:
 
 ## Other rules that a user would notice
 - Floors run from 0 to 99 and positions from 1 to 50. An empty position, such as a stairwell, separates the apartments on each side of it.
+- Adding whole floors also fills any gaps on them.
 - Two apartments can't have the same name, whatever its capitals.
 - Thirty days is 720 hours. A sighting at the very moment of a treatment didn't come after it.
 - "The same day" goes by the building's time zone, which a manager sets. Times are shown and typed in the device's.
@@ -38,4 +40,5 @@ What's saved:
 - An apartment has at most one treatment a day, so two people can't both record the same visit.
 - A treatment's note is shown to the tenants of every apartment that it covers.
 - Tenants see the day that's booked for their own apartment, but not why, or who else is in the visit.
+- A visit can be booked up to a year ahead. Tenants aren't mailed about it.
 - A booking ends when a treatment is recorded for that day or a later one, or when staff cancel it.
