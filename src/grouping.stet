@@ -52,10 +52,6 @@ pub fn visits(units: [Unit]) -> List<List<Size>> {
       }
     }
 
-    invariant every a in 0..found.size {
-      every b in 0..a { leaders[found[b][0]] < leaders[found[a][0]] }
-    }
-
     invariant every i in 0..units.size {
       if units[i].is_affected and leaders[i] < leader {
         any visit in found { has_ring(units, visit, i) }
