@@ -27,7 +27,9 @@ pub fn visits(units: [Unit]) -> List<List<Size>> {
 
   // Nobody's home is treated without a sighting in it or next to it.
   claim every visit in result {
-    every i in visit { needs_treatment(units, i) }
+    every i in visit {
+      units[i].is_affected or any center in 0..units.size { must_share_day(units, center, i) }
+    }
   }
 
   // No visit is larger than it has to be: any plan that treats each affected apartment on the same
@@ -88,7 +90,7 @@ fn find_leaders(units: [Unit]) -> List<Size> {
   claim result.size == units.size and every leader in result { leader < units.size }
   claim every i in 0..units.size {
     every j in 0..units.size {
-      if is_in_ring(units, i, j) { result[i] == result[j] }
+      if must_share_day(units, i, j) { result[i] == result[j] }
     }
   }
 
@@ -126,18 +128,26 @@ fn needs_treatment(units: [Unit], i: Int) -> Bool {
     or units.any(other => other.is_affected and other.place.adjoins(units[i].place))
 }
 
+// The claims use this in place of the two helpers above, so that a slip in those can't hide.
+spec fn must_share_day(units: [Unit], center: Int, other: Int) -> Bool {
+  require 0 <= center < units.size and 0 <= other < units.size
+
+  (a, b) = (units[center].place, units[other].place)
+  units[center].is_affected and (a.floor - b.floor).abs() + (a.position - b.position).abs() == 1
+}
+
 spec fn has_ring(units: [Unit], visit: [Size], center: Int) -> Bool {
   require 0 <= center < units.size
 
   visit.has(center) and every j in 0..units.size {
-    if is_in_ring(units, center, j) { visit.has(j) }
+    if must_share_day(units, center, j) { visit.has(j) }
   }
 }
 
 spec fn keeps_rings_together(units: [Unit], days: [Int]) -> Bool {
   days.size == units.size and every i in 0..units.size {
     every j in 0..units.size {
-      if is_in_ring(units, i, j) { days[i] == days[j] }
+      if must_share_day(units, i, j) { days[i] == days[j] }
     }
   }
 }

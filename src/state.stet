@@ -95,6 +95,11 @@ pub fn State.apartment(self, id: Str) -> Apartment {
 }
 
 pub fn State.is_in_use(self, apartment_id: Str) -> Bool {
+  // The rule and the mutation both call this, so only this claim would notice a slip in it.
+  spec has_tenants = @homes.count_by(it => it.apartment, apartment_id) != 0
+  spec has_history = @reports.count_under(apartment_id) + @treatments.count_under(apartment_id) != 0
+  claim result == (has_tenants or has_history or @bookings.row(apartment_id) is not none)
+
   @homes.count_by(it => it.apartment, apartment_id) > 0
     or @reports.count_under(apartment_id) > 0
     or @treatments.count_under(apartment_id) > 0

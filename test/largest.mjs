@@ -4,11 +4,17 @@
 import assert from "node:assert/strict";
 import { spawn } from "node:child_process";
 import { randomUUID } from "node:crypto";
+import { once } from "node:events";
+import { mkdtempSync, rmSync } from "node:fs";
+import { tmpdir } from "node:os";
+import { join } from "node:path";
 import { setTimeout as sleep } from "node:timers/promises";
 
 const login = { email: "manager@example.com", password: randomUUID() };
-const env = { ...process.env, ADMIN_EMAIL: login.email, ADMIN_PASSWORD: login.password };
+const DATA = mkdtempSync(join(tmpdir(), "largest-"));
+const env = { ...process.env, DATA, ADMIN_EMAIL: login.email, ADMIN_PASSWORD: login.password };
 const server = spawn(process.env.PROGRAM, { env, stdio: "ignore" });
+const exited = once(server, "exit");
 let cookie = "";
 
 async function call(name, args = {}) {
@@ -67,4 +73,6 @@ try {
   assert.deepEqual((await timed("spread/cases")).map((it) => it.name), ["010"]);
 } finally {
   server.kill();
+  await exited;
+  rmSync(DATA, { recursive: true });
 }

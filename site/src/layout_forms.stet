@@ -93,7 +93,9 @@ pub view FloorsForm() {
       "Apartments on each"
       <input name="width" type="number" required/>
     </label>
-    <p class="muted">"They're named 101, 102 and so on. Those that you've entered stay, and gaps are filled."</p>
+    <p class="muted">
+      "They're named 101, 102 and so on. Those that you've entered stay, and gaps are filled."
+    </p>
     <footer><button class="primary">"Add floors"</button></footer>
   </form>
 }
