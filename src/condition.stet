@@ -27,6 +27,26 @@ pub fn History.condition(self, now: Moment) -> Condition {
       and every done in @treatments { done < checked }
   }
 
+  // A check that still counts is shown, unless the apartment is affected.
+  claim if result is not :sighted(_) {
+    (result is :none_found(_)) == any checked in @checks {
+      now - checked <= 720h and every done in @treatments { done < checked }
+    }
+  }
+
+  // The time that's shown is that of the latest such event, in the last thirty days.
+  claim match result {
+    :sighted(at) => is_latest(at, @sightings) and now - at <= 720h
+    :none_found(at) => is_latest(at, @checks) and now - at <= 720h
+    :treated(at) => is_latest(at, @treatments) and now - at <= 720h
+    :unknown => true
+  }
+
+  // "Treated, not checked since" is never said of an apartment that has reported since.
+  claim if result is :treated(done) {
+    (every seen in @sightings { seen <= done }) and every checked in @checks { checked <= done }
+  }
+
   // Nothing is called unknown while there's any news from the last thirty days.
   claim (result is :unknown)
     == ((every seen in @sightings { now - seen > 720h })
@@ -44,6 +64,12 @@ pub fn History.condition(self, now: Moment) -> Condition {
 
 // The sightings that make the apartment affected.
 pub fn History.open_sightings(self, now: Moment) -> List<Moment> {
+  claim result == @sightings.filter(seen => {
+    now - seen <= 720h and every done in @treatments { done < seen }
+  })
+
+  claim result.is_empty() == (@condition(now) is not :sighted(_))
+
   treated = @treatments.max()
   @sightings.filter(seen => still_counts(seen, treated, now))
 }
@@ -53,4 +79,8 @@ pub fn is_recent(at: Moment, now: Moment) -> Bool { now - at <= thirty_days }
 fn still_counts(reported: Moment, latest_treatment: Moment?, now: Moment) -> Bool {
   if latest_treatment is some(treated) and reported <= treated { return false }
   is_recent(reported, now)
+}
+
+spec fn is_latest(at: Moment, times: [Moment]) -> Bool {
+  times.has(at) and every other in times { other <= at }
 }
