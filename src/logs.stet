@@ -3,16 +3,39 @@ import calls
 import server/private_rows { Private, Reader }
 import server/store
 import ./condition { History }
+import ./facts { saved }
 import ./state { LogKey, Report, Room, State, Treatment }
 
 // Each entry is under its number.
 pub data Log { reports: Map<Int, Report>, treatments: Map<Int, Treatment> }
 
 pub fn Log.new(db: State, reader: Reader) -> Log {
+  claim result.is_of(db, reader.owner)
+
   Log { reports: entries(db.reports, reader), treatments: entries(db.treatments, reader) }
 }
 
+// Whether this has all of that apartment's saved entries, and no others.
+pub spec fn Log.is_of(self, db: State, id: Str) -> Bool {
+  every number: Int {
+    identical(@reports.get(number), saved(db.reports, id, number))
+      and identical(@treatments.get(number), saved(db.treatments, id, number))
+  }
+}
+
 pub fn Log.history(self) -> History {
+  claim every at: Moment {
+    result.sightings.has(at) == any _, it in @reports { it.finding is :cockroaches and it.at == at }
+  }
+
+  claim every at: Moment {
+    result.checks.has(at) == any _, it in @reports { it.finding is :none_found and it.at == at }
+  }
+
+  claim every at: Moment {
+    result.treatments.has(at) == any _, it in @treatments { it.at == at }
+  }
+
   var history = History { treatments: @treatments.map((_, treatment) => treatment.at) }
   for _, report in @reports {
     match report.finding {
@@ -22,6 +45,35 @@ pub fn Log.history(self) -> History {
   }
 
   history
+}
+
+// A log that was read from the saved rows gives the condition that those rows call for.
+pub proof fn condition_follows_rows(log: Log, db: State, id: Str, now: Moment) {
+  require log.is_of(db, id)
+  claim facts.is_in_condition(db, id, now, log.history().condition(now))
+  claim facts.are_open_sightings(db, id, now, log.history().open_sightings(now))
+
+  history_follows_rows(log, db, id)
+  follows_history(log.history(), db, id, now)
+}
+
+pub proof fn history_follows_rows(log: Log, db: State, id: Str) {
+  require log.is_of(db, id)
+  claim is_history_of(log.history(), db, id)
+}
+
+proof fn follows_history(history: History, db: State, id: Str, now: Moment) {
+  require is_history_of(history, db, id)
+  claim facts.is_in_condition(db, id, now, history.condition(now))
+  claim facts.are_open_sightings(db, id, now, history.open_sightings(now))
+}
+
+pub spec fn is_history_of(history: History, db: State, id: Str) -> Bool {
+  every at: Moment {
+    history.sightings.has(at) == facts.was_reported(db, id, :cockroaches, at)
+      and history.checks.has(at) == facts.was_reported(db, id, :none_found, at)
+      and history.treatments.has(at) == facts.was_treated(db, id, at)
+  }
 }
 
 pub fn Log.rooms_seen_since(self, earliest: Moment) -> List<Room> {
@@ -35,6 +87,8 @@ pub fn entry<T: store.Row + Copy + Owned>(
   reader: Reader,
   number: Int,
 ) -> T? {
+  claim identical(result, saved(rows, reader.owner, number))
+
   stored = try rows.get((reader.owner, number))
   copy try stored.read(reader)
 }
@@ -43,8 +97,17 @@ fn entries<T: store.Row + Copy + Owned>(
   rows: store.Table<LogKey, Private<T>>,
   reader: Reader,
 ) -> Map<Int, T> {
+  claim every number: Int {
+    identical(result.get(number), saved(rows, reader.owner, number))
+  }
+
   var found = Map<Int, T>()
   for row in rows.all().under(reader.owner) {
+    invariant every number: Int {
+      is_done = _rest.rows_left().get((reader.owner, number)) is none
+      identical(found.get(number), if is_done { saved(rows, reader.owner, number) } else { none })
+    }
+
     stored = row.value()
     found[row.key().1] = stored.read(reader) else panic("a row is kept under its owner's id")
   }

@@ -5,6 +5,7 @@ import ../share/places { Place }
 import ./access
 import ./account
 import ./condition { Condition }
+import ./facts
 import ./grouping { Unit }
 import ./logs { Log }
 import ./reports { Room }
@@ -64,7 +65,13 @@ pub fn Survey.new(staff: Staff, db: State, now: Moment) -> Survey {
 }
 
 fn surveyed(staff: Staff, db: State, now: Moment, id: Str, saved: state.Apartment) -> Surveyed {
+  claim result.id == id and result.name == saved.name and result.place == saved.place
+  claim result.visit is none and result.booked == db.bookings.row(id)
+  claim facts.is_in_condition(db, id, now, result.condition)
+  claim facts.are_open_sightings(db, id, now, result.open_sightings)
+
   log = Log(db, access.staff_reader(staff, id))
+  proof logs.condition_follows_rows(log, db, id, now)
   history = log.history()
   open_sightings = history.open_sightings(now)
   tenant_ids = db.homes.all_with_key(it => it.apartment, id).keys()

@@ -4,6 +4,7 @@ import server/backend { Now, User }
 import ./access
 import ./account
 import ./condition { Condition }
+import ./facts
 import ./logs { Log }
 import ./state { Report, State, Treatment }
 
@@ -48,7 +49,12 @@ export query of(user: User, db: State, now: Now, apartment_id: Text) -> Timeline
 }
 
 fn timeline_for(user: User, db: State, now: Moment, apartment_id: Str) -> Timeline {
+  claim if succeeds {
+    facts.is_in_condition(db, apartment_id, now, result.condition)
+  }
+
   log = Log(db, access.reader(db, user, apartment_id))
+  proof logs.condition_follows_rows(log, db, apartment_id, now)
   var entries = List<Entry>()
   for number, report in log.reports {
     stamp = Stamp { apartment_id, number, entered_at: report.entered_at }

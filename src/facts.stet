@@ -1,0 +1,69 @@
+// What the saved rows say, in the words of the brief. The claims in other files are stated in these
+// terms. Nothing here is compiled, and nothing here calls the code that it judges.
+import server/private_rows { Private }
+import server/store
+import ./condition { Condition }
+import ./state { Finding, LogKey, State }
+
+// An apartment's report or treatment with that number.
+pub spec fn saved<T: store.Row + Copy + Owned>(
+  rows: store.Table<LogKey, Private<T>>,
+  id: Str,
+  number: Int,
+) -> T? {
+  stored = try rows.row((id, number))
+  stored.read(private_rows.read_as(id))
+}
+
+pub spec fn was_reported(db: State, id: Str, finding: Finding, at: Moment) -> Bool {
+  any number: Int {
+    saved(db.reports, id, number) is some(report) and report.finding == finding and report.at == at
+  }
+}
+
+pub spec fn was_treated(db: State, id: Str, at: Moment) -> Bool {
+  any number: Int {
+    saved(db.treatments, id, number) is some(treatment) and treatment.at == at
+  }
+}
+
+// Whether such a report is from the last thirty days, and came after every treatment.
+pub spec fn still_counts(db: State, id: Str, finding: Finding, at: Moment, now: Moment) -> Bool {
+  was_reported(db, id, finding, at) and now - at <= 720h and every done: Moment {
+    if was_treated(db, id, done) { done < at }
+  }
+}
+
+pub spec fn is_affected(db: State, id: Str, now: Moment) -> Bool {
+  any seen: Moment { still_counts(db, id, :cockroaches, seen, now) }
+}
+
+pub spec fn are_open_sightings(db: State, id: Str, now: Moment, times: [Moment]) -> Bool {
+  every at: Moment { times.has(at) == still_counts(db, id, :cockroaches, at, now) }
+}
+
+// Whether `shown` is the apartment's condition. Only one condition fits.
+pub spec fn is_in_condition(db: State, id: Str, now: Moment, shown: Condition) -> Bool {
+  is_checked = any checked: Moment { still_counts(db, id, :none_found, checked, now) }
+  is_quiet = not is_affected(db, id, now) and not is_checked
+  match shown {
+    :sighted(at) => is_latest_report(db, id, :cockroaches, at, now)
+    :none_found(at) =>
+      not is_affected(db, id, now) and is_latest_report(db, id, :none_found, at, now)
+    :treated(at) => is_quiet
+      and was_treated(db, id, at)
+      and now - at <= 720h
+      and every done: Moment {
+        if was_treated(db, id, done) { done <= at }
+      }
+    :unknown => is_quiet and every done: Moment {
+      if was_treated(db, id, done) { now - done > 720h }
+    }
+  }
+}
+
+spec fn is_latest_report(db: State, id: Str, finding: Finding, at: Moment, now: Moment) -> Bool {
+  still_counts(db, id, finding, at, now) and every other: Moment {
+    if was_reported(db, id, finding, other) { other <= at }
+  }
+}
