@@ -2,6 +2,7 @@
 // terms. Nothing here is compiled, and nothing here calls the code that it judges.
 import server/private_rows { Private }
 import server/store
+import ../share/places { Place }
 import ./condition { Condition }
 import ./state { Finding, LogKey, State }
 
@@ -66,4 +67,15 @@ spec fn is_latest_report(db: State, id: Str, finding: Finding, at: Moment, now: 
   still_counts(db, id, finding, at, now) and every other: Moment {
     if was_reported(db, id, finding, other) { other <= at }
   }
+}
+
+// Whether the two share a wall, a floor or a ceiling.
+pub spec fn adjoin(a: Place, b: Place) -> Bool {
+  (a.floor - b.floor).abs() + (a.position - b.position).abs() == 1
+}
+
+pub spec fn are_neighbors(db: State, id: Str, other_id: Str) -> Bool {
+  db.apartments.row(id) is some(own)
+    and db.apartments.row(other_id) is some(other)
+    and adjoin(own.place, other.place)
 }

@@ -129,7 +129,7 @@ fn needs_treatment(units: [Unit], i: Int) -> Bool {
 }
 
 // The claims use this in place of the two helpers above, so that a slip in those can't hide.
-spec fn must_share_day(units: [Unit], center: Int, other: Int) -> Bool {
+pub spec fn must_share_day(units: [Unit], center: Int, other: Int) -> Bool {
   require 0 <= center < units.size and 0 <= other < units.size
 
   (a, b) = (units[center].place, units[other].place)

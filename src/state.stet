@@ -94,6 +94,18 @@ pub fn State.apartment(self, id: Str) -> Apartment {
   @apartments.get(id) else fail calls.not_found("That apartment has been removed.")
 }
 
+// Each apartment with its id, floor by floor from the bottom, and from left to right.
+pub fn State.apartments_in_order(self) -> List<(Text, Apartment)> {
+  claim every (id, apartment) in result { identical(@apartments.row(id), some(apartment)) }
+  claim every id: Text {
+    @apartments.row(id) is none or any row in result { row.0 == id }
+  }
+
+  claim result.all_distinct(row => row.0)
+
+  @apartments.all().to_list().sorted_by(((_, it)) => (it.place.floor, it.place.position))
+}
+
 pub fn State.is_in_use(self, apartment_id: Str) -> Bool {
   // The rule and the mutation both call this, so only this claim would notice a slip in it.
   spec has_tenants = @homes.count_by(it => it.apartment, apartment_id) != 0

@@ -37,30 +37,140 @@ pub data Survey {
   visits: List<Visit>,
 }
 
-export query current(staff: Staff, db: State, now: Now) -> Survey { Survey(staff, db, now) }
+export query current(staff: Staff, db: State, now: Now) -> Survey {
+  claim succeeds and lists_the_building(result.apartments, db, now)
+  claim succeeds and rings_are_whole(result.apartments)
+  claim succeeds and visits_are_needed(result.apartments)
+  claim succeeds and visits_are_smallest(result.apartments)
+  claim succeeds and are_numbered(result.apartments, result.visits)
+  claim succeeds and are_oldest_first(result.apartments, result.visits)
+
+  // Cockroaches are never driven into a home that's left out, whether or not it has reported.
+  claim succeeds and every id: Text {
+    every next_door: Text {
+      if facts.is_affected(db, id, now) and facts.are_neighbors(db, id, next_door) {
+        any a in result.apartments {
+          any b in result.apartments {
+            a.id == id and b.id == next_door and a.visit is not none and a.visit == b.visit
+          }
+        }
+      }
+    }
+  }
+
+  Survey(staff, db, now)
+}
 
 pub fn Survey.new(staff: Staff, db: State, now: Moment) -> Survey {
-  var apartments = List<Surveyed>()
-  for row in db.apartments.all_by(it => it.place) {
-    apartments.push(surveyed(staff, db, now, row.key(), row.value()))
-  }
-
-  units = apartments.map(it => Unit { place: it.place, is_affected: it.condition is :sighted(_) })
-  proposed = grouping.visits(units).sorted_by(members => first_seen(apartments, members))
-  var visits = List<Visit>()
-  for index, members in proposed {
-    number = index + 1
-    group_count = grouping.count_groups(members.map(i => copy units[i]))
-    visits.push(Visit { number, group_count, first_seen: first_seen(apartments, members) })
-    for i in members { apartments[i].visit = number }
-  }
-
+  var apartments = all_surveyed(staff, db, now)
+  visits = number_visits(edit apartments)
   Survey {
     building: db.building.name,
     is_set_up: db.building != state.Building {},
     today: db.building.day_of(now),
     apartments,
     visits,
+  }
+}
+
+fn all_surveyed(staff: Staff, db: State, now: Moment) -> List<Surveyed> {
+  claim lists_the_building(result, db, now)
+  claim every it in result { it.visit is none }
+
+  db.apartments_in_order().map(((id, apartment)) => surveyed(staff, db, now, id, apartment))
+}
+
+data Proposal { members: List<Size>, first_seen: Moment }
+
+// Gives each apartment that needs treating the number of its visit.
+fn number_visits(edit apartments: List<Surveyed>) -> List<Visit> {
+  proved require every it in apartments { it.visit is none }
+  proved require every it in apartments {
+    it.condition is not :sighted(_) or not it.open_sightings.is_empty()
+  }
+
+  claim apartments.size == old apartments.size
+  claim every i, it in apartments {
+    identical(it, Surveyed { ..(old apartments)[i], visit: it.visit })
+  }
+
+  claim rings_are_whole(apartments)
+  claim visits_are_needed(apartments)
+  claim visits_are_smallest(apartments)
+  claim are_numbered(apartments, result)
+  claim are_oldest_first(apartments, result)
+
+  units = apartments.map(it => Unit { place: it.place, is_affected: it.condition is :sighted(_) })
+  proposed = oldest_first(apartments, grouping.visits(units))
+  mark_members(edit apartments, proposed)
+  prove every i, it in apartments {
+    it.visit is none
+      or units[i].is_affected
+      or any center in 0..units.size { grouping.must_share_day(units, center, i) }
+  }
+
+  prove every i in 0..units.size {
+    every j in 0..units.size {
+      grouping.must_share_day(units, i, j) == is_in_ring(apartments[i], apartments[j])
+    }
+  }
+
+  prove every k, proposal in proposed {
+    any i in proposal.members {
+      apartments[i].open_sightings.has(proposal.first_seen) and apartments[i].visit == k + 1
+    }
+  }
+
+  List.filled_by(proposed.size, index => Visit {
+    number: index + 1,
+    group_count: grouping.count_groups(proposed[index].members.map(i => copy units[i])),
+    first_seen: proposed[index].first_seen,
+  })
+}
+
+fn oldest_first(apartments: [Surveyed], groups: [List<Size>]) -> List<Proposal> {
+  proved require every members in groups {
+    (every i in members { i < apartments.size })
+      and any i in members { not apartments[i].open_sightings.is_empty() }
+  }
+
+  claim is_permutation(result.map(it => it.members), groups)
+  claim every k in 1..result.size { result[k - 1].first_seen <= result[k].first_seen }
+  claim every it in result { is_earliest(it.first_seen, apartments, it.members) }
+
+  dated = groups.map(members => Proposal { first_seen: first_seen(apartments, members), members })
+  dated.sorted_by(it => it.first_seen)
+}
+
+spec fn is_earliest(at: Moment, apartments: [Surveyed], members: [Size]) -> Bool {
+  (every i in members {
+    i < apartments.size and every seen in apartments[i].open_sightings { at <= seen }
+  }) and any i in members { apartments[i].open_sightings.has(at) }
+}
+
+fn mark_members(edit apartments: List<Surveyed>, proposed: [Proposal]) {
+  proved require every it in apartments { it.visit is none }
+  proved require every a in 0..proposed.size {
+    every b in 0..proposed.size {
+      a == b or every i in proposed[a].members { not proposed[b].members.has(i) }
+    }
+  }
+
+  claim apartments.size == old apartments.size
+  claim every i, it in apartments {
+    identical(it, Surveyed { ..(old apartments)[i], visit: it.visit })
+  }
+
+  claim every k, proposal in proposed {
+    every i in proposal.members { i < apartments.size and apartments[i].visit == k + 1 }
+  }
+
+  claim every i, it in apartments {
+    if it.visit is some(n) { 1 <= n <= proposed.size and proposed[n - 1].members.has(i) }
+  }
+
+  for index, proposal in proposed {
+    for i in proposal.members { apartments[i].visit = index + 1 }
   }
 }
 
@@ -88,6 +198,92 @@ fn surveyed(staff: Staff, db: State, now: Moment, id: Str, saved: state.Apartmen
 }
 
 fn first_seen(apartments: [Surveyed], members: [Size]) -> Moment {
+  proved require every i in members { i < apartments.size }
+  proved require any i in members { not apartments[i].open_sightings.is_empty() }
+  claim is_earliest(result, apartments, members)
+
   sightings = members.flat_map(i => copy apartments[i].open_sightings)
   sightings.min() else panic("every visit has an affected apartment")
+}
+
+spec fn is_in_ring(center: Surveyed, other: Surveyed) -> Bool {
+  center.condition is :sighted(_) and facts.adjoin(center.place, other.place)
+}
+
+// Every affected apartment is in a visit, together with all of its neighbors.
+pub spec fn rings_are_whole(apartments: [Surveyed]) -> Bool {
+  every center in apartments {
+    (center.condition is not :sighted(_) or center.visit is not none)
+      and every other in apartments {
+        if is_in_ring(center, other) { other.visit == center.visit }
+      }
+  }
+}
+
+// No apartment is in a visit unless it's affected or adjoins one that is.
+spec fn visits_are_needed(apartments: [Surveyed]) -> Bool {
+  every it in apartments {
+    it.visit is none
+      or it.condition is :sighted(_)
+      or any center in apartments { is_in_ring(center, it) }
+  }
+}
+
+// Any plan that treats each affected apartment on the same day as its neighbors has a whole visit
+// on one day.
+spec fn visits_are_smallest(apartments: [Surveyed]) -> Bool {
+  every days: List<Int> {
+    if days.size == apartments.size and every i, center in apartments {
+      every j, other in apartments {
+        if is_in_ring(center, other) { days[i] == days[j] }
+      }
+    } {
+      every i, a in apartments {
+        every j, b in apartments {
+          if a.visit is not none and a.visit == b.visit { days[i] == days[j] }
+        }
+      }
+    }
+  }
+}
+
+// The visits are numbered from 1, and are just those that the apartments are in.
+spec fn are_numbered(apartments: [Surveyed], visits: [Visit]) -> Bool {
+  (every it in apartments {
+    if it.visit is some(number) { 1 <= number <= visits.size }
+  })
+    and every k, visit in visits {
+      visit.number == k + 1 and any it in apartments { it.visit == visit.number }
+    }
+}
+
+// A visit was first seen at the earliest of its open sightings, and the earliest visit is first.
+spec fn are_oldest_first(apartments: [Surveyed], visits: [Visit]) -> Bool {
+  (every k in 1..visits.size { visits[k - 1].first_seen <= visits[k].first_seen })
+    and every visit in visits {
+      (any it in apartments {
+        it.visit == visit.number and it.open_sightings.has(visit.first_seen)
+      })
+        and every it in apartments {
+          it.visit != visit.number or every seen in it.open_sightings { visit.first_seen <= seen }
+        }
+    }
+}
+
+// Each saved apartment is listed once, as its saved rows describe it, and no other is.
+pub spec fn lists_the_building(apartments: [Surveyed], db: State, now: Moment) -> Bool {
+  (every it in apartments { describes(it, db, now) })
+    and (every id: Text {
+      db.apartments.row(id) is none or any it in apartments { it.id == id }
+    })
+    and apartments.all_distinct(it => it.id)
+}
+
+spec fn describes(it: Surveyed, db: State, now: Moment) -> Bool {
+  db.apartments.row(it.id) is some(saved)
+    and it.name == saved.name
+    and it.place == saved.place
+    and it.booked == db.bookings.row(it.id)
+    and facts.is_in_condition(db, it.id, now, it.condition)
+    and facts.are_open_sightings(db, it.id, now, it.open_sightings)
 }
