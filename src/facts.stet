@@ -1,9 +1,11 @@
 // What the saved rows say, in the words of the brief. The claims in other files are stated in these
 // terms. Nothing here is compiled, and nothing here calls the code that it judges.
+import time
 import server/private_rows { Private }
 import server/store
 import ../share/places { Place }
 import ./condition { Condition }
+import ./lone_treatments { Treated }
 import ./state { Finding, LogKey, State }
 
 // An apartment's report or treatment with that number.
@@ -17,12 +19,16 @@ pub spec fn saved<T: store.Row + Copy + Owned>(
 }
 
 pub spec fn was_reported(db: State, id: Str, finding: Finding, at: Moment) -> Bool {
+  opaque
+
   any number: Int {
     saved(db.reports, id, number) is some(report) and report.finding == finding and report.at == at
   }
 }
 
 pub spec fn was_treated(db: State, id: Str, at: Moment) -> Bool {
+  opaque
+
   any number: Int {
     saved(db.treatments, id, number) is some(treatment) and treatment.at == at
   }
@@ -69,13 +75,61 @@ spec fn is_latest_report(db: State, id: Str, finding: Finding, at: Moment, now: 
   }
 }
 
+pub spec fn is_apartment(db: State, id: Str, name: Str, place: Place) -> Bool {
+  db.apartments.row(id) is some(it) and it.name == name and it.place == place
+}
+
 // Whether the two share a wall, a floor or a ceiling.
 pub spec fn adjoin(a: Place, b: Place) -> Bool {
   (a.floor - b.floor).abs() + (a.position - b.position).abs() == 1
 }
 
 pub spec fn are_neighbors(db: State, id: Str, other_id: Str) -> Bool {
+  opaque
+
   db.apartments.row(id) is some(own)
     and db.apartments.row(other_id) is some(other)
     and adjoin(own.place, other.place)
+}
+
+pub spec fn was_treated_on(db: State, id: Str, day: time.Date) -> Bool {
+  opaque
+
+  any number: Int {
+    saved(db.treatments, id, number) is some(treatment) and treatment.day == day
+  }
+}
+
+// Whether none of the apartment's neighbors was treated that day.
+pub spec fn was_alone(db: State, id: Str, day: time.Date) -> Bool {
+  every other: Text {
+    not (are_neighbors(db, id, other) and was_treated_on(db, other, day))
+  }
+}
+
+// Whether cockroaches were seen next door, within thirty days of this apartment's lone treatment
+// and before its next one.
+pub spec fn has_spread(db: State, id: Str, lone: Treated, next_door: Str, seen: Moment) -> Bool {
+  are_neighbors(db, id, next_door)
+    and was_alone(db, id, lone.day)
+    and was_reported(db, next_door, :cockroaches, seen)
+    and 0s < seen - lone.at <= 720h
+    and every done: Moment {
+      if was_treated(db, id, done) { done <= lone.at or seen <= done }
+    }
+}
+
+pub spec fn has_treatment(db: State, id: Str, treated: Treated) -> Bool {
+  opaque
+
+  any number: Int {
+    saved(db.treatments, id, number) is some(it) and it.at == treated.at and it.day == treated.day
+  }
+}
+
+// Whether cockroaches were seen there in the thirty days up to `at`.
+pub spec fn was_seen_before(db: State, id: Str, at: Moment) -> Bool {
+  any seen: Moment {
+    was_reported(db, id, :cockroaches, seen) and 0s <= at - seen <= 720h
+  }
 }

@@ -280,9 +280,7 @@ pub spec fn lists_the_building(apartments: [Surveyed], db: State, now: Moment) -
 }
 
 spec fn describes(it: Surveyed, db: State, now: Moment) -> Bool {
-  db.apartments.row(it.id) is some(saved)
-    and it.name == saved.name
-    and it.place == saved.place
+  facts.is_apartment(db, it.id, it.name, it.place)
     and it.booked == db.bookings.row(it.id)
     and facts.is_in_condition(db, it.id, now, it.condition)
     and facts.are_open_sightings(db, it.id, now, it.open_sightings)
