@@ -3,10 +3,13 @@
 import calls
 import server/backend { Staff, User }
 import server/private_rows { Reader }
+import ./facts
 import ./roles { Role }
 import ./state { Report, State }
 
 pub fn check_manager(rank: Int) {
+  claim succeeds == (rank >= Role.manager.rank())
+
   if rank < Role.manager.rank() { fail calls.forbidden("Only a manager can do that.") }
 }
 
@@ -15,9 +18,7 @@ pub fn is_staff(user: User) -> Bool { user.role >= Role.maintenance.rank() }
 // Gives the right to read what has happened in an apartment, and to report for it. A tenant gets
 // the same refusal for any apartment but theirs, whether it exists or not.
 pub fn reader(db: State, user: User, apartment_id: Str) -> Reader {
-  spec lives_there = db.homes.row(user.id) is some(home) and home.apartment_id == apartment_id
-  spec is_tenant = user.role <= Role.tenant.rank()
-  claim succeeds == (db.apartments.row(apartment_id) is not none and (lives_there or not is_tenant))
+  claim succeeds == facts.may_open(db, user, apartment_id)
   claim if succeeds { result.owner == apartment_id }
 
   if not is_staff(user) and db.homes.get(user.id)?.apartment_id != apartment_id {
@@ -35,12 +36,17 @@ pub fn staff_reader(_staff: Staff, apartment_id: Str) -> Reader {
 
 // An apartment's history goes with it, but earlier tenants' names and notes don't.
 pub fn may_read_words(db: State, user: User, author_id: Str, entered_at: Moment) -> Bool {
+  spec lived_there = db.homes.row(user.id) is some(home) and home.since <= entered_at
+  claim result == (user.role > Role.tenant.rank() or author_id == user.id or lived_there)
+
   if is_staff(user) or author_id == user.id { return true }
   db.homes.get(user.id) is some(home) and home.since <= entered_at
 }
 
 // Returns why `user` may not take back this report, or none if they may.
 pub fn take_back_refusal(user: User, report: Report, now: Moment) -> Str? {
+  claim (result is none) == (report.author_id == user.id and now - report.entered_at <= 24h)
+
   if report.author_id != user.id { return "Only the person who made a report can take it back." }
   if now - report.entered_at > 24h { return "A report can only be taken back for 24 hours." }
   none

@@ -1,11 +1,13 @@
 // What the saved rows say, in the words of the brief. The claims in other files are stated in these
 // terms. Nothing here is compiled, and nothing here calls the code that it judges.
 import time
+import server/backend { User }
 import server/private_rows { Private }
 import server/store
 import ../share/places { Place }
 import ./condition { Condition }
 import ./lone_treatments { Treated }
+import ./roles { Role }
 import ./state { Finding, LogKey, State }
 
 // An apartment's report or treatment with that number.
@@ -132,4 +134,10 @@ pub spec fn was_seen_before(db: State, id: Str, at: Moment) -> Bool {
   any seen: Moment {
     was_reported(db, id, :cockroaches, seen) and 0s <= at - seen <= 720h
   }
+}
+
+// Staff may open any apartment in the building, and a tenant only the one that they live in.
+pub spec fn may_open(db: State, user: User, id: Str) -> Bool {
+  lives_there = db.homes.row(user.id) is some(home) and home.apartment_id == id
+  db.apartments.row(id) is not none and (lives_there or user.role > Role.tenant.rank())
 }

@@ -6,6 +6,7 @@ import ./account
 import ./condition { Condition }
 import ./facts
 import ./logs { Log }
+import ./roles { Role }
 import ./state { Report, State, Treatment }
 
 // Says which entry is meant. A number can be used again once its entry has been removed, so the
@@ -40,41 +41,74 @@ pub data Timeline {
 
 // This is none for someone who hasn't been given an apartment.
 export query mine(user: User, db: State, now: Now) -> Timeline? {
+  claim match db.homes.row(user.id) {
+    some(home) => if db.apartments.row(home.apartment_id) is not none {
+      succeeds and result is some(shown) and is_timeline_of(shown, db, user, now, home.apartment_id)
+    }
+    none => succeeds and result is none
+  }
+
   home = try db.homes.get(user.id)
   timeline_for(user, db, now, home.apartment_id)
 }
 
 export query of(user: User, db: State, now: Now, apartment_id: Text) -> Timeline {
+  claim succeeds == facts.may_open(db, user, apartment_id)
+  claim if succeeds { is_timeline_of(result, db, user, now, apartment_id) }
+
+  // A tenant is never sent a name or a note that someone else entered before they moved in.
+  claim if succeeds and user.role <= Role.tenant.rank() {
+    db.homes.row(user.id) is some(home) and every entry in result.entries {
+      entry.stamp.apartment_id == home.apartment_id
+        and (entry.words is none
+          or home.since <= entry.stamp.entered_at
+          or author_of(entry, db) == user.id)
+    }
+  }
+
   timeline_for(user, db, now, apartment_id)
 }
 
 fn timeline_for(user: User, db: State, now: Moment, apartment_id: Str) -> Timeline {
-  claim if succeeds {
-    facts.is_in_condition(db, apartment_id, now, result.condition)
-  }
+  claim succeeds == facts.may_open(db, user, apartment_id)
+  claim if succeeds { is_timeline_of(result, db, user, now, apartment_id) }
 
   log = Log(db, access.reader(db, user, apartment_id))
   proof logs.condition_follows_rows(log, db, apartment_id, now)
-  var entries = List<Entry>()
-  for number, report in log.reports {
-    stamp = Stamp { apartment_id, number, entered_at: report.entered_at }
-    entries.push(report_entry(user, db, now, stamp, report))
-  }
-
-  for number, treatment in log.treatments {
-    stamp = Stamp { apartment_id, number, entered_at: treatment.entered_at }
-    entries.push(treatment_entry(user, db, stamp, treatment))
-  }
-
-  entries.sort_by(entry => entry.at)
   Timeline {
     apartment_id,
     name: db.apartment(apartment_id).name,
     building: db.building.name,
     condition: log.history().condition(now),
     booked: upcoming_booking(db, now, apartment_id),
-    entries: entries.reversed(),
+    entries: entries_of(user, db, now, apartment_id, log),
   }
+}
+
+fn entries_of(user: User, db: State, now: Moment, apartment_id: Str, log: Log) -> List<Entry> {
+  proved require log.is_of(db, apartment_id)
+  claim are_entries_of(result, db, user, now, apartment_id)
+
+  reports = log.reports.map((number, report) => {
+    report_entry(
+      user,
+      db,
+      now,
+      Stamp { apartment_id, number, entered_at: report.entered_at },
+      report,
+    )
+  })
+
+  treatments = log.treatments.map((number, treatment) => {
+    treatment_entry(
+      user,
+      db,
+      Stamp { apartment_id, number, entered_at: treatment.entered_at },
+      treatment,
+    )
+  })
+
+  (reports + treatments).sorted_by(entry => entry.at).reversed()
 }
 
 fn upcoming_booking(db: State, now: Moment, apartment_id: Str) -> time.Date? {
@@ -107,4 +141,70 @@ fn treatment_entry(user: User, db: State, stamp: Stamp, treatment: Treatment) ->
 fn words_for(user: User, db: State, stamp: Stamp, author_id: Str, note: Str) -> Words? {
   if not access.may_read_words(db, user, author_id, stamp.entered_at) { return none }
   Words { author: account.name_of(db, author_id), note }
+}
+
+spec fn is_timeline_of(shown: Timeline, db: State, user: User, now: Moment, id: Str) -> Bool {
+  booked = db.bookings.row(id)
+  is_ahead = booked is some(day) and day >= db.building.day_of(now)
+  shown.apartment_id == id
+    and db.apartments.row(id)?.name == shown.name
+    and facts.is_in_condition(db, id, now, shown.condition)
+    and shown.booked == (if is_ahead { booked } else { none })
+    and are_entries_of(shown.entries, db, user, now, id)
+}
+
+// These are all of the apartment's reports and treatments, and no others, newest first.
+spec fn are_entries_of(entries: [Entry], db: State, user: User, now: Moment, id: Str) -> Bool {
+  (every entry in entries {
+    entry.stamp.apartment_id == id and is_saved(entry, db, user, now)
+  })
+    and (every number: Int {
+      facts.saved(db.reports, id, number) is none or any entry in entries {
+        entry.kind is not :treatment and entry.stamp.number == number
+      }
+    })
+    and (every number: Int {
+      facts.saved(db.treatments, id, number) is none
+        or any entry in entries { entry.kind is :treatment and entry.stamp.number == number }
+    })
+    and every k in 1..entries.size { entries[k - 1].at >= entries[k].at }
+}
+
+spec fn is_saved(entry: Entry, db: State, user: User, now: Moment) -> Bool {
+  Stamp { apartment_id, number, entered_at } = entry.stamp
+  if entry.kind is :treatment {
+    it = facts.saved(db.treatments, apartment_id, number) else return false
+    return entry.at == it.at
+      and entered_at == it.entered_at
+      and entry.methods == it.methods
+      and entry.rooms.is_empty()
+      and has_words(entry, db, user, it.author_id, it.note)
+      and entry.may_remove == (user.role > Role.tenant.rank())
+  }
+
+  it = facts.saved(db.reports, apartment_id, number) else return false
+  (entry.kind is :sighting) == (it.finding is :cockroaches)
+    and entry.at == it.at
+    and entered_at == it.entered_at
+    and entry.rooms == it.rooms
+    and entry.methods.is_empty()
+    and has_words(entry, db, user, it.author_id, it.note)
+    and entry.may_remove == (it.author_id == user.id and now - entered_at <= 24h)
+}
+
+// Staff, the author and those who had moved in by then get the name and the note. Nobody else does.
+spec fn has_words(entry: Entry, db: State, user: User, author_id: Str, note: Str) -> Bool {
+  had_moved_in = db.homes.row(user.id) is some(home) and home.since <= entry.stamp.entered_at
+  may_read = user.role > Role.tenant.rank() or author_id == user.id or had_moved_in
+  words = entry.words else return not may_read
+  may_read and words.note == note and words.author == (db.names.row(author_id) else "")
+}
+
+spec fn author_of(entry: Entry, db: State) -> Text? {
+  Stamp { apartment_id, number, .. } = entry.stamp
+  if entry.kind is :treatment {
+    return facts.saved(db.treatments, apartment_id, number)?.author_id
+  }
+
+  facts.saved(db.reports, apartment_id, number)?.author_id
 }
