@@ -11,6 +11,7 @@ pub data Log { reports: Map<Int, Report>, treatments: Map<Int, Treatment> }
 
 pub fn Log.new(db: State, reader: Reader) -> Log {
   claim result.is_of(db, reader.owner)
+  claim is_in_order(result.reports) and is_in_order(result.treatments)
 
   Log { reports: entries(db.reports, reader), treatments: entries(db.treatments, reader) }
 }
@@ -101,11 +102,21 @@ fn entries<T: store.Row + Copy + Owned>(
     identical(result.get(number), saved(rows, reader.owner, number))
   }
 
+  claim is_in_order(result)
+
   var found = Map<Int, T>()
   for row in rows.all().under(reader.owner) {
     invariant every number: Int {
       is_done = _rest.rows_left().get((reader.owner, number)) is none
       identical(found.get(number), if is_done { saved(rows, reader.owner, number) } else { none })
+    }
+
+    invariant is_in_order(found)
+
+    invariant every done, _ in found {
+      every number: Int {
+        _rest.rows_left().get((reader.owner, number)) is none or done < number
+      }
     }
 
     stored = row.value()
@@ -115,12 +126,26 @@ fn entries<T: store.Row + Copy + Owned>(
   found
 }
 
+pub spec fn is_in_order<T: Copy + Owned>(numbered: Map<Int, T>) -> Bool {
+  every j in 0..numbered.size {
+    every i in 0..j { numbered.keys()[i] < numbered.keys()[j] }
+  }
+}
+
 // Each apartment numbers its own entries. An id from `tx.new_id()` starts with a counter, from
 // which a tenant could tell how often the neighbors report.
 pub fn next_key<T: store.Row + Copy + Owned>(
   rows: store.Table<LogKey, Private<T>>,
   apartment_id: Str,
 ) -> LogKey {
+  claim result.0 == apartment_id
+  claim every number: Int {
+    rows.row((apartment_id, number)) is none or number < result.1
+  }
+
+  claim rows.row((apartment_id, result.1 - 1)) is not none
+    or (result.1 == 1 and every number: Int { rows.row((apartment_id, number)) is none })
+
   latest = rows.all().under(apartment_id).reversed().limit(1).keys().first()?.1 else 0
   (apartment_id, latest + 1)
 }

@@ -148,6 +148,7 @@ spec fn is_timeline_of(shown: Timeline, db: State, user: User, now: Moment, id: 
   is_ahead = booked is some(day) and day >= db.building.day_of(now)
   shown.apartment_id == id
     and db.apartments.row(id)?.name == shown.name
+    and shown.building == db.building.name
     and facts.is_in_condition(db, id, now, shown.condition)
     and shown.booked == (if is_ahead { booked } else { none })
     and are_entries_of(shown.entries, db, user, now, id)
