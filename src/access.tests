@@ -8,7 +8,7 @@ import ./apartments { Apartment, Details }
 import ./bookings { Slot, march }
 import ./house { House }
 import ./main { play }
-import ./people { invited }
+import ./people { Standing, invited }
 import ./reports
 import ./timeline { Stamp }
 
@@ -22,7 +22,18 @@ test "each route keeps users apart" with scenarios {
   ])
 }
 
-// The test above lets a `:shared` route send anything. This one plays a scene twice, changing only
+// When it has staff, the access test finds no id that works for a tenant who is about to leave. So
+// the leaver above is a manager, and this one has no staff, and leaves their routes to that test.
+test "a tenant who is moved out or disabled keeps nothing of their apartment" with scenarios {
+  set_time_limit(5m)
+  access_test.run(play, set_up_household, [
+    :shared("/_calls/account/join"),
+    :shared("/_calls/reset/*"),
+    :untested("{only_for_staff} {only_for_managers}"),
+  ])
+}
+
+// Those tests let a `:shared` route send anything. This one plays a scene twice, changing only
 // a secret, and fails if any route then sends an outsider something different.
 test "only a manager can tell what a tenant's email address is" with scenarios {
   set_time_limit(5m)
@@ -78,15 +89,11 @@ const only_for_managers = "/_calls/people/* /_calls/apartments/* /_calls/buildin
 // prints a line to add here, and a release waits for that.
 fn set_up_users(name: Str) -> Customer {
   (signed_out, manager) = (joined("old-{name}"), signed_in("manager"))
-  position = if name == access_test.names[0] { 1 } else { 2 }
-  home = add_apartment(manager, name, 1, position).id
-  (user, _) = invited(name, home: home)
-  user.send(Server.reports.add(home, :cockroaches, [:kitchen], "Seen by {name}"))
+  (user, _) = tenant_with_report(manager, name)
   expect signed_out.post("/_calls/sign_out", "").status() == 204
   ((worker, _), (leaver, leaver_id)) =
-    (invited("worker-{name}", :maintenance), invited("left-{name}", home: home))
-  leaver.send(Server.reports.add(home, :none_found, [:kitchen], "Checked by left-{name}"))
-  spare = add_apartment(manager, "{name}-2", 2, position)
+    (invited("worker-{name}", :maintenance), invited("left-{name}", :manager))
+  spare = add_apartment(manager, "{name}-2", 2, position_of(name))
   manager.send(Server.apartments.remove(Seen.of(spare)))
   Customer {
     people: [user],
@@ -95,6 +102,38 @@ fn set_up_users(name: Str) -> Customer {
     refused: [(signed_out, "/_calls/account/me"), (worker, only_for_managers)],
     leavers: [(leaver, manager.new_call(Server.people.set_disabled(leaver_id, true)))],
   }
+}
+
+fn set_up_household(name: Str) -> Customer {
+  manager = signed_in("manager")
+  (user, home) = tenant_with_report(manager, name)
+  ((mover, mover_id), (leaver, leaver_id)) =
+    (invited("moved-{name}", home: home), invited("left-{name}", home: home))
+  for roommate in [copy mover, copy leaver] {
+    roommate.send(Server.reports.add(home, :none_found, [:kitchen], "Checked in {name}"))
+  }
+
+  housed = Standing { role: :tenant, apartment_id: home }
+  moving_out = Edit.of(housed, Standing { ..housed, apartment_id: none })
+  Customer {
+    people: [user],
+    leavers: [
+      (mover, manager.new_call(Server.people.update(mover_id, moving_out))),
+      (leaver, manager.new_call(Server.people.set_disabled(leaver_id, true))),
+    ],
+  }
+}
+
+// Returns them and their apartment's id.
+fn tenant_with_report(manager: TestClient, name: Str) -> (TestClient, Text) {
+  home = add_apartment(manager, name, 1, position_of(name)).id
+  (user, _) = invited(name, home: home)
+  user.send(Server.reports.add(home, :cockroaches, [:kitchen], "Seen by {name}"))
+  (user, home)
+}
+
+fn position_of(name: Str) -> Int {
+  if name == access_test.names[0] { 1 } else { 2 }
 }
 
 fn add_apartment(manager: TestClient, name: Str, floor: Int, position: Int) -> Apartment {
