@@ -1,16 +1,17 @@
 import calls { Edit, Seen }
 import server/access_test { Customer }
-import server/scenarios { TestClient, anonymous }
+import server/scenarios { TestClient, anonymous, wait }
 import server/two_worlds
 import ../share/places { Place }
 import ./account { joined, signed_in }
 import ./apartments { Apartment, Details }
-import ./bookings { Slot, march }
-import ./house { House }
+import ./bookings { Slot, first_visit, march }
+import ./house { House, now }
 import ./main { play }
-import ./people { Standing, invited }
+import ./people { Standing, invited, move_to }
 import ./reports
 import ./timeline { Stamp }
+import ./treatments
 
 // This fails if a user can see or change what's another's, or use what's only for staff. It finds
 // each export by itself.
@@ -71,6 +72,63 @@ test "a tenant can't tell what the neighbors have reported, or who else was trea
     ann.send(Server.reports.take_back(Seen.of(own)))
     try_guarded_writes(ann, house.id("101"))
   })
+}
+
+test "a tenant who is booked can't tell which neighbor reported, or who else is in the visit"
+    with scenarios {
+  set_time_limit(5m)
+  two_worlds.run(play, worlds => {
+    house = House(1, 4)
+    ann = house.tenant("ann", "102")
+    _ = worlds.secretly_either(
+      owner: house.manager,
+      outsiders: [copy ann, anonymous()],
+      () => house.manager.post_call(Server.reports.add(house.id("101"), :cockroaches)),
+      () => house.manager.post_call(Server.reports.add(house.id("103"), :cockroaches)),
+    )
+
+    house.manager.send(Server.bookings.book(first_visit(house), march(4)))
+    expect ann.send(Server.timeline.mine())?.booked == march(4)
+    try_guarded_writes(ann, house.id("101"))
+    try_taking_back(ann, house.id("102"))
+  })
+}
+
+test "a new tenant can't tell who wrote what before they moved in" with scenarios {
+  set_time_limit(5m)
+  two_worlds.run(play, worlds => {
+    house = House(1, 1)
+    (ann, amy, bo) = (house.tenant("ann", "101"), house.tenant("amy", "101"), joined("bo"))
+    (mo, jo, home) = (house.worker("mo"), house.worker("jo"), house.id("101"))
+    earlier = now() - 1h
+    _ = worlds.secretly_either(
+      owner: house.manager,
+      outsiders: [copy bo],
+      () => {
+        mo.send(Server.treatments.record([copy home], [], "Ann has a cat", earlier))
+        ann.post_call(Server.reports.add(home, :cockroaches, [], "By my insulin", earlier))
+      },
+      () => {
+        jo.send(Server.treatments.record([copy home], [], "Amy has a dog", earlier))
+        amy.post_call(Server.reports.add(home, :cockroaches, [], "In my cupboard", earlier))
+      },
+    )
+
+    wait(1m)
+    move_to("bo", home)
+    entries = bo.send(Server.timeline.mine())?.entries else []
+    expect entries.map(entry => entry.kind) == [:treatment, :sighting]
+    taking_back = Server.reports.take_back(Seen.of(entries[1].stamp))
+    expect bo.send(taking_back) fails e and e.kind is :forbidden
+    try_guarded_writes(bo, home)
+    try_taking_back(bo, home)
+  })
+}
+
+fn try_taking_back(tenant: TestClient, home: Str) {
+  tenant.send(Server.reports.add(home, :none_found))
+  own = copy (tenant.send(Server.timeline.mine()) else panic("they have a home")).entries[0].stamp
+  tenant.send(Server.reports.take_back(Seen.of(own)))
 }
 
 // two_worlds can't make up the arguments for these by itself.
