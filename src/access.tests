@@ -10,6 +10,7 @@ import ./house { House, now }
 import ./main { play }
 import ./people { Standing, invited, move_to }
 import ./reports
+import ./roles { Role }
 import ./timeline { Stamp }
 import ./treatments
 
@@ -34,7 +35,39 @@ test "a tenant who is moved out or disabled keeps nothing of their apartment" wi
   ])
 }
 
-// Those tests let a `:shared` route send anything. This one plays a scene twice, changing only
+type Leaving = moved_out | moved_next_door | disabled | demoted
+
+// Neither test above notices if a leaver can still open an apartment by its id alone.
+test "the ids that someone used stop working when they leave, even for their own report"
+    with scenarios {
+  play(() => {
+    (leaving, house) = (each(Leaving.all), House(1, 2))
+    (home, role) = (house.id("101"), if leaving is :demoted { Role.maintenance } else { :tenant })
+    (ann, ann_id) = invited("ann", role, if leaving is :demoted { none } else { copy home })
+    ann.send(Server.reports.add(home, :cockroaches))
+    own = Seen.of(ann.send(Server.timeline.of(home)).entries[0].stamp)
+    match leaving {
+      :moved_out => move_to("ann", none)
+      :moved_next_door => move_to("ann", house.id("102"))
+      :disabled => house.manager.send(Server.people.set_disabled(ann_id, true))
+      :demoted => {
+        was = Standing { role, apartment_id: none }
+        _ = house.manager.send(Server.people.update(ann_id, Edit.of(was, Standing {
+          ..was,
+          role: :tenant,
+        })))
+      }
+    }
+
+    refusal: calls.CallErrorKind = if leaving is :disabled { :signed_out } else { :not_found }
+    expect ann.send(Server.timeline.of(home)) fails e and e.kind == refusal
+    expect ann.send(Server.reports.add(home, :none_found)) fails e and e.kind == refusal
+    expect ann.send(Server.reports.take_back(own)) fails e and e.kind == refusal
+    expect house.timeline("101").entries.size == 1
+  })
+}
+
+// The access test lets a `:shared` route send anything. This one plays a scene twice, changing only
 // a secret, and fails if any route then sends an outsider something different.
 test "only a manager can tell what a tenant's email address is" with scenarios {
   set_time_limit(5m)
