@@ -102,6 +102,13 @@ pub spec fn was_treated_on(db: State, id: Str, day: time.Date) -> Bool {
   }
 }
 
+// Whether no other treatment of the same apartment is on that day.
+pub spec fn is_only_treatment_on(db: State, key: LogKey, day: time.Date) -> Bool {
+  every number: Int {
+    number == key.1 or saved(db.treatments, key.0, number)?.day != day
+  }
+}
+
 // Whether none of the apartment's neighbors was treated that day.
 pub spec fn was_alone(db: State, id: Str, day: time.Date) -> Bool {
   every other: Text {
@@ -141,3 +148,13 @@ pub spec fn may_open(db: State, user: User, id: Str) -> Bool {
   lives_there = db.homes.row(user.id) is some(home) and home.apartment_id == id
   db.apartments.row(id) is not none and (lives_there or user.role > Role.tenant.rank())
 }
+
+// Whether the apartment has the same reports, treatments and booking in both.
+pub spec fn agree_on(a: State, b: State, id: Str) -> Bool {
+  identical(a.bookings.row(id), b.bookings.row(id)) and every number: Int {
+    identical(a.reports.row((id, number)), b.reports.row((id, number)))
+      and identical(a.treatments.row((id, number)), b.treatments.row((id, number)))
+  }
+}
+
+pub spec fn is_in_last_year(at: Moment, now: Moment) -> Bool { 0s <= now - at <= 8760h }

@@ -154,6 +154,7 @@ const one_year = 24h * 365
 
 // Returns when an entry happened. With no time given, that's now.
 pub fn time_of(given: Moment?, now: Moment) -> Moment {
+  claim succeeds == facts.is_in_last_year(given else now, now)
   claim if succeeds { result <= now and result == (given else now) }
 
   at = given else return now

@@ -4,6 +4,7 @@ import calls { Seen }
 import server/backend { Now, Tx, User }
 import server/private_rows
 import ./account
+import ./facts { agree_on }
 import ./logs { Log }
 import ./reports { Finding, Note, Room }
 import ./roles { Role }
@@ -21,13 +22,6 @@ spec fn look_alike(a: State, b: State, user: User) -> Bool {
       bookings: b.bookings,
     })
     and if a.homes.row(user.id) is some(home) { agree_on(a, b, home.apartment_id) } else { true }
-}
-
-spec fn agree_on(a: State, b: State, id: Str) -> Bool {
-  identical(a.bookings.row(id), b.bookings.row(id)) and every number: Int {
-    identical(a.reports.row((id, number)), b.reports.row((id, number)))
-      and identical(a.treatments.row((id, number)), b.treatments.row((id, number)))
-  }
 }
 
 type Outcome<T, E> = replied(T) | refused(E)

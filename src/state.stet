@@ -8,6 +8,7 @@ import server/private_rows { Private }
 import server/saved_state
 import server/store
 import ../share/places { Place }
+import ./facts
 import ./roles { Role }
 
 // A form shows the message that follows each `where`.
@@ -195,6 +196,13 @@ pub State is saved_state.Stored {
       tx.keeps_rule("a treatment has its real author and time", treatment_is_signed)
     proved require kept_treatment_is_signed
 
+    one_a_day = treatments.all_changes(before.treatments, (key, _, added) => {
+      after.is_only_treatment_on(key, opened(added else return true).day)
+    })
+
+    kept_one_a_day = tx.keeps_rule("an apartment has at most one treatment a day", one_a_day)
+    proved require kept_one_a_day
+
     same_bookings = bookings.all_changes(before.bookings, (_, _, _) => false)
     kept_10 = tx.keeps_rule("only staff book a visit or cancel one", same_bookings or is_staff)
     proved require kept_10
@@ -244,6 +252,27 @@ pub State is saved_state.Stored {
 // `owner` is none for a row that has been removed.
 fn State.is_filed(self, apartment_id: Str, owner: Text?) -> Bool {
   owner is none or (owner == apartment_id and @apartments.has(apartment_id))
+}
+
+// Whether no other treatment of the same apartment is on that day.
+fn State.is_only_treatment_on(self, key: LogKey, day: time.Date) -> Bool {
+  claim result == facts.is_only_treatment_on(self, key, day)
+
+  var is_only = true
+  for row in @treatments.all().under(key.0) {
+    invariant is_only == every number: Int {
+      _rest.rows_left().get((key.0, number)) is not none
+        or number == key.1
+        or facts.saved(@treatments, key.0, number)?.day != day
+    }
+
+    other = row.value()
+    if row.key().1 != key.1 and other.owner == key.0 and opened(other).day == day {
+      is_only = false
+    }
+  }
+
+  is_only
 }
 
 // This is only for the rules, as the claim in main.stet shows.

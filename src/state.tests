@@ -99,15 +99,18 @@ test "a private row is kept under the apartment that owns it, which stays in the
   })
 }
 
-fn treatment_by(author_id: Str, apartment_id: Str) -> Private<Treatment> {
-  at = Moment.epoch()
+fn treatment_by(
+  author_id: Str,
+  apartment_id: Str,
+  at: Moment = Moment.epoch(),
+) -> Private<Treatment> {
   Private(apartment_id, Treatment {
     methods: [],
     note: "",
     at,
     day: time.date(at),
     author_id,
-    entered_at: at,
+    entered_at: Moment.epoch(),
   })
 }
 
@@ -119,6 +122,20 @@ test "only staff record or remove a treatment, under their own name and the righ
   expect not is_allowed("ann", role, db => db.treatments.put(("a", 1), treatment_by("mo", "a")))
   expect not is_allowed("mo", role, db => db.treatments.put(("a", 1), treatment_by("mo", "b")))
   expect not is_allowed("mo", role, db => db.apartments.remove("b"))
+}
+
+test "an apartment has at most one treatment a day" {
+  expect not is_allowed(
+    "mo",
+    :manager,
+    db => db.treatments.put(("b", each(0, 2)), treatment_by("mo", "b")),
+  )
+  expect not is_allowed("mo", :manager, db => {
+    for number in 1..=2 { db.treatments.put(("a", number), treatment_by("mo", "a")) }
+  })
+
+  day_before = treatment_by("mo", "b", at: Moment.epoch() - 1ms)
+  expect is_allowed("mo", :manager, db => db.treatments.put(("b", 2), day_before))
 }
 
 test "only staff book a visit, for an apartment that exists and a day that hasn't passed" {

@@ -1,9 +1,11 @@
 // Recording what staff have treated. They record what really happened, even if it isn't the visit
 // that was proposed.
 import calls { Seen }
+import time
 import server/backend { Staff, Tx }
 import server/private_rows { Private }
 import ./access
+import ./facts { was_treated_on }
 import ./logs { Log }
 import ./reports { Note }
 import ./state { State, Treatment }
@@ -21,6 +23,24 @@ export mutation record(
   note: Note = "",
   at: Moment? = none,
 ) {
+  spec when = at else (old tx).now
+  spec day = (old db).building.day_of(when)
+  claim succeeds
+    == (not apartment_ids.is_empty()
+      and facts.is_in_last_year(when, old tx.now)
+      and every id in apartment_ids { may_treat(old db, id, day) })
+
+  // The apartments that were named each get the treatment as it was entered, and no other changes.
+  claim if succeeds {
+    any it: Treatment {
+      it.at == when
+        and it.day == day
+        and it.note == note
+        and (every method in Method.all { it.methods.has(method) == methods.has(method) })
+        and has_treated(old db, db, apartment_ids, it)
+    }
+  }
+
   if apartment_ids.is_empty() {
     fail calls.invalid("Choose the apartments that were treated.")
   }
@@ -35,23 +55,53 @@ export mutation record(
     entered_at: tx.now,
   }
 
-  spec earlier = db.treatments
-  for id in Set.of(apartment_ids) {
-    // Each row that this has added holds `treatment`, and so has the caller's name.
-    invariant every key: state.LogKey {
-      identical(db.treatments.row(key), earlier.row(key))
-        or (db.treatments.row(key) is some(added)
-          and identical(added, Private(added.owner, treatment)))
+  treat_all(staff, edit db, apartment_ids, treatment)
+}
+
+fn treat_all(staff: Staff, edit db: State, ids: [Text], treatment: Treatment) {
+  claim succeeds == every id in ids { may_treat(old db, id, treatment.day) }
+  claim if succeeds { has_treated(old db, db, ids, treatment) }
+  claim if succeeds {
+    every key: state.LogKey {
+      identical(db.treatments.row(key), (old db).treatments.row(key))
+        or (identical(db.treatments.row(key), some(Private(key.0, treatment)))
+          and facts.is_only_treatment_on(db, key, treatment.day))
+    }
+  }
+
+  claim identical(db, State { ..old db, treatments: db.treatments, bookings: db.bookings })
+
+  distinct = Set.of(ids)
+  for id in distinct {
+    invariant every other: Text {
+      if ids.has(other) and not _rest.has(other) {
+        may_treat(old db, other, treatment.day) and is_treated(old db, db, other, treatment)
+      } else {
+        facts.agree_on(old db, db, other)
+      }
     }
 
-    check_first_that_day(staff, db, id, treatment)
-    db.treatments.insert(logs.next_key(db.treatments, id), Private(id, treatment))
-    if db.bookings.get(id) is some(booked) and booked <= treatment.day { db.bookings.remove(id) }
+    treat(staff, edit db, id, treatment)
   }
+}
+
+fn treat(staff: Staff, edit db: State, id: Str, treatment: Treatment) {
+  claim succeeds == may_treat(old db, id, treatment.day)
+  claim if succeeds { is_treated(old db, db, id, treatment) }
+  claim every other: Text { other == id or facts.agree_on(old db, db, other) }
+  claim identical(db, State { ..old db, treatments: db.treatments, bookings: db.bookings })
+
+  check_first_that_day(staff, db, id, treatment)
+  db.treatments.insert(logs.next_key(db.treatments, id), Private(id, treatment))
+  if db.bookings.get(id) is some(booked) and booked <= treatment.day { db.bookings.remove(id) }
 }
 
 // If a second person recorded the same visit later on, that would hide any sighting in between.
 fn check_first_that_day(staff: Staff, db: State, apartment_id: Str, treatment: Treatment) {
+  claim succeeds
+    == (db.apartments.row(apartment_id) is not none
+      and not was_treated_on(db, apartment_id, treatment.day))
+
   name = db.apartment(apartment_id).name
   log = Log(db, access.staff_reader(staff, apartment_id))
   if log.treatments.any((_, earlier) => earlier.day == treatment.day) {
@@ -61,9 +111,44 @@ fn check_first_that_day(staff: Staff, db: State, apartment_id: Str, treatment: T
 
 // For one that was recorded by mistake. The sightings that it had ended count again.
 export mutation remove(staff: Staff, edit db: State, seen: Seen<Stamp>) {
+  spec key = (seen.value.apartment_id, seen.value.number)
+  claim succeeds
+    == (facts.saved(old db.treatments, key.0, key.1)?.entered_at == seen.value.entered_at)
+  claim if succeeds {
+    db.treatments.row(key) is none and db.treatments.differs_only_at(old db.treatments, key)
+  }
+
   Stamp { apartment_id, number, .. } = seen.value
-  saved = logs.entry(db.treatments, access.staff_reader(staff, apartment_id), number)
+  treatment = logs.entry(db.treatments, access.staff_reader(staff, apartment_id), number)
     else fail calls.not_found("That treatment has been removed.")
-  seen.check_unchanged(Stamp { apartment_id, number, entered_at: saved.entered_at })
+  seen.check_unchanged(Stamp { apartment_id, number, entered_at: treatment.entered_at })
   db.treatments.remove((apartment_id, number))
+}
+
+spec fn may_treat(db: State, id: Str, day: time.Date) -> Bool {
+  db.apartments.row(id) is not none and not was_treated_on(db, id, day)
+}
+
+spec fn has_treated(before: State, after: State, ids: [Text], treatment: Treatment) -> Bool {
+  every id: Text {
+    if ids.has(id) {
+      is_treated(before, after, id, treatment)
+    } else {
+      facts.agree_on(before, after, id)
+    }
+  }
+}
+
+// The apartment has gained just this treatment, which has ended any booking for its day or earlier.
+spec fn is_treated(before: State, after: State, id: Str, treatment: Treatment) -> Bool {
+  booked = before.bookings.row(id)
+  is_over = booked is some(day) and day <= treatment.day
+  after.bookings.row(id) == (if is_over { none } else { booked }) and any added: Int {
+    before.treatments.row((id, added)) is none
+      and identical(after.treatments.row((id, added)), some(Private(id, treatment)))
+      and every number: Int {
+        number == added
+          or identical(after.treatments.row((id, number)), before.treatments.row((id, number)))
+      }
+  }
 }
