@@ -2,8 +2,9 @@
 import calls { Seen }
 import time
 import server/backend { Staff, Tx }
+import ./facts
 import ./state { State }
-import ./survey { Survey }
+import ./survey { Survey, Surveyed }
 
 // An apartment and its booked day, as the person saw them.
 pub data Slot { apartment_id: Text, day: time.Date? }
@@ -17,13 +18,29 @@ export mutation book(
   seen: Seen<List<Slot>>,
   day: time.Date,
 ) {
+  spec now = (old tx).now
+  spec is_in_range = 0 <= time.days_between((old db).building.day_of(now), day) <= 365
+
+  // A booking is accepted exactly when it's for a visit that staff would now be shown, as it is.
+  claim succeeds == (is_in_range and is_a_visit(seen.value, Survey(staff, old db, now).apartments))
+  claim if succeeds {
+    every id: Text {
+      db.bookings.row(id)
+        == if has_slot(seen.value, id) { some(day) } else { (old db).bookings.row(id) }
+    }
+  }
+
+  claim if succeeds { parts_no_neighbors(seen.value, old db, now) }
+
   today = db.building.day_of(tx.now)
   if day < today { fail calls.invalid("That day has passed.", field: "day") }
   if time.days_between(today, day) > 365 {
     fail calls.invalid("That's over a year away. Check the date.", field: "day")
   }
 
-  slots = visit_with(Survey(staff, db, tx.now), seen.value)
+  current = Survey(staff, db, tx.now)
+  slots = visit_with(current, seen.value)
+  proof a_visit_is_whole(slots, current.apartments, db, tx.now)
   seen.check_unchanged(slots, message: "This visit has changed. Check it, and book it again.")
   for slot in slots {
     if not db.apartments.has(slot.apartment_id) { panic("the survey has just listed it") }
@@ -33,6 +50,10 @@ export mutation book(
 
 // The visit that now has any of these apartments.
 fn visit_with(current: Survey, seen: [Slot]) -> List<Slot> {
+  proved require current.apartments.all_distinct(it => it.id)
+  claim if succeeds { is_a_visit(result, current.apartments) }
+  claim if is_a_visit(seen, current.apartments) { succeeds and result == seen }
+
   member = current.apartments.first_where(
     it => it.visit is not none and seen.any(slot => slot.apartment_id == it.id)
   ) else fail calls.invalid("This visit is no longer needed.")
@@ -41,8 +62,52 @@ fn visit_with(current: Survey, seen: [Slot]) -> List<Slot> {
 }
 
 export mutation cancel(_: Staff, edit db: State, seen: Seen<List<Slot>>) {
+  claim succeeds
+    == every slot in seen.value { (old db).bookings.row(slot.apartment_id) == slot.day }
+  claim if succeeds {
+    every id: Text {
+      db.bookings.row(id) == if has_slot(seen.value, id) { none } else { (old db).bookings.row(id) }
+    }
+  }
+
   ids = seen.value.map(slot => copy slot.apartment_id)
   saved = ids.map(id => Slot { apartment_id: id, day: db.bookings.get(id) })
   seen.check_unchanged(saved, message: "That booking has changed. Check it, and try again.")
   for id in ids { db.bookings.remove(id) }
+}
+
+spec fn has_slot(slots: [Slot], id: Str) -> Bool {
+  any slot in slots { slot.apartment_id == id }
+}
+
+spec fn is_a_visit(slots: [Slot], apartments: [Surveyed]) -> Bool {
+  any member in apartments {
+    member.visit is not none and slots == slots_of(apartments, member.visit)
+  }
+}
+
+spec fn slots_of(apartments: [Surveyed], visit: Int?) -> [Slot] {
+  apartments.filter(it => it.visit == visit).map(it => Slot { apartment_id: it.id, day: it.booked })
+}
+
+// An affected apartment is never booked without a neighbor, and nor is a neighbor without it.
+spec fn parts_no_neighbors(slots: [Slot], db: State, now: Moment) -> Bool {
+  every id: Text {
+    every next_door: Text {
+      if facts.is_affected(db, id, now) and facts.are_neighbors(db, id, next_door) {
+        has_slot(slots, id) == has_slot(slots, next_door)
+      }
+    }
+  }
+}
+
+proof fn a_visit_is_whole(slots: [Slot], apartments: [Surveyed], db: State, now: Moment) {
+  require survey.lists_the_building(apartments, db, now) and survey.rings_are_whole(apartments)
+  require is_a_visit(slots, apartments)
+  claim parts_no_neighbors(slots, db, now)
+
+  if apartments.first_where(it => it.visit is not none and slots == slots_of(apartments, it.visit))
+      is some(member) {
+    prove every it in apartments { has_slot(slots, it.id) == (it.visit == member.visit) }
+  }
 }
