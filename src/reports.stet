@@ -3,6 +3,7 @@ import calls { Seen }
 import server/backend { Tx, User }
 import server/private_rows { Private }
 import ./access
+import ./facts
 import ./logs
 import ./state { Report, State }
 import ./timeline { Stamp }
@@ -22,6 +23,22 @@ export mutation add(
   note: Note = "",
   at: Moment? = none,
 ) {
+  spec when = at else (old tx).now
+  claim succeeds
+    == (facts.may_open(old db, user, apartment_id) and facts.is_in_last_year(when, (old tx).now))
+
+  // The apartment gains the report as it was entered, and no other report changes.
+  claim if succeeds {
+    any number: Int {
+      (old db).reports.row((apartment_id, number)) is none
+        and db.reports.differs_only_at(old db.reports, (apartment_id, number))
+        and facts.saved(db.reports, apartment_id, number) is some(it)
+        and (it.finding, it.at) == (finding, when)
+        and it.note == note
+        and every room in Room.all { it.rooms.has(room) == rooms.has(room) }
+    }
+  }
+
   _ = access.reader(db, user, apartment_id)
   report = Report {
     finding,
@@ -36,6 +53,16 @@ export mutation add(
 }
 
 export mutation take_back(user: User, edit db: State, edit tx: Tx, seen: Seen<Stamp>) {
+  spec key = (seen.value.apartment_id, seen.value.number)
+  spec is_own_and_new = facts.saved(old db.reports, key.0, key.1) is some(it)
+    and it.entered_at == seen.value.entered_at
+    and it.author_id == user.id
+    and (old tx).now - it.entered_at <= 24h
+  claim succeeds == (facts.may_open(old db, user, key.0) and is_own_and_new)
+  claim if succeeds {
+    db.reports.row(key) is none and db.reports.differs_only_at(old db.reports, key)
+  }
+
   Stamp { apartment_id, number, .. } = seen.value
   report = logs.entry(db.reports, access.reader(db, user, apartment_id), number)
     else fail calls.not_found("That report has been taken back.")

@@ -156,6 +156,12 @@ pub State is saved_state.Stored {
     kept_4 = tx.keeps_rule("only a manager says who lives where", same_homes or is_manager)
     proved require kept_4
 
+    // Earlier tenants' names and notes are withheld by this time.
+    starts_now =
+      homes.all_changes(before.homes, (_, _, home) => home is none or home?.since == tx.now)
+    kept_starts_now = tx.keeps_rule("nobody's move into an apartment is backdated", starts_now)
+    proved require kept_starts_now
+
     only_own_home = reports.all_changes(
       before.reports,
       (key, _, _) => is_staff or before.homes.get(tx.user_id)?.apartment_id == key.0,
@@ -182,6 +188,11 @@ pub State is saved_state.Stored {
       only_author_removes,
     )
     proved require kept_only_author_removes
+
+    only_new_go =
+      reports.all_old_rows(before.reports, saved => tx.now - opened(saved).entered_at <= 24h)
+    kept_only_new_go = tx.keeps_rule("a report is only taken back within 24 hours", only_new_go)
+    proved require kept_only_new_go
 
     same_treatments = treatments.all_changes(before.treatments, (_, _, _) => false)
     kept_8 = tx.keeps_rule("only staff record or remove a treatment", same_treatments or is_staff)
@@ -215,7 +226,12 @@ pub State is saved_state.Stored {
 
   // A release also tests these on the rows that it starts with.
   fn invariants(before: State, after: State, edit checks: saved_state.Checks) {
-    State { apartments, homes, reports, treatments, bookings, .. } = after
+    State { building, apartments, homes, reports, treatments, bookings, .. } = after
+    zone_is_known =
+      building.time_zone == before.building.time_zone or tzdata.load(building.time_zone) is not none
+    kept_zone_is_known = checks.keeps_rule("the building's time zone exists", zone_is_known)
+    proved require kept_zone_is_known
+
     homes_exist =
       homes.all_new_values(before.homes, home => home.apartment_id, id => apartments.has(id))
     kept_homes_exist = checks.keeps_rule("a home is an apartment in the building", homes_exist)

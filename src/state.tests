@@ -36,9 +36,14 @@ fn report_by(
 
 fn home_in(apartment_id: Str) -> Home { Home { apartment_id, since: Moment.epoch() } }
 
-fn is_allowed(user_id: Str, role: Role, make_edit: fn(edit State)) -> Bool {
+fn is_allowed(
+  user_id: Str,
+  role: Role,
+  now: Moment = Moment.epoch(),
+  make_edit: fn(edit State),
+) -> Bool {
   before = sample_state()
-  var after = copy before, tx = saved_state.fake_tx(user_id, Moment.epoch(), role.rank())
+  var after = copy before, tx = saved_state.fake_tx(user_id, now, role.rank())
   make_edit(edit after)
   saved_state.run_rules(before, after, edit tx)
   tx.broken_rule is none
@@ -66,6 +71,24 @@ test "only a manager says who lives where" {
   expect is_allowed("bo", role, db => db.homes.remove("ann")) == (role is :manager)
 }
 
+test "nobody's move into an apartment is backdated" {
+  later = Moment.epoch() + 1ms
+  expect not is_allowed(
+    "mo",
+    :manager,
+    now: later,
+    db => db.homes.put(each("ann", "bo"), home_in("b")),
+  )
+  expect is_allowed("mo", :manager, now: later, db => db.homes.put("ann", Home {
+    apartment_id: "b",
+    since: later,
+  }))
+}
+
+test "the building's time zone exists" {
+  expect not is_allowed("mo", :manager, db => { db.building.time_zone = each("", "Mars/Olympus") })
+}
+
 test "nobody is left living in an apartment that doesn't exist" {
   expect not is_allowed("bo", :manager, db => db.homes.put("ann", home_in("c")))
   expect not is_allowed("bo", :manager, db => db.apartments.remove("a"))
@@ -88,6 +111,12 @@ test "nobody rewrites a report, and only its author takes it back" {
   expect is_allowed("ann", :tenant, db => db.reports.remove(("a", 1)))
   expect not is_allowed("mo", :manager, db => db.reports.remove(("a", 1)))
   expect not is_allowed("ann", :tenant, db => db.reports.put(("a", 1), report_by("ann", "a", "Oh")))
+}
+
+test "a report is only taken back within 24 hours" {
+  deadline = Moment.epoch() + 24h
+  expect is_allowed("ann", :tenant, now: deadline, db => db.reports.remove(("a", 1)))
+  expect not is_allowed("ann", :tenant, now: deadline + 1ms, db => db.reports.remove(("a", 1)))
 }
 
 test "a private row is kept under the apartment that owns it, which stays in the building" {
