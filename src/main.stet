@@ -10,6 +10,8 @@ import server/compression
 import server/config
 import server/earlier_pages
 import server/http
+import server/members
+import server/password_reset
 import server/private_rows
 import server/saved_state
 import ./access
@@ -20,6 +22,12 @@ import ./state { database }
 
 // Only these can look inside an apartment's private rows. That doesn't cover a copy of one.
 claim never uses private_rows.read_as except [access.reader, access.staff_reader, state.State.rules]
+
+// Only these can invite someone or change an account's standing, and each is only for a manager.
+claim never uses password_reset.invite except [people.Invitation.save]
+claim never uses members.set_role except [people.Invitation.save, people.update]
+claim never uses members.disable except [people.set_disabled]
+claim never uses members.enable except [people.set_disabled]
 
 fn main() {
   system.private_file_modes()  // so that this machine's other users can't read what it saves

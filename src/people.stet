@@ -45,6 +45,8 @@ pub data Person {
 }
 
 export query list(staff: Staff) -> List<Person> {
+  claim if succeeds { staff.role >= Role.manager.rank() }
+
   access.check_manager(staff.role)
   db = database.state()
   database.members().list().items.map(member => Person {
@@ -78,6 +80,8 @@ data Invitation { name: UserName, email: Text, role: Role, apartment_id: Text? }
 
 Invitation is backend.Change {
   fn save(self, staff: Staff, edit db: State, edit tx: Tx) {
+    claim if succeeds { staff.role >= Role.manager.rank() }
+
     access.check_manager(staff.role)
     member = password_reset.invite(edit tx, @email, members.as_staff(staff), database)
     members.set_role(edit tx, member.id, @role.rank(), members.as_staff(staff), database)
@@ -88,6 +92,8 @@ Invitation is backend.Change {
 
 // Removes someone who hasn't accepted, which ends their link and frees their address.
 export mutation withdraw(staff: Staff, edit db: State, edit tx: Tx, id: Text) {
+  claim if succeeds { staff.role >= Role.manager.rank() }
+
   access.check_manager(staff.role)
   members.withdraw_invitation(edit tx, id, members.as_staff(staff), database)
   db.names.remove(id)
@@ -101,6 +107,8 @@ export mutation update(
   id: Text,
   change: Edit<Standing>,
 ) -> Standing {
+  claim if succeeds { staff.role >= Role.manager.rank() }
+
   access.check_manager(staff.role)
   member = tx.members.get(id) else fail calls.not_found("That account has been removed.")
   saved = standing_of(db, id, member.role)
@@ -129,6 +137,8 @@ export mutation set_disabled(
   id: Text,
   is_disabled: Bool,
 ) {
+  claim if succeeds { staff.role >= Role.manager.rank() }
+
   access.check_manager(staff.role)
   if is_disabled {
     members.disable(edit tx, id, members.as_staff(staff), database)
