@@ -1,8 +1,9 @@
-import tasks
+import sim
 import test_tabs { BrowserTab, becomes_true, css }
 import server/scenarios { wait }
-import ./house { House }
+import ./house { House, at_once }
 import ./main { play }
+import ./reports
 import ./survey
 import ./timeline
 
@@ -134,17 +135,35 @@ test "a late cancellation doesn't undo a newer booking, and tenants can do neith
   })
 }
 
-test "of two people who book a visit at once, one wins, and it's all on their day" {
+test "of two people who book a visit at once, one wins, and it's all on their day" (
+  seed: sim.Seed,
+) {
   play(() => {
-    simulate(only: [], () => {
-      house = House(1, 3)
-      house.sight("102")
-      (workers, seen) = ([house.worker("mo"), house.worker("jo")], first_visit(house))
-      replies =
-        tasks.map_index(2, i => workers[i].post_call(Server.bookings.book(seen, march(4 + i))))
-      expect replies.count(reply => reply.status() == 200) == 1
-      day = if replies[0].status() == 200 { 4 } else { 5 }
-      expect booked_days(house) == [day, day, day]
-    })
+    house = House(1, 3)
+    house.sight("102")
+    (workers, seen) = ([house.worker("mo"), house.worker("jo")], first_visit(house))
+    replies = at_once(seed, 2, i => workers[i].post_call(Server.bookings.book(seen, march(4 + i))))
+    expect replies.count(reply => reply.status() == 200) == 1
+    day = if replies[0].status() == 200 { 4 } else { 5 }
+    expect booked_days(house) == [day, day, day]
+  })
+}
+
+test "a visit that grows as it's booked is booked as it was seen, or not at all" (seed: sim.Seed) {
+  play(() => {
+    house = House(1, 3)
+    house.sight("101")
+    (ann, seen) = (house.tenant("ann", "102"), first_visit(house))
+    calls = [
+      house.manager.new_call(Server.bookings.book(seen, march(4))),
+      ann.new_call(Server.reports.add(house.id("102"), :cockroaches)),
+    ]
+    replies = at_once(seed, 2, i => calls[i].send())
+    expect replies[1].status() == 200 and first_visit(house).value.size == 3
+    if replies[0].status() == 200 {
+      expect booked_days(house) == [4, 4, 0]
+    } else {
+      expect replies[0].contains("This visit has changed") and booked_days(house) == [0, 0, 0]
+    }
   })
 }

@@ -1,6 +1,9 @@
 // A building for the scenes, whose apartments have their usual names, such as 203.
 import calls { Edit }
-import server/scenarios { TestClient }
+import random
+import sim
+import tasks
+import server/scenarios { Reply, TestClient }
 import ./account { signed_in }
 import ./apartments
 import ./building { Settings }
@@ -50,6 +53,17 @@ pub fn House.treat(self, apartments: [Str], days_ago: Int = 0) {
 pub fn House.set_time_zone(self, time_zone: Str) {
   saved = @manager.send(Server.building.settings())
   _ = @manager.send(Server.building.update(Edit.of(saved, Settings { ..saved, time_zone })))
+}
+
+// Makes `count` calls together. A scene is too long for Stet to try many orders of its tasks, so the
+// seed also sets each call off at a different point in the few milliseconds that a save takes.
+pub fn at_once(seed: sim.Seed, count: Size, call: concurrent fn(Int) -> Reply) -> List<Reply> {
+  var rng = random.new(seed)
+  delays = List.filled_by(count, _ => 1ms * rng.below(80) / 10)
+  simulate(only: [], () => tasks.map_index(count, i => {
+    sim.sleep(delays[i])
+    call(i)
+  }))
 }
 
 pub fn now() -> Moment { Moment.from_ms(scenarios.checkpoint().at) }

@@ -1,7 +1,7 @@
-import tasks
+import sim
 import server/scenarios { TestClient, anonymous, kill, start, wait }
 import ./account { joined }
-import ./house { House }
+import ./house { House, at_once }
 import ./main { play }
 import ./people { move_to }
 import ./timeline { Entry, Words }
@@ -98,16 +98,15 @@ test "a tenant keeps their own notes after moving back, and a roommate's after a
   })
 }
 
-test "roommates who report at the same moment are all heard" {
+test "roommates who report at the same moment are all heard" (seed: sim.Seed) {
   play(() => {
-    simulate(only: [], () => {
-      house = House(1, 1)
-      roommates = ["ann", "bo", "cy"].map(name => house.tenant(name, "101"))
-      report = Server.reports.add(house.id("101"), :cockroaches)
-      _ = tasks.map_index(3, i => roommates[i].post_call(report))
-      authors = entries(roommates[0]).filter_map(entry => entry.words?.author)
-      expect authors.sorted() == ["ann", "bo", "cy"]
-    })
+    house = House(1, 1)
+    roommates = ["ann", "bo", "cy"].map(name => house.tenant(name, "101"))
+    report = Server.reports.add(house.id("101"), :cockroaches)
+    replies = at_once(seed, 3, i => roommates[i].post_call(report))
+    expect replies.all(reply => reply.status() == 200)
+    authors = entries(roommates[0]).filter_map(entry => entry.words?.author)
+    expect authors.sorted() == ["ann", "bo", "cy"]
   })
 }
 

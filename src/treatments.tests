@@ -1,7 +1,7 @@
-import tasks
+import sim
 import test_tabs { becomes_true, css }
 import server/scenarios { wait }
-import ./house { House }
+import ./house { House, at_once }
 import ./main { play }
 import ./survey { visit_cards }
 
@@ -95,16 +95,16 @@ test "a tenant can't record or remove a treatment" {
   })
 }
 
-test "of two people who record overlapping visits at once, one is refused and saves nothing" {
+test "of two people who record overlapping visits at once, one is refused and saves nothing" (
+  seed: sim.Seed,
+) {
   play(() => {
-    simulate(only: [], () => {
-      house = House(1, 3)
-      workers = [house.worker("mo"), house.worker("jo")]
-      calls = ["101", "103"].map(own => Server.treatments.record([house.id(own), house.id("102")]))
-      replies = tasks.map_index(2, i => workers[i].post_call(calls[i]))
-      expect replies.count(reply => reply.contains("Apartment 102 already has a treatment")) == 1
-      expect ["101", "102", "103"].sum(name => house.timeline(name).entries.size) == 2
-    })
+    house = House(1, 3)
+    workers = [house.worker("mo"), house.worker("jo")]
+    calls = ["101", "103"].map(own => Server.treatments.record([house.id(own), house.id("102")]))
+    replies = at_once(seed, 2, i => workers[i].post_call(calls[i]))
+    expect replies.count(reply => reply.contains("Apartment 102 already has a treatment")) == 1
+    expect ["101", "102", "103"].sum(name => house.timeline(name).entries.size) == 2
   })
 }
 
