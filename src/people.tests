@@ -1,5 +1,5 @@
 import test_tabs { css, open_tab }
-import server/scenarios { TestClient, anonymous, checkpoint }
+import server/scenarios { TestClient, anonymous, checkpoint, wait }
 import ./account { joined, mailed_code, signed_in }
 import ./house { House }
 import ./main { play }
@@ -8,6 +8,7 @@ import ./reset
 import ./roles { Role }
 import ./apartments
 import ./survey
+import ./timeline
 
 // Returns someone whom the manager has invited, and their account's id.
 pub fn invited(name: Str, role: Role = :tenant, home: Text? = none) -> (TestClient, Text) {
@@ -149,5 +150,17 @@ test "withdrawing an invitation leaves its apartment without that tenant"
     tab.click("Withdraw the invitation")
     expect tab.count(css("tbody tr")) == 1
     expect house.manager.send(Server.survey.current()).apartments[0].tenants.is_empty()
+  })
+}
+
+test "inviting someone again replaces the apartment and the role that they were given"
+    with scenarios {
+  play(() => {
+    (house, second) = (House(1, 2), each(none, some("102")))
+    house.manager.send(Server.people.invite("ann", "ann@example.com", :manager, house.id("101")))
+    wait(1h)
+    (ann, _) = invited("ann", :tenant, second.map(name => house.id(name)))
+    expect ann.send(Server.timeline.mine())?.name == second
+    expect ann.send(Server.timeline.of(house.id("101"))) fails e and e.kind is :not_found
   })
 }

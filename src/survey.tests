@@ -116,3 +116,24 @@ test "a visit's door list has its tenants, and the rooms of the sightings that s
     expect tab.texts(css("tbody tr")).last() == "104 No recent report"
   })
 }
+
+// A scene starts at 09:00 UTC on March 1, which is still the day before in Honolulu.
+test "today is the building's date, and not the server's" {
+  play(() => {
+    house = House(1, 1)
+    house.set_time_zone("Pacific/Honolulu")
+    expect house.manager.send(Server.survey.current()).today == time.Date.of(2027, 2, 28)
+  })
+}
+
+test "staff are given the names of all who live in an apartment" {
+  play(() => {
+    house = House(1, 2)
+    for (name, home) in [("ann", "101"), ("bo", "102"), ("cy", "101")] {
+      _ = house.tenant(name, home)
+    }
+
+    apartments = house.manager.send(Server.survey.current()).apartments
+    expect apartments.map(it => it.tenants.sorted().join(" ")) == ["ann cy", "bo"]
+  })
+}
