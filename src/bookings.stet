@@ -30,6 +30,10 @@ export mutation book(
     }
   }
 
+  claim if succeeds {
+    every slot in seen.value { db.apartments.row(slot.apartment_id) is not none }
+  }
+
   claim if succeeds { parts_no_neighbors(seen.value, old db, now) }
 
   today = db.building.day_of(tx.now)

@@ -55,8 +55,8 @@ pub fn House.set_time_zone(self, time_zone: Str) {
   _ = @manager.send(Server.building.update(Edit.of(saved, Settings { ..saved, time_zone })))
 }
 
-// Makes `count` calls together. A scene is too long for Stet to try many orders of its tasks, so the
-// seed also sets each call off at a different point in the few milliseconds that a save takes.
+// Makes `count` calls together. A scene is too long for Stet to try many orders of its tasks, so
+// the seed also sets each call off at a different point in the few milliseconds that a save takes.
 pub fn at_once(seed: sim.Seed, count: Size, call: concurrent fn(Int) -> Reply) -> List<Reply> {
   var rng = random.new(seed)
   delays = List.filled_by(count, _ => 1ms * rng.below(80) / 10)

@@ -54,13 +54,7 @@ pub proof fn condition_follows_rows(log: Log, db: State, id: Str, now: Moment) {
   claim facts.is_in_condition(db, id, now, log.history().condition(now))
   claim facts.are_open_sightings(db, id, now, log.history().open_sightings(now))
 
-  history_follows_rows(log, db, id)
   follows_history(log.history(), db, id, now)
-}
-
-pub proof fn history_follows_rows(log: Log, db: State, id: Str) {
-  require log.is_of(db, id)
-  claim is_history_of(log.history(), db, id)
 }
 
 proof fn follows_history(history: History, db: State, id: Str, now: Moment) {
@@ -69,7 +63,7 @@ proof fn follows_history(history: History, db: State, id: Str, now: Moment) {
   claim facts.are_open_sightings(db, id, now, history.open_sightings(now))
 }
 
-pub spec fn is_history_of(history: History, db: State, id: Str) -> Bool {
+spec fn is_history_of(history: History, db: State, id: Str) -> Bool {
   every at: Moment {
     history.sightings.has(at) == facts.was_reported(db, id, :cockroaches, at)
       and history.checks.has(at) == facts.was_reported(db, id, :none_found, at)

@@ -120,5 +120,4 @@ proof fn maps_agree<T: Copy + Owned>(a: Map<Int, T>, b: Map<Int, T>) {
 
   maps_go_by_entries()
   same_members_sorted(a.keys(), b.keys(), (x, y) => x < y)
-  prove identical(a.entry_list(), b.entry_list())
 }

@@ -115,8 +115,8 @@ fn site_of(staff: Staff, db: State, id: Str, apartment: state.Apartment) -> Site
   claim is_past_of(result.past, db, id)
 
   log = Log(db, access.staff_reader(staff, id))
-  proof logs.history_follows_rows(log, db, id)
   treatments = log.treatments.map((_, it) => Treated { at: it.at, day: it.day })
+  proof treatments_follow_rows(log, treatments, db, id)
   past = Past { sightings: log.history().sightings.sorted(), treatments }
   Site { id, name: apartment.name, place: apartment.place, past }
 }

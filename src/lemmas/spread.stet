@@ -6,20 +6,28 @@ spec fn is_saved(site: Site, db: State) -> Bool {
 }
 
 spec fn is_past_of(past: Past, db: State, id: Str) -> Bool {
-  has_sightings = every at: Moment {
+  are_treatments_of(past.treatments, db, id) and every at: Moment {
     past.sightings.has(at) == facts.was_reported(db, id, :cockroaches, at)
   }
+}
 
-  has_treatments = every it: Treated { past.treatments.has(it) == facts.has_treatment(db, id, it) }
+spec fn are_treatments_of(treatments: [Treated], db: State, id: Str) -> Bool {
+  has_each = every it: Treated { treatments.has(it) == facts.has_treatment(db, id, it) }
   has_times = every at: Moment {
-    facts.was_treated(db, id, at) == any it in past.treatments { it.at == at }
+    facts.was_treated(db, id, at) == any it in treatments { it.at == at }
   }
 
   has_days = every day: time.Date {
-    facts.was_treated_on(db, id, day) == any it in past.treatments { it.day == day }
+    facts.was_treated_on(db, id, day) == any it in treatments { it.day == day }
   }
 
-  has_sightings and has_treatments and has_times and has_days
+  has_each and has_times and has_days
+}
+
+proof fn treatments_follow_rows(log: Log, treatments: [Treated], db: State, id: Str) {
+  require log.is_of(db, id)
+  require treatments == log.treatments.map((_, it) => Treated { at: it.at, day: it.day })
+  claim are_treatments_of(treatments, db, id)
 }
 
 spec fn are_neighbors_of(sites: [Site], db: State, id: Str) -> Bool {
