@@ -33,6 +33,7 @@ What's saved:
 - Floors run from 0 to 99 and positions from 1 to 50. An empty position, such as a stairwell, separates the apartments on each side of it.
 - Adding whole floors also fills any gaps on them.
 - Two apartments can't have the same name, whatever its capitals.
+- Inviting someone again, before they've accepted, replaces their role and their apartment.
 - Thirty days is 720 hours. A sighting at the very moment of a treatment didn't come after it.
 - "The same day" goes by the building's time zone, which a manager sets. Times are shown and typed in the device's.
 - A report or a treatment can be dated up to a year back, and counts from when it happened, not from when it was entered.

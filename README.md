@@ -9,19 +9,39 @@ Sign in with those, as the manager. Enter the apartments under Layout, and invit
 NOTES.md has the rules, and the questions that the brief left open.
 
 ## What's proved
-`stet prove` shows these for every input:
-- Given an apartment's history, it's affected exactly when it has a sighting from the last thirty days that came after its latest treatment. It's never "none found" without a check from those days that's later than every sighting and treatment.
-- Given which apartments are affected, each is in a visit with all of its neighbors. No apartment is in two visits, none is in one without a sighting in it or next to it, and no visit could be split without parting an affected apartment from a neighbor.
-- Given an apartment's history and its neighbors', the sightings that are put down to a lone treatment are exactly those that NOTES.md describes.
-- Saved reports and treatments are opened only for staff, for those who live in that apartment, and by the rules below.
-- No mutation lets a tenant report for another apartment, record or remove a treatment, or change a booking. None lets anyone but a manager change the building or who lives where.
-- No mutation saves a report or a treatment under someone else's name, rewrites a report, removes someone else's, books a day that has passed, or removes an apartment that's in use.
+`stet prove` shows these for any saved rows and any input.
+
+What people are sent:
+- Staff get each apartment once, in the condition that its saved reports and treatments call for, with the time of the latest such event. It's affected exactly when it has a sighting from the last thirty days that came after its latest treatment. It's "none found" exactly when it isn't affected, and has a check from those days that came after that treatment.
+- Each affected apartment is in a visit with all of its neighbors. No apartment is in two visits, none is in one without a sighting in it or next to it, and no visit could be split without parting an affected apartment from a neighbor. The visit with the oldest sighting that still counts is first.
+- The lone treatments, the sightings that are put down to them and the arrows for the drawing are exactly those that NOTES.md describes.
+- An apartment's history is sent only to staff and to those who live there. It has all of that apartment's reports and treatments, no others, and the same condition. A tenant gets an entry's name and note only if they wrote it, or had moved in by then.
+- Other apartments' reports, treatments and bookings make no difference to the reply or the refusal that a tenant gets when they ask for any apartment or for their own account, report, or take a report back (src/privacy.stet).
+
+What's accepted:
+- A report is accepted exactly when it's from staff or someone who lives there, and is dated in the last year. It's saved as it was entered. Its author can take it back for 24 hours, while they're staff or live there.
+- A treatment is accepted exactly when it's dated in the last year, and names one or more apartments, all in the building and none treated that day. Just those get it, and it ends their bookings for that day or earlier.
+- A booking is accepted exactly when it's for a whole visit as that now stands, on a day from today to a year ahead. Just that visit's apartments get the day. The visit can grow afterward, and a cancellation can be for any apartments.
+- Only a manager invites someone, changes a role or disables an account, apart from the manager that ADMIN_EMAIL adds.
+
+What no mutation can do, even one that's added later:
+- Let a tenant report for another apartment, record or remove a treatment, or change a booking. Let anyone but a manager change the building or who lives where.
+- Save a report or a treatment under someone else's name, rewrite a report, or remove one that's someone else's or over 24 hours old.
+- Give an apartment two treatments on one day, book a day that has passed, backdate a move, save an unknown time zone, or remove an apartment that's in use.
+
+### Where the proofs stop
+- They begin at a query's or a mutation's arguments, and end at its result. They trust Stet's server to say who is calling and to keep tenants from the staff's exports, and its store to keep the rows.
+- They're about calls that return. That none panics is only tested.
+- They take a moment's date from `Building.day_of`. That it follows the building's time zone is only tested.
+- The proof about other apartments covers the five exports that it names, and not signing in, joining or passwords. It says nothing of how long a reply takes.
+- The last list is about changes, and not about rows that another release saved.
 
 ## What's only tested
-- Gathering the histories and the neighbors from the saved rows, numbering the visits, and all that the page shows. The visits are also compared with a slow version that follows the brief step by step.
-- That nothing else a tenant is sent gives away a neighbor's report or treatment, and that earlier tenants' names and notes are withheld.
-- Accounts and roles, the building's time zone, the 24 hours for taking a report back, one treatment a day, and that a booking covers its whole visit.
-- Screens that are out of date, two people acting at once, lost replies and crashes.
+- All that the page shows, and its following of other people's changes.
+- The rest of what staff are sent: the tenants' names, the rooms, today's date, the order of the apartments, and how many groups a visit joins. The visits are also compared with a slow version that follows the brief step by step.
+- That no export at all gives a tenant a neighbor's report or treatment, the reason for their booking, or an earlier name or note, even in a refusal.
+- Accounts, what a manager's edits save, and that someone who is moved, demoted or disabled loses their access.
+- Screens that are out of date, lost replies and crashes, and people acting at once, in four races with 128 timings each.
 - The largest building, of 5,000 apartments, on the built server (test/largest.mjs).
 
 That no entry is dated in the future, and that no two apartments share a place or a name, is checked on every save.
@@ -32,6 +52,7 @@ That no entry is dated in the future, and that no two apartments share a place o
 ## The code
 - src/condition.stet, src/grouping.stet and src/lone_treatments.stet are the brief's rules, as pure functions.
 - src/state.stet has the saved data and its rules, and src/access.stet says who may see what. After changing a saved type, run `stet accept`.
+- src/facts.stet says what the saved rows mean, for the claims. It's never compiled, and nor is src/lemmas/.
 - The files in src/routes.stet export what the screens in site/src/ call.
 
 The page uses Stet's look, data tables, dialogs, menus, toasts, tooltips and comboboxes. It leaves out extra/zoomable, since the drawing is made of links and buttons that have to stay readable, so a wide building scrolls. It leaves out MultiSelect too, since a treatment's apartments are chosen on the drawing, where a missed neighbor shows.
