@@ -19,7 +19,7 @@ What people are sent:
 - Other apartments' reports, treatments and bookings make no difference to the reply or the refusal that a tenant gets when they ask for any apartment or for their own account, report, or take a report back (src/privacy.stet).
 
 What's accepted:
-- A report is accepted exactly when it's from staff or someone who lives there, and is dated in the last year. It's saved as it was entered. Its author can take it back for 24 hours, while they're staff or live there.
+- A report for an apartment is accepted exactly when it's from staff or someone who lives there, and is dated in the last year. It's saved as it was entered. Its author can take it back for 24 hours, while they're staff or live there.
 - A treatment is accepted exactly when it's dated in the last year, and names one or more apartments, all in the building and none treated that day. Just those get it, and it ends their bookings for that day or earlier.
 - A booking is accepted exactly when it's for a whole visit as that now stands, on a day from today to a year ahead. Just that visit's apartments get the day. The visit can grow afterward, and a cancellation can be for any apartments.
 - Only a manager invites someone, changes a role or disables an account, apart from the manager that ADMIN_EMAIL adds.
