@@ -49,6 +49,8 @@ That no entry is dated in the future, and that no two apartments share a place o
     stet prove --thorough
     stet test --thorough --scripts
 
+The second lists the staff's exports as not tested by the access test for tenants who leave. The access test before it tries them.
+
 ## The code
 - src/condition.stet, src/grouping.stet and src/lone_treatments.stet are the brief's rules, as pure functions.
 - src/state.stet has the saved data and its rules, and src/access.stet says who may see what. After changing a saved type, run `stet accept`.
