@@ -110,6 +110,21 @@ test "roommates who report at the same moment are all heard" (seed: sim.Seed) {
   })
 }
 
+test "a tenant's flood of reports is cut off for a day, and silences nobody else" {
+  play(() => {
+    house = House(1, 1)
+    (ann, bo) = (house.tenant("ann", "101"), house.tenant("bo", "101"))
+    report = Server.reports.add(house.id("101"), :cockroaches)
+    for _ in 0..50 { ann.send(report) }
+    wait(23h)
+    expect ann.send(report) fails e and e.message.contains("50 reports")
+    for other in [bo, copy house.manager] { other.send(report) }
+    wait(1h)
+    ann.send(report)
+    expect entries(ann).size == 53
+  })
+}
+
 test "a report is saved once, even if the server crashes or its disk fails" {
   play(() => {
     house = House(1, 1)
