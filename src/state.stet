@@ -9,6 +9,7 @@ import server/saved_state
 import server/store
 import ../share/places { Place }
 import ./facts
+import ./logs { Log }
 import ./roles { Role }
 
 // A form shows the message that follows each `where`.
@@ -193,6 +194,20 @@ pub State is saved_state.Stored {
       reports.all_old_rows(before.reports, saved => tx.now - opened(saved).entered_at <= 24h)
     kept_only_new_go = tx.keeps_rule("a report is only taken back within 24 hours", only_new_go)
     proved require kept_only_new_go
+
+    // Staff's screens read every report, and only its author can remove one. Having to be the next
+    // in its apartment keeps one change from adding several.
+    no_flood = reports.all_changes(before.reports, (key, _, added) => {
+      if added is none { return true }
+      earlier = Log(before, private_rows.read_as(key.0)).reports
+      key == logs.next_key(before.reports, key.0)
+        and earlier.count((_, it) => it.author_id == tx.user_id and tx.now - it.entered_at < 24h)
+          < 50
+    })
+
+    kept_no_flood =
+      tx.keeps_rule("nobody adds over 50 reports to an apartment in 24 hours", no_flood)
+    proved require kept_no_flood
 
     same_treatments = treatments.all_changes(before.treatments, (_, _, _) => false)
     kept_8 = tx.keeps_rule("only staff record or remove a treatment", same_treatments or is_staff)

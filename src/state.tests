@@ -40,9 +40,9 @@ fn is_allowed(
   user_id: Str,
   role: Role,
   now: Moment = Moment.epoch(),
+  before: State = sample_state(),
   make_edit: fn(edit State),
 ) -> Bool {
-  before = sample_state()
   var after = copy before, tx = saved_state.fake_tx(user_id, now, role.rank())
   make_edit(edit after)
   saved_state.run_rules(before, after, edit tx)
@@ -117,6 +117,24 @@ test "a report is only taken back within 24 hours" {
   deadline = Moment.epoch() + 24h
   expect is_allowed("ann", :tenant, now: deadline, db => db.reports.remove(("a", 1)))
   expect not is_allowed("ann", :tenant, now: deadline + 1ms, db => db.reports.remove(("a", 1)))
+}
+
+test "nobody adds over 50 reports to an apartment in 24 hours" {
+  (saved, waited) = (each(49, 50), each(24h - 1ms, 24h))
+  var before = sample_state()
+  for number in 2..=saved { before.reports.put(("a", number), report_by("ann", "a")) }
+  now = Moment.epoch() + waited
+  another = report_by("ann", "a", at: now)
+  expect is_allowed(
+    "ann",
+    :tenant,
+    now: now,
+    before: before,
+    db => db.reports.put(("a", saved + 1), another),
+  ) == (saved < 50 or waited == 24h)
+  expect not is_allowed("ann", :tenant, db => {
+    for number in 2..=51 { db.reports.put(("a", number), report_by("ann", "a")) }
+  })
 }
 
 test "a private row is kept under the apartment that owns it, which stays in the building" {
