@@ -27,6 +27,7 @@ What the app says:
 What's saved:
 - No two apartments have the same place.
 - Nothing is reported or treated in the future, and no visit is booked for a day that has passed.
+- Nobody adds over 50 reports to an apartment in 24 hours. Those that they've taken back don't count.
 - An apartment that has tenants, a history or a booking can't be removed.
 
 ## Other rules that a user would notice

@@ -19,7 +19,7 @@ What people are sent:
 - Other apartments' reports, treatments and bookings make no difference to the reply or the refusal that a tenant gets when they ask for any apartment or for their own account, report, or take a report back (src/privacy.stet).
 
 What's accepted:
-- A report for an apartment is accepted exactly when it's from staff or someone who lives there, and is dated in the last year. It's saved as it was entered. Its author can take it back for 24 hours, while they're staff or live there.
+- A report for an apartment is accepted exactly when it's from staff or someone who lives there, is dated in the last year, and they haven't already made 50 for it in 24 hours. It's saved as it was entered. Its author can take it back for 24 hours, while they're staff or live there.
 - A treatment is accepted exactly when it's dated in the last year, and names one or more apartments, all in the building and none treated that day. Just those get it, and it ends their bookings for that day or earlier.
 - A booking is accepted exactly when it's for a whole visit as that now stands, on a day from today to a year ahead. Just that visit's apartments get the day. The visit can grow afterward, and a cancellation can be for any apartments.
 - Only a manager invites someone, changes a role or disables an account, apart from the manager that ADMIN_EMAIL adds.
@@ -27,6 +27,7 @@ What's accepted:
 What no mutation can do, even one that's added later:
 - Let a tenant report for another apartment, record or remove a treatment, or change a booking. Let anyone but a manager change the building or who lives where.
 - Save a report or a treatment under someone else's name, rewrite a report, or remove one that's someone else's or over 24 hours old.
+- Add a report to an apartment that already has 50 that the same person made in the last 24 hours.
 - Give an apartment two treatments on one day, book a day that has passed, backdate a move, save an unknown time zone, or remove an apartment that's in use.
 
 ### Where the proofs stop
@@ -41,7 +42,7 @@ What no mutation can do, even one that's added later:
 - The rest of what staff are sent: the tenants' names, the rooms, today's date, the order of the apartments, and how many groups a visit joins. The visits are also compared with a slow version that follows the brief step by step.
 - That no export at all gives a tenant a neighbor's report or treatment, the reason for their booking, or an earlier name or note, even in a refusal.
 - Accounts, what a manager's edits save, and that someone who is moved, demoted or disabled loses their access.
-- Screens that are out of date, lost replies and crashes, and people acting at once, in four races with 128 timings each.
+- Screens that are out of date, lost replies and crashes, and people acting at once, in five races with 128 timings each.
 - The largest building, of 5,000 apartments, on the built server (test/largest.mjs).
 
 That no entry is dated in the future, and that no two apartments share a place or a name, is checked on every save.

@@ -77,6 +77,7 @@ pub fn reporting_is_the_same(
 ) -> ProofOnly<Bool> fails nothing {
   claim result
 
+  proof logs_agree(a, b, apartment_id)
   spec looked_alike = look_alike(a, b, user)
   first = outcome(() => reports.add(user, edit a, edit tx, apartment_id, finding, rooms, note, at))
   second = outcome(() => reports.add(user, edit b, edit tx, apartment_id, finding, rooms, note, at))

@@ -4,13 +4,15 @@ import server/backend { Tx, User }
 import server/private_rows { Private }
 import ./access
 import ./facts
-import ./logs
+import ./logs { Log }
 import ./state { Report, State }
 import ./timeline { Stamp }
 
 pub type Finding = state.Finding
 pub type Note = state.Note
 pub type Room = state.Room
+
+const max_reports_a_day = 50
 
 // The page names the apartment, so a tenant who has just been moved can't report for the wrong one.
 export mutation add(
@@ -24,8 +26,14 @@ export mutation add(
   at: Moment? = none,
 ) {
   spec when = at else (old tx).now
+  spec made_today = Log(old db, private_rows.read_as(apartment_id)).reports.count((_, it) => {
+    it.author_id == user.id and (old tx).now - it.entered_at < 24h
+  })
+
   claim succeeds
-    == (facts.may_open(old db, user, apartment_id) and facts.is_in_last_year(when, (old tx).now))
+    == (facts.may_open(old db, user, apartment_id)
+      and facts.is_in_last_year(when, (old tx).now)
+      and made_today < 50)
 
   // The apartment gains the report as it was entered, and no other report changes.
   claim if succeeds {
@@ -39,7 +47,7 @@ export mutation add(
     }
   }
 
-  _ = access.reader(db, user, apartment_id)
+  check_no_flood(Log(db, access.reader(db, user, apartment_id)), user, tx.now)
   report = Report {
     finding,
     rooms: Room.all.filter(room => rooms.has(room)),
@@ -50,6 +58,16 @@ export mutation add(
   }
 
   db.reports.insert(logs.next_key(db.reports, apartment_id), Private(apartment_id, report))
+}
+
+// Staff's screens read every report, so without a limit one tenant could put them out of use.
+fn check_no_flood(log: Log, user: User, now: Moment) {
+  made_today = log.reports.count((_, it) => it.author_id == user.id and now - it.entered_at < 24h)
+  if made_today >= max_reports_a_day {
+    fail calls.invalid(
+      "You've made {max_reports_a_day} reports for this apartment in 24 hours. Try again tomorrow."
+    )
+  }
 }
 
 export mutation take_back(user: User, edit db: State, edit tx: Tx, seen: Seen<Stamp>) {

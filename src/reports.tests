@@ -125,6 +125,17 @@ test "a tenant's flood of reports is cut off for a day, and silences nobody else
   })
 }
 
+test "reports that are sent at once can't get past the limit together" (seed: sim.Seed) {
+  play(() => {
+    house = House(1, 1)
+    for _ in 0..49 { house.sight("101") }
+    report = Server.reports.add(house.id("101"), :cockroaches)
+    replies = at_once(seed, 3, _ => house.manager.post_call(report))
+    expect replies.map(reply => reply.status()).sorted() == [200, 400, 400]
+    expect house.timeline("101").entries.size == 50
+  })
+}
+
 test "a report is saved once, even if the server crashes or its disk fails" {
   play(() => {
     house = House(1, 1)
