@@ -1,7 +1,9 @@
 import test_tabs
 import server/scenarios
 import ./account { signed_in }
+import ./house { House, now }
 import ./main { play }
+import ./spread
 import ./apartments
 
 test "a manager names the building and chooses its time zone" with scenarios, test_tabs {
@@ -27,5 +29,21 @@ test "a time zone that doesn't exist is refused" with scenarios {
     change = Edit.of(saved, Settings { ..saved, time_zone: "Mars/Olympus" })
     expect manager.send(Server.building.update(change)) fails e
       and e.message.contains("Choose a time zone")
+  })
+}
+
+// A building is on UTC until its manager chooses a zone. Midnight there is 18:00 in Chicago.
+test "treatments that were recorded before the zone was chosen go by that zone" with scenarios {
+  play(() => {
+    house = House(1, 2)
+    four_in_chicago = now() - 11h - 24h * 8
+    house.treat_at("101", four_in_chicago)
+    house.treat_at("102", four_in_chicago + 3h)
+    house.sight("101")
+    house.set_time_zone("America/Chicago")
+
+    expect house.manager.send(Server.spread.cases()).is_empty()
+    expect house.treat_at("102", four_in_chicago) fails e and e.message.contains("for that day")
+    house.treat_at("102", four_in_chicago + 20h)
   })
 }

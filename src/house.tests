@@ -50,6 +50,10 @@ pub fn House.treat(self, apartments: [Str], days_ago: Int = 0) {
   )
 }
 
+pub fn House.treat_at(self, apartment: Str, at: Moment) {
+  @manager.send(Server.treatments.record([@id(apartment)], [], "", at))
+}
+
 pub fn House.set_time_zone(self, time_zone: Str) {
   saved = @manager.send(Server.building.settings())
   _ = @manager.send(Server.building.update(Edit.of(saved, Settings { ..saved, time_zone })))
