@@ -94,19 +94,20 @@ pub spec fn are_neighbors(db: State, id: Str, other_id: Str) -> Bool {
     and adjoin(own.place, other.place)
 }
 
+// The date of a saved treatment, in the time zone that the building has now.
+pub spec fn treatment_day(db: State, id: Str, number: Int) -> time.Date? {
+  db.building.try_day_of((try saved(db.treatments, id, number)).at)
+}
+
 pub spec fn was_treated_on(db: State, id: Str, day: time.Date) -> Bool {
   opaque
 
-  any number: Int {
-    saved(db.treatments, id, number) is some(treatment) and treatment.day == day
-  }
+  any number: Int { treatment_day(db, id, number) == day }
 }
 
 // Whether no other treatment of the same apartment is on that day.
 pub spec fn is_only_treatment_on(db: State, key: LogKey, day: time.Date) -> Bool {
-  every number: Int {
-    number == key.1 or saved(db.treatments, key.0, number)?.day != day
-  }
+  every number: Int { number == key.1 or treatment_day(db, key.0, number) != day }
 }
 
 // Whether none of the apartment's neighbors was treated that day.
@@ -132,7 +133,9 @@ pub spec fn has_treatment(db: State, id: Str, treated: Treated) -> Bool {
   opaque
 
   any number: Int {
-    saved(db.treatments, id, number) is some(it) and it.at == treated.at and it.day == treated.day
+    saved(db.treatments, id, number) is some(it)
+      and it.at == treated.at
+      and db.building.try_day_of(it.at) == treated.day
   }
 }
 

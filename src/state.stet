@@ -26,7 +26,12 @@ pub data Building { name: BuildingName = "Our building", time_zone: Text = "UTC"
 
 // The date that the building's calendar shows at that moment.
 pub fn Building.day_of(self, at: Moment) -> time.Date {
-  tzdata.load(@time_zone)?.to_local(at).date else panic("only a known zone is saved")
+  @try_day_of(at) else panic("only a known zone is saved")
+}
+
+// Claims about saved rows use this, since they can't suppose that the zone is known.
+pub fn Building.try_day_of(self, at: Moment) -> time.Date? {
+  tzdata.load(@time_zone)?.to_local(at).date
 }
 
 pub data Apartment { name: ApartmentName, place: Place }
@@ -223,7 +228,7 @@ pub State is saved_state.Stored {
     proved require kept_treatment_is_signed
 
     one_a_day = treatments.all_changes(before.treatments, (key, _, added) => {
-      after.is_only_treatment_on(key, opened(added else return true).day)
+      after.is_only_treatment_on(key, building.day_of(opened(added else return true).at))
     })
 
     kept_one_a_day = tx.keeps_rule("an apartment has at most one treatment a day", one_a_day)
@@ -294,11 +299,11 @@ fn State.is_only_treatment_on(self, key: LogKey, day: time.Date) -> Bool {
     invariant is_only == every number: Int {
       _rest.rows_left().get((key.0, number)) is not none
         or number == key.1
-        or facts.saved(@treatments, key.0, number)?.day != day
+        or facts.treatment_day(self, key.0, number) != day
     }
 
     other = row.value()
-    if row.key().1 != key.1 and other.owner == key.0 and opened(other).day == day {
+    if row.key().1 != key.1 and other.owner == key.0 and @building.day_of(opened(other).at) == day {
       is_only = false
     }
   }
