@@ -36,10 +36,10 @@ What's saved:
 - Two apartments can't have the same name, whatever its capitals.
 - Inviting someone again, before they've accepted, replaces their role and their apartment.
 - Thirty days is 720 hours. A sighting at the very moment of a treatment didn't come after it.
-- "The same day" goes by the building's time zone, which a manager sets. Times are shown and typed in the device's.
+- "The same day" goes by the building's time zone, which a manager sets. Changing it applies to past treatments too. Times are shown and typed in the device's.
 - A report or a treatment can be dated up to a year back, and counts from when it happened, not from when it was entered.
 - A report can be taken back for 24 hours. Staff can remove a mistaken treatment at any time.
-- An apartment has at most one treatment a day, so two people can't both record the same visit.
+- A second treatment of an apartment on one day is refused, so two people can't both record the same visit. If a change of zone puts two on one day, both stay.
 - A treatment's note is shown to the tenants of every apartment that it covers.
 - Tenants see the day that's booked for their own apartment, but not why, or who else is in the visit.
 - A visit can be booked up to a year ahead. Tenants aren't mailed about it.

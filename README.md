@@ -28,12 +28,12 @@ What no mutation can do, even one that's added later:
 - Let a tenant report for another apartment, record or remove a treatment, or change a booking. Let anyone but a manager change the building or who lives where.
 - Save a report or a treatment under someone else's name, rewrite a report, or remove one that's someone else's or over 24 hours old.
 - Add a report to an apartment that already has 50 that the same person made in the last 24 hours.
-- Give an apartment two treatments on one day, book a day that has passed, backdate a move, save an unknown time zone, or remove an apartment that's in use.
+- Record a treatment for an apartment that already has one that day, book a day that has passed, backdate a move, save an unknown time zone, or remove an apartment that's in use.
 
 ### Where the proofs stop
 - They begin at a query's or a mutation's arguments, and end at its result. They trust Stet's server to say who is calling and to keep tenants from the staff's exports, and its store to keep the rows.
 - They're about calls that return. That none panics is only tested.
-- They take a moment's date from `Building.day_of`. That it follows the building's time zone is only tested.
+- They trust Stet's time zone library to give a moment's date in the building's zone.
 - The proof about other apartments covers the five exports that it names, and not signing in, joining or passwords. It says nothing of how long a reply takes.
 - The last list is about changes, and not about rows that another release saved.
 

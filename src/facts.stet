@@ -1,6 +1,7 @@
 // What the saved rows say, in the words of the brief. The claims in other files are stated in these
 // terms. Nothing here is compiled, and nothing here calls the code that it judges.
 import time
+import tzdata
 import server/backend { User }
 import server/private_rows { Private }
 import server/store
@@ -94,9 +95,15 @@ pub spec fn are_neighbors(db: State, id: Str, other_id: Str) -> Bool {
     and adjoin(own.place, other.place)
 }
 
-// The date of a saved treatment, in the time zone that the building has now.
+// The date of a moment, in the time zone that the building has now.
+pub spec fn day_of(db: State, at: Moment) -> time.Date? {
+  opaque
+
+  tzdata.load(db.building.time_zone)?.to_local(at).date
+}
+
 pub spec fn treatment_day(db: State, id: Str, number: Int) -> time.Date? {
-  db.building.try_day_of((try saved(db.treatments, id, number)).at)
+  day_of(db, (try saved(db.treatments, id, number)).at)
 }
 
 pub spec fn was_treated_on(db: State, id: Str, day: time.Date) -> Bool {
@@ -135,7 +142,7 @@ pub spec fn has_treatment(db: State, id: Str, treated: Treated) -> Bool {
   any number: Int {
     saved(db.treatments, id, number) is some(it)
       and it.at == treated.at
-      and db.building.try_day_of(it.at) == treated.day
+      and day_of(db, it.at) == treated.day
   }
 }
 

@@ -93,7 +93,10 @@ fn all_cases(staff: Staff, db: State) -> List<Case> {
 
   sites = db.apartments_in_order().map(((id, apartment)) => site_of(staff, db, id, apartment))
   found = sites.flat_map(site => cases_at(db, site, sites))
-  prove every site in sites { has_cases_of(found, db, site.id) }
+  prove every site in sites { has_cases_of(found, db, site.id) } by {
+    more_cases_miss_none(cases_at(db, site, sites), found, db, site.id)
+  }
+
   prove misses_none(found, db)
   found.sorted_by(case => case.treated_at).reversed()
 }
@@ -115,7 +118,8 @@ fn site_of(staff: Staff, db: State, id: Str, apartment: state.Apartment) -> Site
   claim is_past_of(result.past, db, id)
 
   log = Log(db, access.staff_reader(staff, id))
-  treatments = log.treatments.map((_, it) => Treated { at: it.at, day: it.day })
+  zone = db.building.zone()
+  treatments = log.treatments.map((_, it) => Treated { at: it.at, day: zone.to_local(it.at).date })
   proof treatments_follow_rows(log, treatments, db, id)
   past = Past { sightings: log.history().sightings.sorted(), treatments }
   Site { id, name: apartment.name, place: apartment.place, past }

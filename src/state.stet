@@ -3,6 +3,7 @@ import calls
 import time
 import tzdata
 import unicode
+import zone { Zone }
 import server/members
 import server/private_rows { Private }
 import server/saved_state
@@ -24,15 +25,13 @@ pub type BuildingName = Text
 
 pub data Building { name: BuildingName = "Our building", time_zone: Text = "UTC" }
 
-// The date that the building's calendar shows at that moment.
-pub fn Building.day_of(self, at: Moment) -> time.Date {
-  @try_day_of(at) else panic("only a known zone is saved")
+// Loading a zone is slow, so keep it for a loop over many moments.
+pub fn Building.zone(self) -> Zone {
+  tzdata.load(@time_zone) else panic("only a known zone is saved")
 }
 
-// Claims about saved rows use this, since they can't suppose that the zone is known.
-pub fn Building.try_day_of(self, at: Moment) -> time.Date? {
-  tzdata.load(@time_zone)?.to_local(at).date
-}
+// The date that the building's calendar shows at that moment.
+pub fn Building.day_of(self, at: Moment) -> time.Date { @zone().to_local(at).date }
 
 pub data Apartment { name: ApartmentName, place: Place }
 
@@ -70,15 +69,16 @@ pub data Report {
 
 pub type Method = gel_bait | spray | dust | traps | sealing
 
-// `day` is the building's date at `at`. It's saved so that changing the zone can't split a visit.
+// Its day isn't saved, since that changes if a manager corrects the building's time zone.
 pub data Treatment {
   methods: List<Method>,
   note: Note,
   at: Moment,
-  day: time.Date,
   author_id: Text,
   entered_at: Moment,
 } where at <= entered_at
+
+pub Treatment is store.Row { removed = ["day"] }
 
 // An apartment's id, and an entry's number in that apartment.
 pub type LogKey = (Text, Int)
@@ -294,6 +294,7 @@ fn State.is_filed(self, apartment_id: Str, owner: Text?) -> Bool {
 fn State.is_only_treatment_on(self, key: LogKey, day: time.Date) -> Bool {
   claim result == facts.is_only_treatment_on(self, key, day)
 
+  local = @building.zone()
   var is_only = true
   for row in @treatments.all().under(key.0) {
     invariant is_only == every number: Int {
@@ -303,7 +304,9 @@ fn State.is_only_treatment_on(self, key: LogKey, day: time.Date) -> Bool {
     }
 
     other = row.value()
-    if row.key().1 != key.1 and other.owner == key.0 and @building.day_of(opened(other).at) == day {
+    if row.key().1 != key.1
+        and other.owner == key.0
+        and local.to_local(opened(other).at).date == day {
       is_only = false
     }
   }

@@ -155,7 +155,6 @@ fn treatment_by(
     methods: [],
     note: "",
     at,
-    day: time.date(at),
     author_id,
     entered_at: Moment.epoch(),
   })

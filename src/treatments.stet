@@ -34,10 +34,9 @@ export mutation record(
   claim if succeeds {
     any it: Treatment {
       it.at == when
-        and it.day == day
         and it.note == note
         and (every method in Method.all { it.methods.has(method) == methods.has(method) })
-        and has_treated(old db, db, apartment_ids, it)
+        and has_treated(old db, db, apartment_ids, it, day)
     }
   }
 
@@ -45,27 +44,26 @@ export mutation record(
     fail calls.invalid("Choose the apartments that were treated.")
   }
 
-  treated_at = logs.time_of(at, tx.now)
   treatment = Treatment {
     methods: Method.all.filter(method => methods.has(method)),
     note,
-    at: treated_at,
-    day: db.building.day_of(treated_at),
+    at: logs.time_of(at, tx.now),
     author_id: tx.user_id,
     entered_at: tx.now,
   }
 
-  treat_all(staff, edit db, apartment_ids, treatment)
+  treat_all(staff, edit db, apartment_ids, treatment, db.building.day_of(treatment.at))
 }
 
-fn treat_all(staff: Staff, edit db: State, ids: [Text], treatment: Treatment) {
-  claim succeeds == every id in ids { may_treat(old db, id, treatment.day) }
-  claim if succeeds { has_treated(old db, db, ids, treatment) }
+fn treat_all(staff: Staff, edit db: State, ids: [Text], treatment: Treatment, day: time.Date) {
+  proved require facts.day_of(db, treatment.at) == day
+  claim succeeds == every id in ids { may_treat(old db, id, day) }
+  claim if succeeds { has_treated(old db, db, ids, treatment, day) }
   claim if succeeds {
     every key: state.LogKey {
       identical(db.treatments.row(key), (old db).treatments.row(key))
         or (identical(db.treatments.row(key), some(Private(key.0, treatment)))
-          and facts.is_only_treatment_on(db, key, treatment.day))
+          and facts.is_only_treatment_on(db, key, day))
     }
   }
 
@@ -75,36 +73,36 @@ fn treat_all(staff: Staff, edit db: State, ids: [Text], treatment: Treatment) {
   for id in distinct {
     invariant every other: Text {
       if ids.has(other) and not _rest.has(other) {
-        may_treat(old db, other, treatment.day) and is_treated(old db, db, other, treatment)
+        may_treat(old db, other, day) and is_treated(old db, db, other, treatment, day)
       } else {
         facts.agree_on(old db, db, other)
       }
     }
 
-    treat(staff, edit db, id, treatment)
+    treat(staff, edit db, id, treatment, day)
   }
 }
 
-fn treat(staff: Staff, edit db: State, id: Str, treatment: Treatment) {
-  claim succeeds == may_treat(old db, id, treatment.day)
-  claim if succeeds { is_treated(old db, db, id, treatment) }
+fn treat(staff: Staff, edit db: State, id: Str, treatment: Treatment, day: time.Date) {
+  claim succeeds == may_treat(old db, id, day)
+  claim if succeeds { is_treated(old db, db, id, treatment, day) }
   claim every other: Text { other == id or facts.agree_on(old db, db, other) }
   claim identical(db, State { ..old db, treatments: db.treatments, bookings: db.bookings })
 
-  check_first_that_day(staff, db, id, treatment)
+  check_first_that_day(staff, db, id, day)
   db.treatments.insert(logs.next_key(db.treatments, id), Private(id, treatment))
-  if db.bookings.get(id) is some(booked) and booked <= treatment.day { db.bookings.remove(id) }
+  if db.bookings.get(id) is some(booked) and booked <= day { db.bookings.remove(id) }
 }
 
 // If a second person recorded the same visit later on, that would hide any sighting in between.
-fn check_first_that_day(staff: Staff, db: State, apartment_id: Str, treatment: Treatment) {
+fn check_first_that_day(staff: Staff, db: State, apartment_id: Str, day: time.Date) {
   claim succeeds
-    == (db.apartments.row(apartment_id) is not none
-      and not was_treated_on(db, apartment_id, treatment.day))
+    == (db.apartments.row(apartment_id) is not none and not was_treated_on(db, apartment_id, day))
 
   name = db.apartment(apartment_id).name
   log = Log(db, access.staff_reader(staff, apartment_id))
-  if log.treatments.any((_, earlier) => earlier.day == treatment.day) {
+  zone = db.building.zone()
+  if log.treatments.any((_, earlier) => zone.to_local(earlier.at).date == day) {
     fail calls.invalid("Apartment {name} already has a treatment recorded for that day.")
   }
 }
@@ -129,10 +127,16 @@ spec fn may_treat(db: State, id: Str, day: time.Date) -> Bool {
   db.apartments.row(id) is not none and not was_treated_on(db, id, day)
 }
 
-spec fn has_treated(before: State, after: State, ids: [Text], treatment: Treatment) -> Bool {
+spec fn has_treated(
+  before: State,
+  after: State,
+  ids: [Text],
+  treatment: Treatment,
+  day: time.Date,
+) -> Bool {
   every id: Text {
     if ids.has(id) {
-      is_treated(before, after, id, treatment)
+      is_treated(before, after, id, treatment, day)
     } else {
       facts.agree_on(before, after, id)
     }
@@ -140,9 +144,15 @@ spec fn has_treated(before: State, after: State, ids: [Text], treatment: Treatme
 }
 
 // The apartment has gained just this treatment, which has ended any booking for its day or earlier.
-spec fn is_treated(before: State, after: State, id: Str, treatment: Treatment) -> Bool {
+spec fn is_treated(
+  before: State,
+  after: State,
+  id: Str,
+  treatment: Treatment,
+  day: time.Date,
+) -> Bool {
   booked = before.bookings.row(id)
-  is_over = booked is some(day) and day <= treatment.day
+  is_over = booked is some(booked_day) and booked_day <= day
   after.bookings.row(id) == (if is_over { none } else { booked }) and any added: Int {
     before.treatments.row((id, added)) is none
       and identical(after.treatments.row((id, added)), some(Private(id, treatment)))

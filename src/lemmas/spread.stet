@@ -26,8 +26,15 @@ spec fn are_treatments_of(treatments: [Treated], db: State, id: Str) -> Bool {
 
 proof fn treatments_follow_rows(log: Log, treatments: [Treated], db: State, id: Str) {
   require log.is_of(db, id)
-  require treatments == log.treatments.map((_, it) => Treated { at: it.at, day: it.day })
+  require treatments.map(it => it.at) == log.treatments.map((_, it) => it.at)
+  require every it in treatments { facts.day_of(db, it.at) == it.day }
   claim are_treatments_of(treatments, db, id)
+
+  prove every it: Treated { treatments.has(it) == facts.has_treatment(db, id, it) }
+  prove every it in treatments { facts.was_treated_on(db, id, it.day) }
+  prove every _, saved in log.treatments {
+    any it in treatments { facts.day_of(db, saved.at) == it.day }
+  }
 }
 
 spec fn are_neighbors_of(sites: [Site], db: State, id: Str) -> Bool {
@@ -40,6 +47,11 @@ spec fn are_all_saved(sites: [Site], db: State) -> Bool {
   (every it in sites { is_saved(it, db) }) and every id: Text {
     db.apartments.row(id) is none or any it in sites { it.id == id }
   }
+}
+
+proof fn more_cases_miss_none(some_cases: [Case], all: [Case], db: State, id: Str) {
+  require has_cases_of(some_cases, db, id) and every case in some_cases { all.has(case) }
+  claim has_cases_of(all, db, id)
 }
 
 spec fn has_arrow(case: Case, arrow: Arrow, now: Moment) -> Bool {
