@@ -6,6 +6,7 @@ import ./main { play }
 import ./reports
 import ./survey
 import ./timeline
+import ./treatments
 
 with scenarios
 
@@ -100,6 +101,43 @@ test "a booking ends only for an apartment that's treated on its day or later" {
     wait(24h)
     house.treat(["101"])
     expect booked_days(house) == [0, 2]
+  })
+}
+
+test "a neighbor that was treated this morning isn't left waiting on today's booking" {
+  play(() => {
+    house = House(1, 3)
+    ann = house.tenant("ann", "101")
+    house.treat(["101"])
+    house.sight("102")
+    house.manager.send(Server.bookings.book(first_visit(house), march(1)))
+    expect ann.send(Server.timeline.mine())?.booked is none
+    house.treat(["102", "103"])
+    expect booked_days(house) == [0, 0, 0]
+  })
+}
+
+test "a sighting since this morning's treatment can only be booked for another day" {
+  play(() => {
+    house = House(1, 2)
+    house.treat(["101"])
+    wait(2h)
+    house.sight("101")
+    expect house.manager.send(Server.bookings.book(first_visit(house), march(1))) fails e
+      and e.message == "Apartment 101 has already been treated that day. Choose a later one."
+    house.manager.send(Server.bookings.book(first_visit(house), march(2)))
+    expect booked_days(house) == [2, 2]
+  })
+}
+
+test "when a mistaken treatment is removed, the booking that it ended is back" {
+  play(() => {
+    house = House(1, 2)
+    house.sight("101", days_ago: 1)
+    house.manager.send(Server.bookings.book(first_visit(house), march(1)))
+    house.treat(["101", "102"])
+    house.manager.send(Server.treatments.remove(Seen.of(house.timeline("102").entries[0].stamp)))
+    expect booked_days(house) == [0, 1] and house.timeline("102").booked == march(1)
   })
 }
 
