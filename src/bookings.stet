@@ -36,6 +36,14 @@ export mutation book(
 
   claim if succeeds { parts_no_neighbors(seen.value, old db, now) }
 
+  // An affected apartment is never booked for a day on which its treatment would be refused.
+  claim if succeeds {
+    every slot in seen.value {
+      not (facts.is_affected(old db, slot.apartment_id, now)
+        and facts.was_treated_on(old db, slot.apartment_id, day))
+    }
+  }
+
   today = db.building.day_of(tx.now)
   if day < today { fail calls.invalid("That day has passed.", field: "day") }
   if time.days_between(today, day) > 365 {

@@ -112,6 +112,13 @@ pub spec fn was_treated_on(db: State, id: Str, day: time.Date) -> Bool {
   any number: Int { treatment_day(db, id, number) == day }
 }
 
+// The day that the apartment is still waiting for. A treatment on that day or a later one ends it.
+pub spec fn open_booking(db: State, id: Str) -> time.Date? {
+  booked = try db.bookings.row(id)
+  is_done = any day: time.Date { was_treated_on(db, id, day) and day >= booked }
+  if is_done { none } else { booked }
+}
+
 // Whether no other treatment of the same apartment is on that day.
 pub spec fn is_only_treatment_on(db: State, key: LogKey, day: time.Date) -> Bool {
   every number: Int { number == key.1 or treatment_day(db, key.0, number) != day }

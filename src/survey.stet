@@ -176,7 +176,7 @@ fn mark_members(edit apartments: List<Surveyed>, proposed: [Proposal]) {
 
 fn surveyed(staff: Staff, db: State, now: Moment, id: Str, saved: state.Apartment) -> Surveyed {
   claim result.id == id and result.name == saved.name and result.place == saved.place
-  claim result.visit is none and result.booked == db.bookings.row(id)
+  claim result.visit is none and result.booked == facts.open_booking(db, id)
   claim facts.is_in_condition(db, id, now, result.condition)
   claim facts.are_open_sightings(db, id, now, result.open_sightings)
 
@@ -281,7 +281,7 @@ pub spec fn lists_the_building(apartments: [Surveyed], db: State, now: Moment) -
 
 spec fn describes(it: Surveyed, db: State, now: Moment) -> Bool {
   facts.is_apartment(db, it.id, it.name, it.place)
-    and it.booked == db.bookings.row(it.id)
+    and it.booked == facts.open_booking(db, it.id)
     and facts.is_in_condition(db, it.id, now, it.condition)
     and facts.are_open_sightings(db, it.id, now, it.open_sightings)
 }

@@ -144,7 +144,7 @@ fn words_for(user: User, db: State, stamp: Stamp, author_id: Str, note: Str) -> 
 }
 
 spec fn is_timeline_of(shown: Timeline, db: State, user: User, now: Moment, id: Str) -> Bool {
-  booked = db.bookings.row(id)
+  booked = facts.open_booking(db, id)
   is_ahead = booked is some(day) and day >= db.building.day_of(now)
   shown.apartment_id == id
     and db.apartments.row(id)?.name == shown.name

@@ -40,6 +40,9 @@ export mutation record(
     }
   }
 
+  // So removing the treatment undoes all that it did.
+  claim identical(db, State { ..old db, treatments: db.treatments })
+
   if apartment_ids.is_empty() {
     fail calls.invalid("Choose the apartments that were treated.")
   }
