@@ -43,4 +43,5 @@ What's saved:
 - A treatment's note is shown to the tenants of every apartment that it covers.
 - Tenants see the day that's booked for their own apartment, but not why, or who else is in the visit.
 - A visit can be booked up to a year ahead. Tenants aren't mailed about it.
-- A booking ends when a treatment is recorded for that day or a later one, or when staff cancel it.
+- An apartment's booking is over once it has a treatment on that day or a later one, whichever was entered first, or when staff cancel it. Removing that treatment brings the booking back.
+- A visit can't be booked for today if one of its affected apartments has already been treated today.

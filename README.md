@@ -14,14 +14,15 @@ NOTES.md has the rules, and the questions that the brief left open.
 What people are sent:
 - Staff get each apartment once, in the condition that its saved reports and treatments call for, with the time of the latest such event. It's affected exactly when it has a sighting from the last thirty days that came after its latest treatment. It's "none found" exactly when it isn't affected, and has a check from those days that came after that treatment.
 - Each affected apartment is in a visit with all of its neighbors. No apartment is in two visits, none is in one without a sighting in it or next to it, and no visit could be split without parting an affected apartment from a neighbor. The visit with the oldest sighting that still counts is first.
+- Staff are sent an apartment's booking exactly while it has no treatment on that day or a later one. So are its tenants, until the day has passed.
 - The lone treatments, the sightings that are put down to them and the arrows for the drawing are exactly those that NOTES.md describes.
 - An apartment's history is sent only to staff and to those who live there. It has all of that apartment's reports and treatments, no others, and the same condition. A tenant gets an entry's name and note only if they wrote it, or had moved in by then.
 - Other apartments' reports, treatments and bookings make no difference to the reply or the refusal that a tenant gets when they ask for any apartment or for their own account, report, or take a report back (src/privacy.stet).
 
 What's accepted:
 - A report for an apartment is accepted exactly when it's from staff or someone who lives there, is dated in the last year, and they haven't already made 50 for it in 24 hours. It's saved as it was entered. Its author can take it back for 24 hours, while they're staff or live there.
-- A treatment is accepted exactly when it's dated in the last year, and names one or more apartments, all in the building and none treated that day. Just those get it, and it ends their bookings for that day or earlier.
-- A booking is accepted exactly when it's for a whole visit as that now stands, on a day from today to a year ahead. Just that visit's apartments get the day. The visit can grow afterward, and a cancellation can be for any apartments.
+- A treatment is accepted exactly when it's dated in the last year, and names one or more apartments, all in the building and none treated that day. Just those get it, and nothing else changes.
+- A booking is accepted exactly when it's for a whole visit as that now stands, on a day from today to a year ahead on which none of its affected apartments has been treated. Just that visit's apartments get the day. The visit can grow afterward, and a cancellation can be for any apartments.
 - Only a manager invites someone, changes a role or disables an account, apart from the manager that ADMIN_EMAIL adds.
 
 What no mutation can do, even one that's added later:

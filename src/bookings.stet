@@ -21,8 +21,11 @@ export mutation book(
   spec now = (old tx).now
   spec is_in_range = 0 <= time.days_between((old db).building.day_of(now), day) <= 365
 
+  spec shown = Survey(staff, old db, now).apartments
+
   // A booking is accepted exactly when it's for a visit that staff would now be shown, as it is.
-  claim succeeds == (is_in_range and is_a_visit(seen.value, Survey(staff, old db, now).apartments))
+  claim succeeds
+    == (is_in_range and is_a_visit(seen.value, shown) and not is_too_soon(seen.value, shown, day))
   claim if succeeds {
     every id: Text {
       db.bookings.row(id)
@@ -54,9 +57,28 @@ export mutation book(
   slots = visit_with(current, seen.value)
   proof a_visit_is_whole(slots, current.apartments, db, tx.now)
   seen.check_unchanged(slots, message: "This visit has changed. Check it, and book it again.")
+  check_can_be_treated(current.apartments, slots, day)
   for slot in slots {
     if not db.apartments.has(slot.apartment_id) { panic("the survey has just listed it") }
     db.bookings.put(slot.apartment_id, day)
+  }
+}
+
+// A neighbor that was treated earlier that day is just done. An affected apartment has had a
+// sighting since, and can't have a second treatment until the next day.
+fn check_can_be_treated(apartments: [Surveyed], slots: [Slot], day: time.Date) {
+  claim fails == is_too_soon(slots, apartments, day)
+
+  for it in apartments {
+    if it.condition is :sighted(_)
+        and it.last_treated_on is some(last)
+        and last >= day
+        and slots.any(slot => slot.apartment_id == it.id) {
+      fail calls.invalid(
+        "Apartment {it.name} has already been treated that day. Choose a later one.",
+        field: "day",
+      )
+    }
   }
 }
 
@@ -90,6 +112,15 @@ export mutation cancel(_: Staff, edit db: State, seen: Seen<List<Slot>>) {
 
 spec fn has_slot(slots: [Slot], id: Str) -> Bool {
   any slot in slots { slot.apartment_id == id }
+}
+
+spec fn is_too_soon(slots: [Slot], apartments: [Surveyed], day: time.Date) -> Bool {
+  any it in apartments {
+    has_slot(slots, it.id)
+      and it.condition is :sighted(_)
+      and it.last_treated_on is some(last)
+      and last >= day
+  }
 }
 
 spec fn is_a_visit(slots: [Slot], apartments: [Surveyed]) -> Bool {

@@ -112,6 +112,14 @@ pub spec fn was_treated_on(db: State, id: Str, day: time.Date) -> Bool {
   any number: Int { treatment_day(db, id, number) == day }
 }
 
+// Whether `last` is the latest day on which the apartment was treated, or none if it never was.
+pub spec fn was_last_treated_on(db: State, id: Str, last: time.Date?) -> Bool {
+  latest = last else return every day: time.Date { not was_treated_on(db, id, day) }
+  was_treated_on(db, id, latest) and every day: time.Date {
+    if was_treated_on(db, id, day) { day <= latest }
+  }
+}
+
 // The day that the apartment is still waiting for. A treatment on that day or a later one ends it.
 pub spec fn open_booking(db: State, id: Str) -> time.Date? {
   booked = try db.bookings.row(id)

@@ -1,5 +1,6 @@
 // Reads what has happened in one apartment. That takes a Reader, which only access.stet gives out.
 import calls
+import time
 import server/private_rows { Private, Reader }
 import server/store
 import ./condition { History }
@@ -69,6 +70,23 @@ spec fn is_history_of(history: History, db: State, id: Str) -> Bool {
       and history.checks.has(at) == facts.was_reported(db, id, :none_found, at)
       and history.treatments.has(at) == facts.was_treated(db, id, at)
   }
+}
+
+pub fn Log.last_treated_on(self, db: State, id: Str) -> time.Date? {
+  proved require @is_of(db, id)
+  claim facts.was_last_treated_on(db, id, result)
+
+  zone = db.building.zone()
+  @treatments.map((_, it) => zone.to_local(it.at).date).max()
+}
+
+// A booking is hidden and not removed, so that it's back if the treatment was a mistake.
+pub fn open_booking(db: State, id: Str, last_treated_on: time.Date?) -> time.Date? {
+  proved require facts.was_last_treated_on(db, id, last_treated_on)
+  claim result == facts.open_booking(db, id)
+
+  booked = try db.bookings.get(id)
+  if last_treated_on is some(day) and day >= booked { none } else { booked }
 }
 
 pub fn Log.rooms_seen_since(self, earliest: Moment) -> List<Room> {

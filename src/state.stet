@@ -92,7 +92,8 @@ pub type State {
   pub homes: store.Table<Text, Home, store.InMemory, HomeIndexes> = store.Table(),  // by user id
   pub reports: store.Table<LogKey, Private<Report>> = store.Table(),
   pub treatments: store.Table<LogKey, Private<Treatment>> = store.Table(),
-  pub bookings: store.Table<Text, time.Date> = store.Table(),  // by apartment id
+  // By apartment id. One that a treatment has ended stays here, so show `logs.open_booking`.
+  pub bookings: store.Table<Text, time.Date> = store.Table(),
 }
 
 pub State is store.Tables

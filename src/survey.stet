@@ -21,6 +21,7 @@ pub data Surveyed {
   condition: Condition,
   open_sightings: List<Moment>,
   rooms: List<Room>,
+  last_treated_on: time.Date?,
   booked: time.Date?,
   visit: Int? = none,
 }
@@ -177,6 +178,7 @@ fn mark_members(edit apartments: List<Surveyed>, proposed: [Proposal]) {
 fn surveyed(staff: Staff, db: State, now: Moment, id: Str, saved: state.Apartment) -> Surveyed {
   claim result.id == id and result.name == saved.name and result.place == saved.place
   claim result.visit is none and result.booked == facts.open_booking(db, id)
+  claim facts.was_last_treated_on(db, id, result.last_treated_on)
   claim facts.is_in_condition(db, id, now, result.condition)
   claim facts.are_open_sightings(db, id, now, result.open_sightings)
 
@@ -184,6 +186,7 @@ fn surveyed(staff: Staff, db: State, now: Moment, id: Str, saved: state.Apartmen
   proof logs.condition_follows_rows(log, db, id, now)
   history = log.history()
   open_sightings = history.open_sightings(now)
+  last_treated_on = log.last_treated_on(db, id)
   tenant_ids = db.homes.all_with_key(it => it.apartment, id).keys()
   Surveyed {
     id,
@@ -193,7 +196,8 @@ fn surveyed(staff: Staff, db: State, now: Moment, id: Str, saved: state.Apartmen
     condition: history.condition(now),
     open_sightings,
     rooms: open_sightings.min().map(earliest => log.rooms_seen_since(earliest)) else [],
-    booked: db.bookings.get(id),
+    last_treated_on,
+    booked: logs.open_booking(db, id, last_treated_on),
   }
 }
 
@@ -281,6 +285,7 @@ pub spec fn lists_the_building(apartments: [Surveyed], db: State, now: Moment) -
 
 spec fn describes(it: Surveyed, db: State, now: Moment) -> Bool {
   facts.is_apartment(db, it.id, it.name, it.place)
+    and facts.was_last_treated_on(db, it.id, it.last_treated_on)
     and it.booked == facts.open_booking(db, it.id)
     and facts.is_in_condition(db, it.id, now, it.condition)
     and facts.are_open_sightings(db, it.id, now, it.open_sightings)

@@ -80,7 +80,7 @@ fn timeline_for(user: User, db: State, now: Moment, apartment_id: Str) -> Timeli
     name: db.apartment(apartment_id).name,
     building: db.building.name,
     condition: log.history().condition(now),
-    booked: upcoming_booking(db, now, apartment_id),
+    booked: upcoming_booking(db, now, apartment_id, log),
     entries: entries_of(user, db, now, apartment_id, log),
   }
 }
@@ -111,8 +111,10 @@ fn entries_of(user: User, db: State, now: Moment, apartment_id: Str, log: Log) -
   (reports + treatments).sorted_by(entry => entry.at).reversed()
 }
 
-fn upcoming_booking(db: State, now: Moment, apartment_id: Str) -> time.Date? {
-  day = try db.bookings.get(apartment_id)
+fn upcoming_booking(db: State, now: Moment, apartment_id: Str, log: Log) -> time.Date? {
+  proved require log.is_of(db, apartment_id)
+
+  day = try logs.open_booking(db, apartment_id, log.last_treated_on(db, apartment_id))
   if day < db.building.day_of(now) { none } else { day }
 }
 

@@ -36,7 +36,7 @@ export mutation record(
       it.at == when
         and it.note == note
         and (every method in Method.all { it.methods.has(method) == methods.has(method) })
-        and has_treated(old db, db, apartment_ids, it, day)
+        and has_treated(old db, db, apartment_ids, it)
     }
   }
 
@@ -61,7 +61,7 @@ export mutation record(
 fn treat_all(staff: Staff, edit db: State, ids: [Text], treatment: Treatment, day: time.Date) {
   proved require facts.day_of(db, treatment.at) == day
   claim succeeds == every id in ids { may_treat(old db, id, day) }
-  claim if succeeds { has_treated(old db, db, ids, treatment, day) }
+  claim if succeeds { has_treated(old db, db, ids, treatment) }
   claim if succeeds {
     every key: state.LogKey {
       identical(db.treatments.row(key), (old db).treatments.row(key))
@@ -70,13 +70,13 @@ fn treat_all(staff: Staff, edit db: State, ids: [Text], treatment: Treatment, da
     }
   }
 
-  claim identical(db, State { ..old db, treatments: db.treatments, bookings: db.bookings })
+  claim identical(db, State { ..old db, treatments: db.treatments })
 
   distinct = Set.of(ids)
   for id in distinct {
     invariant every other: Text {
       if ids.has(other) and not _rest.has(other) {
-        may_treat(old db, other, day) and is_treated(old db, db, other, treatment, day)
+        may_treat(old db, other, day) and is_treated(old db, db, other, treatment)
       } else {
         facts.agree_on(old db, db, other)
       }
@@ -88,13 +88,12 @@ fn treat_all(staff: Staff, edit db: State, ids: [Text], treatment: Treatment, da
 
 fn treat(staff: Staff, edit db: State, id: Str, treatment: Treatment, day: time.Date) {
   claim succeeds == may_treat(old db, id, day)
-  claim if succeeds { is_treated(old db, db, id, treatment, day) }
+  claim if succeeds { is_treated(old db, db, id, treatment) }
   claim every other: Text { other == id or facts.agree_on(old db, db, other) }
-  claim identical(db, State { ..old db, treatments: db.treatments, bookings: db.bookings })
+  claim identical(db, State { ..old db, treatments: db.treatments })
 
   check_first_that_day(staff, db, id, day)
   db.treatments.insert(logs.next_key(db.treatments, id), Private(id, treatment))
-  if db.bookings.get(id) is some(booked) and booked <= day { db.bookings.remove(id) }
 }
 
 // If a second person recorded the same visit later on, that would hide any sighting in between.
@@ -110,7 +109,8 @@ fn check_first_that_day(staff: Staff, db: State, apartment_id: Str, day: time.Da
   }
 }
 
-// For one that was recorded by mistake. The sightings that it had ended count again.
+// For one that was recorded by mistake. The sightings and the booking that it had ended count
+// again.
 export mutation remove(staff: Staff, edit db: State, seen: Seen<Stamp>) {
   spec key = (seen.value.apartment_id, seen.value.number)
   claim succeeds
@@ -130,33 +130,19 @@ spec fn may_treat(db: State, id: Str, day: time.Date) -> Bool {
   db.apartments.row(id) is not none and not was_treated_on(db, id, day)
 }
 
-spec fn has_treated(
-  before: State,
-  after: State,
-  ids: [Text],
-  treatment: Treatment,
-  day: time.Date,
-) -> Bool {
+spec fn has_treated(before: State, after: State, ids: [Text], treatment: Treatment) -> Bool {
   every id: Text {
     if ids.has(id) {
-      is_treated(before, after, id, treatment, day)
+      is_treated(before, after, id, treatment)
     } else {
       facts.agree_on(before, after, id)
     }
   }
 }
 
-// The apartment has gained just this treatment, which has ended any booking for its day or earlier.
-spec fn is_treated(
-  before: State,
-  after: State,
-  id: Str,
-  treatment: Treatment,
-  day: time.Date,
-) -> Bool {
-  booked = before.bookings.row(id)
-  is_over = booked is some(booked_day) and booked_day <= day
-  after.bookings.row(id) == (if is_over { none } else { booked }) and any added: Int {
+// The apartment has gained just this treatment.
+spec fn is_treated(before: State, after: State, id: Str, treatment: Treatment) -> Bool {
+  any added: Int {
     before.treatments.row((id, added)) is none
       and identical(after.treatments.row((id, added)), some(Private(id, treatment)))
       and every number: Int {

@@ -110,7 +110,7 @@ view RemoveButton(entry: Entry) {
   }
 
   fn remove_treatment() {
-    detail = "This is only for a mistake. Any sighting that it ended will count again."
+    detail = "This is only for a mistake. Any sighting or booking that it ended will count again."
     if await dialog.confirm(
       "Remove this treatment?",
       detail: detail,
