@@ -47,6 +47,16 @@ test "staff are warned of what a treatment leaves out" with test_tabs {
   })
 }
 
+test "a neighbor that was treated earlier today isn't said to be left out" with test_tabs {
+  play(() => {
+    house = House(1, 2)
+    house.treat(["101"])
+    house.sight("102")
+    tab = house.manager.open_tab("/treat?only={house.id("102")}")
+    expect tab.texts(css(".chosen")) == ["102"] and tab.count(css(".left-out")) == 0
+  })
+}
+
 test "a visit that grows while the form is open doesn't add to what's recorded" with test_tabs {
   play(() => {
     house = House(1, 3)
