@@ -141,6 +141,24 @@ test "when a mistaken treatment is removed, the booking that it ended is back" {
   })
 }
 
+test "staff are warned of just the neighbors that won't have been treated on the day"
+    with test_tabs {
+  play(() => {
+    (house, left_days_ago, right_days_ago) = (House(1, 3), each(0, 1), each(0, 1))
+    house.treat(["101"], days_ago: left_days_ago)
+    house.treat(["103"], days_ago: right_days_ago)
+    house.sight("102")
+    house.manager.send(Server.bookings.book(first_visit(house), march(1)))
+    tab = house.manager.open_tab("/building")
+    expect tab.texts(css(".booking")) == ["Booked for Mon, Mar 1"]
+
+    tab.visit("/treat?only={house.id("102")}")
+    warned = tab.texts(css(".left-out")).join("")
+    expect warned.contains("101") == (left_days_ago > 0)
+    expect warned.contains("103") == (right_days_ago > 0)
+  })
+}
+
 test "a visit that has changed or gone isn't booked, and nor is a part of one" {
   play(() => {
     house = House(1, 3)
