@@ -18,16 +18,16 @@ fn slots_of(apartments: [Surveyed]) -> List<Slot> {
 // Says whether all of a visit is booked for one day. It may have grown since it was booked.
 pub view BookingStatus(members: [Surveyed], today: time.Date) {
   live days = Set.of(members.filter_map(apartment => apartment.booked))
-  live unbooked = members.filter(apartment => apartment.booked is none)
 
   day = members.filter_map(apartment => apartment.booked).min() else return
+  unbooked = members.filter(it => it.booked is none and it.last_treated_on != day)
 
   if @days.size > 1 {
     <p class="booking status warning">"Booked on different days. Choose one for all."</p>
   } else if day < today {
     <p class="booking status danger">"Was booked for {day_title(day)}"</p>
-  } else if not @unbooked.is_empty() {
-    names = @unbooked.map(apartment => copy apartment.name).join(", ")
+  } else if not unbooked.is_empty() {
+    names = unbooked.map(apartment => copy apartment.name).join(", ")
     <p class="booking status warning">"Booked for {day_title(day)}, without {names}"</p>
   } else {
     <p class="booking status primary">"Booked for {day_title(day)}"</p>

@@ -102,11 +102,11 @@ view Choice(apartment: Surveyed, is_chosen: Bool, on.toggle) {
   </button>
 }
 
-// Warns of each visit that's only partly chosen.
+// Warns of each visit that's only partly chosen, unless the rest has been treated today.
 view LeftOut(current: Survey, chosen: [Surveyed], on.add: List<Text>) {
   for visit in current.visits if chosen.any(it => it.visit == visit.number) {
     missing = current.apartments.filter(
-      it => it.visit == visit.number and not chosen.any(other => other.id == it.id)
+      it => it.visit == visit.number and it.last_treated_on != current.today and not chosen.any(other => other.id == it.id)
     )
     if missing.is_empty() { continue }
     <div class="alert warning left-out">
