@@ -117,6 +117,23 @@ test "a visit's door list has its tenants, and the rooms of the sightings that s
   })
 }
 
+fn doors(tab: BrowserTab) -> Text { tab.texts(css("tbody .row-link")).join(" ") }
+
+test "a door list keeps its doors when another crew records an earlier visit" {
+  play(() => {
+    house = House(1, 9)
+    for (name, days_ago) in [("101", 3), ("105", 2), ("109", 1)] {
+      house.sight(name, days_ago: days_ago)
+    }
+
+    tab = house.manager.open_tab("/building")
+    tab.click("Door list for visit 2")
+    house.treat(["101", "102"])
+    tab.reload()
+    expect doors(tab) == "104 105 106"
+  })
+}
+
 // A scene starts at 09:00 UTC on March 1, which is still the day before in Honolulu.
 test "today is the building's date, and not the server's" {
   play(() => {
