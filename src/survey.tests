@@ -134,6 +134,21 @@ test "a door list keeps its doors when another crew records an earlier visit" {
   })
 }
 
+test "each of a visit's links stays with its apartments when the visits are renumbered" {
+  play(() => {
+    (house, link) = (House(1, 9), each("Door list for visit 2", "Record visit 2"))
+    house.sight("101", days_ago: 3)
+    house.sight("105", days_ago: 2)
+    tab = house.manager.open_tab("/building")
+    address = tab.attribute(link, "href") else panic("it's a link")
+    if each(true, false) { house.treat(["101"]) } else { house.sight("109", days_ago: 9) }
+
+    tab.visit(address)
+    shown = tab.texts(css("tbody .row-link, .unit[aria-pressed=true] b"))
+    expect shown == ["104", "105", "106"]
+  })
+}
+
 // A scene starts at 09:00 UTC on March 1, which is still the day before in Honolulu.
 test "today is the building's date, and not the server's" {
   play(() => {
