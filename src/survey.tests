@@ -1,6 +1,6 @@
 // The staff's drawing of the building, and the visits beside it.
 import test_tabs { BrowserTab, becomes_true, css }
-import server/scenarios
+import server/scenarios { wait }
 import ./house { House, now }
 import ./main { play }
 import ./reports
@@ -130,7 +130,16 @@ test "a door list keeps its doors when another crew records an earlier visit" {
     tab.click("Door list for visit 2")
     house.treat(["101", "102"])
     tab.reload()
-    expect doors(tab) == "104 105 106"
+    expect doors(tab) == "104 105 106" and tab.screen().contains("to knock on for visit 1.")
+
+    tab.type("Search", "106")
+    wait(2s)
+    expect doors(tab) == "106" and tab.address().contains("visit_of=")
+    tab.type("Search", "")
+    house.treat(["104", "105", "106"])
+    expect becomes_true(5s, () => tab.screen().contains("This visit has changed or been recorded."))
+    tab.click("Show all apartments")
+    expect tab.count(css("tbody tr")) == 9
   })
 }
 

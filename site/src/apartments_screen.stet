@@ -1,4 +1,4 @@
-// Every apartment in a table. Filtered to one visit, it's the list of doors to knock on.
+// Every apartment in a table. Narrowed to one visit, it's the list of doors to knock on.
 import fields
 import time
 import extra/data_table { DataTable, Query }
@@ -32,7 +32,9 @@ fn Door.new(apartment: Surveyed) -> Door {
   }
 }
 
+// A door list goes by an apartment in its visit, since visits are renumbered as others come and go.
 view ApartmentsScreen(
+  visit_of: Text? = none,
   edit search: Text = "",
   edit filter: Text = "",
   edit sort: Text = "",
@@ -40,7 +42,11 @@ view ApartmentsScreen(
   edit page_size: Int = 50,
 ) at "/apartments" in Shell {
   live current = await Server.survey.current()
-  live doors = @current.apartments.map(apartment => Door(apartment))
+  live visit = @current.apartments.first_where(it => it.id == visit_of)?.visit
+  live listed = @current.apartments.filter(
+    it => visit_of is none or (@visit is not none and it.visit == @visit)
+  )
+  live doors = @listed.map(apartment => Door(apartment))
   live statuses = Status.all.map(it => data_table.FilterOption { value: it.name, label: it.title })
   live visits = @current.visits.map(it => data_table.FilterOption {
     value: "{it.number}",
@@ -77,11 +83,26 @@ view ApartmentsScreen(
     <hgroup>
       <h1>"Apartments"</h1>
       <p>
-        "Filter by a visit for the doors to knock on, or by condition for whom to ask to check."
+        if visit_of is none {
+          "Filter by condition for whom to ask to check."
+        } else {
+          if @visit is some(number) { "The doors to knock on for visit {number}. " }
+          <a href="/apartments">"Show all apartments"</a>
+        }
       </p>
     </hgroup>
   </header>
-  <DataTable table={@table} label="Apartments" empty="There are no apartments yet.">
+  <DataTable
+    table={@table}
+    label="Apartments"
+    empty={
+      if visit_of is none {
+        "There are no apartments yet."
+      } else {
+        "This visit has changed or been recorded. See Building for what's left."
+      }
+    }
+  >
     view cell(door, field) {
       match field {
         "name" => <a class="row-link" href="/apartments/{door.id}">{door.name}</a>

@@ -106,7 +106,9 @@ view Choice(apartment: Surveyed, is_chosen: Bool, on.toggle) {
 view LeftOut(current: Survey, chosen: [Surveyed], on.add: List<Text>) {
   for visit in current.visits if chosen.any(it => it.visit == visit.number) {
     missing = current.apartments.filter(
-      it => it.visit == visit.number and it.last_treated_on != current.today and not chosen.any(other => other.id == it.id)
+      it => it.visit == visit.number
+        and it.last_treated_on != current.today
+        and not chosen.any(other => other.id == it.id)
     )
     if missing.is_empty() { continue }
     <div class="alert warning left-out">

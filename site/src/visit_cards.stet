@@ -40,7 +40,7 @@ pub view VisitCard(visit: Visit, members: [Surveyed], today: time.Date) {
         </a>
         <a
           class="end"
-          href="/apartments?filter=visit:{visit.number}"
+          href="/apartments?visit_of={anchor.id}"
           aria-label="Door list for visit {visit.number}"
         >
           "Door list"
