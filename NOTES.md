@@ -2,10 +2,15 @@
 
 ## Open questions
 1. **Does "I checked and found none" cancel an earlier sighting?** Here it doesn't. The brief only lets a treatment or thirty days end a sighting, and cockroaches hide. Both reports are shown.
-2. **When was an apartment treated "alone"?** Here, when it has neighbors and none of them was treated on the same calendar day. A visit that left out only some of the neighbors isn't listed.
+2. **When was an apartment treated "alone"?** Here, when it has neighbors and none of them was treated on the same calendar day. A visit that left out only some of the neighbors isn't listed. So if 101 and 102 are treated, and cockroaches then appear in 103, the spread doesn't show it.
 3. **How long after a lone treatment does a sighting next door count?** Here for thirty days, or until the apartment is treated again.
-4. **May a new tenant see what happened before they moved in?** Here they see the apartment's reports and treatments, but not the earlier names and notes.
+4. **May a new tenant see what happened before they moved in?** Here they see the apartment's reports and treatments, but not the earlier names and notes. That goes by when an entry was typed in and when the manager gave them the apartment, so they do get a note that staff enter late.
 5. **May a tenant be told that their apartment is booked?** Here they are, since they have to prepare. One who has reported nothing can guess from it that a neighbor has, though not which, unless they have only one.
+6. **Should a neighbor that was left out stay on the staff's list?** Here a visit goes once its affected apartments are treated. A neighbor that couldn't be entered stays only if it was booked.
+7. **Should recording an overdue booking ask for the time?** Here it starts at "Just now", like any other. If the work was really done on the booked day, that ends the sightings since.
+8. **Is 50 reports a day the right limit, and may a manager remove junk?** Here nobody can remove another's report. Someone who sent 50 long ones every day for years could still overload the staff's screens, unless they were disabled.
+9. **Should strangers be able to join?** Here they can, and see nothing. But each stays in the manager's list of people for good. share/joining.stet turns that off.
+10. **Does disabling a tenant move them out?** Here it doesn't, so their name stays on the door list until a manager clears their apartment.
 
 ## Rules that must always hold
 Who may see and do what:
@@ -41,6 +46,8 @@ What's saved:
 - A report can be taken back for 24 hours. Staff can remove a mistaken treatment at any time.
 - A second treatment of an apartment on one day is refused, so two people can't both record the same visit. If a change of zone puts two on one day, both stay.
 - A treatment's note is shown to the tenants of every apartment that it covers.
+- A visit's number is its place in the queue, and changes as others come and go. A door list stays with the visit that it was opened for, but the table's Visit filter goes by the number.
+- Reloading the form for a treatment puts back the apartments that it began with.
 - Tenants see the day that's booked for their own apartment, but not why, or who else is in the visit.
 - A visit can be booked up to a year ahead. Tenants aren't mailed about it.
 - An apartment's booking is over once it has a treatment on that day or a later one, whichever was entered first, or when staff cancel it. Removing that treatment brings the booking back.

@@ -16,7 +16,7 @@ What people are sent:
 - Each affected apartment is in a visit with all of its neighbors. No apartment is in two visits, none is in one without a sighting in it or next to it, and no visit could be split without parting an affected apartment from a neighbor. The visit with the oldest sighting that still counts is first.
 - Staff are sent an apartment's booking exactly while it has no treatment on that day or a later one. So are its tenants, until the day has passed.
 - The lone treatments, the sightings that are put down to them and the arrows for the drawing are exactly those that NOTES.md describes.
-- An apartment's history is sent only to staff and to those who live there. It has all of that apartment's reports and treatments, no others, and the same condition. A tenant gets an entry's name and note only if they wrote it, or had moved in by then.
+- An apartment's history is sent only to staff and to those who live there. It has all of that apartment's reports and treatments, no others, and the same condition. A tenant gets an entry's name and note only if they wrote it, or had been given the apartment by the time that it was entered.
 - Other apartments' reports, treatments and bookings make no difference to the reply or the refusal that a tenant gets when they ask for any apartment or for their own account, report, or take a report back (src/privacy.stet).
 
 What's accepted:
@@ -33,9 +33,9 @@ What no mutation can do, even one that's added later:
 
 ### Where the proofs stop
 - They begin at a query's or a mutation's arguments, and end at its result. They trust Stet's server to say who is calling and to keep tenants from the staff's exports, and its store to keep the rows.
-- They're about calls that return. That none panics is only tested.
+- They're about calls that return. That none panics or runs out of memory is only tested.
 - They trust Stet's time zone library to give a moment's date in the building's zone.
-- The proof about other apartments covers the five exports that it names, and not signing in, joining or passwords. It says nothing of how long a reply takes.
+- The proof about other apartments covers the five exports that it names, and not signing in, joining or passwords. It says nothing of how long a reply takes, or of the connection that keeps a page up to date.
 - The last list is about changes, and not about rows that another release saved.
 
 ## What's only tested
