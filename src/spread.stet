@@ -98,6 +98,7 @@ fn all_cases(staff: Staff, db: State) -> List<Case> {
   }
 
   prove misses_none(found, db)
+  prove every case in found { is_real(case, db) }
   found.sorted_by(case => case.treated_at).reversed()
 }
 

@@ -92,4 +92,10 @@ proof fn followed_is_spread(
 
   prove facts.was_alone(db, site.id, lone.day)
     == every it in neighbors { not facts.was_treated_on(db, it.id, lone.day) }
+  prove every other in site.past.treatments { facts.was_treated(db, site.id, other.at) }
+  prove every it in neighbors {
+    every seen: Moment {
+      it.past.sightings.has(seen) == facts.was_reported(db, it.id, :cockroaches, seen)
+    }
+  }
 }
