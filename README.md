@@ -6,7 +6,9 @@ A web app for one apartment building. Tenants report that they've seen cockroach
 
 Sign in with those, as the manager. Enter the apartments under Layout, and invite tenants and staff under People. `stet run` prints the mail that it would send. People can also join by themselves, and see nothing until a manager gives them an apartment. Any manager can demote or disable any other.
 
-NOTES.md has the rules, and the questions that the brief left open.
+Tenants are told the day that's booked for their apartment, since they have to prepare. One who has reported nothing can guess from it that cockroaches were reported next door. They can't tell by which neighbor, unless they have only one.
+
+NOTES.md has the rules.
 
 ## What's proved
 `stet prove` shows these for any saved rows and any input.
