@@ -1,6 +1,7 @@
 import sim
-import test_tabs { becomes_true, css }
+import test_tabs { BrowserTab, becomes_true, css }
 import server/scenarios { wait }
+import ./bookings { first_visit, march }
 import ./house { House, at_once }
 import ./main { play }
 import ./survey { visit_cards }
@@ -128,5 +129,44 @@ test "a day ends at midnight in the building's time zone" {
     expect house.treat(["101"]) fails e and e.message.contains("for that day")
     wait(2h)
     house.treat(["101"])
+  })
+}
+
+// The answer to "When?", or "" if there's none.
+fn when_answer(tab: BrowserTab) -> Text {
+  expect tab.count(css(".segmented button")) == 2
+  tab.texts(css(".segmented [aria-pressed=true]")).join(" ")
+}
+
+// 101 to 103 were booked for March 1, 102 had another sighting on March 3, and it's now March 4.
+fn overdue_house() -> House {
+  house = House(1, 4)
+  house.sight("102")
+  house.manager.send(Server.bookings.book(first_visit(house), march(1)))
+  wait(48h)
+  house.sight("102")
+  wait(24h)
+  house
+}
+
+test "a visit that's recorded late is dated by staff, so a sighting since still counts"
+    with test_tabs {
+  play(() => {
+    house = overdue_house()
+    tab = house.worker("mo").open_tab("/building")
+    tab.click("Record Mon, Mar 1")
+    expect when_answer(tab) == "" and tab.has_text(css(".overdue"), "booked for Mon, Mar 1")
+    tab.click("Record")
+    expect tab.is_visible("Say when this treatment was done.")
+    expect house.timeline("101").entries.is_empty()
+
+    tab.click("Earlier")
+    expect not tab.is_visible("Say when this treatment was done.")
+    tab.type("Date and time", "2027-03-01T14:00")
+    tab.click("Record")
+    expect visit_cards(tab) == ["Seen in 102 Next door 101 103"]
+    left = house.manager.send(Server.survey.current()).apartments
+    expect left[1].open_sightings.map(seen => time.date(seen)) == [march(3)]
+    expect left.all(it => it.booked is none)
   })
 }
