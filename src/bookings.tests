@@ -16,8 +16,10 @@ fn book_by_form(tab: BrowserTab, button: Str, day: Str) {
   tab.click("Book this day")
 }
 
-pub fn first_visit(house: House) -> Seen<List<Slot>> {
-  members = house.manager.send(Server.survey.current()).apartments.filter(it => it.visit == 1)
+pub fn first_visit(house: House) -> Seen<List<Slot>> { visit_numbered(house, 1) }
+
+pub fn visit_numbered(house: House, number: Int) -> Seen<List<Slot>> {
+  members = house.manager.send(Server.survey.current()).apartments.filter(it => it.visit == number)
   Seen.of(members.map(it => Slot { apartment_id: it.id, day: it.booked }))
 }
 

@@ -127,6 +127,10 @@ pub spec fn open_booking(db: State, id: Str) -> time.Date? {
   if is_done { none } else { booked }
 }
 
+pub spec fn is_overdue(db: State, id: Str, today: time.Date) -> Bool {
+  open_booking(db, id) is some(booked) and booked < today
+}
+
 // Whether no other treatment of the same apartment is on that day.
 pub spec fn is_only_treatment_on(db: State, key: LogKey, day: time.Date) -> Bool {
   every number: Int { number == key.1 or treatment_day(db, key.0, number) != day }

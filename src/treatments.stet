@@ -14,6 +14,8 @@ import ./timeline { Stamp }
 pub type Method = state.Method
 
 // Each apartment gets a row of its own, so that its tenants can't tell who else was treated.
+// With no `at` it's dated now, and `is_just_now` says that staff chose that, and didn't just leave
+// it.
 export mutation record(
   staff: Staff,
   edit db: State,
@@ -22,13 +24,27 @@ export mutation record(
   methods: List<Method> = [],
   note: Note = "",
   at: Moment? = none,
+  is_just_now: Bool = false,
 ) {
+  spec is_dated = at is not none or is_just_now
   spec when = at else (old tx).now
   spec day = (old db).building.day_of(when)
   claim succeeds
     == (not apartment_ids.is_empty()
       and facts.is_in_last_year(when, old tx.now)
-      and every id in apartment_ids { may_treat(old db, id, day) })
+      and every id in apartment_ids {
+        may_treat(old db, id, day) and (is_dated or not facts.is_overdue(old db, id, day))
+      })
+
+  // A time that nobody chose never ends a booking from an earlier day, along with the sightings
+  // since then.
+  claim if succeeds and not is_dated {
+    every id: Text {
+      if facts.open_booking(old db, id) is some(booked) and booked < day {
+        facts.agree_on(old db, db, id)
+      }
+    }
+  }
 
   // The apartments that were named each get the treatment as it was entered, and no other changes.
   claim if succeeds {

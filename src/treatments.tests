@@ -1,7 +1,7 @@
 import sim
 import test_tabs { BrowserTab, becomes_true, css }
 import server/scenarios { wait }
-import ./bookings { first_visit, march }
+import ./bookings { first_visit, march, visit_numbered }
 import ./house { House, at_once }
 import ./main { play }
 import ./survey { visit_cards }
@@ -168,5 +168,106 @@ test "a visit that's recorded late is dated by staff, so a sighting since still 
     left = house.manager.send(Server.survey.current()).apartments
     expect left[1].open_sightings.map(seen => time.date(seen)) == [march(3)]
     expect left.all(it => it.booked is none)
+  })
+}
+
+fn chosen(tab: BrowserTab) -> List<Text> { tab.texts(css(".unit[aria-pressed=true] b")) }
+
+fn toggle(tab: BrowserTab, name: Str) { tab.click(css("button.unit[aria-label^='{name}:']")) }
+
+type Opening = from_visit | from_booked_day | from_apartment | blank
+
+// This takes the name of the day that's booked for visit 1, which has 102.
+fn open_form(house: House, opening: Opening, day_name: Str) -> BrowserTab {
+  tab = house.worker("mo").open_tab("/building")
+  match opening {
+    :from_visit => tab.click("Record visit 1")
+    :from_booked_day => tab.click("Record {day_name}")
+    :from_apartment => {
+      tab.visit("/apartments/{house.id("102")}")
+      tab.click("Record a treatment")
+    }
+    :blank => tab.click("Record a treatment")
+  }
+
+  tab
+}
+
+// On March 3, 101 to 103 are a day overdue, 105 to 107 are two days overdue, 109 and 110 are due,
+// and 104 isn't booked.
+test "however the form is opened, it asks when exactly while an overdue apartment is chosen"
+    with test_tabs {
+  set_time_limit(2m)
+  play(() => {
+    house = House(1, 10)
+    for (number, name, day) in [(1, "102", 2), (2, "106", 1), (3, "110", 3)] {
+      house.sight(name, days_ago: 4 - number)
+      house.manager.send(Server.bookings.book(visit_numbered(house, number), march(day)))
+    }
+
+    wait(48h)
+    tab = open_form(house, each(Opening.all), "Tue, Mar 2")
+    for name in ["104", "110", "107", "101", "107", "102", "103", "101", "102", "103", "104"] {
+      names = chosen(tab)
+      overdue = if names.has("107") {
+        "Mon, Mar 1"
+      } else if names.any(it => it <= "103") {
+        "Tue, Mar 2"
+      } else {
+        ""
+      }
+
+      expect when_answer(tab) == if overdue.is_empty() { "Just now" } else { "" }
+      expect tab.count(css(".overdue")) == if overdue.is_empty() { 0 } else { 1 }
+      expect tab.texts(css(".overdue")).all(text => text.contains(overdue))
+      toggle(tab, name)
+    }
+  })
+}
+
+test "staff may say that an overdue visit was done just now" with test_tabs {
+  play(() => {
+    house = overdue_house()
+    tab = open_form(house, each(Opening.from_visit, :from_apartment), "Mon, Mar 1")
+    tab.click("Record")
+    expect tab.is_visible("Say when this treatment was done.")
+    tab.click("Just now")
+    if chosen(tab).size == 1 { tab.click("Choose all of visit 1") }
+    tab.click("Record")
+    expect tab.address() == "/building" and visit_cards(tab).is_empty()
+    left = house.manager.send(Server.survey.current()).apartments
+    expect left.map(it => it.last_treated_on?.day else 0) == [4, 4, 4, 0]
+  })
+}
+
+test "a visit that's booked for today is recorded with one press" with test_tabs {
+  play(() => {
+    house = House(1, 4)
+    house.sight("102")
+    house.manager.send(Server.bookings.book(first_visit(house), march(1)))
+    tab = open_form(house, each(Opening.from_visit, :from_booked_day), "Mon, Mar 1")
+    expect when_answer(tab) == "Just now"
+    tab.click("Record")
+    expect tab.address() == "/building" and visit_cards(tab).is_empty()
+  })
+}
+
+// The building's day ends at 10:00 UTC, an hour into the scene.
+test "a form that hasn't heard that its booking is now overdue doesn't date it either"
+    with test_tabs {
+  play(() => {
+    house = House(1, 4)
+    house.set_time_zone("Pacific/Honolulu")
+    house.sight("102")
+    today = house.manager.send(Server.survey.current()).today
+    house.manager.send(Server.bookings.book(first_visit(house), today))
+    tab = open_form(house, :from_visit, "")
+    tab.set_network(:offline)
+    wait(1h)
+    expect when_answer(tab) == "Just now"
+    tab.click("Record")
+    tab.set_network(:ok)
+    expect becomes_true(30s, () => tab.screen().contains("Say when this treatment was done."))
+    expect when_answer(tab) == "" and house.timeline("101").entries.is_empty()
   })
 }
