@@ -2,7 +2,6 @@
 
 ## Open questions
 4. **May a new tenant see what happened before they moved in?** Here they see the apartment's reports and treatments, but not the earlier names and notes. That goes by when an entry was typed in and when the manager gave them the apartment, so they do get a note that staff enter late.
-7. **Should recording an overdue booking ask for the time?** Here it starts at "Just now", like any other. If the work was really done on the booked day, that ends the sightings since.
 
 ## Rules that must always hold
 Who may see and do what:
@@ -25,6 +24,7 @@ What the app says:
 What's saved:
 - No two apartments have the same place.
 - Nothing is reported or treated in the future, and no visit is booked for a day that has passed.
+- A treatment of an overdue apartment is never dated by a default that staff didn't choose.
 - Nobody adds over 50 reports to an apartment in 24 hours. Those that they've taken back don't count.
 - An apartment that has tenants, a history or a booking can't be removed.
 
@@ -44,6 +44,7 @@ What's saved:
 - A report or a treatment can be dated up to a year back, and counts from when it happened, not from when it was entered.
 - A report can be taken back for 24 hours. Staff can remove a mistaken treatment at any time.
 - A second treatment of an apartment on one day is refused, so two people can't both record the same visit. If a change of zone puts two on one day, both stay.
+- While any chosen apartment has an overdue booking, the treatment form names the earliest such day, and records nothing until staff answer "When?". They may choose "Just now". Otherwise it starts at "Just now".
 - A treatment's note is shown to the tenants of every apartment that it covers.
 - A visit's number is its place in the queue, and changes as others come and go. A door list stays with the visit that it was opened for, but the table's Visit filter goes by the number.
 - Reloading the form for a treatment puts back the apartments that it began with.

@@ -23,7 +23,7 @@ What people are sent:
 
 What's accepted:
 - A report for an apartment is accepted exactly when it's from staff or someone who lives there, is dated in the last year, and they haven't already made 50 for it in 24 hours. It's saved as it was entered. Its author can take it back for 24 hours, while they're staff or live there.
-- A treatment is accepted exactly when it's dated in the last year, and names one or more apartments, all in the building and none treated that day. Just those get it, and nothing else changes.
+- A treatment is accepted exactly when it's dated in the last year, and names one or more apartments, all in the building and none treated that day. If one has an overdue booking, the call must also give a time, or say that "Just now" was chosen. Just those get it, and nothing else changes.
 - A booking is accepted exactly when it's for a whole visit as that now stands, on a day from today to a year ahead on which none of its affected apartments has been treated. Just that visit's apartments get the day. The visit can grow afterward, and a cancellation can be for any apartments.
 - Only a manager invites someone, changes a role or disables an account, apart from the manager that ADMIN_EMAIL adds.
 
@@ -41,7 +41,7 @@ What no mutation can do, even one that's added later:
 - The last list is about changes, and not about rows that another release saved.
 
 ## What's only tested
-- All that the page shows, and its following of other people's changes.
+- All that the page shows, and its following of other people's changes. That includes asking when an overdue visit was done, and saying that "Just now" was chosen only if it was.
 - The rest of what staff are sent: the tenants' names, the rooms, today's date, the order of the apartments, and how many groups a visit joins. The visits are also compared with a slow version that follows the brief step by step.
 - That no export at all gives a tenant a neighbor's report or treatment, the reason for their booking, or an earlier name or note, even in a refusal.
 - Accounts, what a manager's edits save, and that someone who is moved, demoted or disabled loses their access.

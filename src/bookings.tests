@@ -88,6 +88,7 @@ test "a day that has passed is overdue for staff, and isn't promised to tenants"
 
     tab.click("Record Mon, Mar 1")
     expect tab.texts(css(".chosen")) == ["101, 102"]
+    tab.click("Just now")
     tab.click("Record")
     expect booked_days(house) == [0, 0]
   })

@@ -63,6 +63,10 @@ export mutation record(
     fail calls.invalid("Choose the apartments that were treated.")
   }
 
+  if at is none and not is_just_now {
+    check_none_overdue(staff, db, apartment_ids, db.building.day_of(tx.now))
+  }
+
   treatment = Treatment {
     methods: Method.all.filter(method => methods.has(method)),
     note,
@@ -72,6 +76,26 @@ export mutation record(
   }
 
   treat_all(staff, edit db, apartment_ids, treatment, db.building.day_of(treatment.at))
+}
+
+// The work may have been done on the booked day, and dating it now would hide the sightings since.
+// The form asks too, but it may not have heard that the day is over.
+fn check_none_overdue(staff: Staff, db: State, ids: [Text], today: time.Date) {
+  claim succeeds == every id in ids { not facts.is_overdue(db, id, today) }
+
+  for id in Set.of(ids) {
+    if is_overdue(staff, db, id, today) {
+      fail calls.invalid("This booking is overdue, so say when it was done.")
+    }
+  }
+}
+
+fn is_overdue(staff: Staff, db: State, id: Str, today: time.Date) -> Bool {
+  claim result == facts.is_overdue(db, id, today)
+
+  if not db.bookings.has(id) { return false }
+  last_treated_on = Log(db, access.staff_reader(staff, id)).last_treated_on(db, id)
+  logs.open_booking(db, id, last_treated_on) is some(booked) and booked < today
 }
 
 fn treat_all(staff: Staff, edit db: State, ids: [Text], treatment: Treatment, day: time.Date) {

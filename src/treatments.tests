@@ -261,13 +261,15 @@ test "a form that hasn't heard that its booking is now overdue doesn't date it e
     house.sight("102")
     today = house.manager.send(Server.survey.current()).today
     house.manager.send(Server.bookings.book(first_visit(house), today))
+    wait(59m)
     tab = open_form(house, :from_visit, "")
     tab.set_network(:offline)
-    wait(1h)
+    wait(2m)
     expect when_answer(tab) == "Just now"
     tab.click("Record")
     tab.set_network(:ok)
-    expect becomes_true(30s, () => tab.screen().contains("Say when this treatment was done."))
+    refusal = "This booking is overdue, so say when it was done."
+    expect becomes_true(30s, () => tab.is_visible(refusal))
     expect when_answer(tab) == "" and house.timeline("101").entries.is_empty()
   })
 }

@@ -1,22 +1,23 @@
 // The fields that a report and a treatment both have.
 import ./frame { Field }
 
-// "Just now" sends no time, so that the server's clock is used and not the device's.
-pub view WhenFields() {
-  var is_earlier = false
+pub type When = just_now | earlier
 
+// "Just now" sends no time, so that the server's clock is used and not the device's.
+pub view WhenFields(answer: When?, on.answer: When, children: view()) {
   <fieldset>
     <legend>"When?"</legend>
+    children()
     <div class="segmented">
-      <button type="button" aria-pressed={not @is_earlier} on.click={@is_earlier = false}>
+      <button type="button" aria-pressed={answer == :just_now} on.click={on.answer(:just_now)}>
         "Just now"
       </button>
-      <button type="button" aria-pressed={@is_earlier} on.click={@is_earlier = true}>
+      <button type="button" aria-pressed={answer == :earlier} on.click={on.answer(:earlier)}>
         "Earlier"
       </button>
     </div>
   </fieldset>
-  if @is_earlier {
+  if answer == :earlier {
     <Field label="Date and time" name="at" type="datetime-local" required/>
   }
 }

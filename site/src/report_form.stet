@@ -2,10 +2,11 @@
 import widgets/dialog
 import widgets/toasts
 import ../../src/reports { Finding, Room }
-import ./entry_fields { NoteField, WhenFields }
+import ./entry_fields { NoteField, When, WhenFields }
 import ./wording { room_title }
 
 pub view ReportForm(apartment_id: Text, name: Str, finding: Finding, on.close) {
+  var when = When.just_now
   live is_sighting = finding is :cockroaches
   live title = if @is_sighting { "Cockroaches in {name}" } else { "None found in {name}" }
 
@@ -27,7 +28,7 @@ pub view ReportForm(apartment_id: Text, name: Str, finding: Finding, on.close) {
           <label><input type="checkbox" name="rooms" value={room}/> {room_title(room)}</label>
         }
       </fieldset>
-      <WhenFields/>
+      <WhenFields answer={@when} on.answer={@when = value}/>
       <NoteField label="Anything else?">
         "Building staff and those who live in {name} can read this. Neighbors can't."
       </NoteField>

@@ -6,9 +6,9 @@ import widgets/toasts
 import ../../src/survey { Survey, Surveyed }
 import ../../src/treatments { Method }
 import ./building_map { BuildingMap, Legend, TileFace, tile_label }
-import ./entry_fields { NoteField, WhenFields }
+import ./entry_fields { NoteField, When, WhenFields }
 import ./frame { Shell }
-import ./wording { method_title, status_of }
+import ./wording { day_title, method_title, status_of }
 
 // It starts with one apartment chosen, or all of the visit that one is in, or a booked day's.
 view TreatmentScreen(
@@ -39,7 +39,12 @@ view TreatmentScreen(
 // The choice doesn't follow the visit, so a new sighting never adds an apartment unseen.
 view TreatmentForm(current: Survey, suggested: [Surveyed]) {
   var chosen_ids = suggested.map(apartment => copy apartment.id)
+  var answer: When? = none
+  var was_pressed = false
   live chosen = current.apartments.filter(apartment => @chosen_ids.has(apartment.id))
+  live overdue_day = @chosen.filter_map(it => it.booked).filter(day => day < current.today).min()
+  // Until staff answer, it's "Just now", unless the work may have been done on an earlier day.
+  live when: When? = if @answer is none and @overdue_day is none { :just_now } else { @answer }
 
   fn toggle(id: Text) {
     if @chosen_ids.has(id) {
@@ -65,8 +70,10 @@ view TreatmentForm(current: Survey, suggested: [Surveyed]) {
     <form
       class="card"
       on.submit={
+        @was_pressed = true
+        if @when is none { return }
         treated = @chosen.map(apartment => copy apartment.id)
-        await Server.treatments.record(treated, form)
+        await Server.treatments.record(treated, form, is_just_now: @answer == :just_now)
         toasts.show(
           "Recorded for {treated.size.with_noun("apartment", "apartments")}.",
           kind: :success,
@@ -79,7 +86,16 @@ view TreatmentForm(current: Survey, suggested: [Surveyed]) {
         <p class="chosen">{names_of(@chosen)}</p>
       </div>
       <LeftOut current={current} chosen={@chosen} on.add={@chosen_ids.extend(value)}/>
-      <TreatmentFields/>
+      <MethodFields/>
+      <WhenFields answer={@when} on.answer={@answer = value}>
+        if @overdue_day is some(day) { <OverdueWarning day={day}/> }
+        if @was_pressed and @when is none {
+          <small class="field-error" role="alert">"Say when this treatment was done."</small>
+        }
+      </WhenFields>
+      <NoteField label="Note for the tenants">
+        "Everyone in these apartments can read this, so don't say who reported."
+      </NoteField>
       <footer>
         <button type="button" on.click={router.return_to("/building")}>"Cancel"</button>
         <button class="primary">"Record"</button>
@@ -122,15 +138,17 @@ view LeftOut(current: Survey, chosen: [Surveyed], on.add: List<Text>) {
   }
 }
 
-view TreatmentFields() {
+view MethodFields() {
   <fieldset name="methods" class="choices">
     <legend>"What was done?"</legend>
     for method in Method.all key method {
       <label><input type="checkbox" name="methods" value={method}/> {method_title(method)}</label>
     }
   </fieldset>
-  <WhenFields/>
-  <NoteField label="Note for the tenants">
-    "Everyone in these apartments can read this, so don't say who reported."
-  </NoteField>
+}
+
+view OverdueWarning(day: time.Date) {
+  <p class="alert warning overdue">
+    "This was booked for {day_title(day)}. A treatment ends the sightings before it, so give the time that it was really done."
+  </p>
 }
