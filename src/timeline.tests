@@ -2,9 +2,11 @@
 import test_tabs { BrowserTab, becomes_true, css, wait }
 import server/scenarios
 import ./account { joined }
-import ./house { House }
+import ./house { House, now }
 import ./main { play }
 import ./people { move_to }
+import ./reports
+import ./treatments
 
 with scenarios, test_tabs
 
@@ -84,5 +86,31 @@ test "a report is sent once, whatever the network does" {
     tab.click("Send report")
     wait(45s)
     expect house.timeline("101").entries.size == 1 and status(tab) == "Cockroaches seen"
+  })
+}
+
+test "a new tenant gets no name or note from what staff enter late about the time before" {
+  play(() => {
+    house = House(1, 4)
+    wait(219h)
+    (home, mo, bo) = (house.id("101"), house.worker("mo"), house.tenant("bo", "101"))
+    noon = now()
+    wait(1h)
+    mo.send(Server.reports.add(home, :cockroaches, [], "Ann's kitchen", noon - 216h))
+    mo.send(Server.treatments.record([copy home], [], "Ann has a cat", noon - 1m))
+    mo.send(Server.reports.add(home, :none_found, [], "All clear", noon + 30m))
+    bo.send(Server.reports.add(home, :cockroaches, [], "At the viewing", noon - 24h))
+
+    tab = bo.open_tab("/")
+    expect tab.texts(css(".timeline li > div")) == [
+      "Checked, none found Mar 10, 2027, 12:30 PM · mo All clear",
+      "Treated Mar 10, 2027, 11:59 AM · Before you joined",
+      "Cockroaches seen Mar 9, 2027, 12:00 PM · bo At the viewing",
+      "Cockroaches seen Mar 1, 2027, 12:00 PM · Before you joined",
+    ]
+
+    expect tab.received_text().contains("All clear") and not tab.received_text().contains("Ann")
+    expect house.timeline("101").entries.filter_map(it => it.words.map(w => "{w.author}: {w.note}"))
+      == ["mo: All clear", "mo: Ann has a cat", "bo: At the viewing", "mo: Ann's kitchen"]
   })
 }
