@@ -158,6 +158,33 @@ test "a new tenant can't tell who wrote what before they moved in" with scenario
   })
 }
 
+test "a new tenant can't tell what staff enter later about the time before they moved in"
+    with scenarios {
+  set_time_limit(5m)
+  two_worlds.run(play, worlds => {
+    house = House(1, 1)
+    (mo, jo, home, earlier) = (house.worker("mo"), house.worker("jo"), house.id("101"), now())
+    wait(1m)
+    bo = house.tenant("bo", "101")
+    _ = worlds.secretly_either(
+      owner: house.manager,
+      outsiders: [copy bo],
+      () => {
+        mo.send(Server.treatments.record([copy home], [], "Ann has a cat", earlier))
+        mo.post_call(Server.reports.add(home, :cockroaches, [], "By Ann's insulin", earlier))
+      },
+      () => {
+        jo.send(Server.treatments.record([copy home], [], "Amy has a dog", earlier))
+        jo.post_call(Server.reports.add(home, :cockroaches, [], "In Amy's cupboard", earlier))
+      },
+    )
+
+    expect bo.send(Server.timeline.mine())?.entries.size == 2
+    try_guarded_writes(bo, home)
+    try_taking_back(bo, home)
+  })
+}
+
 fn try_taking_back(tenant: TestClient, home: Str) {
   tenant.send(Server.reports.add(home, :none_found))
   own = copy (tenant.send(Server.timeline.mine()) else panic("they have a home")).entries[0].stamp

@@ -56,12 +56,12 @@ export query of(user: User, db: State, now: Now, apartment_id: Text) -> Timeline
   claim succeeds == facts.may_open(db, user, apartment_id)
   claim if succeeds { is_timeline_of(result, db, user, now, apartment_id) }
 
-  // A tenant is never sent a name or a note that someone else entered before they moved in.
+  // A tenant is never sent someone else's name or note about the time before they moved in.
   claim if succeeds and user.role <= Role.tenant.rank() {
     db.homes.row(user.id) is some(home) and every entry in result.entries {
       entry.stamp.apartment_id == home.apartment_id
         and (entry.words is none
-          or home.since <= entry.stamp.entered_at
+          or (home.since <= entry.at and home.since <= entry.stamp.entered_at)
           or author_of(entry, db) == user.id)
     }
   }
@@ -195,9 +195,12 @@ spec fn is_saved(entry: Entry, db: State, user: User, now: Moment) -> Bool {
     and entry.may_remove == (it.author_id == user.id and now - entered_at <= 24h)
 }
 
-// Staff, the author and those who had moved in by then get the name and the note. Nobody else does.
+// Staff and the author get the name and the note, and so do those who had moved in both when it
+// happened and when it was entered. Nobody else does.
 spec fn has_words(entry: Entry, db: State, user: User, author_id: Str, note: Str) -> Bool {
-  had_moved_in = db.homes.row(user.id) is some(home) and home.since <= entry.stamp.entered_at
+  had_moved_in = db.homes.row(user.id) is some(home)
+    and home.since <= entry.at
+    and home.since <= entry.stamp.entered_at
   may_read = user.role > Role.tenant.rank() or author_id == user.id or had_moved_in
   words = entry.words else return not may_read
   may_read and words.note == note and words.author == (db.names.row(author_id) else "")
