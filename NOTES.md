@@ -1,11 +1,12 @@
 # Notes
 
 ## Open questions
-4. **May a new tenant see what happened before they moved in?** Here they see the apartment's reports and treatments, but not the earlier names and notes. That goes by when an entry was typed in and when the manager gave them the apartment, so they do get a note that staff enter late.
+None.
 
 ## Rules that must always hold
 Who may see and do what:
 - A tenant sees only their own apartment's reports and treatments. Nothing that they're sent changes with what another apartment has reported, until staff book or treat theirs.
+- A tenant is never sent someone else's name or note from an entry about the time before they were given the apartment. They get both exactly when they wrote the entry, or when it happened and was entered at or after that moment. They still see the entry itself.
 - People join by invitation only. Nobody can create their own account, though those who once did keep theirs.
 - A tenant reports only for the apartment that they live in. Until they've been given one, they see nothing about the building.
 - Maintenance staff see every apartment. Only they and managers record treatments and book visits. They may also enter a report, as after a phone call or for an empty apartment.

@@ -18,7 +18,7 @@ What people are sent:
 - Each affected apartment is in a visit with all of its neighbors. No apartment is in two visits, none is in one without a sighting in it or next to it, and no visit could be split without parting an affected apartment from a neighbor. The visit with the oldest sighting that still counts is first.
 - Staff are sent an apartment's booking exactly while it has no treatment on that day or a later one. So are its tenants, until the day has passed.
 - The lone treatments, the sightings that are put down to them and the arrows for the drawing are exactly those that NOTES.md describes.
-- An apartment's history is sent only to staff and to those who live there. It has all of that apartment's reports and treatments, no others, and the same condition. A tenant gets an entry's name and note only if they wrote it, or had been given the apartment by the time that it was entered.
+- An apartment's history is sent only to staff and to those who live there. It has all of that apartment's reports and treatments, no others, and the same condition. A tenant gets an entry's name and note exactly when they wrote it, or had been given the apartment both when it happened and when it was entered.
 - Other apartments' reports, treatments and bookings make no difference to the reply or the refusal that a tenant gets when they ask for any apartment or for their own account, report, or take a report back (src/privacy.stet).
 
 What's accepted:

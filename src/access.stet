@@ -34,13 +34,14 @@ pub fn staff_reader(_staff: Staff, apartment_id: Str) -> Reader {
   private_rows.read_as(apartment_id)
 }
 
-// An apartment's history goes with it, but earlier tenants' names and notes don't.
-pub fn may_read_words(db: State, user: User, author_id: Str, entered_at: Moment) -> Bool {
-  spec lived_there = db.homes.row(user.id) is some(home) and home.since <= entered_at
+// An apartment's history goes with it, but the names and notes from before a tenant's time don't.
+// `at` is when the entry happened, which is never after it was entered.
+pub fn may_read_words(db: State, user: User, author_id: Str, at: Moment) -> Bool {
+  spec lived_there = db.homes.row(user.id) is some(home) and home.since <= at
   claim result == (user.role > Role.tenant.rank() or author_id == user.id or lived_there)
 
   if is_staff(user) or author_id == user.id { return true }
-  db.homes.get(user.id) is some(home) and home.since <= entered_at
+  db.homes.get(user.id) is some(home) and home.since <= at
 }
 
 // Returns why `user` may not take back this report, or none if they may.

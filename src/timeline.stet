@@ -18,7 +18,7 @@ pub type Kind = sighting | check | treatment
 // Who wrote an entry, and what they added.
 pub data Words { author: Text, note: Text }
 
-// `words` is none for an entry from before the tenant moved in.
+// `words` is none for someone else's entry about the time before the tenant moved in.
 pub data Entry {
   stamp: Stamp,
   kind: Kind,
@@ -124,7 +124,7 @@ fn report_entry(user: User, db: State, now: Moment, stamp: Stamp, report: Report
     kind: if report.finding is :cockroaches { :sighting } else { :check },
     at: report.at,
     rooms: report.rooms,
-    words: words_for(user, db, stamp, report.author_id, report.note),
+    words: words_for(user, db, report.at, report.author_id, report.note),
     may_remove: access.take_back_refusal(user, report, now) is none,
   }
 }
@@ -135,13 +135,13 @@ fn treatment_entry(user: User, db: State, stamp: Stamp, treatment: Treatment) ->
     kind: :treatment,
     at: treatment.at,
     methods: treatment.methods,
-    words: words_for(user, db, stamp, treatment.author_id, treatment.note),
+    words: words_for(user, db, treatment.at, treatment.author_id, treatment.note),
     may_remove: access.is_staff(user),
   }
 }
 
-fn words_for(user: User, db: State, stamp: Stamp, author_id: Str, note: Str) -> Words? {
-  if not access.may_read_words(db, user, author_id, stamp.entered_at) { return none }
+fn words_for(user: User, db: State, at: Moment, author_id: Str, note: Str) -> Words? {
+  if not access.may_read_words(db, user, author_id, at) { return none }
   Words { author: account.name_of(db, author_id), note }
 }
 

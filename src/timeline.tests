@@ -52,17 +52,18 @@ test "a check can be dated earlier but not later, and is unknown again after thi
 test "the history goes by when things happened, and leaves out the neighbors'" {
   play(() => {
     house = House(1, 2)
-    house.sight("101", days_ago: 2)
     ann = house.tenant("ann", "101")
+    wait(36h)
+    house.sight("101", days_ago: 2)
     house.find_none("101", days_ago: 1)
     house.find_none("101", days_ago: 9)
     house.sight("102")
     tab = ann.open_tab("/")
     expect status(tab) == "Cockroaches seen"
     expect tab.texts(css(".timeline li > div")) == [
-      "Checked, none found Feb 28, 2027, 9:00 AM · Manager",
-      "Cockroaches seen Feb 27, 2027, 9:00 AM · Before you joined",
-      "Checked, none found Feb 20, 2027, 9:00 AM · Manager",
+      "Checked, none found Mar 1, 2027, 9:00 PM · Manager",
+      "Cockroaches seen Feb 28, 2027, 9:00 PM · Before you joined",
+      "Checked, none found Feb 21, 2027, 9:00 PM · Before you joined",
     ]
   })
 }
