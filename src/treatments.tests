@@ -273,3 +273,21 @@ test "a form that hasn't heard that its booking is now overdue doesn't date it e
     expect when_answer(tab) == "" and house.timeline("101").entries.is_empty()
   })
 }
+
+test "a reload keeps what was chosen, and pressing Record on the visit starts afresh"
+    with test_tabs {
+  play(() => {
+    house = House(1, 4)
+    house.sight("102")
+    tab = open_form(house, :from_visit, "")
+    toggle(tab, "103")
+    tab.click("Earlier")
+    house.sight("104")
+    tab.reload()
+    expect chosen(tab) == ["101", "102"] and when_answer(tab) == "Earlier"
+
+    if each(true, false) { tab.click("Building") } else { tab.back() }
+    tab.click("Record visit 1")
+    expect chosen(tab) == ["101", "102", "103", "104"] and when_answer(tab) == "Just now"
+  })
+}
