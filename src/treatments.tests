@@ -291,3 +291,66 @@ test "a reload keeps what was chosen, and pressing Record on the visit starts af
     expect chosen(tab) == ["101", "102", "103", "104"] and when_answer(tab) == "Just now"
   })
 }
+
+type Door = Int where 101 <= it <= 105
+type FormStep = toggle(Door) | just_now | earlier | sight(Door) | cancel_booking
+type FormSteps = List<FormStep> where it.size <= 5
+
+test "whatever staff and others do, a reload changes neither the choice nor what's recorded" (
+  opening: Opening,
+  steps: FormSteps,
+) with test_tabs {
+  set_time_limit(2m)
+  play(() => {
+    house = House(1, 5)
+    house.sight("102", days_ago: 1)
+    house.manager.send(Server.bookings.book(first_visit(house), march(1)))
+    tab = open_form(house, opening, "Mon, Mar 1")
+    var names = chosen(tab), answer = "Just now"
+    for step in steps {
+      match step {
+        :toggle(door) => {
+          toggle(tab, "{door}")
+          if names.has("{door}") {
+            names.retain(it => it != "{door}")
+          } else {
+            names.push("{door}")
+          }
+        }
+        :just_now | :earlier => {
+          answer = if step is :earlier { "Earlier" } else { "Just now" }
+          tab.click(answer)
+        }
+        :sight(door) => house.sight("{door}")
+        :cancel_booking => house.manager.send(Server.bookings.cancel(first_visit(house)))
+      }
+
+      tab.reload()
+      expect chosen(tab) == names.sorted() and when_answer(tab) == answer
+    }
+
+    if answer == "Earlier" { tab.type("Date and time", "2027-03-01T08:00") }
+    tab.click("Record")
+    listed = house.manager.send(Server.survey.current()).apartments
+    expect listed.filter(it => it.last_treated_on is not none).map(it => copy it.name)
+      == names.sorted()
+  })
+}
+
+// The rings join into one visit of 3,700, whose ids are more than a server takes in a query string.
+test "a reload keeps a choice of thousands of apartments" with test_tabs {
+  set_time_limit(5m)
+  play(() => {
+    house = House(99, 50)
+    for floor in 2..99 by 2 {
+      for position in 1..50 by 2 { house.sight("{floor}{position.zero_pad(2)}") }
+    }
+
+    tab = open_form(house, :from_visit, "")
+    toggle(tab, "202")
+    names = tab.texts(css(".chosen"))
+    expect tab.texts(css("form h2")) == ["3,699 apartments treated"]
+    tab.reload()
+    expect tab.texts(css(".chosen")) == names
+  })
+}
