@@ -26,6 +26,7 @@ What's saved:
 - No two apartments have the same place.
 - Nothing is reported or treated in the future, and no visit is booked for a day that has passed.
 - A treatment of an overdue apartment is never dated by a default that staff didn't choose.
+- Reloading the treatment form never changes which apartments get the treatment, even if the visit has changed.
 - Nobody adds over 50 reports to an apartment in 24 hours. Those that they've taken back don't count.
 - An apartment that has tenants, a history or a booking can't be removed.
 
@@ -48,7 +49,7 @@ What's saved:
 - While any chosen apartment has an overdue booking, the treatment form names the earliest such day, and records nothing until staff answer "When?". They may choose "Just now". Otherwise it starts at "Just now".
 - A treatment's note is shown to the tenants of every apartment that it covers.
 - A visit's number is its place in the queue, and changes as others come and go. A door list stays with the visit that it was opened for, but the table's Visit filter goes by the number.
-- Reloading the form for a treatment puts back the apartments that it began with.
+- After a reload, the treatment form has the same answer to "When?", though the time and the note may need typing again. Pressing Record on a visit or a booked day starts afresh.
 - Tenants see the day that's booked for their own apartment, since they have to prepare, but not why, or who else is in the visit.
 - A visit can be booked up to a year ahead. Tenants aren't mailed about it.
 - An apartment's booking is over once it has a treatment on that day or a later one, whichever was entered first, or when staff cancel it. Removing that treatment brings the booking back.

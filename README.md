@@ -42,6 +42,7 @@ What no mutation can do, even one that's added later:
 
 ## What's only tested
 - All that the page shows, and its following of other people's changes. That includes asking when an overdue visit was done, and saying that "Just now" was chosen only if it was.
+- That a reload keeps the treatment form's apartments and its answer to "When?", after drawn steps and with 3,699 chosen.
 - The rest of what staff are sent: the tenants' names, the rooms, today's date, the order of the apartments, and how many groups a visit joins. The visits are also compared with a slow version that follows the brief step by step.
 - That no export at all gives a tenant a neighbor's report or treatment, the reason for their booking, or an earlier name or note, even in a refusal.
 - Accounts, what a manager's edits save, and that someone who is moved, demoted or disabled loses their access.

@@ -354,3 +354,33 @@ test "a reload keeps a choice of thousands of apartments" with test_tabs {
     expect tab.texts(css(".chosen")) == names
   })
 }
+
+test "the choice stays while another screen is slow to come, and is there after Back"
+    with test_tabs {
+  play(() => {
+    house = House(1, 4)
+    house.sight("102")
+    tab = open_form(house, :from_visit, "")
+    tab.set_network(:offline)
+    toggle(tab, "103")
+    tab.click("Earlier")
+    tab.click("Spread")
+    expect chosen(tab) == ["101", "102"] and when_answer(tab) == "Earlier"
+    tab.set_network(:ok)
+    expect becomes_true(30s, () => chosen(tab).is_empty())
+    tab.back()
+    expect chosen(tab) == ["101", "102"] and when_answer(tab) == "Earlier"
+  })
+}
+
+test "a reload doesn't answer for an overdue visit, or choose again when nothing was chosen"
+    with test_tabs {
+  play(() => {
+    tab = open_form(overdue_house(), :from_booked_day, "Mon, Mar 1")
+    tab.reload()
+    expect chosen(tab) == ["101", "102", "103"] and when_answer(tab) == ""
+    for name in chosen(tab) { toggle(tab, name) }
+    tab.reload()
+    expect chosen(tab).is_empty() and when_answer(tab) == "Just now"
+  })
+}

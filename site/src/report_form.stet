@@ -12,6 +12,7 @@ pub view ReportForm(apartment_id: Text, name: Str, finding: Finding, on.close) {
 
   <dialog.Dialog aria-label={@title} on.close={on.close()}>
     <h2>{@title}</h2>
+    // allow(unchecked-edit): this adds a report, and no field starts from a saved value.
     <form
       data-never-store=""
       on.submit={

@@ -36,22 +36,53 @@ view TreatmentScreen(
   <TreatmentForm current={@current} suggested={@suggested} key={(only, visit_of, booked)}/>
 }
 
-// The choice doesn't follow the visit, so a new sighting never adds an apartment unseen.
+// The apartments that staff have chosen, and their answer to "When?" if they've given one.
+data Picked { ids: Set<Text>, answer: When? }
+
+// It's kept in the address, so that a reload has it and a link to the form doesn't. It goes after
+// the #, since a large visit is too long for a query string.
+fn keep(picked: Picked) {
+  parts = [Text(picked.answer?.name else "unanswered")] + picked.ids.keys()
+  router.replace(router.with_current_query("/treat#{parts.join(".")}"))
+}
+
+fn kept_in(address: Str) -> Picked? {
+  parts = (try address.cut('#').1).split('.').list()
+  Picked { ids: Set.of(parts[1..].map(id => Text(id))), answer: When.from_name(parts[0]) }
+}
+
 view TreatmentForm(current: Survey, suggested: [Surveyed]) {
-  var chosen_ids = suggested.map(apartment => copy apartment.id)
-  var answer: When? = none
   var was_pressed = false
-  live chosen = current.apartments.filter(apartment => @chosen_ids.has(apartment.id))
+
+  // The form stays in use while another screen loads, when `router.fragment` is already that one's.
+  live kept = kept_in(router.shown_url())
+  live picked = @kept else Picked { ids: Set.of(suggested.map(it => copy it.id)), answer: none }
+  live chosen = current.apartments.filter(apartment => @picked.ids.has(apartment.id))
   live overdue_day = @chosen.filter_map(it => it.booked).filter(day => day < current.today).min()
+
   // Until staff answer, it's "Just now", unless the work may have been done on an earlier day.
-  live when: When? = if @answer is none and @overdue_day is none { :just_now } else { @answer }
+  live when: When? = if @picked.answer is none and @overdue_day is none {
+    :just_now
+  } else {
+    @picked.answer
+  }
+
+  // From here on the choice doesn't follow the visit, so a new sighting never adds an apartment
+  // unseen.
+  task keep_suggested {
+    run while @kept is none
+
+    keep(@picked)
+  }
 
   fn toggle(id: Text) {
-    if @chosen_ids.has(id) {
-      @chosen_ids.retain(other => other != id)
-    } else {
-      @chosen_ids.push(id)
-    }
+    var changed = copy @picked
+    if changed.ids.has(id) { _ = changed.ids.swap_remove(id) } else { _ = changed.ids.add(id) }
+    keep(changed)
+  }
+
+  fn choose_too(ids: List<Text>) {
+    keep(Picked { ..@picked, ids: Set.of(@picked.ids.keys() + ids) })
   }
 
   <div class="with-aside">
@@ -60,20 +91,21 @@ view TreatmentForm(current: Survey, suggested: [Surveyed]) {
         view tile(apartment) {
           <Choice
             apartment={apartment}
-            is_chosen={@chosen_ids.has(apartment.id)}
+            is_chosen={@picked.ids.has(apartment.id)}
             on.toggle={toggle(apartment.id)}
           />
         }
       </BuildingMap>
       <Legend/>
     </div>
+    // allow(unchecked-edit): this adds a treatment, and no field starts from a saved value.
     <form
       class="card"
       on.submit={
         @was_pressed = true
         if @when is none { return }
         treated = @chosen.map(apartment => copy apartment.id)
-        await Server.treatments.record(treated, form, is_just_now: @answer == :just_now)
+        await Server.treatments.record(treated, form, is_just_now: @picked.answer == :just_now)
         toasts.show(
           "Recorded for {treated.size.with_noun("apartment", "apartments")}.",
           kind: :success,
@@ -85,9 +117,9 @@ view TreatmentForm(current: Survey, suggested: [Surveyed]) {
         <h2>"{@chosen.size.with_noun("apartment", "apartments")} treated"</h2>
         <p class="chosen">{names_of(@chosen)}</p>
       </div>
-      <LeftOut current={current} chosen={@chosen} on.add={@chosen_ids.extend(value)}/>
+      <LeftOut current={current} chosen={@chosen} on.add={choose_too(value)}/>
       <MethodFields/>
-      <WhenFields answer={@when} on.answer={@answer = value}>
+      <WhenFields answer={@when} on.answer={keep(Picked { ..@picked, answer: value })}>
         if @overdue_day is some(day) { <OverdueWarning day={day}/> }
         if @was_pressed and @when is none {
           <small class="field-error" role="alert">"Say when this treatment was done."</small>
