@@ -4,7 +4,7 @@ A web app for one apartment building. Tenants report that they've seen cockroach
 
     ADMIN_EMAIL=you@example.com ADMIN_PASSWORD=… stet run --watch    # http://127.0.0.1:8081, and needs Node 22.15 or later
 
-Sign in with those, as the manager. Enter the apartments under Layout, and invite tenants and staff under People. `stet run` prints the mail that it would send. People can also join by themselves, and see nothing until a manager gives them an apartment. Any manager can demote or disable any other.
+Sign in with those, as the manager. Enter the apartments under Layout, and invite tenants and staff under People. `stet run` prints the mail that it would send. Nobody can create their own account, and a tenant sees nothing until a manager gives them an apartment. Any manager can demote or disable any other.
 
 Tenants are told the day that's booked for their apartment, since they have to prepare. One who has reported nothing can guess from it that cockroaches were reported next door. They can't tell by which neighbor, unless they have only one.
 
@@ -25,6 +25,7 @@ What's accepted:
 - A report for an apartment is accepted exactly when it's from staff or someone who lives there, is dated in the last year, and they haven't already made 50 for it in 24 hours. It's saved as it was entered. Its author can take it back for 24 hours, while they're staff or live there.
 - A treatment is accepted exactly when it's dated in the last year, and names one or more apartments, all in the building and none treated that day. If one has an overdue booking, the call must also give a time, or say that "Just now" was chosen. Just those get it, and nothing else changes.
 - A booking is accepted exactly when it's for a whole visit as that now stands, on a day from today to a year ahead on which none of its affected apartments has been treated. Just that visit's apartments get the day. The visit can grow afterward, and a cancellation can be for any apartments.
+- A call to join is always refused.
 - Only a manager invites someone, changes a role or disables an account, apart from the manager that ADMIN_EMAIL adds.
 
 What no mutation can do, even one that's added later:

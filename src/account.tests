@@ -1,5 +1,5 @@
 // Scenes get their users from `joined`, `signed_in` and `join_by_form`, and from people.tests.
-import test_tabs { BrowserTab, open_tab }
+import test_tabs { BrowserTab, css, open_tab, wait }
 import server/scenarios {
   Checkpoint, Reply, TestClient, anonymous, as_user, becomes_true, checkpoint, last_as_reply,
 }
@@ -78,5 +78,26 @@ test "nobody joins without the code that was mailed to their address" with scena
     refusal = if anyone_may_join { "That code is wrong" } else { "You need an invitation" }
     expect post_join("bo", code).contains(refusal)
     expect anonymous().send(Server.account.sign_in("bo@example.com", "a-password")) fails _
+  })
+}
+
+test "a newcomer is told to ask the manager, and a call to join does nothing"
+    with scenarios, test_tabs {
+  play(() => {
+    (tab, since) = (open_tab("/"), checkpoint())
+    expect tab.is_visible("New here? Ask the building manager for an invitation.")
+    expect tab.texts(css(".sign-in :is(a, button)")) == ["Sign in", "Forgot your password?"]
+
+    code = each(none, some("123456"))
+    joining = Server.account.join("ann", "ann@example.com", "a-password", code)
+    expect anonymous().send(joining) fails e and e.kind is :forbidden
+    wait(1m)
+    expect since.outgoing_calls("MAIL ann@example.com").is_empty()
+    expect signed_in("manager").send(Server.people.list()).map(it => copy it.name) == ["Manager"]
+
+    _ = invited("ann")
+    expect since.outgoing_calls("MAIL ann@example.com").size == 1
+    sign_in_by_form(tab, "ann", "a-password")
+    expect tab.is_visible("You don't have an apartment here yet")
   })
 }
