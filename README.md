@@ -36,6 +36,7 @@ What no mutation can do, even one that's added later:
 
 ### Where the proofs stop
 - They begin at a query's or a mutation's arguments, and end at its result. They trust Stet's server to say who is calling and to keep tenants from the staff's exports, and its store to keep the rows.
+- Those about the staff's list of apartments and visits begin just inside its query, which hands the saved rows to `Survey.new`.
 - They're about calls that return. That none panics or runs out of memory is only tested.
 - They trust Stet's time zone library to give a moment's date in the building's zone.
 - The proof about other apartments covers the five exports that it names, and not signing in, joining or passwords. It says nothing of how long a reply takes, or of the connection that keeps a page up to date.
@@ -44,7 +45,7 @@ What no mutation can do, even one that's added later:
 ## What's only tested
 - All that the page shows, and its following of other people's changes. That includes asking when an overdue visit was done, and saying that "Just now" was chosen only if it was.
 - That a reload keeps the treatment form's apartments and its answer to "When?", after drawn steps and with 3,699 chosen.
-- The rest of what staff are sent: the tenants' names, the rooms, today's date, the order of the apartments, and how many groups a visit joins. The visits are also compared with a slow version that follows the brief step by step.
+- The rest of what staff are sent: the tenants' names, without those who are disabled, the rooms, today's date, the order of the apartments, and how many groups a visit joins. The visits are also compared with a slow version that follows the brief step by step.
 - That no export at all gives a tenant a neighbor's report or treatment, the reason for their booking, or an earlier name or note, even in a refusal.
 - Accounts, what a manager's edits save, and that someone who is moved, demoted or disabled loses their access.
 - Screens that are out of date, lost replies and crashes, and people acting at once, in five races with 128 timings each.

@@ -21,7 +21,7 @@ export mutation book(
   spec now = (old tx).now
   spec is_in_range = 0 <= time.days_between((old db).building.day_of(now), day) <= 365
 
-  spec shown = Survey(staff, old db, now).apartments
+  spec shown = Survey(staff, old db, (old tx).members, now).apartments
 
   // A booking is accepted exactly when it's for a visit that staff would now be shown, as it is.
   claim succeeds
@@ -53,7 +53,7 @@ export mutation book(
     fail calls.invalid("That's over a year away. Check the date.", field: "day")
   }
 
-  current = Survey(staff, db, tx.now)
+  current = Survey(staff, db, tx.members, tx.now)
   slots = visit_with(current, seen.value)
   proof a_visit_is_whole(slots, current.apartments, db, tx.now)
   seen.check_unchanged(slots, message: "This visit has changed. Check it, and book it again.")

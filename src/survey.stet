@@ -1,6 +1,7 @@
 // The whole building as staff see it: each apartment's condition, and the visits that it needs.
 import time
 import server/backend { Now, Staff }
+import server/members { Members }
 import ../share/places { Place }
 import ./access
 import ./account
@@ -9,7 +10,7 @@ import ./facts
 import ./grouping { Unit }
 import ./logs { Log }
 import ./reports { Room }
-import ./state { State }
+import ./state { database, State }
 
 // `open_sightings` are those that make it affected, and `rooms` is where they were. `visit` is the
 // number of the one that it's in.
@@ -38,7 +39,12 @@ pub data Survey {
   visits: List<Visit>,
 }
 
-export query current(staff: Staff, db: State, now: Now) -> Survey {
+// Who is disabled is kept with the accounts, which a query that takes `db` can't read.
+export query current(staff: Staff, now: Now) -> Survey {
+  Survey(staff, database.state(), database.members(), now)
+}
+
+pub fn Survey.new(staff: Staff, db: State, accounts: Members, now: Moment) -> Survey {
   claim succeeds and lists_the_building(result.apartments, db, now)
   claim succeeds and rings_are_whole(result.apartments)
   claim succeeds and visits_are_needed(result.apartments)
@@ -59,11 +65,7 @@ export query current(staff: Staff, db: State, now: Now) -> Survey {
     }
   }
 
-  Survey(staff, db, now)
-}
-
-pub fn Survey.new(staff: Staff, db: State, now: Moment) -> Survey {
-  var apartments = all_surveyed(staff, db, now)
+  var apartments = all_surveyed(staff, db, accounts, now)
   visits = number_visits(edit apartments)
   Survey {
     building: db.building.name,
@@ -74,11 +76,12 @@ pub fn Survey.new(staff: Staff, db: State, now: Moment) -> Survey {
   }
 }
 
-fn all_surveyed(staff: Staff, db: State, now: Moment) -> List<Surveyed> {
+fn all_surveyed(staff: Staff, db: State, accounts: Members, now: Moment) -> List<Surveyed> {
   claim lists_the_building(result, db, now)
   claim every it in result { it.visit is none }
 
-  db.apartments_in_order().map(((id, apartment)) => surveyed(staff, db, now, id, apartment))
+  db.apartments_in_order()
+    .map(((id, apartment)) => surveyed(staff, db, accounts, now, id, apartment))
 }
 
 data Proposal { members: List<Size>, first_seen: Moment }
@@ -175,7 +178,14 @@ fn mark_members(edit apartments: List<Surveyed>, proposed: [Proposal]) {
   }
 }
 
-fn surveyed(staff: Staff, db: State, now: Moment, id: Str, saved: state.Apartment) -> Surveyed {
+fn surveyed(
+  staff: Staff,
+  db: State,
+  accounts: Members,
+  now: Moment,
+  id: Str,
+  saved: state.Apartment,
+) -> Surveyed {
   claim result.id == id and result.name == saved.name and result.place == saved.place
   claim result.visit is none and result.booked == facts.open_booking(db, id)
   claim facts.was_last_treated_on(db, id, result.last_treated_on)
@@ -187,18 +197,23 @@ fn surveyed(staff: Staff, db: State, now: Moment, id: Str, saved: state.Apartmen
   history = log.history()
   open_sightings = history.open_sightings(now)
   last_treated_on = log.last_treated_on(db, id)
-  tenant_ids = db.homes.all_with_key(it => it.apartment, id).keys()
   Surveyed {
     id,
     name: saved.name,
     place: saved.place,
-    tenants: tenant_ids.map(tenant_id => account.name_of(db, tenant_id)),
+    tenants: tenants_of(db, accounts, id),
     condition: history.condition(now),
     open_sightings,
     rooms: open_sightings.min().map(earliest => log.rooms_seen_since(earliest)) else [],
     last_treated_on,
     booked: logs.open_booking(db, id, last_treated_on),
   }
+}
+
+// Leaves out anyone who is disabled, since staff would knock and ask for someone who has gone.
+fn tenants_of(db: State, accounts: Members, apartment_id: Str) -> List<Text> {
+  housed = db.homes.all_with_key(it => it.apartment, apartment_id).keys()
+  housed.filter(id => accounts.get(id)?.disabled != true).map(id => account.name_of(db, id))
 }
 
 fn first_seen(apartments: [Surveyed], members: [Size]) -> Moment {

@@ -1,9 +1,12 @@
 // The staff's drawing of the building, and the visits beside it.
 import test_tabs { BrowserTab, becomes_true, css }
 import server/scenarios { wait }
+import ./account { signed_in }
 import ./house { House, now }
 import ./main { play }
+import ./people { invited }
 import ./reports
+import ./timeline
 
 with scenarios, test_tabs
 
@@ -176,5 +179,33 @@ test "staff are given the names of all who live in an apartment" {
 
     apartments = house.manager.send(Server.survey.current()).apartments
     expect apartments.map(it => it.tenants.sorted().join(" ")) == ["ann cy", "bo"]
+  })
+}
+
+test "a disabled tenant isn't listed until they're enabled, and keeps their home and entries" {
+  play(() => {
+    house = House(1, 4)
+    home = house.id("101")
+    ((ann, ann_id), bo) = (invited("ann", home: home), house.tenant("bo", "101"))
+    ann.send(Server.reports.add(home, :cockroaches, [], "By the stove"))
+    bo.send(Server.reports.add(home, :none_found, [], "Not in the bath"))
+    seen_before = ann.send(Server.timeline.mine())
+    mo = house.worker("mo")
+    tables = [mo.open_tab("/apartments?visit_of={home}"), mo.open_tab("/apartments")]
+    page = mo.open_tab("/apartments/{home}")
+
+    for (is_disabled, listed) in [(true, "bo"), (false, "ann, bo")] {
+      house.manager.send(Server.people.set_disabled(ann_id, is_disabled))
+      expect becomes_true(5s, () => page.is_visible("Floor 1 · {listed}"))
+      row = "101 {listed} Cockroaches seen Mar 1 Visit 1"
+      expect becomes_true(5s, () => tables.all(tab => tab.texts(css("tbody tr")).first() == row))
+      expect page.texts(css(".timeline li.is-sighted > div"))
+        == ["Cockroaches seen Mar 1, 2027, 9:00 AM · ann By the stove"]
+      person = house.manager.open_tab("/people").texts(css("tbody tr"))[0]
+      expect person
+        == "ann ann@example.com 101 Tenant {if is_disabled { "Disabled" } else { "Active" }}"
+    }
+
+    expect signed_in("ann").send(Server.timeline.mine()) == seen_before
   })
 }
