@@ -1,17 +1,20 @@
 # Notes
 
 ## Open questions
-None.
+- A failed try is "dated like a treatment". Should an overdue booking make staff answer "When?" for a try too? For now it starts at "Just now", since a try hides no sighting.
+- Should a check that finds none close a follow-up, or end a miss, while the apartment is affected? For now it does, if it's late enough. The sighting still counts, but if that then gets too old, nothing returns.
+- Should "Apartments to treat" count missed apartments? For now it does, so that it doesn't say 0 while one is waiting.
 
 ## Rules that must always hold
 Who may see and do what:
-- A tenant sees only their own apartment's reports and treatments. Nothing that they're sent changes with what another apartment has reported, until staff book or treat theirs.
-- A tenant is never sent someone else's name or note from an entry about the time before they were given the apartment. They get both exactly when they wrote the entry, or when it happened and was entered at or after that moment. They still see the entry itself.
+- A tenant sees only their own apartment's reports, treatments and failed tries. Nothing that they're sent changes with another apartment's entries, until staff book, treat or try to enter theirs. They're never told that they were missed.
+- A tenant is never sent someone else's name or note from an entry about the time before they were given the apartment. They get both exactly when they wrote the entry, or when it happened and was entered at or after that moment. A failed try's reason goes with its note. They still see the entry itself.
 - People join by invitation only. Nobody can create their own account, though those who once did keep theirs.
 - A tenant reports only for the apartment that they live in. Until they've been given one, they see nothing about the building.
 - Maintenance staff see every apartment. Only they and managers record treatments and book visits. They may also enter a report, as after a phone call or for an empty apartment.
+- Only staff record or remove a failed try. It never counts as a treatment or a check, and changes no condition, visit, booking, miss or follow-up.
 - Only a manager enters apartments, says who lives where, invites people and gives roles.
-- Nobody reports or records a treatment in someone else's name.
+- Nobody reports, or records a treatment or a failed try, in someone else's name.
 - Nobody can rewrite a report, and only its author can take it back. A manager can never erase a tenant's complaint, even one that looks like junk.
 
 What the app says:
@@ -21,10 +24,15 @@ What the app says:
 - Every affected apartment is in a visit, together with all of its neighbors.
 - No apartment is in two visits: groups whose rings overlap become one. Other groups stay apart.
 - No apartment is in a visit unless it's affected or adjoins one that is.
+- A treatment answers a sighting if, without it, its apartment would have been affected at that moment.
+- An apartment is missed exactly when a neighbor's treatment answered a sighting, and it has neither a treatment on that day or later, nor a check that found none 14 or more days after that day.
+- A treatment that answers a sighting opens a follow-up, which is due 14 days after the day of the apartment's latest treatment. Only a check that finds none, on or after the day that was then due, closes it. It's neither listed nor asked for while the apartment is affected.
+- A miss or a follow-up never ends through time or silence alone. Booking doesn't end a miss.
 
 What's saved:
 - No two apartments have the same place.
-- Nothing is reported or treated in the future, and no visit is booked for a day that has passed.
+- Nothing is reported, treated or tried in the future, and nothing is booked for a day that has passed.
+- An apartment that's in a visit is booked only with all of that visit. One that isn't can be booked, alone, only while it's missed.
 - A treatment of an overdue apartment is never dated by a default that staff didn't choose.
 - Reloading the treatment form never changes which apartments get the treatment, even if the visit has changed.
 - Nobody adds over 50 reports to an apartment in 24 hours. Those that they've taken back don't count.
@@ -40,11 +48,16 @@ What's saved:
 - "I checked and found none" doesn't cancel an earlier sighting. Both reports are shown.
 - An apartment was treated "alone" if it has neighbors and none of them was treated on the same day. A visit that left out only some of the neighbors isn't listed in the spread.
 - A sighting next door is put down to a lone treatment for thirty days, or until that apartment is treated again.
-- A visit goes once its affected apartments are treated. A neighbor that was left out stays on the staff's list only if it was booked.
-- Thirty days is 720 hours. A sighting at the very moment of a treatment didn't come after it.
+- A visit goes once its affected apartments are treated. A neighbor that was left out is then under "Go back".
+- Misses and follow-ups are worked out from all that's saved, however old, with the layout and the time zone as they are now. So a late entry, a removal or a report taken back changes them, and an apartment that's entered later can be missed.
+- A missed apartment is listed once, with each neighbor's treatment that it's still missed after. The one with the earliest such treatment is first. "Seen since" means any sighting after the moment of that treatment, even one over thirty days old.
+- Follow-ups are listed by due day, upcoming ones too. In both lists, ties go floor by floor from the bottom. Tenants are asked to check from the due day on.
+- A booking for a missed apartment stays if a check ends the miss.
+- Staff can record a failed try for any apartment, and several on one day. "Go back" and the table of apartments count those that happened after its latest treatment, and give the reason of the one that happened last. Of two at one moment, that's the one entered last.
+- Thirty days is 720 hours. A sighting, a check or a failed try at the very moment of a treatment didn't come after it. So the treatment answers that sighting, and doesn't postpone a follow-up that the check closes.
 - "The same day" goes by the building's time zone, which a manager sets. Changing it applies to past treatments too. Times are shown and typed in the device's.
-- A report or a treatment can be dated up to a year back, and counts from when it happened, not from when it was entered.
-- A report can be taken back for 24 hours. Staff can remove a mistaken treatment at any time.
+- A report, a treatment or a failed try can be dated up to a year back, and counts from when it happened, not from when it was entered.
+- A report can be taken back for 24 hours. Staff can remove a mistaken treatment or failed try at any time.
 - A second treatment of an apartment on one day is refused, so two people can't both record the same visit. If a change of zone puts two on one day, both stay.
 - While any chosen apartment has an overdue booking, the treatment form names the earliest such day, and records nothing until staff answer "When?". They may choose "Just now". Otherwise it starts at "Just now".
 - A treatment's note is shown to the tenants of every apartment that it covers.
