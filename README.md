@@ -36,7 +36,6 @@ What no mutation can do, even one that's added later:
 
 ### Where the proofs stop
 - They begin at a query's or a mutation's arguments, and end at its result. They trust Stet's server to say who is calling and to keep tenants from the staff's exports, and its store to keep the rows.
-- Those about the staff's list of apartments and visits begin just inside its query, which hands the saved rows to `Survey.new`.
 - They're about calls that return. That none panics or runs out of memory is only tested.
 - They trust Stet's time zone library to give a moment's date in the building's zone.
 - The proof about other apartments covers the five exports that it names, and not signing in, joining or passwords. It says nothing of how long a reply takes, or of the connection that keeps a page up to date.

@@ -2,6 +2,7 @@
 import time
 import server/backend { Now, Staff }
 import server/members { Members }
+import server/saved_state { Database }
 import ../share/places { Place }
 import ./access
 import ./account
@@ -39,8 +40,22 @@ pub data Survey {
   visits: List<Visit>,
 }
 
-// Who is disabled is kept with the accounts, which a query that takes `db` can't read.
+// Who is disabled is kept with the accounts, which a query that takes `db` can't read. So the
+// claims name the saved rows by the one call that reads them.
 export query current(staff: Staff, now: Now) -> Survey {
+  claim Database.state.calls.size == 1
+  claim succeeds
+    and any Database<State>.state(_) returned db {
+      lists_the_building(result.apartments, db, now)
+        and leaves_no_neighbor_out(result.apartments, db, now)
+    }
+
+  claim succeeds and rings_are_whole(result.apartments)
+  claim succeeds and visits_are_needed(result.apartments)
+  claim succeeds and visits_are_smallest(result.apartments)
+  claim succeeds and are_numbered(result.apartments, result.visits)
+  claim succeeds and are_oldest_first(result.apartments, result.visits)
+
   Survey(staff, database.state(), database.members(), now)
 }
 
@@ -51,19 +66,7 @@ pub fn Survey.new(staff: Staff, db: State, accounts: Members, now: Moment) -> Su
   claim succeeds and visits_are_smallest(result.apartments)
   claim succeeds and are_numbered(result.apartments, result.visits)
   claim succeeds and are_oldest_first(result.apartments, result.visits)
-
-  // Cockroaches are never driven into a home that's left out, whether or not it has reported.
-  claim succeeds and every id: Text {
-    every next_door: Text {
-      if facts.is_affected(db, id, now) and facts.are_neighbors(db, id, next_door) {
-        any a in result.apartments {
-          any b in result.apartments {
-            a.id == id and b.id == next_door and a.visit is not none and a.visit == b.visit
-          }
-        }
-      }
-    }
-  }
+  claim succeeds and leaves_no_neighbor_out(result.apartments, db, now)
 
   var apartments = all_surveyed(staff, db, accounts, now)
   visits = number_visits(edit apartments)
@@ -236,6 +239,21 @@ pub spec fn rings_are_whole(apartments: [Surveyed]) -> Bool {
       and every other in apartments {
         if is_in_ring(center, other) { other.visit == center.visit }
       }
+  }
+}
+
+// Cockroaches are never driven into a home that's left out, whether or not it has reported.
+spec fn leaves_no_neighbor_out(apartments: [Surveyed], db: State, now: Moment) -> Bool {
+  every id: Text {
+    every next_door: Text {
+      if facts.is_affected(db, id, now) and facts.are_neighbors(db, id, next_door) {
+        any a in apartments {
+          any b in apartments {
+            a.id == id and b.id == next_door and a.visit is not none and a.visit == b.visit
+          }
+        }
+      }
+    }
   }
 }
 
