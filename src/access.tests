@@ -6,6 +6,7 @@ import ../share/places { Place }
 import ./account { joined, signed_in }
 import ./apartments { Apartment, Details }
 import ./bookings { Slot, first_visit, march }
+import ./failed_tries
 import ./house { House, now }
 import ./main { play }
 import ./people { Standing, invited, move_to }
@@ -94,6 +95,7 @@ test "a tenant can't tell what the neighbors have reported, or who else was trea
     outsiders = [copy ann, joined("mal"), anonymous()]
     _ = worlds.secretly(owner: bo, outsiders: outsiders, () => {
       house.treat(["103"], days_ago: 2)
+      house.knock("101", :refused)
       bo.post_call(Server.reports.add(house.id("101"), :cockroaches, [:kitchen], "Dozens"))
     })
 
@@ -185,6 +187,26 @@ test "a new tenant can't tell what staff enter later about the time before they 
   })
 }
 
+test "a new tenant can't tell why staff couldn't get in before they came" with scenarios {
+  set_time_limit(5m)
+  two_worlds.run(play, worlds => {
+    house = House(1, 1)
+    (mo, jo, home, earlier) = (house.worker("mo"), house.worker("jo"), house.id("101"), now())
+    wait(1m)
+    bo = house.tenant("bo", "101")
+    _ = worlds.secretly_either(
+      owner: house.manager,
+      outsiders: [copy bo],
+      () => mo.post_call(Server.failed_tries.record(home, :refused, "Ann was ill", earlier)),
+      () => jo.post_call(Server.failed_tries.record(home, :not_prepared, "Amy forgot", earlier)),
+    )
+
+    expect bo.send(Server.timeline.mine())?.entries.size == 1
+    try_guarded_writes(bo, home)
+    try_taking_back(bo, home)
+  })
+}
+
 fn try_taking_back(tenant: TestClient, home: Str) {
   tenant.send(Server.reports.add(home, :none_found))
   own = copy (tenant.send(Server.timeline.mine()) else panic("they have a home")).entries[0].stamp
@@ -200,7 +222,9 @@ fn try_guarded_writes(tenant: TestClient, apartment_id: Str) {
   expect tenant.send(booking) fails e and e.kind is :forbidden
 }
 
-const only_for_staff = "/_calls/bookings/* /_calls/spread/* /_calls/survey/* /_calls/treatments/*"
+const only_for_staff =
+  "/_calls/bookings/* /_calls/failed_tries/* /_calls/spread/* /_calls/survey/* /_calls/treatments/*"
+
 const only_for_managers = "/_calls/people/* /_calls/apartments/* /_calls/building/*"
 
 // This is called for each of two users, on one server. If the test can't make an export work, it

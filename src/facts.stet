@@ -11,7 +11,7 @@ import ./lone_treatments { Treated }
 import ./roles { Role }
 import ./state { Finding, LogKey, State }
 
-// An apartment's report or treatment with that number.
+// An apartment's report, treatment or failed try with that number.
 pub spec fn saved<T: store.Row + Copy + Owned>(
   rows: store.Table<LogKey, Private<T>>,
   id: Str,
@@ -178,11 +178,12 @@ pub spec fn may_open(db: State, user: User, id: Str) -> Bool {
   db.apartments.row(id) is not none and (lives_there or user.role > Role.tenant.rank())
 }
 
-// Whether the apartment has the same reports, treatments and booking in both.
+// Whether the apartment has the same entries and booking in both.
 pub spec fn agree_on(a: State, b: State, id: Str) -> Bool {
   identical(a.bookings.row(id), b.bookings.row(id)) and every number: Int {
     identical(a.reports.row((id, number)), b.reports.row((id, number)))
       and identical(a.treatments.row((id, number)), b.treatments.row((id, number)))
+      and identical(a.failed_tries.row((id, number)), b.failed_tries.row((id, number)))
   }
 }
 

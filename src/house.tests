@@ -7,6 +7,7 @@ import server/scenarios { Reply, TestClient }
 import ./account { signed_in }
 import ./apartments
 import ./building { Settings }
+import ./failed_tries { Reason }
 import ./people { invited }
 import ./reports
 import ./timeline { Timeline }
@@ -52,6 +53,11 @@ pub fn House.treat(self, apartments: [Str], days_ago: Int = 0) {
 
 pub fn House.treat_at(self, apartment: Str, at: Moment) {
   @manager.send(Server.treatments.record([@id(apartment)], [], "", at))
+}
+
+// Records that staff couldn't get in.
+pub fn House.knock(self, apartment: Str, reason: Reason, days_ago: Int = 0) {
+  @manager.send(Server.failed_tries.record(@id(apartment), reason, "", time_for(days_ago)))
 }
 
 pub fn House.set_time_zone(self, time_zone: Str) {

@@ -5,16 +5,25 @@ import server/private_rows { Private, Reader }
 import server/store
 import ./condition { History }
 import ./facts { saved }
-import ./state { LogKey, Report, Room, State, Treatment }
+import ./state { FailedTry, LogKey, Report, Room, State, Treatment }
 
 // Each entry is under its number.
-pub data Log { reports: Map<Int, Report>, treatments: Map<Int, Treatment> }
+pub data Log {
+  reports: Map<Int, Report>,
+  treatments: Map<Int, Treatment>,
+  failed_tries: Map<Int, FailedTry>,
+}
 
 pub fn Log.new(db: State, reader: Reader) -> Log {
   claim result.is_of(db, reader.owner)
   claim is_in_order(result.reports) and is_in_order(result.treatments)
+  claim is_in_order(result.failed_tries)
 
-  Log { reports: entries(db.reports, reader), treatments: entries(db.treatments, reader) }
+  Log {
+    reports: entries(db.reports, reader),
+    treatments: entries(db.treatments, reader),
+    failed_tries: entries(db.failed_tries, reader),
+  }
 }
 
 // Whether this has all of that apartment's saved entries, and no others.
@@ -22,6 +31,7 @@ pub spec fn Log.is_of(self, db: State, id: Str) -> Bool {
   every number: Int {
     identical(@reports.get(number), saved(db.reports, id, number))
       and identical(@treatments.get(number), saved(db.treatments, id, number))
+      and identical(@failed_tries.get(number), saved(db.failed_tries, id, number))
   }
 }
 

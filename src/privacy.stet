@@ -11,8 +11,8 @@ import ./roles { Role }
 import ./state { State }
 import ./timeline { Stamp }
 
-// Whether two states differ only in the reports, treatments and bookings of apartments that `user`
-// doesn't live in. Those may differ in any way.
+// Whether two states differ only in the entries and bookings of apartments that `user` doesn't live
+// in. Those may differ in any way.
 spec fn look_alike(a: State, b: State, user: User) -> Bool {
   user.role <= Role.tenant.rank()
     and identical(b, State {
@@ -20,6 +20,7 @@ spec fn look_alike(a: State, b: State, user: User) -> Bool {
       reports: b.reports,
       treatments: b.treatments,
       bookings: b.bookings,
+      failed_tries: b.failed_tries,
     })
     and if a.homes.row(user.id) is some(home) { agree_on(a, b, home.apartment_id) } else { true }
 }
@@ -111,6 +112,7 @@ proof fn logs_agree(a: State, b: State, id: Str) {
       and agree_on(a, b, id) {
     maps_agree(first.reports, second.reports)
     maps_agree(first.treatments, second.treatments)
+    maps_agree(first.failed_tries, second.failed_tries)
   }
 }
 

@@ -6,6 +6,7 @@ import ./account_mail
 import ./apartments
 import ./bookings
 import ./building
+import ./failed_tries
 import ./people
 import ./reports
 import ./reset
@@ -28,6 +29,7 @@ pub fn add(edit router: backend.Router) {
   apartments.add_routes(edit router)
   bookings.add_routes(edit router)
   building.add_routes(edit router)
+  failed_tries.add_routes(edit router)
   people.add_routes(edit router)
   reports.add_routes(edit router)
   reset.add_routes(edit router)

@@ -80,6 +80,12 @@ pub data Treatment {
 
 pub Treatment is store.Row { removed = ["day"] }
 
+pub type Reason = nobody_home | refused | not_prepared
+
+// Staff couldn't get into the apartment.
+pub data FailedTry { reason: Reason, note: Note, at: Moment, author_id: Text, entered_at: Moment }
+  where at <= entered_at
+
 // An apartment's id, and an entry's number in that apartment.
 pub type LogKey = (Text, Int)
 
@@ -94,6 +100,7 @@ pub type State {
   pub treatments: store.Table<LogKey, Private<Treatment>> = store.Table(),
   // By apartment id. One that a treatment has ended stays here, so show `logs.open_booking`.
   pub bookings: store.Table<Text, time.Date> = store.Table(),
+  pub failed_tries: store.Table<LogKey, Private<FailedTry>> = store.Table(),
 }
 
 pub State is store.Tables
@@ -118,11 +125,13 @@ pub fn State.is_in_use(self, apartment_id: Str) -> Bool {
   // The rule and the mutation both call this, so only this claim would notice a slip in it.
   spec has_tenants = @homes.count_by(it => it.apartment, apartment_id) != 0
   spec has_history = @reports.count_under(apartment_id) + @treatments.count_under(apartment_id) != 0
+    or @failed_tries.count_under(apartment_id) != 0
   claim result == (has_tenants or has_history or @bookings.row(apartment_id) is not none)
 
   @homes.count_by(it => it.apartment, apartment_id) > 0
     or @reports.count_under(apartment_id) > 0
     or @treatments.count_under(apartment_id) > 0
+    or @failed_tries.count_under(apartment_id) > 0
     or @bookings.has(apartment_id)
 }
 
@@ -145,7 +154,8 @@ pub State is saved_state.Stored {
 
   // This runs after every change. If a rule is broken, nothing is saved.
   fn rules(before: State, after: State, edit tx: saved_state.Tx) {
-    State { building, names, apartments, homes, reports, treatments, bookings } = after
+    State { building, names, apartments, homes, reports, treatments, bookings, failed_tries } =
+      after
     is_staff = tx.role >= Role.maintenance.rank()
     is_manager = tx.role >= Role.manager.rank()
 
@@ -235,6 +245,19 @@ pub State is saved_state.Stored {
     kept_one_a_day = tx.keeps_rule("an apartment has at most one treatment a day", one_a_day)
     proved require kept_one_a_day
 
+    same_tries = failed_tries.all_changes(before.failed_tries, (_, _, _) => false)
+    kept_same_tries =
+      tx.keeps_rule("only staff record or remove a failed try", same_tries or is_staff)
+    proved require kept_same_tries
+
+    try_is_signed = failed_tries.all_changes(before.failed_tries, (_, _, added) => {
+      tried = opened(added else return true)
+      tried.author_id == tx.user_id and tried.entered_at == tx.now
+    })
+
+    kept_try_is_signed = tx.keeps_rule("a failed try has its real author and time", try_is_signed)
+    proved require kept_try_is_signed
+
     same_bookings = bookings.all_changes(before.bookings, (_, _, _) => false)
     kept_10 = tx.keeps_rule("only staff book a visit or cancel one", same_bookings or is_staff)
     proved require kept_10
@@ -247,7 +270,7 @@ pub State is saved_state.Stored {
 
   // A release also tests these on the rows that it starts with.
   fn invariants(before: State, after: State, edit checks: saved_state.Checks) {
-    State { building, apartments, homes, reports, treatments, bookings, .. } = after
+    State { building, apartments, homes, reports, treatments, bookings, failed_tries, .. } = after
     zone_is_known =
       building.time_zone == before.building.time_zone or tzdata.load(building.time_zone) is not none
     kept_zone_is_known = checks.keeps_rule("the building's time zone exists", zone_is_known)
@@ -264,6 +287,10 @@ pub State is saved_state.Stored {
     )
       and treatments.all_changes(
         before.treatments,
+        (key, _, row) => after.is_filed(key.0, row?.owner),
+      )
+      and failed_tries.all_changes(
+        before.failed_tries,
         (key, _, row) => after.is_filed(key.0, row?.owner),
       )
     kept_are_filed =

@@ -190,3 +190,33 @@ test "only staff book a visit, for an apartment that exists and a day that hasn'
   expect not is_allowed("mo", role, db => db.bookings.put("a", time.date(Moment.epoch() - 1ms)))
   expect not is_allowed("mo", role, db => db.bookings.put("c", today))
 }
+
+fn try_by(author_id: Str, apartment_id: Str) -> Private<FailedTry> {
+  at = Moment.epoch()
+  Private(apartment_id, FailedTry { reason: :refused, note: "", at, author_id, entered_at: at })
+}
+
+test "only staff record a failed try, under their own name, the real time and the right apartment" {
+  role = each(Role.all)
+  expect is_allowed("ann", role, db => db.failed_tries.put(("a", 1), try_by("ann", "a")))
+    == (role is not :tenant)
+  expect not is_allowed("ann", role, db => db.failed_tries.put(("a", 1), try_by("mo", "a")))
+  expect not is_allowed("mo", role, db => db.failed_tries.put(("a", 1), try_by("mo", "b")))
+  later = Moment.epoch() + 1ms
+  expect not is_allowed(
+    "mo",
+    role,
+    now: later,
+    db => db.failed_tries.put(("a", 1), try_by("mo", "a")),
+  )
+}
+
+test "only staff remove a failed try, and its apartment stays until then" {
+  role = each(Role.all)
+  var before = sample_state()
+  before.failed_tries.put(("a", 1), try_by("mo", "a"))
+  before.failed_tries.put(("spare", 1), try_by("mo", "spare"))
+  expect is_allowed("ann", role, before: before, db => db.failed_tries.remove(("a", 1)))
+    == (role is not :tenant)
+  expect not is_allowed("mo", role, before: before, db => db.apartments.remove("spare"))
+}

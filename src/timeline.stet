@@ -7,24 +7,26 @@ import ./condition { Condition }
 import ./facts
 import ./logs { Log }
 import ./roles { Role }
-import ./state { Report, State, Treatment }
+import ./state { FailedTry, Report, State, Treatment }
 
 // Says which entry is meant. A number can be used again once its entry has been removed, so the
 // time is compared too.
 pub data Stamp { apartment_id: Text, number: Int, entered_at: Moment }
 
-pub type Kind = sighting | check | treatment
+pub type Kind = sighting | check | treatment | failed_try
 
 // Who wrote an entry, and what they added.
 pub data Words { author: Text, note: Text }
 
-// `words` is none for someone else's entry about the time before the tenant moved in.
+// `words` is none for someone else's entry about the time before the tenant moved in, and so is a
+// failed try's `reason`.
 pub data Entry {
   stamp: Stamp,
   kind: Kind,
   at: Moment,
   rooms: List<state.Room> = [],
   methods: List<state.Method> = [],
+  reason: state.Reason? = none,
   words: Words?,
   may_remove: Bool,
 }
@@ -56,11 +58,11 @@ export query of(user: User, db: State, now: Now, apartment_id: Text) -> Timeline
   claim succeeds == facts.may_open(db, user, apartment_id)
   claim if succeeds { is_timeline_of(result, db, user, now, apartment_id) }
 
-  // A tenant is never sent someone else's name or note about the time before they moved in.
+  // A tenant is never sent someone else's name, note or reason about the time before they moved in.
   claim if succeeds and user.role <= Role.tenant.rank() {
     db.homes.row(user.id) is some(home) and every entry in result.entries {
       entry.stamp.apartment_id == home.apartment_id
-        and (entry.words is none
+        and ((entry.words is none and entry.reason is none)
           or (home.since <= entry.at and home.since <= entry.stamp.entered_at)
           or author_of(entry, db) == user.id)
     }
@@ -108,7 +110,11 @@ fn entries_of(user: User, db: State, now: Moment, apartment_id: Str, log: Log) -
     )
   })
 
-  (reports + treatments).sorted_by(entry => entry.at).reversed()
+  tries = log.failed_tries.map((number, tried) => {
+    try_entry(user, db, Stamp { apartment_id, number, entered_at: tried.entered_at }, tried)
+  })
+
+  (reports + tries + treatments).sorted_by(entry => entry.at).reversed()
 }
 
 fn upcoming_booking(db: State, now: Moment, apartment_id: Str, log: Log) -> time.Date? {
@@ -140,6 +146,18 @@ fn treatment_entry(user: User, db: State, stamp: Stamp, treatment: Treatment) ->
   }
 }
 
+fn try_entry(user: User, db: State, stamp: Stamp, tried: FailedTry) -> Entry {
+  words = words_for(user, db, tried.at, tried.author_id, tried.note)
+  Entry {
+    stamp,
+    kind: :failed_try,
+    at: tried.at,
+    reason: if words is none { none } else { tried.reason },
+    words,
+    may_remove: access.is_staff(user),
+  }
+}
+
 fn words_for(user: User, db: State, at: Moment, author_id: Str, note: Str) -> Words? {
   if not access.may_read_words(db, user, author_id, at) { return none }
   Words { author: account.name_of(db, author_id), note }
@@ -156,19 +174,23 @@ spec fn is_timeline_of(shown: Timeline, db: State, user: User, now: Moment, id: 
     and are_entries_of(shown.entries, db, user, now, id)
 }
 
-// These are all of the apartment's reports and treatments, and no others, newest first.
+// These are all of the apartment's entries, and no others, newest first.
 spec fn are_entries_of(entries: [Entry], db: State, user: User, now: Moment, id: Str) -> Bool {
   (every entry in entries {
     entry.stamp.apartment_id == id and is_saved(entry, db, user, now)
   })
     and (every number: Int {
       facts.saved(db.reports, id, number) is none or any entry in entries {
-        entry.kind is not :treatment and entry.stamp.number == number
+        entry.kind is :sighting | :check and entry.stamp.number == number
       }
     })
     and (every number: Int {
       facts.saved(db.treatments, id, number) is none
         or any entry in entries { entry.kind is :treatment and entry.stamp.number == number }
+    })
+    and (every number: Int {
+      facts.saved(db.failed_tries, id, number) is none
+        or any entry in entries { entry.kind is :failed_try and entry.stamp.number == number }
     })
     and every k in 1..entries.size { entries[k - 1].at >= entries[k].at }
 }
@@ -181,6 +203,18 @@ spec fn is_saved(entry: Entry, db: State, user: User, now: Moment) -> Bool {
       and entered_at == it.entered_at
       and entry.methods == it.methods
       and entry.rooms.is_empty()
+      and entry.reason is none
+      and has_words(entry, db, user, it.author_id, it.note)
+      and entry.may_remove == (user.role > Role.tenant.rank())
+  }
+
+  if entry.kind is :failed_try {
+    it = facts.saved(db.failed_tries, apartment_id, number) else return false
+    return entry.at == it.at
+      and entered_at == it.entered_at
+      and entry.reason == (if entry.words is none { none } else { some(it.reason) })
+      and entry.rooms.is_empty()
+      and entry.methods.is_empty()
       and has_words(entry, db, user, it.author_id, it.note)
       and entry.may_remove == (user.role > Role.tenant.rank())
   }
@@ -191,6 +225,7 @@ spec fn is_saved(entry: Entry, db: State, user: User, now: Moment) -> Bool {
     and entered_at == it.entered_at
     and entry.rooms == it.rooms
     and entry.methods.is_empty()
+    and entry.reason is none
     and has_words(entry, db, user, it.author_id, it.note)
     and entry.may_remove == (it.author_id == user.id and now - entered_at <= 24h)
 }
@@ -208,9 +243,9 @@ spec fn has_words(entry: Entry, db: State, user: User, author_id: Str, note: Str
 
 spec fn author_of(entry: Entry, db: State) -> Text? {
   Stamp { apartment_id, number, .. } = entry.stamp
-  if entry.kind is :treatment {
-    return facts.saved(db.treatments, apartment_id, number)?.author_id
+  match entry.kind {
+    :sighting | :check => facts.saved(db.reports, apartment_id, number)?.author_id
+    :treatment => facts.saved(db.treatments, apartment_id, number)?.author_id
+    :failed_try => facts.saved(db.failed_tries, apartment_id, number)?.author_id
   }
-
-  facts.saved(db.reports, apartment_id, number)?.author_id
 }

@@ -4,10 +4,13 @@ import icons { Icon }
 import locale
 import widgets/dialog
 import ../../src/condition { Condition }
+import ../../src/failed_tries
 import ../../src/reports { Finding }
 import ../../src/timeline { Entry, Kind, Timeline }
 import ./report_form { ReportForm }
-import ./wording { Status, StatusIcon, method_title, room_title, short_date, status_of }
+import ./wording {
+  Status, StatusIcon, method_title, reason_title, room_title, short_date, status_of,
+}
 import ../../src/treatments
 
 pub view ConditionCard(known: Condition) {
@@ -71,9 +74,10 @@ pub view History(entries: [Entry]) {
 }
 
 table status_for(kind: Kind) -> Status {
-  :sighting  => :sighted
-  :check     => :none_found
-  :treatment => :treated
+  :sighting   => :sighted
+  :check      => :none_found
+  :treatment  => :treated
+  :failed_try => :unknown
 }
 
 view EntryRow(entry: Entry) {
@@ -82,11 +86,22 @@ view EntryRow(entry: Entry) {
     + entry.methods.map(method => Text(method_title(method)))
 
   <li class="is-{@status.name}">
-    <span class="emblem"><StatusIcon status={@status}/></span>
+    <span class="emblem">
+      if entry.kind is :failed_try {
+        <Icon name={icons.door_closed}/>
+      } else {
+        <StatusIcon status={@status}/>
+      }
+    </span>
     <div>
       <b>
-        if entry.kind is :treatment { "Treated" } else { {@status.title} }
+        match entry.kind {
+          :sighting | :check => "{@status.title}"
+          :treatment => "Treated"
+          :failed_try => "Staff couldn't get in"
+        }
       </b>
+      if entry.reason is some(reason) { " · {reason_title(reason)}" }
       if not @details.is_empty() { " · {@details.join(", ")}" }
       <small>"{locale.date_time(entry.at)} · {entry.words?.author else "Before you joined"}"</small>
       if entry.words is some(words) and not words.note.is_blank() { <p>{words.note}</p> }
@@ -121,11 +136,25 @@ view RemoveButton(entry: Entry) {
     }
   }
 
+  fn remove_try() {
+    if await dialog.confirm("Remove this try?", accept: "Remove it", is_destructive: true) {
+      await Server.failed_tries.remove(@decision.seen)
+    }
+  }
+
   if entry.kind is :treatment {
     <button
       class="ghost small"
       aria-label="Remove the treatment of {@time}"
       on.click={await remove_treatment()}
+    >
+      "Remove"
+    </button>
+  } else if entry.kind is :failed_try {
+    <button
+      class="ghost small"
+      aria-label="Remove the try of {@time}"
+      on.click={await remove_try()}
     >
       "Remove"
     </button>

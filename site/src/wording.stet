@@ -1,8 +1,9 @@
-// The words and icons for conditions, rooms and methods, so that every screen says the same thing.
+// The words and icons for conditions, rooms, methods and reasons, so that every screen agrees.
 import icons { Icon }
 import locale
 import time
 import ../../src/condition { Condition }
+import ../../src/failed_tries { Reason }
 import ../../src/reports { Room }
 import ../../src/treatments { Method }
 
@@ -60,6 +61,12 @@ pub table method_title(method: Method) -> Str {
   :dust     => "Dust"
   :traps    => "Traps"
   :sealing  => "Gaps sealed"
+}
+
+pub table reason_title(reason: Reason) -> Str {
+  :nobody_home  => "Nobody home"
+  :refused      => "Refused"
+  :not_prepared => "Not prepared"
 }
 
 pub fn short_date(at: Moment) -> Text { locale.moment_date(at, :month_and_day) }
