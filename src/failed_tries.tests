@@ -92,6 +92,63 @@ test "a try changes no condition, visit or booking" {
   })
 }
 
+test "staff record a try from the apartment's page, with a reason that they chose" with test_tabs {
+  play(() => {
+    house = House(1, 1)
+    tab = house.worker("mo").open_tab("/apartments/{house.id("101")}")
+    tab.click("Couldn't get in")
+    tab.click("Record this try")
+    expect house.timeline("101").entries.is_empty()
+
+    tab.click("Not prepared")
+    tab.click("Earlier")
+    tab.type("Date and time", "2027-03-01T10:00")
+    tab.type("Note for the tenants", "Please empty the cabinets")
+    tab.click("Record this try")
+    expect tab.is_visible("That time hasn't come yet.")
+
+    tab.type("Date and time", "2027-02-28T10:00")
+    tab.set_network(each(:ok, :lost_reply(1)))
+    tab.click("Record this try")
+    wait(45s)
+    expect history(tab) == [
+      "Staff couldn't get in · Not prepared Feb 28, 2027, 10:00 AM · mo Please empty the cabinets",
+    ]
+  })
+}
+
+test "the door list counts the tries since the latest treatment, by when they happened"
+    with test_tabs {
+  play(() => {
+    house = House(1, 3)
+    treated_at = now() - 120h
+    house.sight("102")
+    house.knock("101", :refused, days_ago: 1)
+    house.knock("101", :nobody_home, days_ago: 2)
+    house.knock("101", :not_prepared, days_ago: 6)
+    house.knock("102", :not_prepared, days_ago: 300)
+    house.manager.send(Server.failed_tries.record(house.id("103"), :refused, "", treated_at))
+    for name in ["101", "103"] { house.treat_at(name, treated_at) }
+    house.treat(["101"], days_ago: 9)
+
+    tab = house.manager.open_tab("/apartments?visit_of={house.id("102")}")
+    expect tab.texts(css("tbody td:last-child"))
+      == ["2 tries, latest: refused", "1 try: not prepared", ""]
+  })
+}
+
+test "of two tries at one moment, the latest is the one that was entered last" {
+  play(() => {
+    (house, at) = (House(1, 1), now() - 1h)
+    for reason in [Reason.refused, :nobody_home] {
+      house.manager.send(Server.failed_tries.record(house.id("101"), reason, "", at))
+    }
+
+    expect house.manager.send(Server.survey.current()).apartments[0].tries
+      == logs.Tries { count: 2, latest: :nobody_home }
+  })
+}
+
 test "tries that two people record at once are both kept" (seed: sim.Seed) {
   play(() => {
     house = House(1, 1)

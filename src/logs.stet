@@ -5,7 +5,7 @@ import server/private_rows { Private, Reader }
 import server/store
 import ./condition { History }
 import ./facts { saved }
-import ./state { FailedTry, LogKey, Report, Room, State, Treatment }
+import ./state { FailedTry, LogKey, Reason, Report, Room, State, Treatment }
 
 // Each entry is under its number.
 pub data Log {
@@ -103,6 +103,16 @@ pub fn Log.rooms_seen_since(self, earliest: Moment) -> List<Room> {
   Room.all.filter(room => @reports.any((_, report) => {
     report.finding is :cockroaches and report.at >= earliest and report.rooms.has(room)
   }))
+}
+
+// How often staff couldn't get in since the latest treatment, and why not the last time.
+pub data Tries { count: Int, latest: Reason }
+
+pub fn Log.tries(self) -> Tries? {
+  since = @failed_tries.values().filter(tried => @treatments.all((_, done) => done.at < tried.at))
+
+  // The sort is stable, so of two at one moment this takes the one that was entered last.
+  Tries { count: since.size, latest: try since.sorted_by(it => it.at).last()?.reason }
 }
 
 pub fn entry<T: store.Row + Copy + Owned>(

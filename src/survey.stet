@@ -9,7 +9,7 @@ import ./account
 import ./condition { Condition }
 import ./facts
 import ./grouping { Unit }
-import ./logs { Log }
+import ./logs { Log, Tries }
 import ./reports { Room }
 import ./state { database, State }
 
@@ -25,6 +25,7 @@ pub data Surveyed {
   rooms: List<Room>,
   last_treated_on: time.Date?,
   booked: time.Date?,
+  tries: Tries?,
   visit: Int? = none,
 }
 
@@ -210,6 +211,7 @@ fn surveyed(
     rooms: open_sightings.min().map(earliest => log.rooms_seen_since(earliest)) else [],
     last_treated_on,
     booked: logs.open_booking(db, id, last_treated_on),
+    tries: log.tries(),
   }
 }
 

@@ -3,12 +3,14 @@ import ../../src/survey { Surveyed }
 import ../../src/timeline
 import ./frame { Shell }
 import ./timeline_views { ConditionCard, History, ReportButtons }
+import ./try_form { TryForm }
 import ./visit_cards { VisitCard }
 import ./wording { StatusBadge, day_title }
 
 view ApartmentScreen(id: Text) at "/apartments/{id}" in Shell {
   live current = await Server.survey.current()
   live shown = await Server.timeline.of(id)
+  var is_recording_try = false
 
   apartment = @current.apartments.first_where(it => it.id == id) else return
 
@@ -18,8 +20,14 @@ view ApartmentScreen(id: Text) at "/apartments/{id}" in Shell {
       <h1>"Apartment {apartment.name}"</h1>
       <p>"Floor {apartment.place.floor} · {tenants_of(apartment)}"</p>
     </hgroup>
-    <a class="button primary" href="/treat?only={id}">"Record a treatment"</a>
+    <div class="row">
+      <button on.click={@is_recording_try = true}>"Couldn't get in"</button>
+      <a class="button primary" href="/treat?only={id}">"Record a treatment"</a>
+    </div>
   </header>
+  if @is_recording_try {
+    <TryForm apartment_id={id} name={apartment.name} on.close={@is_recording_try = false}/>
+  }
   <div class="with-aside">
     <div class="stack">
       <ConditionCard known={@shown.condition}/>

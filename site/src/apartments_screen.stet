@@ -4,7 +4,7 @@ import time
 import extra/data_table { DataTable, Query }
 import ../../src/survey { Surveyed }
 import ./frame { Shell }
-import ./wording { day_title, room_title, status_of, time_of, short_date, Status }
+import ./wording { day_title, room_title, status_of, time_of, short_date, tries_title, Status }
 
 data Door {
   id: Text,
@@ -15,6 +15,7 @@ data Door {
   rooms: Text,
   visit: Text,
   booked: time.Date?,
+  tries: Text,
 }
 
 Door is fields.Fields
@@ -29,6 +30,7 @@ fn Door.new(apartment: Surveyed) -> Door {
     rooms: apartment.rooms.map(room => Text(room_title(room))).join(", "),
     visit: if apartment.visit is some(number) { "{number}" } else { "" },
     booked: apartment.booked,
+    tries: apartment.tries.map(it => tries_title(it)) else "",
   }
 }
 
@@ -61,6 +63,7 @@ view ApartmentsScreen(
     data_table.column("rooms", "Seen in", cell_class: "wrap"),
     data_table.column("visit", "Visit", options: @visits),
     data_table.column("booked", "Booked"),
+    data_table.column("tries", "Couldn't get in", cell_class: "wrap"),
   ]
   live query = Query {
     search: @search,

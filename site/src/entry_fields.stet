@@ -1,4 +1,4 @@
-// The fields that a report and a treatment both have.
+// The fields that a report, a treatment and a failed try all have.
 import ./frame { Field }
 
 pub type When = just_now | earlier

@@ -4,6 +4,7 @@ import locale
 import time
 import ../../src/condition { Condition }
 import ../../src/failed_tries { Reason }
+import ../../src/logs { Tries }
 import ../../src/reports { Room }
 import ../../src/treatments { Method }
 
@@ -67,6 +68,11 @@ pub table reason_title(reason: Reason) -> Str {
   :nobody_home  => "Nobody home"
   :refused      => "Refused"
   :not_prepared => "Not prepared"
+}
+
+pub fn tries_title(tries: Tries) -> Text {
+  reason = reason_title(tries.latest).lower_ascii()
+  if tries.count == 1 { "1 try: {reason}" } else { "{tries.count} tries, latest: {reason}" }
 }
 
 pub fn short_date(at: Moment) -> Text { locale.moment_date(at, :month_and_day) }
