@@ -74,6 +74,14 @@ pub fn History.open_sightings(self, now: Moment) -> List<Moment> {
   @sightings.filter(seen => still_counts(seen, treated, now))
 }
 
+// The treatments without which the apartment would have been affected at that moment.
+pub fn History.answers(self) -> List<Moment> {
+  @treatments.filter(done => {
+    seen = @sightings.filter(it => it <= done).max() else return false
+    still_counts(seen, @treatments.filter(it => it < done).max(), done)
+  })
+}
+
 pub fn is_recent(at: Moment, now: Moment) -> Bool { now - at <= thirty_days }
 
 fn still_counts(reported: Moment, latest_treatment: Moment?, now: Moment) -> Bool {

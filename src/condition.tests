@@ -45,3 +45,10 @@ test "finding none doesn't cancel a sighting" {
 test "a sighting that seems to be in the future, as after the clock is set back, still counts" {
   expect History { sightings: [days_ago(-400)] }.condition(now) is :sighted(_)
 }
+
+test "only the first treatment from a sighting's own moment on answers it, for thirty days" {
+  treatments = [days_ago(2), days_ago(40), days_ago(5)]
+  expect History { sightings: [days_ago(each(5, 6, 35))], treatments }.answers() == [days_ago(5)]
+  too_old = days_ago(35) - 1ms
+  expect History { sightings: [days_ago(1), too_old], treatments }.answers().is_empty()
+}

@@ -1,5 +1,6 @@
 // The whole building as staff see it: each apartment's condition, and the visits that it needs.
 import time
+import zone { Zone }
 import server/backend { Now, Staff }
 import server/members { Members }
 import server/saved_state { Database }
@@ -8,6 +9,7 @@ import ./access
 import ./account
 import ./condition { Condition }
 import ./facts
+import ./go_back { Answer, Missed }
 import ./grouping { Unit }
 import ./logs { Log, Tries }
 import ./reports { Room }
@@ -26,6 +28,7 @@ pub data Surveyed {
   last_treated_on: time.Date?,
   booked: time.Date?,
   tries: Tries?,
+  missed: Missed?,
   visit: Int? = none,
 }
 
@@ -84,8 +87,47 @@ fn all_surveyed(staff: Staff, db: State, accounts: Members, now: Moment) -> List
   claim lists_the_building(result, db, now)
   claim every it in result { it.visit is none }
 
-  db.apartments_in_order()
-    .map(((id, apartment)) => surveyed(staff, db, accounts, now, id, apartment))
+  (rows, local) = (db.apartments_in_order(), db.building.zone())
+  answers = answers_by_place(staff, db, rows, local)
+  rows.map(
+    ((id, it)) => surveyed(staff, db, accounts, now, local, id, it, next_to(it.place, answers))
+  )
+}
+
+// By floor and position.
+type AnswersByPlace = Map<(Int, Int), List<Answer>>
+
+fn answers_by_place(
+  staff: Staff,
+  db: State,
+  rows: [(Text, state.Apartment)],
+  local: Zone,
+) -> AnswersByPlace {
+  var found: AnswersByPlace = Map()
+  for (id, apartment) in rows {
+    times = Log(db, access.staff_reader(staff, id)).history().answers()
+    answers = times.map(at => Answer {
+      apartment_id: id,
+      name: apartment.name,
+      at,
+      day: local.to_local(at).date,
+    })
+
+    found.get_or_insert((apartment.place.floor, apartment.place.position), []).append(answers)
+  }
+
+  found
+}
+
+fn next_to(place: Place, answers: AnswersByPlace) -> List<Answer> {
+  (floor, position) = (Int(place.floor), Int(place.position))
+  sides = [
+    (floor - 1, position),
+    (floor, position - 1),
+    (floor, position + 1),
+    (floor + 1, position),
+  ]
+  sides.flat_map(side => copy answers.get(side) else [])
 }
 
 data Proposal { members: List<Size>, first_seen: Moment }
@@ -187,8 +229,10 @@ fn surveyed(
   db: State,
   accounts: Members,
   now: Moment,
+  local: Zone,
   id: Str,
   saved: state.Apartment,
+  next_door: [Answer],
 ) -> Surveyed {
   claim result.id == id and result.name == saved.name and result.place == saved.place
   claim result.visit is none and result.booked == facts.open_booking(db, id)
@@ -212,6 +256,7 @@ fn surveyed(
     last_treated_on,
     booked: logs.open_booking(db, id, last_treated_on),
     tries: log.tries(),
+    missed: go_back.missed(history, next_door, local),
   }
 }
 

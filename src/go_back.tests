@@ -1,0 +1,146 @@
+// The ticket's cases, by their numbers.
+import calls { Seen }
+import server/scenarios { wait }
+import ./account { signed_in }
+import ./house { House, now }
+import ./main { play }
+import ./reports
+import ./spread
+import ./survey { Survey }
+import ./timeline
+import ./treatments
+
+with scenarios
+
+// A time in 2027, in UTC, such as "03-02T10:00".
+pub fn on(when: Str) -> Moment { time.parse("2027-{when}:00Z") else panic("not a time") }
+
+pub fn wait_until(when: Str) { wait(on(when) - now()) }
+
+pub fn sight_at(house: House, apartment: Str, when: Str) {
+  house.manager.send(Server.reports.add(house.id(apartment), :cockroaches, [], "", on(when)))
+}
+
+// 102 has a sighting, and on March 2 its visit leaves out 103.
+pub fn after_the_visit() -> House {
+  house = House(1, 4)
+  sight_at(house, "102", "03-01T09:00")
+  wait_until("03-02T10:00")
+  house.treat(["101", "102"])
+  house
+}
+
+fn survey_of(house: House) -> Survey { house.manager.send(Server.survey.current()) }
+
+fn misses(house: House) -> List<Text> {
+  survey_of(house).apartments.filter_map(it => {
+    miss = try it.missed
+    after = miss.after.map(answer => "{answer.name} on {answer.day}").join(", ")
+    "{it.name} after {after}{if miss.is_seen_since { ", seen since" } else { "" }}"
+  })
+}
+
+const still_missed: List<Text> = ["103 after 102 on 2027-03-02"]
+
+test "case 1: what a visit left to do stays listed, however long nothing is entered" {
+  play(() => {
+    var house = after_the_visit()
+    expect survey_of(house).visits.is_empty()
+    expect misses(house) == still_missed
+
+    wait_until("06-01T09:00")
+    house.manager = signed_in("manager")
+    expect survey_of(house).apartments.all(it => it.condition is :unknown)
+    expect misses(house) == still_missed
+  })
+}
+
+test "case 1: a tenant who is missed is sent just what they were before" {
+  play(() => {
+    house = House(1, 4)
+    cy = house.tenant("cy", "103")
+    before = cy.send(Server.timeline.mine())
+    house.sight("102")
+    wait_until("03-02T10:00")
+    house.treat(["101", "102"])
+    wait_until(each("03-02T10:01", "03-16T10:00"))
+    expect misses(house) == still_missed and cy.send(Server.timeline.mine()) == before
+  })
+}
+
+test "case 3: a missed apartment has a sighting, and its treatment misses the first one" {
+  play(() => {
+    house = after_the_visit()
+    wait_until("03-06T09:00")
+    house.sight("103")
+    expect misses(house) == ["103 after 102 on 2027-03-02, seen since"]
+    expect survey_of(house).apartments.map(it => it.visit else 0) == [0, 1, 1, 1]
+    expect house.manager.send(Server.spread.cases()).is_empty()
+
+    wait_until("03-09T09:00")
+    house.treat(["103", "104"])
+    expect misses(house) == ["102 after 103 on 2027-03-09"]
+
+    wait_until("03-09T16:00")
+    house.treat(["102"])
+    expect misses(house).is_empty()
+  })
+}
+
+test "case 4: a check settles nothing until the fourteenth day" {
+  play(() => {
+    house = after_the_visit()
+    tenants = [house.tenant("ann", "101"), house.tenant("bo", "102"), house.tenant("cy", "103")]
+    wait_until("03-15T23:59")
+    for name in ["102", "103"] {
+      house.find_none(name)
+      expect house.timeline(name).condition is :none_found(_)
+    }
+
+    expect misses(house) == still_missed
+
+    wait_until("03-16T08:00")
+    tenants[1].send(Server.reports.add(house.id("102"), :none_found))
+    tenants[2].send(Server.reports.add(house.id("103"), :none_found))
+    expect misses(house).is_empty()
+
+    if each(true, false) {
+      tenants[2].send(Server.reports.take_back(Seen.of(house.timeline("103").entries[0].stamp)))
+      expect misses(house) == still_missed
+    } else {
+      wait_until("03-20T09:00")
+      house.treat(["102"])
+      expect misses(house).is_empty()
+    }
+  })
+}
+
+test "case 6: a sighting that's entered late is answered if it was at most thirty days old" {
+  play(() => {
+    house = House(1, 4)
+    wait_until("03-02T10:00")
+    house.treat_at("102", on("03-02T10:00"))
+    expect misses(house).is_empty()
+
+    wait_until("03-04T09:00")
+    sight_at(house, "102", "01-31T09:00")
+    expect misses(house).is_empty()
+
+    sight_at(house, "102", "01-31T10:00")
+    expect misses(house) == ["101 after 102 on 2027-03-02", "103 after 102 on 2027-03-02"]
+  })
+}
+
+// Chicago is six hours behind UTC.
+test "case 7: days are the building's" {
+  play(() => {
+    house = House(2, 3)
+    house.set_time_zone("America/Chicago")
+    wait_until("03-03T06:00")
+    sight_at(house, "102", "03-01T15:00")
+    house.treat_at("103", on("03-01T21:00"))
+    house.treat_at("101", on("03-02T14:00"))
+    house.treat_at("102", on("03-03T05:30"))
+    expect misses(house) == ["103 after 102 on 2027-03-02", "202 after 102 on 2027-03-02"]
+  })
+}
