@@ -120,8 +120,8 @@ a.unit:hover, button.unit:hover { box-shadow: 0 0 0 2px var(--foreground) }
 
 /* Bookings */
 .booked-day { --gap: .75rem }
-.appointment { border-color: var(--primary); border-inline-start-width: 5px }
-.appointment h2 { display: flex; gap: .5rem; align-items: center; color: var(--primary-text); font-size: 1.1rem }
+.appointment, .check-request { border-color: var(--primary); border-inline-start-width: 5px }
+:is(.appointment, .check-request) h2 { display: flex; gap: .5rem; align-items: center; color: var(--primary-text); font-size: 1.1rem }
 
 /* Spread after a lone treatment */
 .arrow { display: grid; place-content: center; width: 1.3rem; height: 1.3rem; border: 2px solid var(--card); border-radius: 50%; background: var(--foreground); color: var(--background); font-size: .7rem }

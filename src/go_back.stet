@@ -25,6 +25,27 @@ fn has_ended(missed_on: time.Date, treated: time.Date?, checked: time.Date?) -> 
   checked is some(day) and time.days_between(missed_on, day) >= days_to_wait
 }
 
+// The day that the apartment's follow-up is due. That's none while it's affected, since it then
+// needs a visit and not a check.
+pub fn follow_up(history: History, local: Zone, now: Moment) -> time.Date? {
+  if history.condition(now) is :sighted(_) { return none }
+  opened = try history.answers().max()
+  if history.checks.any(at => at > opened and has_waited(at, history.treatments, local)) {
+    return none
+  }
+
+  treated = try last_day(history.treatments, local)
+  treated.plus_days(days_to_wait) else panic("no treatment is that far in the future")
+}
+
+// Whether the check is on or after the day that was then due. Later treatments don't matter.
+fn has_waited(checked: Moment, treatments: [Moment], local: Zone) -> Bool {
+  day = local.to_local(checked).date
+  treatments.all(
+    done => done >= checked or time.days_between(local.to_local(done).date, day) >= days_to_wait
+  )
+}
+
 fn last_day(times: [Moment], local: Zone) -> time.Date? {
   times.map(at => local.to_local(at).date).max()
 }

@@ -1,6 +1,7 @@
 // The ticket's cases, by their numbers.
 import calls { Seen }
-import server/scenarios { wait }
+import test_tabs { becomes_true }
+import server/scenarios { TestClient, wait }
 import ./account { signed_in }
 import ./house { House, now }
 import ./main { play }
@@ -40,18 +41,27 @@ fn misses(house: House) -> List<Text> {
   })
 }
 
+fn follow_ups(house: House) -> List<Text> {
+  survey_of(house).apartments.filter_map(it => "{it.name} on {try it.follow_up}")
+}
+
+fn is_asked(tenant: TestClient) -> Bool {
+  tenant.send(Server.timeline.mine())?.is_check_due else panic("they have a home")
+}
+
 const still_missed: List<Text> = ["103 after 102 on 2027-03-02"]
+const still_due: List<Text> = ["102 on 2027-03-16"]
 
 test "case 1: what a visit left to do stays listed, however long nothing is entered" {
   play(() => {
     var house = after_the_visit()
     expect survey_of(house).visits.is_empty()
-    expect misses(house) == still_missed
+    expect misses(house) == still_missed and follow_ups(house) == still_due
 
     wait_until("06-01T09:00")
     house.manager = signed_in("manager")
     expect survey_of(house).apartments.all(it => it.condition is :unknown)
-    expect misses(house) == still_missed
+    expect misses(house) == still_missed and follow_ups(house) == still_due
   })
 }
 
@@ -80,10 +90,12 @@ test "case 3: a missed apartment has a sighting, and its treatment misses the fi
     wait_until("03-09T09:00")
     house.treat(["103", "104"])
     expect misses(house) == ["102 after 103 on 2027-03-09"]
+    expect follow_ups(house) == ["102 on 2027-03-16", "103 on 2027-03-23"]
 
     wait_until("03-09T16:00")
     house.treat(["102"])
     expect misses(house).is_empty()
+    expect follow_ups(house) == ["102 on 2027-03-23", "103 on 2027-03-23"]
   })
 }
 
@@ -97,21 +109,58 @@ test "case 4: a check settles nothing until the fourteenth day" {
       expect house.timeline(name).condition is :none_found(_)
     }
 
-    expect misses(house) == still_missed
+    expect misses(house) == still_missed and follow_ups(house) == still_due
+    expect tenants.map(is_asked) == [false, false, false]
+    wait_until("03-16T00:00")
+    expect tenants.map(is_asked) == [false, true, false]
 
     wait_until("03-16T08:00")
     tenants[1].send(Server.reports.add(house.id("102"), :none_found))
     tenants[2].send(Server.reports.add(house.id("103"), :none_found))
-    expect misses(house).is_empty()
+    expect misses(house).is_empty() and follow_ups(house).is_empty() and not tenants.any(is_asked)
 
     if each(true, false) {
+      tenants[1].send(Server.reports.take_back(Seen.of(house.timeline("102").entries[0].stamp)))
+      expect misses(house).is_empty() and follow_ups(house) == still_due
       tenants[2].send(Server.reports.take_back(Seen.of(house.timeline("103").entries[0].stamp)))
       expect misses(house) == still_missed
     } else {
       wait_until("03-20T09:00")
       house.treat(["102"])
-      expect misses(house).is_empty()
+      expect misses(house).is_empty() and follow_ups(house).is_empty()
     }
+  })
+}
+
+test "case 4: a tenant's open page asks them to check from midnight, until they have"
+    with test_tabs {
+  play(() => {
+    bo = after_the_visit().tenant("bo", "102")
+    wait_until("03-15T23:59")
+    tab = bo.open_tab("/")
+    expect tab.is_visible("Apartment 102") and not tab.is_visible("Please check for cockroaches")
+    expect becomes_true(2m, () => tab.is_visible("Please check for cockroaches"))
+    tab.click("I checked and found none")
+    tab.click("Send report")
+    expect not tab.is_visible("Please check for cockroaches")
+  })
+}
+
+test "case 5: a follow-up is hidden by a sighting, and is back once that's too old" {
+  play(() => {
+    var house = after_the_visit()
+    wait_until("03-10T12:00")
+    house.sight("102")
+    expect survey_of(house).apartments.map(it => it.visit else 0) == [1, 1, 1, 0]
+    expect misses(house) == still_missed and follow_ups(house).is_empty()
+
+    wait_until("03-16T12:00")
+    bo = house.tenant("bo", "102")
+    expect not is_asked(bo)
+
+    wait_until("04-09T13:00")
+    house.manager = signed_in("manager")
+    expect survey_of(house).visits.is_empty() and follow_ups(house) == still_due and is_asked(bo)
   })
 }
 
@@ -120,18 +169,19 @@ test "case 6: a sighting that's entered late is answered if it was at most thirt
     house = House(1, 4)
     wait_until("03-02T10:00")
     house.treat_at("102", on("03-02T10:00"))
-    expect misses(house).is_empty()
+    expect misses(house).is_empty() and follow_ups(house).is_empty()
 
     wait_until("03-04T09:00")
     sight_at(house, "102", "01-31T09:00")
-    expect misses(house).is_empty()
+    expect misses(house).is_empty() and follow_ups(house).is_empty()
 
     sight_at(house, "102", "01-31T10:00")
     expect misses(house) == ["101 after 102 on 2027-03-02", "103 after 102 on 2027-03-02"]
+    expect follow_ups(house) == still_due
   })
 }
 
-// Chicago is six hours behind UTC.
+// Chicago is six hours behind UTC, and five from March 14.
 test "case 7: days are the building's" {
   play(() => {
     house = House(2, 3)
@@ -142,5 +192,15 @@ test "case 7: days are the building's" {
     house.treat_at("101", on("03-02T14:00"))
     house.treat_at("102", on("03-03T05:30"))
     expect misses(house) == ["103 after 102 on 2027-03-02", "202 after 102 on 2027-03-02"]
+    expect follow_ups(house) == still_due
+
+    bo = house.tenant("bo", "102")
+    wait_until("03-16T04:59")
+    for name in ["102", "103"] { house.find_none(name) }
+    expect misses(house).size == 2 and follow_ups(house) == still_due and not is_asked(bo)
+    wait_until("03-16T05:00")
+    expect is_asked(bo)
+    for name in ["102", "103"] { house.find_none(name) }
+    expect misses(house) == ["202 after 102 on 2027-03-02"] and follow_ups(house).is_empty()
   })
 }

@@ -16,7 +16,7 @@ import ./reports { Room }
 import ./state { database, State }
 
 // `open_sightings` are those that make it affected, and `rooms` is where they were. `visit` is the
-// number of the one that it's in.
+// number of the one that it's in, and `follow_up` is the day that a check is due.
 pub data Surveyed {
   key id: Text,
   name: Text,
@@ -29,6 +29,7 @@ pub data Surveyed {
   booked: time.Date?,
   tries: Tries?,
   missed: Missed?,
+  follow_up: time.Date?,
   visit: Int? = none,
 }
 
@@ -257,6 +258,7 @@ fn surveyed(
     booked: logs.open_booking(db, id, last_treated_on),
     tries: log.tries(),
     missed: go_back.missed(history, next_door, local),
+    follow_up: go_back.follow_up(history, local, now),
   }
 }
 

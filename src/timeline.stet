@@ -5,6 +5,7 @@ import ./access
 import ./account
 import ./condition { Condition }
 import ./facts
+import ./go_back
 import ./logs { Log }
 import ./roles { Role }
 import ./state { FailedTry, Report, State, Treatment }
@@ -38,6 +39,7 @@ pub data Timeline {
   building: Text,
   condition: Condition,
   booked: time.Date?,
+  is_check_due: Bool,
   entries: List<Entry>,
 }
 
@@ -77,12 +79,15 @@ fn timeline_for(user: User, db: State, now: Moment, apartment_id: Str) -> Timeli
 
   log = Log(db, access.reader(db, user, apartment_id))
   proof logs.condition_follows_rows(log, db, apartment_id, now)
+  history = log.history()
+  follow_up = go_back.follow_up(history, db.building.zone(), now)
   Timeline {
     apartment_id,
     name: db.apartment(apartment_id).name,
     building: db.building.name,
-    condition: log.history().condition(now),
+    condition: history.condition(now),
     booked: upcoming_booking(db, now, apartment_id, log),
+    is_check_due: follow_up is some(due) and due <= db.building.day_of(now),
     entries: entries_of(user, db, now, apartment_id, log),
   }
 }

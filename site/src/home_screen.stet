@@ -39,6 +39,7 @@ view Home(shown: Timeline) {
   <div class="with-aside">
     <div class="stack">
       if shown.booked is some(day) { <Appointment day={day}/> }
+      if shown.is_check_due { <CheckRequest/> }
       <ConditionCard known={shown.condition}/>
       <ReportButtons
         shown={shown}
@@ -65,5 +66,14 @@ view Home(shown: Timeline) {
         </p>
       </div>
     </aside>
+  </div>
+}
+
+view CheckRequest() {
+  <div class="card stack advice check-request">
+    <h2><Icon name={icons.flashlight}/>"Please check for cockroaches"</h2>
+    <p>
+      "It's been two weeks or more since your apartment was treated, and eggs may have hatched. Tell the staff what you find, even if it's none."
+    </p>
   </div>
 }
