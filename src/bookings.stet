@@ -1,4 +1,4 @@
-// Booking a day for a proposed visit, which its tenants then see.
+// Booking a day for a proposed visit or a missed apartment, which its tenants then see.
 import calls { Seen }
 import time
 import server/backend { Staff, Tx }
@@ -9,8 +9,8 @@ import ./survey { Survey, Surveyed }
 // An apartment and its booked day, as the person saw them.
 pub data Slot { apartment_id: Text, day: time.Date? }
 
-// This books a whole visit or nothing. If the visit has grown since it was shown, or someone else
-// has booked it, the person has to look again.
+// This books a whole visit, or a missed apartment that's in none. If the visit has grown since it
+// was shown, or someone else has booked it, the person has to look again.
 export mutation book(
   staff: Staff,
   edit db: State,
@@ -23,9 +23,10 @@ export mutation book(
 
   spec shown = Survey(staff, old db, (old tx).members, now).apartments
 
-  // A booking is accepted exactly when it's for a visit that staff would now be shown, as it is.
-  claim succeeds
-    == (is_in_range and is_a_visit(seen.value, shown) and not is_too_soon(seen.value, shown, day))
+  // A booking is accepted exactly when it's for a visit or a miss that staff would now be shown, as
+  // it is.
+  spec is_needed = is_a_visit(seen.value, shown) or is_a_lone_miss(seen.value, shown)
+  claim succeeds == (is_in_range and is_needed and not is_too_soon(seen.value, shown, day))
   claim if succeeds {
     every id: Text {
       db.bookings.row(id)
@@ -54,7 +55,7 @@ export mutation book(
   }
 
   current = Survey(staff, db, tx.members, tx.now)
-  slots = visit_with(current, seen.value)
+  slots = lone_miss(current, seen.value) else visit_with(current, seen.value)
   proof a_visit_is_whole(slots, current.apartments, db, tx.now)
   seen.check_unchanged(slots, message: "This visit has changed. Check it, and book it again.")
   check_can_be_treated(current.apartments, slots, day)
@@ -80,6 +81,18 @@ fn check_can_be_treated(apartments: [Surveyed], slots: [Slot], day: time.Date) {
       )
     }
   }
+}
+
+// This is none unless `seen` is just one apartment, which is missed.
+fn lone_miss(current: Survey, seen: [Slot]) -> List<Slot>? {
+  [only] = seen else return none
+  found =
+    try current.apartments.first_where(it => it.id == only.apartment_id and it.missed is not none)
+  if found.visit is not none {
+    fail calls.invalid("Apartment {found.name} is in a visit, and can only be booked with it.")
+  }
+
+  [Slot { apartment_id: found.id, day: found.booked }]
 }
 
 // The visit that now has any of these apartments.
@@ -126,6 +139,14 @@ spec fn is_too_soon(slots: [Slot], apartments: [Surveyed], day: time.Date) -> Bo
 spec fn is_a_visit(slots: [Slot], apartments: [Surveyed]) -> Bool {
   any member in apartments {
     member.visit is not none and slots == slots_of(apartments, member.visit)
+  }
+}
+
+spec fn is_a_lone_miss(slots: [Slot], apartments: [Surveyed]) -> Bool {
+  any it in apartments {
+    it.missed is not none
+      and it.visit is none
+      and slots == [Slot { apartment_id: it.id, day: it.booked }]
   }
 }
 

@@ -23,6 +23,10 @@ pub fn visit_numbered(house: House, number: Int) -> Seen<List<Slot>> {
   Seen.of(members.map(it => Slot { apartment_id: it.id, day: it.booked }))
 }
 
+pub fn alone(house: House, apartment: Str) -> Seen<List<Slot>> {
+  Seen.of([Slot { apartment_id: house.id(apartment), day: none }])
+}
+
 pub fn march(day: Int) -> time.Date { time.Date.of(2027, 3, day) else panic("no such day") }
 
 fn booked_days(house: House) -> List<Int> {
@@ -223,6 +227,49 @@ test "a visit that grows as it's booked is booked as it was seen, or not at all"
       expect booked_days(house) == [4, 4, 0]
     } else {
       expect replies[0].contains("This visit has changed") and booked_days(house) == [0, 0, 0]
+    }
+  })
+}
+
+// The third of four apartments is missed.
+fn house_with_a_miss() -> House {
+  house = House(1, 4)
+  house.sight("102", days_ago: 2)
+  house.treat(["101", "102"], days_ago: 1)
+  house
+}
+
+test "only a missed apartment is booked alone, and not over a booking that wasn't seen" {
+  play(() => {
+    house = house_with_a_miss()
+    pair = Seen.of(alone(house, "103").value + alone(house, "104").value)
+    for seen in [alone(house, "102"), alone(house, "104"), pair] {
+      expect house.manager.send(Server.bookings.book(seen, march(4))) fails e
+        and e.message == "This visit is no longer needed."
+    }
+
+    house.manager.send(Server.bookings.book(alone(house, "103"), march(4)))
+    expect house.manager.send(Server.bookings.book(alone(house, "103"), march(5))) fails e
+      and e.code == "changed_elsewhere"
+    expect booked_days(house) == [0, 0, 4, 0]
+  })
+}
+
+test "a missed apartment that joins a visit as it's booked is booked first, or not at all" (
+  seed: sim.Seed,
+) {
+  play(() => {
+    house = house_with_a_miss()
+    calls = [
+      house.manager.new_call(Server.bookings.book(alone(house, "103"), march(4))),
+      house.tenant("ann", "104").new_call(Server.reports.add(house.id("104"), :cockroaches)),
+    ]
+    replies = at_once(seed, 2, i => calls[i].send())
+    expect replies[1].status() == 200
+    if replies[0].status() == 200 {
+      expect booked_days(house) == [0, 0, 4, 0]
+    } else {
+      expect replies[0].contains("103 is in a visit") and booked_days(house) == [0, 0, 0, 0]
     }
   })
 }

@@ -3,11 +3,14 @@ import calls { Seen }
 import test_tabs { becomes_true }
 import server/scenarios { TestClient, wait }
 import ./account { signed_in }
+import ./bookings { alone, first_visit, march }
+import ./failed_tries
 import ./house { House, now }
+import ./logs { Tries }
 import ./main { play }
 import ./reports
 import ./spread
-import ./survey { Survey }
+import ./survey { Survey, Surveyed }
 import ./timeline
 import ./treatments
 
@@ -78,6 +81,42 @@ test "case 1: a tenant who is missed is sent just what they were before" {
   })
 }
 
+test "case 2: neither a booking nor a failed try ends a miss, and a treatment does" {
+  play(() => {
+    house = after_the_visit()
+    cy = house.tenant("cy", "103")
+    wait_until("03-02T10:30")
+    house.knock("103", :nobody_home)
+    house.manager.send(Server.bookings.book(alone(house, "103"), march(5)))
+    wait_until("03-05T10:00")
+    house.knock("103", :refused)
+    waiting = copy survey_of(house).apartments[2]
+    expect misses(house) == still_missed and waiting.booked == march(5)
+    expect waiting.condition is :unknown and waiting.tries == Tries { count: 2, latest: :refused }
+
+    entries = cy.send(Server.timeline.mine())?.entries else []
+    expect entries.filter_map(it => it.reason) == [:refused, :nobody_home]
+    recording = Server.failed_tries.record(house.id("103"), :refused)
+    expect cy.send(recording) fails e and e.kind is :forbidden
+    removal = Server.failed_tries.remove(Seen.of(entries[0].stamp))
+    expect cy.send(removal) fails e and e.kind is :forbidden
+
+    wait_until("03-06T10:00")
+    inherited = house.tenant("di", "103").send(Server.timeline.mine())?.entries else []
+    expect inherited.map(it => it.kind) == [:failed_try, :failed_try]
+    expect inherited.all(it => it.reason is none and it.words is none)
+
+    wait_until("03-08T10:00")
+    house.treat_at("103", now())
+    done = copy survey_of(house).apartments[2]
+    expect misses(house).is_empty() and follow_ups(house) == still_due
+    expect done.booked is none and done.tries is none
+
+    house.manager.send(Server.treatments.remove(Seen.of(house.timeline("103").entries[0].stamp)))
+    expect survey_of(house).apartments[2] == Surveyed { ..waiting, tenants: ["cy", "di"] }
+  })
+}
+
 test "case 3: a missed apartment has a sighting, and its treatment misses the first one" {
   play(() => {
     house = after_the_visit()
@@ -86,6 +125,9 @@ test "case 3: a missed apartment has a sighting, and its treatment misses the fi
     expect misses(house) == ["103 after 102 on 2027-03-02, seen since"]
     expect survey_of(house).apartments.map(it => it.visit else 0) == [0, 1, 1, 1]
     expect house.manager.send(Server.spread.cases()).is_empty()
+    expect house.manager.send(Server.bookings.book(alone(house, "103"), march(9))) fails e
+      and e.message == "Apartment 103 is in a visit, and can only be booked with it."
+    house.manager.send(Server.bookings.book(first_visit(house), march(9)))
 
     wait_until("03-09T09:00")
     house.treat(["103", "104"])
