@@ -1,6 +1,6 @@
-// The ticket's cases, by their numbers.
+// The ticket's cases, by their numbers, and then the list on the staff's first screen.
 import calls { Seen }
-import test_tabs { becomes_true }
+import test_tabs { BrowserTab, becomes_true, css }
 import server/scenarios { TestClient, wait }
 import ./account { signed_in }
 import ./bookings { alone, first_visit, march }
@@ -244,5 +244,104 @@ test "case 7: days are the building's" {
     expect is_asked(bo)
     for name in ["102", "103"] { house.find_none(name) }
     expect misses(house) == ["202 after 102 on 2027-03-02"] and follow_ups(house).is_empty()
+  })
+}
+
+// What the cards say, without their buttons.
+fn cards(tab: BrowserTab, kind: Str) -> Text {
+  tab.texts(css(".{kind} :is(h4, p, .badge)")).join(" | ")
+}
+
+test "missed apartments are listed once each, the oldest miss first" with test_tabs {
+  play(() => {
+    house = House(1, 5)
+    tab = house.worker("mo").open_tab("/building")
+    expect tab.is_visible("There are no missed apartments or follow-ups to list.")
+    for name in ["101", "102", "104"] { house.sight(name, days_ago: 50) }
+    house.treat(["102"], days_ago: 35)
+    house.treat(["104"], days_ago: 45)
+    house.sight("103", days_ago: 40)
+    house.sight("105")
+    tab.reload()
+
+    expect cards(tab, "missed")
+      == [
+        "103 | Missed after 104 on Jan 15, 102 on Jan 25 | Cockroaches seen here since",
+        "105 | Missed after 104 on Jan 15 | Cockroaches seen here since",
+        "It can only be booked with visit 1.",
+        "101 | Missed after 102 on Jan 25",
+      ].join(" | ")
+    expect tab.is_visible("Book apartment 103") and not tab.is_visible("Book apartment 105")
+    expect tab.texts(css(".stats > div"))[0] == "Apartments to treat 4"
+  })
+}
+
+test "from the list, staff record a try, book a missed apartment and treat it" with test_tabs {
+  play(() => {
+    house = after_the_visit()
+    tab = house.worker("mo").open_tab("/building")
+    for reason in ["Nobody home", "Refused"] {
+      tab.click("Couldn't get into 103")
+      tab.click(reason)
+      tab.click("Record this try")
+    }
+
+    tab.click("Book apartment 103")
+    tab.type("Day", "2027-03-05")
+    tab.click("Book this day")
+    expect cards(tab, "missed")
+      == "103 | Missed after 102 on Mar 2 | 2 tries, latest: refused | Booked for Fri, Mar 5"
+    home = house.tenant("cy", "103").open_tab("/")
+    expect home.is_visible("Treatment is booked for Friday, March 5, 2027")
+    expect not home.screen().lower_ascii().contains("miss")
+
+    tab.click("Record a treatment of 103")
+    expect tab.texts(css(".chosen")) == ["103"]
+    tab.click("Record")
+    expect cards(tab, "go-back") == "102 | Due Tue, Mar 16"
+  })
+}
+
+test "follow-ups are listed by due day, and staff enter what they found" with test_tabs {
+  play(() => {
+    house = House(1, 3)
+    for (name, days_ago) in [("101", 14), ("102", 13), ("103", 15)] {
+      house.sight(name, days_ago: 20)
+      house.treat([name], days_ago: days_ago)
+    }
+
+    tab = house.worker("mo").open_tab("/building")
+    tab.click(css("[aria-label='Follow-up for 101'] button", text: "Couldn't get in"))
+    tab.click("Nobody home")
+    tab.click("Record this try")
+    expect cards(tab, "follow-up")
+      == [
+        "103 | Due Sun, Feb 28 | Overdue",
+        "101 | Due Mon, Mar 1 | Due today | 1 try: nobody home",
+        "102 | Due Tue, Mar 2",
+      ].join(" | ")
+
+    for button in ["None found in 101", "None found in 102", "Seen in 103"] {
+      wait(30s)  // The last toast can cover the button.
+      tab.click(button)
+      tab.click("Send report")
+    }
+
+    expect cards(tab, "follow-up") == "102 | Due Tue, Mar 2"
+    expect tab.texts(css(".unit small")) == ["None found", "None found", "Seen"]
+  })
+}
+
+test "what staff are entering isn't lost when the tenant closes the follow-up" with test_tabs {
+  play(() => {
+    house = after_the_visit()
+    wait_until("03-16T09:00")
+    tab = house.worker("mo").open_tab("/building")
+    tab.click("Seen in 102")
+    tab.type("Anything else?", "Nymphs")
+    house.tenant("bo", "102").send(Server.reports.add(house.id("102"), :none_found))
+    expect becomes_true(5s, () => tab.count(css(".follow-up")) == 0)
+    tab.click("Send report")
+    expect house.timeline("102").entries[0].words?.note == "Nymphs"
   })
 }

@@ -1,4 +1,4 @@
-// Booking a day for a visit, and the days that are booked.
+// Booking a day for a visit or a missed apartment, and the days that are booked.
 import calls
 import icons { Icon }
 import locale
@@ -34,23 +34,19 @@ pub view BookingStatus(members: [Surveyed], today: time.Date) {
   }
 }
 
-pub view BookButton(number: Int, members: [Surveyed], today: time.Date) {
+pub view BookButton(subject: Str, members: [Surveyed], today: time.Date) {
   var is_open = false
   live decision = calls.deciding_on(slots_of(members))
   live is_booked = members.any(apartment => apartment.booked is not none)
   live verb = if @is_booked { "Rebook" } else { "Book" }
 
-  <button
-    aria-label="{@verb} visit {number}"
-    class.primary={not @is_booked}
-    on.click={@is_open = true}
-  >
+  <button aria-label="{@verb} {subject}" class.primary={not @is_booked} on.click={@is_open = true}>
     <Icon name={icons.calendar}/>
     {@verb}
   </button>
   if @is_open {
     <dialog.Dialog aria-label="Book a day" on.close={@is_open = false}>
-      <h2>"Book a day for visit {number}"</h2>
+      <h2>"Book a day for {subject}"</h2>
       <form
         on.submit={
           await Server.bookings.book(@decision.seen, form)

@@ -1,4 +1,4 @@
-// The staff's first screen: the building, and the visits that it needs.
+// The staff's first screen: the building, the visits that it needs, and where to go back.
 import icons { Icon }
 import ../../src/account
 import ../../src/spread
@@ -6,6 +6,7 @@ import ../../src/survey { Survey }
 import ./booking_views { BookedDays }
 import ./building_map { BuildingMap, Legend, TileLink }
 import ./frame { Shell }
+import ./go_back_list { GoBackList }
 import ./visit_cards { VisitCard }
 import ./wording { Status, status_of }
 
@@ -51,7 +52,9 @@ view BuildingScreen() at "/building" in Shell {
         </BuildingMap>
         <Legend has_arrows={not @arrows.is_empty()}/>
       </div>
-      <aside class="stack"><Visits current={@current}/><BookedDays current={@current}/></aside>
+      <aside class="stack">
+        <Visits current={@current}/><BookedDays current={@current}/><GoBackList current={@current}/>
+      </aside>
     </div>
   }
 }
@@ -64,7 +67,7 @@ view Figures(current: Survey) {
   <dl class="stats">
     <div>
       <dt>"Apartments to treat"</dt>
-      <dd>"{current.apartments.count(it => it.visit is not none)}"</dd>
+      <dd>"{current.apartments.count(it => it.visit is not none or it.missed is not none)}"</dd>
     </div>
     for status in Status.all key status {
       <div><dt>{status.title}</dt><dd>"{count_with(current, status)}"</dd></div>

@@ -23,7 +23,9 @@ pub view TryForm(apartment_id: Text, name: Str, on.close) {
       <fieldset name="reason" class="choices">
         <legend>"Why not?"</legend>
         for reason in Reason.all key reason {
-          <label><input type="radio" name="reason" value={reason} required/> {reason_title(reason)}</label>
+          <label>
+            <input type="radio" name="reason" value={reason} required/> {reason_title(reason)}
+          </label>
         }
       </fieldset>
       <WhenFields answer={@when} on.answer={@when = value}/>

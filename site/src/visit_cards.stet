@@ -30,7 +30,7 @@ pub view VisitCard(visit: Visit, members: [Surveyed], today: time.Date) {
     <BookingStatus members={members} today={today}/>
     if members.first_where(is_affected) is some(anchor) {
       <div class="row">
-        <BookButton number={visit.number} members={members} today={today} key={anchor.id}/>
+        <BookButton subject="visit {visit.number}" members={members} today={today} key={anchor.id}/>
         <a
           class="button"
           href="/treat?visit_of={anchor.id}"
