@@ -123,6 +123,13 @@ a.unit:hover, button.unit:hover { box-shadow: 0 0 0 2px var(--foreground) }
 .appointment, .check-request { border-color: var(--primary); border-inline-start-width: 5px }
 :is(.appointment, .check-request) h2 { display: flex; gap: .5rem; align-items: center; color: var(--primary-text); font-size: 1.1rem }
 
+/* Going back */
+.go-back { --gap: .5rem }
+.go-back p { margin: 0 }
+.missed-mark { display: grid; place-content: center; width: 1.3rem; height: 1.3rem; border-radius: 4px; background: light-dark(#0b6b7a, #6fd6e6); color: light-dark(white, black); font-size: .7rem }
+.slot .missed-mark { position: absolute; z-index: 1; top: 0; right: 0; pointer-events: none }
+.unit[aria-pressed=true] + .missed-mark { display: none } /* The tick takes its corner. */
+
 /* Spread after a lone treatment */
 .arrow { display: grid; place-content: center; width: 1.3rem; height: 1.3rem; border: 2px solid var(--card); border-radius: 50%; background: var(--foreground); color: var(--background); font-size: .7rem }
 .slot .arrow { position: absolute; z-index: 2; translate: -50% -50% }

@@ -252,6 +252,8 @@ fn cards(tab: BrowserTab, kind: Str) -> Text {
   tab.texts(css(".{kind} :is(h4, p, .badge)")).join(" | ")
 }
 
+fn marked(tab: BrowserTab) -> List<Text> { tab.texts(css(".slot:has(.missed-mark) b")) }
+
 test "missed apartments are listed once each, the oldest miss first" with test_tabs {
   play(() => {
     house = House(1, 5)
@@ -273,6 +275,8 @@ test "missed apartments are listed once each, the oldest miss first" with test_t
       ].join(" | ")
     expect tab.is_visible("Book apartment 103") and not tab.is_visible("Book apartment 105")
     expect tab.texts(css(".stats > div"))[0] == "Apartments to treat 4"
+    expect marked(tab) == ["101", "103", "105"]
+    expect tab.is_visible("105: Cockroaches seen, missed, in visit 1")
   })
 }
 
@@ -280,6 +284,7 @@ test "from the list, staff record a try, book a missed apartment and treat it" w
   play(() => {
     house = after_the_visit()
     tab = house.worker("mo").open_tab("/building")
+    expect marked(tab) == ["103"] and tab.is_visible("Missed when a neighbor was treated")
     for reason in ["Nobody home", "Refused"] {
       tab.click("Couldn't get into 103")
       tab.click(reason)
@@ -295,10 +300,11 @@ test "from the list, staff record a try, book a missed apartment and treat it" w
     expect home.is_visible("Treatment is booked for Friday, March 5, 2027")
     expect not home.screen().lower_ascii().contains("miss")
 
+    wait(30s)  // The three toasts can cover the form's button.
     tab.click("Record a treatment of 103")
     expect tab.texts(css(".chosen")) == ["103"]
     tab.click("Record")
-    expect cards(tab, "go-back") == "102 | Due Tue, Mar 16"
+    expect cards(tab, "go-back") == "102 | Due Tue, Mar 16" and marked(tab).is_empty()
   })
 }
 

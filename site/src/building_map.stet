@@ -23,6 +23,7 @@ pub view BuildingMap(apartments: [Surveyed], arrows: [Arrow] = [], tile: view(Su
         }
       }
       tile(apartment)
+      if apartment.missed is not none { <MissedMark/> }
       for arrow in arrows if arrow.from == place key arrow {
         neighbor = @by_place.get(arrow.to) else continue
         <SpreadArrow from={apartment.name} to={neighbor.name} side={place.side_of(arrow.to)}/>
@@ -63,6 +64,10 @@ pub view SpreadArrow(from: Str, to: Str, side: Side) {
   </span>
 }
 
+view MissedMark() {
+  <span class="missed-mark" aria-hidden="true"><Icon name={icons.flag}/></span>
+}
+
 pub view TileLink(apartment: Surveyed) {
   <a
     class="unit is-{status_of(apartment.condition).name}"
@@ -86,16 +91,20 @@ pub view TileFace(apartment: Surveyed) {
 }
 
 pub fn tile_label(apartment: Surveyed) -> Text {
-  label = "{apartment.name}: {status_of(apartment.condition).title}"
+  var label = "{apartment.name}: {status_of(apartment.condition).title}"
+  if apartment.missed is not none { label += ", missed" }
   if apartment.visit is some(number) { "{label}, in visit {number}" } else { label }
 }
 
-pub view Legend(has_arrows: Bool = false) {
+pub view Legend(apartments: [Surveyed], has_arrows: Bool = false) {
   <ul class="legend" aria-label="Legend">
     for status in Status.all key status {
       <li><span class="swatch is-{status.name}"></span>{status.title}</li>
     }
     <li><span class="swatch of-visit"></span>"Treat on the same day"</li>
+    if apartments.any(it => it.missed is not none) {
+      <li><MissedMark/>"Missed when a neighbor was treated"</li>
+    }
     if has_arrows {
       <li>
         <span class="arrow"><Icon name={icons.arrow_right}/></span>

@@ -50,7 +50,7 @@ view BuildingScreen() at "/building" in Shell {
         <BuildingMap apartments={@current.apartments} arrows={@arrows}>
           view tile(apartment) { <TileLink apartment={apartment}/> }
         </BuildingMap>
-        <Legend has_arrows={not @arrows.is_empty()}/>
+        <Legend apartments={@current.apartments} has_arrows={not @arrows.is_empty()}/>
       </div>
       <aside class="stack">
         <Visits current={@current}/><BookedDays current={@current}/><GoBackList current={@current}/>

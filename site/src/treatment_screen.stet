@@ -96,7 +96,7 @@ view TreatmentForm(current: Survey, suggested: [Surveyed]) {
           />
         }
       </BuildingMap>
-      <Legend/>
+      <Legend apartments={current.apartments}/>
     </div>
     // allow(unchecked-edit): this adds a treatment, and no field starts from a saved value.
     <form
