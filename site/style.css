@@ -80,6 +80,9 @@ fieldset[name=code] { display: contents }
 :root { --visit: light-dark(#b86400, #f5b84a); --visit-tint: light-dark(#ffd98c, #6b4a10) }
 .unit { position: relative }
 .unit[class*=is-] { border-color: color-mix(in srgb, var(--tone) 40%, transparent); background: var(--tint) }
+/* A name stays below the corners' marks, even with no icon over it, and between the arrows. */
+.unit.is-unknown::before { content: ""; height: 1em }
+.facade:not(.blueprint) .unit { grid-template-columns: minmax(0, auto); padding-inline: var(--name-inset, .25rem) }
 .unit b { max-width: 100%; font-size: var(--name-size, 1em); overflow: hidden; text-overflow: ellipsis; white-space: nowrap }
 .unit > svg { color: var(--tone) }
 .unit small { display: var(--caption, block); color: var(--tone); font-size: .7rem; white-space: nowrap }
@@ -126,17 +129,17 @@ a.unit:hover, button.unit:hover { box-shadow: 0 0 0 2px var(--foreground) }
 /* Going back */
 .go-back { --gap: .5rem }
 .go-back p { margin: 0 }
-.missed-mark { display: grid; place-content: center; width: 1.3rem; height: 1.3rem; border-radius: 4px; background: light-dark(#0b6b7a, #6fd6e6); color: light-dark(white, black); font-size: .7rem }
+.missed-mark { display: grid; place-content: center; width: var(--mark-size, 1.3rem); height: var(--mark-size, 1.3rem); border-radius: 4px; background: light-dark(#0b6b7a, #6fd6e6); color: light-dark(white, black); font-size: .7rem }
 .slot .missed-mark { position: absolute; z-index: 1; top: 0; right: 0; pointer-events: none }
 .unit[aria-pressed=true] + .missed-mark { display: none } /* The tick takes its corner. */
 
 /* Spread after a lone treatment */
-.arrow { display: grid; place-content: center; width: 1.3rem; height: 1.3rem; border: 2px solid var(--card); border-radius: 50%; background: var(--foreground); color: var(--background); font-size: .7rem }
+.arrow { display: grid; place-content: center; width: var(--mark-size, 1.3rem); height: var(--mark-size, 1.3rem); border: 2px solid var(--card); border-radius: 50%; background: var(--foreground); color: var(--background); font-size: .7rem }
 .slot .arrow { position: absolute; z-index: 2; translate: -50% -50% }
 .arrow.above { top: 0; left: 50%; rotate: -90deg }
 .arrow.below { top: 100%; left: 50%; rotate: 90deg }
-.arrow.left { top: 50%; left: 0; rotate: 180deg }
-.arrow.right { top: 50%; left: 100% }
+.arrow.left { top: var(--arrow-top, 50%); left: 0; rotate: 180deg }
+.arrow.right { top: var(--arrow-top, 50%); left: 100% }
 .cases { display: grid; grid-template-columns: repeat(auto-fill, minmax(min(100%, 32rem), 1fr)); gap: 1.25rem }
 .case { display: flex; flex-wrap: wrap; gap: 1rem 1.5rem; align-items: center }
 .case > .stack { flex: 1 1 12rem }
@@ -147,15 +150,15 @@ a.unit:hover, button.unit:hover { box-shadow: 0 0 0 2px var(--foreground) }
 .case ul { display: grid; gap: .5rem; margin: 0; padding: 0; list-style: none }
 .case li small { display: block; color: var(--muted-foreground) }
 
-/* Where there's little room, an apartment keeps its name, color and icon, and the legend has the words. */
-.facade.crowded { --slot-width: 3rem; --slot-height: 3.5rem; --wall-width: 5px; --caption: none; --name-size: .8rem }
+/* Where there's little room, an apartment keeps its name, color and icon, and the legend has the words. The side arrows move up, beside the icon. */
+.facade.crowded { --slot-width: 3rem; --slot-height: 3.5rem; --wall-width: 5px; --caption: none; --name-size: .8rem; --name-inset: 0; --mark-size: 1rem; --arrow-top: 35% }
 
 @media (max-width: 60rem) {
   .with-aside { grid-template-columns: minmax(0, 1fr) }
 }
 
 @media (max-width: 40rem) {
-  :not(.case) > .facade { --slot-width: 2.55rem; --slot-height: 3.25rem; --wall-width: 4px; --caption: none; --name-size: .75rem }
+  :not(.case) > .facade { --slot-width: 2.55rem; --slot-height: 3.25rem; --wall-width: 4px; --caption: none; --name-size: .75rem; --name-inset: 0; --mark-size: 1rem; --arrow-top: 35% }
   .storeys { padding-inline-end: 0 }
   .stats { grid-template-columns: repeat(3, 1fr); gap: .75rem }
   .stats dt { font-size: .75rem }

@@ -1,7 +1,9 @@
 // The staff's drawing of the building, and the visits beside it.
+import calls { Edit }
 import test_tabs { BrowserTab, becomes_true, css }
 import server/scenarios { wait }
 import ./account { signed_in }
+import ./apartments { Details }
 import ./house { House, now }
 import ./main { play }
 import ./people { invited }
@@ -207,5 +209,44 @@ test "a disabled tenant isn't listed until they're enabled, and keeps their home
     }
 
     expect signed_in("ann").send(Server.timeline.mine()) == seen_before
+  })
+}
+
+fn covered_names(tab: BrowserTab) -> List<Text> {
+  marks = tab.bounding_boxes(css(".slot :is(.arrow, .missed-mark, .visit-number, .tick)"))
+  names = tab.texts(css(".unit b"))
+  var covered = List<Text>()
+  for i, box in tab.bounding_boxes(css(".unit b")) {
+    if marks.any(mark => mark.overlaps(box)) { covered.push(names[i]) }
+  }
+
+  covered
+}
+
+// The widths give roomy tiles, the narrowest, and a building that scrolls.
+test "on a phone, no arrow or mark covers a name, and none of them moves the drawing down" {
+  set_time_limit(2m)
+  play(() => {
+    house = House(3, each(5, 8, 10))
+    for it in house.manager.send(Server.apartments.list()) {
+      longest = Details { ..it.details, name: "{it.details.name} WWWWWWWW" }
+      _ = house.manager.send(Server.apartments.update(it.id, Edit.of(it.details, longest)))
+    }
+
+    tab = house.worker("mo").open_tab("/building")
+    (width, height) = each((320, 640), (390, 800), (844, 390))
+    tab.resize(width, height)
+    top = tab.bounding_box(css(".facade")).y
+    for name in ["202", "204"] { house.sight(name, days_ago: 9) }
+    house.treat(["202", "204"], days_ago: 5)
+    for name in ["102", "201", "203", "302"] { house.sight(name, days_ago: 1) }
+    tab.reload()
+    expect tab.count(css(".slot .arrow")) == 5 and tab.count(css(".slot .missed-mark")) == 7
+    expect tab.bounding_box(css(".facade")).y == top and not tab.overflows_horizontally(css("main"))
+
+    for address in ["/building", "/treat?visit_of={house.id("201")}", "/spread"] {
+      tab.visit(address)
+      expect covered_names(tab) == []
+    }
   })
 }
