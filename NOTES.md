@@ -51,7 +51,7 @@ What's saved:
 - A visit goes once its affected apartments are treated. A neighbor that was left out is then under "Go back".
 - Misses and follow-ups are worked out from all that's saved, however old, with the layout and the time zone as they are now. So a late entry, a removal or a report taken back changes them, and an apartment that's entered later can be missed.
 - A missed apartment is listed once, with each neighbor's treatment that it's still missed after. The one with the earliest such treatment is first. "Seen since" means any sighting after the moment of that treatment, even one over thirty days old.
-- Follow-ups are listed by due day, upcoming ones too. In both lists, ties go floor by floor from the bottom. Tenants are asked to check from the due day on.
+- Follow-ups are listed by due day, upcoming ones too. In both lists, ties go floor by floor from the bottom, and any after the first 50 are behind "Show all". Tenants are asked to check from the due day on.
 - A booking for a missed apartment stays if a check ends the miss.
 - Staff can record a failed try for any apartment, and several on one day. "Go back" and the table of apartments count those that happened after its latest treatment, and give the reason of the one that happened last. Of two at one moment, that's the one entered last.
 - Thirty days is 720 hours. A sighting, a check or a failed try at the very moment of a treatment didn't come after it. So the treatment answers that sighting, and doesn't postpone a follow-up that the check closes.

@@ -46,6 +46,6 @@ fn has_waited(checked: Moment, treatments: [Moment], local: Zone) -> Bool {
   )
 }
 
-fn last_day(times: [Moment], local: Zone) -> time.Date? {
+pub fn last_day(times: [Moment], local: Zone) -> time.Date? {
   times.map(at => local.to_local(at).date).max()
 }

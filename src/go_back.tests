@@ -351,3 +351,18 @@ test "what staff are entering isn't lost when the tenant closes the follow-up" w
     expect house.timeline("102").entries[0].words?.note == "Nymphs"
   })
 }
+
+test "a long list starts with its first fifty, and can show them all" with test_tabs {
+  play(() => {
+    house = House(4, 26)
+    treated = house.ids.keys().filter(name => name.starts_with("1") or name.starts_with("4"))
+    for name in treated { house.sight(name, days_ago: 1) }
+    house.manager.send(Server.treatments.record(treated.map(name => house.id(name))))
+    tab = house.manager.open_tab("/building")
+    expect tab.count(css(".missed")) == 50 and marked(tab).size == 52
+    tab.click("Show all 52 missed apartments")
+    expect tab.count(css(".missed")) == 52 and tab.count(css(".follow-up")) == 50
+    tab.click("Show all 52 follow-ups")
+    expect tab.count(css(".follow-up")) == 52
+  })
+}

@@ -7,7 +7,7 @@ import server/saved_state { Database }
 import ../share/places { Place }
 import ./access
 import ./account
-import ./condition { Condition }
+import ./condition { Condition, History }
 import ./facts
 import ./go_back { Answer, Missed }
 import ./grouping { Unit }
@@ -28,8 +28,8 @@ pub data Surveyed {
   last_treated_on: time.Date?,
   booked: time.Date?,
   tries: Tries?,
-  missed: Missed?,
   follow_up: time.Date?,
+  missed: Missed? = none,
   visit: Int? = none,
 }
 
@@ -88,33 +88,30 @@ fn all_surveyed(staff: Staff, db: State, accounts: Members, now: Moment) -> List
   claim lists_the_building(result, db, now)
   claim every it in result { it.visit is none }
 
-  (rows, local) = (db.apartments_in_order(), db.building.zone())
-  answers = answers_by_place(staff, db, rows, local)
-  rows.map(
-    ((id, it)) => surveyed(staff, db, accounts, now, local, id, it, next_to(it.place, answers))
-  )
+  local = db.building.zone()
+  sites = db.apartments_in_order()
+    .map(((id, apartment)) => site_of(staff, db, accounts, now, local, id, apartment))
+  answers = answers_by_place(sites, local)
+  sites.map(site => Surveyed {
+    ..site.shown,
+    missed: go_back.missed(site.history, next_to(site.shown.place, answers), local),
+  })
 }
+
+// What an apartment's own rows say. Its miss and its visit also depend on its neighbors'.
+data Site { shown: Surveyed, history: History }
 
 // By floor and position.
 type AnswersByPlace = Map<(Int, Int), List<Answer>>
 
-fn answers_by_place(
-  staff: Staff,
-  db: State,
-  rows: [(Text, state.Apartment)],
-  local: Zone,
-) -> AnswersByPlace {
+fn answers_by_place(sites: [Site], local: Zone) -> AnswersByPlace {
   var found: AnswersByPlace = Map()
-  for (id, apartment) in rows {
-    times = Log(db, access.staff_reader(staff, id)).history().answers()
-    answers = times.map(at => Answer {
-      apartment_id: id,
-      name: apartment.name,
-      at,
-      day: local.to_local(at).date,
-    })
-
-    found.get_or_insert((apartment.place.floor, apartment.place.position), []).append(answers)
+  for site in sites {
+    Surveyed { id, name, place, .. } = site.shown
+    for at in site.history.answers() {
+      answer = Answer { apartment_id: id, name, at, day: local.to_local(at).date }
+      found.get_or_insert((place.floor, place.position), []).push(answer)
+    }
   }
 
   found
@@ -225,7 +222,7 @@ fn mark_members(edit apartments: List<Surveyed>, proposed: [Proposal]) {
   }
 }
 
-fn surveyed(
+fn site_of(
   staff: Staff,
   db: State,
   accounts: Members,
@@ -233,20 +230,21 @@ fn surveyed(
   local: Zone,
   id: Str,
   saved: state.Apartment,
-  next_door: [Answer],
-) -> Surveyed {
-  claim result.id == id and result.name == saved.name and result.place == saved.place
-  claim result.visit is none and result.booked == facts.open_booking(db, id)
-  claim facts.was_last_treated_on(db, id, result.last_treated_on)
-  claim facts.is_in_condition(db, id, now, result.condition)
-  claim facts.are_open_sightings(db, id, now, result.open_sightings)
+) -> Site {
+  claim result.shown.id == id
+    and result.shown.name == saved.name
+    and result.shown.place == saved.place
+  claim result.shown.visit is none and result.shown.booked == facts.open_booking(db, id)
+  claim facts.was_last_treated_on(db, id, result.shown.last_treated_on)
+  claim facts.is_in_condition(db, id, now, result.shown.condition)
+  claim facts.are_open_sightings(db, id, now, result.shown.open_sightings)
 
   log = Log(db, access.staff_reader(staff, id))
   proof logs.condition_follows_rows(log, db, id, now)
   history = log.history()
   open_sightings = history.open_sightings(now)
-  last_treated_on = log.last_treated_on(db, id)
-  Surveyed {
+  last_treated_on = go_back.last_day(history.treatments, local)
+  shown = Surveyed {
     id,
     name: saved.name,
     place: saved.place,
@@ -257,9 +255,10 @@ fn surveyed(
     last_treated_on,
     booked: logs.open_booking(db, id, last_treated_on),
     tries: log.tries(),
-    missed: go_back.missed(history, next_door, local),
     follow_up: go_back.follow_up(history, local, now),
   }
+
+  Site { shown, history }
 }
 
 // Leaves out anyone who is disabled, since staff would knock and ask for someone who has gone.

@@ -1,6 +1,7 @@
 #!/usr/bin/env node
 // Runs the built server with the largest building that it allows, 100 floors of 50 apartments, and
-// checks the visits and the spread. A third of it has sightings, after a year of monthly treatments.
+// checks the visits, the spread and where to go back. A third of it has sightings, after a year of
+// monthly treatments.
 import assert from "node:assert/strict";
 import { spawn } from "node:child_process";
 import { randomUUID } from "node:crypto";
@@ -71,6 +72,21 @@ try {
   assert.equal(survey.visits.length, 33);
   assert.equal(survey.apartments.filter((it) => it.visit).length, 4950);
   assert.deepEqual((await timed("spread/cases")).map((it) => it.name), ["010"]);
+
+  // Treating only the affected floors misses those on each side of them.
+  await timed("treatments/record", { apartment_ids: affected });
+  const [apartment_id] = idsWhere(({ floor }) => floor === 2);
+  await timed("failed_tries/record", { apartment_id, reason: "refused" });
+  const left = (await timed("survey/current")).apartments;
+  assert.equal(left.filter((it) => it.missed).length, 3300);
+  assert.equal(left.filter((it) => it.follow_up).length, 1650);
+  assert.deepEqual(left.filter((it) => it.tries).map((it) => it.name), ["201"]);
+
+  const day = daysAgo(-3).slice(0, 10);
+  await timed("bookings/book", { seen: [{ apartment_id }], day });
+  const { booked, entries } = await timed("timeline/of", { apartment_id });
+  assert.equal(booked, day);
+  await timed("failed_tries/remove", { seen: entries[0].stamp });
 } finally {
   server.kill();
   await exited;

@@ -9,12 +9,17 @@ import ./report_form { ReportForm }
 import ./try_form { TryForm }
 import ./wording { day_title, tries_title }
 
+// Thousands of cards would hold up the drawing.
+const cards_at_first = 50
+
 type Outcome = found(Finding) | shut_out
 data Entering { apartment_id: Text, name: Text, outcome: Outcome }
 
 pub view GoBackList(current: Survey) {
   // The form is drawn here, so that it stays open if someone else's entry takes its card away.
   var entering: Entering? = none
+  var shows_all_missed = false
+  var shows_all_due = false
   live missed = current.apartments
     .filter_map(it => (copy it, copy try it.missed))
     .sorted_by(((_, miss)) => miss.after[0].at)
@@ -30,7 +35,7 @@ pub view GoBackList(current: Survey) {
     <p class="muted">"There are no missed apartments or follow-ups to list."</p>
   }
   if not @missed.is_empty() { <h3>"Missed apartments"</h3> }
-  for (apartment, miss) in @missed key apartment.id {
+  for i, (apartment, miss) in @missed if @shows_all_missed or i < cards_at_first key apartment.id {
     <MissedCard
       apartment={apartment}
       miss={miss}
@@ -38,16 +43,22 @@ pub view GoBackList(current: Survey) {
       on.enter={enter(apartment, value)}
     />
   }
+  if not @shows_all_missed and @missed.size > cards_at_first {
+    <button on.click={@shows_all_missed = true}>"Show all {@missed.size} missed apartments"</button>
+  }
   if not @follow_ups.is_empty() {
     <hgroup><h3>"Follow-ups"</h3><p>"A check before the due day closes nothing."</p></hgroup>
   }
-  for (apartment, due) in @follow_ups key apartment.id {
+  for i, (apartment, due) in @follow_ups if @shows_all_due or i < cards_at_first key apartment.id {
     <FollowUpCard
       apartment={apartment}
       due={due}
       today={current.today}
       on.enter={enter(apartment, value)}
     />
+  }
+  if not @shows_all_due and @follow_ups.size > cards_at_first {
+    <button on.click={@shows_all_due = true}>"Show all {@follow_ups.size} follow-ups"</button>
   }
   if @entering is some(it) {
     match it.outcome {
