@@ -78,8 +78,12 @@ pub fn History.open_sightings(self, now: Moment) -> List<Moment> {
 pub fn History.answers(self) -> List<Moment> {
   @treatments.filter(done => {
     seen = @sightings.filter(it => it <= done).max() else return false
-    still_counts(seen, @treatments.filter(it => it < done).max(), done)
+    still_counts(seen, @last_treatment_before(done), done)
   })
+}
+
+pub fn History.last_treatment_before(self, at: Moment) -> Moment? {
+  @treatments.filter(done => done < at).max()
 }
 
 pub fn is_recent(at: Moment, now: Moment) -> Bool { now - at <= thirty_days }

@@ -30,20 +30,18 @@ fn has_ended(missed_on: time.Date, treated: time.Date?, checked: time.Date?) -> 
 pub fn follow_up(history: History, local: Zone, now: Moment) -> time.Date? {
   if history.condition(now) is :sighted(_) { return none }
   opened = try history.answers().max()
-  if history.checks.any(at => at > opened and has_waited(at, history.treatments, local)) {
-    return none
-  }
-
-  treated = try last_day(history.treatments, local)
-  treated.plus_days(days_to_wait) else panic("no treatment is that far in the future")
+  if history.checks.any(at => at > opened and was_due(history, at, local)) { return none }
+  due_after(try history.treatments.max(), local)
 }
 
 // Whether the check is on or after the day that was then due. Later treatments don't matter.
-fn has_waited(checked: Moment, treatments: [Moment], local: Zone) -> Bool {
-  day = local.to_local(checked).date
-  treatments.all(
-    done => done >= checked or time.days_between(local.to_local(done).date, day) >= days_to_wait
-  )
+fn was_due(history: History, checked: Moment, local: Zone) -> Bool {
+  treated = history.last_treatment_before(checked) else return false
+  local.to_local(checked).date >= due_after(treated, local)
+}
+
+fn due_after(treated: Moment, local: Zone) -> time.Date {
+  local.to_local(treated).date.plus_days(days_to_wait) else panic("no treatment is in the future")
 }
 
 pub fn last_day(times: [Moment], local: Zone) -> time.Date? {

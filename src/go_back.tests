@@ -1,4 +1,5 @@
-// The ticket's cases, by their numbers, and then the list on the staff's first screen.
+// The ticket's cases, by their numbers, then the list on the staff's first screen, and a slow
+// model.
 import calls { Seen }
 import test_tabs { BrowserTab, becomes_true, css }
 import server/scenarios { TestClient, wait }
@@ -364,5 +365,87 @@ test "a long list starts with its first fifty, and can show them all" with test_
     expect tab.count(css(".missed")) == 52 and tab.count(css(".follow-up")) == 50
     tab.click("Show all 52 follow-ups")
     expect tab.count(css(".follow-up")) == 52
+  })
+}
+
+type Event = sighting | check | failed_try | treatment
+
+// Four apartments in a square, and so few times that many entries tie, or are 14 or 30 days apart.
+data Happening { event: Event, apartment: Corner, day: DayChoice, is_evening: Bool }
+type Corner = Int where 0 <= it < 4
+type DayChoice = Int where 0 <= it < 8
+
+const corners: List<Text> = ["101", "102", "201", "202"]
+
+// Counted from January 1, in Chicago.
+fn Happening.day_number(self) -> Int { [0, 1, 13, 14, 15, 30, 31, 44][@day] }
+
+// An evening there is the next day in UTC.
+fn Happening.at(self) -> Moment {
+  on(if @is_evening { "01-02T05:30" } else { "01-01T06:00" }) + 24h * @day_number()
+}
+
+// Replays what happened in order, as a clerk would, and returns each apartment's miss and due day.
+fn replay(happened: [Happening], now: Moment) -> List<(Bool, Int?)> {
+  var seen: List<Moment?> = List.filled(4, none)
+  var treated: List<Int?> = List.filled(4, none)
+  var missed = copy treated, due = copy treated
+  for it in happened.sorted_by(it => (it.at(), it.event is :treatment)) {
+    (here, day) = (it.apartment, it.day_number())
+    match it.event {
+      :sighting => seen[here] = it.at()
+      :failed_try => {}
+      :check => {
+        if missed[here] is some(since) and day >= since + 14 { missed[here] = none }
+        if due[here] is some(from) and day >= from { due[here] = none }
+      }
+      :treatment => {
+        is_answer = seen[here] is some(at) and it.at() - at <= 720h
+        if is_answer or due[here] is not none { due[here] = day + 14 }
+        seen[here] = none
+        missed[here] = none
+        treated[here] = day
+        for next_door in 0..4 {
+          adjoins = next_door != here and next_door != 3 - here
+          if is_answer and adjoins and treated[next_door] != day { missed[next_door] = day }
+        }
+      }
+    }
+  }
+
+  List.filled_by(4, i => {
+    is_affected = seen[i] is some(at) and now - at <= 720h
+    (missed[i] is not none, if is_affected { none } else { due[i] })
+  })
+}
+
+type Happenings = List<Happening> where it.size <= 30
+
+test "both lists agree with a replay, in whatever order things are entered" (drawn: Happenings) {
+  play(() => {
+    house = House(2, 2)
+    house.set_time_zone("America/Chicago")
+    first_sightings =
+      [0, 1].map(apartment => Happening { event: :sighting, apartment, day: 0, is_evening: false })
+    var happened = List<Happening>()
+    for it in first_sightings + drawn {
+      (name, id) = (copy corners[it.apartment], house.id(corners[it.apartment]))
+      match it.event {
+        :sighting => house.manager.send(Server.reports.add(id, :cockroaches, [], "", it.at()))
+        :check => house.manager.send(Server.reports.add(id, :none_found, [], "", it.at()))
+        :failed_try => house.manager.send(Server.failed_tries.record(id, :refused, "", it.at()))
+        :treatment => {
+          is_second_that_day =
+            happened.any(other => it == Happening { ..other, is_evening: it.is_evening })
+          if is_second_that_day { continue }
+          house.treat_at(name, it.at())
+        }
+      }
+
+      happened.push(it)
+      shown = survey_of(house).apartments
+        .map(row => (row.missed is not none, row.follow_up.map(day => day.day_of_year() - 1)))
+      expect shown == replay(happened, now())
+    }
   })
 }
