@@ -55,6 +55,12 @@ export mutation book(
   }
 
   current = Survey(staff, db, tx.members, tx.now)
+  prove every it in current.apartments {
+    it.missed is none or has_company(it, current.apartments)
+  } by {
+    a_miss_has_company(it, current.apartments, db, tx.now)
+  }
+
   slots = lone_miss(current, seen.value) else visit_with(current, seen.value)
   proof a_visit_is_whole(slots, current.apartments, db, tx.now)
   seen.check_unchanged(slots, message: "This visit has changed. Check it, and book it again.")
@@ -85,6 +91,18 @@ fn check_can_be_treated(apartments: [Surveyed], slots: [Slot], day: time.Date) {
 
 // This is none unless `seen` is just one apartment, which is missed.
 fn lone_miss(current: Survey, seen: [Slot]) -> List<Slot>? {
+  proved require current.apartments.all_distinct(it => it.id)
+  proved require every it in current.apartments {
+    it.missed is none or has_company(it, current.apartments)
+  }
+
+  claim if succeeds and result is some(slots) { is_a_lone_miss(slots, current.apartments) }
+  claim if is_a_lone_miss(seen, current.apartments) {
+    succeeds and result is some(slots) and slots == seen
+  }
+
+  claim if is_a_visit(seen, current.apartments) { succeeds and result is none }
+
   [only] = seen else return none
   found =
     try current.apartments.first_where(it => it.id == only.apartment_id and it.missed is not none)
@@ -167,11 +185,29 @@ spec fn parts_no_neighbors(slots: [Slot], db: State, now: Moment) -> Bool {
 
 proof fn a_visit_is_whole(slots: [Slot], apartments: [Surveyed], db: State, now: Moment) {
   require survey.lists_the_building(apartments, db, now) and survey.rings_are_whole(apartments)
-  require is_a_visit(slots, apartments)
+  require is_a_visit(slots, apartments) or is_a_lone_miss(slots, apartments)
   claim parts_no_neighbors(slots, db, now)
 
   if apartments.first_where(it => it.visit is not none and slots == slots_of(apartments, it.visit))
       is some(member) {
     prove every it in apartments { has_slot(slots, it.id) == (it.visit == member.visit) }
+  }
+}
+
+// If the apartment is in a visit, so is another.
+spec fn has_company(it: Surveyed, apartments: [Surveyed]) -> Bool {
+  it.visit is none or any other in apartments { other.id != it.id and other.visit == it.visit }
+}
+
+// A missed apartment has a neighbor, so it's never a whole visit.
+proof fn a_miss_has_company(it: Surveyed, apartments: [Surveyed], db: State, now: Moment) {
+  require survey.lists_the_building(apartments, db, now) and survey.rings_are_whole(apartments)
+  require survey.visits_are_needed(apartments)
+    and any listed in apartments { identical(listed, it) }
+  claim it.missed is none or has_company(it, apartments)
+
+  if it.missed is some(miss) {
+    prove miss.after.first() is some(oldest) and facts.are_neighbors(db, it.id, oldest.apartment_id)
+    prove any other in apartments { facts.adjoin(it.place, other.place) }
   }
 }

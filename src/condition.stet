@@ -76,6 +76,13 @@ pub fn History.open_sightings(self, now: Moment) -> List<Moment> {
 
 // The treatments without which the apartment would have been affected at that moment.
 pub fn History.answers(self) -> List<Moment> {
+  claim every done: Moment {
+    result.has(done)
+      == (@treatments.has(done) and any seen in @sightings {
+        0s <= done - seen <= 720h and every other in @treatments { other < seen or other >= done }
+      })
+  }
+
   @treatments.filter(done => {
     seen = @sightings.filter(it => it <= done).max() else return false
     still_counts(seen, @last_treatment_before(done), done)

@@ -2,6 +2,7 @@
 // terms. Nothing here is compiled, and nothing here calls the code that it judges.
 import time
 import tzdata
+import zone { Zone }
 import server/backend { User }
 import server/private_rows { Private }
 import server/store
@@ -102,6 +103,10 @@ pub spec fn day_of(db: State, at: Moment) -> time.Date? {
   tzdata.load(db.building.time_zone)?.to_local(at).date
 }
 
+pub spec fn is_zone_of(db: State, local: Zone) -> Bool {
+  every at: Moment { day_of(db, at) == local.to_local(at).date }
+}
+
 pub spec fn treatment_day(db: State, id: Str, number: Int) -> time.Date? {
   day_of(db, (try saved(db.treatments, id, number)).at)
 }
@@ -169,6 +174,77 @@ pub spec fn has_treatment(db: State, id: Str, treated: Treated) -> Bool {
 pub spec fn was_seen_before(db: State, id: Str, at: Moment) -> Bool {
   any seen: Moment {
     was_reported(db, id, :cockroaches, seen) and 0s <= at - seen <= 720h
+  }
+}
+
+// Whether the apartment was treated at that moment, and would otherwise have been affected.
+pub spec fn answers_sighting(db: State, id: Str, done: Moment) -> Bool {
+  opaque
+
+  was_treated(db, id, done) and any seen: Moment {
+    was_reported(db, id, :cockroaches, seen) and 0s <= done - seen <= 720h and every other: Moment {
+      if was_treated(db, id, other) { other < seen or other >= done }
+    }
+  }
+}
+
+// Whether the apartment is still missed, after the treatment that `next_door` had at that moment.
+pub spec fn is_missed_after(db: State, id: Str, next_door: Str, done: Moment) -> Bool {
+  are_neighbors(db, id, next_door)
+    and answers_sighting(db, next_door, done)
+    and day_of(db, done) is some(day)
+    and not has_ended_miss(db, id, day)
+}
+
+// Whether it was treated on that day or later, or a check found none 14 or more days after it.
+pub spec fn has_ended_miss(db: State, id: Str, missed_on: time.Date) -> Bool {
+  opaque
+
+  any at: Moment {
+    day_of(db, at) is some(day)
+      and ((was_treated(db, id, at) and day >= missed_on)
+        or (was_reported(db, id, :none_found, at) and time.days_between(missed_on, day) >= 14))
+  }
+}
+
+// Whether a treatment opened a follow-up that no check has closed.
+pub spec fn has_follow_up(db: State, id: Str) -> Bool {
+  any opened: Moment {
+    answers_sighting(db, id, opened) and not any checked: Moment {
+      was_reported(db, id, :none_found, checked) and checked > opened and was_due(db, id, checked)
+    }
+  }
+}
+
+// Whether that's 14 or more days after the day of the latest treatment before it.
+pub spec fn was_due(db: State, id: Str, checked: Moment) -> Bool {
+  opaque
+
+  any done: Moment {
+    was_treated(db, id, done)
+      and done < checked
+      and (every other: Moment {
+        if was_treated(db, id, other) { other <= done or other >= checked }
+      })
+      and day_of(db, done) is some(first)
+      and day_of(db, checked) is some(last)
+      and time.days_between(first, last) >= 14
+  }
+}
+
+// Whether `shown` is the day that the apartment's follow-up is due, or none if it has none to list.
+pub spec fn is_follow_up(db: State, id: Str, now: Moment, shown: time.Date?) -> Bool {
+  opaque
+
+  is_listed = has_follow_up(db, id) and not is_affected(db, id, now)
+  due = shown else return not is_listed
+  is_listed and any done: Moment {
+    was_treated(db, id, done)
+      and (every other: Moment {
+        if was_treated(db, id, other) { other <= done }
+      })
+      and day_of(db, done) is some(day)
+      and time.days_between(day, due) == 14
   }
 }
 

@@ -1,6 +1,7 @@
 // Reads what has happened in one apartment. That takes a Reader, which only access.stet gives out.
 import calls
 import time
+import zone { Zone }
 import server/private_rows { Private, Reader }
 import server/store
 import ./condition { History }
@@ -62,6 +63,7 @@ pub fn Log.history(self) -> History {
 // A log that was read from the saved rows gives the condition that those rows call for.
 pub proof fn condition_follows_rows(log: Log, db: State, id: Str, now: Moment) {
   require log.is_of(db, id)
+  claim is_history_of(log.history(), db, id)
   claim facts.is_in_condition(db, id, now, log.history().condition(now))
   claim facts.are_open_sightings(db, id, now, log.history().open_sightings(now))
 
@@ -74,7 +76,7 @@ proof fn follows_history(history: History, db: State, id: Str, now: Moment) {
   claim facts.are_open_sightings(db, id, now, history.open_sightings(now))
 }
 
-spec fn is_history_of(history: History, db: State, id: Str) -> Bool {
+pub spec fn is_history_of(history: History, db: State, id: Str) -> Bool {
   every at: Moment {
     history.sightings.has(at) == facts.was_reported(db, id, :cockroaches, at)
       and history.checks.has(at) == facts.was_reported(db, id, :none_found, at)
@@ -82,12 +84,11 @@ spec fn is_history_of(history: History, db: State, id: Str) -> Bool {
   }
 }
 
-pub fn Log.last_treated_on(self, db: State, id: Str) -> time.Date? {
-  proved require @is_of(db, id)
+pub fn Log.last_treated_on(self, db: State, id: Str, local: Zone) -> time.Date? {
+  proved require @is_of(db, id) and facts.is_zone_of(db, local)
   claim facts.was_last_treated_on(db, id, result)
 
-  zone = db.building.zone()
-  @treatments.map((_, it) => zone.to_local(it.at).date).max()
+  @treatments.map((_, it) => local.to_local(it.at).date).max()
 }
 
 // A booking is hidden and not removed, so that it's back if the treatment was a mistake.

@@ -91,11 +91,19 @@ fn all_surveyed(staff: Staff, db: State, accounts: Members, now: Moment) -> List
   local = db.building.zone()
   sites = db.apartments_in_order()
     .map(((id, apartment)) => site_of(staff, db, accounts, now, local, id, apartment))
-  answers = answers_by_place(sites, local)
-  sites.map(site => Surveyed {
-    ..site.shown,
-    missed: go_back.missed(site.history, next_to(site.shown.place, answers), local),
-  })
+  saved: ProofOnly<State> = proof_only(db)
+  answers = answers_by_place(sites, local, saved)
+  sites.map(site => with_miss(site, answers, local, saved))
+}
+
+fn with_miss(site: Site, answers: AnswersByPlace, local: Zone, db: ProofOnly<State>) -> Surveyed {
+  proved require is_saved(site, db) and are_all_answers(answers, db) and facts.is_zone_of(db, local)
+  claim identical(result, Surveyed { ..site.shown, missed: result.missed })
+  claim go_back.is_miss_of(result.missed, db, result.id)
+
+  next_door = next_to(site.shown.place, answers)
+  proof go_back.miss_follows_rows(site.history, next_door, local, db, site.shown.id)
+  Surveyed { ..site.shown, missed: go_back.missed(site.history, next_door, local) }
 }
 
 // What an apartment's own rows say. Its miss and its visit also depend on its neighbors'.
@@ -104,20 +112,51 @@ data Site { shown: Surveyed, history: History }
 // By floor and position.
 type AnswersByPlace = Map<(Int, Int), List<Answer>>
 
-fn answers_by_place(sites: [Site], local: Zone) -> AnswersByPlace {
+fn answers_by_place(sites: [Site], local: Zone, db: ProofOnly<State>) -> AnswersByPlace {
+  proved require facts.is_zone_of(db, local) and every site in sites { is_saved(site, db) }
+  proved require every id: Text {
+    db.apartments.row(id) is none or any site in sites { site.shown.id == id }
+  }
+
+  claim are_all_answers(result, db)
+
   var found: AnswersByPlace = Map()
-  for site in sites {
-    Surveyed { id, name, place, .. } = site.shown
-    for at in site.history.answers() {
-      answer = Answer { apartment_id: id, name, at, day: local.to_local(at).date }
-      found.get_or_insert((place.floor, place.position), []).push(answer)
+  for done, site in sites {
+    invariant every spot: (Int, Int) {
+      every it: Answer {
+        is_filed(found, spot, it)
+          == (is_answer_at(db, spot, it)
+            and any k in 0..done { sites[k].shown.id == it.apartment_id })
+      }
     }
+
+    place = site.shown.place
+    found.get_or_insert((place.floor, place.position), []).append(answers_of(site, local, db))
   }
 
   found
 }
 
+fn answers_of(site: Site, local: Zone, db: ProofOnly<State>) -> List<Answer> {
+  proved require is_saved(site, db) and facts.is_zone_of(db, local)
+  claim every it: Answer {
+    result.has(it) == (it.apartment_id == site.shown.id and go_back.is_saved(it, db))
+  }
+
+  Surveyed { id, name, .. } = site.shown
+  proof go_back.answers_follow_rows(site.history, db, id)
+  site.history.answers()
+    .map(at => Answer { apartment_id: id, name, at, day: local.to_local(at).date })
+}
+
 fn next_to(place: Place, answers: AnswersByPlace) -> List<Answer> {
+  claim every it: Answer {
+    result.has(it) == any spot: (Int, Int) {
+      (spot.0 - place.floor).abs() + (spot.1 - place.position).abs() == 1
+        and is_filed(answers, spot, it)
+    }
+  }
+
   (floor, position) = (Int(place.floor), Int(place.position))
   sides = [
     (floor - 1, position),
@@ -231,6 +270,8 @@ fn site_of(
   id: Str,
   saved: state.Apartment,
 ) -> Site {
+  proved require facts.is_zone_of(db, local)
+  claim logs.is_history_of(result.history, db, id)
   claim result.shown.id == id
     and result.shown.name == saved.name
     and result.shown.place == saved.place
@@ -238,12 +279,14 @@ fn site_of(
   claim facts.was_last_treated_on(db, id, result.shown.last_treated_on)
   claim facts.is_in_condition(db, id, now, result.shown.condition)
   claim facts.are_open_sightings(db, id, now, result.shown.open_sightings)
+  claim facts.is_follow_up(db, id, now, result.shown.follow_up)
 
   log = Log(db, access.staff_reader(staff, id))
   proof logs.condition_follows_rows(log, db, id, now)
   history = log.history()
+  proof go_back.follow_up_follows_rows(history, local, now, db, id)
   open_sightings = history.open_sightings(now)
-  last_treated_on = go_back.last_day(history.treatments, local)
+  last_treated_on = log.last_treated_on(db, id, local)
   shown = Surveyed {
     id,
     name: saved.name,
@@ -306,7 +349,7 @@ spec fn leaves_no_neighbor_out(apartments: [Surveyed], db: State, now: Moment) -
 }
 
 // No apartment is in a visit unless it's affected or adjoins one that is.
-spec fn visits_are_needed(apartments: [Surveyed]) -> Bool {
+pub spec fn visits_are_needed(apartments: [Surveyed]) -> Bool {
   every it in apartments {
     it.visit is none
       or it.condition is :sighted(_)
@@ -370,4 +413,28 @@ spec fn describes(it: Surveyed, db: State, now: Moment) -> Bool {
     and it.booked == facts.open_booking(db, it.id)
     and facts.is_in_condition(db, it.id, now, it.condition)
     and facts.are_open_sightings(db, it.id, now, it.open_sightings)
+    and facts.is_follow_up(db, it.id, now, it.follow_up)
+    and go_back.is_miss_of(it.missed, db, it.id)
+}
+
+spec fn is_saved(site: Site, db: State) -> Bool {
+  Surveyed { id, name, place, .. } = site.shown
+  facts.is_apartment(db, id, name, place) and logs.is_history_of(site.history, db, id)
+}
+
+spec fn is_filed(answers: AnswersByPlace, spot: (Int, Int), answer: Answer) -> Bool {
+  answers.get(spot) is some(there) and there.has(answer)
+}
+
+spec fn is_answer_at(db: State, spot: (Int, Int), answer: Answer) -> Bool {
+  go_back.is_saved(answer, db)
+    and db.apartments.row(answer.apartment_id) is some(it)
+    and it.place.floor == spot.0
+    and it.place.position == spot.1
+}
+
+spec fn are_all_answers(answers: AnswersByPlace, db: State) -> Bool {
+  every spot: (Int, Int) {
+    every it: Answer { is_filed(answers, spot, it) == is_answer_at(db, spot, it) }
+  }
 }

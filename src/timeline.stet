@@ -80,7 +80,9 @@ fn timeline_for(user: User, db: State, now: Moment, apartment_id: Str) -> Timeli
   log = Log(db, access.reader(db, user, apartment_id))
   proof logs.condition_follows_rows(log, db, apartment_id, now)
   history = log.history()
-  follow_up = go_back.follow_up(history, db.building.zone(), now)
+  local = db.building.zone()
+  follow_up = go_back.follow_up(history, local, now)
+  proof go_back.follow_up_follows_rows(history, local, now, db, apartment_id)
   Timeline {
     apartment_id,
     name: db.apartment(apartment_id).name,
@@ -125,7 +127,11 @@ fn entries_of(user: User, db: State, now: Moment, apartment_id: Str, log: Log) -
 fn upcoming_booking(db: State, now: Moment, apartment_id: Str, log: Log) -> time.Date? {
   proved require log.is_of(db, apartment_id)
 
-  day = try logs.open_booking(db, apartment_id, log.last_treated_on(db, apartment_id))
+  day = try logs.open_booking(
+    db,
+    apartment_id,
+    log.last_treated_on(db, apartment_id, db.building.zone()),
+  )
   if day < db.building.day_of(now) { none } else { day }
 }
 
@@ -176,6 +182,10 @@ spec fn is_timeline_of(shown: Timeline, db: State, user: User, now: Moment, id: 
     and shown.building == db.building.name
     and facts.is_in_condition(db, id, now, shown.condition)
     and shown.booked == (if is_ahead { booked } else { none })
+    and (any due: time.Date? {
+      facts.is_follow_up(db, id, now, due)
+        and shown.is_check_due == (due is some(day) and day <= db.building.day_of(now))
+    })
     and are_entries_of(shown.entries, db, user, now, id)
 }
 

@@ -94,7 +94,8 @@ fn is_overdue(staff: Staff, db: State, id: Str, today: time.Date) -> Bool {
   claim result == facts.is_overdue(db, id, today)
 
   if not db.bookings.has(id) { return false }
-  last_treated_on = Log(db, access.staff_reader(staff, id)).last_treated_on(db, id)
+  last_treated_on =
+    Log(db, access.staff_reader(staff, id)).last_treated_on(db, id, db.building.zone())
   logs.open_booking(db, id, last_treated_on) is some(booked) and booked < today
 }
 
