@@ -110,10 +110,24 @@ pub fn Log.rooms_seen_since(self, earliest: Moment) -> List<Room> {
 pub data Tries { count: Int, latest: Reason }
 
 pub fn Log.tries(self) -> Tries? {
+  claim @has_tries(result)
+
   since = @failed_tries.values().filter(tried => @treatments.all((_, done) => done.at < tried.at))
 
   // The sort is stable, so of two at one moment this takes the one that was entered last.
   Tries { count: since.size, latest: try since.sorted_by(it => it.at).last()?.reason }
+}
+
+// This doesn't say which of two tries at one moment gives the reason.
+pub spec fn Log.has_tries(self, shown: Tries?) -> Bool {
+  opaque
+
+  count = @failed_tries.values().count(it => every _, done in @treatments { done.at < it.at })
+  tries = shown else return count == 0
+  count > 0 and tries.count == count and any latest in @failed_tries.values() {
+    latest.reason == tries.latest
+      and every other in @failed_tries.values() { other.at <= latest.at }
+  }
 }
 
 pub fn entry<T: store.Row + Copy + Owned>(

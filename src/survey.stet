@@ -1,4 +1,6 @@
 // The whole building as staff see it: each apartment's condition, and the visits that it needs.
+part lemmas/survey
+
 import time
 import zone { Zone }
 import server/backend { Now, Staff }
@@ -415,26 +417,27 @@ spec fn describes(it: Surveyed, db: State, now: Moment) -> Bool {
     and facts.are_open_sightings(db, it.id, now, it.open_sightings)
     and facts.is_follow_up(db, it.id, now, it.follow_up)
     and go_back.is_miss_of(it.missed, db, it.id)
+    and any log: Log { log.is_of(db, it.id) and log.has_tries(it.tries) }
 }
 
-spec fn is_saved(site: Site, db: State) -> Bool {
-  Surveyed { id, name, place, .. } = site.shown
-  facts.is_apartment(db, id, name, place) and logs.is_history_of(site.history, db, id)
+// If nothing is entered, an apartment is still on its lists at any later time.
+pub proof fn silence_ends_nothing(a: Surveyed, b: Surveyed, db: State, now: Moment, later: Moment) {
+  require a.id == b.id and describes(a, db, now) and describes(b, db, later) and now <= later
+  claim if a.missed is not none { b.missed is not none }
+  claim if a.follow_up is not none { b.follow_up == a.follow_up }
 }
 
-spec fn is_filed(answers: AnswersByPlace, spot: (Int, Int), answer: Answer) -> Bool {
-  answers.get(spot) is some(there) and there.has(answer)
-}
+// No failed try, in any apartment, counts as a treatment or a check.
+pub proof fn tries_settle_nothing(a: Surveyed, b: Surveyed, db: State, tried: State, now: Moment) {
+  require identical(tried, State { ..db, failed_tries: tried.failed_tries })
+  require a.id == b.id and describes(a, db, now) and describes(b, tried, now)
+  claim a.condition == b.condition
+  claim a.booked == b.booked
+  claim (a.missed is none) == (b.missed is none)
+  claim a.follow_up == b.follow_up
 
-spec fn is_answer_at(db: State, spot: (Int, Int), answer: Answer) -> Bool {
-  go_back.is_saved(answer, db)
-    and db.apartments.row(answer.apartment_id) is some(it)
-    and it.place.floor == spot.0
-    and it.place.position == spot.1
-}
-
-spec fn are_all_answers(answers: AnswersByPlace, db: State) -> Bool {
-  every spot: (Int, Int) {
-    every it: Answer { is_filed(answers, spot, it) == is_answer_at(db, spot, it) }
-  }
+  tries_leave_events(db, tried)
+  same_condition(db, tried, a.id, now, a.condition, b.condition)
+  same_miss(db, tried, a.id, a.missed, b.missed)
+  same_follow_up(db, tried, a.id, now, a.follow_up, b.follow_up)
 }
