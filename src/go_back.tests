@@ -353,6 +353,16 @@ test "what staff are entering isn't lost when the tenant closes the follow-up" w
   })
 }
 
+test "a day in another year is shown with its year" with test_tabs {
+  play(() => {
+    house = House(1, 2)
+    house.sight("101", days_ago: 364)
+    house.treat(["101"], days_ago: 363)
+    expect cards(house.manager.open_tab("/building"), "go-back")
+      == "102 | Missed after 101 on Mar 3, 2026 | 101 | Due Tue, Mar 17, 2026 | Overdue"
+  })
+}
+
 test "a long list starts with its first fifty, and can show them all" with test_tabs {
   play(() => {
     house = House(4, 26)

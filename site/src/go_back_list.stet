@@ -78,7 +78,9 @@ pub view GoBackList(current: Survey) {
 }
 
 view MissedCard(apartment: Surveyed, miss: Missed, today: time.Date, on.enter: Outcome) {
-  live after = miss.after.map(it => "{it.name} on {locale.date(it.day, :month_and_day)}")
+  live after = miss.after.map(
+    it => "{it.name} on {locale.date(it.day, :month_and_day)}{other_year(it.day, today)}"
+  )
 
   <article class="card stack go-back missed" aria-label="{apartment.name} was missed">
     <h4><a href="/apartments/{apartment.id}">{apartment.name}</a></h4>
@@ -110,7 +112,7 @@ view FollowUpCard(apartment: Surveyed, due: time.Date, today: time.Date, on.ente
   <article class="card stack go-back follow-up" aria-label="Follow-up for {apartment.name}">
     <div class="row">
       <h4><a href="/apartments/{apartment.id}">{apartment.name}</a></h4>
-      <p>"Due {day_title(due)}"</p>
+      <p>"Due {day_title(due)}{other_year(due, today)}"</p>
       if due < today { <span class="badge danger end">"Overdue"</span> }
       if due == today { <span class="badge warning end">"Due today"</span> }
     </div>
@@ -125,6 +127,11 @@ view FollowUpCard(apartment: Surveyed, due: time.Date, today: time.Date, on.ente
       <ShutOutButton name={apartment.name} on.click={on.enter(:shut_out)}/>
     </div>
   </article>
+}
+
+// Nothing leaves these lists by getting old, so a day may need its year.
+fn other_year(day: time.Date, today: time.Date) -> Text {
+  if day.year == today.year { "" } else { ", {day.year}" }
 }
 
 view TriesStatus(apartment: Surveyed) {
