@@ -1,14 +1,17 @@
 # Notes
 
 ## Open questions
-- A failed try is "dated like a treatment". Should an overdue booking make staff answer "When?" for a try too? For now it starts at "Just now", since a try hides no sighting.
-- Should a check that finds none close a follow-up, or end a miss, while the apartment is affected? For now it does, if it's late enough. The sighting still counts, but if that then gets too old, nothing returns.
-- Should "Apartments to treat" count missed apartments? For now it does, so that it doesn't say 0 while one is waiting.
+- Every notice says why we're coming "as specifically as it can". For an apartment with no sighting of its own, the real reason is a neighbor's report or a miss, which tenants are never told. May a notice say more? For now those all get one line: "We're coming to keep cockroaches from spreading between apartments."
+- A notice "describes the latest" try, but a tenant never gets the reason or the note of one from before they were given the apartment. For now the printed notice leaves those out if anyone who lives there came after the try, and keeps the number and the day. If nobody there has an account, it has them all, since the app can't tell who lives there or since when. Is that right?
+- Should a notice give a sighting that has been treated since, or is now over thirty days old? For now it doesn't, so a visit that's booked far ahead can change to the general line.
+- A notice "names no person", but a try's note is printed as staff typed it. For now the form asks them to name nobody.
 
 ## Rules that must always hold
 Who may see and do what:
 - A tenant sees only their own apartment's reports, treatments and failed tries. Nothing that they're sent changes with another apartment's entries, until staff book, treat or try to enter theirs. They're never told that they were missed.
 - A tenant is never sent someone else's name or note from an entry about the time before they were given the apartment. They get both exactly when they wrote the entry, or when it happened and was entered at or after that moment. A failed try's reason goes with its note. They still see the entry itself.
+- Both of those rules hold on paper too. A notice tells of no other apartment, and has a try's reason and note only if everyone who lives there may read them.
+- Only staff print notices, and printing changes nothing that's saved.
 - People join by invitation only. Nobody can create their own account, though those who once did keep theirs.
 - A tenant reports only for the apartment that they live in. Until they've been given one, they see nothing about the building.
 - Maintenance staff see every apartment. Only they and managers record treatments and book visits. They may also enter a report, as after a phone call or for an empty apartment.
@@ -28,6 +31,7 @@ What the app says:
 - An apartment is missed exactly when a neighbor's treatment answered a sighting, and it has neither a treatment on that day or later, nor a check that found none 14 or more days after that day.
 - A treatment that answers a sighting opens a follow-up, which is due 14 days after the day of the apartment's latest treatment. Only a check that finds none, on or after the day that was then due, closes it. It's neither listed nor asked for while the apartment is affected.
 - A miss or a follow-up never ends through time or silence alone. Booking doesn't end a miss.
+- For a day that hasn't passed, there's exactly one notice for each apartment that's still booked for it, and none for any other.
 
 What's saved:
 - No two apartments have the same place.
@@ -52,6 +56,9 @@ What's saved:
 - Misses and follow-ups are worked out from all that's saved, however old, with the layout and the time zone as they are now. So a late entry, a removal or a report taken back changes them, and an apartment that's entered later can be missed.
 - A missed apartment is listed once, with each neighbor's treatment that it's still missed after. The one with the earliest such treatment is first. "Seen since" means any sighting after the moment of that treatment, even one over thirty days old.
 - Follow-ups are listed by due day, upcoming ones too. In both lists, ties go floor by floor from the bottom, and any after the first 50 are behind "Show all". Tenants are asked to check from the due day on.
+- A late enough check closes a follow-up or ends a miss even while the apartment is affected. The sighting still counts, but if that then gets too old, nothing returns.
+- "Apartments to treat" counts missed apartments, as well as those in visits.
+- While any follow-ups are due today or overdue, the top of the building's screen links to them, with their number.
 - A booking for a missed apartment stays if a check ends the miss.
 - Staff can record a failed try for any apartment, and several on one day. "Go back" and the table of apartments count those that happened after its latest treatment, and give the reason of the one that happened last. Of two at one moment, that's the one entered last.
 - Thirty days is 720 hours. A sighting, a check or a failed try at the very moment of a treatment didn't come after it. So the treatment answers that sighting, and doesn't postpone a follow-up that the check closes.
@@ -59,11 +66,15 @@ What's saved:
 - A report, a treatment or a failed try can be dated up to a year back, and counts from when it happened, not from when it was entered.
 - A report can be taken back for 24 hours. Staff can remove a mistaken treatment or failed try at any time.
 - A second treatment of an apartment on one day is refused, so two people can't both record the same visit. If a change of zone puts two on one day, both stay.
-- While any chosen apartment has an overdue booking, the treatment form names the earliest such day, and records nothing until staff answer "When?". They may choose "Just now". Otherwise it starts at "Just now".
+- While any chosen apartment has an overdue booking, the treatment form names the earliest such day, and records nothing until staff answer "When?". They may choose "Just now". Otherwise it starts at "Just now". The form for a failed try always does.
 - A treatment's note is shown to the tenants of every apartment that it covers.
 - A visit's number is its place in the queue, and changes as others come and go. A door list stays with the visit that it was opened for, but the table's Visit filter goes by the number.
 - After a reload, the treatment form has the same answer to "When?", though the time and the note may need typing again. Pressing Record on a visit or a booked day starts afresh.
-- Tenants see the day that's booked for their own apartment, since they have to prepare, but not why, or who else is in the visit.
+- Tenants see the day that's booked for their own apartment, since they have to prepare, but not who else is in the visit.
+- Notices go floor by floor from the bottom, one to a sheet. Each has the building's name, the apartment's, the day, why we're coming and the advice on preparing. It names no person.
+- A notice gives the rooms and the day of the apartment's latest sighting that still counts. Of two at one moment, that's the one entered last. It also counts the failed tries since the latest treatment, and gives the latest one's day, reason and note, without the note's line breaks.
+- The booking on a tenant's page has the same lines. Whether it has a try's reason and note goes by when that tenant moved in, and not by their roommates. On paper, everyone that People shows in the apartment counts, even if they're disabled, only invited or staff.
+- The days in those lines are the building's, and have their year if it isn't the booked day's.
 - A visit can be booked up to a year ahead. Tenants aren't mailed about it.
 - An apartment's booking is over once it has a treatment on that day or a later one, whichever was entered first, or when staff cancel it. Removing that treatment brings the booking back.
 - A visit can't be booked for today if one of its affected apartments has already been treated today.
