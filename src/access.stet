@@ -44,6 +44,12 @@ pub fn may_read_words(db: State, user: User, author_id: Str, at: Moment) -> Bool
   db.homes.get(user.id) is some(home) and home.since <= at
 }
 
+// Anyone who lives in the apartment may pick up what's slipped under its door.
+pub fn may_print_words(db: State, apartment_id: Str, author_id: Str, at: Moment) -> Bool {
+  household = db.homes.all_with_key(it => it.apartment, apartment_id).to_list()
+  household.all(((user_id, home)) => user_id == author_id or home.since <= at)
+}
+
 // Returns why `user` may not take back this report, or none if they may.
 pub fn take_back_refusal(user: User, report: Report, now: Moment) -> Str? {
   claim (result is none) == (report.author_id == user.id and now - report.entered_at <= 24h)

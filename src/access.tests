@@ -222,8 +222,7 @@ fn try_guarded_writes(tenant: TestClient, apartment_id: Str) {
   expect tenant.send(booking) fails e and e.kind is :forbidden
 }
 
-const only_for_staff =
-  "/_calls/bookings/* /_calls/failed_tries/* /_calls/spread/* /_calls/survey/* /_calls/treatments/*"
+const only_for_staff = "/_calls/bookings/* /_calls/failed_tries/* /_calls/notices/* /_calls/spread/* /_calls/survey/* /_calls/treatments/*"
 
 const only_for_managers = "/_calls/people/* /_calls/apartments/* /_calls/building/*"
 

@@ -112,10 +112,16 @@ pub data Tries { count: Int, latest: Reason }
 pub fn Log.tries(self) -> Tries? {
   claim @has_tries(result)
 
-  since = @failed_tries.values().filter(tried => @treatments.all((_, done) => done.at < tried.at))
+  count = @failed_tries.values().count(tried => @treatments.all((_, done) => done.at < tried.at))
+  if count == 0 { return none }
+  Tries { count, latest: try @latest_try()?.reason }
+}
 
-  // The sort is stable, so of two at one moment this takes the one that was entered last.
-  Tries { count: since.size, latest: try since.sorted_by(it => it.at).last()?.reason }
+// Of two at one moment, this is the one that was entered last.
+pub fn Log.latest_try(self) -> FailedTry? {
+  tries = @failed_tries.values()
+  at = try tries.map(it => it.at).max()
+  tries.last_where(it => it.at == at)
 }
 
 // This doesn't say which of two tries at one moment gives the reason.

@@ -7,6 +7,7 @@ import ./apartments
 import ./bookings
 import ./building
 import ./failed_tries
+import ./notices
 import ./people
 import ./reports
 import ./reset
@@ -30,6 +31,7 @@ pub fn add(edit router: backend.Router) {
   bookings.add_routes(edit router)
   building.add_routes(edit router)
   failed_tries.add_routes(edit router)
+  notices.add_routes(edit router)
   people.add_routes(edit router)
   reports.add_routes(edit router)
   reset.add_routes(edit router)
