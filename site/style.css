@@ -125,6 +125,9 @@ a.unit:hover, button.unit:hover { box-shadow: 0 0 0 2px var(--foreground) }
 .booked-day { --gap: .75rem }
 .appointment, .check-request { border-color: var(--primary); border-inline-start-width: 5px }
 :is(.appointment, .check-request) h2 { display: flex; gap: .5rem; align-items: center; color: var(--primary-text); font-size: 1.1rem }
+.why { font-weight: 600 }
+.shut-out { padding-inline-start: .75em; border-inline-start: 3px solid var(--border); overflow-wrap: anywhere }
+.shut-out p { margin: 0 }
 
 /* Going back */
 .go-back { --gap: .5rem }

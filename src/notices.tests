@@ -1,14 +1,14 @@
 // Who gets a notice, and what's in it.
 import calls { Seen }
+import test_tabs { BrowserTab, css }
 import server/scenarios { wait }
-import ./bookings { first_visit, march }
+import ./bookings { alone, first_visit, march }
 import ./failed_tries
-import ./go_back { on, wait_until }
+import ./go_back { after_the_visit, on, wait_until }
 import ./house { House, now }
 import ./main { play }
 import ./people { invited, move_to }
 import ./reports
-import ./timeline
 
 with scenarios
 
@@ -118,5 +118,58 @@ test "maintenance staff get the notices, and a tenant doesn't get even their own
     call = Server.notices.for_day(march(5))
     expect house.worker("mo").send(call).notices.size == 2
     expect house.tenant("ann", "101").send(call) fails e and e.kind is :forbidden
+  })
+}
+
+// Why we're coming, and then any tries and the latest one's note.
+fn lines_in(tab: BrowserTab) -> List<Text> { tab.texts(css(".why, .shut-out p")) }
+
+const general_line = "We're coming to keep cockroaches from spreading between apartments."
+
+test "a tenant's booking reads the same whether they're next to a sighting or were missed"
+    with test_tabs {
+  play(() => {
+    house = after_the_visit()
+    if each(true, false) {
+      house.manager.send(Server.bookings.book(alone(house, "103"), march(5)))
+    } else {
+      house.manager.send(Server.reports.add(house.id("104"), :cockroaches, [:kitchen]))
+      book(house, 5)
+    }
+
+    expect lines_in(house.tenant("cy", "103").open_tab("/")) == [general_line]
+  })
+}
+
+test "a tenant's booking has a try's reason and note only if they lived there by then"
+    with test_tabs {
+  play(() => {
+    house = House(1, 1)
+    ann = house.tenant("ann", "101")
+    house.manager.send(Server.reports.add(house.id("101"), :cockroaches, Room.all, "In my cup"))
+    house.manager.send(Server.failed_tries.record(house.id("101"), :refused, "The baby was ill"))
+    tab = ann.open_tab("/")
+    expect lines_in(tab) == []
+
+    book(house, 5)
+    wait(1m)
+    newcomer = house.tenant("bo", "101").open_tab("/")
+    rooms = "the kitchen, the bathroom, the bedroom, the living room, and the hallway"
+    why = "Cockroaches were seen in {rooms} on March 1."
+    expect lines_in(tab)
+      == [why, "Staff couldn't get in: 1 try, on March 1 (refused).", "“The baby was ill”"]
+    expect lines_in(newcomer) == [why, "Staff couldn't get in: 1 try, on March 1."]
+    for word in ["refused", "baby"] { expect not newcomer.received_text().contains(word) }
+  })
+}
+
+test "a try from another year is given with its year" with test_tabs {
+  play(() => {
+    house = House(1, 2)
+    house.sight("101")
+    house.knock("102", :refused, days_ago: 364)
+    book(house, 5)
+    expect lines_in(house.tenant("bo", "102").open_tab("/"))
+      == [general_line, "Staff couldn't get in: 1 try, on March 2, 2026."]
   })
 }

@@ -7,6 +7,7 @@ import ./condition { Condition }
 import ./facts
 import ./go_back
 import ./logs { Log }
+import ./notices { Lines }
 import ./roles { Role }
 import ./state { FailedTry, Report, State, Treatment }
 
@@ -32,13 +33,15 @@ pub data Entry {
   may_remove: Bool,
 }
 
-// The entries are newest first. `booked` is none once its day has passed.
+// The entries are newest first. `booked` is none once its day has passed, and `lines` are shown
+// with it.
 pub data Timeline {
   apartment_id: Text,
   name: Text,
   building: Text,
   condition: Condition,
   booked: time.Date?,
+  lines: Lines,
   is_check_due: Bool,
   entries: List<Entry>,
 }
@@ -89,6 +92,7 @@ fn timeline_for(user: User, db: State, now: Moment, apartment_id: Str) -> Timeli
     building: db.building.name,
     condition: history.condition(now),
     booked: upcoming_booking(db, now, apartment_id, log),
+    lines: Lines(log, local, now, it => access.may_read_words(db, user, it.author_id, it.at)),
     is_check_due: follow_up is some(due) and due <= db.building.day_of(now),
     entries: entries_of(user, db, now, apartment_id, log),
   }

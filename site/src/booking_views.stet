@@ -112,18 +112,3 @@ view BookedDay(day: time.Date, today: time.Date, members: [Surveyed]) {
     </div>
   </div>
 }
-
-// What a tenant is told. It's the same whether they reported or only live next door.
-pub view Appointment(day: time.Date) {
-  <div class="card stack advice appointment">
-    <h2><Icon name={icons.calendar}/>"Treatment is booked for {locale.date(day, :full)}"</h2>
-    <p>
-      "Apartments that adjoin are treated on one day, so that cockroaches have nowhere to move to. Before then, please:"
-    </p>
-    <ul>
-      <li>"Empty the cabinets under the sinks, and put food away in closed containers."</li>
-      <li>"Leave any bait and traps in place, and don't use your own spray."</li>
-      <li>"Tell the staff about children, pets, asthma or allergies."</li>
-    </ul>
-  </div>
-}

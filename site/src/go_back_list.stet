@@ -7,7 +7,7 @@ import ../../src/survey { Survey, Surveyed }
 import ./booking_views { BookButton, BookingStatus }
 import ./report_form { ReportForm }
 import ./try_form { TryForm }
-import ./wording { day_title, tries_title }
+import ./wording { day_title, other_year, tries_title }
 
 // Thousands of cards would hold up the drawing.
 const cards_at_first = 50
@@ -127,11 +127,6 @@ view FollowUpCard(apartment: Surveyed, due: time.Date, today: time.Date, on.ente
       <ShutOutButton name={apartment.name} on.click={on.enter(:shut_out)}/>
     </div>
   </article>
-}
-
-// Nothing leaves these lists by getting old, so a day may need its year.
-fn other_year(day: time.Date, today: time.Date) -> Text {
-  if day.year == today.year { "" } else { ", {day.year}" }
 }
 
 view TriesStatus(apartment: Surveyed) {

@@ -3,8 +3,8 @@ import icons { Icon }
 import router
 import ../../src/account
 import ../../src/timeline { Timeline }
-import ./booking_views { Appointment }
 import ./frame { Shell }
+import ./notice_views { Appointment }
 import ./timeline_views { ConditionCard, History, ReportButtons }
 
 view HomeScreen() at "/" in Shell {
@@ -38,7 +38,7 @@ view Home(shown: Timeline) {
   </header>
   <div class="with-aside">
     <div class="stack">
-      if shown.booked is some(day) { <Appointment day={day}/> }
+      if shown.booked is some(day) { <Appointment day={day} lines={shown.lines}/> }
       if shown.is_check_due { <CheckRequest/> }
       <ConditionCard known={shown.condition}/>
       <ReportButtons

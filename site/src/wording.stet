@@ -80,3 +80,8 @@ pub fn short_date(at: Moment) -> Text { locale.moment_date(at, :month_and_day) }
 pub fn day_title(day: time.Date) -> Text {
   "{locale.date(day, :short_weekday)}, {locale.date(day, :month_and_day)}"
 }
+
+// Misses, follow-ups and tries don't go by getting old, so a day may need its year.
+pub fn other_year(day: time.Date, compared_to: time.Date) -> Text {
+  if day.year == compared_to.year { "" } else { ", {day.year}" }
+}

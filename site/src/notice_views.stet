@@ -1,0 +1,46 @@
+// What tenants are told about a booking, in the same words on their page and on paper.
+import icons { Icon }
+import locale
+import time
+import ../../src/notices { Lines, ShutOut, Sighting }
+import ./wording { other_year, reason_title, room_title }
+
+pub view Appointment(day: time.Date, lines: Lines) {
+  <div class="card stack advice appointment">
+    <h2><Icon name={icons.calendar}/>"Treatment is booked for {locale.date(day, :full)}"</h2>
+    <p class="why">{why_line(lines.sighting, day)}</p>
+    if lines.shut_out is some(shut_out) {
+      <div class="shut-out">
+        <p>{tries_line(shut_out, day)}</p>
+        if shut_out.cause is some(cause) and not cause.note.is_blank() { <p>"“{cause.note}”"</p> }
+      </div>
+    }
+    <p>
+      "Apartments that adjoin are treated on one day, so that cockroaches have nowhere to move to. Before then, please:"
+    </p>
+    <ul>
+      <li>"Empty the cabinets under the sinks, and put food away in closed containers."</li>
+      <li>"Leave any bait and traps in place, and don't use your own spray."</li>
+      <li>"Tell the staff about children, pets, asthma or allergies."</li>
+    </ul>
+  </div>
+}
+
+fn why_line(sighting: Sighting?, booked: time.Date) -> Text {
+  // This is the same whether they live next door to a sighting or were missed, since tenants are
+  // told neither.
+  seen = sighting else return "We're coming to keep cockroaches from spreading between apartments."
+  rooms = seen.rooms.map(room => "the {room_title(room).lower_ascii()}")
+  place = if rooms.is_empty() { "" } else { " in {locale.list(rooms)}" }
+  "Cockroaches were seen{place} on {long_day(seen.day, booked)}."
+}
+
+fn tries_line(shut_out: ShutOut, booked: time.Date) -> Text {
+  tries = if shut_out.count == 1 { "1 try," } else { "{shut_out.count} tries, the latest" }
+  reason = shut_out.cause.map(it => " ({reason_title(it.reason).lower_ascii()})") else ""
+  "Staff couldn't get in: {tries} on {long_day(shut_out.day, booked)}{reason}."
+}
+
+fn long_day(day: time.Date, booked: time.Date) -> Text {
+  "{locale.month_name(day.month)} {day.day}{other_year(day, booked)}"
+}
