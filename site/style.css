@@ -129,6 +129,26 @@ a.unit:hover, button.unit:hover { box-shadow: 0 0 0 2px var(--foreground) }
 .shut-out { padding-inline-start: .75em; border-inline-start: 3px solid var(--border); overflow-wrap: anywhere }
 .shut-out p { margin: 0 }
 
+/* Notices */
+.notices { display: grid; gap: 1.5rem }
+.notice { max-width: 44rem; padding: clamp(1rem, 4vw, 2.5rem); border: 1px solid var(--border); background: var(--card); overflow-wrap: anywhere }
+.notice hgroup { margin-bottom: 1.5rem; padding-bottom: 1rem; border-bottom: 2px solid }
+.notice hgroup h2 { font-size: 2rem }
+.notice hgroup p { color: inherit; font-size: 1.15rem }
+.notice .appointment { --gap: 1rem; padding: 0; border: 0; background: none; box-shadow: none; font-size: 1.05rem }
+.notice .appointment h2 { color: inherit; font-size: 1.3rem }
+
+/* With no margin, the browser doesn't add its footer, whose count of sheets would tell a tenant how many are booked. */
+@page notice { margin: 0 }
+
+@media print {
+  .shell:has(.notices) > header, main:has(.notices) > header { display: none }
+  .shell:has(.notices), main:has(.notices), main > .notices { display: block; max-width: none; min-height: 0; margin: 0; padding: 0 }
+  body:has(.notices) { page: notice }
+  .notice { max-width: none; padding: 20mm; border: 0; background: none }
+  .notice + .notice { break-before: page }
+}
+
 /* Going back */
 .go-back { --gap: .5rem }
 .go-back p { margin: 0 }

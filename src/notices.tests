@@ -1,8 +1,9 @@
-// Who gets a notice, and what's in it.
-import calls { Seen }
-import test_tabs { BrowserTab, css }
-import server/scenarios { wait }
+// Who gets a notice and what's in it, and then the ticket's cases.
+import calls { Edit, Seen }
+import test_tabs { BrowserTab, becomes_true, css }
+import server/scenarios { TestClient, wait }
 import ./bookings { alone, first_visit, march }
+import ./building { Settings }
 import ./failed_tries
 import ./go_back { after_the_visit, on, wait_until }
 import ./house { House, now }
@@ -171,5 +172,169 @@ test "a try from another year is given with its year" with test_tabs {
     book(house, 5)
     expect lines_in(house.tenant("bo", "102").open_tab("/"))
       == [general_line, "Staff couldn't get in: 1 try, on March 2, 2026."]
+  })
+}
+
+data Court { house: House, staff: TestClient, tenants: List<TestClient> }
+
+// The start of each of the ticket's cases. The zone's clocks are `behind` UTC.
+fn elm_court(time_zone: Str = "UTC", behind: Duration = 0s) -> Court {
+  house = House(1, 2)
+  saved = house.manager.send(Server.building.settings())
+  _ = house.manager.send(Server.building.update(Edit.of(saved, Settings {
+    name: "Elm Court",
+    time_zone,
+  })))
+
+  tenants = [house.tenant("ann", "101"), house.tenant("bo", "102")]
+  wait(on("03-02T12:00") + behind - now())
+  (first, second) = (on("03-01T10:00") + behind, on("03-02T09:00") + behind)
+  tenants[0].send(Server.reports.add(house.id("101"), :cockroaches, [:kitchen], "", first))
+  tenants[1].send(Server.reports.add(house.id("102"), :cockroaches, [:bathroom], "", second))
+  book(house, 5)
+  Court { staff: house.worker("mo"), house, tenants }
+}
+
+// The lines on an apartment's notice for that day, which have to be those on its tenant's page.
+fn Court.lines(self, name: Str, day: Int = 5) -> List<Text> {
+  (printout, notice) =
+    (@staff.open_tab("/notices/{march(day)}"), "[aria-label='Notice for {name}']")
+  home = @tenants[if name == "101" { 0 } else { 1 }].open_tab("/")
+  expect home.texts(css(".appointment")) == printout.texts(css("{notice} .appointment"))
+  expect home.has_text(css(".appointment h2"), "March {day}, 2027")
+  lines = lines_in(home)
+  home.close()
+  printout.close()
+  lines
+}
+
+fn headings(tab: BrowserTab) -> List<Text> { tab.texts(css(".notice hgroup")) }
+
+fn has_nothing_to_print(tab: BrowserTab) -> Bool {
+  tab.is_visible("There's nothing to print") and headings(tab) == [] and not tab.is_visible("Print")
+}
+
+const in_kitchen = "Cockroaches were seen in the kitchen on March 1."
+const in_bathroom = "Cockroaches were seen in the bathroom on March 2."
+
+test "case 1: each door gets its own notice, and nothing else is printed" with test_tabs {
+  play(() => {
+    court = elm_court()
+    expect court.lines("101") == [in_kitchen] and court.lines("102") == [in_bathroom]
+
+    tab = court.staff.open_tab("/building")
+    tab.click("Print notices for Fri, Mar 5")
+    tab.click("Print")
+    tab.set_printing(true)
+    booked = "Treatment is booked for Friday, March 5, 2027"
+    advice = [
+      "Apartments that adjoin are treated on one day, so that cockroaches have nowhere to move to.",
+      "Before then, please:",
+      "Empty the cabinets under the sinks, and put food away in closed containers.",
+      "Leave any bait and traps in place, and don't use your own spray.",
+      "Tell the staff about children, pets, asthma or allergies.",
+    ].join(" ")
+    sheets = [
+      "Apartment 101 Elm Court {booked} {in_kitchen} {advice}",
+      "Apartment 102 Elm Court {booked} {in_bathroom} {advice}",
+    ]
+    expect tab.texts(css(".notice")) == sheets and tab.texts(css("body")) == [sheets.join(" ")]
+
+    refused = court.tenants[0].open_tab(tab.address())
+    expect refused.is_visible("Go to the first page") and headings(refused) == []
+  })
+}
+
+test "case 2: a notice follows the latest sighting, and no check" with test_tabs {
+  play(() => {
+    court = elm_court()
+    (tenant, home) = (copy court.tenants[0], court.house.id("101"))
+    wait_until("03-03T08:00")
+    tenant.send(Server.reports.add(home, :cockroaches, [:bedroom, :hallway]))
+    expect court.lines("101")
+      == ["Cockroaches were seen in the bedroom and the hallway on March 3."]
+    tenant.send(Server.reports.take_back(Seen.of(court.house.timeline("101").entries[0].stamp)))
+    expect court.lines("101") == [in_kitchen]
+
+    wait_until("03-03T09:00")
+    tenant.send(Server.reports.add(home, :cockroaches))
+    expect court.lines("101") == ["Cockroaches were seen on March 3."]
+    wait_until("03-03T10:00")
+    tenant.send(Server.reports.add(home, :none_found, [:kitchen]))
+    expect court.lines("101") == ["Cockroaches were seen on March 3."]
+  })
+}
+
+test "case 3: a rebooked visit's notice describes the latest try" with test_tabs {
+  play(() => {
+    court = elm_court()
+    (house, note) = (copy court.house, "Please empty the cabinet under the sink")
+    wait_until("03-05T10:00")
+    house.knock("102", :nobody_home)
+    wait_until("03-05T15:00")
+    house.manager.send(Server.failed_tries.record(house.id("102"), :not_prepared, note))
+    book(house, 9)
+    tab = court.staff.open_tab("/notices/2027-03-05")
+    expect has_nothing_to_print(tab)
+    tab.visit("/notices/2027-03-09")
+    expect tab.texts(css(".appointment h2"))[1] == "Treatment is booked for Tuesday, March 9, 2027"
+
+    expect court.lines("102", day: 9) == [
+      in_bathroom,
+      "Staff couldn't get in: 2 tries, the latest on March 5 (not prepared).",
+      "“{note}”",
+    ]
+    expect court.lines("101", day: 9) == [in_kitchen]
+
+    house.manager.send(Server.failed_tries.remove(Seen.of(house.timeline("102").entries[0].stamp)))
+    expect court.lines("102", day: 9)
+      == [in_bathroom, "Staff couldn't get in: 1 try, on March 5 (nobody home)."]
+  })
+}
+
+test "case 4: a treated apartment has no notice, and nor has a day that has passed" with test_tabs {
+  play(() => {
+    Court { house, staff, .. } = elm_court()
+    wait_until("03-05T10:00")
+    house.treat(["101"])
+    wait_until("03-05T23:59")
+    tab = staff.open_tab("/building")
+    tab.click("Print notices for Fri, Mar 5")
+    expect headings(tab) == ["Apartment 102 Elm Court"]
+
+    expect becomes_true(2m, () => has_nothing_to_print(tab))
+    tab.click("Back to the building")
+    expect tab.is_visible("Overdue") and not tab.screen().contains("Print notices")
+  })
+}
+
+test "case 4: a canceled day has nothing to print" with test_tabs {
+  play(() => {
+    Court { house, staff, .. } = elm_court()
+    wait_until("03-03T09:00")
+    tab = staff.open_tab("/building")
+    kept = tab.attribute("Print notices for Fri, Mar 5", "href") else panic("it's a link")
+    house.manager.send(Server.bookings.cancel(first_visit(house)))
+    tab.visit(kept)
+    expect has_nothing_to_print(tab)
+  })
+}
+
+// A test's tabs are in UTC, where 23:30 in Chicago is the next day.
+test "case 5: days are the building's, and not the device's" with test_tabs {
+  play(() => {
+    court = elm_court("America/Chicago", behind: 6h)
+    wait_until("03-03T05:30")
+    court.tenants[0].send(Server.reports.add(court.house.id("101"), :cockroaches, [:kitchen]))
+    court.house.knock("101", :refused)
+    expect court.lines("101") == [
+      "Cockroaches were seen in the kitchen on March 2.",
+      "Staff couldn't get in: 1 try, on March 2 (refused).",
+    ]
+
+    wait_until("03-06T05:59")
+    expect doors_on(court.house, 5) == "101 102"
+    wait_until("03-06T06:00")
+    expect doors_on(court.house, 5) == ""
   })
 }

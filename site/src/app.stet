@@ -8,6 +8,7 @@ import ./apartments_screen
 import ./building_screen
 import ./home_screen
 import ./layout_screen
+import ./notices_screen
 import ./people_screen
 import ./reset_screens
 import ./sign_in { SignInForm }

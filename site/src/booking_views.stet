@@ -57,7 +57,7 @@ pub view BookButton(subject: Str, members: [Surveyed], today: time.Date) {
         <Names apartments={members}/>
         <Field label="Day" name="day" type="date" value={today} required autofocus/>
         <p class="muted">
-          "Tenants see the day when they sign in, but not who reported. This doesn't send them a notice."
+          "Tenants see the day when they sign in, but not who reported. Nobody is mailed, so print notices for their doors."
         </p>
         <footer>
           <button type="button" on.click={@is_open = false}>"Cancel"</button>
@@ -109,6 +109,9 @@ view BookedDay(day: time.Date, today: time.Date, members: [Surveyed]) {
     <div class="row">
       <a class="button" href="/treat?booked={day}" aria-label="Record {@title}">"Record"</a>
       <button class="ghost" aria-label="Cancel {@title}" on.click={await cancel()}>"Cancel"</button>
+      if day >= today {
+        <a class="end" href="/notices/{day}" aria-label="Print notices for {@title}">"Print notices"</a>
+      }
     </div>
   </div>
 }

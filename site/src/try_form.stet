@@ -30,7 +30,7 @@ pub view TryForm(apartment_id: Text, name: Str, on.close) {
       </fieldset>
       <WhenFields answer={@when} on.answer={@when = value}/>
       <NoteField label="Note for the tenants">
-        "Those who live in {name} can read this and the reason, so don't mention their neighbors."
+        "Those who live in {name} can read this and the reason, which may be printed for their door. So name nobody, and don't mention their neighbors."
       </NoteField>
       <footer>
         <button type="button" on.click={on.close()}>"Cancel"</button>
