@@ -145,7 +145,8 @@ a.unit:hover, button.unit:hover { box-shadow: 0 0 0 2px var(--foreground) }
   .shell:has(.notices) > header, main:has(.notices) > header { display: none }
   .shell:has(.notices), main:has(.notices), main > .notices { display: block; max-width: none; min-height: 0; margin: 0; padding: 0 }
   body:has(.notices) { page: notice }
-  .notice { max-width: none; padding: 20mm; border: 0; background: none }
+  .notice { max-width: none; padding: 20mm 20mm 0; border: 0; background: none }
+  .notice .shut-out p + p { font-size: 11pt; line-height: 1.3 } /* so that the longest note fits */
   .notice + .notice { break-before: page }
 }
 

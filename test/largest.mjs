@@ -1,55 +1,11 @@
 #!/usr/bin/env node
 // Runs the built server with the largest building that it allows, 100 floors of 50 apartments, and
-// checks the visits, the spread and where to go back. A third of it has sightings, after a year of
-// monthly treatments.
+// checks the visits, the spread, the notices and where to go back. A third of it has sightings,
+// after a year of monthly treatments.
 import assert from "node:assert/strict";
-import { spawn } from "node:child_process";
-import { randomUUID } from "node:crypto";
-import { once } from "node:events";
-import { mkdtempSync, rmSync } from "node:fs";
-import { tmpdir } from "node:os";
-import { join } from "node:path";
-import { setTimeout as sleep } from "node:timers/promises";
+import { call, daysAgo, timed, withServer } from "./support/server.mjs";
 
-const login = { email: "manager@example.com", password: randomUUID() };
-const DATA = mkdtempSync(join(tmpdir(), "largest-"));
-const env = { ...process.env, DATA, ADMIN_EMAIL: login.email, ADMIN_PASSWORD: login.password };
-const server = spawn(process.env.PROGRAM, { env, stdio: "ignore" });
-const exited = once(server, "exit");
-let cookie = "";
-
-async function call(name, args = {}) {
-  const reply = await fetch(`${process.env.URL}/_calls/${name}`, {
-    method: "POST",
-    headers: { "content-type": "application/json", origin: process.env.URL, cookie },
-    body: JSON.stringify(args),
-  });
-  const body = await reply.text();
-  assert.equal(reply.status, 200, `${name}: ${body}`);
-  cookie = reply.headers.get("set-cookie")?.split(";")[0] ?? cookie;
-  return JSON.parse(body);
-}
-
-async function timed(name, args) {
-  const start = performance.now();
-  const result = await call(name, args);
-  console.log(`${name} took ${Math.round(performance.now() - start)} ms`);
-  return result;
-}
-
-async function waitUntilServing() {
-  for (let tries = 0; tries < 300; tries++) {
-    if (await fetch(`${process.env.URL}/healthz`).then((reply) => reply.ok, () => false)) return;
-    await sleep(100);
-  }
-  assert.fail("the server didn't start");
-}
-
-const daysAgo = (days) => new Date(Date.now() - days * 86_400_000).toISOString();
-
-try {
-  await waitUntilServing();
-  await call("account/sign_in", login);
+await withServer(async () => {
   assert.equal(await timed("apartments/add_floors", { lowest: 0, highest: 99, width: 50 }), 5000);
   const apartments = await call("apartments/list");
   const idsWhere = (test) => apartments.filter((it) => test(it.details.place)).map((it) => it.id);
@@ -73,6 +29,20 @@ try {
   assert.equal(survey.apartments.filter((it) => it.visit).length, 4950);
   assert.deepEqual((await timed("spread/cases")).map((it) => it.name), ["010"]);
 
+  // Every visit is booked for one day.
+  const tomorrow = daysAgo(-1).slice(0, 10);
+  const slotsOf = (visit, day) =>
+    survey.apartments.filter((it) => it.visit === visit).map((it) => ({ apartment_id: it.id, day }));
+  for (const { number } of survey.visits) {
+    await call("bookings/book", { seen: slotsOf(number), day: tomorrow });
+  }
+
+  const { notices } = await timed("notices/for_day", { day: tomorrow });
+  const inVisits = survey.apartments.filter((it) => it.visit);
+  assert.deepEqual(notices.map((it) => it.name), inVisits.map((it) => it.name));
+  assert.equal(notices.filter((it) => it.lines.sighting).length, 1650);
+  await call("bookings/cancel", { seen: survey.visits.flatMap((it) => slotsOf(it.number, tomorrow)) });
+
   // Treating only the affected floors misses those on each side of them.
   await timed("treatments/record", { apartment_ids: affected });
   const [apartment_id] = idsWhere(({ floor }) => floor === 2);
@@ -87,8 +57,4 @@ try {
   const { booked, entries } = await timed("timeline/of", { apartment_id });
   assert.equal(booked, day);
   await timed("failed_tries/remove", { seen: entries[0].stamp });
-} finally {
-  server.kill();
-  await exited;
-  rmSync(DATA, { recursive: true });
-}
+});
