@@ -153,6 +153,7 @@ a.unit:hover, button.unit:hover { box-shadow: 0 0 0 2px var(--foreground) }
 /* Going back */
 .go-back { --gap: .5rem }
 .go-back p { margin: 0 }
+#follow-ups { scroll-margin-top: 4rem } /* to clear the bar at the top */
 .missed-mark { display: grid; place-content: center; width: var(--mark-size, 1.3rem); height: var(--mark-size, 1.3rem); border-radius: 4px; background: light-dark(#0b6b7a, #6fd6e6); color: light-dark(white, black); font-size: .7rem }
 .slot .missed-mark { position: absolute; top: 0; right: 0; pointer-events: none }
 .unit[aria-pressed=true] + .missed-mark { display: none } /* The tick takes its corner. */

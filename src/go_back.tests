@@ -327,6 +327,7 @@ test "follow-ups are listed by due day, and staff enter what they found" with te
         "101 | Due Mon, Mar 1 | Due today | 1 try: nobody home",
         "102 | Due Tue, Mar 2",
       ].join(" | ")
+    expect tab.is_visible("2 follow-ups due")
 
     for button in ["None found in 101", "None found in 102", "Seen in 103"] {
       wait(30s)  // The last toast can cover the button.

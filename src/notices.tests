@@ -338,3 +338,28 @@ test "case 5: days are the building's, and not the device's" with test_tabs {
     expect doors_on(court.house, 5) == ""
   })
 }
+
+fn links_at_top(tab: BrowserTab) -> List<Text> { tab.texts(css("main > header a")) }
+
+test "case 6: the top of the building's screen leads to the follow-ups that are due"
+    with test_tabs {
+  play(() => {
+    Court { house, staff, .. } = elm_court()
+    wait_until("03-05T10:00")
+    house.treat(["101", "102"])
+    wait_until("03-18T23:59")
+    tab = staff.open_tab("/building")
+    tab.resize(320, 480)
+    expect links_at_top(tab) == ["Record a treatment"]
+
+    expect becomes_true(2m, () => links_at_top(tab) == ["Record a treatment", "2 follow-ups due"])
+    expect tab.bounding_box(css("#follow-ups")).y > 480
+    tab.click("2 follow-ups due")
+    wait(1s)
+    bar = tab.bounding_box(css(".shell > header"))
+    expect bar.y + bar.height <= tab.bounding_box(css("#follow-ups")).y < 200
+
+    house.find_none("101")
+    expect becomes_true(5s, () => links_at_top(tab) == ["Record a treatment", "1 follow-up due"])
+  })
+}

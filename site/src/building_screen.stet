@@ -6,7 +6,7 @@ import ../../src/survey { Survey }
 import ./booking_views { BookedDays }
 import ./building_map { BuildingMap, Legend, TileLink }
 import ./frame { Shell }
-import ./go_back_list { GoBackList }
+import ./go_back_list { FollowUpsLink, GoBackList }
 import ./visit_cards { VisitCard }
 import ./wording { Status, status_of }
 
@@ -22,7 +22,10 @@ view BuildingScreen() at "/building" in Shell {
       <p>"Sightings from the last thirty days, since each apartment's latest treatment."</p>
     </hgroup>
     if not @current.apartments.is_empty() {
-      <a class="button" href="/treat">"Record a treatment"</a>
+      <div class="row">
+        <a class="button" href="/treat">"Record a treatment"</a>
+        <FollowUpsLink current={@current}/>
+      </div>
     }
   </header>
   if @current.apartments.is_empty() {

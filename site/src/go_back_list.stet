@@ -47,7 +47,7 @@ pub view GoBackList(current: Survey) {
     <button on.click={@shows_all_missed = true}>"Show all {@missed.size} missed apartments"</button>
   }
   if not @follow_ups.is_empty() {
-    <hgroup><h3>"Follow-ups"</h3><p>"A check before the due day closes nothing."</p></hgroup>
+    <hgroup id="follow-ups"><h3>"Follow-ups"</h3><p>"A check before the due day closes nothing."</p></hgroup>
   }
   for i, (apartment, due) in @follow_ups if @shows_all_due or i < cards_at_first key apartment.id {
     <FollowUpCard
@@ -74,6 +74,15 @@ pub view GoBackList(current: Survey) {
         on.close={@entering = none}
       />
     }
+  }
+}
+
+// For the top of the screen, since the list may be a long way down.
+pub view FollowUpsLink(current: Survey) {
+  live count = current.apartments.count(it => it.follow_up is some(due) and due <= current.today)
+
+  if @count > 0 {
+    <a href="#follow-ups">"{@count.with_noun("follow-up", "follow-ups")} due"</a>
   }
 }
 
