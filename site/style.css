@@ -185,7 +185,14 @@ a.unit:hover, button.unit:hover { box-shadow: 0 0 0 2px var(--foreground) }
 @media (max-width: 40rem) {
   :not(.case) > .facade { --slot-width: 2.55rem; --slot-height: 3.25rem; --wall-width: 4px; --caption: none; --name-size: .75rem; --name-inset: 0; --mark-size: 1rem; --arrow-top: 35% }
   .storeys { padding-inline-end: 0 }
-  .stats { grid-template-columns: repeat(3, 1fr); gap: .75rem }
-  .stats dt { font-size: .75rem }
   .tick { padding: 0; font-size: .6rem }
+}
+
+/* On a phone, either way up, each figure is one line of a small table. */
+@media (max-width: 40rem), (max-height: 30rem) {
+  .stats { grid-template-columns: 8fr 7fr; gap: 0 1rem }
+  .stats > div { display: flex; flex-direction: row; gap: .375rem; align-items: center; justify-content: space-between; padding: .125rem 0 }
+  .stats dt { font-size: .75rem; line-height: 1.2 }
+  .stats dd { font-size: .95rem; line-height: 1.2 }
+  .stats + .with-aside { margin-top: .75rem }
 }

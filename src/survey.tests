@@ -250,3 +250,26 @@ test "on a phone, no arrow or mark covers a name, and none of them moves the dra
     }
   })
 }
+
+test "on a phone, the figures line up, and take little room above the drawing" {
+  play(() => {
+    house = House(3, 5)
+    house.sight("202")
+    tab = house.worker("mo").open_tab("/building")
+    (width, height) = each((320, 640), (390, 800), (844, 390))
+    tab.resize(width, height)
+    expect tab.texts(css(".stats > div")) == [
+      "Apartments to treat 5",
+      "Cockroaches seen 1",
+      "Treated, not checked since 0",
+      "Checked, none found 0",
+      "No recent report 14",
+    ]
+
+    numbers = tab.bounding_boxes(css(".stats dd"))
+    expect numbers[0].y == numbers[1].y and numbers[2].y == numbers[3].y
+    expect Set.of(numbers.map(box => (box.x + box.width).to_fixed(0))).size == 2
+    expect tab.bounding_box(css(".facade")).y - tab.bounding_box(css(".stats")).y < 105
+    expect not tab.overflows_horizontally(css("main"))
+  })
+}
