@@ -46,6 +46,12 @@ pub fn may_read_words(db: State, user: User, author_id: Str, at: Moment) -> Bool
 
 // Anyone who lives in the apartment may pick up what's slipped under its door.
 pub fn may_print_words(db: State, apartment_id: Str, author_id: Str, at: Moment) -> Bool {
+  claim result == every user_id: Text {
+    if db.homes.row(user_id) is some(home) and home.apartment_id == apartment_id {
+      author_id == user_id or home.since <= at
+    }
+  }
+
   household = db.homes.all_with_key(it => it.apartment, apartment_id).to_list()
   household.all(((user_id, home)) => user_id == author_id or home.since <= at)
 }

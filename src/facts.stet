@@ -10,7 +10,7 @@ import ../share/places { Place }
 import ./condition { Condition }
 import ./lone_treatments { Treated }
 import ./roles { Role }
-import ./state { Finding, LogKey, State }
+import ./state { FailedTry, Finding, LogKey, Report, State }
 
 // An apartment's report, treatment or failed try with that number.
 pub spec fn saved<T: store.Row + Copy + Owned>(
@@ -76,6 +76,27 @@ pub spec fn is_in_condition(db: State, id: Str, now: Moment, shown: Condition) -
 spec fn is_latest_report(db: State, id: Str, finding: Finding, at: Moment, now: Moment) -> Bool {
   still_counts(db, id, finding, at, now) and every other: Moment {
     if was_reported(db, id, finding, other) { other <= at }
+  }
+}
+
+// Whether that's the apartment's latest sighting. Of two at one moment, it's the one entered last.
+pub spec fn is_latest_sighting(db: State, id: Str, it: Report) -> Bool {
+  it.finding is :cockroaches and any number: Int {
+    identical(saved(db.reports, id, number), some(it)) and every other: Int {
+      if saved(db.reports, id, other) is some(rival) and rival.finding is :cockroaches {
+        rival.at < it.at or (rival.at == it.at and other <= number)
+      }
+    }
+  }
+}
+
+pub spec fn is_latest_try(db: State, id: Str, it: FailedTry) -> Bool {
+  any number: Int {
+    identical(saved(db.failed_tries, id, number), some(it)) and every other: Int {
+      if saved(db.failed_tries, id, other) is some(rival) {
+        rival.at < it.at or (rival.at == it.at and other <= number)
+      }
+    }
   }
 }
 

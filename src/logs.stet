@@ -119,9 +119,27 @@ pub fn Log.tries(self) -> Tries? {
 
 // Of two at one moment, this is the one that was entered last.
 pub fn Log.latest_try(self) -> FailedTry? {
-  tries = @failed_tries.values()
-  at = try tries.map(it => it.at).max()
-  tries.last_where(it => it.at == at)
+  claim (result is none) == (@failed_tries.size == 0)
+  claim result is none or any number, it in @failed_tries {
+    identical(result, some(it)) and every other, rival in @failed_tries {
+      rival.at < it.at or (rival.at == it.at and other <= number)
+    }
+  }
+
+  @failed_tries[try @failed_tries.keys().max_by(number => (@failed_tries[number].at, number))]
+}
+
+// The same for a sighting.
+pub fn Log.latest_sighting(self) -> Report? {
+  claim (result is none) == every _, it in @reports { it.finding is :none_found }
+  claim result is none or any number, it in @reports {
+    identical(result, some(it)) and it.finding is :cockroaches and every other, rival in @reports {
+      rival.finding is :none_found or rival.at < it.at or (rival.at == it.at and other <= number)
+    }
+  }
+
+  sightings = @reports.keys().filter(number => @reports[number].finding is :cockroaches)
+  @reports[try sightings.max_by(number => (@reports[number].at, number))]
 }
 
 // This doesn't say which of two tries at one moment gives the reason.

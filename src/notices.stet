@@ -3,8 +3,9 @@ import time
 import zone { Zone }
 import server/backend { Now, Staff }
 import ./access
+import ./facts
 import ./logs { Log }
-import ./state { FailedTry, Reason, Room, State }
+import ./state { FailedTry, Reason, Report, Room, State }
 
 pub data Sighting { day: time.Date, rooms: List<Room> }
 
@@ -25,42 +26,174 @@ pub data Notice { key apartment_id: Text, name: Text, lines: Lines }
 pub data Batch { building: Text, notices: List<Notice> }
 
 export query for_day(staff: Staff, db: State, now: Now, day: time.Date) -> Batch {
+  spec has_passed = day < db.building.day_of(now)
+
+  // There's exactly one notice for each apartment that's still booked, and none for any other.
+  claim succeeds and result.notices.all_distinct(it => it.apartment_id)
+  claim succeeds and every id: Text {
+    (any it in result.notices { it.apartment_id == id })
+      == (not has_passed
+        and db.apartments.row(id) is not none
+        and facts.open_booking(db, id) == day)
+  }
+
+  claim succeeds and result.building == db.building.name
+  claim succeeds and every it in result.notices {
+    db.apartments.row(it.apartment_id)?.name == it.name and is_for_door(it, db, now)
+  }
+
+  // A tenant never finds someone else's reason or note from before their time under their door.
+  claim succeeds and every it in result.notices { suits_newcomers(it, db) }
+
   building = db.building.name
   if day < db.building.day_of(now) { return Batch { building, notices: [] } }
 
   local = db.building.zone()
-  notices = db.apartments_in_order()
-    .filter(((id, _)) => is_still_booked(staff, db, local, id, day))
-    .map(((id, apartment)) => notice_for(staff, db, now, local, id, apartment.name))
+  apartments = db.apartments_in_order()
+  var notices = List<Notice>()
+  for done, (id, apartment) in apartments {
+    invariant notices.all_distinct(it => it.apartment_id)
+    invariant every other: Text {
+      (any it in notices { it.apartment_id == other })
+        == (facts.open_booking(db, other) == day and any k in 0..done { apartments[k].0 == other })
+    }
+
+    invariant every it in notices {
+      db.apartments.row(it.apartment_id)?.name == it.name
+        and is_for_door(it, db, now)
+        and suits_newcomers(it, db)
+    }
+
+    if is_still_booked(staff, db, local, id, day) {
+      notices.push(notice_for(staff, db, now, local, id, apartment.name))
+    }
+  }
+
   Batch { building, notices }
 }
 
 fn is_still_booked(staff: Staff, db: State, local: Zone, id: Str, day: time.Date) -> Bool {
+  proved require facts.is_zone_of(db, local)
+  claim result == (facts.open_booking(db, id) == day)
+
   if db.bookings.get(id) != day { return false }
   log = Log(db, access.staff_reader(staff, id))
   logs.open_booking(db, id, log.last_treated_on(db, id, local)) == day
 }
 
 fn notice_for(staff: Staff, db: State, now: Moment, local: Zone, id: Str, name: Str) -> Notice {
+  proved require facts.is_zone_of(db, local)
+  claim result.apartment_id == id and result.name == name
+  claim is_for_door(result, db, now)
+  claim suits_newcomers(result, db)
+
   log = Log(db, access.staff_reader(staff, id))
-  lines = Lines(log, local, now, tried => access.may_print_words(db, id, tried.author_id, tried.at))
-  Notice { apartment_id: id, name, lines }
+  has_cause = log.latest_try() is some(it) and access.may_print_words(db, id, it.author_id, it.at)
+  proof lines_follow_rows(log, local, now, has_cause, db, id)
+  Notice { apartment_id: id, name, lines: Lines(log, local, now, has_cause) }
 }
 
-pub fn Lines.new(log: Log, local: Zone, now: Moment, may_read: fn(FailedTry) -> Bool) -> Lines {
-  Lines { sighting: sighting_in(log, local, now), shut_out: shut_out_of(log, local, may_read) }
+// `has_cause` says whether the reader may have the latest try's reason and note.
+pub fn Lines.new(log: Log, local: Zone, now: Moment, has_cause: Bool) -> Lines {
+  Lines { sighting: sighting_in(log, local, now), shut_out: shut_out_of(log, local, has_cause) }
 }
 
 fn sighting_in(log: Log, local: Zone, now: Moment) -> Sighting? {
-  :sighted(at) = log.history().condition(now) else return none
-  latest = log.reports.values().last_where(it => it.finding is :cockroaches and it.at == at)
-    else panic("the condition comes from these reports")
-  Sighting { day: local.to_local(at).date, rooms: latest.rooms }
+  if log.history().condition(now) is not :sighted(_) { return none }
+  latest = try log.latest_sighting()
+  Sighting { day: local.to_local(latest.at).date, rooms: latest.rooms }
 }
 
-fn shut_out_of(log: Log, local: Zone, may_read: fn(FailedTry) -> Bool) -> ShutOut? {
+fn shut_out_of(log: Log, local: Zone, has_cause: Bool) -> ShutOut? {
   count = try log.tries()?.count
   latest = try log.latest_try()
-  cause = if may_read(latest) { Cause { reason: latest.reason, note: latest.note } } else { none }
+  cause = if has_cause { Cause { reason: latest.reason, note: latest.note } } else { none }
   ShutOut { count, day: local.to_local(latest.at).date, cause }
+}
+
+pub proof fn lines_follow_rows(
+  log: Log,
+  local: Zone,
+  now: Moment,
+  has_cause: Bool,
+  db: State,
+  id: Str,
+) {
+  require log.is_of(db, id) and facts.is_zone_of(db, local)
+  claim is_sighting_of(sighting_in(log, local, now), db, id, now)
+  claim is_shut_out_of(shut_out_of(log, local, has_cause), db, id)
+  claim every it: FailedTry {
+    facts.is_latest_try(db, id, it) == identical(log.latest_try(), some(it))
+  }
+
+  logs.condition_follows_rows(log, db, id, now)
+}
+
+// Whether `shown` is the apartment's latest sighting, or none if it isn't affected.
+pub spec fn is_sighting_of(shown: Sighting?, db: State, id: Str, now: Moment) -> Bool {
+  opaque
+
+  sighting = shown else return not facts.is_affected(db, id, now)
+  facts.is_affected(db, id, now) and any it: Report {
+    facts.is_latest_sighting(db, id, it)
+      and facts.day_of(db, it.at) == sighting.day
+      and it.rooms == sighting.rooms
+  }
+}
+
+// Whether `shown` counts the tries since the apartment's latest treatment, and describes the last.
+// This doesn't say who gets its cause.
+pub spec fn is_shut_out_of(shown: ShutOut?, db: State, id: Str) -> Bool {
+  opaque
+
+  is_counted = any log: Log {
+    count =
+      log.failed_tries.values().count(it => every _, done in log.treatments { done.at < it.at })
+    log.is_of(db, id) and shown?.count == if count == 0 { none } else { some(count) }
+  }
+
+  shut_out = shown else return is_counted
+  is_counted and any it: FailedTry {
+    facts.is_latest_try(db, id, it)
+      and facts.day_of(db, it.at) == shut_out.day
+      and if shut_out.cause is some(cause) {
+        cause.reason == it.reason and cause.note == it.note
+      } else {
+        true
+      }
+  }
+}
+
+// The latest try's reason and note are printed exactly when all who live there may read them.
+spec fn is_for_door(notice: Notice, db: State, now: Moment) -> Bool {
+  opaque
+
+  (id, lines) = (notice.apartment_id, notice.lines)
+  is_sighting_of(lines.sighting, db, id, now)
+    and is_shut_out_of(lines.shut_out, db, id)
+    and every it: FailedTry {
+      if lines.shut_out is some(shut_out) and facts.is_latest_try(db, id, it) {
+        (shut_out.cause is not none) == every user_id: Text {
+          if db.homes.row(user_id) is some(home) and home.apartment_id == id {
+            it.author_id == user_id or home.since <= it.at
+          }
+        }
+      }
+    }
+}
+
+spec fn suits_newcomers(notice: Notice, db: State) -> Bool {
+  opaque
+
+  cause = notice.lines.shut_out?.cause else return true
+  every user_id: Text {
+    if db.homes.row(user_id) is some(home) and home.apartment_id == notice.apartment_id {
+      any number: Int {
+        facts.saved(db.failed_tries, home.apartment_id, number) is some(it)
+          and it.reason == cause.reason
+          and it.note == cause.note
+          and (it.author_id == user_id or (home.since <= it.at and home.since <= it.entered_at))
+      }
+    }
+  }
 }

@@ -1,5 +1,6 @@
 // One apartment's condition and history, for its tenants and for staff.
 import time
+import zone { Zone }
 import server/backend { Now, User }
 import ./access
 import ./account
@@ -92,7 +93,7 @@ fn timeline_for(user: User, db: State, now: Moment, apartment_id: Str) -> Timeli
     building: db.building.name,
     condition: history.condition(now),
     booked: upcoming_booking(db, now, apartment_id, log),
-    lines: Lines(log, local, now, it => access.may_read_words(db, user, it.author_id, it.at)),
+    lines: lines_for(user, db, now, apartment_id, log, local),
     is_check_due: follow_up is some(due) and due <= db.building.day_of(now),
     entries: entries_of(user, db, now, apartment_id, log),
   }
@@ -137,6 +138,15 @@ fn upcoming_booking(db: State, now: Moment, apartment_id: Str, log: Log) -> time
     log.last_treated_on(db, apartment_id, db.building.zone()),
   )
   if day < db.building.day_of(now) { none } else { day }
+}
+
+fn lines_for(user: User, db: State, now: Moment, id: Str, log: Log, local: Zone) -> Lines {
+  proved require log.is_of(db, id) and facts.is_zone_of(db, local)
+  claim are_lines_of(result, db, user, now, id)
+
+  has_cause = log.latest_try() is some(it) and access.may_read_words(db, user, it.author_id, it.at)
+  proof notices.lines_follow_rows(log, local, now, has_cause, db, id)
+  Lines(log, local, now, has_cause)
 }
 
 fn report_entry(user: User, db: State, now: Moment, stamp: Stamp, report: Report) -> Entry {
@@ -190,7 +200,24 @@ spec fn is_timeline_of(shown: Timeline, db: State, user: User, now: Moment, id: 
       facts.is_follow_up(db, id, now, due)
         and shown.is_check_due == (due is some(day) and day <= db.building.day_of(now))
     })
+    and are_lines_of(shown.lines, db, user, now, id)
     and are_entries_of(shown.entries, db, user, now, id)
+}
+
+// A try's reason and note go to just those who'd get them in the history.
+spec fn are_lines_of(lines: Lines, db: State, user: User, now: Moment, id: Str) -> Bool {
+  opaque
+
+  notices.is_sighting_of(lines.sighting, db, id, now)
+    and notices.is_shut_out_of(lines.shut_out, db, id)
+    and every it: FailedTry {
+      had_moved_in =
+        db.homes.row(user.id) is some(home) and home.since <= it.at and home.since <= it.entered_at
+      may_read = user.role > Role.tenant.rank() or it.author_id == user.id or had_moved_in
+      if lines.shut_out is some(shut_out) and facts.is_latest_try(db, id, it) {
+        (shut_out.cause is not none) == may_read
+      }
+    }
 }
 
 // These are all of the apartment's entries, and no others, newest first.

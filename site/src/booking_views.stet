@@ -110,7 +110,9 @@ view BookedDay(day: time.Date, today: time.Date, members: [Surveyed]) {
       <a class="button" href="/treat?booked={day}" aria-label="Record {@title}">"Record"</a>
       <button class="ghost" aria-label="Cancel {@title}" on.click={await cancel()}>"Cancel"</button>
       if day >= today {
-        <a class="end" href="/notices/{day}" aria-label="Print notices for {@title}">"Print notices"</a>
+        <a class="end" href="/notices/{day}" aria-label="Print notices for {@title}">
+          "Print notices"
+        </a>
       }
     </div>
   </div>

@@ -47,7 +47,9 @@ pub view GoBackList(current: Survey) {
     <button on.click={@shows_all_missed = true}>"Show all {@missed.size} missed apartments"</button>
   }
   if not @follow_ups.is_empty() {
-    <hgroup id="follow-ups"><h3>"Follow-ups"</h3><p>"A check before the due day closes nothing."</p></hgroup>
+    <hgroup id="follow-ups">
+      <h3>"Follow-ups"</h3><p>"A check before the due day closes nothing."</p>
+    </hgroup>
   }
   for i, (apartment, due) in @follow_ups if @shows_all_due or i < cards_at_first key apartment.id {
     <FollowUpCard

@@ -12,7 +12,9 @@ pub view Appointment(day: time.Date, lines: Lines) {
     if lines.shut_out is some(shut_out) {
       <div class="shut-out">
         <p>{tries_line(shut_out, day)}</p>
-        if shut_out.cause is some(cause) and not cause.note.is_blank() { <p>"“{cause.note.trim()}”"</p> }
+        if shut_out.cause is some(cause) and not cause.note.is_blank() {
+          <p>"“{cause.note.trim()}”"</p>
+        }
       </div>
     }
     <p>
