@@ -1,12 +1,13 @@
 // Who gets a notice and what's in it, and then the ticket's cases.
 import calls { Edit, Seen }
+import sim
 import test_tabs { BrowserTab, becomes_true, css }
 import server/scenarios { TestClient, wait }
 import ./bookings { alone, first_visit, march }
 import ./building { Settings }
 import ./failed_tries
 import ./go_back { after_the_visit, on, wait_until }
-import ./house { House, now }
+import ./house { House, at_once, now }
 import ./main { play }
 import ./people { invited, move_to }
 import ./reports
@@ -119,6 +120,40 @@ test "maintenance staff get the notices, and a tenant doesn't get even their own
     call = Server.notices.for_day(march(5))
     expect house.worker("mo").send(call).notices.size == 2
     expect house.tenant("ann", "101").send(call) fails e and e.kind is :forbidden
+  })
+}
+
+test "printing saves and mails nothing, and leaves out the toast about the booking" with test_tabs {
+  play(() => {
+    house = House(1, 2)
+    _ = house.tenant("ann", "101")
+    house.sight("101")
+    tab = house.worker("mo").open_tab("/building")
+    started = scenarios.checkpoint()
+    tab.click("Book visit 1")
+    tab.click("Book this day")
+    saved = scenarios.stored_rows()
+    tab.click("Print notices for Mon, Mar 1")
+    tab.click("Print")
+    expect tab.screen().contains("Booked.")
+    tab.set_printing(true)
+    expect tab.texts(css("body")) == [tab.texts(css(".notice")).join(" ")]
+    expect scenarios.stored_rows() == saved and started.outgoing_calls("").is_empty()
+  })
+}
+
+test "notices that are fetched as a visit is rebooked are for all of it or none" (seed: sim.Seed) {
+  play(() => {
+    house = House(1, 3)
+    house.sight("102")
+    book(house, 5)
+    calls = [
+      house.manager.new_call(Server.bookings.book(first_visit(house), march(9))),
+      house.worker("mo").new_call(Server.notices.for_day(march(5))),
+    ]
+    replies = at_once(seed, 2, i => calls[i].send())
+    expect replies.all(reply => reply.status() == 200) and doors_on(house, 9) == "101 102 103"
+    expect ["101", "102", "103"].count(name => replies[1].contains(house.id(name))) is 0 | 3
   })
 }
 
