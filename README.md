@@ -1,12 +1,12 @@
 # Treat Together
 
-A web app for one apartment building. Tenants report that they've seen cockroaches, or checked and found none. Maintenance staff see the building from the side, with an outline around each set of apartments that needs treating on the same day. They book a day for it, record what they treated, and see where cockroaches turned up next door after an apartment was treated alone. A "Go back" list has the neighbors that a treatment missed, and the follow-up checks that are due, with any tries at which staff couldn't get in.
+A web app for one apartment building. Tenants report that they've seen cockroaches, or checked and found none. Maintenance staff see the building from the side, with an outline around each set of apartments that needs treating on the same day. They book a day for it, print a notice for each door, record what they treated, and see where cockroaches turned up next door after an apartment was treated alone. A "Go back" list has the neighbors that a treatment missed, and the follow-up checks that are due, with any tries at which staff couldn't get in.
 
     ADMIN_EMAIL=you@example.com ADMIN_PASSWORD=… stet run --watch    # http://127.0.0.1:8081, and needs Node 22.15 or later
 
 Sign in with those, as the manager. Enter the apartments under Layout, and invite tenants and staff under People. `stet run` prints the mail that it would send. Nobody can create their own account, and a tenant sees nothing until a manager gives them an apartment. Any manager can demote or disable any other.
 
-Tenants are told the day that's booked for their apartment, since they have to prepare. One who has reported nothing can guess from it, or from a failed try in their history, that cockroaches were reported next door. They can't tell by which neighbor, unless they have only one.
+Tenants are told the day that's booked for their apartment, on their page and on its notice, since they have to prepare. Both give their own apartment's latest sighting and failed tries, and never a neighbor's. One who has reported nothing can guess from it, or from a failed try in their history, that cockroaches were reported next door. They can't tell by which neighbor, unless they have only one.
 
 NOTES.md has the rules.
 
@@ -20,6 +20,9 @@ What people are sent:
 - If nothing that's saved changes, a missed apartment is still missed at any later time, and a listed follow-up is still listed with the same day.
 - Staff get the number of failed tries since each apartment's latest treatment, and the latest one's reason. No failed try makes a difference to an apartment's condition, booking or follow-up, or to whether it's missed.
 - Staff are sent an apartment's booking exactly while it has no treatment on that day or a later one. So are its tenants, until the day has passed.
+- For a day that hasn't passed, staff get exactly one notice for each apartment that's still booked for it, and none for any other, with the building's name and the apartment's. For a day that has passed they get none.
+- A notice's lines, and those on a tenant's page, come from that apartment's own entries. They have a sighting exactly when it's affected, with the rooms and the day of the latest. They have the number of failed tries since its latest treatment, and the latest one's day. Days are the building's, and a tie goes to the one that was entered last.
+- That try's reason and note are on a notice exactly when each person who has been given the apartment wrote it or had it by then. On a tenant's page they go by that tenant alone.
 - The lone treatments, the sightings that are put down to them and the arrows for the drawing are exactly those that NOTES.md describes.
 - An apartment's history is sent only to staff and to those who live there. It has all of that apartment's reports, treatments and failed tries, no others, and the same condition. A tenant gets an entry's name and note, and a try's reason, exactly when they wrote it, or had been given the apartment both when it happened and when it was entered.
 - Other apartments' reports, treatments, failed tries and bookings make no difference to the reply or the refusal that a tenant gets when they ask for any apartment or for their own account, report, or take a report back (src/privacy.stet).
@@ -47,12 +50,14 @@ What no mutation can do, even one that's added later:
 
 ## What's only tested
 - All that the page shows, and its following of other people's changes. That includes asking when an overdue visit was done, and saying that "Just now" was chosen only if it was. It also includes the order of the "Go back" list, and marking what's due today or overdue.
-- That no arrow or mark covers an apartment's name, at three sizes of phone.
+- That no arrow or mark covers an apartment's name, and that the figures line up, at three sizes of phone.
+- The link to the follow-ups that are due, and its number.
+- The notices' wording and order, that printing saves nothing, and that no menu or button is printed. In Chromium, each takes one sheet of Letter or A4, even with the longest names and notes (test/sheets.mjs). No other browser has been tried.
 - That a reload keeps the treatment form's apartments and its answer to "When?", after drawn steps and with 3,699 chosen.
 - The rest of what staff are sent: the tenants' names, without those who are disabled, the rooms, today's date, the order of the apartments, how many groups a visit joins, and which of two tries at one moment is the latest. The visits are also compared with a slow version that follows the brief step by step, and the misses and follow-ups with one that replays what happened.
 - That no export at all gives a tenant a neighbor's report, treatment or failed try, the reason for their booking, or an earlier name, note or try's reason, even in a refusal.
 - Accounts, what a manager's edits save, and that someone who is moved, demoted or disabled loses their access.
-- Screens that are out of date, lost replies and crashes, and people acting at once, in seven races with 128 timings each.
+- Screens that are out of date, lost replies and crashes, and people acting at once, in eight races with 128 timings each.
 - The largest building, of 5,000 apartments, on the built server (test/largest.mjs).
 
 That no entry is dated in the future, and that no two apartments share a place or a name, is checked on every save.
@@ -65,6 +70,7 @@ The second lists the staff's exports as not tested by the access test for tenant
 ## The code
 - src/condition.stet, src/grouping.stet, src/lone_treatments.stet and src/go_back.stet are the rules, as pure functions.
 - src/state.stet has the saved data and its rules, and src/access.stet says who may see what. After changing a saved type, run `stet accept`.
+- src/notices.stet says who gets a notice and what's in it. site/src/notice_views.stet words it, for both the paper and the tenants' page.
 - src/facts.stet says what the saved rows mean, for the claims. It's never compiled, and nor is src/lemmas/.
 - The files in src/routes.stet export what the screens in site/src/ call.
 
