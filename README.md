@@ -11,41 +11,51 @@ Tenants are told the day that's booked for their apartment, on their page and on
 NOTES.md has the rules.
 
 ## What's proved
-`stet prove` shows these for any saved rows and any input.
+`stet prove` shows these for any saved rows and any input. They're about what the server sends and saves. How the page shows it is only tested.
 
-What people are sent:
-- Staff get each apartment once, in the condition that its saved reports and treatments call for, with the time of the latest such event. It's affected exactly when it has a sighting from the last thirty days that came after its latest treatment. It's "none found" exactly when it isn't affected, and has a check from those days that came after that treatment.
-- Each affected apartment is in a visit with all of its neighbors. No apartment is in two visits, none is in one without a sighting in it or next to it, and no visit could be split without parting an affected apartment from a neighbor. The visit with the oldest sighting that still counts is first.
-- Staff are sent an apartment as missed exactly when NOTES.md says, with just the neighbors' treatments that it's still missed after, their days, and whether it has had a sighting since the earliest. They're sent a follow-up's due day exactly while it's open and the apartment isn't affected. Its tenants are asked to check exactly then, from that day on.
-- If nothing that's saved changes, a missed apartment is still missed at any later time, and a listed follow-up is still listed with the same day.
-- Staff get the number of failed tries since each apartment's latest treatment, and the latest one's reason. No failed try makes a difference to an apartment's condition, booking or follow-up, or to whether it's missed.
-- Staff are sent an apartment's booking exactly while it has no treatment on that day or a later one. So are its tenants, until the day has passed.
-- For a day that hasn't passed, staff get exactly one notice for each apartment that's still booked for it, and none for any other, with the building's name and the apartment's. For a day that has passed they get none.
-- A notice's lines, and those on a tenant's page, come from that apartment's own entries. They have a sighting exactly when it's affected, with the rooms and the day of the latest. They have the number of failed tries since its latest treatment, and the latest one's day. Days are the building's, and a tie goes to the one that was entered last.
-- That try's reason and note are on a notice exactly when each person who has been given the apartment wrote it or had it by then. On a tenant's page they go by that tenant alone.
-- The lone treatments, the sightings that are put down to them and the arrows for the drawing are exactly those that NOTES.md describes.
-- An apartment's history is sent only to staff and to those who live there. It has all of that apartment's reports, treatments and failed tries, no others, and the same condition. A tenant gets an entry's name and note, and a try's reason, exactly when they wrote it, or had been given the apartment both when it happened and when it was entered.
-- Other apartments' reports, treatments, failed tries and bookings make no difference to the reply or the refusal that a tenant gets when they ask for any apartment or for their own account, report, or take a report back (src/privacy.stet).
+What staff are sent:
+- Each apartment is listed once, with its condition and the time of the report or treatment behind it. It's "affected" exactly when it has a sighting from the last thirty days that came after its latest treatment. Otherwise it's "none found" exactly when a check in those days, after that treatment, found none.
+- Each affected apartment is in a visit with all of its neighbors. No apartment is in two visits, or in one without a sighting in it or next to it. No visit could be split without parting an affected apartment from a neighbor. The visit with the oldest sighting that still counts is first.
+- An apartment is listed as missed exactly when a neighbor was treated for a sighting, and it has had neither a treatment on that day or later, nor a check that found none 14 or more days on. Staff get those neighbors and days, and whether it has had a sighting since the first of those treatments.
+- A follow-up is listed, with its due day, exactly while it's open and the apartment isn't affected. NOTES.md says what opens and closes one. Time alone never ends a miss or a listed follow-up, or moves its day.
+- Each apartment has the number of failed tries since its latest treatment, and the latest one's reason. A failed try never changes a condition, a booking, a miss or a follow-up.
+- An apartment's booking is listed exactly while it has no treatment on that day or a later one.
+- Spread lists a treatment exactly when no neighbor was treated that day, and a sighting next door followed it. The sighting has to come within thirty days, and before the treated apartment's next treatment. An arrow is sent for each wall, floor or ceiling that such a sighting crossed in the last thirty days, in each direction.
+
+What's on a notice:
+- For today or a later day, there's exactly one notice for each apartment that's still booked for it, and none for any other. It has the building's name and the apartment's. A day that has passed has none.
+- It has the rooms and the day of the apartment's latest sighting, exactly when the apartment is affected. It has the number of its failed tries since its latest treatment, and the latest one's day. Days are the building's, and of two entries at one moment, the one entered last is the latest.
+- It has that try's reason and note, unless someone who lives there moved in after the try and didn't write it.
+
+What tenants are sent:
+- Only staff and those who live in an apartment get its history. That has all of its reports, treatments and failed tries, no others, and the condition that staff see.
+- A tenant gets an entry's name and note, and a try's reason, exactly when they wrote it or had moved in by the time that it happened.
+- They get their own booking until its day has passed, with the same sighting and tries as its notice. The try's reason and note go by the rule above.
+- They're asked to check exactly while their apartment has a listed follow-up that's due or overdue.
+- Other apartments' reports, treatments, failed tries and bookings make no difference to any reply or refusal that a tenant gets when they open an apartment or their account, report, or take a report back (src/privacy.stet).
 
 What's accepted:
-- A report for an apartment is accepted exactly when it's from staff or someone who lives there, is dated in the last year, and they haven't already made 50 for it in 24 hours. It's saved as it was entered. Its author can take it back for 24 hours, while they're staff or live there.
-- A treatment is accepted exactly when it's dated in the last year, and names one or more apartments, all in the building and none treated that day. If one has an overdue booking, the call must also give a time, or say that "Just now" was chosen. Just those get it, and nothing else changes.
+- A report is accepted exactly when it's from staff or someone who lives there, is dated in the last year, and they don't already have 50 for that apartment from the last 24 hours. It's saved as it was entered. Its author can take it back for 24 hours, while they're staff or live there.
+- A treatment is accepted exactly when it's dated in the last year, and names one or more of the building's apartments, none already treated that day. If one has an overdue booking, staff must also give a time or choose "Just now". Just those apartments get the treatment, and nothing else changes.
 - A failed try is accepted exactly when it's dated in the last year, for an apartment in the building. It's saved as it was entered, and recording or removing one changes nothing else that's saved.
-- A booking is accepted exactly when it's for a whole visit as that now stands, or for one missed apartment that's in no visit, on a day from today to a year ahead on which none of its affected apartments has been treated. Just those apartments get the day. The visit can grow afterward, and a cancellation can be for any apartments.
-- A call to join is always refused.
-- Only a manager invites someone, changes a role or disables an account, apart from the manager that ADMIN_EMAIL adds.
+- A booking is accepted exactly when it's for a whole visit as that now stands, or for one missed apartment that's in no visit. Its day has to be from today to a year ahead, and not one on which an affected apartment in it has been treated. Just those apartments get the day. A visit can grow afterward, and part of one can be canceled, so it isn't proved to stay booked as a whole.
+- A request to join without an invitation is always refused.
+- Only a manager invites someone, changes a role or disables an account. The one exception is that ADMIN_EMAIL adds a manager.
 
-What no mutation can do, even one that's added later:
-- Let a tenant report for another apartment, record or remove a treatment or a failed try, or change a booking. Let anyone but a manager change the building or who lives where.
-- Save a report, a treatment or a failed try under someone else's name, rewrite a report, or remove one that's someone else's or over 24 hours old.
+What no change to the saved data can do, even in code that's added later:
+- Let a tenant report for another apartment, record or remove a treatment or a failed try, or change a booking.
+- Let anyone but a manager change the building or who lives where.
+- Save a report, a treatment or a failed try under someone else's name.
+- Rewrite a report, or remove a report that's someone else's or was entered over 24 hours ago.
 - Add a report to an apartment that already has 50 that the same person made in the last 24 hours.
-- Record a treatment for an apartment that already has one that day, book a day that has passed, backdate a move, save an unknown time zone, or remove an apartment that's in use.
+- Record a treatment for an apartment that already has one that day, book a day that has passed, backdate a move, save an unknown time zone, or remove an apartment that has tenants, a history or a booking.
 
 ### Where the proofs stop
-- They begin at a query's or a mutation's arguments, and end at its result. Those about the staff's apartments and visits go by the rows that their query reads from the store, which it does once. They trust Stet's server to say who is calling and to keep tenants from the staff's exports, and its store to keep the rows.
+- Who lives in an apartment, and since when, is what a manager has entered under People. Someone who has left can read its new entries until they're moved out or disabled there. Someone with no account doesn't count, so their notice can have a reason and a note from before their time.
+- A note is passed on as it was typed. Nothing stops one from naming a person or telling of a neighbor.
+- The proofs trust Stet's server to say who is calling and to keep tenants from the staff's calls, its store to keep the rows, and its time zone library to give the building's date.
 - They're about calls that return. That none panics or runs out of memory is only tested.
-- They trust Stet's time zone library to give a moment's date in the building's zone.
-- The proof about other apartments covers the five exports that it names, and not signing in, joining or passwords. It says nothing of how long a reply takes, or of the connection that keeps a page up to date.
+- The proof about other apartments covers just the calls that it names. It says nothing of signing in, joining or passwords, how long a reply takes, or the connection that keeps a page up to date.
 - The last list is about changes, and not about rows that another release saved.
 
 ## What's only tested
