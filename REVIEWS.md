@@ -33,3 +33,30 @@ README.md or NOTES.md allows each of these, and I saw each happen.
 - **Should Spread list a visit that left out just one neighbor?** 101 and 102 were treated, and 103 then had a sighting. That's under "Go back", with no arrow and no case.
 - **Should one page give a sighting two dates?** For 23:30 in Chicago, on a device in UTC, the tenant's booking said January 7 and the card below it said Jan 8.
 - **Should long names stay readable on the drawing?** A name may have 12 characters, but on a phone "Unit 201" to "Unit 208" all read "Un…", even where staff choose what was treated.
+
+## 2027-01-09, at e9007d0
+I looked where the review above didn't, on the built server and in Chromium.
+- Accounts: repeated, odd and 300 invitations, old links, changing a password, and a mail relay that's down or refuses. Also Back after signing out on a shared device, and being moved or demoted with a screen open.
+- Screens: People, Layout and Spread, the table's sorts and filters, and widths from 320 to 1,280 pixels. Also double presses, reporting offline, times at a clock change, odd notes, and printing with a warning on the screen.
+- Data: upgrading what the version before 3a92307 saved, a file cut short, a missing store, and two servers on one folder. I couldn't try `out/backup`, since `stet deploy docker` needs a tool that wasn't installed.
+
+I found one small bug, and no leak, lost data or panic. The questions below matter more than the bug.
+
+### Bugs
+1. **On an upright tablet, a manager's top bar runs off the screen, and takes "Sign out" with it.**
+   - Input: sign in as a manager called Maria Rodriguez, and open Building in a window that's 820 pixels wide.
+   - Right: the bar fits, as it does at 768 pixels, and for maintenance staff.
+   - Seen: the page is 880 pixels wide, so it scrolls sideways, and "Sign out" is past the edge. That's so from 769 pixels to about 880. Even with the name "Manager", it's 829 wide.
+
+### For the owner to decide
+Nothing in SPEC.md, README.md or NOTES.md rules these out, and I saw each happen. The worst are first.
+- **Should disabling a manager end the invitations that they sent?** One invited a second address as a manager, and was then disabled. The link still worked, and gave a new manager, who can disable all the others.
+- **Should a newcomer's time start when they're invited?** I invited the next tenant to 101 while Ann still lived there. She then wrote a note and was moved out, and only then did they accept. They got her name and note, though her page says that later tenants don't.
+- **Should recording today's visit end a sighting that came in since the work?** 801 had a sighting while the form for its booked day was open. The form kept "Just now" and gave no warning, and 801 then read "Treated". So a morning's work that's entered in the evening ends the afternoon's sightings.
+- **Should naming the building end the reminder to choose a time zone?** Saving just the name removes it, and the zone stays UTC. In UTC, a sighting on the evening of January 8 in Chicago was printed as January 9, and booking that evening's date was refused as passed.
+- **Should staff be able to cancel one of two visits on a day?** With both booked, 101's only sighting was taken back. Its three apartments still got notices, and had no Rebook. The only Cancel also took the other visit's five.
+- **Should a canceled day come back?** 101 alone got a mistaken treatment on its booked day. Staff canceled "all that's booked" for that day, and then removed the treatment. 101 was booked again, with a notice, and its tenant was told so.
+- **Should anyone be able to remove a report that's in the wrong apartment?** A tenant who was given 303 by mistake reported there, and was then moved to 306. Neither they nor a manager could take it back, so 303 kept its visit.
+- **Should a manager be told that an invitation wasn't delivered?** When the relay refused the address, People still said "Invited". Only the server's log said otherwise.
+- **Should Spread count calendar days?** For a treatment at 15:00 on January 5 and a sighting at 09:00 on January 7, one card gave both dates and "1 day later".
+- **Should a booking in another year show its year?** On January 9, 2027, a visit that's booked for January 8, 2028 reads "Booked for Sat, Jan 8" on its card.
