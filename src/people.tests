@@ -26,7 +26,13 @@ pub fn move_to(name: Str, apartment_id: Text?) {
   _ = manager.send(Server.people.update(person.id, change))
 }
 
-fn id_of(staff: TestClient, name: Str) -> Text { person_named(staff, name).id }
+pub fn set_role(manager: TestClient, name: Str, role: Role) {
+  person = person_named(manager, name)
+  change = Edit.of(person.standing, Standing { ..person.standing, role })
+  _ = manager.send(Server.people.update(person.id, change))
+}
+
+pub fn id_of(staff: TestClient, name: Str) -> Text { person_named(staff, name).id }
 
 fn person_named(staff: TestClient, name: Str) -> Person {
   everyone = staff.send(Server.people.list())
