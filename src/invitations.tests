@@ -101,3 +101,74 @@ test "an invitation that another manager was the last to send still works" {
     for code in links { expect accepts(code) }
   })
 }
+
+type Sender = max | kim
+type Guest = ann | pat
+
+type Step =
+  | invite(Sender, Guest, Role)
+  | remove(Sender, Removal)
+  | restore(Sender)
+  | ask_for_link(Guest)
+  | accept(Guest)
+  | restart
+
+type Steps = List<Step> where it.size <= 8
+
+// `sender` is the last to have sent it, until they stop being an enabled manager.
+data Invitee { sender: Sender?, codes: List<Text>, has_joined: Bool = false }
+
+fn try_every_link(edit invitee: Invitee) {
+  if invitee.has_joined { return }
+  invitee.has_joined = invitee.codes.any(code => accepts(code))
+  expect invitee.has_joined == (invitee.sender is not none)
+}
+
+test "an invitation works exactly if its sender has been an enabled manager ever since" (
+  steps: Steps,
+) {
+  set_time_limit(2m)
+  play(() => {
+    for sender in Sender.all { _ = invited(sender.name, :manager) }
+    var managers = Set.of(Sender.all)
+    var invitees = [
+      Invitee { sender: :max, codes: [invite(signed_in("max"), "ann")] },
+      Invitee { sender: :kim, codes: [invite(signed_in("kim"), "pat", :manager)] },
+    ]
+
+    for step in steps {
+      match step {
+        :invite(sender, guest, role) => {
+          edit invitee = invitees[Int(guest)]
+          if not managers.has(sender) or invitee.has_joined { continue }
+          invitee.codes.push(invite(signed_in(sender.name), guest.name, role))
+          invitee.sender = sender
+        }
+        :remove(sender, removal) => {
+          remove_manager(sender.name, removal)
+          if removal == :demoted(:manager) { continue }
+          _ = managers.swap_remove(sender)
+          for edit invitee in invitees {
+            if invitee.sender == sender { invitee.sender = none }
+          }
+        }
+        :restore(sender) => {
+          restore_manager(sender.name)
+          _ = managers.add(sender)
+        }
+        :ask_for_link(guest) => if ask_for_link(guest.name) is some(code) {
+          invitees[Int(guest)].codes.push(code)
+        }
+        :accept(guest) => try_every_link(edit invitees[Int(guest)])
+        :restart => restart()
+      }
+    }
+
+    for guest in Guest.all {
+      edit invitee = invitees[Int(guest)]
+      try_every_link(edit invitee)
+      signing_in = Server.account.sign_in("{guest.name}@example.com", "a-password")
+      expect (anonymous().post_call(signing_in).status() == 200) == invitee.has_joined
+    }
+  })
+}
