@@ -13,6 +13,7 @@ Who may see and do what:
 - Both of those rules hold on paper too. A notice tells of no other apartment, and has a try's reason and note only if everyone who lives there may read them.
 - Only staff print notices, and printing changes nothing that's saved.
 - People join by invitation only. Nobody can create their own account, though those who once did keep theirs.
+- An invitation works only if its sender has been an enabled manager ever since. Its sender is the last manager to send it. README.md gives the one exception, for those from before senders were saved.
 - A tenant reports only for the apartment that they live in. Until they've been given one, they see nothing about the building.
 - Maintenance staff see every apartment. Only they and managers record treatments and book visits. They may also enter a report, as after a phone call or for an empty apartment.
 - Only staff record or remove a failed try. It never counts as a treatment or a check, and changes no condition, visit, booking, miss or follow-up.
@@ -47,6 +48,7 @@ What's saved:
 - Adding whole floors also fills any gaps on them.
 - Two apartments can't have the same name, whatever its capitals.
 - Inviting someone again, before they've accepted, replaces their role and their apartment.
+- When a manager is disabled or loses that role, their unaccepted invitations end, whatever the role. People keeps those names and apartments, and says "Needs inviting again", unless they're disabled. Asking for a new password sends them nothing. Only a new invitation lets them in, even if the sender is restored.
 - The sign-in page tells a newcomer to ask the building manager.
 - A disabled person isn't listed as a tenant on the door list, the table or the apartment's page. People still shows their apartment, and their name stays on their entries. Once enabled, they're listed again, and see what they saw before.
 - "I checked and found none" doesn't cancel an earlier sighting. Both reports are shown.

@@ -4,7 +4,7 @@ A web app for one apartment building. Tenants report that they've seen cockroach
 
     ADMIN_EMAIL=you@example.com ADMIN_PASSWORD=… stet run --watch    # http://127.0.0.1:8081, and needs Node 22.15 or later
 
-Sign in with those, as the manager. Enter the apartments under Layout, and invite tenants and staff under People. `stet run` prints the mail that it would send. Nobody can create their own account, and a tenant sees nothing until a manager gives them an apartment. Any manager can demote or disable any other.
+Sign in with those, as the manager. Enter the apartments under Layout, and invite tenants and staff under People. `stet run` prints the mail that it would send. Nobody can create their own account, and a tenant sees nothing until a manager gives them an apartment. Any manager can demote or disable any other, which ends the invitations that they sent and nobody has accepted. Earlier versions didn't save who sent an invitation, so one of theirs keeps working until it expires, after a week. To end it sooner, withdraw it under People.
 
 Tenants are told the day that's booked for their apartment, on their page and on its notice, since they have to prepare. Both give their own apartment's latest sighting and failed tries, and never a neighbor's. One who has reported nothing can guess from it, or from a failed try in their history, that cockroaches were reported next door. They can't tell by which neighbor, unless they have only one.
 
@@ -41,11 +41,13 @@ What's accepted:
 - A booking is accepted exactly when it's for a whole visit as that now stands, or for one missed apartment that's in no visit. Its day has to be from today to a year ahead, and not one on which an affected apartment in it has been treated. Just those apartments get the day. A visit can grow afterward, and part of one can be canceled, so it isn't proved to stay booked as a whole.
 - A request to join without an invitation is always refused.
 - Only a manager invites someone, changes a role or disables an account. The one exception is that ADMIN_EMAIL adds a manager.
+- Disabling or demoting a manager marks each unaccepted invitation that they were the last to send as ended, and no other. That its links then stop working is only tested.
 
 What no change to the saved data can do, even in code that's added later:
 - Let a tenant report for another apartment, record or remove a treatment or a failed try, or change a booking.
 - Let anyone but a manager change the building or who lives where.
-- Save a report, a treatment or a failed try under someone else's name.
+- Save a report, a treatment, a failed try or an invitation under someone else's name.
+- Let anyone but a manager clear the mark on an invitation that has ended.
 - Rewrite a report, or remove a report that's someone else's or was entered over 24 hours ago.
 - Add a report to an apartment that already has 50 that the same person made in the last 24 hours.
 - Record a treatment for an apartment that already has one that day, book a day that has passed, backdate a move, save an unknown time zone, or remove an apartment that has tenants, a history or a booking.
@@ -66,8 +68,9 @@ What no change to the saved data can do, even in code that's added later:
 - That a reload keeps the treatment form's apartments and its answer to "When?", after drawn steps and with 3,699 chosen.
 - The rest of what staff are sent: the tenants' names, without those who are disabled, the rooms, today's date, the order of the apartments, how many groups a visit joins, and which of two tries at one moment is the latest. The visits are also compared with a slow version that follows the brief step by step, and the misses and follow-ups with one that replays what happened.
 - That no export at all gives a tenant a neighbor's report, treatment or failed try, the reason for their booking, or an earlier name, note or try's reason, even in a refusal.
+- That an invitation works only while its sender has stayed an enabled manager, and that the others' links still work, after drawn steps, with restarts and with mail that's held up.
 - Accounts, what a manager's edits save, and that someone who is moved, demoted or disabled loses their access.
-- Screens that are out of date, lost replies and crashes, and people acting at once, in eight races with 128 timings each.
+- Screens that are out of date, lost replies and crashes, and people acting at once, in ten races with 128 timings each.
 - The largest building, of 5,000 apartments, on the built server (test/largest.mjs).
 
 That no entry is dated in the future, and that no two apartments share a place or a name, is checked on every save.
@@ -80,6 +83,7 @@ The second lists the staff's exports as not tested by the access test for tenant
 ## The code
 - src/condition.stet, src/grouping.stet, src/lone_treatments.stet and src/go_back.stet are the rules, as pure functions.
 - src/state.stet has the saved data and its rules, and src/access.stet says who may see what. After changing a saved type, run `stet accept`.
+- src/invitations.stet ends a former manager's invitations.
 - src/notices.stet says who gets a notice and what's in it. site/src/notice_views.stet words it, for both the paper and the tenants' page.
 - src/facts.stet says what the saved rows mean, for the claims. It's never compiled, and nor is src/lemmas/.
 - The files in src/routes.stet export what the screens in site/src/ call.

@@ -1,10 +1,14 @@
 // What becomes of an invitation when its sender stops being a manager.
+import calls { Edit }
+import sim
 import test_tabs { css }
-import server/scenarios { Checkpoint, TestClient, anonymous, checkpoint, kill, start, wait }
+import server/scenarios {
+  Checkpoint, TestClient, anonymous, checkpoint, kill, set_peer, start, wait,
+}
 import ./account { mailed_code, signed_in }
-import ./house { House }
+import ./house { House, at_once }
 import ./main { play }
-import ./people { id_of, invited, set_role }
+import ./people { Standing, id_of, invited, person_named, set_role }
 import ./reset
 import ./roles { Role }
 import ./timeline
@@ -56,6 +60,13 @@ fn restore_manager(name: Str) {
   set_role(manager, name, :manager)
 }
 
+fn people_shown(house: House) -> List<Text> {
+  tab = house.manager.open_tab("/people")
+  rows = tab.texts(css("tbody tr"))
+  tab.close()
+  rows
+}
+
 fn restart() {
   kill()
   start([])
@@ -76,8 +87,7 @@ test "a former manager's invitations end, and only a new one lets those people i
       for code in old_links { expect not accepts(code) }
       expect ask_for_link("pat") is none and ask_for_link("ann") is none
       expect signed_in("bo").send(Server.timeline.mine())?.name == "102"
-      rows = house.manager.open_tab("/people").texts(css("tbody tr"))
-      expect rows.filter(row => not row.lower_ascii().starts_with("ma")) == [
+      expect people_shown(house).filter(row => not row.lower_ascii().starts_with("ma")) == [
         "ann ann@example.com 101 Tenant Needs inviting again",
         "bo bo@example.com 102 Tenant Active",
         "pat pat@example.com Manager Needs inviting again",
@@ -99,6 +109,82 @@ test "an invitation that another manager was the last to send still works" {
     links = [invite(manager, "ann"), invite(manager, "bo")]
     remove_manager("max", :disabled)
     for code in links { expect accepts(code) }
+  })
+}
+
+test "an invitation whose mail is held up ends too" {
+  play(() => {
+    ((max, _), since) = (invited("max", :manager), checkpoint())
+    set_peer("smtp", each(scenarios.PeerResponse.down, :slow(5s), :status(550)))
+
+    // The server sends eight at a time, so behind these Pat's mail may not have been tried at all.
+    for n in 0..each(0, 8) {
+      max.send(Server.people.invite("Other", "{n}@example.com", :tenant))
+    }
+
+    max.send(Server.people.invite("pat", "pat@example.com", :manager))
+    wait(2s)
+    remove_manager("max", :disabled)
+    set_peer("smtp", :ok)
+    wait(2m)
+    if has_mail("pat", since) { expect not accepts(mailed_code("pat", since)) }
+    expect ask_for_link("pat") is none
+    expect accepts(invite(signed_in("manager"), "pat", :manager))
+  })
+}
+
+test "enabling an invitee doesn't bring back an invitation that has ended, but it can be withdrawn" {
+  play(() => {
+    (manager, (max, _)) = (signed_in("manager"), invited("max", :manager))
+    (first_link, pat_id) = (invite(max, "pat", :manager), id_of(manager, "pat"))
+    second_link = ask_for_link("pat") else panic("the invitation still works")
+    disabling = Server.people.set_disabled(pat_id, true)
+    if each(true, false) { manager.send(disabling) }
+    remove_manager("max", :disabled)
+    manager.send(disabling)
+    manager.send(Server.people.set_disabled(pat_id, false))
+    expect not accepts(first_link) and not accepts(second_link) and ask_for_link("pat") is none
+    set_role(manager, "pat", :tenant)
+    manager.send(Server.people.withdraw(pat_id))
+    expect accepts(invite(manager, "pat"))
+  })
+}
+
+test "a manager who invites someone while they're being removed leaves no way in" (seed: sim.Seed) {
+  play(() => {
+    (manager, (max, max_id), since) = (signed_in("manager"), invited("max", :manager), checkpoint())
+    was = Standing { role: :manager, apartment_id: none }
+    demotion = Edit.of(was, Standing { ..was, role: :maintenance })
+    calls = [
+      max.new_call(Server.people.invite("pat", "pat@example.com", :manager)),
+      if Sim.below(2) == 0 {
+        manager.new_call(Server.people.set_disabled(max_id, true))
+      } else {
+        manager.new_call(Server.people.update(max_id, demotion))
+      },
+    ]
+    replies = at_once(seed, 2, i => calls[i].send())
+    expect replies[1].status() == 200
+    wait(20s)
+    if has_mail("pat", since) { expect not accepts(mailed_code("pat", since)) }
+    ended = manager.send(Server.people.list()).count(it => it.needs_inviting_again)
+    expect ended == if replies[0].status() == 200 { 1 } else { 0 }
+  })
+}
+
+test "someone who accepts while their sender is being disabled joins first, or not at all" (
+  seed: sim.Seed,
+) {
+  play(() => {
+    (manager, (max, max_id)) = (signed_in("manager"), invited("max", :manager))
+    calls = [
+      anonymous().new_call(Server.reset.set_password(invite(max, "pat", :manager), "a-password")),
+      manager.new_call(Server.people.set_disabled(max_id, true)),
+    ]
+    replies = at_once(seed, 2, i => calls[i].send())
+    expect replies[1].status() == 200
+    (pat, has_joined) = (person_named(manager, "pat"), replies[0].status() == 200)
+    expect pat.is_invited != has_joined and pat.needs_inviting_again != has_joined
   })
 }
 
@@ -167,6 +253,8 @@ test "an invitation works exactly if its sender has been an enabled manager ever
     for guest in Guest.all {
       edit invitee = invitees[Int(guest)]
       try_every_link(edit invitee)
+      listed = person_named(signed_in("manager"), guest.name)
+      expect listed.needs_inviting_again != invitee.has_joined
       signing_in = Server.account.sign_in("{guest.name}@example.com", "a-password")
       expect (anonymous().post_call(signing_in).status() == 200) == invitee.has_joined
     }

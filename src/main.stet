@@ -17,6 +17,7 @@ import server/saved_state
 import ./access
 import ./people
 import ./privacy
+import ./reset
 import ./routes
 import ./state { database }
 
@@ -28,6 +29,9 @@ claim never uses password_reset.invite except [people.Invitation.save]
 claim never uses members.set_role except [people.Invitation.save, people.update]
 claim never uses members.disable except [people.set_disabled]
 claim never uses members.enable except [people.set_disabled]
+
+// Only this takes a mailed link, and it refuses one whose invitation has ended.
+claim never uses password_reset.finish except [reset.set_password]
 
 fn main() {
   system.private_file_modes()  // so that this machine's other users can't read what it saves

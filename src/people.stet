@@ -11,6 +11,7 @@ import ./access
 import ./account
 import ./account { UserName }
 import ./account_mail
+import ./invitations
 import ./roles
 import ./roles { Role }
 import ./state { database, Home, State }
@@ -40,6 +41,7 @@ pub data Person {
   standing: Standing,
   apartment_name: Text,
   is_invited: Bool,
+  needs_inviting_again: Bool,
   is_disabled: Bool,
   is_me: Bool,
 }
@@ -57,6 +59,7 @@ export query list(staff: Staff) -> List<Person> {
     apartment_name: db.homes.get(member.id).map(home => db.apartment(home.apartment_id).name)
       else "",
     is_invited: member.invited,
+    needs_inviting_again: db.invitations.get(member.id) == :ended,
     is_disabled: member.disabled,
     is_me: member.id == staff.id,
   })
@@ -81,10 +84,16 @@ data Invitation { name: UserName, email: Text, role: Role, apartment_id: Text? }
 Invitation is backend.Change {
   fn save(self, staff: Staff, edit db: State, edit tx: Tx) {
     claim if succeeds { staff.role >= Role.manager.rank() }
+    claim if succeeds {
+      any password_reset.invite returned member {
+        db.invitations.row(member.id) == :sent_by((old tx).user_id)
+      }
+    }
 
     access.check_manager(staff.role)
     member = password_reset.invite(edit tx, @email, members.as_staff(staff), database)
     members.set_role(edit tx, member.id, @role.rank(), members.as_staff(staff), database)
+    db.invitations.put(member.id, :sent_by(tx.user_id))
     db.names.put(member.id, @name)
     move(edit db, member.id, @apartment_id, tx.now)
   }
@@ -96,6 +105,7 @@ export mutation withdraw(staff: Staff, edit db: State, edit tx: Tx, id: Text) {
 
   access.check_manager(staff.role)
   members.withdraw_invitation(edit tx, id, members.as_staff(staff), database)
+  db.invitations.remove(id)
   db.names.remove(id)
   db.homes.remove(id)
 }
@@ -108,6 +118,10 @@ export mutation update(
   change: Edit<Standing>,
 ) -> Standing {
   claim if succeeds { staff.role >= Role.manager.rank() }
+  spec was_manager = (old tx).members.get(id)?.role == Role.manager.rank()
+  claim if succeeds and was_manager and result.role is not :manager {
+    invitations.have_ended(old db, db, id)
+  }
 
   access.check_manager(staff.role)
   member = tx.members.get(id) else fail calls.not_found("That account has been removed.")
@@ -115,6 +129,7 @@ export mutation update(
   standing = change.over(saved)
   if standing.role != saved.role {
     members.set_role(edit tx, id, standing.role.rank(), members.as_staff(staff), database)
+    if standing.role is not :manager { invitations.end_those_from(staff, edit db, edit tx, id) }
   }
 
   move(edit db, id, standing.apartment_id, tx.now)
@@ -132,16 +147,19 @@ fn move(edit db: State, user_id: Str, apartment_id: Text?, now: Moment) {
 // For someone who has left. They're signed out and can't sign in, and their rows stay.
 export mutation set_disabled(
   staff: Staff,
-  edit _db: State,
+  edit db: State,
   edit tx: Tx,
   id: Text,
   is_disabled: Bool,
 ) {
   claim if succeeds { staff.role >= Role.manager.rank() }
+  claim if succeeds and is_disabled { invitations.have_ended(old db, db, id) }
+  claim is_disabled or identical(db, old db)
 
   access.check_manager(staff.role)
   if is_disabled {
     members.disable(edit tx, id, members.as_staff(staff), database)
+    invitations.end_those_from(staff, edit db, edit tx, id)
   } else {
     members.enable(edit tx, id, members.as_staff(staff), database)
   }

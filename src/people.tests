@@ -34,7 +34,7 @@ pub fn set_role(manager: TestClient, name: Str, role: Role) {
 
 pub fn id_of(staff: TestClient, name: Str) -> Text { person_named(staff, name).id }
 
-fn person_named(staff: TestClient, name: Str) -> Person {
+pub fn person_named(staff: TestClient, name: Str) -> Person {
   everyone = staff.send(Server.people.list())
   everyone.first_where(it => it.email == "{name}@example.com") else panic("not listed")
 }

@@ -53,6 +53,17 @@ pub HomeIndexes is store.Indexes<Text, Home> {
   fn add_keys(edit self, _user_id: Text, home: Home) { @apartment.add(home.apartment_id) }
 }
 
+// An invitation that hasn't been accepted, with the id of the last manager to send it.
+pub type Invited = sent_by(Text) | ended
+
+pub data InvitedIndexes { sender: store.Index<Text> }
+
+pub InvitedIndexes is store.Indexes<Text, Invited> {
+  fn add_keys(edit self, _user_id: Text, invited: Invited) {
+    if invited is :sent_by(sender_id) { @sender.add(sender_id) }
+  }
+}
+
 pub type Note = Text where it.char_count() <= 500, "Keep the note to 500 characters."
 pub type Finding = cockroaches | none_found
 pub type Room = kitchen | bathroom | bedroom | living_room | hallway
@@ -101,6 +112,8 @@ pub type State {
   // By apartment id. One that a treatment has ended stays here, so show `logs.open_booking`.
   pub bookings: store.Table<Text, time.Date> = store.Table(),
   pub failed_tries: store.Table<LogKey, Private<FailedTry>> = store.Table(),
+  // By the invitee's user id. One that was sent before senders were saved has no row.
+  pub invitations: store.Table<Text, Invited, store.InMemory, InvitedIndexes> = store.Table(),
 }
 
 pub State is store.Tables
@@ -154,8 +167,18 @@ pub State is saved_state.Stored {
 
   // This runs after every change. If a rule is broken, nothing is saved.
   fn rules(before: State, after: State, edit tx: saved_state.Tx) {
-    State { building, names, apartments, homes, reports, treatments, bookings, failed_tries } =
-      after
+    State {
+      building,
+      names,
+      apartments,
+      homes,
+      reports,
+      treatments,
+      bookings,
+      failed_tries,
+      invitations,
+    } = after
+
     is_staff = tx.role >= Role.maintenance.rank()
     is_manager = tx.role >= Role.manager.rank()
 
@@ -178,6 +201,23 @@ pub State is saved_state.Stored {
       homes.all_changes(before.homes, (_, _, home) => home is none or home?.since == tx.now)
     kept_starts_now = tx.keeps_rule("nobody's move into an apartment is backdated", starts_now)
     proved require kept_starts_now
+
+    in_own_name = invitations.all_changes(before.invitations, (_, _, invited) => {
+      invited is not some(:sent_by(_)) or invited == :sent_by(tx.user_id)
+    })
+
+    kept_in_own_name = tx.keeps_rule("an invitation has its real sender", in_own_name)
+    proved require kept_in_own_name
+
+    only_accepts = invitations.all_changes(before.invitations, (id, was, invited) => {
+      id == tx.user_id and was != :ended and invited is none
+    })
+
+    kept_only_accepts = tx.keeps_rule(
+      "only a manager changes an invitation, though its invitee can accept it until it ends",
+      only_accepts or is_manager,
+    )
+    proved require kept_only_accepts
 
     only_own_home = reports.all_changes(
       before.reports,

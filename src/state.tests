@@ -85,6 +85,21 @@ test "nobody's move into an apartment is backdated" {
   }))
 }
 
+test "only a manager sends an invitation, under their own name" {
+  role = each(Role.all)
+  expect is_allowed("bo", role, db => db.invitations.put("pat", :sent_by("bo")))
+    == (role is :manager)
+  expect not is_allowed("bo", role, db => db.invitations.put("pat", :sent_by("max")))
+}
+
+test "only its invitee accepts an invitation, and not once it has ended" {
+  (user_id, invited) = (each("pat", "bo"), each(Invited.sent_by("max"), :ended))
+  var before = sample_state()
+  before.invitations.put("pat", invited)
+  expect is_allowed(user_id, :tenant, before: before, db => db.invitations.remove("pat"))
+    == (user_id == "pat" and invited != :ended)
+}
+
 test "the building's time zone exists" {
   expect not is_allowed("mo", :manager, db => { db.building.time_zone = each("", "Mars/Olympus") })
 }

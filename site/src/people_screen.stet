@@ -29,8 +29,13 @@ fn is_waiting(person: Person) -> Bool {
     and not person.is_disabled
 }
 
+fn needs_attention(person: Person) -> Bool {
+  is_waiting(person) or (person.needs_inviting_again and not person.is_disabled)
+}
+
 fn status_of(person: Person) -> Str {
   if person.is_disabled { return "Disabled" }
+  if person.needs_inviting_again { return "Needs inviting again" }
   if is_waiting(person) { return "No apartment" }
   if person.is_invited { "Invited" } else { "Active" }
 }
@@ -69,7 +74,7 @@ view PeopleScreen() at "/people" in Shell {
       person = @everyone.first_where(it => it.id == row.id) else return
       match field {
         "name" => <span class="two-lines">{row.name} <small>{row.email}</small></span>
-        "status" => <span class="badge" class.warning={is_waiting(person)}>{row.status}</span>
+        "status" => <span class="badge" class.warning={needs_attention(person)}>{row.status}</span>
         "actions" => <PersonMenu person={person} on.edit={@editing_id = row.id}/>
         else => "{@table.cell_text(row, field)}"
       }
