@@ -29,6 +29,14 @@ pub fn alone(house: House, apartment: Str) -> Seen<List<Slot>> {
 
 pub fn march(day: Int) -> time.Date { time.Date.of(2027, 3, day) else panic("no such day") }
 
+// 101 had a sighting on March 1, and its visit with 102 is booked for March 5.
+pub fn booked_for_march_5() -> House {
+  house = House(1, 2)
+  house.sight("101")
+  house.manager.send(Server.bookings.book(first_visit(house), march(5)))
+  house
+}
+
 fn booked_days(house: House) -> List<Int> {
   house.manager.send(Server.survey.current()).apartments.map(it => Int(it.booked?.day else 0))
 }

@@ -3,6 +3,7 @@ import calls { Edit }
 import random
 import sim
 import tasks
+import time
 import server/scenarios { Reply, TestClient }
 import ./account { signed_in }
 import ./apartments
@@ -41,6 +42,10 @@ pub fn House.sight(self, apartment: Str, days_ago: Int = 0) {
   @manager.send(Server.reports.add(@id(apartment), :cockroaches, [], "", time_for(days_ago)))
 }
 
+pub fn House.sight_at(self, apartment: Str, at: Moment) {
+  @manager.send(Server.reports.add(@id(apartment), :cockroaches, [], "", at))
+}
+
 pub fn House.find_none(self, apartment: Str, days_ago: Int = 0) {
   @manager.send(Server.reports.add(@id(apartment), :none_found, [], "", time_for(days_ago)))
 }
@@ -77,6 +82,13 @@ pub fn at_once(seed: sim.Seed, count: Size, call: concurrent fn(Int) -> Reply) -
 }
 
 pub fn now() -> Moment { Moment.from_ms(scenarios.checkpoint().at) }
+
+// A moment in March 2027, in UTC.
+pub fn march_at(day: Int, hour: Int) -> Moment {
+  (time.parse("2027-03-01T00:00:00Z") else panic("it's a time")) + 24h * (day - 1) + 1h * hour
+}
+
+pub fn wait_until(at: Moment) { scenarios.wait(at - now()) }
 
 fn time_for(days_ago: Int) -> Moment? {
   if days_ago == 0 { none } else { now() - 24h * days_ago }

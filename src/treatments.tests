@@ -1,8 +1,9 @@
 import sim
 import test_tabs { BrowserTab, becomes_true, css }
 import server/scenarios { wait }
-import ./bookings { first_visit, march, visit_numbered }
-import ./house { House, at_once }
+import ./account { sign_in_by_form }
+import ./bookings { booked_for_march_5, first_visit, march, visit_numbered }
+import ./house { House, at_once, march_at, wait_until }
 import ./main { play }
 import ./survey { visit_cards }
 
@@ -274,6 +275,87 @@ test "a form that hasn't heard that its booking is now overdue doesn't date it e
   })
 }
 
+fn treated_names(house: House) -> List<Text> {
+  listed = house.manager.send(Server.survey.current()).apartments
+  listed.filter(it => it.last_treated_on is not none).map(it => copy it.name)
+}
+
+// At 19:00 in Chicago, it's the next day in UTC.
+test "the morning's work is dated by staff, so the afternoon's sighting still counts"
+    with test_tabs {
+  play(() => {
+    (zone, hours_behind, opened_at) = each(("UTC", 0, 18), ("America/Chicago", 6, 19))
+    house = booked_for_march_5()
+    house.set_time_zone(zone)
+    wait_until(march_at(5, opened_at + hours_behind))
+    for hour in [15, 12] { house.sight_at("101", march_at(5, hour + hours_behind)) }
+    tab = test_tabs.open_blank_tab()
+    tab.set_time_zone(zone)
+    tab.visit("/building")
+    sign_in_by_form(tab, "manager", "a-password")
+    tab.click("Record visit 1")
+    expect when_answer(tab) == ""
+    expect tab.texts(css(".seen-today li")) == ["101: Mar 5, 2027, 3:00 PM"]
+    tab.click("Record")
+    expect tab.is_visible("Say when this treatment was done.") and treated_names(house) == []
+
+    was_earlier = each(true, false)
+    tab.click(if was_earlier { "Earlier" } else { "Just now" })
+    if was_earlier { tab.type("Date and time", "2027-03-05T10:00") }
+    tab.click("Record")
+    expect treated_names(house) == ["101", "102"]
+    if was_earlier {
+      expect visit_cards(tab) == ["Seen in 101 Next door 102"]
+    } else {
+      expect tab.texts(css(".unit")) == ["101 Treated", "102 Treated"]
+    }
+  })
+}
+
+test "a sighting that comes in while the form is open stops it, unless staff have answered"
+    with test_tabs {
+  play(() => {
+    (house, has_heard, has_answered) = (booked_for_march_5(), each(true, false), each(true, false))
+    wait_until(march_at(5, 14))
+    tab = open_form(house, :from_visit, "")
+    expect when_answer(tab) == "Just now"
+    if has_answered { tab.click("Just now") }
+    if not has_heard { tab.set_network(:hold_streams) }
+    house.sight("101")
+    wait(2s)
+    expect tab.count(css(".seen-today")) == if has_heard { 1 } else { 0 }
+    tab.click("Record")
+    if not has_answered {
+      expect treated_names(house) == [] and when_answer(tab) == ""
+      expect tab.texts(css(".seen-today li")) == ["101: Mar 5, 2027, 2:00 PM"]
+      tab.click("Just now")
+      tab.click("Record")
+    }
+
+    expect treated_names(house) == ["101", "102"]
+  })
+}
+
+type Harmless = yesterday | taken_back | not_chosen
+
+test "the form doesn't ask about a sighting from yesterday, taken back or not chosen"
+    with test_tabs {
+  play(() => {
+    (house, harmless) = (booked_for_march_5(), each(Harmless.all))
+    wait_until(march_at(5, 14))
+    house.sight_at("101", march_at(5, 0) - if harmless is :yesterday { 1m } else { 0m })
+    if harmless is :taken_back {
+      house.manager.send(Server.reports.take_back(Seen.of(house.timeline("101").entries[0].stamp)))
+    }
+
+    tab = open_form(house, :from_visit, "")
+    if harmless is :not_chosen { toggle(tab, "101") }
+    expect when_answer(tab) == "Just now" and tab.count(css(".seen-today")) == 0
+    tab.click("Record")
+    expect treated_names(house).size == if harmless is :not_chosen { 1 } else { 2 }
+  })
+}
+
 test "a reload keeps what was chosen, and pressing Record on the visit starts afresh"
     with test_tabs {
   play(() => {
@@ -331,9 +413,7 @@ test "whatever staff and others do, a reload changes neither the choice nor what
 
     if answer == "Earlier" { tab.type("Date and time", "2027-03-01T08:00") }
     tab.click("Record")
-    listed = house.manager.send(Server.survey.current()).apartments
-    expect listed.filter(it => it.last_treated_on is not none).map(it => copy it.name)
-      == names.sorted()
+    expect treated_names(house) == names.sorted()
   })
 }
 
