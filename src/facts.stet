@@ -49,6 +49,17 @@ pub spec fn is_affected(db: State, id: Str, now: Moment) -> Bool {
   any seen: Moment { still_counts(db, id, :cockroaches, seen, now) }
 }
 
+// Whether that's a sighting which still counts, and is dated on that day of the building's.
+pub spec fn is_open_sighting_on(
+  db: State,
+  id: Str,
+  seen: Moment,
+  day: time.Date,
+  now: Moment,
+) -> Bool {
+  still_counts(db, id, :cockroaches, seen, now) and day_of(db, seen) == day
+}
+
 pub spec fn are_open_sightings(db: State, id: Str, now: Moment, times: [Moment]) -> Bool {
   every at: Moment { times.has(at) == still_counts(db, id, :cockroaches, at, now) }
 }

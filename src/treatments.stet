@@ -46,6 +46,17 @@ export mutation record(
     }
   }
 
+  // Nor does it end a sighting from today, which may have come after the work.
+  claim if succeeds and not is_dated {
+    every id: Text {
+      every seen: Moment {
+        if facts.is_open_sighting_on(old db, id, seen, day, when) {
+          facts.still_counts(db, id, :cockroaches, seen, when)
+        }
+      }
+    }
+  }
+
   // The apartments that were named each get the treatment as it was entered, and no other changes.
   claim if succeeds {
     any it: Treatment {
