@@ -1,6 +1,7 @@
 # Notes
 
 ## Open questions
+- A treatment is never to end a sighting from today by a time that staff didn't choose. But a sighting can be entered after the treatment: staff leave "Just now" at 18:00, and at 19:00 a tenant reports what they saw at 15:00. Should that one count? For now it doesn't, since an apartment is only affected by a sighting that came after its latest treatment. Nor does one that's saved just after the treatment, in the same millisecond.
 - Every notice says why we're coming "as specifically as it can". For an apartment with no sighting of its own, the real reason is a neighbor's report or a miss, which tenants are never told. May a notice say more? For now those all get one line: "We're coming to keep cockroaches from spreading between apartments."
 - A notice "describes the latest" try, but a tenant never gets the reason or the note of one from before they were given the apartment. For now the printed notice leaves those out if anyone who lives there came after the try, and keeps the number and the day. If nobody there has an account, it has them all, since the app can't tell who lives there or since when. Is that right?
 - Should a notice give a sighting that has been treated since, or is now over thirty days old? For now it doesn't, so a visit that's booked far ahead can change to the general line.
@@ -39,6 +40,7 @@ What's saved:
 - Nothing is reported, treated or tried in the future, and nothing is booked for a day that has passed.
 - An apartment that's in a visit is booked only with all of that visit. One that isn't can be booked, alone, only while it's missed.
 - A treatment of an overdue apartment is never dated by a default that staff didn't choose.
+- Recording a treatment never ends a sighting from today by a time that staff didn't choose, even one that arrived just before they pressed Record.
 - Reloading the treatment form never changes which apartments get the treatment, even if the visit has changed.
 - Nobody adds over 50 reports to an apartment in 24 hours. Those that they've taken back don't count.
 - An apartment that has tenants, a history or a booking can't be removed.
@@ -68,7 +70,7 @@ What's saved:
 - A report, a treatment or a failed try can be dated up to a year back, and counts from when it happened, not from when it was entered.
 - A report can be taken back for 24 hours. Staff can remove a mistaken treatment or failed try at any time.
 - A second treatment of an apartment on one day is refused, so two people can't both record the same visit. If a change of zone puts two on one day, both stay.
-- While any chosen apartment has an overdue booking, the treatment form names the earliest such day, and records nothing until staff answer "When?". They may choose "Just now". Otherwise it starts at "Just now". The form for a failed try always does.
+- While any chosen apartment has an overdue booking, the treatment form names the earliest such day. It also names each chosen apartment with a sighting that still counts and is dated today, by the building's day, and gives the latest one's time. In either case it records nothing until staff answer "When?". They may choose "Just now", and an answer that they've given stands. Otherwise it starts at "Just now". The form for a failed try always does.
 - A treatment's note is shown to the tenants of every apartment that it covers.
 - A visit's number is its place in the queue, and changes as others come and go. A door list stays with the visit that it was opened for, but the table's Visit filter goes by the number.
 - After a reload, the treatment form has the same answer to "When?", though the time and the note may need typing again. Pressing Record on a visit or a booked day starts afresh.

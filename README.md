@@ -14,7 +14,7 @@ NOTES.md has the rules.
 `stet prove` shows these for any saved rows and any input. They're about what the server sends and saves. How the page shows it is only tested.
 
 What staff are sent:
-- Each apartment is listed once, with its condition and the time of the report or treatment behind it. It's "affected" exactly when it has a sighting from the last thirty days that came after its latest treatment. Otherwise it's "none found" exactly when a check in those days, after that treatment, found none.
+- Each apartment is listed once, with its condition and the time of the report or treatment behind it. It's "affected" exactly when it has a sighting from the last thirty days that came after its latest treatment. Otherwise it's "none found" exactly when a check in those days, after that treatment, found none. It also has the time of its latest sighting from today that still counts, if any.
 - Each affected apartment is in a visit with all of its neighbors. No apartment is in two visits, or in one without a sighting in it or next to it. No visit could be split without parting an affected apartment from a neighbor. The visit with the oldest sighting that still counts is first.
 - An apartment is listed as missed exactly when a neighbor was treated for a sighting, and it has had neither a treatment on that day or later, nor a check that found none 14 or more days on. Staff get those neighbors and days, and whether it has had a sighting since the first of those treatments.
 - A follow-up is listed, with its due day, exactly while it's open and the apartment isn't affected. NOTES.md says what opens and closes one. Time alone never ends a miss or a listed follow-up, or moves its day.
@@ -36,7 +36,7 @@ What tenants are sent:
 
 What's accepted:
 - A report is accepted exactly when it's from staff or someone who lives there, is dated in the last year, and they don't already have 50 for that apartment from the last 24 hours. It's saved as it was entered. Its author can take it back for 24 hours, while they're staff or live there.
-- A treatment is accepted exactly when it's dated in the last year, and names one or more of the building's apartments, none already treated that day. If one has an overdue booking, staff must also give a time or choose "Just now". Just those apartments get the treatment, and nothing else changes.
+- A treatment is accepted exactly when it's dated in the last year, and names one or more of the building's apartments, none already treated that day. If one has an overdue booking, or a sighting from today that still counts, staff must also give a time or choose "Just now". So a time that nobody chose never ends a sighting from today that has already been entered. Just those apartments get the treatment, and nothing else changes.
 - A failed try is accepted exactly when it's dated in the last year, for an apartment in the building. It's saved as it was entered, and recording or removing one changes nothing else that's saved.
 - A booking is accepted exactly when it's for a whole visit as that now stands, or for one missed apartment that's in no visit. Its day has to be from today to a year ahead, and not one on which an affected apartment in it has been treated. Just those apartments get the day. A visit can grow afterward, and part of one can be canceled, so it isn't proved to stay booked as a whole.
 - A request to join without an invitation is always refused.
@@ -61,7 +61,7 @@ What no change to the saved data can do, even in code that's added later:
 - The last list is about changes, and not about rows that another release saved.
 
 ## What's only tested
-- All that the page shows, and its following of other people's changes. That includes asking when an overdue visit was done, and saying that "Just now" was chosen only if it was. It also includes the order of the "Go back" list, and marking what's due today or overdue.
+- All that the page shows, and its following of other people's changes. That includes asking when the work was done, for an overdue visit or after one of today's sightings, and saying that "Just now" was chosen only if it was. It also includes the order of the "Go back" list, and marking what's due today or overdue.
 - That no arrow or mark covers an apartment's name, and that the figures line up, at three sizes of phone.
 - The link to the follow-ups that are due, and its number.
 - The notices' wording and order, that printing saves nothing, and that no menu or button is printed. In Chromium, each takes one sheet of Letter or A4, even with the longest names and notes (test/sheets.mjs). No other browser has been tried.
@@ -70,7 +70,7 @@ What no change to the saved data can do, even in code that's added later:
 - That no export at all gives a tenant a neighbor's report, treatment or failed try, the reason for their booking, or an earlier name, note or try's reason, even in a refusal.
 - That an invitation works only while its sender has stayed an enabled manager, and that the others' links still work, after drawn steps, with restarts and with mail that's held up.
 - Accounts, what a manager's edits save, and that someone who is moved, demoted or disabled loses their access.
-- Screens that are out of date, lost replies and crashes, and people acting at once, in ten races with 128 timings each.
+- Screens that are out of date, lost replies and crashes, and people acting at once, in eleven races with 128 timings each.
 - The largest building, of 5,000 apartments, on the built server (test/largest.mjs).
 
 That no entry is dated in the future, and that no two apartments share a place or a name, is checked on every save.

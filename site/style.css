@@ -119,7 +119,8 @@ a.unit:hover, button.unit:hover { box-shadow: 0 0 0 2px var(--foreground) }
 /* Recording a treatment */
 .unit[aria-pressed=true] { box-shadow: 0 0 0 3px var(--primary) }
 .tick { position: absolute; top: 0; right: 0; display: grid; padding: 2px; border-radius: 0 0 0 6px; background: var(--primary); color: var(--primary-foreground); font-size: .75rem }
-.left-out { display: grid; gap: .25rem; justify-items: start }
+.left-out, .seen-today { display: grid; gap: .25rem; justify-items: start }
+.seen-today ul { margin: 0; padding: 0; list-style: none }
 
 /* Bookings */
 .booked-day { --gap: .75rem }

@@ -49,15 +49,23 @@ pub spec fn is_affected(db: State, id: Str, now: Moment) -> Bool {
   any seen: Moment { still_counts(db, id, :cockroaches, seen, now) }
 }
 
-// Whether that's a sighting which still counts, and is dated on that day of the building's.
-pub spec fn is_open_sighting_on(
-  db: State,
-  id: Str,
-  seen: Moment,
-  day: time.Date,
-  now: Moment,
-) -> Bool {
-  still_counts(db, id, :cockroaches, seen, now) and day_of(db, seen) == day
+// Whether that's a sighting which still counts, and is dated today by the building's day.
+pub spec fn counts_from_today(db: State, id: Str, seen: Moment, now: Moment) -> Bool {
+  still_counts(db, id, :cockroaches, seen, now) and day_of(db, seen) == day_of(db, now)
+}
+
+// Whether `shown` is the latest of today's sightings that still count, or none if there are none.
+pub spec fn is_seen_today(db: State, id: Str, now: Moment, shown: Moment?) -> Bool {
+  opaque
+
+  latest = shown else return not was_seen_today(db, id, now)
+  counts_from_today(db, id, latest, now) and every seen: Moment {
+    if counts_from_today(db, id, seen, now) { seen <= latest }
+  }
+}
+
+pub spec fn was_seen_today(db: State, id: Str, now: Moment) -> Bool {
+  any seen: Moment { counts_from_today(db, id, seen, now) }
 }
 
 pub spec fn are_open_sightings(db: State, id: Str, now: Moment, times: [Moment]) -> Bool {

@@ -51,8 +51,9 @@ pub fn House.find_none(self, apartment: Str, days_ago: Int = 0) {
 }
 
 pub fn House.treat(self, apartments: [Str], days_ago: Int = 0) {
+  ids = apartments.map(name => @id(name))
   @manager.send(
-    Server.treatments.record(apartments.map(name => @id(name)), [], "", time_for(days_ago))
+    Server.treatments.record(ids, [], "", time_for(days_ago), is_just_now: days_ago == 0)
   )
 }
 

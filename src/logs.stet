@@ -91,6 +91,16 @@ pub fn Log.last_treated_on(self, db: State, id: Str, local: Zone) -> time.Date? 
   @treatments.map((_, it) => local.to_local(it.at).date).max()
 }
 
+// The latest of today's sightings that still count.
+pub fn Log.seen_today(self, db: State, id: Str, local: Zone, now: Moment) -> Moment? {
+  proved require @is_of(db, id) and facts.is_zone_of(db, local)
+  claim facts.is_seen_today(db, id, now, result)
+
+  proof condition_follows_rows(self, db, id, now)
+  today = local.to_local(now).date
+  @history().open_sightings(now).filter(seen => local.to_local(seen).date == today).max()
+}
+
 // A booking is hidden and not removed, so that it's back if the treatment was a mistake.
 pub fn open_booking(db: State, id: Str, last_treated_on: time.Date?) -> time.Date? {
   proved require facts.was_last_treated_on(db, id, last_treated_on)

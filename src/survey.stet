@@ -17,8 +17,9 @@ import ./logs { Log, Tries }
 import ./reports { Room }
 import ./state { database, State }
 
-// `open_sightings` are those that make it affected, and `rooms` is where they were. `visit` is the
-// number of the one that it's in, and `follow_up` is the day that a check is due.
+// `open_sightings` are those that make it affected, `seen_today` is the latest of today's, and
+// `rooms` is where they were. `visit` is the number of the one that it's in, and `follow_up` is the
+// day that a check is due.
 pub data Surveyed {
   key id: Text,
   name: Text,
@@ -26,6 +27,7 @@ pub data Surveyed {
   tenants: List<Text>,
   condition: Condition,
   open_sightings: List<Moment>,
+  seen_today: Moment?,
   rooms: List<Room>,
   last_treated_on: time.Date?,
   booked: time.Date?,
@@ -281,6 +283,7 @@ fn site_of(
   claim facts.was_last_treated_on(db, id, result.shown.last_treated_on)
   claim facts.is_in_condition(db, id, now, result.shown.condition)
   claim facts.are_open_sightings(db, id, now, result.shown.open_sightings)
+  claim facts.is_seen_today(db, id, now, result.shown.seen_today)
   claim facts.is_follow_up(db, id, now, result.shown.follow_up)
 
   log = Log(db, access.staff_reader(staff, id))
@@ -296,6 +299,7 @@ fn site_of(
     tenants: tenants_of(db, accounts, id),
     condition: history.condition(now),
     open_sightings,
+    seen_today: log.seen_today(db, id, local, now),
     rooms: open_sightings.min().map(earliest => log.rooms_seen_since(earliest)) else [],
     last_treated_on,
     booked: logs.open_booking(db, id, last_treated_on),
@@ -415,6 +419,7 @@ spec fn describes(it: Surveyed, db: State, now: Moment) -> Bool {
     and it.booked == facts.open_booking(db, it.id)
     and facts.is_in_condition(db, it.id, now, it.condition)
     and facts.are_open_sightings(db, it.id, now, it.open_sightings)
+    and facts.is_seen_today(db, it.id, now, it.seen_today)
     and facts.is_follow_up(db, it.id, now, it.follow_up)
     and go_back.is_miss_of(it.missed, db, it.id)
     and any log: Log { log.is_of(db, it.id) and log.has_tries(it.tries) }

@@ -33,7 +33,9 @@ export mutation record(
     == (not apartment_ids.is_empty()
       and facts.is_in_last_year(when, old tx.now)
       and every id in apartment_ids {
-        may_treat(old db, id, day) and (is_dated or not facts.is_overdue(old db, id, day))
+        may_treat(old db, id, day)
+          and (is_dated
+            or not (facts.is_overdue(old db, id, day) or facts.was_seen_today(old db, id, when)))
       })
 
   // A time that nobody chose never ends a booking from an earlier day, along with the sightings
@@ -50,7 +52,7 @@ export mutation record(
   claim if succeeds and not is_dated {
     every id: Text {
       every seen: Moment {
-        if facts.is_open_sighting_on(old db, id, seen, day, when) {
+        if facts.counts_from_today(old db, id, seen, when) {
           facts.still_counts(db, id, :cockroaches, seen, when)
         }
       }
@@ -76,6 +78,7 @@ export mutation record(
 
   if at is none and not is_just_now {
     check_none_overdue(staff, db, apartment_ids, db.building.day_of(tx.now))
+    check_none_seen_today(staff, db, apartment_ids, tx.now)
   }
 
   treatment = Treatment {
@@ -108,6 +111,19 @@ fn is_overdue(staff: Staff, db: State, id: Str, today: time.Date) -> Bool {
   last_treated_on =
     Log(db, access.staff_reader(staff, id)).last_treated_on(db, id, db.building.zone())
   logs.open_booking(db, id, last_treated_on) is some(booked) and booked < today
+}
+
+// The work may have been done before the sighting. The form asks too, but it may not have heard of
+// the sighting yet.
+fn check_none_seen_today(staff: Staff, db: State, ids: [Text], now: Moment) {
+  claim succeeds == every id in ids { not facts.was_seen_today(db, id, now) }
+
+  local = db.building.zone()
+  for id in Set.of(ids) {
+    if Log(db, access.staff_reader(staff, id)).seen_today(db, id, local, now) is not none {
+      fail calls.invalid("Cockroaches were seen today, so say when it was done.")
+    }
+  }
 }
 
 fn treat_all(staff: Staff, edit db: State, ids: [Text], treatment: Treatment, day: time.Date) {

@@ -62,7 +62,7 @@ test "a neighbor that was treated earlier today isn't said to be left out" with 
 test "a visit that grows while the form is open doesn't add to what's recorded" with test_tabs {
   play(() => {
     house = House(1, 3)
-    house.sight("101")
+    house.sight("101", days_ago: 1)
     tab = house.worker("mo").open_tab("/treat?visit_of={house.id("101")}")
     house.sight("103")
     expect becomes_true(5s, () => tab.has_text(css(".left-out"), "Visit 1 also has 103."))
@@ -244,7 +244,7 @@ test "staff may say that an overdue visit was done just now" with test_tabs {
 test "a visit that's booked for today is recorded with one press" with test_tabs {
   play(() => {
     house = House(1, 4)
-    house.sight("102")
+    house.sight("102", days_ago: 1)
     house.manager.send(Server.bookings.book(first_visit(house), march(1)))
     tab = open_form(house, each(Opening.from_visit, :from_booked_day), "Mon, Mar 1")
     expect when_answer(tab) == "Just now"
@@ -259,7 +259,7 @@ test "a form that hasn't heard that its booking is now overdue doesn't date it e
   play(() => {
     house = House(1, 4)
     house.set_time_zone("Pacific/Honolulu")
-    house.sight("102")
+    house.sight("102", days_ago: 1)
     today = house.manager.send(Server.survey.current()).today
     house.manager.send(Server.bookings.book(first_visit(house), today))
     wait(59m)
@@ -283,6 +283,7 @@ fn treated_names(house: House) -> List<Text> {
 // At 19:00 in Chicago, it's the next day in UTC.
 test "the morning's work is dated by staff, so the afternoon's sighting still counts"
     with test_tabs {
+  set_time_limit(2m)
   play(() => {
     (zone, hours_behind, opened_at) = each(("UTC", 0, 18), ("America/Chicago", 6, 19))
     house = booked_for_march_5()
@@ -320,19 +321,50 @@ test "a sighting that comes in while the form is open stops it, unless staff hav
     tab = open_form(house, :from_visit, "")
     expect when_answer(tab) == "Just now"
     if has_answered { tab.click("Just now") }
-    if not has_heard { tab.set_network(:hold_streams) }
+    if not has_heard { tab.set_network(:offline) }
     house.sight("101")
     wait(2s)
     expect tab.count(css(".seen-today")) == if has_heard { 1 } else { 0 }
     tab.click("Record")
+    if not has_heard {
+      tab.set_network(:ok)
+      wait(30s)
+    }
+
     if not has_answered {
       expect treated_names(house) == [] and when_answer(tab) == ""
+      refusal = "Cockroaches were seen today, so say when it was done."
+      expect tab.is_visible(if has_heard { "Say when this treatment was done." } else { refusal })
       expect tab.texts(css(".seen-today li")) == ["101: Mar 5, 2027, 2:00 PM"]
       tab.click("Just now")
       tab.click("Record")
     }
 
     expect treated_names(house) == ["101", "102"]
+  })
+}
+
+test "a sighting that's sent as Record is pressed is saved first, and stops it, or comes after" (
+  seed: sim.Seed,
+) {
+  play(() => {
+    house = House(1, 1)
+    calls = [
+      house.manager.new_call(Server.treatments.record([house.id("101")])),
+      house.tenant("ann", "101").new_call(Server.reports.add(house.id("101"), :cockroaches)),
+    ]
+    replies = at_once(seed, 2, i => calls[i].send())
+    expect replies[1].status() == 200
+    shown = house.timeline("101")
+    if replies[0].status() == 200 {
+      // A sighting that's saved second can still have the same millisecond, and then isn't after
+      // it.
+      is_tie = shown.entries[0].at == shown.entries[1].at
+      expect (shown.condition is :sighted(_)) != is_tie
+    } else {
+      expect replies[0].contains("were seen today") and shown.entries.size == 1
+      expect shown.condition is :sighted(_)
+    }
   })
 }
 
@@ -360,11 +392,11 @@ test "a reload keeps what was chosen, and pressing Record on the visit starts af
     with test_tabs {
   play(() => {
     house = House(1, 4)
-    house.sight("102")
+    house.sight("102", days_ago: 1)
     tab = open_form(house, :from_visit, "")
     toggle(tab, "103")
     tab.click("Earlier")
-    house.sight("104")
+    house.sight("104", days_ago: 1)
     tab.reload()
     expect chosen(tab) == ["101", "102"] and when_answer(tab) == "Earlier"
 
@@ -388,7 +420,7 @@ test "whatever staff and others do, a reload changes neither the choice nor what
     house.sight("102", days_ago: 1)
     house.manager.send(Server.bookings.book(first_visit(house), march(1)))
     tab = open_form(house, opening, "Mon, Mar 1")
-    var names = chosen(tab), answer = "Just now"
+    var names = chosen(tab), given: Text? = none, seen_today = Set<Text>()
     for step in steps {
       match step {
         :toggle(door) => {
@@ -402,16 +434,28 @@ test "whatever staff and others do, a reload changes neither the choice nor what
         :just_now | :earlier => {
           answer = if step is :earlier { "Earlier" } else { "Just now" }
           tab.click(answer)
+          given = answer
         }
-        :sight(door) => house.sight("{door}")
+        :sight(door) => {
+          house.sight("{door}")
+          seen_today.add("{door}")
+        }
         :cancel_booking => house.manager.send(Server.bookings.cancel(first_visit(house)))
       }
 
       tab.reload()
-      expect chosen(tab) == names.sorted() and when_answer(tab) == answer
+      to_ask_about = names.sorted().filter(name => seen_today.has(name))
+      expect chosen(tab) == names.sorted() and tab.texts(css(".seen-today b")) == to_ask_about
+      expect when_answer(tab) == (given else if to_ask_about.is_empty() { "Just now" } else { "" })
     }
 
-    if answer == "Earlier" { tab.type("Date and time", "2027-03-01T08:00") }
+    if when_answer(tab) == "" {
+      tab.click("Record")
+      expect treated_names(house) == []
+      tab.click("Just now")
+    }
+
+    if given == "Earlier" { tab.type("Date and time", "2027-03-01T08:00") }
     tab.click("Record")
     expect treated_names(house) == names.sorted()
   })

@@ -27,6 +27,9 @@ await withServer(async () => {
   const survey = await timed("survey/current");
   assert.equal(survey.visits.length, 33);
   assert.equal(survey.apartments.filter((it) => it.visit).length, 4950);
+  for (const it of survey.apartments) {
+    assert.equal(it.seen_today, it.open_sightings.find((at) => at.startsWith(survey.today)));
+  }
   assert.deepEqual((await timed("spread/cases")).map((it) => it.name), ["010"]);
 
   // Every visit is booked for one day.
@@ -44,7 +47,7 @@ await withServer(async () => {
   await call("bookings/cancel", { seen: survey.visits.flatMap((it) => slotsOf(it.number, tomorrow)) });
 
   // Treating only the affected floors misses those on each side of them.
-  await timed("treatments/record", { apartment_ids: affected });
+  await timed("treatments/record", { apartment_ids: affected, is_just_now: true });
   const [apartment_id] = idsWhere(({ floor }) => floor === 2);
   await timed("failed_tries/record", { apartment_id, reason: "refused" });
   const left = (await timed("survey/current")).apartments;

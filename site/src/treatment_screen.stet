@@ -1,5 +1,6 @@
 // Where staff record a treatment, by choosing the apartments on the drawing.
 import icons { Icon }
+import locale
 import router
 import time
 import widgets/toasts
@@ -59,9 +60,11 @@ view TreatmentForm(current: Survey, suggested: [Surveyed]) {
   live picked = @kept else Picked { ids: Set.of(suggested.map(it => copy it.id)), answer: none }
   live chosen = current.apartments.filter(apartment => @picked.ids.has(apartment.id))
   live overdue_day = @chosen.filter_map(it => it.booked).filter(day => day < current.today).min()
+  live seen_today = @chosen.filter(it => it.seen_today is not none)
 
-  // Until staff answer, it's "Just now", unless the work may have been done on an earlier day.
-  live when: When? = if @picked.answer is none and @overdue_day is none {
+  // Until staff answer, it's "Just now", unless the work may have been done on an earlier day, or
+  // before one of today's sightings.
+  live when: When? = if @picked.answer is none and @overdue_day is none and @seen_today.is_empty() {
     :just_now
   } else {
     @picked.answer
@@ -121,6 +124,7 @@ view TreatmentForm(current: Survey, suggested: [Surveyed]) {
       <MethodFields/>
       <WhenFields answer={@when} on.answer={keep(Picked { ..@picked, answer: value })}>
         if @overdue_day is some(day) { <OverdueWarning day={day}/> }
+        if not @seen_today.is_empty() { <SeenTodayWarning apartments={@seen_today}/> }
         if @was_pressed and @when is none {
           <small class="field-error" role="alert">"Say when this treatment was done."</small>
         }
@@ -183,4 +187,19 @@ view OverdueWarning(day: time.Date) {
   <p class="alert warning overdue">
     "This was booked for {day_title(day)}. A treatment ends the sightings before it, so give the time that it was really done."
   </p>
+}
+
+// Each time has its date, since the device's day may not be the building's.
+view SeenTodayWarning(apartments: [Surveyed]) {
+  <div class="alert warning seen-today">
+    <p>
+      "Cockroaches were seen today. A treatment ends the sightings before it, so give the time that it was really done."
+    </p>
+    <ul>
+      for apartment in apartments {
+        seen = apartment.seen_today else continue
+        <li><b>{apartment.name}</b>": {locale.date_time(seen)}"</li>
+      }
+    </ul>
+  </div>
 }
