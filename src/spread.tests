@@ -1,4 +1,4 @@
-import test_tabs { BrowserTab, css }
+import test_tabs { BrowserTab, css, role, wait }
 import server/scenarios
 import ./house { House }
 import ./main { play }
@@ -57,5 +57,36 @@ test "old cases stay in the list, the latest first, but leave the drawing of the
     tab.click("Building")
     expect tab.count(css(".slot .arrow")) == 1
     expect arrow(tab, "above") == "Seen in 201 after 101 was treated alone"
+  })
+}
+
+// Hovering fails if something else is on top of the arrow's middle.
+fn explanation_of(tab: BrowserTab, label: Str) -> Text {
+  tab.hover(css(".slot .arrow[aria-label='{label}']"))
+  wait(1s)
+  tab.texts(role(:tooltip)).join(" ")
+}
+
+test "when cockroaches go next door and come back, both arrows can be seen and read" {
+  set_time_limit(2m)
+  play(() => {
+    (floors, width, other) = each((1, 2, "102"), (2, 1, "201"))
+    house = House(floors, width)
+    house.sight(other, days_ago: 25)
+    house.treat([other], days_ago: 20)
+    house.sight("101", days_ago: 15)
+    house.treat(["101"], days_ago: 10)
+    tab = house.manager.open_tab("/building")
+    tab.resize(each(1280, 320), 800)
+    there = "Seen in 101 after {other} was treated alone"
+    expect tab.count(css(".slot .arrow")) == 1 and explanation_of(tab, there) == there
+
+    house.sight(other, days_ago: 5)
+    tab.reload()
+    arrows = tab.bounding_boxes(css(".slot .arrow"))
+    expect arrows.size == 2 and not arrows[0].overlaps(arrows[1])
+    for label in [there, "Seen in {other} after 101 was treated alone"] {
+      expect explanation_of(tab, label) == label
+    }
   })
 }
