@@ -1,7 +1,8 @@
-import test_tabs { BrowserTab, css, role, wait }
+import test_tabs { BoundingBox, BrowserTab, css, role, wait }
 import server/scenarios
 import ./house { House }
 import ./main { play }
+import ./survey { covered_names, lengthen_names }
 
 with scenarios, test_tabs
 
@@ -87,6 +88,37 @@ test "when cockroaches go next door and come back, both arrows can be seen and r
     expect arrows.size == 2 and not arrows[0].overlaps(arrows[1])
     for label in [there, "Seen in {other} after 101 was treated alone"] {
       expect explanation_of(tab, label) == label
+    }
+  })
+}
+
+// Two arrows may touch, and the browser can round that to a slight overlap.
+fn hidden_arrows(tab: BrowserTab) -> Int {
+  boxes = tab.bounding_boxes(css(".slot .arrow"))
+    .map(it => BoundingBox { ..it, width: it.width - 0.1, height: it.height - 0.1 })
+  boxes.count(box => boxes.count(other => other.overlaps(box)) > 1)
+}
+
+// As on a chessboard, no two of a color adjoin. So each wall first gets an arrow one way, and then
+// more and more of them get the other too, until there's every arrow that there can be.
+test "whichever arrows there are, none covers another or a name, at any size" {
+  set_time_limit(2m)
+  play(() => {
+    house = House(3, each(3, 8, 10))
+    lengthen_names(house)
+    (black, white) = (["101", "103", "202", "301", "303"], ["102", "201", "203", "302"])
+    house.treat(black, days_ago: 20)
+    for name in white { house.sight(name, days_ago: 15) }
+    house.treat(white, days_ago: 10)
+    tab = house.manager.open_tab("/building")
+    for (seen_again, count) in [(black[..0], 12), (black[..2], 16), (black[2..], 24)] {
+      for name in seen_again { house.sight(name, days_ago: 5) }
+      tab.reload()
+      for (width, height) in [(320, 640), (390, 800), (844, 390), (1280, 800)] {
+        tab.resize(width, height)
+        expect tab.count(css(".slot .arrow")) == count
+        expect hidden_arrows(tab) == 0 and covered_names(tab) == []
+      }
     }
   })
 }

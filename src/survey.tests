@@ -212,7 +212,7 @@ test "a disabled tenant isn't listed until they're enabled, and keeps their home
   })
 }
 
-fn covered_names(tab: BrowserTab) -> List<Text> {
+pub fn covered_names(tab: BrowserTab) -> List<Text> {
   marks = tab.bounding_boxes(css(".slot :is(.arrow, .missed-mark, .visit-number, .tick)"))
   names = tab.texts(css(".unit b"))
   var covered = List<Text>()
@@ -223,16 +223,19 @@ fn covered_names(tab: BrowserTab) -> List<Text> {
   covered
 }
 
+pub fn lengthen_names(house: House) {
+  for it in house.manager.send(Server.apartments.list()) {
+    longest = Details { ..it.details, name: "{it.details.name} WWWWWWWW" }
+    _ = house.manager.send(Server.apartments.update(it.id, Edit.of(it.details, longest)))
+  }
+}
+
 // The widths give roomy tiles, the narrowest, and a building that scrolls.
 test "on a phone, no arrow or mark covers a name, and none of them moves the drawing down" {
   set_time_limit(2m)
   play(() => {
     house = House(3, each(5, 8, 10))
-    for it in house.manager.send(Server.apartments.list()) {
-      longest = Details { ..it.details, name: "{it.details.name} WWWWWWWW" }
-      _ = house.manager.send(Server.apartments.update(it.id, Edit.of(it.details, longest)))
-    }
-
+    lengthen_names(house)
     tab = house.worker("mo").open_tab("/building")
     (width, height) = each((320, 640), (390, 800), (844, 390))
     tab.resize(width, height)
