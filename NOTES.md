@@ -56,6 +56,7 @@ What's saved:
 - "I checked and found none" doesn't cancel an earlier sighting. Both reports are shown.
 - An apartment was treated "alone" if it has neighbors and none of them was treated on the same day. A visit that left out only some of the neighbors isn't listed in the spread.
 - A sighting next door is put down to a lone treatment for thirty days, or until that apartment is treated again.
+- If cockroaches crossed a wall, a floor or a ceiling both ways, the drawing has both arrows. Hovering over an arrow or pressing it shows its own explanation.
 - A visit goes once its affected apartments are treated. A neighbor that was left out is then under "Go back".
 - Misses and follow-ups are worked out from all that's saved, however old, with the layout and the time zone as they are now. So a late entry, a removal or a report taken back changes them, and an apartment that's entered later can be missed.
 - A missed apartment is listed once, with each neighbor's treatment that it's still missed after. The one with the earliest such treatment is first. "Seen since" means any sighting after the moment of that treatment, even one over thirty days old.

@@ -62,7 +62,7 @@ What no change to the saved data can do, even in code that's added later:
 
 ## What's only tested
 - All that the page shows, and its following of other people's changes. That includes asking when the work was done, for an overdue visit or after one of today's sightings, and saying that "Just now" was chosen only if it was. It also includes the order of the "Go back" list, and marking what's due today or overdue.
-- That no arrow or mark covers an apartment's name, and that the figures line up, at three sizes of phone.
+- That no arrow or mark covers an apartment's name, and that the figures line up, at three sizes of phone. That no arrow covers another, there and on a wide screen.
 - The link to the follow-ups that are due, and its number.
 - The notices' wording and order, that printing saves nothing, and that no menu or button is printed. In Chromium, each takes one sheet of Letter or A4, even with the longest names and notes (test/sheets.mjs). No other browser has been tried.
 - That a reload keeps the treatment form's apartments and its answer to "When?", after drawn steps and with 3,699 chosen.
@@ -88,7 +88,7 @@ The second lists the staff's exports as not tested by the access test for tenant
 - src/facts.stet says what the saved rows mean, for the claims. It's never compiled, and nor is src/lemmas/.
 - The files in src/routes.stet export what the screens in site/src/ call.
 
-The page uses Stet's look, data tables, dialogs, menus, toasts, tooltips and comboboxes. It leaves out extra/zoomable, since the drawing is made of links and buttons that have to stay readable, so a wide building scrolls. It leaves out MultiSelect too, since a treatment's apartments are chosen on the drawing, where a missed neighbor shows. "Go back" is cards like the visits beside it, and not a data table, since its order is fixed and its column is narrow.
+The page uses Stet's look, data tables, dialogs, menus, popovers, toasts, tooltips and comboboxes. It leaves out extra/zoomable, since the drawing is made of links and buttons that have to stay readable, so a wide building scrolls. It leaves out MultiSelect too, since a treatment's apartments are chosen on the drawing, where a missed neighbor shows. "Go back" is cards like the visits beside it, and not a data table, since its order is fixed and its column is narrow.
 
 ## Putting it online
 Stet's pages are experimental, and `stet doc KNOWN.pages` lists their known bugs.

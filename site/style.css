@@ -166,6 +166,10 @@ a.unit:hover, button.unit:hover { box-shadow: 0 0 0 2px var(--foreground) }
 .arrow.below { top: 100%; left: 50%; rotate: 90deg }
 .arrow.left { top: var(--arrow-top, 50%); left: 0; rotate: 180deg }
 .arrow.right { top: var(--arrow-top, 50%); left: 100% }
+/* Two arrows on one wall each keep to their own right, since a transform turns with the arrow. */
+.slot .arrow.two-way { z-index: 3; transform: translateY(50%) }
+.slot .arrow.two-way:is(.left, .right) { transform: var(--two-way-shift, translateY(50%)) }
+.slot:has(.two-way.above) .visit-number { left: -12px }
 .cases { display: grid; grid-template-columns: repeat(auto-fill, minmax(min(100%, 32rem), 1fr)); gap: 1.25rem }
 .case { display: flex; flex-wrap: wrap; gap: 1rem 1.5rem; align-items: center }
 .case > .stack { flex: 1 1 12rem }
@@ -176,15 +180,15 @@ a.unit:hover, button.unit:hover { box-shadow: 0 0 0 2px var(--foreground) }
 .case ul { display: grid; gap: .5rem; margin: 0; padding: 0; list-style: none }
 .case li small { display: block; color: var(--muted-foreground) }
 
-/* Where there's little room, an apartment keeps its name, color and icon, and the legend has the words. The side arrows move up, beside the icon. */
-.facade.crowded { --slot-width: 3rem; --slot-height: 3.5rem; --wall-width: 5px; --caption: none; --name-size: .8rem; --name-inset: 0; --mark-size: 1rem; --arrow-top: 35% }
+/* Where there's little room, an apartment keeps its name, color and icon, and the legend has the words. The side arrows move up, beside the icon, and two on one wall go back to back. */
+.facade.crowded { --slot-width: 3rem; --slot-height: 3.5rem; --wall-width: 5px; --caption: none; --name-size: .8rem; --name-inset: 0; --mark-size: 1rem; --arrow-top: 35%; --two-way-shift: translateX(50%) }
 
 @media (max-width: 60rem) {
   .with-aside { grid-template-columns: minmax(0, 1fr) }
 }
 
 @media (max-width: 40rem) {
-  :not(.case) > .facade { --slot-width: 2.55rem; --slot-height: 3.25rem; --wall-width: 4px; --caption: none; --name-size: .75rem; --name-inset: 0; --mark-size: 1rem; --arrow-top: 35% }
+  :not(.case) > .facade { --slot-width: 2.55rem; --slot-height: 3.25rem; --wall-width: 4px; --caption: none; --name-size: .75rem; --name-inset: 0; --mark-size: 1rem; --arrow-top: 35%; --two-way-shift: translateX(50%) }
   .storeys { padding-inline-end: 0 }
   .tick { padding: 0; font-size: .6rem }
 }

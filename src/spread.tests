@@ -86,8 +86,12 @@ test "when cockroaches go next door and come back, both arrows can be seen and r
     tab.reload()
     arrows = tab.bounding_boxes(css(".slot .arrow"))
     expect arrows.size == 2 and not arrows[0].overlaps(arrows[1])
-    for label in [there, "Seen in {other} after 101 was treated alone"] {
-      expect explanation_of(tab, label) == label
+    labels = [there, "Seen in {other} after 101 was treated alone"]
+    for label in labels { expect explanation_of(tab, label) == label }
+    for label in labels {
+      tab.tap(css(".slot .arrow[aria-label='{label}']"))
+      expect tab.texts(role(:dialog)) == [copy label]
+      tab.tap(css("h1"))
     }
   })
 }

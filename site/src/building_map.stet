@@ -1,5 +1,6 @@
 // The building from the side, with each apartment's condition and an outline around each visit.
 import icons { Icon }
+import widgets/menus
 import ../../share/places { Place, Side }
 import ../../src/spread { Arrow }
 import ../../src/survey { Surveyed }
@@ -11,6 +12,7 @@ pub view BuildingMap(apartments: [Surveyed], arrows: [Arrow] = [], tile: view(Su
   live by_place = Map.of(apartments, apartment => (apartment.place, copy apartment))
   live visit_at =
     Map.of(apartments, it => ((Int(it.place.floor), Int(it.place.position)), it.visit else 0))
+  live crossings = Set.of(arrows)
   live tagged = tagged_apartments(apartments)
 
   <Facade places={@by_place.keys()} label="The building from the side">
@@ -26,7 +28,12 @@ pub view BuildingMap(apartments: [Surveyed], arrows: [Arrow] = [], tile: view(Su
       if apartment.missed is not none { <MissedMark/> }
       for arrow in arrows if arrow.from == place key arrow {
         neighbor = @by_place.get(arrow.to) else continue
-        <SpreadArrow from={apartment.name} to={neighbor.name} side={place.side_of(arrow.to)}/>
+        <SpreadArrow
+          from={apartment.name}
+          to={neighbor.name}
+          side={place.side_of(arrow.to)}
+          is_two_way={@crossings.has(Arrow { from: arrow.to, to: place })}
+        />
       }
     }
   </Facade>
@@ -56,12 +63,21 @@ view Outline(place: Place, number: Int, visit_at: Map<(Int, Int), Int>) {
 }
 
 // This is drawn in the treated apartment's slot, across the wall that it shares with its neighbor.
-pub view SpreadArrow(from: Str, to: Str, side: Side) {
-  live label = "Seen in {to} after {from} was treated alone"
+// `is_two_way` makes room for one that crosses the other way.
+pub view SpreadArrow(from: Str, to: Str, side: Side, is_two_way: Bool = false) {
+  live explanation = "Seen in {to} after {from} was treated alone"
 
-  <span class="arrow {side.name}" role="img" aria-label={@label} data-tip={@label}>
-    <Icon name={icons.arrow_right}/>
-  </span>
+  // A finger can't hover, so a press shows the explanation too.
+  <menus.Popover
+    class="plain arrow {side.name}"
+    class.two-way={is_two_way}
+    aria-label={@explanation}
+    data-tip={@explanation}
+    popup_label="Spread"
+  >
+    view label() { <Icon name={icons.arrow_right}/> }
+    {@explanation}
+  </menus.Popover>
 }
 
 view MissedMark() {
