@@ -1,7 +1,7 @@
 import sim
 import test_tabs { BrowserTab, becomes_true, css }
 import server/scenarios { wait }
-import ./house { House, at_once }
+import ./house { House, at_once, march_at, wait_until }
 import ./main { play }
 import ./reports
 import ./survey
@@ -171,6 +171,30 @@ test "staff are warned of just the neighbors that won't have been treated on the
     warned = tab.texts(css(".left-out")).join("")
     expect warned.contains("101") == (left_days_ago > 0)
     expect warned.contains("103") == (right_days_ago > 0)
+  })
+}
+
+test "a visit's card warns of an affected apartment whose booking a treatment has ended"
+    with test_tabs {
+  play(() => {
+    house = booked_for_march_5()
+    wait_until(march_at(5, 12))
+    house.treat_at("101", march_at(5, 10))
+    house.sight_at("101", march_at(5, 11))
+    tab = house.manager.open_tab("/building")
+    expect tab.texts(css(".booking.warning")) == ["Booked for Fri, Mar 5, without 101"]
+    book_by_form(tab, "Rebook visit 1", "2027-03-06")
+    expect tab.texts(css(".visit .booking.primary")) == ["Booked for Sat, Mar 6"]
+  })
+}
+
+test "a visit's card doesn't warn of a neighbor that was treated on the day" with test_tabs {
+  play(() => {
+    house = booked_for_march_5()
+    wait_until(march_at(5, 12))
+    house.treat_at("102", march_at(5, 10))
+    tab = house.manager.open_tab("/building")
+    expect tab.texts(css(".visit .booking.primary")) == ["Booked for Fri, Mar 5"]
   })
 }
 
