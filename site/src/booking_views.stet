@@ -15,22 +15,48 @@ fn slots_of(apartments: [Surveyed]) -> List<Slot> {
   apartments.map(apartment => Slot { apartment_id: apartment.id, day: apartment.booked })
 }
 
-// Says whether all of a visit is booked for one day. It may have grown since it was booked.
-pub view BookingStatus(members: [Surveyed], today: time.Date) {
-  live days = Set.of(members.filter_map(apartment => apartment.booked))
+type Booking =
+  | unbooked
+  | on_different_days
+  | overdue(time.Date)
+  | partial(time.Date, without: List<Text>)
+  | whole(time.Date)
 
-  day = members.filter_map(apartment => apartment.booked).min() else return
-  unbooked = members.filter(it => it.booked is none and it.last_treated_on != day)
+// Whether all of a visit is booked for one day. It may have grown since it was booked.
+fn booking_of(members: [Surveyed], today: time.Date) -> Booking {
+  // It only reads as booked if every affected apartment is still waiting for that day.
+  claim if result is :whole(day) {
+    day >= today and every it in members { it.condition is not :sighted(_) or it.booked == day }
+  }
 
-  if @days.size > 1 {
-    <p class="booking status warning">"Booked on different days. Choose one for all."</p>
-  } else if day < today {
-    <p class="booking status danger">"Was booked for {day_title(day)}"</p>
-  } else if not unbooked.is_empty() {
-    names = unbooked.map(apartment => copy apartment.name).join(", ")
-    <p class="booking status warning">"Booked for {day_title(day)}, without {names}"</p>
+  // Nor is a neighbor left out, unless it has already been treated on the day.
+  claim if result is :whole(day) {
+    every it in members { it.booked == day or it.last_treated_on == day }
+  }
+
+  days = members.filter_map(apartment => apartment.booked)
+  day = days.min() else return :unbooked
+  if days.any(other => other != day) { return :on_different_days }
+  if day < today { return :overdue(day) }
+  left_out = members.filter(it => it.booked is none and it.last_treated_on != day)
+  if left_out.is_empty() {
+    :whole(day)
   } else {
-    <p class="booking status primary">"Booked for {day_title(day)}"</p>
+    :partial(day, without: left_out.map(it => copy it.name))
+  }
+}
+
+pub view BookingStatus(members: [Surveyed], today: time.Date) {
+  match booking_of(members, today) {
+    :unbooked => {}
+    :on_different_days => <p class="booking status warning">
+      "Booked on different days. Choose one for all."
+    </p>
+    :overdue(day) => <p class="booking status danger">"Was booked for {day_title(day)}"</p>
+    :partial(day, without) => <p class="booking status warning">
+      "Booked for {day_title(day)}, without {without.join(", ")}"
+    </p>
+    :whole(day) => <p class="booking status primary">"Booked for {day_title(day)}"</p>
   }
 }
 
