@@ -29,6 +29,7 @@ What the app says:
 - Every affected apartment is in a visit, together with all of its neighbors.
 - No apartment is in two visits: groups whose rings overlap become one. Other groups stay apart.
 - No apartment is in a visit unless it's affected or adjoins one that is.
+- A visit's card never reads as booked, with no warning, while one of its affected apartments isn't.
 - A treatment answers a sighting if, without it, its apartment would have been affected at that moment.
 - An apartment is missed exactly when a neighbor's treatment answered a sighting, and it has neither a treatment on that day or later, nor a check that found none 14 or more days after that day.
 - A treatment that answers a sighting opens a follow-up, which is due 14 days after the day of the apartment's latest treatment. Only a check that finds none, on or after the day that was then due, closes it. It's neither listed nor asked for while the apartment is affected.
@@ -82,4 +83,5 @@ What's saved:
 - The days in those lines are the building's, and have their year if it isn't the booked day's.
 - A visit can be booked up to a year ahead. Tenants aren't mailed about it.
 - An apartment's booking is over once it has a treatment on that day or a later one, whichever was entered first, or when staff cancel it. Removing that treatment brings the booking back.
+- A booked visit's card names any apartments that the booking is without. It leaves out a neighbor that was treated on the booked day and isn't affected.
 - A visit can't be booked for today if one of its affected apartments has already been treated today.

@@ -11,7 +11,7 @@ Tenants are told the day that's booked for their apartment, on their page and on
 NOTES.md has the rules.
 
 ## What's proved
-`stet prove` shows these for any saved rows and any input. They're about what the server sends and saves. How the page shows it is only tested.
+`stet prove` shows these for any saved rows and any input. They're about what the server sends and saves, apart from one about a visit's card. How the page shows it is only tested.
 
 What staff are sent:
 - Each apartment is listed once, with its condition and the time of the report or treatment behind it. It's "affected" exactly when it has a sighting from the last thirty days that came after its latest treatment. Otherwise it's "none found" exactly when a check in those days, after that treatment, found none. It also has the time of its latest sighting from today that still counts, if any.
@@ -20,6 +20,7 @@ What staff are sent:
 - A follow-up is listed, with its due day, exactly while it's open and the apartment isn't affected. NOTES.md says what opens and closes one. Time alone never ends a miss or a listed follow-up, or moves its day.
 - Each apartment has the number of failed tries since its latest treatment, and the latest one's reason. A failed try never changes a condition, a booking, a miss or a follow-up.
 - An apartment's booking is listed exactly while it has no treatment on that day or a later one.
+- The page only counts a visit as booked, with no warning, if each affected apartment in it is booked for that day, and each neighbor is too or was treated on it.
 - Spread lists a treatment exactly when no neighbor was treated that day, and a sighting next door followed it. The sighting has to come within thirty days, and before the treated apartment's next treatment. An arrow is sent for each wall, floor or ceiling that such a sighting crossed in the last thirty days, in each direction.
 
 What's on a notice:

@@ -38,7 +38,11 @@ fn booking_of(members: [Surveyed], today: time.Date) -> Booking {
   day = days.min() else return :unbooked
   if days.any(other => other != day) { return :on_different_days }
   if day < today { return :overdue(day) }
-  left_out = members.filter(it => it.booked is none and it.last_treated_on != day)
+
+  // A neighbor that was treated on the day is done. An affected apartment has had a sighting since.
+  left_out = members.filter(
+    it => it.booked is none and (it.condition is :sighted(_) or it.last_treated_on != day)
+  )
   if left_out.is_empty() {
     :whole(day)
   } else {
