@@ -1,5 +1,5 @@
-import test_tabs
-import server/scenarios
+import test_tabs { BrowserTab, css }
+import server/scenarios { kill, start }
 import ./account { signed_in }
 import ./house { House, now }
 import ./main { play }
@@ -19,6 +19,35 @@ test "a manager names the building and chooses its time zone" with scenarios, te
       == Settings { name: "Alder Court", time_zone: "America/Chicago" }
     tab.click("Building")
     expect tab.is_visible("Alder Court") and not tab.screen().contains("Name the building")
+  })
+}
+
+fn asks_for_zone(tab: BrowserTab) -> Bool {
+  tab.visit("/building")
+  tab.texts(css(".alert a")).any(link => link.contains("time zone"))
+}
+
+fn save_building(tab: BrowserTab, label: Str, typed: Str) {
+  tab.visit("/layout")
+  tab.type(label, typed)
+  tab.click("Save building")
+  expect tab.is_visible("Saved.")
+}
+
+test "the reminder stays until a manager has chosen a zone, which may be UTC"
+    with scenarios, test_tabs {
+  play(() => {
+    tab = House(1, 2).manager.open_tab("/building")
+    save_building(tab, "Building's name", "Elm Court")
+    expect asks_for_zone(tab) and tab.texts(css("h1")) == ["Elm Court"]
+    kill()
+    start([])
+    expect asks_for_zone(tab)
+
+    save_building(tab, "Time zone", each("America/Chicago", "UTC"))
+    expect not asks_for_zone(tab)
+    save_building(tab, "Building's name", "Oak Court")
+    expect not asks_for_zone(tab) and tab.texts(css("h1")) == ["Oak Court"]
   })
 }
 
