@@ -5,6 +5,7 @@ import ./house { House, now }
 import ./main { play }
 import ./spread
 import ./apartments
+import ./survey
 
 test "a manager names the building and chooses its time zone" with scenarios, test_tabs {
   play(() => {
@@ -48,6 +49,50 @@ test "the reminder stays until a manager has chosen a zone, which may be UTC"
     expect not asks_for_zone(tab)
     save_building(tab, "Building's name", "Oak Court")
     expect not asks_for_zone(tab) and tab.texts(css("h1")) == ["Oak Court"]
+  })
+}
+
+table Name  | text: Str {
+  unchanged | "Our building"
+  elm       | "Elm Court"
+}
+
+// A scene starts at 09:00 UTC on March 1, which is still February 28 in Honolulu.
+table TimeZone | text: Str          | today: Int {
+  utc          | "UTC"              | 1
+  honolulu     | "Pacific/Honolulu" | 28
+}
+
+type Step = rename(Name) | choose(TimeZone) | restart
+type Steps = List<Step> where it.size <= 6
+
+test "a building has a time zone exactly once one has been chosen, and goes by UTC until then" (
+  steps: Steps,
+) with scenarios {
+  play(() => {
+    house = House(1, 1)
+    var chosen: TimeZone? = none
+    for step in steps {
+      match step {
+        :rename(name) => {
+          saved = house.manager.send(Server.building.settings())
+          change = Edit.of(saved, Settings { ..saved, name: name.text })
+          expect house.manager.send(Server.building.update(change)).name == name.text
+        }
+        :choose(zone) => {
+          house.set_time_zone(zone.text)
+          chosen = zone
+        }
+        :restart => {
+          kill()
+          start([])
+        }
+      }
+
+      current = house.manager.send(Server.survey.current())
+      expect current.is_set_up == (chosen is not none)
+      expect Int(current.today.day) == (chosen else :utc).today
+    }
   })
 }
 
