@@ -69,6 +69,7 @@ What's saved:
 - Staff can record a failed try for any apartment, and several on one day. "Go back" and the table of apartments count those that happened after its latest treatment, and give the reason of the one that happened last. Of two at one moment, that's the one entered last.
 - Thirty days is 720 hours. A sighting, a check or a failed try at the very moment of a treatment didn't come after it. So the treatment answers that sighting, and doesn't postpone a follow-up that the check closes.
 - "The same day" goes by the building's time zone, which a manager sets. Changing it applies to past treatments too. Times are shown and typed in the device's.
+- Building asks managers to choose a time zone until one has, even if there are no apartments yet. They may choose UTC. Until then, days go by UTC, and the name can be saved alone. A chosen zone can be changed, but not cleared. A building that an earlier version saved has chosen, unless it's on UTC.
 - A report, a treatment or a failed try can be dated up to a year back, and counts from when it happened, not from when it was entered.
 - A report can be taken back for 24 hours. Staff can remove a mistaken treatment or failed try at any time.
 - A second treatment of an apartment on one day is refused, so two people can't both record the same visit. If a change of zone puts two on one day, both stay.

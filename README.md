@@ -64,6 +64,7 @@ What no change to the saved data can do, even in code that's added later:
 ## What's only tested
 - All that the page shows, and its following of other people's changes. That includes asking when the work was done, for an overdue visit or after one of today's sightings, and saying that "Just now" was chosen only if it was. It also includes the order of the "Go back" list, and marking what's due today or overdue.
 - That no arrow or mark covers an apartment's name, and that the figures line up, at three sizes of phone. That no arrow covers another, there and on a wide screen.
+- That managers are asked for a time zone exactly until one has chosen it.
 - The link to the follow-ups that are due, and its number.
 - The notices' wording and order, that printing saves nothing, and that no menu or button is printed. In Chromium, each takes one sheet of Letter or A4, even with the longest names and notes (test/sheets.mjs). No other browser has been tried.
 - That a reload keeps the treatment form's apartments and its answer to "When?", after drawn steps and with 3,699 chosen.

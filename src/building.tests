@@ -38,7 +38,8 @@ fn save_building(tab: BrowserTab, label: Str, typed: Str) {
 test "the reminder stays until a manager has chosen a zone, which may be UTC"
     with scenarios, test_tabs {
   play(() => {
-    tab = House(1, 2).manager.open_tab("/building")
+    manager = if each(true, false) { House(1, 2).manager } else { signed_in("manager") }
+    tab = manager.open_tab("/building")
     save_building(tab, "Building's name", "Elm Court")
     expect asks_for_zone(tab) and tab.texts(css("h1")) == ["Elm Court"]
     kill()
@@ -50,6 +51,34 @@ test "the reminder stays until a manager has chosen a zone, which may be UTC"
     save_building(tab, "Building's name", "Oak Court")
     expect not asks_for_zone(tab) and tab.texts(css("h1")) == ["Oak Court"]
   })
+}
+
+test "the zone can be left blank until one has been chosen, but not after"
+    with scenarios, test_tabs {
+  play(() => {
+    tab = signed_in("manager").open_tab("/layout")
+    expect tab.value("Time zone") == ""
+    tab.type("Time zone", "Amer")
+    tab.type("Time zone", "")
+    tab.press("escape")
+    tab.click("Save building")
+    expect tab.is_visible("Saved.") and asks_for_zone(tab)
+
+    tab.click("Name the building and choose its time zone")
+    tab.click("Use UTC")
+    tab.click("Save building")
+    tab.type("Time zone", "")
+    tab.press("escape")
+    tab.click("Save building")
+    expect tab.is_visible("Choose a time zone from the list, such as America/Chicago.")
+    expect not asks_for_zone(tab)
+  })
+}
+
+// Such a building is read with the default for `chose_utc`.
+test "a building that an earlier version saved has chosen its zone, unless that's UTC" {
+  expect state.Building { name: "Elm Court", time_zone: "UTC" }.chosen_zone() is none
+  expect state.Building { time_zone: "America/Chicago" }.chosen_zone() == "America/Chicago"
 }
 
 table Name  | text: Str {
@@ -90,7 +119,7 @@ test "a building has a time zone exactly once one has been chosen, and goes by U
       }
 
       current = house.manager.send(Server.survey.current())
-      expect current.is_set_up == (chosen is not none)
+      expect current.has_time_zone == (chosen is not none)
       expect Int(current.today.day) == (chosen else :utc).today
     }
   })

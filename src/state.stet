@@ -23,7 +23,16 @@ pub type ApartmentName = Text
 pub type BuildingName = Text
   where not it.is_blank() and it.char_count() <= 80, "Enter a name of up to 80 characters."
 
-pub data Building { name: BuildingName = "Our building", time_zone: Text = "UTC" }
+// Days go by UTC until a manager chooses a zone, so `chose_utc` tells that from a choice of UTC.
+pub data Building {
+  name: BuildingName = "Our building",
+  time_zone: Text = "UTC",
+  chose_utc: Bool = false,
+}
+
+pub fn Building.chosen_zone(self) -> Text? {
+  if @time_zone != "UTC" or @chose_utc { copy @time_zone } else { none }
+}
 
 // Loading a zone is slow, so keep it for a loop over many moments.
 pub fn Building.zone(self) -> Zone {

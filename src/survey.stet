@@ -43,7 +43,8 @@ pub data Visit { key number: Int, group_count: Int, first_seen: Moment }
 // The apartments go floor by floor from the bottom. The visit that has waited longest is first.
 pub data Survey {
   building: Text,
-  is_set_up: Bool,
+  is_named: Bool,
+  has_time_zone: Bool,
   today: time.Date,
   apartments: List<Surveyed>,
   visits: List<Visit>,
@@ -81,7 +82,8 @@ pub fn Survey.new(staff: Staff, db: State, accounts: Members, now: Moment) -> Su
   visits = number_visits(edit apartments)
   Survey {
     building: db.building.name,
-    is_set_up: db.building != state.Building {},
+    is_named: db.building.name != state.Building {}.name,
+    has_time_zone: db.building.chosen_zone() is not none,
     today: db.building.day_of(now),
     apartments,
     visits,

@@ -28,6 +28,20 @@ view BuildingScreen() at "/building" in Shell {
       </div>
     }
   </header>
+  if @me.role is :manager and not @current.has_time_zone {
+    <div class="alert warning">
+      <span>
+        <a href="/layout">
+          if @current.is_named {
+            "Choose the building's time zone"
+          } else {
+            "Name the building and choose its time zone"
+          }
+        </a>
+        ", so that its days end at midnight there."
+      </span>
+    </div>
+  }
   if @current.apartments.is_empty() {
     <div class="empty">
       <Icon name={icons.building}/>
@@ -39,14 +53,6 @@ view BuildingScreen() at "/building" in Shell {
       }
     </div>
   } else {
-    if @me.role is :manager and not @current.is_set_up {
-      <div class="alert warning">
-        <span>
-          <a href="/layout">"Name the building and choose its time zone"</a>
-          ", so that its days end at midnight there."
-        </span>
-      </div>
-    }
     <Figures current={@current}/>
     <div class="with-aside">
       <div class="stack">

@@ -125,7 +125,8 @@ pub view BuildingForm(settings: Settings) {
       <combobox.Combobox
         text={@typed}
         options={@matches[..min(@matches.size, 50)]}
-        on.input={@draft.time_zone.set(value)}
+        placeholder="Not chosen yet"
+        on.input={@draft.time_zone.set(if value.is_empty() { none } else { value })}
         on.pick={@draft.time_zone.set(value)}
       >
         view row(zone) { {zone} }
@@ -133,6 +134,7 @@ pub view BuildingForm(settings: Settings) {
     </label>
     <p class="muted">
       "This decides which treatments were on the same day. "
+      if settings.time_zone is none { "Days go by UTC until you choose. " }
       if @device_zone is some(zone) and zone != @typed {
         <button type="button" class="link" on.click={@draft.time_zone.set(zone)}>
           "Use {zone}"
