@@ -2,10 +2,6 @@
 
 ## Open questions
 - A treatment is never to end a sighting from today by a time that staff didn't choose. But a sighting can be entered after the treatment: staff leave "Just now" at 18:00, and at 19:00 a tenant reports what they saw at 15:00. Should that one count? For now it doesn't, since an apartment is only affected by a sighting that came after its latest treatment. Nor does one that's saved just after the treatment, in the same millisecond.
-- Every notice says why we're coming "as specifically as it can". For an apartment with no sighting of its own, the real reason is a neighbor's report or a miss, which tenants are never told. May a notice say more? For now those all get one line: "We're coming to keep cockroaches from spreading between apartments."
-- A notice "describes the latest" try, but a tenant never gets the reason or the note of one from before they were given the apartment. For now the printed notice leaves those out if anyone who lives there came after the try, and keeps the number and the day. If nobody there has an account, it has them all, since the app can't tell who lives there or since when. Is that right?
-- Should a notice give a sighting that has been treated since, or is now over thirty days old? For now it doesn't, so a visit that's booked far ahead can change to the general line.
-- A notice "names no person", but a try's note is printed as staff typed it. For now the form asks them to name nobody.
 
 ## Rules that must always hold
 Who may see and do what:
@@ -49,14 +45,17 @@ What's saved:
 ## Other rules that a user would notice
 - Floors run from 0 to 99 and positions from 1 to 50. An empty position, such as a stairwell, separates the apartments on each side of it.
 - Adding whole floors also fills any gaps on them.
-- Two apartments can't have the same name, whatever its capitals.
+- Two apartments can't have the same name, whatever its capitals. The drawing cuts a name short where it doesn't fit.
 - Inviting someone again, before they've accepted, replaces their role and their apartment.
 - When a manager is disabled or loses that role, their unaccepted invitations end, whatever the role. People keeps those names and apartments, and says "Needs inviting again", unless they're disabled. Asking for a new password sends them nothing. Only a new invitation lets them in, even if the sender is restored.
+- Someone's time in an apartment starts when a manager gives it to them, even if they accept their invitation later.
+- People says "Invited" even if the mail couldn't be delivered.
 - The sign-in page tells a newcomer to ask the building manager.
 - A disabled person isn't listed as a tenant on the door list, the table or the apartment's page. People still shows their apartment, and their name stays on their entries. Once enabled, they're listed again, and see what they saw before.
 - "I checked and found none" doesn't cancel an earlier sighting. Both reports are shown.
+- A sighting that nobody treats just stops counting after thirty days, and staff aren't told.
 - An apartment was treated "alone" if it has neighbors and none of them was treated on the same day. A visit that left out only some of the neighbors isn't listed in the spread.
-- A sighting next door is put down to a lone treatment for thirty days, or until that apartment is treated again.
+- A sighting next door is put down to a lone treatment for thirty days, or until that apartment is treated again. Spread's "days later" counts whole periods of 24 hours.
 - If cockroaches crossed a wall, a floor or a ceiling both ways, the drawing has both arrows. Hovering over an arrow or pressing it shows its own explanation.
 - A visit goes once its affected apartments are treated. A neighbor that was left out is then under "Go back".
 - Misses and follow-ups are worked out from all that's saved, however old, with the layout and the time zone as they are now. So a late entry, a removal or a report taken back changes them, and an apartment that's entered later can be missed.
@@ -78,11 +77,14 @@ What's saved:
 - A visit's number is its place in the queue, and changes as others come and go. A door list stays with the visit that it was opened for, but the table's Visit filter goes by the number.
 - After a reload, the treatment form has the same answer to "When?", though the time and the note may need typing again. Pressing Record on a visit or a booked day starts afresh.
 - Tenants see the day that's booked for their own apartment, since they have to prepare, but not who else is in the visit.
-- Notices go floor by floor from the bottom, one to a sheet. Each has the building's name, the apartment's, the day, why we're coming and the advice on preparing. It names no person.
+- Notices go floor by floor from the bottom, one to a sheet. Each has the building's name, the apartment's, the day, why we're coming and the advice on preparing. It names no person, though a try's note is printed as typed, so its form asks staff to name nobody.
+- An apartment with no sighting of its own that still counts gets one general reason: "We're coming to keep cockroaches from spreading between apartments." So a visit that's booked far ahead can change to that.
+- The notices' page doesn't say that a visit has grown since it was booked. Only its card does.
 - A notice gives the rooms and the day of the apartment's latest sighting that still counts. Of two at one moment, that's the one entered last. It also counts the failed tries since the latest treatment, and gives the latest one's day, reason and note, without the note's line breaks.
-- The booking on a tenant's page has the same lines. Whether it has a try's reason and note goes by when that tenant moved in, and not by their roommates. On paper, everyone that People shows in the apartment counts, even if they're disabled, only invited or staff.
+- The booking on a tenant's page has the same lines. Whether it has a try's reason and note goes by when that tenant moved in, and not by their roommates. On paper, everyone that People shows in the apartment counts, even if they're disabled, only invited or staff. The number of tries and the latest one's day are given either way.
 - The days in those lines are the building's, and have their year if it isn't the booked day's.
-- A visit can be booked up to a year ahead. Tenants aren't mailed about it.
-- An apartment's booking is over once it has a treatment on that day or a later one, whichever was entered first, or when staff cancel it. Removing that treatment brings the booking back.
+- A visit can be booked up to a year ahead. Tenants aren't mailed about it, and its card gives the day without the year.
+- Cancel takes all that's still booked for a day, even if that's several visits.
+- An apartment's booking is over once it has a treatment on that day or a later one, whichever was entered first, or when staff cancel it. Removing that treatment brings the booking back, even if the rest of its day has been canceled since.
 - A booked visit's card names any apartments that the booking is without. It leaves out a neighbor that was treated on the booked day and isn't affected.
 - A visit can't be booked for today if one of its affected apartments has already been treated today.

@@ -1,4 +1,5 @@
 # Reviews
+Three of the bugs below are still open: the false warning for a late treatment, the search for 202, and the top bar on a tablet. The owner has settled all of the questions, and NOTES.md has the rules as they now stand.
 
 ## 2027-01-09, at 6f41cb2
 I ran the built server, by its calls and in Chromium. I tried strangers and tenants on the staff's calls, what a tenant's open page receives when a neighbor reports, two managers disabling each other, and canceling or booking while someone else changes the visit. I tried the treatment form through Back, reload and a second press, odd names, zones, dates and addresses, and a kill and restart. I printed notices in dark mode, in five locales and with 500 wide characters, and ran all 5,000 apartments as one visit.
