@@ -42,7 +42,7 @@ What's accepted:
 - A booking is accepted exactly when it's for a whole visit as that now stands, or for one missed apartment that's in no visit. Its day has to be from today to a year ahead, and not one on which an affected apartment in it has been treated. Just those apartments get the day. A visit can grow afterward, and part of one can be canceled, so it isn't proved to stay booked as a whole.
 - A request to join without an invitation is always refused.
 - Only a manager invites someone, changes a role or disables an account. The one exception is that ADMIN_EMAIL adds a manager.
-- Disabling or demoting a manager marks each unaccepted invitation that they were the last to send as ended, and no other. That its links then stop working is only tested.
+- An invitation is saved with the manager who sent it, and disabling or demoting them marks all of theirs as ended, and nobody else's. That those links then stop working, and that anyone who had accepted is left alone, is only tested.
 
 What no change to the saved data can do, even in code that's added later:
 - Let a tenant report for another apartment, record or remove a treatment or a failed try, or change a booking.
