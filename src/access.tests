@@ -5,9 +5,10 @@ import server/two_worlds
 import ../share/places { Place }
 import ./account { joined, signed_in }
 import ./apartments { Apartment, Details }
-import ./bookings { Slot, first_visit, march }
+import ./bookings { Slot, first_visit }
+import ./calendar { march, now }
 import ./failed_tries
-import ./house { House, now }
+import ./house { House }
 import ./main { play }
 import ./people { Standing, invited, move_to }
 import ./reports

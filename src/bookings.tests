@@ -1,7 +1,8 @@
 import sim
 import test_tabs { BrowserTab, becomes_true, css }
 import server/scenarios { wait }
-import ./house { House, at_once, march_at, wait_until }
+import ./calendar { march, on, wait_until }
+import ./house { House, at_once }
 import ./main { play }
 import ./reports
 import ./survey
@@ -26,8 +27,6 @@ pub fn visit_numbered(house: House, number: Int) -> Seen<List<Slot>> {
 pub fn alone(house: House, apartment: Str) -> Seen<List<Slot>> {
   Seen.of([Slot { apartment_id: house.id(apartment), day: none }])
 }
-
-pub fn march(day: Int) -> time.Date { time.Date.of(2027, 3, day) else panic("no such day") }
 
 // 101 had a sighting on March 1, and its visit with 102 is booked for March 5.
 pub fn booked_for_march_5() -> House {
@@ -178,9 +177,9 @@ test "a visit's card warns of an affected apartment whose booking a treatment ha
     with test_tabs {
   play(() => {
     house = booked_for_march_5()
-    wait_until(march_at(5, 12))
-    house.treat_at("101", march_at(5, 10))
-    house.sight_at("101", march_at(5, 11))
+    wait_until(on("03-05T12:00"))
+    house.treat_at("101", on("03-05T10:00"))
+    house.sight_at("101", on("03-05T11:00"))
     tab = house.manager.open_tab("/building")
     expect tab.texts(css(".booking.warning")) == ["Booked for Fri, Mar 5, without 101"]
     book_by_form(tab, "Rebook visit 1", "2027-03-06")
@@ -191,8 +190,8 @@ test "a visit's card warns of an affected apartment whose booking a treatment ha
 test "a visit's card doesn't warn of a neighbor that was treated on the day" with test_tabs {
   play(() => {
     house = booked_for_march_5()
-    wait_until(march_at(5, 12))
-    house.treat_at("102", march_at(5, 10))
+    wait_until(on("03-05T12:00"))
+    house.treat_at("102", on("03-05T10:00"))
     tab = house.manager.open_tab("/building")
     expect tab.texts(css(".visit .booking.primary")) == ["Booked for Fri, Mar 5"]
   })

@@ -1,7 +1,8 @@
 import test_tabs { BrowserTab, css }
 import server/scenarios { kill, start }
 import ./account { signed_in }
-import ./house { House, now }
+import ./calendar { now }
+import ./house { House }
 import ./main { play }
 import ./spread
 import ./apartments

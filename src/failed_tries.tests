@@ -1,8 +1,9 @@
 import sim
 import test_tabs { BrowserTab, css }
 import server/scenarios { kill, start, wait }
-import ./bookings { first_visit, march }
-import ./house { House, at_once, now }
+import ./bookings { first_visit }
+import ./calendar { march, now }
+import ./house { House, at_once }
 import ./main { play }
 import ./survey
 

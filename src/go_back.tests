@@ -4,9 +4,10 @@ import calls { Seen }
 import test_tabs { BrowserTab, becomes_true, css }
 import server/scenarios { TestClient, wait }
 import ./account { signed_in }
-import ./bookings { alone, first_visit, march }
+import ./bookings { alone, first_visit }
+import ./calendar { march, now, on, wait_until }
 import ./failed_tries
-import ./house { House, now }
+import ./house { House }
 import ./logs { Tries }
 import ./main { play }
 import ./reports
@@ -17,20 +18,11 @@ import ./treatments
 
 with scenarios
 
-// A time in 2027, in UTC, such as "03-02T10:00".
-pub fn on(when: Str) -> Moment { time.parse("2027-{when}:00Z") else panic("not a time") }
-
-pub fn wait_until(when: Str) { wait(on(when) - now()) }
-
-pub fn sight_at(house: House, apartment: Str, when: Str) {
-  house.manager.send(Server.reports.add(house.id(apartment), :cockroaches, [], "", on(when)))
-}
-
 // 102 has a sighting, and on March 2 its visit leaves out 103.
 pub fn after_the_visit() -> House {
   house = House(1, 4)
-  sight_at(house, "102", "03-01T09:00")
-  wait_until("03-02T10:00")
+  house.sight_at("102", on("03-01T09:00"))
+  wait_until(on("03-02T10:00"))
   house.treat(["101", "102"])
   house
 }
@@ -62,7 +54,7 @@ test "case 1: what a visit left to do stays listed, however long nothing is ente
     expect survey_of(house).visits.is_empty()
     expect misses(house) == still_missed and follow_ups(house) == still_due
 
-    wait_until("06-01T09:00")
+    wait_until(on("06-01T09:00"))
     house.manager = signed_in("manager")
     expect survey_of(house).apartments.all(it => it.condition is :unknown)
     expect misses(house) == still_missed and follow_ups(house) == still_due
@@ -75,9 +67,9 @@ test "case 1: a tenant who is missed is sent just what they were before" {
     cy = house.tenant("cy", "103")
     before = cy.send(Server.timeline.mine())
     house.sight("102")
-    wait_until("03-02T10:00")
+    wait_until(on("03-02T10:00"))
     house.treat(["101", "102"])
-    wait_until(each("03-02T10:01", "03-16T10:00"))
+    wait_until(on(each("03-02T10:01", "03-16T10:00")))
     expect misses(house) == still_missed and cy.send(Server.timeline.mine()) == before
   })
 }
@@ -86,10 +78,10 @@ test "case 2: neither a booking nor a failed try ends a miss, and a treatment do
   play(() => {
     house = after_the_visit()
     cy = house.tenant("cy", "103")
-    wait_until("03-02T10:30")
+    wait_until(on("03-02T10:30"))
     house.knock("103", :nobody_home)
     house.manager.send(Server.bookings.book(alone(house, "103"), march(5)))
-    wait_until("03-05T10:00")
+    wait_until(on("03-05T10:00"))
     house.knock("103", :refused)
     waiting = copy survey_of(house).apartments[2]
     expect misses(house) == still_missed and waiting.booked == march(5)
@@ -102,12 +94,12 @@ test "case 2: neither a booking nor a failed try ends a miss, and a treatment do
     removal = Server.failed_tries.remove(Seen.of(entries[0].stamp))
     expect cy.send(removal) fails e and e.kind is :forbidden
 
-    wait_until("03-06T10:00")
+    wait_until(on("03-06T10:00"))
     inherited = house.tenant("di", "103").send(Server.timeline.mine())?.entries else []
     expect inherited.map(it => it.kind) == [:failed_try, :failed_try]
     expect inherited.all(it => it.reason is none and it.words is none)
 
-    wait_until("03-08T10:00")
+    wait_until(on("03-08T10:00"))
     house.treat_at("103", now())
     done = copy survey_of(house).apartments[2]
     expect misses(house).is_empty() and follow_ups(house) == still_due
@@ -121,7 +113,7 @@ test "case 2: neither a booking nor a failed try ends a miss, and a treatment do
 test "case 3: a missed apartment has a sighting, and its treatment misses the first one" {
   play(() => {
     house = after_the_visit()
-    wait_until("03-06T09:00")
+    wait_until(on("03-06T09:00"))
     house.sight("103")
     expect misses(house) == ["103 after 102 on 2027-03-02, seen since"]
     expect survey_of(house).apartments.map(it => it.visit else 0) == [0, 1, 1, 1]
@@ -130,12 +122,12 @@ test "case 3: a missed apartment has a sighting, and its treatment misses the fi
       and e.message == "Apartment 103 is in a visit, and can only be booked with it."
     house.manager.send(Server.bookings.book(first_visit(house), march(9)))
 
-    wait_until("03-09T09:00")
+    wait_until(on("03-09T09:00"))
     house.treat(["103", "104"])
     expect misses(house) == ["102 after 103 on 2027-03-09"]
     expect follow_ups(house) == ["102 on 2027-03-16", "103 on 2027-03-23"]
 
-    wait_until("03-09T16:00")
+    wait_until(on("03-09T16:00"))
     house.treat(["102"])
     expect misses(house).is_empty()
     expect follow_ups(house) == ["102 on 2027-03-23", "103 on 2027-03-23"]
@@ -146,7 +138,7 @@ test "case 4: a check settles nothing until the fourteenth day" {
   play(() => {
     house = after_the_visit()
     tenants = [house.tenant("ann", "101"), house.tenant("bo", "102"), house.tenant("cy", "103")]
-    wait_until("03-15T23:59")
+    wait_until(on("03-15T23:59"))
     for name in ["102", "103"] {
       house.find_none(name)
       expect house.timeline(name).condition is :none_found(_)
@@ -154,10 +146,10 @@ test "case 4: a check settles nothing until the fourteenth day" {
 
     expect misses(house) == still_missed and follow_ups(house) == still_due
     expect tenants.map(is_asked) == [false, false, false]
-    wait_until("03-16T00:00")
+    wait_until(on("03-16T00:00"))
     expect tenants.map(is_asked) == [false, true, false]
 
-    wait_until("03-16T08:00")
+    wait_until(on("03-16T08:00"))
     tenants[1].send(Server.reports.add(house.id("102"), :none_found))
     tenants[2].send(Server.reports.add(house.id("103"), :none_found))
     expect misses(house).is_empty() and follow_ups(house).is_empty() and not tenants.any(is_asked)
@@ -168,7 +160,7 @@ test "case 4: a check settles nothing until the fourteenth day" {
       tenants[2].send(Server.reports.take_back(Seen.of(house.timeline("103").entries[0].stamp)))
       expect misses(house) == still_missed
     } else {
-      wait_until("03-20T09:00")
+      wait_until(on("03-20T09:00"))
       house.treat(["102"])
       expect misses(house).is_empty() and follow_ups(house).is_empty()
     }
@@ -179,7 +171,7 @@ test "case 4: a tenant's open page asks them to check from midnight, until they 
     with test_tabs {
   play(() => {
     bo = after_the_visit().tenant("bo", "102")
-    wait_until("03-15T23:59")
+    wait_until(on("03-15T23:59"))
     tab = bo.open_tab("/")
     expect tab.is_visible("Apartment 102") and not tab.is_visible("Please check for cockroaches")
     expect becomes_true(2m, () => tab.is_visible("Please check for cockroaches"))
@@ -192,16 +184,16 @@ test "case 4: a tenant's open page asks them to check from midnight, until they 
 test "case 5: a follow-up is hidden by a sighting, and is back once that's too old" {
   play(() => {
     var house = after_the_visit()
-    wait_until("03-10T12:00")
+    wait_until(on("03-10T12:00"))
     house.sight("102")
     expect survey_of(house).apartments.map(it => it.visit else 0) == [1, 1, 1, 0]
     expect misses(house) == still_missed and follow_ups(house).is_empty()
 
-    wait_until("03-16T12:00")
+    wait_until(on("03-16T12:00"))
     bo = house.tenant("bo", "102")
     expect not is_asked(bo)
 
-    wait_until("04-09T13:00")
+    wait_until(on("04-09T13:00"))
     house.manager = signed_in("manager")
     expect survey_of(house).visits.is_empty() and follow_ups(house) == still_due and is_asked(bo)
   })
@@ -210,15 +202,15 @@ test "case 5: a follow-up is hidden by a sighting, and is back once that's too o
 test "case 6: a sighting that's entered late is answered if it was at most thirty days old" {
   play(() => {
     house = House(1, 4)
-    wait_until("03-02T10:00")
+    wait_until(on("03-02T10:00"))
     house.treat_at("102", on("03-02T10:00"))
     expect misses(house).is_empty() and follow_ups(house).is_empty()
 
-    wait_until("03-04T09:00")
-    sight_at(house, "102", "01-31T09:00")
+    wait_until(on("03-04T09:00"))
+    house.sight_at("102", on("01-31T09:00"))
     expect misses(house).is_empty() and follow_ups(house).is_empty()
 
-    sight_at(house, "102", "01-31T10:00")
+    house.sight_at("102", on("01-31T10:00"))
     expect misses(house) == ["101 after 102 on 2027-03-02", "103 after 102 on 2027-03-02"]
     expect follow_ups(house) == still_due
   })
@@ -229,8 +221,8 @@ test "case 7: days are the building's" {
   play(() => {
     house = House(2, 3)
     house.set_time_zone("America/Chicago")
-    wait_until("03-03T06:00")
-    sight_at(house, "102", "03-01T15:00")
+    wait_until(on("03-03T06:00"))
+    house.sight_at("102", on("03-01T15:00"))
     house.treat_at("103", on("03-01T21:00"))
     house.treat_at("101", on("03-02T14:00"))
     house.treat_at("102", on("03-03T05:30"))
@@ -238,10 +230,10 @@ test "case 7: days are the building's" {
     expect follow_ups(house) == still_due
 
     bo = house.tenant("bo", "102")
-    wait_until("03-16T04:59")
+    wait_until(on("03-16T04:59"))
     for name in ["102", "103"] { house.find_none(name) }
     expect misses(house).size == 2 and follow_ups(house) == still_due and not is_asked(bo)
-    wait_until("03-16T05:00")
+    wait_until(on("03-16T05:00"))
     expect is_asked(bo)
     for name in ["102", "103"] { house.find_none(name) }
     expect misses(house) == ["202 after 102 on 2027-03-02"] and follow_ups(house).is_empty()
@@ -343,7 +335,7 @@ test "follow-ups are listed by due day, and staff enter what they found" with te
 test "what staff are entering isn't lost when the tenant closes the follow-up" with test_tabs {
   play(() => {
     house = after_the_visit()
-    wait_until("03-16T09:00")
+    wait_until(on("03-16T09:00"))
     tab = house.worker("mo").open_tab("/building")
     tab.click("Seen in 102")
     tab.type("Anything else?", "Nymphs")

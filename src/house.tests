@@ -3,11 +3,11 @@ import calls { Edit }
 import random
 import sim
 import tasks
-import time
 import server/scenarios { Reply, TestClient }
 import ./account { signed_in }
 import ./apartments
 import ./building { Settings }
+import ./calendar { now }
 import ./failed_tries { Reason }
 import ./people { invited }
 import ./reports
@@ -81,15 +81,6 @@ pub fn at_once(seed: sim.Seed, count: Size, call: concurrent fn(Int) -> Reply) -
     call(i)
   }))
 }
-
-pub fn now() -> Moment { Moment.from_ms(scenarios.checkpoint().at) }
-
-// A moment in March 2027, in UTC.
-pub fn march_at(day: Int, hour: Int) -> Moment {
-  (time.parse("2027-03-01T00:00:00Z") else panic("it's a time")) + 24h * (day - 1) + 1h * hour
-}
-
-pub fn wait_until(at: Moment) { scenarios.wait(at - now()) }
 
 fn time_for(days_ago: Int) -> Moment? {
   if days_ago == 0 { none } else { now() - 24h * days_ago }

@@ -3,11 +3,12 @@ import calls { Edit, Seen }
 import sim
 import test_tabs { BrowserTab, becomes_true, css }
 import server/scenarios { TestClient, wait }
-import ./bookings { alone, first_visit, march }
+import ./bookings { alone, first_visit }
 import ./building { Settings }
+import ./calendar { march, now, on, wait_until }
 import ./failed_tries
-import ./go_back { after_the_visit, on, wait_until }
-import ./house { House, at_once, now }
+import ./go_back { after_the_visit }
+import ./house { House, at_once }
 import ./main { play }
 import ./people { invited, move_to }
 import ./reports
@@ -37,10 +38,10 @@ test "just those that are still booked for the day get a notice, from the bottom
     expect doors_on(house, 3) == "102 103 203"
 
     house.treat(["901"])
-    wait_until("03-02T23:59")
+    wait_until(on("03-02T23:59"))
     house.treat(["1002"])
     expect doors_on(house, 2) == "901 1001 1101"
-    wait_until("03-03T00:00")
+    wait_until(on("03-03T00:00"))
     expect doors_on(house, 2) == "" and doors_on(house, 3) == "102 103 203"
   })
 }
@@ -222,7 +223,7 @@ fn elm_court(time_zone: Str = "UTC", behind: Duration = 0s) -> Court {
   })))
 
   tenants = [house.tenant("ann", "101"), house.tenant("bo", "102")]
-  wait(on("03-02T12:00") + behind - now())
+  wait_until(on("03-02T12:00") + behind)
   (first, second) = (on("03-01T10:00") + behind, on("03-02T09:00") + behind)
   tenants[0].send(Server.reports.add(house.id("101"), :cockroaches, [:kitchen], "", first))
   tenants[1].send(Server.reports.add(house.id("102"), :cockroaches, [:bathroom], "", second))
@@ -284,17 +285,17 @@ test "case 2: a notice follows the latest sighting, and no check" with test_tabs
   play(() => {
     court = elm_court()
     (tenant, home) = (copy court.tenants[0], court.house.id("101"))
-    wait_until("03-03T08:00")
+    wait_until(on("03-03T08:00"))
     tenant.send(Server.reports.add(home, :cockroaches, [:bedroom, :hallway]))
     expect court.lines("101")
       == ["Cockroaches were seen in the bedroom and the hallway on March 3."]
     tenant.send(Server.reports.take_back(Seen.of(court.house.timeline("101").entries[0].stamp)))
     expect court.lines("101") == [in_kitchen]
 
-    wait_until("03-03T09:00")
+    wait_until(on("03-03T09:00"))
     tenant.send(Server.reports.add(home, :cockroaches))
     expect court.lines("101") == ["Cockroaches were seen on March 3."]
-    wait_until("03-03T10:00")
+    wait_until(on("03-03T10:00"))
     tenant.send(Server.reports.add(home, :none_found, [:kitchen]))
     expect court.lines("101") == ["Cockroaches were seen on March 3."]
   })
@@ -304,9 +305,9 @@ test "case 3: a rebooked visit's notice describes the latest try" with test_tabs
   play(() => {
     court = elm_court()
     (house, note) = (copy court.house, "Please empty the cabinet under the sink")
-    wait_until("03-05T10:00")
+    wait_until(on("03-05T10:00"))
     house.knock("102", :nobody_home)
-    wait_until("03-05T15:00")
+    wait_until(on("03-05T15:00"))
     house.manager.send(Server.failed_tries.record(house.id("102"), :not_prepared, note))
     book(house, 9)
     tab = court.staff.open_tab("/notices/2027-03-05")
@@ -330,9 +331,9 @@ test "case 3: a rebooked visit's notice describes the latest try" with test_tabs
 test "case 4: a treated apartment has no notice, and nor has a day that has passed" with test_tabs {
   play(() => {
     Court { house, staff, .. } = elm_court()
-    wait_until("03-05T10:00")
+    wait_until(on("03-05T10:00"))
     house.treat(["101"])
-    wait_until("03-05T23:59")
+    wait_until(on("03-05T23:59"))
     tab = staff.open_tab("/building")
     tab.click("Print notices for Fri, Mar 5")
     expect headings(tab) == ["Apartment 102 Elm Court"]
@@ -346,7 +347,7 @@ test "case 4: a treated apartment has no notice, and nor has a day that has pass
 test "case 4: a canceled day has nothing to print" with test_tabs {
   play(() => {
     Court { house, staff, .. } = elm_court()
-    wait_until("03-03T09:00")
+    wait_until(on("03-03T09:00"))
     tab = staff.open_tab("/building")
     kept = tab.attribute("Print notices for Fri, Mar 5", "href") else panic("it's a link")
     house.manager.send(Server.bookings.cancel(first_visit(house)))
@@ -359,7 +360,7 @@ test "case 4: a canceled day has nothing to print" with test_tabs {
 test "case 5: days are the building's, and not the device's" with test_tabs {
   play(() => {
     court = elm_court("America/Chicago", behind: 6h)
-    wait_until("03-03T05:30")
+    wait_until(on("03-03T05:30"))
     court.tenants[0].send(Server.reports.add(court.house.id("101"), :cockroaches, [:kitchen]))
     court.house.knock("101", :refused)
     expect court.lines("101") == [
@@ -367,9 +368,9 @@ test "case 5: days are the building's, and not the device's" with test_tabs {
       "Staff couldn't get in: 1 try, on March 2 (refused).",
     ]
 
-    wait_until("03-06T05:59")
+    wait_until(on("03-06T05:59"))
     expect doors_on(court.house, 5) == "101 102"
-    wait_until("03-06T06:00")
+    wait_until(on("03-06T06:00"))
     expect doors_on(court.house, 5) == ""
   })
 }
@@ -380,9 +381,9 @@ test "case 6: the top of the building's screen leads to the follow-ups that are 
     with test_tabs {
   play(() => {
     Court { house, staff, .. } = elm_court()
-    wait_until("03-05T10:00")
+    wait_until(on("03-05T10:00"))
     house.treat(["101", "102"])
-    wait_until("03-18T23:59")
+    wait_until(on("03-18T23:59"))
     tab = staff.open_tab("/building")
     tab.resize(320, 480)
     expect links_at_top(tab) == ["Record a treatment"]

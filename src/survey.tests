@@ -4,7 +4,8 @@ import test_tabs { BrowserTab, becomes_true, css }
 import server/scenarios { wait }
 import ./account { signed_in }
 import ./apartments { Details }
-import ./house { House, now }
+import ./calendar { now }
+import ./house { House }
 import ./main { play }
 import ./people { invited }
 import ./reports

@@ -2,7 +2,8 @@
 import test_tabs { BrowserTab, becomes_true, css, wait }
 import server/scenarios
 import ./account { joined }
-import ./house { House, now }
+import ./calendar { now }
+import ./house { House }
 import ./main { play }
 import ./people { move_to }
 import ./reports

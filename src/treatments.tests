@@ -2,8 +2,9 @@ import sim
 import test_tabs { BrowserTab, becomes_true, css }
 import server/scenarios { wait }
 import ./account { sign_in_by_form }
-import ./bookings { booked_for_march_5, first_visit, march, visit_numbered }
-import ./house { House, at_once, march_at, wait_until }
+import ./bookings { booked_for_march_5, first_visit, visit_numbered }
+import ./calendar { march, on, wait_until }
+import ./house { House, at_once }
 import ./main { play }
 import ./survey { visit_cards }
 
@@ -285,11 +286,11 @@ test "the morning's work is dated by staff, so the afternoon's sighting still co
     with test_tabs {
   set_time_limit(2m)
   play(() => {
-    (zone, hours_behind, opened_at) = each(("UTC", 0, 18), ("America/Chicago", 6, 19))
+    (zone, behind, opened_at) = each(("UTC", 0h, "18:00"), ("America/Chicago", 6h, "19:00"))
     house = booked_for_march_5()
     house.set_time_zone(zone)
-    wait_until(march_at(5, opened_at + hours_behind))
-    for hour in [15, 12] { house.sight_at("101", march_at(5, hour + hours_behind)) }
+    wait_until(on("03-05T{opened_at}") + behind)
+    for hour in [15, 12] { house.sight_at("101", on("03-05T{hour}:00") + behind) }
     tab = test_tabs.open_blank_tab()
     tab.set_time_zone(zone)
     tab.visit("/building")
@@ -317,7 +318,7 @@ test "a sighting that comes in while the form is open stops it, unless staff hav
     with test_tabs {
   play(() => {
     (house, has_heard, has_answered) = (booked_for_march_5(), each(true, false), each(true, false))
-    wait_until(march_at(5, 14))
+    wait_until(on("03-05T14:00"))
     tab = open_form(house, :from_visit, "")
     expect when_answer(tab) == "Just now"
     if has_answered { tab.click("Just now") }
@@ -374,8 +375,8 @@ test "the form doesn't ask about a sighting from yesterday, taken back or not ch
     with test_tabs {
   play(() => {
     (house, harmless) = (booked_for_march_5(), each(Harmless.all))
-    wait_until(march_at(5, 14))
-    house.sight_at("101", march_at(5, 0) - if harmless is :yesterday { 1m } else { 0m })
+    wait_until(on("03-05T14:00"))
+    house.sight_at("101", on("03-05T00:00") - if harmless is :yesterday { 1m } else { 0m })
     if harmless is :taken_back {
       house.manager.send(Server.reports.take_back(Seen.of(house.timeline("101").entries[0].stamp)))
     }
