@@ -5,7 +5,7 @@ import server/two_worlds
 import ../share/places { Place }
 import ./account { joined, signed_in }
 import ./apartments { Apartment, Details }
-import ./bookings { Slot, first_visit }
+import ./bookings { Slot }
 import ./calendar { march, now }
 import ./failed_tries
 import ./house { House }
@@ -123,7 +123,7 @@ test "a tenant who is booked can't tell which neighbor reported, or who else is 
       () => house.manager.post_call(Server.reports.add(house.id("103"), :cockroaches)),
     )
 
-    house.manager.send(Server.bookings.book(first_visit(house), march(4)))
+    house.book(march(4))
     expect ann.send(Server.timeline.mine())?.booked == march(4)
     try_guarded_writes(ann, house.id("101"))
     try_taking_back(ann, house.id("102"))

@@ -2,10 +2,9 @@ import sim
 import test_tabs { BrowserTab, becomes_true, css }
 import server/scenarios { wait }
 import ./calendar { march, on, wait_until }
-import ./house { House, at_once }
+import ./house { House, at_once, booked_for_march_5 }
 import ./main { play }
 import ./reports
-import ./survey
 import ./timeline
 import ./treatments
 
@@ -17,27 +16,8 @@ fn book_by_form(tab: BrowserTab, button: Str, day: Str) {
   tab.click("Book this day")
 }
 
-pub fn first_visit(house: House) -> Seen<List<Slot>> { visit_numbered(house, 1) }
-
-pub fn visit_numbered(house: House, number: Int) -> Seen<List<Slot>> {
-  members = house.manager.send(Server.survey.current()).apartments.filter(it => it.visit == number)
-  Seen.of(members.map(it => Slot { apartment_id: it.id, day: it.booked }))
-}
-
-pub fn alone(house: House, apartment: Str) -> Seen<List<Slot>> {
-  Seen.of([Slot { apartment_id: house.id(apartment), day: none }])
-}
-
-// 101 had a sighting on March 1, and its visit with 102 is booked for March 5.
-pub fn booked_for_march_5() -> House {
-  house = House(1, 2)
-  house.sight("101")
-  house.manager.send(Server.bookings.book(first_visit(house), march(5)))
-  house
-}
-
 fn booked_days(house: House) -> List<Int> {
-  house.manager.send(Server.survey.current()).apartments.map(it => Int(it.booked?.day else 0))
+  house.survey().apartments.map(it => Int(it.booked?.day else 0))
 }
 
 test "a visit is booked for its ring too, whose tenants see the day" with test_tabs {
@@ -90,7 +70,7 @@ test "a day that has passed is overdue for staff, and isn't promised to tenants"
     house = House(1, 2)
     (ann, mo) = (house.tenant("ann", "102"), house.worker("mo"))
     house.sight("101")
-    mo.send(Server.bookings.book(first_visit(house), march(1)))
+    mo.send(Server.bookings.book(house.visit(1), march(1)))
     expect ann.send(Server.timeline.mine())?.booked == march(1)
     wait(24h)
     expect ann.send(Server.timeline.mine())?.booked is none
@@ -109,7 +89,7 @@ test "a booking ends only for an apartment that's treated on its day or later" {
   play(() => {
     house = House(1, 2)
     house.sight("101")
-    house.manager.send(Server.bookings.book(first_visit(house), march(2)))
+    house.book(march(2))
     house.treat(["101"])
     expect booked_days(house) == [2, 2]
     wait(24h)
@@ -124,7 +104,7 @@ test "a neighbor that was treated this morning isn't left waiting on today's boo
     ann = house.tenant("ann", "101")
     house.treat(["101"])
     house.sight("102")
-    house.manager.send(Server.bookings.book(first_visit(house), march(1)))
+    house.book(march(1))
     expect ann.send(Server.timeline.mine())?.booked is none
     house.treat(["102", "103"])
     expect booked_days(house) == [0, 0, 0]
@@ -137,9 +117,9 @@ test "a sighting since this morning's treatment can only be booked for another d
     house.treat(["101"])
     wait(2h)
     house.sight("101")
-    expect house.manager.send(Server.bookings.book(first_visit(house), march(1))) fails e
+    expect house.book(march(1)) fails e
       and e.message == "Apartment 101 has already been treated that day. Choose a later one."
-    house.manager.send(Server.bookings.book(first_visit(house), march(2)))
+    house.book(march(2))
     expect booked_days(house) == [2, 2]
   })
 }
@@ -148,7 +128,7 @@ test "when a mistaken treatment is removed, the booking that it ended is back" {
   play(() => {
     house = House(1, 2)
     house.sight("101", days_ago: 1)
-    house.manager.send(Server.bookings.book(first_visit(house), march(1)))
+    house.book(march(1))
     house.treat(["101", "102"])
     house.manager.send(Server.treatments.remove(Seen.of(house.timeline("102").entries[0].stamp)))
     expect booked_days(house) == [0, 1] and house.timeline("102").booked == march(1)
@@ -162,7 +142,7 @@ test "staff are warned of just the neighbors that won't have been treated on the
     house.treat(["101"], days_ago: left_days_ago)
     house.treat(["103"], days_ago: right_days_ago)
     house.sight("102")
-    house.manager.send(Server.bookings.book(first_visit(house), march(1)))
+    house.book(march(1))
     tab = house.manager.open_tab("/building")
     expect tab.texts(css(".booking")) == ["Booked for Mon, Mar 1"]
 
@@ -201,9 +181,8 @@ test "a visit that has changed or gone isn't booked, and nor is a part of one" {
   play(() => {
     house = House(1, 3)
     house.sight("101")
-    late = Server.bookings.book(first_visit(house), march(4))
-    part =
-      Server.bookings.book(Seen.of([Slot { apartment_id: house.id("101"), day: none }]), march(4))
+    late = Server.bookings.book(house.visit(1), march(4))
+    part = Server.bookings.book(house.alone("101"), march(4))
     expect house.manager.send(part) fails e and e.message.contains("This visit has changed")
     house.sight("102")
     expect house.manager.send(late) fails e and e.message.contains("This visit has changed")
@@ -217,8 +196,8 @@ test "a late cancellation doesn't undo a newer booking, and tenants can do neith
     house = House(1, 2)
     ann = house.tenant("ann", "101")
     house.sight("101")
-    house.manager.send(Server.bookings.book(first_visit(house), march(4)))
-    seen = first_visit(house)
+    house.book(march(4))
+    seen = house.visit(1)
     expect ann.send(Server.bookings.book(seen, march(5))) fails e and e.kind is :forbidden
     expect ann.send(Server.bookings.cancel(seen)) fails e and e.kind is :forbidden
 
@@ -235,7 +214,7 @@ test "of two people who book a visit at once, one wins, and it's all on their da
   play(() => {
     house = House(1, 3)
     house.sight("102")
-    (workers, seen) = ([house.worker("mo"), house.worker("jo")], first_visit(house))
+    (workers, seen) = ([house.worker("mo"), house.worker("jo")], house.visit(1))
     replies = at_once(seed, 2, i => workers[i].post_call(Server.bookings.book(seen, march(4 + i))))
     expect replies.count(reply => reply.status() == 200) == 1
     day = if replies[0].status() == 200 { 4 } else { 5 }
@@ -247,13 +226,13 @@ test "a visit that grows as it's booked is booked as it was seen, or not at all"
   play(() => {
     house = House(1, 3)
     house.sight("101")
-    (ann, seen) = (house.tenant("ann", "102"), first_visit(house))
+    (ann, seen) = (house.tenant("ann", "102"), house.visit(1))
     calls = [
       house.manager.new_call(Server.bookings.book(seen, march(4))),
       ann.new_call(Server.reports.add(house.id("102"), :cockroaches)),
     ]
     replies = at_once(seed, 2, i => calls[i].send())
-    expect replies[1].status() == 200 and first_visit(house).value.size == 3
+    expect replies[1].status() == 200 and house.visit(1).value.size == 3
     if replies[0].status() == 200 {
       expect booked_days(house) == [4, 4, 0]
     } else {
@@ -273,15 +252,14 @@ fn house_with_a_miss() -> House {
 test "only a missed apartment is booked alone, and not over a booking that wasn't seen" {
   play(() => {
     house = house_with_a_miss()
-    pair = Seen.of(alone(house, "103").value + alone(house, "104").value)
-    for seen in [alone(house, "102"), alone(house, "104"), pair] {
+    pair = Seen.of(house.alone("103").value + house.alone("104").value)
+    for seen in [house.alone("102"), house.alone("104"), pair] {
       expect house.manager.send(Server.bookings.book(seen, march(4))) fails e
         and e.message == "This visit is no longer needed."
     }
 
-    house.manager.send(Server.bookings.book(alone(house, "103"), march(4)))
-    expect house.manager.send(Server.bookings.book(alone(house, "103"), march(5))) fails e
-      and e.code == "changed_elsewhere"
+    house.book_alone("103", march(4))
+    expect house.book_alone("103", march(5)) fails e and e.code == "changed_elsewhere"
     expect booked_days(house) == [0, 0, 4, 0]
   })
 }
@@ -292,7 +270,7 @@ test "a missed apartment that joins a visit as it's booked is booked first, or n
   play(() => {
     house = house_with_a_miss()
     calls = [
-      house.manager.new_call(Server.bookings.book(alone(house, "103"), march(4))),
+      house.manager.new_call(Server.bookings.book(house.alone("103"), march(4))),
       house.tenant("ann", "104").new_call(Server.reports.add(house.id("104"), :cockroaches)),
     ]
     replies = at_once(seed, 2, i => calls[i].send())

@@ -1,12 +1,11 @@
 import test_tabs { BrowserTab, css }
-import server/scenarios { kill, start }
+import server/scenarios
 import ./account { signed_in }
 import ./calendar { now }
 import ./house { House }
-import ./main { play }
+import ./main { play, restart }
 import ./spread
 import ./apartments
-import ./survey
 
 test "a manager names the building and chooses its time zone" with scenarios, test_tabs {
   play(() => {
@@ -43,8 +42,7 @@ test "the reminder stays until a manager has chosen a zone, which may be UTC"
     tab = manager.open_tab("/building")
     save_building(tab, "Building's name", "Elm Court")
     expect asks_for_zone(tab) and tab.texts(css("h1")) == ["Elm Court"]
-    kill()
-    start([])
+    restart()
     expect asks_for_zone(tab)
 
     save_building(tab, "Time zone", each("America/Chicago", "UTC"))
@@ -113,13 +111,10 @@ test "a building has a time zone exactly once one has been chosen, and goes by U
           house.set_time_zone(zone.text)
           chosen = zone
         }
-        :restart => {
-          kill()
-          start([])
-        }
+        :restart => restart()
       }
 
-      current = house.manager.send(Server.survey.current())
+      current = house.survey()
       expect current.has_time_zone == (chosen is not none)
       expect Int(current.today.day) == (chosen else :utc).today
     }

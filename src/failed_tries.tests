@@ -1,11 +1,9 @@
 import sim
 import test_tabs { BrowserTab, css }
-import server/scenarios { kill, start, wait }
-import ./bookings { first_visit }
+import server/scenarios { wait }
 import ./calendar { march, now }
 import ./house { House, at_once }
-import ./main { play }
-import ./survey
+import ./main { play, restart }
 
 with scenarios
 
@@ -50,8 +48,7 @@ test "a try is dated in the last year, for an apartment in the building" {
     expect house.manager.send(Server.failed_tries.record("gone", :refused)) fails e
       and e.kind is :not_found
     house.knock("101", :refused, days_ago: 364)
-    kill()
-    start([])
+    restart()
     expect house.timeline("101").entries.map(it => it.kind) == [:failed_try]
   })
 }
@@ -83,10 +80,10 @@ test "a try changes no condition, visit or booking" {
   play(() => {
     house = House(1, 3)
     house.sight("101", days_ago: 1)
-    house.manager.send(Server.bookings.book(first_visit(house), march(1)))
-    before = house.manager.send(Server.survey.current())
+    house.book(march(1))
+    before = house.survey()
     for name in ["101", "102", "103"] { house.knock(name, :nobody_home) }
-    after = house.manager.send(Server.survey.current())
+    after = house.survey()
     expect after.visits == before.visits
     expect after.apartments.map(it => (it.condition, it.visit, it.booked))
       == before.apartments.map(it => (it.condition, it.visit, it.booked))
@@ -145,8 +142,7 @@ test "of two tries at one moment, the latest is the one that was entered last" {
       house.manager.send(Server.failed_tries.record(house.id("101"), reason, "", at))
     }
 
-    expect house.manager.send(Server.survey.current()).apartments[0].tries
-      == logs.Tries { count: 2, latest: :nobody_home }
+    expect house.survey().apartments[0].tries == logs.Tries { count: 2, latest: :nobody_home }
   })
 }
 

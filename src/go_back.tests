@@ -4,10 +4,9 @@ import calls { Seen }
 import test_tabs { BrowserTab, becomes_true, css }
 import server/scenarios { TestClient, wait }
 import ./account { signed_in }
-import ./bookings { alone, first_visit }
 import ./calendar { march, now, on, wait_until }
 import ./failed_tries
-import ./house { House }
+import ./house { House, after_the_visit }
 import ./logs { Tries }
 import ./main { play }
 import ./reports
@@ -18,19 +17,8 @@ import ./treatments
 
 with scenarios
 
-// 102 has a sighting, and on March 2 its visit leaves out 103.
-pub fn after_the_visit() -> House {
-  house = House(1, 4)
-  house.sight_at("102", on("03-01T09:00"))
-  wait_until(on("03-02T10:00"))
-  house.treat(["101", "102"])
-  house
-}
-
-fn survey_of(house: House) -> Survey { house.manager.send(Server.survey.current()) }
-
 fn misses(house: House) -> List<Text> {
-  survey_of(house).apartments.filter_map(it => {
+  house.survey().apartments.filter_map(it => {
     miss = try it.missed
     after = miss.after.map(answer => "{answer.name} on {answer.day}").join(", ")
     "{it.name} after {after}{if miss.is_seen_since { ", seen since" } else { "" }}"
@@ -38,7 +26,7 @@ fn misses(house: House) -> List<Text> {
 }
 
 fn follow_ups(house: House) -> List<Text> {
-  survey_of(house).apartments.filter_map(it => "{it.name} on {try it.follow_up}")
+  house.survey().apartments.filter_map(it => "{it.name} on {try it.follow_up}")
 }
 
 fn is_asked(tenant: TestClient) -> Bool {
@@ -51,12 +39,12 @@ const still_due: List<Text> = ["102 on 2027-03-16"]
 test "case 1: what a visit left to do stays listed, however long nothing is entered" {
   play(() => {
     var house = after_the_visit()
-    expect survey_of(house).visits.is_empty()
+    expect house.survey().visits.is_empty()
     expect misses(house) == still_missed and follow_ups(house) == still_due
 
     wait_until(on("06-01T09:00"))
     house.manager = signed_in("manager")
-    expect survey_of(house).apartments.all(it => it.condition is :unknown)
+    expect house.survey().apartments.all(it => it.condition is :unknown)
     expect misses(house) == still_missed and follow_ups(house) == still_due
   })
 }
@@ -80,10 +68,10 @@ test "case 2: neither a booking nor a failed try ends a miss, and a treatment do
     cy = house.tenant("cy", "103")
     wait_until(on("03-02T10:30"))
     house.knock("103", :nobody_home)
-    house.manager.send(Server.bookings.book(alone(house, "103"), march(5)))
+    house.book_alone("103", march(5))
     wait_until(on("03-05T10:00"))
     house.knock("103", :refused)
-    waiting = copy survey_of(house).apartments[2]
+    waiting = copy house.survey().apartments[2]
     expect misses(house) == still_missed and waiting.booked == march(5)
     expect waiting.condition is :unknown and waiting.tries == Tries { count: 2, latest: :refused }
 
@@ -101,12 +89,12 @@ test "case 2: neither a booking nor a failed try ends a miss, and a treatment do
 
     wait_until(on("03-08T10:00"))
     house.treat_at("103", now())
-    done = copy survey_of(house).apartments[2]
+    done = copy house.survey().apartments[2]
     expect misses(house).is_empty() and follow_ups(house) == still_due
     expect done.booked is none and done.tries is none
 
     house.manager.send(Server.treatments.remove(Seen.of(house.timeline("103").entries[0].stamp)))
-    expect survey_of(house).apartments[2] == Surveyed { ..waiting, tenants: ["cy", "di"] }
+    expect house.survey().apartments[2] == Surveyed { ..waiting, tenants: ["cy", "di"] }
   })
 }
 
@@ -116,11 +104,11 @@ test "case 3: a missed apartment has a sighting, and its treatment misses the fi
     wait_until(on("03-06T09:00"))
     house.sight("103")
     expect misses(house) == ["103 after 102 on 2027-03-02, seen since"]
-    expect survey_of(house).apartments.map(it => it.visit else 0) == [0, 1, 1, 1]
+    expect house.survey().apartments.map(it => it.visit else 0) == [0, 1, 1, 1]
     expect house.manager.send(Server.spread.cases()).is_empty()
-    expect house.manager.send(Server.bookings.book(alone(house, "103"), march(9))) fails e
+    expect house.book_alone("103", march(9)) fails e
       and e.message == "Apartment 103 is in a visit, and can only be booked with it."
-    house.manager.send(Server.bookings.book(first_visit(house), march(9)))
+    house.book(march(9))
 
     wait_until(on("03-09T09:00"))
     house.treat(["103", "104"])
@@ -186,7 +174,7 @@ test "case 5: a follow-up is hidden by a sighting, and is back once that's too o
     var house = after_the_visit()
     wait_until(on("03-10T12:00"))
     house.sight("102")
-    expect survey_of(house).apartments.map(it => it.visit else 0) == [1, 1, 1, 0]
+    expect house.survey().apartments.map(it => it.visit else 0) == [1, 1, 1, 0]
     expect misses(house) == still_missed and follow_ups(house).is_empty()
 
     wait_until(on("03-16T12:00"))
@@ -195,7 +183,7 @@ test "case 5: a follow-up is hidden by a sighting, and is back once that's too o
 
     wait_until(on("04-09T13:00"))
     house.manager = signed_in("manager")
-    expect survey_of(house).visits.is_empty() and follow_ups(house) == still_due and is_asked(bo)
+    expect house.survey().visits.is_empty() and follow_ups(house) == still_due and is_asked(bo)
   })
 }
 
@@ -446,7 +434,7 @@ test "both lists agree with a replay, in whatever order things are entered" (dra
       }
 
       happened.push(it)
-      shown = survey_of(house).apartments
+      shown = house.survey().apartments
         .map(row => (row.missed is not none, row.follow_up.map(day => day.day_of_year() - 1)))
       expect shown == replay(happened, now())
     }

@@ -1,16 +1,19 @@
 // A building for the scenes, whose apartments have their usual names, such as 203.
-import calls { Edit }
+import calls { Edit, Seen }
 import random
 import sim
 import tasks
+import time
 import server/scenarios { Reply, TestClient }
 import ./account { signed_in }
 import ./apartments
+import ./bookings { Slot }
 import ./building { Settings }
-import ./calendar { now }
+import ./calendar { march, now, on, wait_until }
 import ./failed_tries { Reason }
 import ./people { invited }
 import ./reports
+import ./survey { Survey }
 import ./timeline { Timeline }
 import ./treatments
 
@@ -21,6 +24,23 @@ pub fn House.new(floors: Int, width: Int) -> House {
   _ = manager.send(Server.apartments.add_floors(1, floors, width))
   listed = manager.send(Server.apartments.list())
   House { manager, ids: Map.of(listed, it => (Text(it.details.name), copy it.id)) }
+}
+
+// 101 had a sighting on March 1, and its visit with 102 is booked for March 5.
+pub fn booked_for_march_5() -> House {
+  house = House(1, 2)
+  house.sight("101")
+  house.book(march(5))
+  house
+}
+
+// 102 has a sighting, and on March 2 its visit leaves out 103.
+pub fn after_the_visit() -> House {
+  house = House(1, 4)
+  house.sight_at("102", on("03-01T09:00"))
+  wait_until(on("03-02T10:00"))
+  house.treat(["101", "102"])
+  house
 }
 
 pub fn House.id(self, apartment: Str) -> Text {
@@ -35,6 +55,27 @@ pub fn House.worker(self, name: Str) -> TestClient { invited(name, :maintenance)
 
 pub fn House.timeline(self, apartment: Str) -> Timeline {
   @manager.send(Server.timeline.of(@id(apartment)))
+}
+
+pub fn House.survey(self) -> Survey { @manager.send(Server.survey.current()) }
+
+// What staff would be booking or canceling, if they chose that visit now.
+pub fn House.visit(self, number: Int) -> Seen<List<Slot>> {
+  members = @survey().apartments.filter(it => it.visit == number)
+  Seen.of(members.map(it => Slot { apartment_id: it.id, day: it.booked }))
+}
+
+// The same for one apartment, which they believe isn't booked.
+pub fn House.alone(self, apartment: Str) -> Seen<List<Slot>> {
+  Seen.of([Slot { apartment_id: @id(apartment), day: none }])
+}
+
+pub fn House.book(self, day: time.Date, visit: Int = 1) {
+  @manager.send(Server.bookings.book(@visit(visit), day))
+}
+
+pub fn House.book_alone(self, apartment: Str, day: time.Date) {
+  @manager.send(Server.bookings.book(@alone(apartment), day))
 }
 
 // The manager enters these, as after a phone call.

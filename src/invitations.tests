@@ -2,12 +2,10 @@
 import calls { Edit }
 import sim
 import test_tabs { css }
-import server/scenarios {
-  Checkpoint, TestClient, anonymous, checkpoint, kill, set_peer, start, wait,
-}
+import server/scenarios { Checkpoint, TestClient, anonymous, checkpoint, set_peer, wait }
 import ./account { mailed_code, signed_in }
 import ./house { House, at_once }
-import ./main { play }
+import ./main { play, restart }
 import ./people { Standing, id_of, invited, person_named, set_role }
 import ./reset
 import ./roles { Role }
@@ -65,11 +63,6 @@ fn people_shown(house: House) -> List<Text> {
   rows = tab.texts(css("tbody tr"))
   tab.close()
   rows
-}
-
-fn restart() {
-  kill()
-  start([])
 }
 
 test "a former manager's invitations end, and only a new one lets those people in" with test_tabs {

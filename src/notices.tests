@@ -3,12 +3,11 @@ import calls { Edit, Seen }
 import sim
 import test_tabs { BrowserTab, becomes_true, css }
 import server/scenarios { TestClient, wait }
-import ./bookings { alone, first_visit }
+import ./bookings
 import ./building { Settings }
 import ./calendar { march, now, on, wait_until }
 import ./failed_tries
-import ./go_back { after_the_visit }
-import ./house { House, at_once }
+import ./house { House, after_the_visit, at_once }
 import ./main { play }
 import ./people { invited, move_to }
 import ./reports
@@ -23,17 +22,13 @@ fn doors_on(house: House, day: Int) -> Text {
   notices_on(house, day).map(it => copy it.name).join(" ")
 }
 
-fn book(house: House, day: Int) {
-  house.manager.send(Server.bookings.book(first_visit(house), march(day)))
-}
-
 test "just those that are still booked for the day get a notice, from the bottom floor up" {
   play(() => {
     house = House(11, 3)
     house.sight("1001", days_ago: 2)
-    book(house, 2)
+    house.book(march(2))
     house.sight("103", days_ago: 3)
-    book(house, 3)
+    house.book(march(3))
     expect doors_on(house, 1) == "" and doors_on(house, 2) == "901 1001 1002 1101"
     expect doors_on(house, 3) == "102 103 203"
 
@@ -56,7 +51,7 @@ test "a notice gives the latest sighting by when it happened, and then by when i
 
     house.manager.send(Server.reports.add(id, :none_found, [:bathroom], "", on("02-27T10:00")))
     house.manager.send(Server.reports.add(id, :cockroaches, [:hallway], "", on("02-26T10:00")))
-    book(house, 5)
+    house.book(march(5))
     expect notices_on(house, 5)[0].lines.sighting
       == Sighting { day: time.date(on("02-27T10:00")), rooms: [:bedroom] }
   })
@@ -69,7 +64,7 @@ test "a notice gives no sighting that's a neighbor's, too old or already treated
     house.sight("101", days_ago: 31)
     house.sight("103", days_ago: 2)
     house.treat(["103"], days_ago: 2)
-    book(house, 5)
+    house.book(march(5))
     expect doors_on(house, 5) == "101 102 103 202"
     expect notices_on(house, 5).map(it => it.lines.sighting is not none)
       == [false, true, false, false]
@@ -85,7 +80,7 @@ test "a notice counts the tries since the latest treatment, and describes the on
     house.knock("101", :nobody_home, days_ago: 2)
     for name in ["101", "102"] { house.knock(name, :nobody_home, days_ago: 6) }
     house.treat(["101", "102"], days_ago: 5)
-    book(house, 5)
+    house.book(march(5))
     cause = Cause { reason: :not_prepared, note: "Second" }
     expect notices_on(house, 5).map(it => it.lines.shut_out)
       == [some(ShutOut { count: 3, day: time.date(at), cause }), none]
@@ -98,7 +93,7 @@ test "a try's reason and note aren't printed while anyone lives there who came a
     _ = house.tenant("ann", "101")
     house.sight("101")
     house.manager.send(Server.failed_tries.record(house.id("101"), :refused, "The baby was ill"))
-    book(house, 5)
+    house.book(march(5))
     wait(1m)
     _ = house.tenant("cy", "102")
     cause = Cause { reason: :refused, note: "The baby was ill" }
@@ -117,7 +112,7 @@ test "maintenance staff get the notices, and a tenant doesn't get even their own
   play(() => {
     house = House(1, 2)
     house.sight("101")
-    book(house, 5)
+    house.book(march(5))
     call = Server.notices.for_day(march(5))
     expect house.worker("mo").send(call).notices.size == 2
     expect house.tenant("ann", "101").send(call) fails e and e.kind is :forbidden
@@ -147,9 +142,9 @@ test "notices that are fetched as a visit is rebooked are for all of it or none"
   play(() => {
     house = House(1, 3)
     house.sight("102")
-    book(house, 5)
+    house.book(march(5))
     calls = [
-      house.manager.new_call(Server.bookings.book(first_visit(house), march(9))),
+      house.manager.new_call(Server.bookings.book(house.visit(1), march(9))),
       house.worker("mo").new_call(Server.notices.for_day(march(5))),
     ]
     replies = at_once(seed, 2, i => calls[i].send())
@@ -168,10 +163,10 @@ test "a tenant's booking reads the same whether they're next to a sighting or we
   play(() => {
     house = after_the_visit()
     if each(true, false) {
-      house.manager.send(Server.bookings.book(alone(house, "103"), march(5)))
+      house.book_alone("103", march(5))
     } else {
       house.manager.send(Server.reports.add(house.id("104"), :cockroaches, [:kitchen]))
-      book(house, 5)
+      house.book(march(5))
     }
 
     expect lines_in(house.tenant("cy", "103").open_tab("/")) == [general_line]
@@ -188,7 +183,7 @@ test "a tenant's booking has a try's reason and note only if they lived there by
     tab = ann.open_tab("/")
     expect lines_in(tab) == []
 
-    book(house, 5)
+    house.book(march(5))
     wait(1m)
     newcomer = house.tenant("bo", "101").open_tab("/")
     rooms = "the kitchen, the bathroom, the bedroom, the living room, and the hallway"
@@ -205,7 +200,7 @@ test "a try from another year is given with its year" with test_tabs {
     house = House(1, 2)
     house.sight("101")
     house.knock("102", :refused, days_ago: 364)
-    book(house, 5)
+    house.book(march(5))
     expect lines_in(house.tenant("bo", "102").open_tab("/"))
       == [general_line, "Staff couldn't get in: 1 try, on March 2, 2026."]
   })
@@ -227,7 +222,7 @@ fn elm_court(time_zone: Str = "UTC", behind: Duration = 0s) -> Court {
   (first, second) = (on("03-01T10:00") + behind, on("03-02T09:00") + behind)
   tenants[0].send(Server.reports.add(house.id("101"), :cockroaches, [:kitchen], "", first))
   tenants[1].send(Server.reports.add(house.id("102"), :cockroaches, [:bathroom], "", second))
-  book(house, 5)
+  house.book(march(5))
   Court { staff: house.worker("mo"), house, tenants }
 }
 
@@ -309,7 +304,7 @@ test "case 3: a rebooked visit's notice describes the latest try" with test_tabs
     house.knock("102", :nobody_home)
     wait_until(on("03-05T15:00"))
     house.manager.send(Server.failed_tries.record(house.id("102"), :not_prepared, note))
-    book(house, 9)
+    house.book(march(9))
     tab = court.staff.open_tab("/notices/2027-03-05")
     expect has_nothing_to_print(tab)
     tab.visit("/notices/2027-03-09")
@@ -350,7 +345,7 @@ test "case 4: a canceled day has nothing to print" with test_tabs {
     wait_until(on("03-03T09:00"))
     tab = staff.open_tab("/building")
     kept = tab.attribute("Print notices for Fri, Mar 5", "href") else panic("it's a link")
-    house.manager.send(Server.bookings.cancel(first_visit(house)))
+    house.manager.send(Server.bookings.cancel(house.visit(1)))
     tab.visit(kept)
     expect has_nothing_to_print(tab)
   })

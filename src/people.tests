@@ -7,7 +7,6 @@ import ./people
 import ./reset
 import ./roles { Role }
 import ./apartments
-import ./survey
 import ./timeline
 
 // Returns someone whom the manager has invited, and their account's id.
@@ -155,7 +154,7 @@ test "withdrawing an invitation leaves its apartment without that tenant"
     tab.click("Change ann@example.com")
     tab.click("Withdraw the invitation")
     expect tab.count(css("tbody tr")) == 1
-    expect house.manager.send(Server.survey.current()).apartments[0].tenants.is_empty()
+    expect house.survey().apartments[0].tenants.is_empty()
   })
 }
 

@@ -1,8 +1,8 @@
 import sim
-import server/scenarios { TestClient, anonymous, kill, start, wait }
+import server/scenarios { TestClient, anonymous, wait }
 import ./account { joined }
 import ./house { House, at_once }
-import ./main { play }
+import ./main { play, restart }
 import ./people { move_to }
 import ./timeline { Entry, Words }
 
@@ -144,8 +144,7 @@ test "a report is saved once, even if the server crashes or its disk fails" {
     report = Server.reports.add(house.id("101"), :cockroaches)
     _ = simulate(() => same_call.post_call(report))
     same_call.send(report)
-    kill()
-    start([])
+    restart()
     expect entries(ann).size == 1
   })
 }

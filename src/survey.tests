@@ -63,9 +63,7 @@ test "an open screen shows a new sighting, and drops it after thirty days" {
     house = House(1, 3)
     tab = house.worker("mo").open_tab("/building")
     almost_thirty_days_ago = now() - 720h + 30s
-    house.manager.send(
-      Server.reports.add(house.id("101"), :cockroaches, [], "", almost_thirty_days_ago)
-    )
+    house.sight_at("101", almost_thirty_days_ago)
     expect becomes_true(5s, () => visit_cards(tab) == ["Seen in 101 Next door 102"])
     expect becomes_true(1m, () => visit_cards(tab).is_empty())
   })
@@ -169,7 +167,7 @@ test "today is the building's date, and not the server's" {
   play(() => {
     house = House(1, 1)
     house.set_time_zone("Pacific/Honolulu")
-    expect house.manager.send(Server.survey.current()).today == time.Date.of(2027, 2, 28)
+    expect house.survey().today == time.Date.of(2027, 2, 28)
   })
 }
 
@@ -180,7 +178,7 @@ test "staff are given the names of all who live in an apartment" {
       _ = house.tenant(name, home)
     }
 
-    apartments = house.manager.send(Server.survey.current()).apartments
+    apartments = house.survey().apartments
     expect apartments.map(it => it.tenants.sorted().join(" ")) == ["ann cy", "bo"]
   })
 }

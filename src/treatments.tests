@@ -2,9 +2,9 @@ import sim
 import test_tabs { BrowserTab, becomes_true, css }
 import server/scenarios { wait }
 import ./account { sign_in_by_form }
-import ./bookings { booked_for_march_5, first_visit, visit_numbered }
+import ./bookings
 import ./calendar { march, on, wait_until }
-import ./house { House, at_once }
+import ./house { House, at_once, booked_for_march_5 }
 import ./main { play }
 import ./survey { visit_cards }
 
@@ -144,7 +144,7 @@ fn when_answer(tab: BrowserTab) -> Text {
 fn overdue_house() -> House {
   house = House(1, 4)
   house.sight("102")
-  house.manager.send(Server.bookings.book(first_visit(house), march(1)))
+  house.book(march(1))
   wait(48h)
   house.sight("102")
   wait(24h)
@@ -167,7 +167,7 @@ test "a visit that's recorded late is dated by staff, so a sighting since still 
     tab.type("Date and time", "2027-03-01T14:00")
     tab.click("Record")
     expect visit_cards(tab) == ["Seen in 102 Next door 101 103"]
-    left = house.manager.send(Server.survey.current()).apartments
+    left = house.survey().apartments
     expect left[1].open_sightings.map(seen => time.date(seen)) == [march(3)]
     expect left.all(it => it.booked is none)
   })
@@ -204,7 +204,7 @@ test "however the form is opened, it asks when exactly while an overdue apartmen
     house = House(1, 10)
     for (number, name, day) in [(1, "102", 2), (2, "106", 1), (3, "110", 3)] {
       house.sight(name, days_ago: 4 - number)
-      house.manager.send(Server.bookings.book(visit_numbered(house, number), march(day)))
+      house.book(march(day), visit: number)
     }
 
     wait(48h)
@@ -237,7 +237,7 @@ test "staff may say that an overdue visit was done just now" with test_tabs {
     if chosen(tab).size == 1 { tab.click("Choose all of visit 1") }
     tab.click("Record")
     expect tab.address() == "/building" and visit_cards(tab).is_empty()
-    left = house.manager.send(Server.survey.current()).apartments
+    left = house.survey().apartments
     expect left.map(it => it.last_treated_on?.day else 0) == [4, 4, 4, 0]
   })
 }
@@ -246,7 +246,7 @@ test "a visit that's booked for today is recorded with one press" with test_tabs
   play(() => {
     house = House(1, 4)
     house.sight("102", days_ago: 1)
-    house.manager.send(Server.bookings.book(first_visit(house), march(1)))
+    house.book(march(1))
     tab = open_form(house, each(Opening.from_visit, :from_booked_day), "Mon, Mar 1")
     expect when_answer(tab) == "Just now"
     tab.click("Record")
@@ -261,8 +261,8 @@ test "a form that hasn't heard that its booking is now overdue doesn't date it e
     house = House(1, 4)
     house.set_time_zone("Pacific/Honolulu")
     house.sight("102", days_ago: 1)
-    today = house.manager.send(Server.survey.current()).today
-    house.manager.send(Server.bookings.book(first_visit(house), today))
+    today = house.survey().today
+    house.book(today)
     wait(59m)
     tab = open_form(house, :from_visit, "")
     tab.set_network(:offline)
@@ -277,7 +277,7 @@ test "a form that hasn't heard that its booking is now overdue doesn't date it e
 }
 
 fn treated_names(house: House) -> List<Text> {
-  listed = house.manager.send(Server.survey.current()).apartments
+  listed = house.survey().apartments
   listed.filter(it => it.last_treated_on is not none).map(it => copy it.name)
 }
 
@@ -419,7 +419,7 @@ test "whatever staff and others do, a reload changes neither the choice nor what
   play(() => {
     house = House(1, 5)
     house.sight("102", days_ago: 1)
-    house.manager.send(Server.bookings.book(first_visit(house), march(1)))
+    house.book(march(1))
     tab = open_form(house, opening, "Mon, Mar 1")
     var names = chosen(tab), given: Text? = none, seen_today = Set<Text>()
     for step in steps {
@@ -441,7 +441,7 @@ test "whatever staff and others do, a reload changes neither the choice nor what
           house.sight("{door}")
           seen_today.add("{door}")
         }
-        :cancel_booking => house.manager.send(Server.bookings.cancel(first_visit(house)))
+        :cancel_booking => house.manager.send(Server.bookings.cancel(house.visit(1)))
       }
 
       tab.reload()
