@@ -1,4 +1,4 @@
-// The ticket's cases, by their numbers, then the list on the staff's first screen, and a slow
+// What opens and ends a miss or a follow-up, then the list on the staff's first screen, and a slow
 // model.
 import calls { Seen }
 import test_tabs { BrowserTab, becomes_true, css }
@@ -6,7 +6,7 @@ import server/scenarios { TestClient, wait }
 import ./account { signed_in }
 import ./calendar { march, now, on, wait_until }
 import ./failed_tries
-import ./house { House, after_the_visit }
+import ./house { House, after_the_visit, booked_for_march_5 }
 import ./logs { Tries }
 import ./main { play }
 import ./reports
@@ -36,7 +36,7 @@ fn is_asked(tenant: TestClient) -> Bool {
 const still_missed: List<Text> = ["103 after 102 on 2027-03-02"]
 const still_due: List<Text> = ["102 on 2027-03-16"]
 
-test "case 1: what a visit left to do stays listed, however long nothing is entered" {
+test "what a visit left to do stays listed, however long nothing is entered" {
   play(() => {
     var house = after_the_visit()
     expect house.survey().visits.is_empty()
@@ -49,7 +49,7 @@ test "case 1: what a visit left to do stays listed, however long nothing is ente
   })
 }
 
-test "case 1: a tenant who is missed is sent just what they were before" {
+test "a tenant who is missed is sent just what they were before" {
   play(() => {
     house = House(1, 4)
     cy = house.tenant("cy", "103")
@@ -62,7 +62,7 @@ test "case 1: a tenant who is missed is sent just what they were before" {
   })
 }
 
-test "case 2: neither a booking nor a failed try ends a miss, and a treatment does" {
+test "neither a booking nor a failed try ends a miss, and a treatment does" {
   play(() => {
     house = after_the_visit()
     cy = house.tenant("cy", "103")
@@ -98,7 +98,7 @@ test "case 2: neither a booking nor a failed try ends a miss, and a treatment do
   })
 }
 
-test "case 3: a missed apartment has a sighting, and its treatment misses the first one" {
+test "a missed apartment has a sighting, and its treatment misses the first one" {
   play(() => {
     house = after_the_visit()
     wait_until(on("03-06T09:00"))
@@ -122,7 +122,7 @@ test "case 3: a missed apartment has a sighting, and its treatment misses the fi
   })
 }
 
-test "case 4: a check settles nothing until the fourteenth day" {
+test "a check settles nothing until the fourteenth day" {
   play(() => {
     house = after_the_visit()
     tenants = [house.tenant("ann", "101"), house.tenant("bo", "102"), house.tenant("cy", "103")]
@@ -155,8 +155,7 @@ test "case 4: a check settles nothing until the fourteenth day" {
   })
 }
 
-test "case 4: a tenant's open page asks them to check from midnight, until they have"
-    with test_tabs {
+test "a tenant's open page asks them to check from midnight, until they have" with test_tabs {
   play(() => {
     bo = after_the_visit().tenant("bo", "102")
     wait_until(on("03-15T23:59"))
@@ -169,7 +168,7 @@ test "case 4: a tenant's open page asks them to check from midnight, until they 
   })
 }
 
-test "case 5: a follow-up is hidden by a sighting, and is back once that's too old" {
+test "a follow-up is hidden by a sighting, and is back once that's too old" {
   play(() => {
     var house = after_the_visit()
     wait_until(on("03-10T12:00"))
@@ -187,7 +186,7 @@ test "case 5: a follow-up is hidden by a sighting, and is back once that's too o
   })
 }
 
-test "case 6: a sighting that's entered late is answered if it was at most thirty days old" {
+test "a sighting that's entered late is answered if it was at most thirty days old" {
   play(() => {
     house = House(1, 4)
     wait_until(on("03-02T10:00"))
@@ -205,7 +204,7 @@ test "case 6: a sighting that's entered late is answered if it was at most thirt
 }
 
 // Chicago is six hours behind UTC, and five from March 14.
-test "case 7: days are the building's" {
+test "misses and follow-ups go by the building's days" {
   play(() => {
     house = House(2, 3)
     house.set_time_zone("America/Chicago")
@@ -317,6 +316,31 @@ test "follow-ups are listed by due day, and staff enter what they found" with te
 
     expect cards(tab, "follow-up") == "102 | Due Tue, Mar 2"
     expect tab.texts(css(".unit small")) == ["None found", "None found", "Seen"]
+  })
+}
+
+fn links_at_top(tab: BrowserTab) -> List<Text> { tab.texts(css("main > header a")) }
+
+test "the top of the building's screen leads to the follow-ups that are due" with test_tabs {
+  play(() => {
+    house = booked_for_march_5()
+    house.sight("102")
+    wait_until(on("03-05T10:00"))
+    house.treat(["101", "102"])
+    wait_until(on("03-18T23:59"))
+    tab = house.worker("mo").open_tab("/building")
+    tab.resize(320, 480)
+    expect links_at_top(tab) == ["Record a treatment"]
+
+    expect becomes_true(2m, () => links_at_top(tab) == ["Record a treatment", "2 follow-ups due"])
+    expect tab.bounding_box(css("#follow-ups")).y > 480
+    tab.click("2 follow-ups due")
+    wait(1s)
+    bar = tab.bounding_box(css(".shell > header"))
+    expect bar.y + bar.height <= tab.bounding_box(css("#follow-ups")).y < 200
+
+    house.find_none("101")
+    expect becomes_true(5s, () => links_at_top(tab) == ["Record a treatment", "1 follow-up due"])
   })
 }
 

@@ -1,4 +1,4 @@
-// Who gets a notice and what's in it, and then the ticket's cases.
+// Who gets a notice and what's in it, and then how it reads on paper and on the tenant's page.
 import calls { Edit, Seen }
 import sim
 import test_tabs { BrowserTab, becomes_true, css }
@@ -208,7 +208,8 @@ test "a try from another year is given with its year" with test_tabs {
 
 data Court { house: House, staff: TestClient, tenants: List<TestClient> }
 
-// The start of each of the ticket's cases. The zone's clocks are `behind` UTC.
+// It's noon on March 2. 101 and 102 each have a tenant and a sighting, and are booked for March 5.
+// The zone's clocks are `behind` UTC.
 fn elm_court(time_zone: Str = "UTC", behind: Duration = 0s) -> Court {
   house = House(1, 2)
   saved = house.manager.send(Server.building.settings())
@@ -248,7 +249,7 @@ fn has_nothing_to_print(tab: BrowserTab) -> Bool {
 const in_kitchen = "Cockroaches were seen in the kitchen on March 1."
 const in_bathroom = "Cockroaches were seen in the bathroom on March 2."
 
-test "case 1: each door gets its own notice, and nothing else is printed" with test_tabs {
+test "each door gets its own notice, and nothing else is printed" with test_tabs {
   play(() => {
     court = elm_court()
     expect court.lines("101") == [in_kitchen] and court.lines("102") == [in_bathroom]
@@ -276,7 +277,7 @@ test "case 1: each door gets its own notice, and nothing else is printed" with t
   })
 }
 
-test "case 2: a notice follows the latest sighting, and no check" with test_tabs {
+test "a notice follows the latest sighting, and no check" with test_tabs {
   play(() => {
     court = elm_court()
     (tenant, home) = (copy court.tenants[0], court.house.id("101"))
@@ -296,7 +297,7 @@ test "case 2: a notice follows the latest sighting, and no check" with test_tabs
   })
 }
 
-test "case 3: a rebooked visit's notice describes the latest try" with test_tabs {
+test "a rebooked visit's notice describes the latest try" with test_tabs {
   play(() => {
     court = elm_court()
     (house, note) = (copy court.house, "Please empty the cabinet under the sink")
@@ -323,7 +324,7 @@ test "case 3: a rebooked visit's notice describes the latest try" with test_tabs
   })
 }
 
-test "case 4: a treated apartment has no notice, and nor has a day that has passed" with test_tabs {
+test "a treated apartment has no notice, and nor has a day that has passed" with test_tabs {
   play(() => {
     Court { house, staff, .. } = elm_court()
     wait_until(on("03-05T10:00"))
@@ -339,7 +340,7 @@ test "case 4: a treated apartment has no notice, and nor has a day that has pass
   })
 }
 
-test "case 4: a canceled day has nothing to print" with test_tabs {
+test "a canceled day has nothing to print" with test_tabs {
   play(() => {
     Court { house, staff, .. } = elm_court()
     wait_until(on("03-03T09:00"))
@@ -352,7 +353,7 @@ test "case 4: a canceled day has nothing to print" with test_tabs {
 }
 
 // A test's tabs are in UTC, where 23:30 in Chicago is the next day.
-test "case 5: days are the building's, and not the device's" with test_tabs {
+test "a notice's days are the building's, and not the device's" with test_tabs {
   play(() => {
     court = elm_court("America/Chicago", behind: 6h)
     wait_until(on("03-03T05:30"))
@@ -367,30 +368,5 @@ test "case 5: days are the building's, and not the device's" with test_tabs {
     expect doors_on(court.house, 5) == "101 102"
     wait_until(on("03-06T06:00"))
     expect doors_on(court.house, 5) == ""
-  })
-}
-
-fn links_at_top(tab: BrowserTab) -> List<Text> { tab.texts(css("main > header a")) }
-
-test "case 6: the top of the building's screen leads to the follow-ups that are due"
-    with test_tabs {
-  play(() => {
-    Court { house, staff, .. } = elm_court()
-    wait_until(on("03-05T10:00"))
-    house.treat(["101", "102"])
-    wait_until(on("03-18T23:59"))
-    tab = staff.open_tab("/building")
-    tab.resize(320, 480)
-    expect links_at_top(tab) == ["Record a treatment"]
-
-    expect becomes_true(2m, () => links_at_top(tab) == ["Record a treatment", "2 follow-ups due"])
-    expect tab.bounding_box(css("#follow-ups")).y > 480
-    tab.click("2 follow-ups due")
-    wait(1s)
-    bar = tab.bounding_box(css(".shell > header"))
-    expect bar.y + bar.height <= tab.bounding_box(css("#follow-ups")).y < 200
-
-    house.find_none("101")
-    expect becomes_true(5s, () => links_at_top(tab) == ["Record a treatment", "1 follow-up due"])
   })
 }
