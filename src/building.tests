@@ -1,7 +1,7 @@
 import test_tabs { BrowserTab, css }
 import server/scenarios
 import ./account { signed_in }
-import ./calendar { now }
+import ./calendar { now, on }
 import ./house { House }
 import ./main { play, restart }
 import ./spread
@@ -144,5 +144,22 @@ test "treatments that were recorded before the zone was chosen go by that zone" 
     expect house.manager.send(Server.spread.cases()).is_empty()
     expect house.treat_at("102", four_in_chicago) fails e and e.message.contains("for that day")
     house.treat_at("102", four_in_chicago + 20h)
+  })
+}
+
+test "two treatments that a change of zone puts on one day both stay, and a third is refused"
+    with scenarios {
+  play(() => {
+    house = House(1, 2)
+    (first, second) = (on("02-26T22:00"), on("02-27T01:00"))
+    for at in [first, second] { house.treat_at("101", at) }
+    house.set_time_zone("America/Chicago")
+    if each(true, false) { restart() }
+    expect house.timeline("101").entries.map(it => it.at) == [second, first]
+
+    expect house.treat_at("101", on("02-26T18:00")) fails e
+      and e.message == "Apartment 101 already has a treatment recorded for that day."
+    house.treat_at("101", on("02-27T18:00"))
+    expect house.timeline("101").entries.map(it => it.at) == [on("02-27T18:00"), second, first]
   })
 }

@@ -4,6 +4,7 @@ import calls { Seen }
 import test_tabs { BrowserTab, becomes_true, css }
 import server/scenarios { TestClient, wait }
 import ./account { signed_in }
+import ./apartments
 import ./calendar { march, now, on, wait_until }
 import ./failed_tries
 import ./house { House, after_the_visit, booked_for_march_5 }
@@ -200,6 +201,19 @@ test "a sighting that's entered late is answered if it was at most thirty days o
     house.sight_at("102", on("01-31T10:00"))
     expect misses(house) == ["101 after 102 on 2027-03-02", "103 after 102 on 2027-03-02"]
     expect follow_ups(house) == still_due
+  })
+}
+
+test "an apartment that's entered after its neighbor's treatment is missed" {
+  play(() => {
+    house = House(1, 2)
+    house.sight_at("102", on("02-26T09:00"))
+    for name in ["101", "102"] { house.treat_at(name, on("02-27T09:00")) }
+    expect misses(house).is_empty() and follow_ups(house) == ["102 on 2027-03-13"]
+
+    expect house.manager.send(Server.apartments.add_floors(1, 1, 4)) == 2
+    expect misses(house) == ["103 after 102 on 2027-02-27"]
+    expect follow_ups(house) == ["102 on 2027-03-13"]
   })
 }
 

@@ -1,15 +1,17 @@
-// What becomes of an invitation when its sender stops being a manager.
+// Accepting an invitation, and what becomes of one when its sender stops being a manager.
 import calls { Edit }
 import sim
 import test_tabs { css }
 import server/scenarios { Checkpoint, TestClient, anonymous, checkpoint, set_peer, wait }
 import ./account { mailed_code, signed_in }
+import ./calendar { now }
 import ./house { House, at_once }
 import ./main { play, restart }
 import ./people { Standing, id_of, invited, person_named, set_role }
+import ./reports
 import ./reset
 import ./roles { Role }
-import ./timeline
+import ./timeline { Words }
 
 with scenarios
 
@@ -102,6 +104,23 @@ test "an invitation that another manager was the last to send still works" {
     links = [invite(manager, "ann"), invite(manager, "bo")]
     remove_manager("max", :disabled)
     for code in links { expect accepts(code) }
+  })
+}
+
+test "a tenant's time starts when they're invited, and not when they accept" {
+  play(() => {
+    house = House(1, 2)
+    home = house.id("101")
+    link = invite(house.manager, "bo", home: home)
+    house.manager.send(Server.reports.add(home, :cockroaches, [], "By the stove"))
+    house.manager.send(Server.reports.add(home, :cockroaches, [], "Under the sink", now() - 24h))
+    wait(1h)
+    expect accepts(link)
+
+    entries = signed_in("bo").send(Server.timeline.mine())?.entries else []
+    expect entries.map(it => it.kind) == [:sighting, :sighting]
+    expect entries[0].words == Words { author: "Manager", note: "By the stove" }
+    expect entries[1].words is none
   })
 }
 

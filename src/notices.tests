@@ -3,6 +3,7 @@ import calls { Edit, Seen }
 import sim
 import test_tabs { BrowserTab, becomes_true, css }
 import server/scenarios { TestClient, wait }
+import ./account { signed_in }
 import ./bookings
 import ./building { Settings }
 import ./calendar { march, now, on, wait_until }
@@ -11,6 +12,7 @@ import ./house { House, after_the_visit, at_once }
 import ./main { play }
 import ./people { invited, move_to }
 import ./reports
+import ./treatments
 
 with scenarios
 
@@ -38,6 +40,43 @@ test "just those that are still booked for the day get a notice, from the bottom
     expect doors_on(house, 2) == "901 1001 1101"
     wait_until(on("03-03T00:00"))
     expect doors_on(house, 2) == "" and doors_on(house, 3) == "102 103 203"
+  })
+}
+
+fn bookings_of(house: House) -> List<Text> {
+  house.survey().apartments.filter_map(it => "{it.name} on {try it.booked}")
+}
+
+test "a missed apartment keeps its booking and its notice when a check ends the miss" {
+  play(() => {
+    house = House(1, 2)
+    house.sight_at("101", on("02-14T09:00"))
+    house.treat_at("101", on("02-15T09:00"))
+    expect house.survey().apartments[1].missed is not none
+    house.book_alone("102", march(3))
+
+    house.find_none("102")
+    expect house.survey().apartments[1].missed is none
+    expect bookings_of(house) == ["102 on 2027-03-03"] and doors_on(house, 3) == "102"
+  })
+}
+
+test "removing a treatment brings back its booking and its notice, though the day was canceled"
+    with test_tabs {
+  play(() => {
+    house = House(1, 4)
+    for name in ["101", "104"] { house.sight_at(name, on("02-25T09:00")) }
+    for number in [1, 2] { house.book(march(1), visit: number) }
+    expect doors_on(house, 1) == "101 102 103 104"
+
+    house.treat(["101"])
+    tab = house.worker("mo").open_tab("/building")
+    tab.click("Cancel Mon, Mar 1")
+    tab.click("Cancel it")
+    expect bookings_of(house).is_empty() and doors_on(house, 1) == ""
+
+    house.manager.send(Server.treatments.remove(Seen.of(house.timeline("101").entries[0].stamp)))
+    expect bookings_of(house) == ["101 on 2027-03-01"] and doors_on(house, 1) == "101"
   })
 }
 
@@ -170,6 +209,25 @@ test "a tenant's booking reads the same whether they're next to a sighting or we
     }
 
     expect lines_in(house.tenant("cy", "103").open_tab("/")) == [general_line]
+  })
+}
+
+test "a visit that's booked far ahead stays booked, and gets the general reason once it has gone"
+    with test_tabs {
+  play(() => {
+    var house = House(1, 2)
+    house.manager.send(Server.reports.add(house.id("101"), :cockroaches, [:kitchen]))
+    house.book(time.date(on("04-05T09:00")))
+
+    wait_until(on("03-30T09:00"))
+    expect lines_in(house.worker("mo").open_tab("/notices/2027-04-05"))
+      == ["Cockroaches were seen in the kitchen on March 1.", general_line]
+
+    wait_until(on("04-01T09:00"))
+    house.manager = signed_in("manager")
+    expect house.survey().visits.is_empty()
+    expect bookings_of(house) == ["101 on 2027-04-05", "102 on 2027-04-05"]
+    expect lines_in(house.manager.open_tab("/notices/2027-04-05")) == [general_line, general_line]
   })
 }
 

@@ -3,7 +3,7 @@ import calls { Edit }
 import test_tabs { BrowserTab, becomes_true, css }
 import server/scenarios { wait }
 import ./account { signed_in }
-import ./apartments { Details }
+import ./apartments { Details, details }
 import ./calendar { now }
 import ./house { House }
 import ./main { play }
@@ -66,6 +66,19 @@ test "an open screen shows a new sighting, and drops it after thirty days" {
     house.sight_at("101", almost_thirty_days_ago)
     expect becomes_true(5s, () => visit_cards(tab) == ["Seen in 101 Next door 102"])
     expect becomes_true(1m, () => visit_cards(tab).is_empty())
+  })
+}
+
+test "a visit follows the layout when a manager moves an apartment" {
+  play(() => {
+    house = House(1, 4)
+    house.sight("101")
+    tab = house.worker("mo").open_tab("/building")
+    expect visit_cards(tab) == ["Seen in 101 Next door 102"]
+
+    moving = Edit.of(details("104", 1, 4), details("104", 2, 1))
+    _ = house.manager.send(Server.apartments.update(house.id("104"), moving))
+    expect becomes_true(5s, () => visit_cards(tab) == ["Seen in 101 Next door 102 104"])
   })
 }
 
