@@ -75,7 +75,7 @@ pub fn History.open_sightings(self, now: Moment) -> List<Moment> {
 }
 
 // The treatments without which the apartment would have been affected at that moment.
-pub fn History.answers(self) -> List<Moment> {
+pub fn History.answering_treatments(self) -> List<Moment> {
   claim every done: Moment {
     result.has(done)
       == (@treatments.has(done) and any seen in @sightings {

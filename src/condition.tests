@@ -48,7 +48,8 @@ test "a sighting that seems to be in the future, as after the clock is set back,
 
 test "only the first treatment from a sighting's own moment on answers it, for thirty days" {
   treatments = [days_ago(2), days_ago(40), days_ago(5)]
-  expect History { sightings: [days_ago(each(5, 6, 35))], treatments }.answers() == [days_ago(5)]
+  expect History { sightings: [days_ago(each(5, 6, 35))], treatments }.answering_treatments()
+    == [days_ago(5)]
   too_old = days_ago(35) - 1ms
-  expect History { sightings: [days_ago(1), too_old], treatments }.answers().is_empty()
+  expect History { sightings: [days_ago(1), too_old], treatments }.answering_treatments().is_empty()
 }

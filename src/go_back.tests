@@ -18,15 +18,15 @@ import ./treatments
 
 with scenarios
 
-fn misses(house: House) -> List<Text> {
+fn misses_in(house: House) -> List<Text> {
   house.survey().apartments.filter_map(it => {
     miss = try it.missed
-    after = miss.after.map(answer => "{answer.name} on {answer.day}").join(", ")
+    after = miss.after.map(done => "{done.name} on {done.day}").join(", ")
     "{it.name} after {after}{if miss.is_seen_since { ", seen since" } else { "" }}"
   })
 }
 
-fn follow_ups(house: House) -> List<Text> {
+fn follow_ups_in(house: House) -> List<Text> {
   house.survey().apartments.filter_map(it => "{it.name} on {try it.follow_up}")
 }
 
@@ -41,12 +41,12 @@ test "what a visit left to do stays listed, however long nothing is entered" {
   play(() => {
     var house = after_the_visit()
     expect house.survey().visits.is_empty()
-    expect misses(house) == still_missed and follow_ups(house) == still_due
+    expect misses_in(house) == still_missed and follow_ups_in(house) == still_due
 
     wait_until(on("06-01T09:00"))
     house.manager = signed_in("manager")
     expect house.survey().apartments.all(it => it.condition is :unknown)
-    expect misses(house) == still_missed and follow_ups(house) == still_due
+    expect misses_in(house) == still_missed and follow_ups_in(house) == still_due
   })
 }
 
@@ -59,7 +59,7 @@ test "a tenant who is missed is sent just what they were before" {
     wait_until(on("03-02T10:00"))
     house.treat(["101", "102"])
     wait_until(on(each("03-02T10:01", "03-16T10:00")))
-    expect misses(house) == still_missed and cy.send(Server.timeline.mine()) == before
+    expect misses_in(house) == still_missed and cy.send(Server.timeline.mine()) == before
   })
 }
 
@@ -73,7 +73,7 @@ test "neither a booking nor a failed try ends a miss, and a treatment does" {
     wait_until(on("03-05T10:00"))
     house.knock("103", :refused)
     waiting = copy house.survey().apartments[2]
-    expect misses(house) == still_missed and waiting.booked == march(5)
+    expect misses_in(house) == still_missed and waiting.booked == march(5)
     expect waiting.condition is :unknown and waiting.tries == Tries { count: 2, latest: :refused }
 
     entries = cy.send(Server.timeline.mine())?.entries else []
@@ -91,7 +91,7 @@ test "neither a booking nor a failed try ends a miss, and a treatment does" {
     wait_until(on("03-08T10:00"))
     house.treat_at("103", now())
     done = copy house.survey().apartments[2]
-    expect misses(house).is_empty() and follow_ups(house) == still_due
+    expect misses_in(house).is_empty() and follow_ups_in(house) == still_due
     expect done.booked is none and done.tries is none
 
     house.manager.send(Server.treatments.remove(Seen.of(house.timeline("103").entries[0].stamp)))
@@ -104,7 +104,7 @@ test "a missed apartment has a sighting, and its treatment misses the first one"
     house = after_the_visit()
     wait_until(on("03-06T09:00"))
     house.sight("103")
-    expect misses(house) == ["103 after 102 on 2027-03-02, seen since"]
+    expect misses_in(house) == ["103 after 102 on 2027-03-02, seen since"]
     expect house.survey().apartments.map(it => it.visit else 0) == [0, 1, 1, 1]
     expect house.manager.send(Server.spread.cases()).is_empty()
     expect house.book_alone("103", march(9)) fails e
@@ -113,13 +113,13 @@ test "a missed apartment has a sighting, and its treatment misses the first one"
 
     wait_until(on("03-09T09:00"))
     house.treat(["103", "104"])
-    expect misses(house) == ["102 after 103 on 2027-03-09"]
-    expect follow_ups(house) == ["102 on 2027-03-16", "103 on 2027-03-23"]
+    expect misses_in(house) == ["102 after 103 on 2027-03-09"]
+    expect follow_ups_in(house) == ["102 on 2027-03-16", "103 on 2027-03-23"]
 
     wait_until(on("03-09T16:00"))
     house.treat(["102"])
-    expect misses(house).is_empty()
-    expect follow_ups(house) == ["102 on 2027-03-23", "103 on 2027-03-23"]
+    expect misses_in(house).is_empty()
+    expect follow_ups_in(house) == ["102 on 2027-03-23", "103 on 2027-03-23"]
   })
 }
 
@@ -133,7 +133,7 @@ test "a check settles nothing until the fourteenth day" {
       expect house.timeline(name).condition is :none_found(_)
     }
 
-    expect misses(house) == still_missed and follow_ups(house) == still_due
+    expect misses_in(house) == still_missed and follow_ups_in(house) == still_due
     expect tenants.map(is_asked) == [false, false, false]
     wait_until(on("03-16T00:00"))
     expect tenants.map(is_asked) == [false, true, false]
@@ -141,17 +141,19 @@ test "a check settles nothing until the fourteenth day" {
     wait_until(on("03-16T08:00"))
     tenants[1].send(Server.reports.add(house.id("102"), :none_found))
     tenants[2].send(Server.reports.add(house.id("103"), :none_found))
-    expect misses(house).is_empty() and follow_ups(house).is_empty() and not tenants.any(is_asked)
+    expect misses_in(house).is_empty()
+      and follow_ups_in(house).is_empty()
+      and not tenants.any(is_asked)
 
     if each(true, false) {
       tenants[1].send(Server.reports.take_back(Seen.of(house.timeline("102").entries[0].stamp)))
-      expect misses(house).is_empty() and follow_ups(house) == still_due
+      expect misses_in(house).is_empty() and follow_ups_in(house) == still_due
       tenants[2].send(Server.reports.take_back(Seen.of(house.timeline("103").entries[0].stamp)))
-      expect misses(house) == still_missed
+      expect misses_in(house) == still_missed
     } else {
       wait_until(on("03-20T09:00"))
       house.treat(["102"])
-      expect misses(house).is_empty() and follow_ups(house).is_empty()
+      expect misses_in(house).is_empty() and follow_ups_in(house).is_empty()
     }
   })
 }
@@ -175,7 +177,7 @@ test "a follow-up is hidden by a sighting, and is back once that's too old" {
     wait_until(on("03-10T12:00"))
     house.sight("102")
     expect house.survey().apartments.map(it => it.visit else 0) == [1, 1, 1, 0]
-    expect misses(house) == still_missed and follow_ups(house).is_empty()
+    expect misses_in(house) == still_missed and follow_ups_in(house).is_empty()
 
     wait_until(on("03-16T12:00"))
     bo = house.tenant("bo", "102")
@@ -183,7 +185,7 @@ test "a follow-up is hidden by a sighting, and is back once that's too old" {
 
     wait_until(on("04-09T13:00"))
     house.manager = signed_in("manager")
-    expect house.survey().visits.is_empty() and follow_ups(house) == still_due and is_asked(bo)
+    expect house.survey().visits.is_empty() and follow_ups_in(house) == still_due and is_asked(bo)
   })
 }
 
@@ -192,15 +194,15 @@ test "a sighting that's entered late is answered if it was at most thirty days o
     house = House(1, 4)
     wait_until(on("03-02T10:00"))
     house.treat_at("102", on("03-02T10:00"))
-    expect misses(house).is_empty() and follow_ups(house).is_empty()
+    expect misses_in(house).is_empty() and follow_ups_in(house).is_empty()
 
     wait_until(on("03-04T09:00"))
     house.sight_at("102", on("01-31T09:00"))
-    expect misses(house).is_empty() and follow_ups(house).is_empty()
+    expect misses_in(house).is_empty() and follow_ups_in(house).is_empty()
 
     house.sight_at("102", on("01-31T10:00"))
-    expect misses(house) == ["101 after 102 on 2027-03-02", "103 after 102 on 2027-03-02"]
-    expect follow_ups(house) == still_due
+    expect misses_in(house) == ["101 after 102 on 2027-03-02", "103 after 102 on 2027-03-02"]
+    expect follow_ups_in(house) == still_due
   })
 }
 
@@ -209,11 +211,11 @@ test "an apartment that's entered after its neighbor's treatment is missed" {
     house = House(1, 2)
     house.sight_at("102", on("02-26T09:00"))
     for name in ["101", "102"] { house.treat_at(name, on("02-27T09:00")) }
-    expect misses(house).is_empty() and follow_ups(house) == ["102 on 2027-03-13"]
+    expect misses_in(house).is_empty() and follow_ups_in(house) == ["102 on 2027-03-13"]
 
     expect house.manager.send(Server.apartments.add_floors(1, 1, 4)) == 2
-    expect misses(house) == ["103 after 102 on 2027-02-27"]
-    expect follow_ups(house) == ["102 on 2027-03-13"]
+    expect misses_in(house) == ["103 after 102 on 2027-02-27"]
+    expect follow_ups_in(house) == ["102 on 2027-03-13"]
   })
 }
 
@@ -227,17 +229,17 @@ test "misses and follow-ups go by the building's days" {
     house.treat_at("103", on("03-01T21:00"))
     house.treat_at("101", on("03-02T14:00"))
     house.treat_at("102", on("03-03T05:30"))
-    expect misses(house) == ["103 after 102 on 2027-03-02", "202 after 102 on 2027-03-02"]
-    expect follow_ups(house) == still_due
+    expect misses_in(house) == ["103 after 102 on 2027-03-02", "202 after 102 on 2027-03-02"]
+    expect follow_ups_in(house) == still_due
 
     bo = house.tenant("bo", "102")
     wait_until(on("03-16T04:59"))
     for name in ["102", "103"] { house.find_none(name) }
-    expect misses(house).size == 2 and follow_ups(house) == still_due and not is_asked(bo)
+    expect misses_in(house).size == 2 and follow_ups_in(house) == still_due and not is_asked(bo)
     wait_until(on("03-16T05:00"))
     expect is_asked(bo)
     for name in ["102", "103"] { house.find_none(name) }
-    expect misses(house) == ["202 after 102 on 2027-03-02"] and follow_ups(house).is_empty()
+    expect misses_in(house) == ["202 after 102 on 2027-03-02"] and follow_ups_in(house).is_empty()
   })
 }
 

@@ -11,7 +11,7 @@ import ./access
 import ./account
 import ./condition { Condition, History }
 import ./facts
-import ./go_back { Answer, Missed }
+import ./go_back { LocatedHistory, Missed }
 import ./grouping { Unit }
 import ./logs { Log, Tries }
 import ./reports { Room }
@@ -95,82 +95,68 @@ fn all_surveyed(staff: Staff, db: State, accounts: Members, now: Moment) -> List
   claim every it in result { it.visit is none }
 
   local = db.building.zone()
-  sites = db.apartments_in_order()
-    .map(((id, apartment)) => site_of(staff, db, accounts, now, local, id, apartment))
-  saved: ProofOnly<State> = proof_only(db)
-  answers = answers_by_place(sites, local, saved)
-  sites.map(site => with_miss(site, answers, local, saved))
-}
-
-fn with_miss(site: Site, answers: AnswersByPlace, local: Zone, db: ProofOnly<State>) -> Surveyed {
-  proved require is_saved(site, db) and are_all_answers(answers, db) and facts.is_zone_of(db, local)
-  claim identical(result, Surveyed { ..site.shown, missed: result.missed })
-  claim go_back.is_miss_of(result.missed, db, result.id)
-
-  next_door = next_to(site.shown.place, answers)
-  proof go_back.miss_follows_rows(site.history, next_door, local, db, site.shown.id)
-  Surveyed { ..site.shown, missed: go_back.missed(site.history, next_door, local) }
+  readings = db.apartments_in_order()
+    .map(((id, apartment)) => reading_of(staff, db, accounts, now, local, id, apartment))
+  misses = go_back.misses(readings.map(it => it.located()), local, proof_only(db))
+  List.filled_by(readings.size, i => Surveyed { ..readings[i].shown, missed: misses[i] })
 }
 
 // What an apartment's own rows say. Its miss and its visit also depend on its neighbors'.
-data Site { shown: Surveyed, history: History }
+data Reading { shown: Surveyed, history: History }
 
-// By floor and position.
-type AnswersByPlace = Map<(Int, Int), List<Answer>>
-
-fn answers_by_place(sites: [Site], local: Zone, db: ProofOnly<State>) -> AnswersByPlace {
-  proved require facts.is_zone_of(db, local) and every site in sites { is_saved(site, db) }
-  proved require every id: Text {
-    db.apartments.row(id) is none or any site in sites { site.shown.id == id }
-  }
-
-  claim are_all_answers(result, db)
-
-  var found: AnswersByPlace = Map()
-  for done, site in sites {
-    invariant every spot: (Int, Int) {
-      every it: Answer {
-        is_filed(found, spot, it)
-          == (is_answer_at(db, spot, it)
-            and any k in 0..done { sites[k].shown.id == it.apartment_id })
-      }
-    }
-
-    place = site.shown.place
-    found.get_or_insert((place.floor, place.position), []).append(answers_of(site, local, db))
-  }
-
-  found
+fn Reading.located(self) -> LocatedHistory {
+  LocatedHistory { id: @shown.id, name: @shown.name, place: @shown.place, history: @history }
 }
 
-fn answers_of(site: Site, local: Zone, db: ProofOnly<State>) -> List<Answer> {
-  proved require is_saved(site, db) and facts.is_zone_of(db, local)
-  claim every it: Answer {
-    result.has(it) == (it.apartment_id == site.shown.id and go_back.is_saved(it, db))
+fn reading_of(
+  staff: Staff,
+  db: State,
+  accounts: Members,
+  now: Moment,
+  local: Zone,
+  id: Str,
+  saved: state.Apartment,
+) -> Reading {
+  proved require facts.is_zone_of(db, local)
+  claim logs.is_history_of(result.history, db, id)
+  claim result.shown.id == id
+    and result.shown.name == saved.name
+    and result.shown.place == saved.place
+  claim result.shown.visit is none and result.shown.booked == facts.open_booking(db, id)
+  claim facts.was_last_treated_on(db, id, result.shown.last_treated_on)
+  claim facts.is_in_condition(db, id, now, result.shown.condition)
+  claim facts.are_open_sightings(db, id, now, result.shown.open_sightings)
+  claim facts.is_seen_today(db, id, now, result.shown.seen_today)
+  claim facts.is_follow_up(db, id, now, result.shown.follow_up)
+
+  log = Log(db, access.staff_reader(staff, id))
+  proof logs.condition_follows_rows(log, db, id, now)
+  history = log.history()
+  proof go_back.follow_up_follows_rows(history, local, now, db, id)
+  open_sightings = history.open_sightings(now)
+  last_treated_on = log.last_treated_on(db, id, local)
+  shown = Surveyed {
+    id,
+    name: saved.name,
+    place: saved.place,
+    tenants: tenants_of(db, accounts, id),
+    condition: history.condition(now),
+    open_sightings,
+    seen_today: log.seen_today(db, id, local, now),
+    rooms: open_sightings.min().map(earliest => log.rooms_seen_since(earliest)) else [],
+    last_treated_on,
+    booked: logs.open_booking(db, id, last_treated_on),
+    tries: log.tries(),
+    follow_up: go_back.follow_up(history, local, now),
   }
 
-  Surveyed { id, name, .. } = site.shown
-  proof go_back.answers_follow_rows(site.history, db, id)
-  site.history.answers()
-    .map(at => Answer { apartment_id: id, name, at, day: local.to_local(at).date })
+  Reading { shown, history }
 }
 
-fn next_to(place: Place, answers: AnswersByPlace) -> List<Answer> {
-  claim every it: Answer {
-    result.has(it) == any spot: (Int, Int) {
-      (spot.0 - place.floor).abs() + (spot.1 - place.position).abs() == 1
-        and is_filed(answers, spot, it)
-    }
-  }
-
-  (floor, position) = (Int(place.floor), Int(place.position))
-  sides = [
-    (floor - 1, position),
-    (floor, position - 1),
-    (floor, position + 1),
-    (floor + 1, position),
-  ]
-  sides.flat_map(side => copy answers.get(side) else [])
+// Leaves out anyone who is disabled, since staff would knock and ask for someone who has gone.
+fn tenants_of(db: State, accounts: Members, apartment_id: Str) -> List<Text> {
+  housed = db.homes.all_with_key(it => it.apartment, apartment_id).keys()
+  housed.filter(id => accounts.get(id)?.disabled != true).map(id => account.name_of(db, id))
 }
 
 data Proposal { members: List<Size>, first_seen: Moment }
@@ -265,57 +251,6 @@ fn mark_members(edit apartments: List<Surveyed>, proposed: [Proposal]) {
   for index, proposal in proposed {
     for i in proposal.members { apartments[i].visit = index + 1 }
   }
-}
-
-fn site_of(
-  staff: Staff,
-  db: State,
-  accounts: Members,
-  now: Moment,
-  local: Zone,
-  id: Str,
-  saved: state.Apartment,
-) -> Site {
-  proved require facts.is_zone_of(db, local)
-  claim logs.is_history_of(result.history, db, id)
-  claim result.shown.id == id
-    and result.shown.name == saved.name
-    and result.shown.place == saved.place
-  claim result.shown.visit is none and result.shown.booked == facts.open_booking(db, id)
-  claim facts.was_last_treated_on(db, id, result.shown.last_treated_on)
-  claim facts.is_in_condition(db, id, now, result.shown.condition)
-  claim facts.are_open_sightings(db, id, now, result.shown.open_sightings)
-  claim facts.is_seen_today(db, id, now, result.shown.seen_today)
-  claim facts.is_follow_up(db, id, now, result.shown.follow_up)
-
-  log = Log(db, access.staff_reader(staff, id))
-  proof logs.condition_follows_rows(log, db, id, now)
-  history = log.history()
-  proof go_back.follow_up_follows_rows(history, local, now, db, id)
-  open_sightings = history.open_sightings(now)
-  last_treated_on = log.last_treated_on(db, id, local)
-  shown = Surveyed {
-    id,
-    name: saved.name,
-    place: saved.place,
-    tenants: tenants_of(db, accounts, id),
-    condition: history.condition(now),
-    open_sightings,
-    seen_today: log.seen_today(db, id, local, now),
-    rooms: open_sightings.min().map(earliest => log.rooms_seen_since(earliest)) else [],
-    last_treated_on,
-    booked: logs.open_booking(db, id, last_treated_on),
-    tries: log.tries(),
-    follow_up: go_back.follow_up(history, local, now),
-  }
-
-  Site { shown, history }
-}
-
-// Leaves out anyone who is disabled, since staff would knock and ask for someone who has gone.
-fn tenants_of(db: State, accounts: Members, apartment_id: Str) -> List<Text> {
-  housed = db.homes.all_with_key(it => it.apartment, apartment_id).keys()
-  housed.filter(id => accounts.get(id)?.disabled != true).map(id => account.name_of(db, id))
 }
 
 fn first_seen(apartments: [Surveyed], members: [Size]) -> Moment {

@@ -1,20 +1,54 @@
 // The steps between the saved rows and the functions in go_back.stet.
 part of go_back
 
-pub spec fn are_next_door(answers: [Answer], db: State, id: Str) -> Bool {
-  every it: Answer {
-    answers.has(it) == (is_saved(it, db) and facts.are_neighbors(db, id, it.apartment_id))
+spec fn is_as_saved(apartment: LocatedHistory, db: State) -> Bool {
+  LocatedHistory { id, name, place, history } = apartment
+  facts.is_apartment(db, id, name, place) and logs.is_history_of(history, db, id)
+}
+
+spec fn is_whole_building(apartments: [LocatedHistory], db: State) -> Bool {
+  (every it in apartments { is_as_saved(it, db) }) and every id: Text {
+    db.apartments.row(id) is none or any it in apartments { it.id == id }
   }
 }
 
-pub proof fn answers_follow_rows(history: History, db: State, id: Str) {
+spec fn is_filed(by_place: TreatmentsByPlace, spot: (Int, Int), it: AnsweringTreatment) -> Bool {
+  by_place.get(spot) is some(there) and there.has(it)
+}
+
+spec fn is_saved_at(db: State, spot: (Int, Int), treatment: AnsweringTreatment) -> Bool {
+  is_saved(treatment, db)
+    and db.apartments.row(treatment.apartment_id) is some(it)
+    and it.place.floor == spot.0
+    and it.place.position == spot.1
+}
+
+spec fn has_all_treatments(by_place: TreatmentsByPlace, db: State) -> Bool {
+  every spot: (Int, Int) {
+    every it: AnsweringTreatment { is_filed(by_place, spot, it) == is_saved_at(db, spot, it) }
+  }
+}
+
+spec fn are_next_door(treatments: [AnsweringTreatment], db: State, id: Str) -> Bool {
+  every it: AnsweringTreatment {
+    treatments.has(it) == (is_saved(it, db) and facts.are_neighbors(db, id, it.apartment_id))
+  }
+}
+
+proof fn answers_follow_rows(history: History, db: State, id: Str) {
   require logs.is_history_of(history, db, id)
   claim every done: Moment {
-    history.answers().has(done) == facts.answers_sighting(db, id, done)
+    history.answering_treatments().has(done) == facts.answers_sighting(db, id, done)
   }
 }
 
-pub proof fn miss_follows_rows(own: History, next_door: [Answer], local: Zone, db: State, id: Str) {
+proof fn miss_follows_rows(
+  own: History,
+  next_door: [AnsweringTreatment],
+  local: Zone,
+  db: State,
+  id: Str,
+) {
   require logs.is_history_of(own, db, id) and facts.is_zone_of(db, local)
   require are_next_door(next_door, db, id)
   claim is_miss_of(missed(own, next_door, local), db, id)
@@ -24,7 +58,7 @@ pub proof fn miss_follows_rows(own: History, next_door: [Answer], local: Zone, d
       if facts.is_missed_after(db, id, other, at) {
         db.apartments.row(other) is some(it)
           and facts.day_of(db, at) is some(day)
-          and next_door.has(Answer { apartment_id: other, name: it.name, at, day })
+          and next_door.has(AnsweringTreatment { apartment_id: other, name: it.name, at, day })
       }
     }
   }

@@ -1,27 +1,5 @@
-// The steps between the saved rows and the claims about misses and tries in survey.stet.
+// The steps between the saved rows and the claims about tries in survey.stet.
 part of survey
-
-spec fn is_saved(site: Site, db: State) -> Bool {
-  Surveyed { id, name, place, .. } = site.shown
-  facts.is_apartment(db, id, name, place) and logs.is_history_of(site.history, db, id)
-}
-
-spec fn is_filed(answers: AnswersByPlace, spot: (Int, Int), answer: Answer) -> Bool {
-  answers.get(spot) is some(there) and there.has(answer)
-}
-
-spec fn is_answer_at(db: State, spot: (Int, Int), answer: Answer) -> Bool {
-  go_back.is_saved(answer, db)
-    and db.apartments.row(answer.apartment_id) is some(it)
-    and it.place.floor == spot.0
-    and it.place.position == spot.1
-}
-
-spec fn are_all_answers(answers: AnswersByPlace, db: State) -> Bool {
-  every spot: (Int, Int) {
-    every it: Answer { is_filed(answers, spot, it) == is_answer_at(db, spot, it) }
-  }
-}
 
 spec fn have_same_events(a: State, b: State) -> Bool {
   every id: Text {
