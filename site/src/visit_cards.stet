@@ -1,6 +1,7 @@
 // A proposed visit in brief.
 import time
-import ../../src/survey { Surveyed, Visit }
+import ../../src/survey { Surveyed }
+import ../../src/visits { Visit }
 import ./booking_views { BookButton, BookingStatus }
 import ./building_map { Names }
 import ./wording { short_date }
