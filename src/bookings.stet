@@ -4,7 +4,8 @@ import time
 import server/backend { Staff, Tx }
 import ./facts
 import ./state { State }
-import ./survey { Survey, Surveyed }
+import ./survey { Survey }
+import ./surveyed { Surveyed }
 import ./visits
 
 // An apartment and its booked day, as the person saw them.
@@ -185,7 +186,7 @@ spec fn parts_no_neighbors(slots: [Slot], db: State, now: Moment) -> Bool {
 }
 
 proof fn a_visit_is_whole(slots: [Slot], apartments: [Surveyed], db: State, now: Moment) {
-  require survey.lists_the_building(apartments, db, now) and visits.rings_are_whole(apartments)
+  require surveyed.lists_the_building(apartments, db, now) and visits.rings_are_whole(apartments)
   require is_a_visit(slots, apartments) or is_a_lone_miss(slots, apartments)
   claim parts_no_neighbors(slots, db, now)
 
@@ -202,7 +203,7 @@ spec fn has_company(it: Surveyed, apartments: [Surveyed]) -> Bool {
 
 // A missed apartment has a neighbor, so it's never a whole visit.
 proof fn a_miss_has_company(it: Surveyed, apartments: [Surveyed], db: State, now: Moment) {
-  require survey.lists_the_building(apartments, db, now) and visits.rings_are_whole(apartments)
+  require surveyed.lists_the_building(apartments, db, now) and visits.rings_are_whole(apartments)
   require visits.are_needed(apartments) and any listed in apartments { identical(listed, it) }
   claim it.missed is none or has_company(it, apartments)
 

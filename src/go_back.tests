@@ -12,7 +12,7 @@ import ./logs { Tries }
 import ./main { play }
 import ./reports
 import ./spread
-import ./survey { Survey, Surveyed }
+import ./surveyed { Surveyed }
 import ./timeline
 import ./treatments
 

@@ -2,7 +2,7 @@
 import ./facts
 import ./grouping { Unit }
 import ./state { State }
-import ./survey { Surveyed }
+import ./surveyed { Surveyed }
 
 // `group_count` is over 1 if overlapping rings have joined several groups.
 pub data Visit { key number: Int, group_count: Int, first_seen: Moment }

@@ -1,5 +1,6 @@
 // One apartment as staff see it, with its tenants and its neighbors.
-import ../../src/survey { Surveyed }
+import ../../src/survey
+import ../../src/surveyed { Surveyed }
 import ../../src/timeline
 import ./frame { Shell }
 import ./timeline_views { ConditionCard, History, ReportButtons }

@@ -2,7 +2,8 @@
 import fields
 import time
 import extra/data_table { DataTable, Query }
-import ../../src/survey { Surveyed }
+import ../../src/survey
+import ../../src/surveyed { Surveyed }
 import ./frame { Shell }
 import ./wording { day_title, room_title, status_of, time_of, short_date, tries_title, Status }
 

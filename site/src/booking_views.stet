@@ -6,7 +6,8 @@ import time
 import widgets/dialog
 import widgets/toasts
 import ../../src/bookings { Slot }
-import ../../src/survey { Survey, Surveyed }
+import ../../src/survey { Survey }
+import ../../src/surveyed { Surveyed }
 import ./building_map { Names }
 import ./frame { Field }
 import ./wording { day_title }

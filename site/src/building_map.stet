@@ -3,7 +3,7 @@ import icons { Icon }
 import widgets/menus
 import ../../share/places { Place, Side }
 import ../../src/spread { Arrow }
-import ../../src/survey { Surveyed }
+import ../../src/surveyed { Surveyed }
 import ./facade { Facade }
 import ./wording { Status, StatusIcon, status_of }
 

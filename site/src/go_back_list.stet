@@ -3,7 +3,8 @@ import locale
 import time
 import ../../src/go_back { Missed }
 import ../../src/reports { Finding }
-import ../../src/survey { Survey, Surveyed }
+import ../../src/survey { Survey }
+import ../../src/surveyed { Surveyed }
 import ./booking_views { BookButton, BookingStatus }
 import ./report_form { ReportForm }
 import ./try_form { TryForm }

@@ -4,7 +4,8 @@ import locale
 import router
 import time
 import widgets/toasts
-import ../../src/survey { Survey, Surveyed }
+import ../../src/survey { Survey }
+import ../../src/surveyed { Surveyed }
 import ../../src/treatments { Method }
 import ./building_map { BuildingMap, Legend, TileFace, tile_label }
 import ./entry_fields { NoteField, When, WhenFields }

@@ -1,6 +1,6 @@
 // A proposed visit in brief.
 import time
-import ../../src/survey { Surveyed }
+import ../../src/surveyed { Surveyed }
 import ../../src/visits { Visit }
 import ./booking_views { BookButton, BookingStatus }
 import ./building_map { Names }

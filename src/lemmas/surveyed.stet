@@ -1,5 +1,5 @@
-// The steps between the saved rows and the claims about tries in survey.stet.
-part of survey
+// The steps between the saved rows and the claims about tries in surveyed.stet.
+part of surveyed
 
 spec fn have_same_events(a: State, b: State) -> Bool {
   every id: Text {
