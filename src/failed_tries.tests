@@ -4,6 +4,7 @@ import server/scenarios { wait }
 import ./calendar { march, now }
 import ./house { House, at_once }
 import ./main { play, restart }
+import ./try_summaries { TriesForStaff }
 
 with scenarios
 
@@ -142,7 +143,7 @@ test "of two tries at one moment, the latest is the one that was entered last" {
       house.manager.send(Server.failed_tries.record(house.id("101"), reason, "", at))
     }
 
-    expect house.survey().apartments[0].tries == logs.Tries { count: 2, latest: :nobody_home }
+    expect house.survey().apartments[0].tries == TriesForStaff { count: 2, latest: :nobody_home }
   })
 }
 

@@ -8,13 +8,13 @@ import ./apartments
 import ./calendar { march, now, on, wait_until }
 import ./failed_tries
 import ./house { House, after_the_visit, booked_for_march_5 }
-import ./logs { Tries }
 import ./main { play }
 import ./reports
 import ./spread
 import ./surveyed { Surveyed }
 import ./timeline
 import ./treatments
+import ./try_summaries { TriesForStaff }
 
 with scenarios
 
@@ -74,7 +74,8 @@ test "neither a booking nor a failed try ends a miss, and a treatment does" {
     house.knock("103", :refused)
     waiting = copy house.survey().apartments[2]
     expect misses_in(house) == still_missed and waiting.booked == march(5)
-    expect waiting.condition is :unknown and waiting.tries == Tries { count: 2, latest: :refused }
+    expect waiting.condition is :unknown
+    expect waiting.tries == TriesForStaff { count: 2, latest: :refused }
 
     entries = cy.send(Server.timeline.mine())?.entries else []
     expect entries.filter_map(it => it.reason) == [:refused, :nobody_home]

@@ -6,7 +6,7 @@ import server/private_rows { Private, Reader }
 import server/store
 import ./condition { History }
 import ./facts { saved }
-import ./state { FailedTry, LogKey, Reason, Report, Room, State, Treatment }
+import ./state { FailedTry, LogKey, Report, Room, State, Treatment }
 
 // Each entry is under its number.
 pub data Log {
@@ -116,17 +116,6 @@ pub fn Log.rooms_seen_since(self, earliest: Moment) -> List<Room> {
   }))
 }
 
-// How often staff couldn't get in since the latest treatment, and why not the last time.
-pub data Tries { count: Int, latest: Reason }
-
-pub fn Log.tries(self) -> Tries? {
-  claim @has_tries(result)
-
-  count = @failed_tries.values().count(tried => @treatments.all((_, done) => done.at < tried.at))
-  if count == 0 { return none }
-  Tries { count, latest: try @latest_try()?.reason }
-}
-
 // Of two at one moment, this is the one that was entered last.
 pub fn Log.latest_try(self) -> FailedTry? {
   claim (result is none) == (@failed_tries.size == 0)
@@ -139,7 +128,14 @@ pub fn Log.latest_try(self) -> FailedTry? {
   @failed_tries[try @failed_tries.keys().max_by(number => (@failed_tries[number].at, number))]
 }
 
-// The same for a sighting.
+pub proof fn latest_try_follows_rows(log: Log, db: State, id: Str) {
+  require log.is_of(db, id)
+  claim every it: FailedTry {
+    facts.is_latest_try(db, id, it) == identical(log.latest_try(), some(it))
+  }
+}
+
+// Of two at one moment, this is the one that was entered last.
 pub fn Log.latest_sighting(self) -> Report? {
   claim (result is none) == every _, it in @reports { it.finding is :none_found }
   claim result is none or any number, it in @reports {
@@ -150,18 +146,6 @@ pub fn Log.latest_sighting(self) -> Report? {
 
   sightings = @reports.keys().filter(number => @reports[number].finding is :cockroaches)
   @reports[try sightings.max_by(number => (@reports[number].at, number))]
-}
-
-// This doesn't say which of two tries at one moment gives the reason.
-pub spec fn Log.has_tries(self, shown: Tries?) -> Bool {
-  opaque
-
-  count = @failed_tries.values().count(it => every _, done in @treatments { done.at < it.at })
-  tries = shown else return count == 0
-  count > 0 and tries.count == count and any latest in @failed_tries.values() {
-    latest.reason == tries.latest
-      and every other in @failed_tries.values() { other.at <= latest.at }
-  }
 }
 
 pub fn entry<T: store.Row + Copy + Owned>(

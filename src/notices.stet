@@ -5,20 +5,14 @@ import server/backend { Now, Staff }
 import ./access
 import ./facts
 import ./logs { Log }
-import ./state { FailedTry, Reason, Report, Room, State }
+import ./state { FailedTry, Report, Room, State }
+import ./try_summaries { TriesForTenant }
 
 pub data Sighting { day: time.Date, rooms: List<Room> }
 
-// Why staff couldn't get in, and what they added.
-pub data Cause { reason: Reason, note: Text }
-
-// The tries since the latest treatment. `day` and `cause` are the latest one's, and `cause` is none
-// for a reader who moved in after it.
-pub data ShutOut { count: Int, day: time.Date, cause: Cause? }
-
 // These come from the apartment's own entries alone, so `sighting` is none if it's booked because
 // of a neighbor.
-pub data Lines { sighting: Sighting?, shut_out: ShutOut? }
+pub data Lines { sighting: Sighting?, shut_out: TriesForTenant? }
 
 pub data Notice { key apartment_id: Text, name: Text, lines: Lines }
 
@@ -95,20 +89,16 @@ fn notice_for(staff: Staff, db: State, now: Moment, local: Zone, id: Str, name: 
 
 // `has_cause` says whether the reader may have the latest try's reason and note.
 pub fn Lines.new(log: Log, local: Zone, now: Moment, has_cause: Bool) -> Lines {
-  Lines { sighting: sighting_in(log, local, now), shut_out: shut_out_of(log, local, has_cause) }
+  Lines {
+    sighting: sighting_in(log, local, now),
+    shut_out: try_summaries.for_tenant(log, local, has_cause),
+  }
 }
 
 fn sighting_in(log: Log, local: Zone, now: Moment) -> Sighting? {
   if log.history().condition(now) is not :sighted(_) { return none }
   latest = try log.latest_sighting()
   Sighting { day: local.to_local(latest.at).date, rooms: latest.rooms }
-}
-
-fn shut_out_of(log: Log, local: Zone, has_cause: Bool) -> ShutOut? {
-  count = try log.tries()?.count
-  latest = try log.latest_try()
-  cause = if has_cause { Cause { reason: latest.reason, note: latest.note } } else { none }
-  ShutOut { count, day: local.to_local(latest.at).date, cause }
 }
 
 pub proof fn lines_follow_rows(
@@ -121,12 +111,14 @@ pub proof fn lines_follow_rows(
 ) {
   require log.is_of(db, id) and facts.is_zone_of(db, local)
   claim is_sighting_of(sighting_in(log, local, now), db, id, now)
-  claim is_shut_out_of(shut_out_of(log, local, has_cause), db, id)
+  claim try_summaries.is_for_tenant(try_summaries.for_tenant(log, local, has_cause), db, id)
   claim every it: FailedTry {
     facts.is_latest_try(db, id, it) == identical(log.latest_try(), some(it))
   }
 
   logs.condition_follows_rows(log, db, id, now)
+  logs.latest_try_follows_rows(log, db, id)
+  try_summaries.for_tenant_follows_rows(log, local, has_cause, db, id)
 }
 
 // Whether `shown` is the apartment's latest sighting, or none if it isn't affected.
@@ -141,36 +133,13 @@ pub spec fn is_sighting_of(shown: Sighting?, db: State, id: Str, now: Moment) ->
   }
 }
 
-// Whether `shown` counts the tries since the apartment's latest treatment, and describes the last.
-// This doesn't say who gets its cause.
-pub spec fn is_shut_out_of(shown: ShutOut?, db: State, id: Str) -> Bool {
-  opaque
-
-  is_counted = any log: Log {
-    count =
-      log.failed_tries.values().count(it => every _, done in log.treatments { done.at < it.at })
-    log.is_of(db, id) and shown?.count == if count == 0 { none } else { some(count) }
-  }
-
-  shut_out = shown else return is_counted
-  is_counted and any it: FailedTry {
-    facts.is_latest_try(db, id, it)
-      and facts.day_of(db, it.at) == shut_out.day
-      and if shut_out.cause is some(cause) {
-        cause.reason == it.reason and cause.note == it.note
-      } else {
-        true
-      }
-  }
-}
-
 // The latest try's reason and note are printed exactly when all who live there may read them.
 spec fn is_for_door(notice: Notice, db: State, now: Moment) -> Bool {
   opaque
 
   (id, lines) = (notice.apartment_id, notice.lines)
   is_sighting_of(lines.sighting, db, id, now)
-    and is_shut_out_of(lines.shut_out, db, id)
+    and try_summaries.is_for_tenant(lines.shut_out, db, id)
     and every it: FailedTry {
       if lines.shut_out is some(shut_out) and facts.is_latest_try(db, id, it) {
         (shut_out.cause is not none) == every user_id: Text {

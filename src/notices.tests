@@ -13,6 +13,7 @@ import ./main { play }
 import ./people { invited, move_to }
 import ./reports
 import ./treatments
+import ./try_summaries { Cause }
 
 with scenarios
 
@@ -122,7 +123,7 @@ test "a notice counts the tries since the latest treatment, and describes the on
     house.book(march(5))
     cause = Cause { reason: :not_prepared, note: "Second" }
     expect notices_on(house, 5).map(it => it.lines.shut_out)
-      == [some(ShutOut { count: 3, day: time.date(at), cause }), none]
+      == [some(TriesForTenant { count: 3, day: time.date(at), cause }), none]
   })
 }
 
@@ -136,12 +137,12 @@ test "a try's reason and note aren't printed while anyone lives there who came a
     wait(1m)
     _ = house.tenant("cy", "102")
     cause = Cause { reason: :refused, note: "The baby was ill" }
-    described = ShutOut { count: 1, day: march(1), cause }
+    described = TriesForTenant { count: 1, day: march(1), cause }
     expect notices_on(house, 5)[0].lines.shut_out == described
 
     (_, bo_id) = invited("bo", home: house.id("101"))
     if each(true, false) { house.manager.send(Server.people.set_disabled(bo_id, true)) }
-    expect notices_on(house, 5)[0].lines.shut_out == ShutOut { ..described, cause: none }
+    expect notices_on(house, 5)[0].lines.shut_out == TriesForTenant { ..described, cause: none }
     move_to("bo", none)
     expect notices_on(house, 5)[0].lines.shut_out == described
   })

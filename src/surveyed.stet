@@ -11,9 +11,10 @@ import ./account
 import ./condition { Condition, History }
 import ./facts
 import ./go_back { LocatedHistory, Missed }
-import ./logs { Log, Tries }
+import ./logs { Log }
 import ./reports { Room }
 import ./state { State }
+import ./try_summaries { TriesForStaff }
 
 // `open_sightings` are those that make it affected, `seen_today` is the latest of today's, and
 // `rooms` is where they were. `visit` is the number of the one that it's in, and `follow_up` is the
@@ -29,7 +30,7 @@ pub data Surveyed {
   rooms: List<Room>,
   last_treated_on: time.Date?,
   booked: time.Date?,
-  tries: Tries?,
+  tries: TriesForStaff?,
   follow_up: time.Date?,
   missed: Missed? = none,
   visit: Int? = none,
@@ -74,9 +75,11 @@ fn reading_of(
   claim facts.are_open_sightings(db, id, now, result.shown.open_sightings)
   claim facts.is_seen_today(db, id, now, result.shown.seen_today)
   claim facts.is_follow_up(db, id, now, result.shown.follow_up)
+  claim try_summaries.is_for_staff(result.shown.tries, db, id)
 
   log = Log(db, access.staff_reader(staff, id))
   proof logs.condition_follows_rows(log, db, id, now)
+  proof try_summaries.for_staff_follows_rows(log, db, id)
   history = log.history()
   proof go_back.follow_up_follows_rows(history, local, now, db, id)
   open_sightings = history.open_sightings(now)
@@ -92,7 +95,7 @@ fn reading_of(
     rooms: open_sightings.min().map(earliest => log.rooms_seen_since(earliest)) else [],
     last_treated_on,
     booked: logs.open_booking(db, id, last_treated_on),
-    tries: log.tries(),
+    tries: try_summaries.for_staff(log),
     follow_up: go_back.follow_up(history, local, now),
   }
 
@@ -123,7 +126,7 @@ spec fn describes(it: Surveyed, db: State, now: Moment) -> Bool {
     and facts.is_seen_today(db, it.id, now, it.seen_today)
     and facts.is_follow_up(db, it.id, now, it.follow_up)
     and go_back.is_miss_of(it.missed, db, it.id)
-    and any log: Log { log.is_of(db, it.id) and log.has_tries(it.tries) }
+    and try_summaries.is_for_staff(it.tries, db, it.id)
 }
 
 // If nothing is entered, an apartment is still on its lists at any later time.

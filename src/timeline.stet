@@ -11,6 +11,7 @@ import ./logs { Log }
 import ./notices { Lines }
 import ./roles { Role }
 import ./state { FailedTry, Report, State, Treatment }
+import ./try_summaries
 
 // Says which entry is meant. A number can be used again once its entry has been removed, so the
 // time is compared too.
@@ -209,7 +210,7 @@ spec fn are_lines_of(lines: Lines, db: State, user: User, now: Moment, id: Str) 
   opaque
 
   notices.is_sighting_of(lines.sighting, db, id, now)
-    and notices.is_shut_out_of(lines.shut_out, db, id)
+    and try_summaries.is_for_tenant(lines.shut_out, db, id)
     and every it: FailedTry {
       had_moved_in =
         db.homes.row(user.id) is some(home) and home.since <= it.at and home.since <= it.entered_at

@@ -2,17 +2,18 @@
 import icons { Icon }
 import locale
 import time
-import ../../src/notices { Lines, ShutOut, Sighting }
+import ../../src/notices { Lines, Sighting }
+import ../../src/try_summaries { TriesForTenant }
 import ./wording { other_year, reason_title, room_title }
 
 pub view Appointment(day: time.Date, lines: Lines) {
   <div class="card stack advice appointment">
     <h2><Icon name={icons.calendar}/>"Treatment is booked for {locale.date(day, :full)}"</h2>
     <p class="why">{why_line(lines.sighting, day)}</p>
-    if lines.shut_out is some(shut_out) {
+    if lines.shut_out is some(tries) {
       <div class="shut-out">
-        <p>{tries_line(shut_out, day)}</p>
-        if shut_out.cause is some(cause) and not cause.note.is_blank() {
+        <p>{tries_line(tries, day)}</p>
+        if tries.cause is some(cause) and not cause.note.is_blank() {
           <p>"“{cause.note.trim()}”"</p>
         }
       </div>
@@ -37,10 +38,10 @@ fn why_line(sighting: Sighting?, booked: time.Date) -> Text {
   "Cockroaches were seen{place} on {long_day(seen.day, booked)}."
 }
 
-fn tries_line(shut_out: ShutOut, booked: time.Date) -> Text {
-  tries = if shut_out.count == 1 { "1 try," } else { "{shut_out.count} tries, the latest" }
-  reason = shut_out.cause.map(it => " ({reason_title(it.reason).lower_ascii()})") else ""
-  "Staff couldn't get in: {tries} on {long_day(shut_out.day, booked)}{reason}."
+fn tries_line(tries: TriesForTenant, booked: time.Date) -> Text {
+  how_many = if tries.count == 1 { "1 try," } else { "{tries.count} tries, the latest" }
+  reason = tries.cause.map(it => " ({reason_title(it.reason).lower_ascii()})") else ""
+  "Staff couldn't get in: {how_many} on {long_day(tries.day, booked)}{reason}."
 }
 
 fn long_day(day: time.Date, booked: time.Date) -> Text {

@@ -4,9 +4,9 @@ import locale
 import time
 import ../../src/condition { Condition }
 import ../../src/failed_tries { Reason }
-import ../../src/logs { Tries }
 import ../../src/reports { Room }
 import ../../src/treatments { Method }
+import ../../src/try_summaries { TriesForStaff }
 
 // A Condition without its time.
 pub table Status | title: Str                   | brief: Str {
@@ -70,7 +70,7 @@ pub table reason_title(reason: Reason) -> Str {
   :not_prepared => "Not prepared"
 }
 
-pub fn tries_title(tries: Tries) -> Text {
+pub fn tries_title(tries: TriesForStaff) -> Text {
   reason = reason_title(tries.latest).lower_ascii()
   if tries.count == 1 { "1 try: {reason}" } else { "{tries.count} tries, latest: {reason}" }
 }
