@@ -37,8 +37,11 @@ pub fn staff_reader(_staff: Staff, apartment_id: Str) -> Reader {
 // An apartment's history goes with it, but the names and notes from before a tenant's time don't.
 // `at` is when the entry happened, which is never after it was entered.
 pub fn may_read_words(db: State, user: User, author_id: Str, at: Moment) -> Bool {
-  spec lived_there = db.homes.row(user.id) is some(home) and home.since <= at
-  claim result == (user.role > Role.tenant.rank() or author_id == user.id or lived_there)
+  claim every entered_at: Moment {
+    if at <= entered_at {
+      result == facts.may_read_words(db, user, author_id, at, entered_at)
+    }
+  }
 
   if is_staff(user) or author_id == user.id { return true }
   db.homes.get(user.id) is some(home) and home.since <= at

@@ -294,6 +294,20 @@ pub spec fn may_open(db: State, user: User, id: Str) -> Bool {
   db.apartments.row(id) is not none and (lives_there or user.role > Role.tenant.rank())
 }
 
+// Who gets an entry's name and note, and a try's reason: staff, its author, and those who had moved
+// in both when it happened and when it was entered.
+pub spec fn may_read_words(
+  db: State,
+  user: User,
+  author_id: Str,
+  at: Moment,
+  entered_at: Moment,
+) -> Bool {
+  had_moved_in =
+    db.homes.row(user.id) is some(home) and home.since <= at and home.since <= entered_at
+  user.role > Role.tenant.rank() or author_id == user.id or had_moved_in
+}
+
 // Whether the apartment has the same entries and booking in both.
 pub spec fn agree_on(a: State, b: State, id: Str) -> Bool {
   identical(a.bookings.row(id), b.bookings.row(id)) and every number: Int {

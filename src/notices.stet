@@ -1,4 +1,6 @@
 // What a booked apartment's tenants are told, on the notice under their door and on their page.
+part lemmas/notices
+
 import time
 import zone { Zone }
 import server/backend { Now, Staff }
@@ -37,7 +39,7 @@ export query for_day(staff: Staff, db: State, now: Now, day: time.Date) -> Batch
   }
 
   // A tenant never finds someone else's reason or note from before their time under their door.
-  claim succeeds and every it in result.notices { suits_newcomers(it, db) }
+  claim succeeds and every it in result.notices { spares_newcomers(it, db) }
 
   building = db.building.name
   if day < db.building.day_of(now) { return Batch { building, notices: [] } }
@@ -53,14 +55,16 @@ export query for_day(staff: Staff, db: State, now: Now, day: time.Date) -> Batch
     }
 
     invariant every it in notices {
-      db.apartments.row(it.apartment_id)?.name == it.name
-        and is_for_door(it, db, now)
-        and suits_newcomers(it, db)
+      db.apartments.row(it.apartment_id)?.name == it.name and is_for_door(it, db, now)
     }
 
     if is_still_booked(staff, db, local, id, day) {
       notices.push(notice_for(staff, db, now, local, id, apartment.name))
     }
+  }
+
+  prove every it in notices { spares_newcomers(it, db) } by {
+    door_rule_spares_newcomers(it, db, now)
   }
 
   Batch { building, notices }
@@ -79,7 +83,6 @@ fn notice_for(staff: Staff, db: State, now: Moment, local: Zone, id: Str, name: 
   proved require facts.is_zone_of(db, local)
   claim result.apartment_id == id and result.name == name
   claim is_for_door(result, db, now)
-  claim suits_newcomers(result, db)
 
   log = Log(db, access.staff_reader(staff, id))
   has_cause = log.latest_try() is some(it) and access.may_print_words(db, id, it.author_id, it.at)
@@ -151,7 +154,9 @@ spec fn is_for_door(notice: Notice, db: State, now: Moment) -> Bool {
     }
 }
 
-spec fn suits_newcomers(notice: Notice, db: State) -> Bool {
+// The harm that the rule above is there to prevent. It's worded from each tenant's side, and shares
+// none of that rule's logic, so a slip there which let a note out would make this false.
+spec fn spares_newcomers(notice: Notice, db: State) -> Bool {
   opaque
 
   cause = notice.lines.shut_out?.cause else return true

@@ -212,9 +212,7 @@ spec fn are_lines_of(lines: Lines, db: State, user: User, now: Moment, id: Str) 
   notices.is_sighting_of(lines.sighting, db, id, now)
     and try_summaries.is_for_tenant(lines.shut_out, db, id)
     and every it: FailedTry {
-      had_moved_in =
-        db.homes.row(user.id) is some(home) and home.since <= it.at and home.since <= it.entered_at
-      may_read = user.role > Role.tenant.rank() or it.author_id == user.id or had_moved_in
+      may_read = facts.may_read_words(db, user, it.author_id, it.at, it.entered_at)
       if lines.shut_out is some(shut_out) and facts.is_latest_try(db, id, it) {
         (shut_out.cause is not none) == may_read
       }
@@ -277,13 +275,9 @@ spec fn is_saved(entry: Entry, db: State, user: User, now: Moment) -> Bool {
     and entry.may_remove == (it.author_id == user.id and now - entered_at <= 24h)
 }
 
-// Staff and the author get the name and the note, and so do those who had moved in both when it
-// happened and when it was entered. Nobody else does.
+// The entry has the name and the note exactly if the user may read them.
 spec fn has_words(entry: Entry, db: State, user: User, author_id: Str, note: Str) -> Bool {
-  had_moved_in = db.homes.row(user.id) is some(home)
-    and home.since <= entry.at
-    and home.since <= entry.stamp.entered_at
-  may_read = user.role > Role.tenant.rank() or author_id == user.id or had_moved_in
+  may_read = facts.may_read_words(db, user, author_id, entry.at, entry.stamp.entered_at)
   words = entry.words else return not may_read
   may_read and words.note == note and words.author == (db.names.row(author_id) else "")
 }
