@@ -3,7 +3,7 @@ import server/access_test { Customer }
 import server/scenarios { TestClient, anonymous, wait }
 import server/two_worlds
 import ../share/places { Place }
-import ./account { joined, signed_in }
+import ./account { signed_in }
 import ./apartments { Apartment, Details }
 import ./bookings { Slot }
 import ./calendar { march, now }
@@ -93,7 +93,7 @@ test "a tenant can't tell what the neighbors have reported, or who else was trea
   two_worlds.run(play, worlds => {
     house = House(1, 3)
     (ann, bo) = (house.tenant("ann", "102"), house.tenant("bo", "101"))
-    outsiders = [copy ann, joined("mal"), anonymous()]
+    outsiders = [copy ann, invited("mal").0, anonymous()]
     _ = worlds.secretly(owner: bo, outsiders: outsiders, () => {
       house.treat(["103"], days_ago: 2)
       house.knock("101", :refused)
@@ -134,7 +134,7 @@ test "a new tenant can't tell who wrote what before they moved in" with scenario
   set_time_limit(5m)
   two_worlds.run(play, worlds => {
     house = House(1, 1)
-    (ann, amy, bo) = (house.tenant("ann", "101"), house.tenant("amy", "101"), joined("bo"))
+    (ann, amy, bo) = (house.tenant("ann", "101"), house.tenant("amy", "101"), invited("bo").0)
     (mo, jo, home) = (house.worker("mo"), house.worker("jo"), house.id("101"))
     earlier = now() - 1h
     _ = worlds.secretly_either(
@@ -230,7 +230,7 @@ const only_for_managers = "/_calls/people/* /_calls/apartments/* /_calls/buildin
 // This is called for each of two users, on one server. If the test can't make an export work, it
 // prints a line to add here, and a release waits for that.
 fn set_up_users(name: Str) -> Customer {
-  (signed_out, manager) = (joined("old-{name}"), signed_in("manager"))
+  (signed_out, manager) = (invited("old-{name}").0, signed_in("manager"))
   (user, _) = tenant_with_report(manager, name)
   expect signed_out.post("/_calls/sign_out", "").status() == 204
   ((worker, _), (leaver, leaver_id)) =

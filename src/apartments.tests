@@ -1,6 +1,6 @@
 import test_tabs { css }
 import server/scenarios
-import ./account { joined, signed_in }
+import ./account { signed_in }
 import ./main { play }
 import ./people { invited }
 
@@ -37,7 +37,7 @@ test "two apartments can't have the same place or name" with scenarios {
 
 test "only a manager can add an apartment" with scenarios {
   play(() => {
-    for caller in [joined("ann"), invited("mo", :maintenance).0] {
+    for caller in [invited("ann").0, invited("mo", :maintenance).0] {
       expect caller.send(Server.apartments.add(details("1A", 1, 1))) fails e
         and e.kind is :forbidden
     }

@@ -1,6 +1,6 @@
 import test_tabs { css, open_tab }
 import server/scenarios { TestClient, anonymous, checkpoint, wait }
-import ./account { joined, mailed_code, signed_in }
+import ./account { mailed_code, signed_in }
 import ./house { House }
 import ./main { play }
 import ./people
@@ -87,7 +87,7 @@ test "a manager can disable another, even the first, but not themselves" with sc
 
 test "a manager houses a newcomer, invites a tenant and moves one out" with scenarios, test_tabs {
   play(() => {
-    (manager, _) = (signed_in("manager"), joined("ann"))
+    (manager, _) = (signed_in("manager"), invited("ann"))
     _ = manager.send(Server.apartments.add_floors(1, 1, 2))
     tab = manager.open_tab("/people")
     expect tab.is_visible("1 tenant has no apartment.")

@@ -1,9 +1,8 @@
 import sim
 import server/scenarios { TestClient, anonymous, wait }
-import ./account { joined }
 import ./house { House, at_once }
 import ./main { play, restart }
-import ./people { move_to }
+import ./people { invited, move_to }
 import ./timeline { Entry, Words }
 
 with scenarios
@@ -15,7 +14,7 @@ fn entries(tenant: TestClient) -> List<Entry> {
 test "a tenant can't see or report for another apartment, and a stranger can't for any" {
   play(() => {
     house = House(1, 2)
-    (ann, stranger) = (house.tenant("ann", "101"), joined("mal"))
+    (ann, stranger) = (house.tenant("ann", "101"), invited("mal").0)
     for caller in [ann, copy stranger] {
       for id in [house.id("102"), "no-such-id"] {
         expect caller.send(Server.timeline.of(id)) fails e

@@ -1,11 +1,10 @@
 // A tenant's screen.
 import test_tabs { BrowserTab, becomes_true, css, wait }
 import server/scenarios
-import ./account { joined }
 import ./calendar { now }
 import ./house { House }
 import ./main { play }
-import ./people { move_to }
+import ./people { invited, move_to }
 import ./reports
 import ./treatments
 
@@ -72,7 +71,7 @@ test "the history goes by when things happened, and leaves out the neighbors'" {
 test "a newcomer sees an apartment once the manager gives them one" {
   play(() => {
     house = House(1, 1)
-    tab = joined("ann").open_tab("/")
+    tab = invited("ann").0.open_tab("/")
     expect tab.is_visible("You don't have an apartment here yet")
     move_to("ann", house.id("101"))
     expect becomes_true(10s, () => tab.is_visible("Apartment 101"))
