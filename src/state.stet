@@ -1,4 +1,6 @@
 // What the server saves, and the rules that every change has to follow.
+part state_rules
+
 import calls
 import time
 import tzdata
@@ -176,145 +178,31 @@ pub State is saved_state.Stored {
 
   // This runs after every change. If a rule is broken, nothing is saved.
   fn rules(before: State, after: State, edit tx: saved_state.Tx) {
+    // A new table won't compile until it's listed here, so that it gets its rules.
     State {
-      building,
-      names,
-      apartments,
-      homes,
-      reports,
-      treatments,
-      bookings,
-      failed_tries,
-      invitations,
+      building: _,
+      names: _,
+      apartments: _,
+      homes: _,
+      reports: _,
+      treatments: _,
+      bookings: _,
+      failed_tries: _,
+      invitations: _,
     } = after
 
-    is_staff = tx.role >= Role.maintenance.rank()
-    is_manager = tx.role >= Role.manager.rank()
+    rules_for_names(before, after, edit tx)
+    rules_for_building(before, after, edit tx)
+    rules_for_homes(before, after, edit tx)
+    rules_for_invitations(before, after, edit tx)
+    rules_for_reports(before, after, edit tx)
+    rules_for_treatments(before, after, edit tx)
+    rules_for_failed_tries(before, after, edit tx)
+    rules_for_bookings(before, after, edit tx)
 
-    only_own_name = names.all_changes(before.names, (member_id, _, _) => member_id == tx.user_id)
-    kept_2 =
-      tx.keeps_rule("only a manager can set someone else's name", only_own_name or is_manager)
-    proved require kept_2
-
-    same_apartments = apartments.all_changes(before.apartments, (_, _, _) => false)
-    same_building = same_apartments and building == before.building
-    kept_3 = tx.keeps_rule("only a manager can change the building", same_building or is_manager)
-    proved require kept_3
-
-    same_homes = homes.all_changes(before.homes, (_, _, _) => false)
-    kept_4 = tx.keeps_rule("only a manager says who lives where", same_homes or is_manager)
-    proved require kept_4
-
-    // Earlier tenants' names and notes are withheld by this time.
-    starts_now =
-      homes.all_changes(before.homes, (_, _, home) => home is none or home?.since == tx.now)
-    kept_starts_now = tx.keeps_rule("nobody's move into an apartment is backdated", starts_now)
-    proved require kept_starts_now
-
-    in_own_name = invitations.all_changes(before.invitations, (_, _, invited) => {
-      invited is not some(:sent_by(_)) or invited == :sent_by(tx.user_id)
-    })
-
-    kept_in_own_name = tx.keeps_rule("an invitation has its real sender", in_own_name)
-    proved require kept_in_own_name
-
-    only_accepts = invitations.all_changes(before.invitations, (id, was, invited) => {
-      id == tx.user_id and was != :ended and invited is none
-    })
-
-    kept_only_accepts = tx.keeps_rule(
-      "only a manager changes an invitation, though its invitee can accept it until it ends",
-      only_accepts or is_manager,
-    )
-    proved require kept_only_accepts
-
-    only_own_home = reports.all_changes(
-      before.reports,
-      (key, _, _) => is_staff or before.homes.get(tx.user_id)?.apartment_id == key.0,
-    )
-    kept_only_own_home =
-      tx.keeps_rule("a tenant reports only for their own apartment", only_own_home)
-    proved require kept_only_own_home
-
-    is_signed = reports.all_changes(before.reports, (_, _, added) => {
-      report = opened(added else return true)
-      report.author_id == tx.user_id and report.entered_at == tx.now
-    })
-
-    kept_is_signed = tx.keeps_rule("a report has its real author and time", is_signed)
-    proved require kept_is_signed
-
-    only_author_removes = reports.all_changes(before.reports, (_, saved, replacement) => {
-      report = opened(saved else return true)
-      replacement is none and report.author_id == tx.user_id
-    })
-
-    kept_only_author_removes = tx.keeps_rule(
-      "nobody rewrites a report, and only its author takes it back",
-      only_author_removes,
-    )
-    proved require kept_only_author_removes
-
-    only_new_go =
-      reports.all_old_rows(before.reports, saved => tx.now - opened(saved).entered_at <= 24h)
-    kept_only_new_go = tx.keeps_rule("a report is only taken back within 24 hours", only_new_go)
-    proved require kept_only_new_go
-
-    // Staff's screens read every report, and only its author can remove one. Having to be the next
-    // in its apartment keeps one change from adding several.
-    no_flood = reports.all_changes(before.reports, (key, _, added) => {
-      if added is none { return true }
-      earlier = Log(before, private_rows.read_as(key.0)).reports
-      key == logs.next_key(before.reports, key.0)
-        and earlier.count((_, it) => it.author_id == tx.user_id and tx.now - it.entered_at < 24h)
-          < 50
-    })
-
-    kept_no_flood =
-      tx.keeps_rule("nobody adds over 50 reports to an apartment in 24 hours", no_flood)
-    proved require kept_no_flood
-
-    same_treatments = treatments.all_changes(before.treatments, (_, _, _) => false)
-    kept_8 = tx.keeps_rule("only staff record or remove a treatment", same_treatments or is_staff)
-    proved require kept_8
-
-    treatment_is_signed = treatments.all_changes(before.treatments, (_, _, added) => {
-      treatment = opened(added else return true)
-      treatment.author_id == tx.user_id and treatment.entered_at == tx.now
-    })
-
-    kept_treatment_is_signed =
-      tx.keeps_rule("a treatment has its real author and time", treatment_is_signed)
-    proved require kept_treatment_is_signed
-
-    one_a_day = treatments.all_changes(before.treatments, (key, _, added) => {
-      after.is_only_treatment_on(key, building.day_of(opened(added else return true).at))
-    })
-
-    kept_one_a_day = tx.keeps_rule("an apartment has at most one treatment a day", one_a_day)
-    proved require kept_one_a_day
-
-    same_tries = failed_tries.all_changes(before.failed_tries, (_, _, _) => false)
-    kept_same_tries =
-      tx.keeps_rule("only staff record or remove a failed try", same_tries or is_staff)
-    proved require kept_same_tries
-
-    try_is_signed = failed_tries.all_changes(before.failed_tries, (_, _, added) => {
-      tried = opened(added else return true)
-      tried.author_id == tx.user_id and tried.entered_at == tx.now
-    })
-
-    kept_try_is_signed = tx.keeps_rule("a failed try has its real author and time", try_is_signed)
-    proved require kept_try_is_signed
-
-    same_bookings = bookings.all_changes(before.bookings, (_, _, _) => false)
-    kept_10 = tx.keeps_rule("only staff book a visit or cancel one", same_bookings or is_staff)
-    proved require kept_10
-
-    booked_ahead =
-      bookings.all_new_values(before.bookings, day => day, day => day >= building.day_of(tx.now))
-    kept_booked_ahead = tx.keeps_rule("no visit is booked for a day that has passed", booked_ahead)
-    proved require kept_booked_ahead
+    // A function only passes its helpers' `proved require` lines on to its callers, which are the
+    // changes, if it has one of its own.
+    proved require true
   }
 
   // A release also tests these on the rows that it starts with.
@@ -365,33 +253,4 @@ pub State is saved_state.Stored {
 // `owner` is none for a row that has been removed.
 fn State.is_filed(self, apartment_id: Str, owner: Text?) -> Bool {
   owner is none or (owner == apartment_id and @apartments.has(apartment_id))
-}
-
-// Whether no other treatment of the same apartment is on that day.
-fn State.is_only_treatment_on(self, key: LogKey, day: time.Date) -> Bool {
-  claim result == facts.is_only_treatment_on(self, key, day)
-
-  local = @building.zone()
-  var is_only = true
-  for row in @treatments.all().under(key.0) {
-    invariant is_only == every number: Int {
-      _rest.rows_left().get((key.0, number)) is not none
-        or number == key.1
-        or facts.treatment_day(self, key.0, number) != day
-    }
-
-    other = row.value()
-    if row.key().1 != key.1
-        and other.owner == key.0
-        and local.to_local(opened(other).at).date == day {
-      is_only = false
-    }
-  }
-
-  is_only
-}
-
-// This is only for the rules, as the claim in main.stet shows.
-fn opened<T: Copy + Owned>(stored: Private<T>) -> T {
-  stored.read(private_rows.read_as(stored.owner)) else panic("its owner can read it")
 }
