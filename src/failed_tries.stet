@@ -5,6 +5,7 @@ import server/private_rows { Private }
 import ./access
 import ./facts
 import ./logs
+import ./new_entries
 import ./reports { Note }
 import ./state { FailedTry, State }
 import ./timeline { Stamp }
@@ -41,12 +42,13 @@ export mutation record(
   tried = FailedTry {
     reason,
     note,
-    at: logs.time_of(at, tx.now),
+    at: new_entries.time_of(at, tx.now),
     author_id: tx.user_id,
     entered_at: tx.now,
   }
 
-  db.failed_tries.insert(logs.next_key(db.failed_tries, apartment_id), Private(apartment_id, tried))
+  key = new_entries.next_key(db.failed_tries, apartment_id)
+  db.failed_tries.insert(key, Private(apartment_id, tried))
 }
 
 // For one that was recorded by mistake.

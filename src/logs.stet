@@ -1,5 +1,4 @@
 // Reads what has happened in one apartment. That takes a Reader, which only access.stet gives out.
-import calls
 import time
 import zone { Zone }
 import server/private_rows { Private, Reader }
@@ -195,41 +194,4 @@ pub spec fn is_in_order<T: Copy + Owned>(numbered: Map<Int, T>) -> Bool {
   every j in 0..numbered.size {
     every i in 0..j { numbered.keys()[i] < numbered.keys()[j] }
   }
-}
-
-// Each apartment numbers its own entries. An id from `tx.new_id()` starts with a counter, from
-// which a tenant could tell how often the neighbors report.
-pub fn next_key<T: store.Row + Copy + Owned>(
-  rows: store.Table<LogKey, Private<T>>,
-  apartment_id: Str,
-) -> LogKey {
-  claim result.0 == apartment_id
-  claim every number: Int {
-    rows.row((apartment_id, number)) is none or number < result.1
-  }
-
-  claim rows.row((apartment_id, result.1 - 1)) is not none
-    or (result.1 == 1 and every number: Int { rows.row((apartment_id, number)) is none })
-
-  latest = rows.all().under(apartment_id).reversed().limit(1).keys().first()?.1 else 0
-  (apartment_id, latest + 1)
-}
-
-const one_year = 24h * 365
-
-// Returns when an entry happened. With no time given, that's now.
-pub fn time_of(given: Moment?, now: Moment) -> Moment {
-  claim succeeds == facts.is_in_last_year(given else now, now)
-  claim if succeeds { result <= now and result == (given else now) }
-
-  at = given else return now
-  if at > now {
-    fail calls.invalid("That time hasn't come yet.", field: "at")
-  }
-
-  if now - at > one_year {
-    fail calls.invalid("That's over a year ago. Check the date.", field: "at")
-  }
-
-  at
 }

@@ -5,6 +5,7 @@ import server/private_rows { Private }
 import ./access
 import ./facts
 import ./logs { Log }
+import ./new_entries
 import ./state { Report, State }
 import ./timeline { Stamp }
 
@@ -52,12 +53,12 @@ export mutation add(
     finding,
     rooms: Room.all.filter(room => rooms.has(room)),
     note,
-    at: logs.time_of(at, tx.now),
+    at: new_entries.time_of(at, tx.now),
     author_id: user.id,
     entered_at: tx.now,
   }
 
-  db.reports.insert(logs.next_key(db.reports, apartment_id), Private(apartment_id, report))
+  db.reports.insert(new_entries.next_key(db.reports, apartment_id), Private(apartment_id, report))
 }
 
 // Staff's screens read every report, so without a limit one tenant could put them out of use.

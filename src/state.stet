@@ -13,6 +13,7 @@ import server/store
 import ../share/places { Place }
 import ./facts
 import ./logs { Log }
+import ./new_entries
 import ./roles { Role }
 
 // A form shows the message that follows each `where`.

@@ -82,7 +82,7 @@ fn rules_for_reports(before: State, after: State, edit tx: saved_state.Tx) {
   no_flood = after.reports.all_changes(before.reports, (key, _, added) => {
     if added is none { return true }
     earlier = Log(before, private_rows.read_as(key.0)).reports
-    key == logs.next_key(before.reports, key.0)
+    key == new_entries.next_key(before.reports, key.0)
       and earlier.count((_, it) => it.author_id == tx.user_id and tx.now - it.entered_at < 24h) < 50
   })
 

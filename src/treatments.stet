@@ -7,6 +7,7 @@ import server/private_rows { Private }
 import ./access
 import ./facts { was_treated_on }
 import ./logs { Log }
+import ./new_entries
 import ./reports { Note }
 import ./state { State, Treatment }
 import ./timeline { Stamp }
@@ -84,7 +85,7 @@ export mutation record(
   treatment = Treatment {
     methods: Method.all.filter(method => methods.has(method)),
     note,
-    at: logs.time_of(at, tx.now),
+    at: new_entries.time_of(at, tx.now),
     author_id: tx.user_id,
     entered_at: tx.now,
   }
@@ -161,7 +162,7 @@ fn treat(staff: Staff, edit db: State, id: Str, treatment: Treatment, day: time.
   claim identical(db, State { ..old db, treatments: db.treatments })
 
   check_first_that_day(staff, db, id, day)
-  db.treatments.insert(logs.next_key(db.treatments, id), Private(id, treatment))
+  db.treatments.insert(new_entries.next_key(db.treatments, id), Private(id, treatment))
 }
 
 // If a second person recorded the same visit later on, that would hide any sighting in between.
