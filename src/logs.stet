@@ -1,4 +1,6 @@
 // Reads what has happened in one apartment. That takes a Reader, which only access.stet gives out.
+part lemmas/logs
+
 import time
 import zone { Zone }
 import server/private_rows { Private, Reader }
@@ -59,30 +61,6 @@ pub fn Log.history(self) -> History {
   history
 }
 
-// A log that was read from the saved rows gives the condition that those rows call for.
-pub proof fn condition_follows_rows(log: Log, db: State, id: Str, now: Moment) {
-  require log.is_of(db, id)
-  claim is_history_of(log.history(), db, id)
-  claim facts.is_in_condition(db, id, now, log.history().condition(now))
-  claim facts.are_open_sightings(db, id, now, log.history().open_sightings(now))
-
-  follows_history(log.history(), db, id, now)
-}
-
-proof fn follows_history(history: History, db: State, id: Str, now: Moment) {
-  require is_history_of(history, db, id)
-  claim facts.is_in_condition(db, id, now, history.condition(now))
-  claim facts.are_open_sightings(db, id, now, history.open_sightings(now))
-}
-
-pub spec fn is_history_of(history: History, db: State, id: Str) -> Bool {
-  every at: Moment {
-    history.sightings.has(at) == facts.was_reported(db, id, :cockroaches, at)
-      and history.checks.has(at) == facts.was_reported(db, id, :none_found, at)
-      and history.treatments.has(at) == facts.was_treated(db, id, at)
-  }
-}
-
 pub fn Log.last_treated_on(self, db: State, id: Str, local: Zone) -> time.Date? {
   proved require @is_of(db, id) and facts.is_zone_of(db, local)
   claim facts.was_last_treated_on(db, id, result)
@@ -125,13 +103,6 @@ pub fn Log.latest_try(self) -> FailedTry? {
   }
 
   @failed_tries[try @failed_tries.keys().max_by(number => (@failed_tries[number].at, number))]
-}
-
-pub proof fn latest_try_follows_rows(log: Log, db: State, id: Str) {
-  require log.is_of(db, id)
-  claim every it: FailedTry {
-    facts.is_latest_try(db, id, it) == identical(log.latest_try(), some(it))
-  }
 }
 
 // Of two at one moment, this is the one that was entered last.

@@ -104,26 +104,6 @@ fn sighting_in(log: Log, local: Zone, now: Moment) -> Sighting? {
   Sighting { day: local.to_local(latest.at).date, rooms: latest.rooms }
 }
 
-pub proof fn lines_follow_rows(
-  log: Log,
-  local: Zone,
-  now: Moment,
-  has_cause: Bool,
-  db: State,
-  id: Str,
-) {
-  require log.is_of(db, id) and facts.is_zone_of(db, local)
-  claim is_sighting_of(sighting_in(log, local, now), db, id, now)
-  claim try_summaries.is_for_tenant(try_summaries.for_tenant(log, local, has_cause), db, id)
-  claim every it: FailedTry {
-    facts.is_latest_try(db, id, it) == identical(log.latest_try(), some(it))
-  }
-
-  logs.condition_follows_rows(log, db, id, now)
-  logs.latest_try_follows_rows(log, db, id)
-  try_summaries.for_tenant_follows_rows(log, local, has_cause, db, id)
-}
-
 // Whether `shown` is the apartment's latest sighting, or none if it isn't affected.
 pub spec fn is_sighting_of(shown: Sighting?, db: State, id: Str, now: Moment) -> Bool {
   opaque
