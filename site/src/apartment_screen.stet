@@ -3,6 +3,7 @@ import ../../src/survey
 import ../../src/surveyed { Surveyed }
 import ../../src/timeline
 import ./frame { Shell }
+import ./survey_lookups { members_of }
 import ./timeline_views { ConditionCard, History, ReportButtons }
 import ./try_form { TryForm }
 import ./visit_cards { VisitCard }
@@ -43,7 +44,7 @@ view ApartmentScreen(id: Text) at "/apartments/{id}" in Shell {
       if @current.visits.first_where(it => it.number == apartment.visit) is some(visit) {
         <VisitCard
           visit={visit}
-          members={@current.apartments.filter(it => it.visit == visit.number)}
+          members={members_of(@current, visit.number)}
           today={@current.today}
         />
       } else if @shown.booked is some(day) {

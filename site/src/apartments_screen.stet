@@ -5,6 +5,7 @@ import extra/data_table { DataTable, Query }
 import ../../src/survey
 import ../../src/surveyed { Surveyed }
 import ./frame { Shell }
+import ./survey_lookups { members_of_visit_with }
 import ./wording { day_title, room_title, status_of, time_of, short_date, tries_title, Status }
 
 data Door {
@@ -35,7 +36,7 @@ fn Door.new(apartment: Surveyed) -> Door {
   }
 }
 
-// A door list goes by an apartment in its visit, since visits are renumbered as others come and go.
+// With `visit_of`, it's that visit's door list.
 view ApartmentsScreen(
   visit_of: Text? = none,
   edit search: Text = "",
@@ -45,10 +46,8 @@ view ApartmentsScreen(
   edit page_size: Int = 50,
 ) at "/apartments" in Shell {
   live current = await Server.survey.current()
-  live visit = @current.apartments.first_where(it => it.id == visit_of)?.visit
-  live listed = @current.apartments.filter(
-    it => visit_of is none or (@visit is not none and it.visit == @visit)
-  )
+  live members = members_of_visit_with(@current, visit_of)
+  live listed = if visit_of is none { @current.apartments } else { @members }
   live doors = @listed.map(apartment => Door(apartment))
   live statuses = Status.all.map(it => data_table.FilterOption { value: it.name, label: it.title })
   live visits = @current.visits.map(it => data_table.FilterOption {
@@ -90,7 +89,9 @@ view ApartmentsScreen(
         if visit_of is none {
           "Filter by condition for whom to ask to check."
         } else {
-          if @visit is some(number) { "The doors to knock on for visit {number}. " }
+          if @members.first()?.visit is some(number) {
+            "The doors to knock on for visit {number}. "
+          }
           <a href="/apartments">"Show all apartments"</a>
         }
       </p>

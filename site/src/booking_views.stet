@@ -10,6 +10,7 @@ import ../../src/survey { Survey }
 import ../../src/surveyed { Surveyed }
 import ./building_map { Names }
 import ./frame { Field }
+import ./survey_lookups { is_affected }
 import ./wording { day_title }
 
 fn slots_of(apartments: [Surveyed]) -> List<Slot> {
@@ -41,9 +42,8 @@ fn booking_of(members: [Surveyed], today: time.Date) -> Booking {
   if day < today { return :overdue(day) }
 
   // A neighbor that was treated on the day is done. An affected apartment has had a sighting since.
-  left_out = members.filter(
-    it => it.booked is none and (it.condition is :sighted(_) or it.last_treated_on != day)
-  )
+  left_out =
+    members.filter(it => it.booked is none and (is_affected(it) or it.last_treated_on != day))
   if left_out.is_empty() {
     :whole(day)
   } else {

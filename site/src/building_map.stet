@@ -5,6 +5,7 @@ import ../../share/places { Place, Side }
 import ../../src/spread { Arrow }
 import ../../src/surveyed { Surveyed }
 import ./facade { Facade }
+import ./survey_lookups { is_affected }
 import ./wording { Status, StatusIcon, status_of }
 
 // `tile` draws an apartment, as a link or a button with a TileFace in it.
@@ -134,7 +135,7 @@ pub view Legend(apartments: [Surveyed], has_arrows: Bool = false) {
 pub view Names(apartments: [Surveyed]) {
   <ul class="names">
     for apartment in apartments {
-      <li class.is-sighted={apartment.condition is :sighted(_)}>
+      <li class.is-sighted={is_affected(apartment)}>
         <a href="/apartments/{apartment.id}">{apartment.name}</a>
       </li>
     }

@@ -7,6 +7,7 @@ import ./booking_views { BookedDays }
 import ./building_map { BuildingMap, Legend, TileLink }
 import ./frame { Shell }
 import ./go_back_list { FollowUpsLink, GoBackList }
+import ./survey_lookups { members_of }
 import ./visit_cards { VisitCard }
 import ./wording { Status, status_of }
 
@@ -92,10 +93,6 @@ view Visits(current: Survey) {
     </p>
   }
   for visit in current.visits {
-    <VisitCard
-      visit={visit}
-      members={current.apartments.filter(it => it.visit == visit.number)}
-      today={current.today}
-    />
+    <VisitCard visit={visit} members={members_of(current, visit.number)} today={current.today}/>
   }
 }

@@ -10,6 +10,7 @@ import ../../src/treatments { Method }
 import ./building_map { BuildingMap, Legend, TileFace, tile_label }
 import ./entry_fields { NoteField, When, WhenFields }
 import ./frame { Shell }
+import ./survey_lookups { members_of_visit_with }
 import ./wording { day_title, method_title, status_of }
 
 // It starts with one apartment chosen, or all of the visit that one is in, or a booked day's.
@@ -19,12 +20,8 @@ view TreatmentScreen(
   booked: time.Date? = none,
 ) at "/treat" in Shell {
   live current = await Server.survey.current()
-  live visit = @current.apartments.first_where(it => it.id == visit_of)?.visit
-  live suggested = @current.apartments.filter(it => {
-    it.id == only
-      or (@visit is not none and it.visit == @visit)
-      or (booked is not none and it.booked == booked)
-  })
+  live in_visit = members_of_visit_with(@current, visit_of)
+  live named = @current.apartments.filter(it => it.id == only or (booked is not none and it.booked == booked))
 
   <title>"Record a treatment"</title>
   <header>
@@ -35,7 +32,7 @@ view TreatmentScreen(
       </p>
     </hgroup>
   </header>
-  <TreatmentForm current={@current} suggested={@suggested} key={(only, visit_of, booked)}/>
+  <TreatmentForm current={@current} suggested={@in_visit + @named} key={(only, visit_of, booked)}/>
 }
 
 // The apartments that staff have chosen, and their answer to "When?" if they've given one.

@@ -4,9 +4,8 @@ import ../../src/surveyed { Surveyed }
 import ../../src/visits { Visit }
 import ./booking_views { BookButton, BookingStatus }
 import ./building_map { Names }
+import ./survey_lookups { is_affected }
 import ./wording { short_date }
-
-fn is_affected(apartment: Surveyed) -> Bool { apartment.condition is :sighted(_) }
 
 pub view VisitCard(visit: Visit, members: [Surveyed], today: time.Date) {
   live ring = members.filter(apartment => not is_affected(apartment))
