@@ -30,12 +30,24 @@
 .floor-number { align-self: center; color: var(--muted-foreground); font-size: .8rem; text-align: center }
 .slot { position: relative; display: grid; height: var(--slot-height); padding: var(--wall-width, 6px); background: var(--wall) }
 .storey:first-child .slot { box-shadow: 0 -6px 0 var(--masonry); margin-top: 6px }
-.unit { display: grid; place-content: center; justify-items: center; gap: 1px; min-width: 0; overflow: hidden; border: 1px solid var(--border); border-radius: 4px; background: var(--card); color: var(--foreground); line-height: 1.15; text-align: center; text-decoration: none }
-
 .blueprint .slot:has(.vacancy) { background: none }
 .blueprint .storey:first-child .slot { box-shadow: none }
 .vacancy { display: grid; place-content: center; border: 1px dashed var(--input); border-radius: 4px; color: var(--muted-foreground); opacity: .6 }
 .vacancy:hover, .vacancy:focus-visible { background: var(--accent); opacity: 1 }
+
+/* An apartment's tile on the drawing */
+.unit { position: relative; display: grid; place-content: center; justify-items: center; gap: 1px; min-width: 0; overflow: hidden; border: 1px solid var(--border); border-radius: 4px; background: var(--card); color: var(--foreground); line-height: 1.15; text-align: center; text-decoration: none }
+.unit[class*=is-] { border-color: color-mix(in srgb, var(--tone) 40%, transparent); background: var(--tint) }
+/* A name stays below the corners' marks, even with no icon over it, and between the arrows. */
+.unit.is-unknown::before { content: ""; height: 1em }
+.facade:not(.blueprint) .unit { grid-template-columns: minmax(0, auto); padding-inline: var(--name-inset, .25rem) }
+.unit b { max-width: 100%; font-size: var(--name-size, 1em); overflow: hidden; text-overflow: ellipsis; white-space: nowrap }
+.unit > svg { color: var(--tone) }
+.unit small { display: var(--caption, block); color: var(--tone); font-size: .7rem; white-space: nowrap }
+.unit.is-sighted, .swatch.is-sighted { background: #b3261e; color: white }
+.unit.is-sighted > :is(small, svg) { color: inherit }
+a.unit:hover, button.unit:hover { box-shadow: 0 0 0 2px var(--foreground) }
+.unit[aria-pressed=true] { box-shadow: 0 0 0 3px var(--primary) }
 
 /* Tables */
 .two-lines { display: grid; line-height: 1.3 }
@@ -75,19 +87,8 @@
 .advice h2 { font-size: 1rem }
 .advice ul { display: grid; gap: .35rem; margin: 0; padding-inline-start: 1.1rem }
 
-/* Conditions and visits on the drawing */
+/* Visits on the drawing, and its legend */
 :root { --visit: light-dark(#b86400, #f5b84a); --visit-tint: light-dark(#ffd98c, #6b4a10) }
-.unit { position: relative }
-.unit[class*=is-] { border-color: color-mix(in srgb, var(--tone) 40%, transparent); background: var(--tint) }
-/* A name stays below the corners' marks, even with no icon over it, and between the arrows. */
-.unit.is-unknown::before { content: ""; height: 1em }
-.facade:not(.blueprint) .unit { grid-template-columns: minmax(0, auto); padding-inline: var(--name-inset, .25rem) }
-.unit b { max-width: 100%; font-size: var(--name-size, 1em); overflow: hidden; text-overflow: ellipsis; white-space: nowrap }
-.unit > svg { color: var(--tone) }
-.unit small { display: var(--caption, block); color: var(--tone); font-size: .7rem; white-space: nowrap }
-.unit.is-sighted, .swatch.is-sighted { background: #b3261e; color: white }
-.unit.is-sighted > :is(small, svg) { color: inherit }
-a.unit:hover, button.unit:hover { box-shadow: 0 0 0 2px var(--foreground) }
 .outline { position: absolute; inset: 0; border: 0 solid var(--visit); background: var(--visit-tint) }
 .outline.top { border-top-width: 3px }
 .outline.right { border-right-width: 3px }
@@ -116,7 +117,6 @@ a.unit:hover, button.unit:hover { box-shadow: 0 0 0 2px var(--foreground) }
 .neighbors dt { color: var(--muted-foreground) }
 
 /* Recording a treatment */
-.unit[aria-pressed=true] { box-shadow: 0 0 0 3px var(--primary) }
 .tick { position: absolute; top: 0; right: 0; display: grid; padding: 2px; border-radius: 0 0 0 6px; background: var(--primary); color: var(--primary-foreground); font-size: .75rem }
 .left-out, .seen-today { display: grid; gap: .25rem; justify-items: start }
 .seen-today ul { margin: 0; padding: 0; list-style: none }
