@@ -1,94 +1,97 @@
 # Treat Together
 
-A web app for one apartment building. Tenants report that they've seen cockroaches, or checked and found none. Maintenance staff see the building from the side, with an outline around each set of apartments that needs treating on the same day. They book a day for it, print a notice for each door, record what they treated, and see where cockroaches turned up next door after an apartment was treated alone. A "Go back" list has the neighbors that a treatment missed, and the follow-up checks that are due, with any tries at which staff couldn't get in.
+Treat Together is a web app for one apartment building that has cockroaches. Treating an apartment alone can drive them next door, so the app shows which apartments need treating on the same day.
 
-    ADMIN_EMAIL=you@example.com ADMIN_PASSWORD=… stet run --watch    # http://127.0.0.1:8081, and needs Node 22.15 or later
+Tenants report that they've seen cockroaches, or that they checked and found none. Maintenance staff see the building from the side, book a day for each set of apartments, print a notice for each door, and record what they treated. A manager can do all that, and also enters the apartments and invites people. Below, "staff" includes managers.
 
-Sign in with those, as the manager. Enter the apartments under Layout, and invite tenants and staff under People. `stet run` prints the mail that it would send. Nobody can create their own account, and a tenant sees nothing until a manager gives them an apartment. Any manager can demote or disable any other, which ends the invitations that they sent and nobody has accepted. Earlier versions didn't save who sent an invitation, so one of theirs keeps working until it expires, after a week. To end it sooner, withdraw it under People.
+## Try it
+You need Stet, and Node 22.15 or later. Start the server from this folder:
 
-Tenants are told the day that's booked for their apartment, on their page and on its notice, since they have to prepare. Both give their own apartment's latest sighting and failed tries, and never a neighbor's. One who has reported nothing can guess from it, or from a failed try in their history, that cockroaches were reported next door. They can't tell by which neighbor, unless they have only one.
+    ADMIN_EMAIL=manager@example.com ADMIN_PASSWORD=try-it-at-home stet run 2>&1 | tee server.log
 
-NOTES.md has the rules.
+1. When it prints "ready 8080", open http://127.0.0.1:8080, and sign in with that email and password. You're the manager.
+2. Under **Layout**, enter 2 for "To floor" and 3 for "Apartments on each", and press **Add floors**. The building now has 101 to 103 and 201 to 203. Choose your time zone there too, and press **Save building**.
+3. Under **People**, press **Invite someone**. Enter the name Ann and the email ann@example.com, choose apartment 102, and press **Invite**.
+4. No mail is set up, so the server prints the invitation instead of sending it. In a second terminal, in this folder, get Ann's link:
+
+       grep -o 'http[^"]*/reset[^"]*' server.log
+
+5. Open the link in a private window, so that you stay signed in as the manager. Enter the password anns-own-password, press **Set password** and **Sign in with it**, and sign in as ann@example.com.
+6. As Ann, press **I saw cockroaches**, choose **Kitchen**, and press **Send report**.
+7. As the manager, open **Building**. It proposes one visit, for 102 and its neighbors 101, 103 and 202. Press **Book**, leave the day at today, and press **Book this day**. Ann's page now gives the day, and **Print notices** has a sheet for each of the four doors.
+8. Press **Record** on the visit, and choose **Gel bait**. Since Ann's sighting is from today, the form asks when the work was done. Press **Just now**, and then **Record**. All four apartments now read "Treated", and "Go back" lists a check of 102 in 14 days.
+
+Ctrl-C stops the server. It saves in data/, so delete that folder to start over. When you work on the code, `stet run --watch` serves the page at http://127.0.0.1:8081, and follows your edits.
+
+## What the words mean
+- A **report** is either a **sighting** of cockroaches or a **check** that found none. A **failed try** records that staff couldn't get into an apartment. Reports, treatments and failed tries are an apartment's **entries**.
+- Two apartments are **neighbors** if they share a wall, a floor or a ceiling.
+- An apartment is **affected** if it has a sighting from the last thirty days that came after its latest treatment.
+- A **visit** is a set of apartments to treat on one day: some affected ones, and all of their neighbors.
+- An apartment is **missed** if an affected neighbor was treated and it was left out. It stays missed until it's treated, or until a check finds none 14 or more days later.
+- A **follow-up** is the check that's due 14 days after an affected apartment is treated, since eggs hatch later. The "Go back" list has the missed apartments and the follow-ups.
+- **Spread** lists the times that cockroaches were seen next door after an apartment was treated alone.
+
+NOTES.md has the exact rules.
+
+## Who sees what
+Nobody can create their own account, and a tenant sees nothing until a manager gives them an apartment. Any manager can demote or disable any other, which ends the invitations that they sent and nobody has accepted. Earlier versions didn't save who sent an invitation, so one of theirs keeps working until it expires, after a week. To end it sooner, withdraw it under People.
+
+Tenants are told the day that's booked for their apartment, since they have to prepare, but not who else is in the visit. One who has reported nothing can guess from a booking or a failed try that cockroaches were reported next door. They can't tell by which neighbor, unless they have only one.
 
 ## What's proved
-`stet prove` shows these for any saved rows and any input. They're about what the server sends and saves, apart from one about a visit's card. How the page shows it is only tested.
+`stet prove` shows these for any saved data and any input. They're about what the server sends and saves, apart from the one about a visit's card.
 
-What staff are sent:
-- Each apartment is listed once, with its condition and the time of the report or treatment behind it. It's "affected" exactly when it has a sighting from the last thirty days that came after its latest treatment. Otherwise it's "none found" exactly when a check in those days, after that treatment, found none. It also has the time of its latest sighting from today that still counts, if any.
-- Each affected apartment is in a visit with all of its neighbors. No apartment is in two visits, or in one without a sighting in it or next to it. No visit could be split without parting an affected apartment from a neighbor. The visit with the oldest sighting that still counts is first.
-- An apartment is listed as missed exactly when a neighbor was treated for a sighting, and it has had neither a treatment on that day or later, nor a check that found none 14 or more days on. Staff get those neighbors and days, and whether it has had a sighting since the first of those treatments.
-- A follow-up is listed, with its due day, exactly while it's open and the apartment isn't affected. NOTES.md says what opens and closes one. Time alone never ends a miss or a listed follow-up, or moves its day.
-- Each apartment has the number of failed tries since its latest treatment, and the latest one's reason. A failed try never changes a condition, a booking, a miss or a follow-up.
-- An apartment's booking is listed exactly while it has no treatment on that day or a later one.
-- The page only counts a visit as booked, with no warning, if each affected apartment in it is booked for that day, and each neighbor is too or was treated on it.
-- Spread lists a treatment exactly when no neighbor was treated that day, and a sighting next door followed it. The sighting has to come within thirty days, and before the treated apartment's next treatment. An arrow is sent for each wall, floor or ceiling that such a sighting crossed in the last thirty days, in each direction.
-
-What's on a notice:
-- For today or a later day, there's exactly one notice for each apartment that's still booked for it, and none for any other. It has the building's name and the apartment's. A day that has passed has none.
-- It has the rooms and the day of the apartment's latest sighting, exactly when the apartment is affected. It has the number of its failed tries since its latest treatment, and the latest one's day. Days are the building's, and of two entries at one moment, the one entered last is the latest.
-- It has that try's reason and note, unless someone who lives there moved in after the try and didn't write it.
-
-What tenants are sent:
-- Only staff and those who live in an apartment get its history. That has all of its reports, treatments and failed tries, no others, and the condition that staff see.
-- A tenant gets an entry's name and note, and a try's reason, exactly when they wrote it or had moved in by the time that it happened.
-- They get their own booking until its day has passed, with the same sighting and tries as its notice. The try's reason and note go by the rule above.
-- They're asked to check exactly while their apartment has a listed follow-up that's due or overdue.
-- Other apartments' reports, treatments, failed tries and bookings make no difference to any reply or refusal that a tenant gets when they open an apartment or their account, report, or take a report back (src/privacy.stet).
-
-What's accepted:
-- A report is accepted exactly when it's from staff or someone who lives there, is dated in the last year, and they don't already have 50 for that apartment from the last 24 hours. It's saved as it was entered. Its author can take it back for 24 hours, while they're staff or live there.
-- A treatment is accepted exactly when it's dated in the last year, and names one or more of the building's apartments, none already treated that day. If one has an overdue booking, or a sighting from today that still counts, staff must also give a time or choose "Just now". So a time that nobody chose never ends a sighting from today that has already been entered. Just those apartments get the treatment, and nothing else changes.
-- A failed try is accepted exactly when it's dated in the last year, for an apartment in the building. It's saved as it was entered, and recording or removing one changes nothing else that's saved.
-- A booking is accepted exactly when it's for a whole visit as that now stands, or for one missed apartment that's in no visit. Its day has to be from today to a year ahead, and not one on which an affected apartment in it has been treated. Just those apartments get the day. A visit can grow afterward, and part of one can be canceled, so it isn't proved to stay booked as a whole.
-- A request to join without an invitation is always refused.
-- Only a manager invites someone, changes a role or disables an account. The one exception is that ADMIN_EMAIL adds a manager.
-- An invitation is saved with the manager who sent it, and disabling or demoting them marks all of theirs as ended, and nobody else's. That those links then stop working, and that anyone who had accepted is left alone, is only tested.
-
-What no change to the saved data can do, even in code that's added later:
-- Let a tenant report for another apartment, record or remove a treatment or a failed try, or change a booking.
-- Let anyone but a manager change the building or who lives where.
-- Save a report, a treatment, a failed try or an invitation under someone else's name.
-- Let anyone but a manager clear the mark on an invitation that has ended.
-- Rewrite a report, or remove a report that's someone else's or was entered over 24 hours ago.
-- Add a report to an apartment that already has 50 that the same person made in the last 24 hours.
-- Record a treatment for an apartment that already has one that day, book a day that has passed, backdate a move, save an unknown time zone, or remove an apartment that has tenants, a history or a booking.
+- **The building.** Staff get each apartment once, with the condition, booking, failed tries, miss and follow-up that its own and its neighbors' entries call for. Silence never ends a miss or a listed follow-up, and a failed try changes neither of those, nor a condition or a booking. Spread and its arrows have just the cases that the rules call for.
+- **Visits.** Each affected apartment is in one visit with all of its neighbors, no visit is larger than it has to be, and the one that has waited longest is first. Its card reads as booked, with no warning, only if each apartment is booked for that day, or is an unaffected neighbor that was treated on it.
+- **Notices.** For today or a later day, there's one notice for each apartment that's still booked, and no other. It gives that apartment's latest sighting if it's affected, and its failed tries since its latest treatment. Its tenants are sent the same with their booking, and are asked to check exactly while a listed follow-up is due.
+- **Privacy.** Only staff and those who live in an apartment get its history. Other apartments' entries and bookings make no difference to what a tenant is sent. If someone else wrote an entry about the time before a tenant moved in, that tenant never gets its name, its note or a failed try's reason, on their page or on paper.
+- **Entries.** An entry is saved as it was entered, and can be dated up to a year back. Staff and those who live in an apartment can each make up to 50 reports for it in 24 hours, and take each back for 24 hours. A second treatment of an apartment on one day is refused. So is one with a time that nobody chose, if an apartment has an overdue booking or has already had a sighting today that still counts. Staff's other treatments and failed tries for the building's apartments are accepted.
+- **Bookings.** A booking is accepted exactly when it's for a whole visit, or for one missed apartment that's in none, on a day from today to a year ahead on which no affected apartment in it has been treated.
+- **Accounts.** A request to join without an invitation is always refused. Only a manager invites someone, changes a role or disables an account, except that ADMIN_EMAIL adds a manager. Disabling or demoting a manager marks their invitations as ended, and nobody else's.
+- **Saved data.** No change, even in code that's added later, can break the rules in src/state_rules.stet, or remove an apartment that's in use. For example, a tenant can't report for another apartment, nobody can save an entry under another's name or rewrite a report, and only a manager can change the building or who lives where.
 
 ### Where the proofs stop
 - Who lives in an apartment, and since when, is what a manager has entered under People. Someone who has left can read its new entries until they're moved out or disabled there. Someone with no account doesn't count, so their notice can have a reason and a note from before their time.
 - A note is passed on as it was typed. Nothing stops one from naming a person or telling of a neighbor.
 - The proofs trust Stet's server to say who is calling and to keep tenants from the staff's calls, its store to keep the rows, and its time zone library to give the building's date.
-- They're about calls that return. That none panics or runs out of memory is only tested.
-- The proof about other apartments covers just the calls that it names. It says nothing of signing in, joining or passwords, how long a reply takes, or the connection that keeps a page up to date.
-- The last list is about changes, and not about rows that another release saved.
+- A visit can grow after it's booked, and part of one can be canceled, so it isn't proved to stay booked as a whole.
+- The proofs are about calls that return. That none panics or runs out of memory is only tested.
+- The proof about other apartments covers a tenant's opening an apartment or their account, reporting, and taking a report back. It says nothing of signing in, joining or passwords, how long a reply takes, or the connection that keeps a page up to date.
+- The rules for saved data are about changes, and not about rows that another release saved.
 
 ## What's only tested
-- All that the page shows, and its following of other people's changes. That includes asking when the work was done, for an overdue visit or after one of today's sightings, and saying that "Just now" was chosen only if it was. It also includes the order of the "Go back" list, and marking what's due today or overdue.
-- That no arrow or mark covers an apartment's name, and that the figures line up, at three sizes of phone. That no arrow covers another, there and on a wide screen.
-- That managers are asked for a time zone exactly until one has chosen it.
-- The link to the follow-ups that are due, and its number.
-- The notices' wording and order, that printing saves nothing, and that no menu or button is printed. In Chromium, each takes one sheet of Letter or A4, even with the longest names and notes (test/sheets.mjs). No other browser has been tried.
-- That a reload keeps the treatment form's apartments and its answer to "When?", after drawn steps and with 3,699 chosen.
-- The rest of what staff are sent: the tenants' names, without those who are disabled, the rooms, today's date, the order of the apartments, how many groups a visit joins, and which of two tries at one moment is the latest. The visits are also compared with a slow version that follows the brief step by step, and the misses and follow-ups with one that replays what happened.
-- That no export at all gives a tenant a neighbor's report, treatment or failed try, the reason for their booking, or an earlier name, note or try's reason, even in a refusal.
-- That an invitation works only while its sender has stayed an enabled manager, and that the others' links still work, after drawn steps, with restarts and with mail that's held up.
-- Accounts, what a manager's edits save, and that someone who is moved, demoted or disabled loses their access.
-- Screens that are out of date, lost replies and crashes, and people acting at once, in eleven races with 128 timings each.
-- The largest building, of 5,000 apartments, on the built server (test/largest.mjs).
+- All that the page shows is only tested, as is its following of other people's changes. That includes the example above, asking "When?" and keeping the answer after a reload, the order of "Go back", the reminder to choose a time zone, and that nothing covers a name on a phone.
+- The notices' wording and order are tested, and so is that printing saves nothing. Each takes one sheet of Letter or A4, even with the longest names and notes (test/sheets.mjs). Chromium is the only browser that has been tried.
+- The rest of what staff are sent is tested: the tenants' names, the rooms, today's date, the order of the apartments, and how many groups a visit joins. The visits, the misses and the follow-ups are also compared with slow, plain versions.
+- The calls that the privacy proof leaves out are tested to give a tenant nothing of a neighbor's, even in a refusal.
+- Signing in and a manager's edits are tested. So is that an ended invitation's link stops working while the others still work, and that someone who is moved, demoted or disabled loses their access.
+- Tests cover screens that are out of date, lost replies, crashes, and people acting at once.
+- The built server is run with the largest building, of 5,000 apartments (test/largest.mjs).
 
 That no entry is dated in the future, and that no two apartments share a place or a name, is checked on every save.
+
+These two commands run all of the proofs and the tests:
 
     stet prove --thorough
     stet test --thorough --scripts
 
-The second lists the staff's exports as not tested by the access test for tenants who leave. The access test before it tries them.
+The second lists the staff's calls as not tested by the access test for tenants who leave. The access test before it tries them.
+
+## Known bugs
+- **Searching Apartments for 202 lists too much.** It also finds every apartment that has an "As of" or a "Booked" date.
+- **A manager's top bar runs off an upright tablet.** From 769 to about 880 pixels wide, the page scrolls sideways, and "Sign out" can be past the edge.
+- **A treatment that's entered late can get a false warning.** If a neighbor's treatment is already recorded for that earlier day, the form still says that the neighbor is left out. Ignore the warning, since following it gets the treatment refused.
 
 ## The code
-- src/condition.stet, src/grouping.stet, src/lone_treatments.stet and src/go_back.stet are the rules, as pure functions.
-- src/state.stet has the saved data and its rules, and src/access.stet says who may see what. After changing a saved type, run `stet accept`.
-- src/invitations.stet ends a former manager's invitations.
+- src/state.stet has the saved data, and src/state_rules.stet has the rules for changing each table. After changing a saved type, run `stet accept`.
+- src/access.stet says who may see what, and src/invitations.stet ends a former manager's invitations.
+- src/logs.stet reads an apartment's entries, and src/new_entries.stet numbers and dates a new one.
+- src/condition.stet, src/grouping.stet, src/lone_treatments.stet, src/go_back.stet and src/try_summaries.stet work out what the entries mean, as pure functions.
+- src/survey.stet is the building as staff see it. It gets each apartment from src/surveyed.stet, and the visits from src/visits.stet.
 - src/notices.stet says who gets a notice and what's in it. site/src/notice_views.stet words it, for both the paper and the tenants' page.
-- src/facts.stet says what the saved rows mean, for the claims. It's never compiled, and nor is src/lemmas/.
-- The files in src/routes.stet export what the screens in site/src/ call.
+- src/facts.stet says what the saved rows mean, for the claims, and src/lemmas/ has the steps of their proofs. Neither is compiled. src/privacy.stet has the proof about other apartments.
+- The files that src/routes.stet lists export what the screens in site/src/ call.
 
 The page uses Stet's look, data tables, dialogs, menus, popovers, toasts, tooltips and comboboxes. It leaves out extra/zoomable, since the drawing is made of links and buttons that have to stay readable, so a wide building scrolls. It leaves out MultiSelect too, since a treatment's apartments are chosen on the drawing, where a missed neighbor shows. "Go back" is cards like the visits beside it, and not a data table, since its order is fixed and its column is narrow.
 
