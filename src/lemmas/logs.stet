@@ -24,10 +24,3 @@ proof fn follows_history(history: History, db: State, id: Str, now: Moment) {
   claim facts.is_in_condition(db, id, now, history.condition(now))
   claim facts.are_open_sightings(db, id, now, history.open_sightings(now))
 }
-
-pub proof fn latest_try_follows_rows(log: Log, db: State, id: Str) {
-  require log.is_of(db, id)
-  claim every it: FailedTry {
-    facts.is_latest_try(db, id, it) == identical(log.latest_try(), some(it))
-  }
-}

@@ -17,7 +17,6 @@ pub proof fn lines_follow_rows(
   }
 
   logs.condition_follows_rows(log, db, id, now)
-  logs.latest_try_follows_rows(log, db, id)
   try_summaries.for_tenant_follows_rows(log, local, has_cause, db, id)
 }
 
