@@ -21,7 +21,8 @@ view TreatmentScreen(
 ) at "/treat" in Shell {
   live current = await Server.survey.current()
   live in_visit = members_of_visit_with(@current, visit_of)
-  live named = @current.apartments.filter(it => it.id == only or (booked is not none and it.booked == booked))
+  live named =
+    @current.apartments.filter(it => it.id == only or (booked is not none and it.booked == booked))
 
   <title>"Record a treatment"</title>
   <header>
