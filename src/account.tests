@@ -4,7 +4,7 @@
 // the result, or fails as it would on the page. `post_call` returns the whole reply.
 import test_tabs { BrowserTab, css, open_tab, wait }
 import server/scenarios {
-  Checkpoint, Reply, TestClient, anonymous, as_user, becomes_true, checkpoint, last_as_reply,
+  Checkpoint, TestClient, anonymous, as_user, becomes_true, checkpoint, last_as_reply,
 }
 import ./main { play }
 import ./people { invited }
